@@ -1,0 +1,35 @@
+# Notes
+
+## Open questions
+- **May staff call off a class that has people in it?** The brief says that nobody loses a place through someone else's action, so today they can't. They can move the class or put a note on it, and everyone in it is told.
+- **Should moves stop some hours before a class?** The brief has no cut-off, so today a member can be moved up until the minute that it starts. A member who wants to be sure of their plans can leave their lists.
+- **What becomes of a disabled member's requests?** Only a member can withdraw their own, so today they keep their places and their turn. Staff can add a place to make up for one.
+
+## Rules that always hold
+
+### Who may see and do what
+- A visitor can only join, sign in or reset a password.
+- A member sees the timetable, with how many people are in each class and how many are waiting, but not who.
+- A member sees, changes and withdraws only their own requests, and reads only their own updates.
+- Only staff publish, change or remove a class.
+- Only staff see the rosters, the names on the waiting lists, and who has been moved.
+- Not even staff can make or withdraw a request for someone else, or reorder a list.
+
+### Places
+- A request ranks one, two or three different classes.
+- A request never holds two places, or a place in a class that it didn't ask for.
+- Nobody loses a place, or their turn, through someone else's action. That can only move them to a class that they ranked higher.
+- A class never has more people than places.
+- An open place goes to the earliest request that prefers it to what it holds.
+- No place is left open while someone is waiting for it.
+- Nobody has two places in one class, or two turns on its list.
+- Once a class has started, it can't be changed, and nobody joins it or leaves it.
+
+## Other rules that someone would notice
+- A member may have several requests, and gets up to one place from each. Nothing stops them from booking two classes at the same hour.
+- A request that holds a place in a class that has started is over, and no longer counts on any list.
+- A member can leave one list, or give up their place and go on waiting for their higher choices. Neither costs them their turn. Giving up a place drops the choices below it too.
+- Choices can't be added to a request or reordered, since that would put it ahead of people who asked first.
+- Staff can't cut a class's places below the number that are taken.
+- A class's date and time are shown as staff entered them, wherever the reader is. Its time zone decides when it starts.
+- Staff can make requests of their own, and wait their turn like anyone else.
