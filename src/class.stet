@@ -1,0 +1,26 @@
+// A class is one session on the timetable. A form shows the message that follows each `where`.
+import time
+
+pub type Title = Text
+  where not it.is_blank() and it.char_count() <= 60, "Enter a name of up to 60 characters."
+
+pub type ShortText = Text where it.char_count() <= 60, "Keep this to 60 characters."
+pub type Note = Text where it.char_count() <= 300, "Keep the note to 300 characters."
+pub type Minutes = Int where 5 <= it <= 720, "Enter from 5 to 720 minutes."
+pub type Places = Int where 1 <= it <= 500, "Enter from 1 to 500 places."
+
+// What staff enter about a class, all of which any member may see. `day` and `time` are what the
+// studio's own calendar and clock show, and `zone` names its time zone.
+pub data Details {
+  title: Title,
+  instructor: ShortText = "",
+  room: ShortText = "",
+  day: time.Date,
+  time: time.TimeOfDay,
+  zone: ShortText = "UTC",
+  minutes: Minutes = 60,
+  places: Places = 12,
+  note: Note = "",
+}
+
+pub data Class { details: Details, starts: Moment }
