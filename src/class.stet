@@ -1,5 +1,8 @@
 // A class is one session on the timetable. A form shows the message that follows each `where`.
+import calls
 import time
+import tzdata
+import zone
 
 pub type Title = Text
   where not it.is_blank() and it.char_count() <= 60, "Enter a name of up to 60 characters."
@@ -24,3 +27,26 @@ pub data Details {
 }
 
 pub data Class { details: Details, starts: Moment }
+
+// Works out when the class starts, and refuses a time that has passed or that never comes.
+pub fn scheduled(details: Details, now: Moment) -> Class {
+  claim if succeeds { now < result.starts and identical(result.details, details) }
+
+  starts = start_of(details)
+  if starts <= now {
+    fail calls.invalid("That date and time have already passed.", field: "day")
+  }
+
+  Class { details, starts }
+}
+
+fn start_of(details: Details) -> Moment {
+  studio_zone = tzdata.load(details.zone)
+    else fail calls.invalid("Choose a time zone, such as Europe/London.", field: "zone")
+
+  match studio_zone.to_moment(zone.LocalTime { date: details.day, time: details.time }) {
+    :unique(starts) | :ambiguous(starts, _) => starts
+    :skipped(_, _) =>
+      fail calls.invalid("The clocks skip that time on {details.day}.", field: "time")
+  }
+}
