@@ -1,11 +1,12 @@
-// What the server saves, and the rules that it follows. Rows are held in memory, and each change is
-// synced to a log on disk before the reply is sent.
-part access
+// What the server saves. Rows are held in memory, and each change is synced to a log on disk before
+// the reply is sent.
+part access, rules
 
 import server/members
 import server/saved_state
 import server/store
 import ./class { Class }
+import ./request { Request }
 import ./roles { Role }
 
 // A form shows the message that follows each `where`.
@@ -18,10 +19,46 @@ pub ClassIndexes is store.Indexes<Text, Class> {
   fn add_keys(edit self, _id: Text, class: Class) { @starts.add(class.starts) }
 }
 
+pub data RequestIndexes {
+  member: store.Index<Text>,
+  place: store.Index<Text>,
+  awaited: store.Index<Text>,
+  member_and_place: store.Index<(Text, Text)>,
+}
+
+pub RequestIndexes is store.Indexes<Text, Request> {
+  fn add_keys(edit self, _id: Text, request: Request) {
+    claim every id: Text {
+      @member.has(id) == ((old @member).has(id) or request.member_id == id)
+    }
+
+    claim every id: Text {
+      @place.has(id) == ((old @place).has(id) or request.place() == id)
+    }
+
+    claim every id: Text {
+      @awaited.has(id) == ((old @awaited).has(id) or request.prefers(id))
+    }
+
+    @member.add(request.member_id)
+    for class_id in request.awaited() { @awaited.add(class_id) }
+    if request.place() is some(class_id) {
+      @place.add(class_id)
+
+      // This has the store refuse any change that gives a member two places in one class.
+      @member_and_place.add_unique((request.member_id, class_id))
+    }
+  }
+}
+
 pub type State {
   // By user id. Show these to others, and not email addresses.
   pub names: store.Table<Text, UserName> = store.Table(),
   pub classes: store.Table<Text, Class, store.InMemory, ClassIndexes> = store.Table(),
+
+  // A later request has a greater id. Only this module can reach the table. `Private` rows would
+  // hide less, since any query could use the indexes and the owners to see who is in a class.
+  requests: store.Table<Text, Request, store.InMemory, RequestIndexes> = store.Table(),
 }
 
 pub State is store.Tables
@@ -39,28 +76,6 @@ pub const store_options: saved_state.Options = saved_state.Options {
   },
 }
 
-pub State is saved_state.Stored {
-  keeps_members = true
-  keeps_jobs = true
-  staff_role = Role.staff.rank()  // The lowest rank for an export that takes `Staff`.
-
-  // This runs after every change, whichever mutation, job or sign-up made it. If a rule is broken,
-  // nothing is saved. To add a rule, copy one of these, and test it in state.tests.
-  fn rules(before: State, after: State, edit tx: saved_state.Tx) {
-    // A new table won't compile until it's listed here. Give it a rule, or write `name: _`.
-    State { names, classes } = after
-
-    only_own_name = names.all_changes(before.names, (member_id, _, _) => member_id == tx.user_id)
-    tx.guard_rule(
-      "only staff can set someone else's name",
-      only_own_name or tx.role >= Role.staff.rank(),
-    )
-
-    is_staff = tx.role >= Role.staff.rank()
-    kept_staff_only = tx.keeps_rule(
-      "only staff publish, change or remove a class",
-      classes.all_changes(before.classes, (_, _, _) => is_staff),
-    )
-    proved require kept_staff_only
-  }
+pub fn State.is_upcoming(self, class_id: Str, now: Moment) -> Bool {
+  @classes.get(class_id) is some(class) and now < class.starts
 }

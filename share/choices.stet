@@ -1,0 +1,2 @@
+// How many classes one request may rank.
+pub const max_choices = 3

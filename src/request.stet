@@ -1,0 +1,32 @@
+// A member's request for one place, out of up to three classes.
+import ../share/choices { max_choices }
+
+// The classes' ids, with the favorite first.
+pub type Choices = List<Text> where 1 <= it.size <= max_choices, "Choose one, two or three classes."
+
+// The request is waiting for its first `awaited_count` choices, and holds a place in the next one,
+// if it has another. So there's no way to write down two places, or one that wasn't asked for.
+pub data Request { member_id: Text, made_at: Moment, choices: Choices, awaited_count: Size }
+  where awaited_count <= choices.size
+
+// The id of the class that it holds a place in.
+pub fn Request.place(self) -> Text? { @choices.get(@awaited_count) }
+
+// The classes that it ranks above its place, or all of its choices if it has no place.
+pub fn Request.awaited(self) -> [Text] { @choices[..@awaited_count] }
+
+pub fn Request.prefers(self, class_id: Str) -> Bool { @awaited().has(class_id) }
+
+// A request never moves down, so it has no more use for the choices below its place.
+pub fn Request.holds_or_prefers(self, class_id: Str) -> Bool {
+  @place() == class_id or @prefers(class_id)
+}
+
+// Whether this is the same request as `earlier`, with the same place or one that it ranks higher.
+pub fn Request.is_no_worse_off_than(self, earlier: Request) -> Bool {
+  claim if result and earlier.place() is not none { @place() is not none }
+
+  @member_id == earlier.member_id
+    and @choices == earlier.choices
+    and @awaited_count <= earlier.awaited_count
+}

@@ -1,0 +1,93 @@
+// The rules that every change has to follow, whichever mutation, job or sign-up made it. If one is
+// broken, nothing is saved. A `proved require` also proves that no change can break its rule,
+// including any that's added later.
+part of state
+
+pub State is saved_state.Stored {
+  keeps_members = true
+  keeps_jobs = true
+  staff_role = Role.staff.rank()  // The lowest rank for an export that takes `Staff`.
+
+  fn rules(before: State, after: State, edit tx: saved_state.Tx) {
+    // A new table won't compile until it's listed here.
+    State { names, classes, requests: _ } = after
+    (user_id, now) = (copy tx.user_id, tx.now)
+    is_staff = tx.role >= Role.staff.rank()
+
+    only_own_name = names.all_changes(before.names, (id, _, _) => id == user_id)
+    tx.guard_rule("only staff can set someone else's name", only_own_name or is_staff)
+
+    kept_staff_only = tx.keeps_rule(
+      "only staff publish, change or remove a class",
+      classes.all_changes(before.classes, (_, _, _) => is_staff),
+    )
+    proved require kept_staff_only
+
+    kept_own_name = tx.keeps_rule(
+      "nobody can make a request for someone else",
+      requests_are_in_own_name(before, after, user_id),
+    )
+    proved require kept_own_name
+
+    kept_places = tx.keeps_rule(
+      "nobody loses a place or their turn through someone else's action",
+      others_are_no_worse_off(before, after, user_id),
+    )
+    proved require kept_places
+
+    kept_choices = tx.keeps_rule(
+      "a request never joins a list after it's made",
+      requests_gain_no_choices(before, after),
+    )
+    proved require kept_choices
+
+    kept_the_past = tx.keeps_rule(
+      "once a class has started, it isn't changed, joined or left",
+      started_classes_are_left_alone(before, after, now),
+    )
+    proved require kept_the_past
+
+    // This rests on the order of the store's ids, which a proof doesn't know.
+    tx.guard_rule("a new request goes to the back", new_requests_are_last(before, after))
+  }
+}
+
+fn requests_are_in_own_name(before: State, after: State, user_id: Str) -> Bool {
+  after.requests.all_new_values(before.requests, it => it.member_id, id => id == user_id)
+}
+
+fn others_are_no_worse_off(before: State, after: State, user_id: Str) -> Bool {
+  after.requests.all_changes(before.requests, (_, old_request, new_request) => {
+    previous = old_request else return true
+    previous.member_id == user_id or new_request?.is_no_worse_off_than(previous) == true
+  })
+}
+
+fn requests_gain_no_choices(before: State, after: State) -> Bool {
+  after.requests.all_changes(before.requests, (_, old_request, new_request) => {
+    previous = old_request else return true
+    current = new_request else return true
+    current.awaited().all(id => previous.prefers(id))
+      and (current.place() is not some(held) or previous.holds_or_prefers(held))
+  })
+}
+
+fn started_classes_are_left_alone(before: State, after: State, now: Moment) -> Bool {
+  only_upcoming_places = after.requests.all_changes(
+    before.requests,
+    (_, old_request, new_request) => {
+      (left, joined) = (old_request?.place(), new_request?.place())
+      left == joined
+        or ((left is not some(left_id) or before.is_upcoming(left_id, now))
+          and (joined is not some(joined_id) or after.is_upcoming(joined_id, now)))
+    },
+  )
+
+  only_upcoming_places and after.classes.all_old_rows(before.classes, class => now < class.starts)
+}
+
+fn new_requests_are_last(before: State, after: State) -> Bool {
+  after.requests.all_changes(before.requests, (id, old_request, _) => {
+    old_request is not none or before.requests.all().after(id).count() == 0
+  })
+}

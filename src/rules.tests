@@ -1,0 +1,92 @@
+// These tests break each rule on purpose. The mutations never do, so nothing else would notice if a
+// rule were weakened or removed.
+import time
+import ./class { Details, Places }
+import ./request { Choices }
+
+const today = Moment.epoch()
+
+fn class_with(places: Places, starts: Moment = today + 24h) -> Class {
+  (day, clock) = (time.date(starts), time.time_of_day(starts))
+  Class { details: Details { title: "A class", day, time: clock, places }, starts }
+}
+
+fn request_by(member_id: Str, choices: Choices, holding: Str = "") -> Request {
+  awaited_count = choices.find(holding) else choices.size
+  Request { member_id, made_at: today, choices, awaited_count }
+}
+
+// Ann has the one place in Yoga. Bo has the one in Spin and would prefer Yoga, and Cy is waiting
+// for Yoga too. Barre is empty.
+fn sample_state() -> State {
+  var sample = State {}
+  for id in ["yoga", "spin", "barre"] { sample.classes.insert(id, class_with(1)) }
+  sample.requests.insert("1", request_by("ann", ["yoga", "barre"], holding: "yoga"))
+  sample.requests.insert("2", request_by("bo", ["yoga", "spin"], holding: "spin"))
+  sample.requests.insert("3", request_by("cy", ["yoga"]))
+  sample
+}
+
+// Returns the name of the rule that refuses this edit, or "" if it's allowed. Sam is on the staff.
+fn broken_rule(user_id: Str, now: Moment = today, make_edit: fn(edit State)) -> Text {
+  role = if user_id == "sam" { Role.staff } else { Role.member }
+  before = sample_state()
+  var after = copy before, tx = saved_state.fake_tx(user_id, now, role.rank())
+  make_edit(edit after)
+  saved_state.run_rules(before, after, edit tx)
+  if tx.broken_rule is some(rule) { "{rule.text()}" } else { "" }
+}
+
+test "only staff can set someone else's name" {
+  expect broken_rule(each("ann", "sam"), db => db.names.put("ann", "Ann")) == ""
+  expect broken_rule("bo", db => db.names.put("ann", "Ann")).contains("someone else's name")
+}
+
+test "only staff publish, change or remove a class" {
+  id = each("barre", "boxing")
+  expect broken_rule("sam", db => db.classes.put(id, class_with(2))) == ""
+  expect broken_rule("ann", db => db.classes.put(id, class_with(2))).contains("only staff publish")
+  expect broken_rule("ann", db => db.classes.remove("barre")).contains("only staff publish")
+}
+
+test "nobody can make a request for someone else" {
+  added = request_by("di", ["yoga"])
+  expect broken_rule("di", db => db.requests.put("4", added)) == ""
+  expect broken_rule(each("ann", "sam"), db => db.requests.put("4", added))
+    .contains("for someone else")
+}
+
+test "nobody loses a place or their turn through someone else's action" {
+  (other, rule) = (each("di", "sam"), "nobody loses a place")
+  expect broken_rule("cy", db => db.requests.remove("3")) == ""
+  expect broken_rule(other, db => db.requests.remove(each("2", "3"))).contains(rule)
+
+  worse = each(
+    request_by("ann", ["yoga", "barre"], holding: "barre"),
+    request_by("ann", ["yoga", "barre"]),
+    request_by("ann", ["barre", "yoga"], holding: "barre"),
+    request_by(other, ["yoga", "barre"], holding: "yoga"),
+  )
+  expect broken_rule(other, db => db.requests.put("1", worse)).contains(rule)
+}
+
+test "a request never joins a list after it's made" {
+  more =
+    each(request_by("cy", ["yoga", "spin"]), request_by("cy", ["yoga", "barre"], holding: "barre"))
+  expect broken_rule("cy", db => db.requests.put("3", more)).contains("never joins a list")
+}
+
+test "once a class has started, it isn't changed, joined or left" {
+  (starts, rule) = (today + 24h, "once a class has started")
+  expect broken_rule("bo", starts - 1ms, db => db.requests.remove("2")) == ""
+  expect broken_rule("bo", starts, db => db.requests.remove("2")).contains(rule)
+  expect broken_rule("sam", starts, db => db.classes.put("barre", class_with(2))).contains(rule)
+
+  late = request_by("di", ["barre"], holding: "barre")
+  expect broken_rule("di", starts, db => db.requests.put("4", late)).contains(rule)
+}
+
+test "a new request goes to the back" {
+  added = request_by("di", ["yoga"])
+  expect broken_rule("di", db => db.requests.put("2a", added)).contains("goes to the back")
+}

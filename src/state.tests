@@ -1,32 +1,0 @@
-// These tests break each rule in `State.rules` on purpose. The mutations never do, so nothing else
-// would notice if a rule were weakened or removed. The same works for a rule that you add.
-import time
-import ./class { Details, Places }
-
-// Returns whether the rules let `user_id` make this edit, starting from a State with one class.
-fn is_allowed(user_id: Str, role: Int = 0, make_edit: fn(edit State)) -> Bool {
-  var before = State {}
-  before.classes.insert("yoga", class_with(1))
-  var after = copy before, tx = saved_state.fake_tx(user_id, Moment.epoch(), role)
-  make_edit(edit after)
-  saved_state.run_rules(before, after, edit tx)
-  tx.broken_rule is none  // It's an Error, whose text() is the rule's message, or else its name.
-}
-
-test "only staff can set someone else's name" {
-  expect is_allowed("ann", current => current.names.put("ann", "Ann"))
-  expect not is_allowed("bo", current => current.names.put("ann", "Ann"))
-  expect is_allowed("bo", Role.staff.rank(), current => current.names.put("ann", "Ann"))
-}
-
-test "only staff publish, change or remove a class" {
-  id = each("yoga", "spin")
-  expect is_allowed("sam", Role.staff.rank(), current => current.classes.put(id, class_with(2)))
-  expect not is_allowed("ann", current => current.classes.put(id, class_with(2)))
-  expect not is_allowed("ann", current => current.classes.remove("yoga"))
-}
-
-fn class_with(places: Places, starts: Moment = Moment.epoch() + 24h) -> Class {
-  (day, clock) = (time.date(starts), time.time_of_day(starts))
-  Class { details: Details { title: "A class", day, time: clock, places }, starts }
-}
