@@ -16,16 +16,14 @@ export mutation publish(
   details: Details,
   weeks: Weeks,
 ) -> List<Text> {
-  var ids = List<Text>()
+  var series = List<class.Class>()
   for week in 0..weeks {
     day = details.day.plus_days(7 * week)
       else fail calls.invalid("That's too far ahead.", field: "day")
-    id = tx.new_id()
-    db.classes.insert(id, class.scheduled(Details { ..details, day }, tx.now))
-    ids.push(id)
+    series.push(class.scheduled(Details { ..details, day }, tx.now))
   }
 
-  ids
+  db.add_classes(edit tx, series)
 }
 
 export query zones_like(_: Staff, typed: Text) -> List<Text> {

@@ -47,6 +47,22 @@ pub State is saved_state.Stored {
     )
     proved require kept_the_past
 
+    kept_limits =
+      tx.keeps_rule("a class never has more people than places", nothing_is_overfull(before, after))
+    proved require kept_limits
+
+    kept_turns = tx.keeps_rule(
+      "an open place goes to the earliest request that prefers it",
+      nobody_is_passed_over(before, after, now),
+    )
+    proved require kept_turns
+
+    kept_full = tx.keeps_rule(
+      "no place is left open while someone is waiting for it",
+      no_place_is_wasted(before, after, now),
+    )
+    proved require kept_full
+
     // This rests on the order of the store's ids, which a proof doesn't know.
     tx.guard_rule("a new request goes to the back", new_requests_are_last(before, after))
   }
@@ -84,6 +100,57 @@ fn started_classes_are_left_alone(before: State, after: State, now: Moment) -> B
   )
 
   only_upcoming_places and after.classes.all_old_rows(before.classes, class => now < class.starts)
+}
+
+fn nothing_is_overfull(before: State, after: State) -> Bool {
+  new_places_fit = after.requests.all_new_values(
+    before.requests,
+    request => request.place(),
+    place => place is not some(id) or after.everyone_fits(id),
+  )
+
+  new_places_fit
+    and after.classes.all_changes(before.classes, (id, _, _) => after.everyone_fits(id))
+}
+
+fn State.everyone_fits(self, class_id: Str) -> Bool {
+  claim result == @is_within_limit(class_id)
+
+  @places_taken(class_id) <= (@classes.get(class_id)?.details.places else 0)
+}
+
+fn nobody_is_passed_over(before: State, after: State, now: Moment) -> Bool {
+  after.requests.all_changes(before.requests, (id, old_request, new_request) => {
+    class_id = new_request?.place() else return true
+    old_request?.place() == class_id or after.waiting_list(class_id, now).all(other => id < other)
+  })
+}
+
+// That could come about in three ways: a place is released, a list is joined, or a class changes.
+fn no_place_is_wasted(before: State, after: State, now: Moment) -> Bool {
+  released_are_filled = after.requests.all_changes(
+    before.requests,
+    (_, old_request, new_request) => {
+      class_id = old_request?.place() else return true
+      new_request?.place() == class_id or after.is_settled(class_id, now)
+    },
+  )
+
+  awaited_are_full = after.requests.all_changes(before.requests, (_, old_request, new_request) => {
+    current = new_request else return true
+    current.awaited().all(id => old_request?.prefers(id) == true or after.is_settled(id, now))
+  })
+
+  changed_are_filled =
+    after.classes.all_changes(before.classes, (id, _, _) => after.is_settled(id, now))
+
+  released_are_filled and awaited_are_full and changed_are_filled
+}
+
+fn State.is_settled(self, class_id: Str, now: Moment) -> Bool {
+  claim result == not @wastes_place(class_id, now)
+
+  @next_in_line(class_id, now) is none
 }
 
 fn new_requests_are_last(before: State, after: State) -> Bool {

@@ -1,31 +1,5 @@
 // These tests break each rule on purpose. The mutations never do, so nothing else would notice if a
 // rule were weakened or removed.
-import time
-import ./class { Details, Places }
-import ./request { Choices }
-
-const today = Moment.epoch()
-
-fn class_with(places: Places, starts: Moment = today + 24h) -> Class {
-  (day, clock) = (time.date(starts), time.time_of_day(starts))
-  Class { details: Details { title: "A class", day, time: clock, places }, starts }
-}
-
-fn request_by(member_id: Str, choices: Choices, holding: Str = "") -> Request {
-  awaited_count = choices.find(holding) else choices.size
-  Request { member_id, made_at: today, choices, awaited_count }
-}
-
-// Ann has the one place in Yoga. Bo has the one in Spin and would prefer Yoga, and Cy is waiting
-// for Yoga too. Barre is empty.
-fn sample_state() -> State {
-  var sample = State {}
-  for id in ["yoga", "spin", "barre"] { sample.classes.insert(id, class_with(1)) }
-  sample.requests.insert("1", request_by("ann", ["yoga", "barre"], holding: "yoga"))
-  sample.requests.insert("2", request_by("bo", ["yoga", "spin"], holding: "spin"))
-  sample.requests.insert("3", request_by("cy", ["yoga"]))
-  sample
-}
 
 // Returns the name of the rule that refuses this edit, or "" if it's allowed. Sam is on the staff.
 fn broken_rule(user_id: Str, now: Moment = today, make_edit: fn(edit State)) -> Text {
@@ -89,4 +63,30 @@ test "once a class has started, it isn't changed, joined or left" {
 test "a new request goes to the back" {
   added = request_by("di", ["yoga"])
   expect broken_rule("di", db => db.requests.put("2a", added)).contains("goes to the back")
+}
+
+test "a class never has more people than places" {
+  rule = "more people than places"
+  (fits, extra) =
+    (request_by("di", ["barre"], holding: "barre"), request_by("di", ["spin"], holding: "spin"))
+  expect broken_rule("di", db => db.requests.put("4", fits)) == ""
+  expect broken_rule("di", db => db.requests.put("4", extra)).contains(rule)
+  expect broken_rule("sam", db => db.classes.remove("spin")).contains(rule)
+}
+
+fn give_anns_place(edit db: State, request_id: Str) {
+  db.requests.remove("1")
+  _ = db.requests.update(request_id, request => { request.awaited_count = 0 })
+}
+
+test "an open place goes to the earliest request that prefers it" {
+  expect broken_rule("ann", db => give_anns_place(edit db, "2")) == ""
+  expect broken_rule("ann", db => give_anns_place(edit db, "3")).contains("the earliest request")
+}
+
+test "no place is left open while someone is waiting for it" {
+  rule = "no place is left open"
+  expect broken_rule("ann", db => db.requests.remove("1")).contains(rule)
+  expect broken_rule("di", db => db.requests.put("4", request_by("di", ["barre"]))).contains(rule)
+  expect broken_rule("sam", db => db.classes.put("yoga", class_with(2))).contains(rule)
 }

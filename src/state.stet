@@ -1,6 +1,6 @@
 // What the server saves. Rows are held in memory, and each change is synced to a log on disk before
 // the reply is sent.
-part access, rules
+part access, fairness, rules, waiting_lists
 
 import server/members
 import server/saved_state
@@ -78,4 +78,25 @@ pub const store_options: saved_state.Options = saved_state.Options {
 
 pub fn State.is_upcoming(self, class_id: Str, now: Moment) -> Bool {
   @classes.get(class_id) is some(class) and now < class.starts
+}
+
+// Returns their ids.
+pub fn State.add_classes(edit self, edit tx: saved_state.Tx, added: [Class]) -> List<Text> {
+  claim identical(@requests, old @requests) and only_added_empty_classes(old self, self, tx.now)
+
+  var ids = List<Text>()
+  for class in added {
+    invariant only_added_empty_classes(old self, self, tx.now)
+
+    // A proof doesn't know that no request can name an id that has only just been made.
+    id = tx.new_id()
+    if @places_taken(id) > 0 or not @waiting_list(id, tx.now).is_empty() {
+      panic("a new id is in use")
+    }
+
+    @classes.insert(id, class)
+    ids.push(id)
+  }
+
+  ids
 }

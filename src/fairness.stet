@@ -1,0 +1,67 @@
+// What the brief's words mean. The claims in waiting_lists.stet are written in these terms. None of
+// this is ever run, and it's kept apart from the code so that one slip can't change both.
+part of state
+
+spec fn State.place_of(self, request_id: Text) -> Text? { @requests.row(request_id)?.place() }
+
+spec fn State.headcount(self, class_id: Text) -> Int {
+  @requests.rows_with(it => it.place, class_id).size()
+}
+
+// A class that doesn't exist has no places.
+spec fn State.is_within_limit(self, class_id: Text) -> Bool {
+  @headcount(class_id) <= (@classes.row(class_id)?.details.places else 0)
+}
+
+spec fn State.has_open_place(self, class_id: Text, now: Moment) -> Bool {
+  @classes.row(class_id) is some(class)
+    and now < class.starts
+    and @headcount(class_id) < class.details.places
+}
+
+// The request prefers the class to what it holds, and it isn't too late to give that up.
+spec fn State.waits_for(self, request_id: Text, class_id: Text, now: Moment) -> Bool {
+  @requests.row(request_id) is some(request)
+    and request.prefers(class_id)
+    and if request.place() is some(held) {
+      @classes.row(held) is some(class) and now < class.starts
+    }
+}
+
+spec fn State.wastes_place(self, class_id: Text, now: Moment) -> Bool {
+  @has_open_place(class_id, now) and any id: Text { @waits_for(id, class_id, now) }
+}
+
+// No request has come or gone, and each has stayed where it was or moved up its own ranking.
+spec fn only_moved_up(before: State, after: State) -> Bool {
+  every id: Text {
+    match (before.requests.row(id), after.requests.row(id)) {
+      (some(previous), some(current)) => current.member_id == previous.member_id
+        and identical(current.choices, previous.choices)
+        and current.awaited_count <= previous.awaited_count
+      (none, none) => true
+      else => false
+    }
+  }
+}
+
+// Each request that has a new place fits in its class, and no earlier one is waiting for that.
+spec fn moved_in_turn(before: State, after: State, now: Moment) -> Bool {
+  every id: Text {
+    if after.place_of(id) is some(class_id) and before.place_of(id) != class_id {
+      after.is_within_limit(class_id) and every other: Text {
+        if after.waits_for(other, class_id, now) { id < other }
+      }
+    }
+  }
+}
+
+// Each class is as it was, or else it's new, and has nobody in it or waiting for it.
+spec fn only_added_empty_classes(before: State, after: State, now: Moment) -> Bool {
+  every id: Text {
+    identical(after.classes.row(id), before.classes.row(id))
+      or (before.classes.row(id) is none
+        and after.headcount(id) == 0
+        and every other: Text { not after.waits_for(other, id, now) })
+  }
+}

@@ -1,0 +1,27 @@
+// Rows for the tests that use a State without a server.
+import time
+import ./class { Details, Places }
+import ./request { Choices }
+
+pub const today = Moment.epoch()
+
+pub fn class_with(places: Places, starts: Moment = today + 24h) -> Class {
+  (day, clock) = (time.date(starts), time.time_of_day(starts))
+  Class { details: Details { title: "A class", day, time: clock, places }, starts }
+}
+
+pub fn request_by(member_id: Str, choices: Choices, holding: Str = "") -> Request {
+  awaited_count = choices.find(holding) else choices.size
+  Request { member_id, made_at: today, choices, awaited_count }
+}
+
+// Ann has the one place in Yoga. Bo has the one in Spin and would prefer Yoga, and Cy is waiting
+// for Yoga too. Barre is empty.
+pub fn sample_state() -> State {
+  var sample = State {}
+  for id in ["yoga", "spin", "barre"] { sample.classes.insert(id, class_with(1)) }
+  sample.requests.insert("1", request_by("ann", ["yoga", "barre"], holding: "yoga"))
+  sample.requests.insert("2", request_by("bo", ["yoga", "spin"], holding: "spin"))
+  sample.requests.insert("3", request_by("cy", ["yoga"]))
+  sample
+}

@@ -1,0 +1,108 @@
+// The waiting lists, and the chain of moves that an open place sets off. A list isn't saved, but is
+// worked out from the requests, so the two can't disagree.
+part of state
+
+pub fn State.places_taken(self, class_id: Str) -> Int {
+  claim result == min(@headcount(class_id), 1 << 50)  // The store counts no higher.
+
+  @requests.count_by(it => it.place, class_id)
+}
+
+// The ids of the requests that are waiting for a class, with the earliest first.
+pub fn State.waiting_list(self, class_id: Str, now: Moment) -> List<Text> {
+  claim every id: Text { result.has(id) == @waits_for(id, class_id, now) }
+  claim every i in 0..result.size {
+    every j in i..result.size { result[i] <= result[j] }
+  }
+
+  hopeful = @requests.all_with_key(it => it.awaited, class_id).keys()
+  hopeful.filter(id => @can_still_move(id, now)).sorted()
+}
+
+fn State.can_still_move(self, request_id: Str, now: Moment) -> Bool {
+  @requests.get(request_id)?.place() is not some(held) or @is_upcoming(held, now)
+}
+
+// The request that a class's open place goes to. It's none if there's no place, or nobody wants it.
+fn State.next_in_line(self, class_id: Str, now: Moment) -> Text? {
+  claim (result is not none) == @wastes_place(class_id, now)
+  claim if result is some(id) {
+    @waits_for(id, class_id, now) and every other: Text {
+      if @waits_for(other, class_id, now) { id <= other }
+    }
+  }
+
+  class = try @classes.get(class_id)
+  if class.starts <= now or @places_taken(class_id) >= class.details.places { return none }
+  @waiting_list(class_id, now).first()
+}
+
+// Moves a request up to an open place, and returns the class that it has left, if any.
+fn State.promote(edit self, request_id: Str, class_id: Str, now: Moment) -> Text? {
+  proved require @has_open_place(class_id, now) and @waits_for(request_id, class_id, now)
+  claim result == (old self).place_of(request_id)
+  claim @place_of(request_id) == class_id and not @waits_for(request_id, class_id, now)
+  claim @requests.differs_only_at(old @requests, request_id) and only_moved_up(old self, self)
+  claim every id: Text {
+    if (old self).is_within_limit(id) { @is_within_limit(id) }
+  }
+
+  claim every id: Text {
+    every other: Text {
+      if @waits_for(other, id, now) { (old self).waits_for(other, id, now) }
+    }
+  }
+
+  claim every id: Text {
+    if @wastes_place(id, now) { (old self).wastes_place(id, now) or result == id }
+  }
+
+  var request = @requests.get(request_id) else panic("a request that's waiting exists")
+  released = request.place()
+  request.awaited_count =
+    request.choices.find(class_id) else panic("it waits for one of its choices")
+  @requests.put(request_id, request)
+  released
+}
+
+// Gives out the open places in these classes, and then each place that's released by doing so,
+// until there's none that anyone wants.
+pub fn State.fill_places(edit self, class_ids: [Text], now: Moment) {
+  claim only_moved_up(old self, self) and moved_in_turn(old self, self, now)
+  claim every id: Text {
+    if (old self).is_within_limit(id) { @is_within_limit(id) }
+  }
+
+  claim every id in class_ids { not @wastes_place(id, now) }
+  claim every mover: Text {
+    if (old self).place_of(mover) is some(left) and @place_of(mover) != left {
+      not @wastes_place(left, now)
+    }
+  }
+
+  var vacancies: List<Text> = class_ids
+  while not vacancies.is_empty() {
+    invariant only_moved_up(old self, self)
+    invariant moved_in_turn(old self, self, now)
+    invariant every id: Text {
+      if (old self).is_within_limit(id) { @is_within_limit(id) }
+    }
+
+    invariant every id in class_ids { vacancies.has(id) or not @wastes_place(id, now) }
+    invariant every mover: Text {
+      if (old self).place_of(mover) is some(left) and @place_of(mover) != left {
+        vacancies.has(left) or not @wastes_place(left, now)
+      }
+    }
+
+    // Each move leaves someone with fewer classes to wait for, so the chain ends.
+    decreases (@requests.sum(request => request.awaited_count), vacancies.size)
+
+    class_id = copy vacancies[0]
+    if @next_in_line(class_id, now) is some(request_id) {
+      if @promote(request_id, class_id, now) is some(released) { vacancies.push(released) }
+    } else {
+      _ = vacancies.remove(0)
+    }
+  }
+}
