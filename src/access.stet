@@ -6,3 +6,30 @@ part of state
 pub fn State.upcoming_classes(self, now: Moment) -> List<(Text, Class)> {
   @classes.all_by(it => it.starts).after(now).to_list()
 }
+
+pub fn State.upcoming_class(self, id: Str, now: Moment) -> Class {
+  class = @classes.get(id) else fail calls.not_found("That class is no longer on the timetable.")
+  if class.starts <= now {
+    fail calls.invalid("{class.details.title} has already started.")
+  }
+
+  class
+}
+
+// The user's own requests, with their ids, from the earliest to the latest.
+pub fn State.own_requests(self, user: User) -> List<(Text, Request)> {
+  claim every (_, request) in result { request.member_id == user.id }
+
+  @requests.all_with_key(it => it.member, user.id).to_list()
+}
+
+pub fn State.own_request(self, user: User, id: Str) -> Request { @request_of(user.id, id) }
+
+// Someone else's request gets the same refusal as one that doesn't exist.
+fn State.request_of(self, member_id: Str, id: Str) -> Request {
+  claim succeeds == (@requests.row(id)?.member_id == member_id)
+  claim if succeeds { identical(@requests.row(id), some(result)) }
+
+  if @requests.get(id) is some(request) and request.member_id == member_id { return request }
+  fail calls.not_found("You have no such request. It may have been withdrawn already.")
+}

@@ -2,8 +2,10 @@ import server/access_test { Customer }
 import server/scenarios { anonymous }
 import server/two_worlds
 import ./account { joined, signed_in }
+import ./classes { details_of, published }
 import ./main { play }
 import ./people { invited }
+import ./requests { ask }
 
 // This fails if a user can see or change what's another's, or use what's only for staff. It finds
 // each export by itself, so keep it when you replace the example. If the app is meant to share
@@ -14,6 +16,7 @@ test "each route keeps users apart" with scenarios {
     :shared("/_calls/account/join"),
     :shared("/_calls/reset/*"),
     :shared("/_calls/timetable/upcoming"),
+    :shared_input("POST /_calls/requests/make", "id"),  // Any member may ask for any class.
   ])
 }
 
@@ -46,6 +49,7 @@ fn set_up_users(name: Str) -> Customer {
   expect signed_out.post("/_calls/sign_out", "").status() == 204
   ((clerk, _), (leaver, leaver_id)) =
     (invited("clerk-{name}", :staff), invited("left-{name}", :staff))
+  _ = ask(user, [published(admin, details_of("Yoga", places: 5))])
   Customer {
     people: [user],
     staff: [copy admin, copy clerk],  // They may see every user's data.

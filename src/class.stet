@@ -28,6 +28,13 @@ pub data Details {
 
 pub data Class { details: Details, starts: Moment }
 
+// Enough to tell a person which class is meant.
+pub data Label { key id: Text, title: Text, day: time.Date, time: time.TimeOfDay }
+
+pub fn Class.label(self, id: Str) -> Label {
+  Label { id, title: @details.title, day: @details.day, time: @details.time }
+}
+
 // Works out when the class starts, and refuses a time that has passed or that never comes.
 pub fn scheduled(details: Details, now: Moment) -> Class {
   claim if succeeds { now < result.starts and identical(result.details, details) }

@@ -1,6 +1,7 @@
 import time
 import server/scenarios { TestClient, wait }
 import ./account { joined, signed_in }
+import ./class { Label }
 import ./main { play }
 import ./timetable
 
@@ -21,9 +22,19 @@ pub fn details_of(
   }
 }
 
-// Returns the class's id.
-pub fn published(staff: TestClient, details: Details) -> Text {
-  copy staff.send(Server.classes.publish(details, 1))[0]
+pub fn published(staff: TestClient, details: Details) -> Label {
+  ids = staff.send(Server.classes.publish(details, 1))
+  Label { id: ids[0], title: details.title, day: details.day, time: details.time }
+}
+
+// Publishes Yoga on Tuesday, Spin on Wednesday and Barre on Thursday, each with one place.
+pub fn three_classes() -> (Label, Label, Label) {
+  admin = signed_in("admin")
+  (
+    published(admin, details_of("Yoga")),
+    published(admin, details_of("Spin", day: "2027-03-03")),
+    published(admin, details_of("Barre", day: "2027-03-04")),
+  )
 }
 
 fn listed(member: TestClient) -> List<Text> {

@@ -2,7 +2,7 @@
 import ../share/choices { max_choices }
 
 // The classes' ids, with the favorite first.
-pub type Choices = List<Text> where 1 <= it.size <= max_choices, "Choose one, two or three classes."
+pub type Choices = List<Text> where 1 <= it.size <= max_choices
 
 // The request is waiting for its first `awaited_count` choices, and holds a place in the next one,
 // if it has another. So there's no way to write down two places, or one that wasn't asked for.

@@ -1,12 +1,14 @@
 // What the server saves. Rows are held in memory, and each change is synced to a log on disk before
 // the reply is sent.
-part access, fairness, rules, waiting_lists
+part access, fairness, requesting, rules, waiting_lists
 
+import calls
+import server/backend { User }
 import server/members
 import server/saved_state
 import server/store
 import ./class { Class }
-import ./request { Request }
+import ./request { Choices, Request }
 import ./roles { Role }
 
 // A form shows the message that follows each `where`.

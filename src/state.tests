@@ -1,7 +1,6 @@
 // Rows for the tests that use a State without a server.
 import time
 import ./class { Details, Places }
-import ./request { Choices }
 
 pub const today = Moment.epoch()
 

@@ -1,10 +1,19 @@
 // The timetable, which is the same for every member.
 import server/backend { Now, User }
-import ./class { Details }
+import ./class { Class, Details, Label }
 import ./state { State }
 
-pub data Listing { key id: Text, details: Details }
+pub data Listing { label: Label, details: Details, taken: Int, waiting: Int }
+
+pub fn listing(db: State, id: Str, saved: Class, now: Moment) -> Listing {
+  Listing {
+    label: saved.label(id),
+    details: saved.details,
+    taken: db.places_taken(id),
+    waiting: db.waiting_list(id, now).size,
+  }
+}
 
 export query upcoming(_: User, db: State, now: Now) -> List<Listing> {
-  db.upcoming_classes(now).map(((id, saved)) => Listing { id, details: saved.details })
+  db.upcoming_classes(now).map(((id, saved)) => listing(db, id, saved, now))
 }

@@ -9,6 +9,6 @@ view TimetableScreen() at "/" in Shell {
   <h1>"Timetable"</h1>
   if @listings.is_empty() { <p class="empty">"No classes have been published yet."</p> }
   <ul class="list">
-    for listing in @listings { <li>{listing.details.title}</li> }
+    for listing in @listings key listing.label.id { <li>{listing.details.title}</li> }
   </ul>
 }

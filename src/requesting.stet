@@ -1,0 +1,30 @@
+// What a member can do to their own requests. Each change ends by filling the places that it opens.
+part of state
+
+// A request is open until its class starts. With no place, it's open until all of its choices have.
+pub fn State.is_open(self, request: Request, now: Moment) -> Bool {
+  if request.place() is some(held) { return @is_upcoming(held, now) }
+  request.choices.any(id => @is_upcoming(id, now))
+}
+
+// Puts a new request at the back of its lists, and returns its id.
+pub fn State.make_request(edit self, edit tx: saved_state.Tx, choices: Choices) -> Text {
+  @check_choices(tx.user_id, choices, tx.now)
+
+  id = tx.new_id()
+  request = Request { member_id: tx.user_id, made_at: tx.now, choices, awaited_count: choices.size }
+  @requests.insert(id, request)
+  @fill_places(choices, tx.now)
+  id
+}
+
+fn State.check_choices(self, member_id: Str, choices: [Text], now: Moment) {
+  theirs = @requests.all_with_key(it => it.member, member_id).values()
+  for rank, id in choices {
+    title = @upcoming_class(id, now).details.title
+    if choices[..rank].has(id) { fail calls.invalid("You've chosen {title} twice.") }
+    if theirs.any(other => other.holds_or_prefers(id) and @is_open(other, now)) {
+      fail calls.invalid("{title} is already in one of your requests.")
+    }
+  }
+}

@@ -1,0 +1,93 @@
+// A member's own requests.
+import calls { Seen }
+import server/backend { Now, Tx, User }
+import ./class { Details, Label }
+import ./request { Choices, Request }
+import ./state { State }
+
+// The first position on a list is 1.
+pub data Turn { position: Int, list_size: Int }
+
+pub type Standing =
+  | held
+  | waiting(Turn)
+  | missed      // No place came in time.
+  | not_needed  // The request holds something better.
+
+// The first choice has the rank 1.
+pub data Choice { key rank: Int, label: Label, details: Details, standing: Standing }
+
+// What a member goes by when they give something up. They may have been moved since they saw it.
+pub data Holding { request_id: Text, place: Label? }
+
+pub data OwnRequest { holding: Holding, made_at: Moment, choices: List<Choice> }
+
+// The open ones are in the order of their classes, and the past ones have the latest first.
+pub data OwnRequests { open: List<OwnRequest>, past: List<OwnRequest> }
+
+const max_past_shown = 10
+
+export query mine(user: User, db: State, now: Now) -> OwnRequests {
+  all = db.own_requests(user).sorted_by(((_, saved)) => class_time(db, saved))
+  open = all.filter(((_, saved)) => db.is_open(saved, now))
+  var past = all.filter(((_, saved)) => not db.is_open(saved, now)).reversed()
+  past.truncate(max_past_shown)
+
+  OwnRequests {
+    open: open.map(((id, saved)) => shown(db, id, saved, now)),
+    past: past.map(((id, saved)) => shown(db, id, saved, now)),
+  }
+}
+
+// When the class that it holds starts, or else its first choice.
+fn class_time(db: State, saved: Request) -> Moment {
+  db.classes.get(saved.place() else saved.choices[0])?.starts else saved.made_at
+}
+
+fn shown(db: State, id: Str, saved: Request, now: Moment) -> OwnRequest {
+  var choices = List<Choice>()
+  for i, class_id in saved.choices {
+    chosen = db.classes.get(class_id) else continue  // Staff can remove one that wasn't needed.
+    choices.push(Choice {
+      rank: i + 1,
+      label: chosen.label(class_id),
+      details: chosen.details,
+      standing: standing_in(db, id, saved, class_id, now),
+    })
+  }
+
+  OwnRequest { holding: holding_of(db, id, saved), made_at: saved.made_at, choices }
+}
+
+fn standing_in(db: State, id: Str, saved: Request, class_id: Str, now: Moment) -> Standing {
+  if saved.place() == class_id { return :held }
+  if not saved.prefers(class_id) { return :not_needed }
+  if not db.is_upcoming(class_id, now) { return :missed }
+
+  list = db.waiting_list(class_id, now)
+  ahead = list.find(id) else return :missed
+  :waiting(Turn { position: ahead + 1, list_size: list.size })
+}
+
+fn holding_of(db: State, request_id: Str, saved: Request) -> Holding {
+  class_id = saved.place() else return Holding { request_id, place: none }
+  Holding { request_id, place: db.classes.get(class_id)?.label(class_id) }
+}
+
+// Takes the classes as the member saw them, so that nobody books one that has since been moved.
+export mutation make(
+  user: User,
+  edit db: State,
+  edit tx: Tx,
+  ranking: Seen<List<Label>>,
+) -> Holding {
+  choices = Choices.of(ranking.value.map(label => copy label.id))
+    else fail calls.invalid("Choose one, two or three classes.")
+  ranking.check_unchanged(
+    choices.map(id => db.upcoming_class(id, tx.now).label(id)),
+    message: "One of those classes has just changed. Check its time, and send your request again.",
+  )
+
+  id = db.make_request(edit tx, choices)
+  holding_of(db, id, db.own_request(user, id))
+}
