@@ -33,3 +33,12 @@ fn State.request_of(self, member_id: Str, id: Str) -> Request {
   if @requests.get(id) is some(request) and request.member_id == member_id { return request }
   fail calls.not_found("You have no such request. It may have been withdrawn already.")
 }
+
+fn State.request_to_change(self, tx: saved_state.Tx, id: Str) -> Request {
+  request = @request_of(tx.user_id, id)
+  if not @is_open(request, tx.now) {
+    fail calls.invalid("That class has started, so it's too late to change this request.")
+  }
+
+  request
+}

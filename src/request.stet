@@ -30,3 +30,17 @@ pub fn Request.is_no_worse_off_than(self, earlier: Request) -> Bool {
     and @choices == earlier.choices
     and @awaited_count <= earlier.awaited_count
 }
+
+// What's left once its member drops a class that it holds or prefers, or none if nothing is.
+// Dropping its place drops the choices below that too, since it has no turn on their lists.
+pub fn Request.without(self, class_id: Str) -> Request? {
+  claim if @place() != class_id { result?.place() == @place() }
+  claim every id: Text {
+    (result?.prefers(id) == true) == (@prefers(id) and id != class_id)
+  }
+
+  var kept = @awaited().filter(id => id != class_id)
+  awaited_count = kept.size
+  if @place() is some(held) and held != class_id { kept.push(held) }
+  Request { ..self, choices: try Choices.of(kept), awaited_count }
+}

@@ -28,3 +28,31 @@ fn State.check_choices(self, member_id: Str, choices: [Text], now: Moment) {
     }
   }
 }
+
+pub fn State.withdraw_request(edit self, tx: saved_state.Tx, id: Str) {
+  // The rules would all hold if nobody could ever withdraw, so this says exactly who can.
+  claim succeeds
+    == ((old @requests).row(id) is some(saved)
+      and saved.member_id == tx.user_id
+      and (old self).is_open(saved, tx.now))
+  claim if succeeds { @requests.row(id) is none }
+
+  request = @request_to_change(tx, id)
+  @requests.remove(id)
+  if request.place() is some(released) { @fill_places([released], tx.now) }
+}
+
+// Leaves one list, or gives up the place. The request keeps its turn on its other lists.
+pub fn State.drop_choice(edit self, tx: saved_state.Tx, id: Str, class_id: Text) {
+  request = @request_to_change(tx, id)
+  if not request.holds_or_prefers(class_id) {
+    fail calls.invalid("That class is no longer part of this request.")
+  }
+
+  match request.without(class_id) {
+    some(rest) => @requests.put(id, rest)
+    none => @requests.remove(id)
+  }
+
+  @fill_places([class_id], tx.now)
+}

@@ -91,3 +91,27 @@ export mutation make(
   id = db.make_request(edit tx, choices)
   holding_of(db, id, db.own_request(user, id))
 }
+
+export mutation withdraw(user: User, edit db: State, edit tx: Tx, seen: Seen<Holding>) {
+  check_still_holding(db, user, seen)
+  db.withdraw_request(tx, seen.value.request_id)
+}
+
+export mutation drop_choice(
+  user: User,
+  edit db: State,
+  edit tx: Tx,
+  seen: Seen<Holding>,
+  class_id: Text,
+) {
+  check_still_holding(db, user, seen)
+  db.drop_choice(tx, seen.value.request_id, class_id)
+}
+
+fn check_still_holding(db: State, user: User, seen: Seen<Holding>) {
+  id = seen.value.request_id
+  seen.check_unchanged(
+    holding_of(db, id, db.own_request(user, id)),
+    message: "Your place has just changed. Check it before you give anything up.",
+  )
+}

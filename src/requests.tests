@@ -109,3 +109,123 @@ test "a request is made once and keeps its turn, even if the server is killed" {
     expect standings(bo) == ["Yoga 1/2"] and standings(cy) == ["Yoga 2/2"]
   })
 }
+
+// ## Giving things up
+
+// What a member sees of their first open request.
+pub fn seen_by(member: TestClient) -> Seen<Holding> {
+  Seen.of(member.send(Server.requests.mine()).open[0].holding)
+}
+
+pub fn cancel(member: TestClient) { member.send(Server.requests.withdraw(seen_by(member))) }
+
+// Ann is in Yoga. Bo is in Spin and prefers Yoga, Cy is in Barre and prefers Spin, and Di has no
+// place and is waiting for Yoga and Barre.
+pub fn chain_of_four(
+  yoga: Label,
+  spin: Label,
+  barre: Label,
+) -> (TestClient, TestClient, TestClient, TestClient) {
+  (
+    asker("ann", [yoga]),
+    asker("bo", [yoga, spin]),
+    asker("cy", [spin, barre]),
+    asker("di", [yoga, barre]),
+  )
+}
+
+test "one cancellation moves a whole chain, even if the server crashes or its disk fails" {
+  play(() => {
+    (yoga, spin, barre) = three_classes()
+    (ann, bo, cy, di) = chain_of_four(yoga, spin, barre)
+    same_call = ann.with_header("idempotency-key", "cancellation")
+    withdrawing = Server.requests.withdraw(seen_by(ann))
+    _ = simulate(() => same_call.post_call(withdrawing))
+    same_call.send(withdrawing)
+
+    expect standings(ann).is_empty()
+    expect standings(bo) == ["Yoga held", "Spin not needed"]
+    expect standings(cy) == ["Spin held", "Barre not needed"]
+    expect standings(di) == ["Yoga 1/1", "Barre held"]
+  })
+}
+
+test "a place goes to the earliest request, even if a later one ranks it higher" {
+  play(() => {
+    (yoga, spin, _) = three_classes()
+    (ann, _) = (asker("ann", [yoga]), asker("bo", [spin]))
+    (cy, di) = (asker("cy", [spin, yoga]), asker("di", [yoga]))
+    cancel(ann)
+    expect standings(cy) == ["Spin 1/1", "Yoga held"] and standings(di) == ["Yoga 1/1"]
+  })
+}
+
+test "a newcomer can't grab a place at the moment that it's given up" {
+  play(() => {
+    simulate(only: [], () => {
+      (yoga, _, _) = three_classes()
+      (ann, bo, cy) = (asker("ann", [yoga]), asker("bo", [yoga]), joined("cy"))
+      withdrawing = Server.requests.withdraw(seen_by(ann))
+      _ = tasks.map_index(2, i => if i == 0 { ann.send(withdrawing) } else { _ = ask(cy, [yoga]) })
+      expect standings(bo) == ["Yoga held"] and standings(cy) == ["Yoga 1/1"]
+    })
+  })
+}
+
+test "leaving one list, or giving up the place, keeps the other turns" {
+  play(() => {
+    (yoga, spin, barre) = three_classes()
+    _ = (asker("ann", [yoga]), asker("bo", [spin]))
+    (cy, di) = (asker("cy", [yoga, spin, barre]), asker("di", [yoga, spin, barre]))
+
+    cy.send(Server.requests.drop_choice(seen_by(cy), yoga.id))
+    expect standings(cy) == ["Spin 1/2", "Barre held"]
+    expect cy.send(Server.requests.drop_choice(seen_by(cy), yoga.id)) fails e
+      and e.message == "That class is no longer part of this request."
+
+    cy.send(Server.requests.drop_choice(seen_by(cy), barre.id))
+    expect standings(cy) == ["Spin 1/2"]
+    expect standings(di) == ["Yoga 1/1", "Spin 2/2", "Barre held"]
+
+    cy.send(Server.requests.drop_choice(seen_by(cy), spin.id))
+    expect cy.send(Server.requests.mine()) == OwnRequests { open: [], past: [] }
+  })
+}
+
+test "a screen that's out of date can't give up a place that it doesn't show" {
+  play(() => {
+    (yoga, spin, barre) = three_classes()
+    (ann, bo, _, _) = chain_of_four(yoga, spin, barre)
+    in_spin = seen_by(bo)
+    cancel(ann)
+    giving_up =
+      each(Server.requests.withdraw(in_spin), Server.requests.drop_choice(in_spin, yoga.id))
+    expect bo.send(giving_up) fails e and e.message.contains("Your place has just changed")
+    expect standings(bo) == ["Yoga held", "Spin not needed"]
+  })
+}
+
+test "neither another member nor the staff can withdraw or change a request" {
+  play(() => {
+    (yoga, _, _) = three_classes()
+    ann = asker("ann", [yoga])
+    anns = seen_by(ann)
+    giving_up = each(Server.requests.withdraw(anns), Server.requests.drop_choice(anns, yoga.id))
+    for other in [joined("bo"), signed_in("admin")] {
+      expect other.send(giving_up) fails e and e.kind is :not_found
+    }
+
+    expect standings(ann) == ["Yoga held"]
+  })
+}
+
+test "a place can't be given up once its class has started" {
+  play(() => {
+    (yoga, _, _) = three_classes()
+    ann = asker("ann", [yoga])
+    anns = seen_by(ann)
+    wait(33h)
+    giving_up = each(Server.requests.withdraw(anns), Server.requests.drop_choice(anns, yoga.id))
+    expect ann.send(giving_up) fails e and e.message.contains("too late")
+  })
+}
