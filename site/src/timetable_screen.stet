@@ -1,14 +1,87 @@
-// The first screen, which lists the classes that haven't started.
-import ../../src/timetable
+// The first screen, which lists the classes that haven't started, a week at a time.
+import locale
+import time
+import widgets/tabs
+import ../../src/requests { OwnRequest, Standing }
+import ../../src/timetable { Listing }
+import ./class_parts { Availability, StaffNote, StandingBadge }
 import ./layout { Shell }
+import ./words
 
-view TimetableScreen() at "/" in Shell {
+view TimetableScreen(edit week: time.Date? = none) at "/" in Shell {
   live listings = await Server.timetable.upcoming()
+  live mine = await Server.requests.mine()
+  live standings = standings_by_class(@mine.open)
+
+  live mondays = distinct(@listings.map(it => it.label.day.monday()))
+  live monday = if @week is some(week) and @mondays.has(week) { @week } else { @mondays.first() }
+  live shown = @listings.filter(it => it.label.day.monday() == @monday)
 
   <title>"Timetable"</title>
-  <h1>"Timetable"</h1>
-  if @listings.is_empty() { <p class="empty">"No classes have been published yet."</p> }
-  <ul class="list">
-    for listing in @listings key listing.label.id { <li>{listing.details.title}</li> }
-  </ul>
+  <hgroup>
+    <h1>"Timetable"</h1>
+    <p>"Rank up to three classes. You get the best that has room, and move up as places open."</p>
+  </hgroup>
+  if @monday is some(monday) {
+    <div class="timetable">
+      <div>
+        <tabs.Tabs
+          id="weeks"
+          aria-label="Weeks"
+          items={@mondays}
+          selected={monday}
+          on.select={@week = value}
+        >
+          view label(day) { "Week of {locale.date(day, :month_and_day)}" }
+        </tabs.Tabs>
+        <tabs.Panel id="weeks">
+          for day in distinct(@shown.map(it => it.label.day)) key day.day_number() {
+            <h2>
+              {locale.date(day, :weekday)}" "
+              <span class="muted">{locale.date(day, :month_and_day)}</span>
+            </h2>
+            <ul class="day">
+              for listing in @shown if listing.label.day == day key listing.label.id {
+                <ClassRow listing={listing}>
+                  if @standings.get(listing.label.id) is some(standing) {
+                    <StandingBadge standing={standing}/>
+                  }
+                </ClassRow>
+              }
+            </ul>
+          }
+        </tabs.Panel>
+      </div>
+    </div>
+  } else {
+    <p class="empty">"There are no classes coming up."</p>
+  }
+}
+
+view ClassRow(listing: Listing, children: view()) {
+  <li>
+    <time>{locale.time(listing.label.time)}</time>
+    <div class="about">
+      <strong>{listing.label.title}</strong>
+      <small class="muted">{words.particulars(listing.details)}</small>
+      <StaffNote note={listing.details.note}/>
+    </div>
+    <div class="room"><Availability listing={listing}/></div>
+    <div class="action">children()</div>
+  </li>
+}
+
+fn distinct(days: [time.Date]) -> List<time.Date> {
+  var found = List<time.Date>()
+  for day in days.sorted() {
+    if found.last() != day { found.push(day) }
+  }
+
+  found
+}
+
+// Has only the classes that the member holds or is waiting for, since they may ask for any other.
+fn standings_by_class(open: [OwnRequest]) -> Map<Text, Standing> {
+  choices = open.flat_map(it => copy it.choices).filter(it => it.standing is :held | :waiting(_))
+  Map.of(choices, choice => (choice.label.id, choice.standing))
 }

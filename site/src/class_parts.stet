@@ -1,0 +1,43 @@
+// The pieces that describe a class, on several screens.
+import icons { Icon }
+import ../../src/requests { Standing }
+import ../../src/timetable { Listing }
+import ./words
+
+// How full a class is, in words and as a bar.
+pub view Availability(listing: Listing) {
+  live places = listing.details.places
+  live left = @places - listing.taken
+
+  <div class="availability" class.full={@left == 0}>
+    <span>
+      if @left > 0 {
+        "{@left} of {@places} left"
+      } else if listing.waiting > 0 {
+        "Full · {listing.waiting} waiting"
+      } else {
+        "Full"
+      }
+    </span>
+    <div class="bar" aria-hidden="true">
+      <div style.width="{100 * listing.taken / @places}%"></div>
+    </div>
+  </div>
+}
+
+pub view StandingBadge(standing: Standing) {
+  match standing {
+    :held => <span class="badge success"><Icon name={icons.check}/>"Your place"</span>
+    :waiting(turn) => <span class="badge warning">
+      "{words.ordinal(turn.position)} of {turn.list_size} waiting"
+    </span>
+    :missed => <span class="badge">"No place came in time"</span>
+    :not_needed => <span class="badge">"Not needed"</span>
+  }
+}
+
+pub view StaffNote(note: Str) {
+  if not note.is_blank() {
+    <p class="staff-note"><Icon name={icons.info}/>{note}</p>
+  }
+}
