@@ -15,3 +15,10 @@ fieldset[name=code] { display: contents }
 .account > a { display: flex; align-items: center; gap: 0.5rem; min-width: 0; color: inherit; text-decoration: none }
 .account .wide-only { overflow: hidden; text-overflow: ellipsis; white-space: nowrap }
 .short-form { max-width: 28rem }
+
+/* A choice's number in a ranking. */
+.rank {
+  display: inline-grid; flex: none; place-items: center; width: 1.6rem; height: 1.6rem;
+  border-radius: 50%; font-size: 0.85em; font-weight: 700;
+  background: color-mix(in oklab, var(--primary) 14%, transparent); color: var(--primary-text);
+}

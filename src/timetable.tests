@@ -1,9 +1,9 @@
 import test_tabs { BrowserTab, css }
-import server/scenarios { anonymous, becomes_true }
+import server/scenarios { anonymous, becomes_true, wait }
 import ./account { joined, signed_in }
 import ./classes { details_of, published, three_classes }
 import ./main { play }
-import ./requests { asker, cancel }
+import ./requests { ask, asker, cancel, standings }
 
 with scenarios
 
@@ -54,5 +54,71 @@ test "the timetable follows how full each class is, and where the member stands"
     cancel(ann)
     expect becomes_true(5s, () => tab.is_visible("2nd of 3 waiting"))
     expect read_all(tab, ".availability")[..2] == ["Full · 3 waiting", "1 of 1 left"]
+  })
+}
+
+// ## Ranking
+
+pub const yoga_name = "Yoga (Tue, Mar 2, 6:00 PM)"
+pub const spin_name = "Spin (Wed, Mar 3, 6:00 PM)"
+pub const barre_name = "Barre (Thu, Mar 4, 6:00 PM)"
+
+test "a member ranks three classes, and gets what the tray forecast" with test_tabs {
+  play(() => {
+    ((yoga, _, _), cy) = (three_classes(), joined("cy"))
+    _ = published(signed_in("admin"), details_of("Boxing"))
+    _ = (asker("ann", [yoga]), asker("bo", [yoga]))
+
+    tab = cy.open_tab("/")
+    for name in [yoga_name, barre_name, spin_name] { tab.click("Choose {name}") }
+    expect tab.is_disabled("Choose Boxing (Tue, Mar 2, 6:00 PM)")
+    expect read_all(tab, ".day button") == ["1st choice", "Choose", "3rd choice", "2nd choice"]
+    expect read_all(tab, ".forecast")
+      == ["You'd be 2nd on the list", "Yours right away", "A backup, if those above fill first"]
+
+    tab.click("Send request")
+    expect tab.has_text(css(".toast"), "You have a place in {barre_name}.")
+    expect standings(cy) == ["Yoga 2/2", "Barre held", "Spin not needed"]
+  })
+}
+
+test "a ranking can be reordered and cut down before it's sent" with test_tabs {
+  play(() => {
+    (_, ann) = (three_classes(), joined("ann"))
+    tab = ann.open_tab("/")
+    for name in [yoga_name, spin_name, barre_name] { tab.click("Choose {name}") }
+    tab.click("Remove {spin_name}")
+    tab.press_in(css(".tray li:last-child button[aria-label^=Move]"), "space")
+    tab.press("up")
+    tab.press("space")
+    expect read_all(tab, ".tray strong") == ["Barre", "Yoga"]
+    tab.click("Send request")
+    expect standings(ann) == ["Barre held", "Yoga not needed"]
+  })
+}
+
+test "of two people who both see the last place, the second is told that they're waiting"
+    with test_tabs {
+  play(() => {
+    ((yoga, _, _), ann, bo) = (three_classes(), joined("ann"), joined("bo"))
+    tab = bo.open_tab("/")
+    tab.click("Choose {yoga_name}")
+    tab.set_network(:late_request(2s))
+    tab.click("Send request")
+    ask(ann, [yoga])
+    expect becomes_true(10s, () => tab.is_visible("You're on the waiting list."))
+    expect standings(bo) == ["Yoga 1/1"]
+  })
+}
+
+test "a request is made once, whatever the network does" with test_tabs {
+  play(() => {
+    (_, ann) = (three_classes(), joined("ann"))
+    tab = ann.open_tab("/")
+    tab.click("Choose {yoga_name}")
+    tab.set_network(each(:lost_request(1), :lost_reply(1), :repeat(5s)))
+    tab.click("Send request")
+    wait(45s)
+    expect standings(ann) == ["Yoga held"] and not tab.is_visible("Send request")
   })
 }

@@ -12,10 +12,15 @@ li {
   padding: 0.75rem 1rem;
 }
 li + li { border-top: 1px solid var(--border) }
+li.chosen { background: color-mix(in oklab, var(--primary) 7%, transparent) }
 time { grid-area: time; font-weight: 600; font-variant-numeric: tabular-nums; white-space: nowrap; color: var(--primary-text) }
 .about { grid-area: about; display: grid; overflow-wrap: anywhere }
 .room { grid-area: room }
 .action { grid-area: action; justify-self: end }
+
+@media (width >= 72rem) {
+  .timetable { grid-template-columns: minmax(0, 1fr) 20rem }
+}
 
 @media (width < 40rem) {
   li { grid-template: "about time" "room action" / minmax(0, 1fr) auto }

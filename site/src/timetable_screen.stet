@@ -2,10 +2,13 @@
 import locale
 import time
 import widgets/tabs
+import ../../share/choices { max_choices }
+import ../../src/class { Label }
 import ../../src/requests { OwnRequest, Standing }
 import ../../src/timetable { Listing }
 import ./class_parts { Availability, StaffNote, StandingBadge }
 import ./layout { Shell }
+import ./ranking_tray { RankingTray }
 import ./words
 
 view TimetableScreen(edit week: time.Date? = none) at "/" in Shell {
@@ -16,6 +19,13 @@ view TimetableScreen(edit week: time.Date? = none) at "/" in Shell {
   live mondays = distinct(@listings.map(it => it.label.day.monday()))
   live monday = if @week is some(week) and @mondays.has(week) { @week } else { @mondays.first() }
   live shown = @listings.filter(it => it.label.day.monday() == @monday)
+
+  // A class drops out of the ranking if it starts, is removed, or is asked for in another tab.
+  var picked: List<Text> = []
+  live ranked = @picked
+    .filter(id => not @standings.has(id))
+    .filter_map(id => copy @listings.first_where(it => it.label.id == id))
+  live ranked_ids = @ranked.map(it => copy it.label.id)
 
   <title>"Timetable"</title>
   <hgroup>
@@ -42,9 +52,15 @@ view TimetableScreen(edit week: time.Date? = none) at "/" in Shell {
             </h2>
             <ul class="day">
               for listing in @shown if listing.label.day == day key listing.label.id {
-                <ClassRow listing={listing}>
+                <ClassRow listing={listing} is_chosen={@ranked_ids.has(listing.label.id)}>
                   if @standings.get(listing.label.id) is some(standing) {
                     <StandingBadge standing={standing}/>
+                  } else {
+                    <ChooseButton
+                      label={listing.label}
+                      ranked_ids={@ranked_ids}
+                      on.change={@picked = value}
+                    />
                   }
                 </ClassRow>
               }
@@ -52,14 +68,15 @@ view TimetableScreen(edit week: time.Date? = none) at "/" in Shell {
           }
         </tabs.Panel>
       </div>
+      <RankingTray ranked={@ranked} on.change={@picked = value}/>
     </div>
   } else {
     <p class="empty">"There are no classes coming up."</p>
   }
 }
 
-view ClassRow(listing: Listing, children: view()) {
-  <li>
+view ClassRow(listing: Listing, is_chosen: Bool, children: view()) {
+  <li class.chosen={is_chosen}>
     <time>{locale.time(listing.label.time)}</time>
     <div class="about">
       <strong>{listing.label.title}</strong>
@@ -69,6 +86,26 @@ view ClassRow(listing: Listing, children: view()) {
     <div class="room"><Availability listing={listing}/></div>
     <div class="action">children()</div>
   </li>
+}
+
+view ChooseButton(label: Label, ranked_ids: List<Text>, on.change: List<Text>) {
+  live rank = ranked_ids.find(label.id)
+
+  fn toggle() {
+    var ids = ranked_ids.filter(id => id != label.id)
+    if @rank is none { ids.push(label.id) }
+    on.change(ids)
+  }
+
+  <button
+    class="small"
+    aria-label="Choose {words.full_name(label)}"
+    aria-pressed={@rank is not none}
+    disabled={@rank is none and ranked_ids.size >= max_choices}
+    on.click={toggle()}
+  >
+    if @rank is some(rank) { "{words.ordinal(rank + 1)} choice" } else { "Choose" }
+  </button>
 }
 
 fn distinct(days: [time.Date]) -> List<time.Date> {
