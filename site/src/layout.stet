@@ -34,6 +34,9 @@ pub view Shell(children: view()) in Layout {
       <a class="brand" href="/"><Icon name={icons.chevrons_up}/>"Next Up"</a>
       <nav>
         <NavLink href="/" section=""><Icon name={icons.calendar_days}/>"Timetable"</NavLink>
+        <NavLink href="/requests" section="requests">
+          <Icon name={icons.list_ordered}/>"My requests"
+        </NavLink>
         if @is_staff {
           <NavLink href="/people" section="people"><Icon name={icons.users}/>"People"</NavLink>
         }

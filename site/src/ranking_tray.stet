@@ -1,6 +1,7 @@
 // The request that a member is putting together, beside the timetable.
 import calls
 import icons { Icon }
+import router
 import extra/sortable { Sortable }
 import widgets/toasts
 import ../../src/requests
@@ -20,7 +21,7 @@ pub view RankingTray(ranked: List<Listing>, on.change: List<Text>) {
       none => toasts.show("You're on the waiting list.")
     }
 
-    await on.change([])
+    router.push("/requests")
   }
 
   fn move(dragged: sortable.Move<Text>) {

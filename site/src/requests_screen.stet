@@ -1,0 +1,137 @@
+// A member's own requests, with their place and their position on each list.
+import calls
+import locale
+import widgets/dialog
+import ../../src/class { Label }
+import ../../src/requests { Choice, OwnRequest }
+import ./class_parts { StaffNote, StandingBadge }
+import ./layout { Shell }
+import ./words
+
+view RequestsScreen() at "/requests" in Shell {
+  live mine = await Server.requests.mine()
+
+  <title>"My requests"</title>
+  <hgroup>
+    <h1>"My requests"</h1>
+    <p>"Each request holds one place. It's yours until you give it up or get a better one."</p>
+  </hgroup>
+  <div class="columns">
+    <div class="wide stack">
+      if @mine.open.is_empty() {
+        <div class="empty">
+          <p>"You have no open requests."</p>
+          <a class="button primary" href="/">"Choose classes"</a>
+        </div>
+      }
+      for request in @mine.open key request.holding.request_id { <RequestCard request={request}/> }
+      if not @mine.past.is_empty() { <PastRequests past={@mine.past}/> }
+    </div>
+  </div>
+}
+
+view RequestCard(request: OwnRequest) {
+  live decision = calls.deciding_on(request.holding)
+  live is_waiting = request.choices.any(it => it.standing is :waiting(_))
+
+  fn withdraw() {
+    loss = match request.holding.place {
+      some(place) => "You'll give up your place in {words.full_name(place)}."
+      none => "You'll leave its waiting lists."
+    }
+
+    detail = "{loss} If you ask again, you'll start at the back."
+    if await dialog.confirm(
+      "Withdraw this request?",
+      detail,
+      accept: "Withdraw",
+      decline: "Keep it",
+      is_destructive: true,
+    ) {
+      await Server.requests.withdraw(@decision.seen)
+    }
+  }
+
+  fn drop(label: Label, question: Str, accept: Str) {
+    detail = "This can't be undone. You'll keep your turn on any other list."
+    if await dialog.confirm(question, detail, accept: accept, is_destructive: true) {
+      await Server.requests.drop_choice(@decision.seen, label.id)
+    }
+  }
+
+  <article class="card request" class.placed={request.holding.place is not none}>
+    <hgroup>
+      if request.holding.place is some(place) {
+        <h2>"You're in {place.title}"</h2>
+        <p>{words.when(place)}</p>
+      } else {
+        <h2>"No place yet"</h2>
+        <p>"You'll be given one as soon as your turn comes."</p>
+      }
+    </hgroup>
+    <ol>
+      for choice in request.choices {
+        name = words.full_name(choice.label)
+        <ChoiceRow choice={choice}>
+          if choice.standing is :waiting(_) and request.choices.size > 1 {
+            <button
+              class="link"
+              aria-label="Leave list for {name}"
+              on.click={await drop(choice.label, "Stop waiting for {name}?", "Leave the list")}
+            >
+              "Leave list"
+            </button>
+          } else if choice.standing is :held and @is_waiting {
+            <button
+              class="link"
+              aria-label="Give up {name}"
+              on.click={await drop(choice.label, "Give up your place in {name}?", "Give it up")}
+            >
+              "Give up"
+            </button>
+          }
+        </ChoiceRow>
+      }
+    </ol>
+    <footer class="row">
+      <small class="muted">"Requested {locale.date_time(request.made_at)}"</small>
+      <button
+        class="small end"
+        aria-label="Withdraw request for {titles(request)}"
+        on.click={await withdraw()}
+      >
+        "Withdraw request"
+      </button>
+    </footer>
+  </article>
+}
+
+view ChoiceRow(choice: Choice, children: view()) {
+  <li class.passed={choice.standing is :missed | :not_needed}>
+    <span class="rank">"{choice.rank}"</span>
+    <div class="about">
+      <strong>{choice.label.title}</strong>
+      <small class="muted">
+        "{words.when(choice.label)} · {words.particulars(choice.details)}"
+      </small>
+      <StaffNote note={choice.details.note}/>
+    </div>
+    <div class="standing"><StandingBadge standing={choice.standing}/> children()</div>
+  </li>
+}
+
+view PastRequests(past: List<OwnRequest>) {
+  <h2 class="past-heading">"Past requests"</h2>
+  <ul class="list past">
+    for request in past key request.holding.request_id {
+      match request.holding.place {
+        some(place) => <li>"You had a place in {words.full_name(place)}."</li>
+        none => <li class="muted">"No place came in time for {titles(request)}."</li>
+      }
+    }
+  </ul>
+}
+
+fn titles(request: OwnRequest) -> Text {
+  locale.list(request.choices.map(it => copy it.label.title), :disjunction)
+}

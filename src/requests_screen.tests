@@ -1,0 +1,94 @@
+import test_tabs { css }
+import server/scenarios { becomes_true, wait }
+import ./account { joined }
+import ./classes { three_classes }
+import ./main { play }
+import ./requests { ask, asker, cancel, chain_of_four, standings }
+import ./timetable { barre_name, read_all, spin_name, yoga_name }
+
+with scenarios, test_tabs
+
+test "a member sees their place and their positions, and watches the chain move them" {
+  play(() => {
+    (yoga, spin, barre) = three_classes()
+    (ann, _, _, di) = chain_of_four(yoga, spin, barre)
+    asker("ed", [yoga])
+    tab = di.open_tab("/requests")
+    expect read_all(tab, ".request h2") == ["No place yet"]
+    expect read_all(tab, ".request .rank") == ["1", "2"]
+    expect read_all(tab, ".request strong") == ["Yoga", "Barre"]
+    expect read_all(tab, ".request .badge") == ["2nd of 3 waiting", "1st of 1 waiting"]
+
+    anns_tab = ann.open_tab("/requests")
+    anns_tab.click("Withdraw request for Yoga")
+    expect anns_tab.has_text(css("dialog"), "You'll give up your place in {yoga_name}.")
+    anns_tab.click("Keep it")
+    expect standings(ann) == ["Yoga held"]
+    anns_tab.click("Withdraw request for Yoga")
+    anns_tab.click("Withdraw")
+    expect anns_tab.is_visible("You have no open requests.")
+
+    expect becomes_true(5s, () => tab.is_visible("You're in Barre"))
+    expect read_all(tab, ".request hgroup p") == ["Thu, Mar 4, 6:00 PM"]
+    expect read_all(tab, ".request .badge") == ["1st of 2 waiting", "Your place"]
+  })
+}
+
+test "a member leaves one list, and then gives up their place but goes on waiting" {
+  play(() => {
+    (yoga, spin, barre) = three_classes()
+    _ = (asker("ann", [yoga]), asker("bo", [spin]))
+    cy = asker("cy", [yoga, spin, barre])
+    tab = cy.open_tab("/requests")
+    tab.click("Leave list for {spin_name}")
+    tab.click("Leave the list")
+    expect standings(cy) == ["Yoga 1/1", "Barre held"]
+    wait(1s)
+    tab.click("Give up {barre_name}")
+    tab.click("Give it up")
+    expect standings(cy) == ["Yoga 1/1"] and tab.is_visible("No place yet")
+  })
+}
+
+test "a member who is moved up while they confirm doesn't lose the new place" {
+  play(() => {
+    (yoga, spin, barre) = three_classes()
+    (ann, bo, _, _) = chain_of_four(yoga, spin, barre)
+    tab = bo.open_tab("/requests")
+    is_withdrawing = each(true, false)
+    tab.click(
+      if is_withdrawing {
+        "Withdraw request for Yoga or Spin"
+      } else {
+        "Leave list for {yoga_name}"
+      }
+    )
+    cancel(ann)
+    wait(5s)
+    if is_withdrawing {
+      tab.click("Withdraw")
+      expect tab.has_text(css("body"), "has changed since")
+    } else {
+      expect tab.has_text(css("body"), "This page changed before you could answer")
+    }
+
+    expect standings(bo) == ["Yoga held", "Spin not needed"]
+  })
+}
+
+test "open requests have the soonest first, and past ones the latest" {
+  play(() => {
+    ((yoga, spin, barre), bo) = (three_classes(), joined("bo"))
+    asker("ann", [spin])
+    for label in [barre, yoga, spin] { ask(bo, [label]) }
+    tab = bo.open_tab("/requests")
+    expect read_all(tab, ".request h2") == ["You're in Yoga", "No place yet", "You're in Barre"]
+    tab.close()
+
+    wait(57h)
+    later = bo.open_tab("/requests")
+    expect read_all(later, ".request h2") == ["You're in Barre"]
+    expect read_all(later, ".past li")
+      == ["No place came in time for Spin.", "You had a place in {yoga_name}."]
+  })
+}
