@@ -74,7 +74,7 @@ test "a member ranks three classes, and gets what the tray forecast" with test_t
     expect tab.is_disabled("Choose Boxing (Tue, Mar 2, 6:00 PM)")
     expect read_all(tab, ".day button") == ["1st choice", "Choose", "3rd choice", "2nd choice"]
     expect read_all(tab, ".forecast")
-      == ["You'd be 2nd on the list", "Yours right away", "A backup, if those above fill first"]
+      == ["You'd be 2nd on the list", "Yours right away", "Only if those above fill up"]
 
     tab.click("Send request")
     expect tab.has_text(css(".toast"), "You have a place in {barre_name}.")

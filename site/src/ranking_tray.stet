@@ -69,7 +69,7 @@ pub view RankingTray(ranked: List<Listing>, on.change: List<Text>) {
 // What would become of one choice if the request were sent now.
 view Forecast(listing: Listing, above: [Listing]) {
   if above.any(has_room) {
-    <small class="forecast muted">"A backup, if those above fill first"</small>
+    <small class="forecast muted">"Only if those above fill up"</small>
   } else if has_room(listing) {
     <small class="forecast success">"Yours right away"</small>
   } else {

@@ -1,6 +1,5 @@
 .timetable { display: grid; grid-template-columns: minmax(0, 1fr); gap: 2rem; align-items: start }
 h2 { margin: 1.5rem 0 0.5rem; font-size: 1.05rem }
-h2:first-child { margin-top: 0.5rem }
 h2 > span { font-weight: 400 }
 
 .day { margin: 0; padding: 0; list-style: none; border: 1px solid var(--border); border-radius: var(--radius); background: var(--card); overflow: hidden }
@@ -17,6 +16,7 @@ time { grid-area: time; font-weight: 600; font-variant-numeric: tabular-nums; wh
 .about { grid-area: about; display: grid; overflow-wrap: anywhere }
 .room { grid-area: room }
 .action { grid-area: action; justify-self: end }
+button[aria-pressed=true] { background: var(--primary); color: var(--primary-foreground) }
 
 @media (width >= 72rem) {
   .timetable { grid-template-columns: minmax(0, 1fr) 20rem }
