@@ -22,3 +22,6 @@ fieldset[name=code] { display: contents }
   border-radius: 50%; font-size: 0.85em; font-weight: 700;
   background: color-mix(in oklab, var(--primary) 14%, transparent); color: var(--primary-text);
 }
+
+.class-dialog { width: 36rem }
+.fields { display: grid; grid-template-columns: repeat(auto-fit, minmax(8.5rem, 1fr)); gap: 1rem }

@@ -7,6 +7,7 @@ import ./classes
 import ./people
 import ./requests
 import ./reset
+import ./rosters
 import ./state { database }
 import ./timetable
 
@@ -24,6 +25,7 @@ pub fn add(edit router: backend.Router) {
   people.add_routes(edit router)
   requests.add_routes(edit router)
   reset.add_routes(edit router)
+  rosters.add_routes(edit router)
   timetable.add_routes(edit router)
   backend.add_sign_out(edit router, database)
   router.background(() => account_mail.send_codes(database))

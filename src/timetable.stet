@@ -10,7 +10,7 @@ pub fn listing(db: State, id: Str, saved: Class, now: Moment) -> Listing {
     label: saved.label(id),
     details: saved.details,
     taken: db.places_taken(id),
-    waiting: db.waiting_list(id, now).size,
+    waiting: if now < saved.starts { db.waiting_list(id, now).size } else { 0 },
   }
 }
 

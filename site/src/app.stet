@@ -4,6 +4,7 @@ import calls { CallError }
 import site
 import ./layout { Plain }
 import ./account_screen
+import ./classes_screen
 import ./people_screen
 import ./requests_screen
 import ./reset_screens

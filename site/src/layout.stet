@@ -38,6 +38,9 @@ pub view Shell(children: view()) in Layout {
           <Icon name={icons.list_ordered}/>"My requests"
         </NavLink>
         if @is_staff {
+          <NavLink href="/classes" section="classes">
+            <Icon name={icons.clipboard_list}/>"Classes"
+          </NavLink>
           <NavLink href="/people" section="people"><Icon name={icons.users}/>"People"</NavLink>
         }
       </nav>

@@ -1,0 +1,72 @@
+// The dialogs in which staff enter a class.
+import editing { Draft }
+import locale
+import widgets/combobox
+import widgets/dialog
+import widgets/toasts
+import ../../src/class { Details }
+import ../../src/classes
+import ./layout { Field }
+
+pub view PublishDialog(on.close) {
+  var draft =
+    Draft<Details>.blank().preset((edit new) => new.zone.set(locale.zone_name() else "UTC"))
+
+  <dialog.Dialog aria-label="Publish a class" class="class-dialog" on.close={on.close()}>
+    <form
+      edits={edit @draft}
+      key={1}
+      on.submit={
+        ids = await Server.classes.publish(form)
+        toasts.show("Published {ids.size.with_noun("class", "classes")}.", kind: :success)
+        on.close()
+      }
+    >
+      <h2>"Publish a class"</h2>
+      <ClassFields draft={edit @draft}>
+        <Field label="Weeks in a row" name="weeks" type="number" value="1" required/>
+      </ClassFields>
+      <footer>
+        <button type="button" on.click={on.close()}>"Cancel"</button>
+        <button class="primary">"Publish"</button>
+      </footer>
+    </form>
+  </dialog.Dialog>
+}
+
+// Any children go beside the time zone.
+view ClassFields(edit draft: Draft<Details>, children: view()) {
+  live zones = Server.classes.zones_like(@draft.zone.text())
+
+  <div class="fields">
+    <Field label="Name" value={edit @draft.title} required autofocus/>
+    <Field label="Places" type="number" value={edit @draft.places} required/>
+  </div>
+  <div class="fields">
+    <Field label="Instructor" value={edit @draft.instructor}/>
+    <Field label="Room" value={edit @draft.room}/>
+  </div>
+  <div class="fields">
+    <Field label="Date" type="date" value={edit @draft.day} required/>
+    <Field label="Starts at" type="time" value={edit @draft.time} required/>
+    <Field label="Minutes" type="number" value={edit @draft.minutes} required/>
+  </div>
+  <div class="fields">
+    <div>
+      <label>
+        "Time zone"
+        <combobox.Combobox
+          text={@draft.zone.text()}
+          options={@zones else []}
+          form-part={edit @draft.zone}
+          on.input={editing.enter(edit @draft.zone, value)}
+          on.pick={editing.enter(edit @draft.zone, value)}
+        >
+          view row(name) { {name} }
+        </combobox.Combobox>
+      </label>
+    </div>
+    children()
+  </div>
+  <div><label>"Note for members" <textarea value={edit @draft.note}></textarea></label></div>
+}
