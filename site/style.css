@@ -25,3 +25,9 @@ fieldset[name=code] { display: contents }
 
 .class-dialog { width: 36rem }
 .fields { display: grid; grid-template-columns: repeat(auto-fit, minmax(8.5rem, 1fr)); gap: 1rem }
+
+.person { display: inline-flex; align-items: center; gap: 0.6rem; vertical-align: middle }
+
+@media print {
+  .screen-only { display: none }
+}

@@ -2,13 +2,20 @@
 // test the caller themselves.
 part of state
 
-// Every member may see every class. These are in the order that they start, with their ids.
+// ## Classes
+// Every member may see every class.
+
+// These are in the order that they start, with their ids.
 pub fn State.upcoming_classes(self, now: Moment) -> List<(Text, Class)> {
   @classes.all_by(it => it.starts).after(now).to_list()
 }
 
+pub fn State.class(self, id: Str) -> Class {
+  @classes.get(id) else fail calls.not_found("That class is no longer on the timetable.")
+}
+
 pub fn State.upcoming_class(self, id: Str, now: Moment) -> Class {
-  class = @classes.get(id) else fail calls.not_found("That class is no longer on the timetable.")
+  class = @class(id)
   if class.starts <= now {
     fail calls.invalid("{class.details.title} has already started.")
   }
@@ -16,7 +23,9 @@ pub fn State.upcoming_class(self, id: Str, now: Moment) -> Class {
   class
 }
 
-// The user's own requests, with their ids, from the earliest to the latest.
+// ## A member's own rows
+
+// The user's requests, with their ids, from the earliest to the latest.
 pub fn State.own_requests(self, user: User) -> List<(Text, Request)> {
   claim every (_, request) in result { request.member_id == user.id }
 
@@ -41,4 +50,22 @@ fn State.request_to_change(self, tx: saved_state.Tx, id: Str) -> Request {
   }
 
   request
+}
+
+// ## For staff
+// Only the server library can make a `Staff`, and it does so only for an export that staff call.
+
+// The requests that hold a place in a class, with their ids, from the earliest to the latest.
+pub fn State.requests_in(self, _: Staff, class_id: Str) -> List<(Text, Request)> {
+  @requests.all_with_key(it => it.place, class_id).to_list()
+}
+
+// Those that are waiting for it, in the order of their turns.
+pub fn State.requests_waiting_for(
+  self,
+  _: Staff,
+  class_id: Str,
+  now: Moment,
+) -> List<(Text, Request)> {
+  @requests.get_all(@waiting_list(class_id, now))
 }

@@ -70,8 +70,7 @@ fn standing_in(db: State, id: Str, saved: Request, class_id: Str, now: Moment) -
 }
 
 fn holding_of(db: State, request_id: Str, saved: Request) -> Holding {
-  class_id = saved.place() else return Holding { request_id, place: none }
-  Holding { request_id, place: db.classes.get(class_id)?.label(class_id) }
+  Holding { request_id, place: db.place_label(saved) }
 }
 
 // Takes the classes as the member saw them, so that nobody books one that has since been moved.

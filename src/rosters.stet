@@ -1,5 +1,8 @@
-// What staff see of the classes.
+// What staff see of the classes, and of the people in them.
 import server/backend { Now, Staff }
+import ./account
+import ./class { Label }
+import ./request { Request }
 import ./state { State }
 import ./timetable { Listing }
 
@@ -14,4 +17,41 @@ export query overview(_: Staff, db: State, now: Now) -> Overview {
     upcoming: db.upcoming_classes(now).map(((id, saved)) => timetable.listing(db, id, saved, now)),
     past: past.map(((id, saved)) => timetable.listing(db, id, saved, now)),
   }
+}
+
+// Someone who is in a class or waiting for it. `rank` is 1 if it's their first choice.
+pub data Entry {
+  request_id: Text,
+  name: Text,
+  rank: Int,
+  made_at: Moment,
+  place: Label?,
+  awaited: List<Label>,
+}
+
+pub data Roster { listing: Listing, has_started: Bool, placed: List<Entry>, waiting: List<Entry> }
+
+export query of_class(staff: Staff, db: State, now: Now, id: Text) -> Roster {
+  listing = timetable.listing(db, id, db.class(id), now)
+  has_started = not db.is_upcoming(id, now)
+  placed = entries(db, db.requests_in(staff, id), id, now)
+  if has_started { return Roster { listing, has_started, placed, waiting: [] } }
+
+  waiting = entries(db, db.requests_waiting_for(staff, id, now), id, now)
+  Roster { listing, has_started, placed, waiting }
+}
+
+fn entries(db: State, rows: [(Text, Request)], class_id: Str, now: Moment) -> List<Entry> {
+  rows.map(((request_id, saved)) => {
+    still_awaited = saved.awaited().filter(id => db.is_open(saved, now) and db.is_upcoming(id, now))
+    index = saved.choices.find(class_id) else panic("it was found by one of its choices")
+    Entry {
+      request_id,
+      name: account.name_of(db, saved.member_id),
+      rank: index + 1,
+      made_at: saved.made_at,
+      place: db.place_label(saved),
+      awaited: still_awaited.filter_map(id => db.label(id)),
+    }
+  })
 }

@@ -3,11 +3,11 @@
 part access, fairness, requesting, rules, waiting_lists
 
 import calls
-import server/backend { User }
+import server/backend { Staff, User }
 import server/members
 import server/saved_state
 import server/store
-import ./class { Class }
+import ./class { Class, Label }
 import ./request { Choices, Request }
 import ./roles { Role }
 
@@ -81,6 +81,10 @@ pub const store_options: saved_state.Options = saved_state.Options {
 pub fn State.is_upcoming(self, class_id: Str, now: Moment) -> Bool {
   @classes.get(class_id) is some(class) and now < class.starts
 }
+
+pub fn State.label(self, class_id: Str) -> Label? { @classes.get(class_id)?.label(class_id) }
+
+pub fn State.place_label(self, request: Request) -> Label? { @label(try request.place()) }
 
 // Returns their ids.
 pub fn State.add_classes(edit self, edit tx: saved_state.Tx, added: [Class]) -> List<Text> {

@@ -8,6 +8,7 @@ import ./classes_screen
 import ./people_screen
 import ./requests_screen
 import ./reset_screens
+import ./roster_screen
 import ./sign_in { SignInForm }
 import ./timetable_screen
 

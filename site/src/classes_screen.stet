@@ -98,6 +98,7 @@ view ClassTable(listings: List<Listing>, empty: Str) {
   <DataTable table={@table} label="Classes" empty={empty}>
     view cell(row, field) {
       match field {
+        "title" => <a class="row-link" href="/classes/{row.id}">{row.title}</a>
         "order" => "{row.when}"
         "taken" => "{row.taken} of {row.places}"
         "waiting" if row.waiting > 0 => <span class="badge warning">"{row.waiting}"</span>

@@ -1,0 +1,39 @@
+// One class, as staff see it: who is in it, and who is waiting.
+import icons { Icon }
+import ../../src/rosters
+import ./class_parts { StaffNote }
+import ./layout { Shell }
+import ./roster_tables { PlacedTable, WaitingTable }
+import ./words
+
+view RosterScreen(id: Text) at "/classes/{id}" in Shell {
+  live roster = await Server.rosters.of_class(id)
+  live label = @roster.listing.label
+  live details = @roster.listing.details
+
+  <title>{words.full_name(@label)}</title>
+  <header>
+    <hgroup>
+      <h1>{@label.title}</h1>
+      <p>"{words.when(@label)} · {words.particulars(@details)}"</p>
+    </hgroup>
+    <div class="row screen-only">
+      <button class="ghost" on.click={Window.print()}><Icon name={icons.printer}/>"Print"</button>
+    </div>
+  </header>
+  <StaffNote note={@details.note}/>
+  if @roster.has_started {
+    <p class="alert">"This class has started, so its roster is final."</p>
+  }
+
+  <section id="placed">
+    <h2>"Roster " <span class="badge">"{@roster.placed.size} of {@details.places}"</span></h2>
+    <PlacedTable entries={@roster.placed}/>
+  </section>
+  if not @roster.has_started {
+    <section id="waiting">
+      <h2>"Waiting list " <span class="badge">"{@roster.waiting.size}"</span></h2>
+      <WaitingTable entries={@roster.waiting}/>
+    </section>
+  }
+}

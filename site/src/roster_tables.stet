@@ -1,0 +1,74 @@
+// The two tables on a class's roster.
+import avatar { Avatar }
+import fields
+import locale
+import extra/data_table
+import ../../src/rosters { Entry }
+import ./words
+
+data PersonRow { id: Text, turn: Int, name: Text, choice: Text, elsewhere: Text, made_at: Moment }
+
+PersonRow is fields.Fields
+
+pub view PlacedTable(entries: List<Entry>) {
+  <PeopleTable
+    rows={rows_for(entries, entry => locale.list(entry.awaited.map(words.full_name)))}
+    columns={person_columns("Still waiting for")}
+    sort="name"
+    label="Roster"
+    empty="Nobody has a place."
+  />
+}
+
+pub view WaitingTable(entries: List<Entry>) {
+  <PeopleTable
+    rows={rows_for(entries, entry => entry.place.map(words.full_name) else "Nothing")}
+    columns={[data_table.column("turn", "Turn", width: 80)] + person_columns("Would give up")}
+    sort="turn"
+    label="Waiting list"
+    empty="Nobody is waiting."
+  />
+}
+
+fn rows_for(entries: [Entry], elsewhere: fn(Entry) -> Text) -> List<PersonRow> {
+  List.filled_by(entries.size, i => PersonRow {
+    id: entries[i].request_id,
+    turn: i + 1,
+    name: entries[i].name,
+    choice: words.ordinal(entries[i].rank),
+    elsewhere: elsewhere(entries[i]),
+    made_at: entries[i].made_at,
+  })
+}
+
+fn person_columns(elsewhere: Str) -> List<data_table.Column> {
+  [
+    data_table.column("name", "Name"),
+    data_table.column("choice", "Their choice"),
+    data_table.column("elsewhere", elsewhere, cell_class: "wrap"),
+    data_table.column("made_at", "Requested"),
+  ]
+}
+
+view PeopleTable(
+  rows: List<PersonRow>,
+  columns: List<data_table.Column>,
+  sort: Str,
+  label: Str,
+  empty: Str,
+) {
+  live table =
+    data_table.table(rows, row => copy row.id, columns, default_sort: sort, is_paged: false)
+
+  <data_table.Table table={@table} label={label} empty={empty}>
+    view cell(row, field) {
+      match field {
+        "name" => <span class="person">
+          <Avatar name={row.name}/><span class="name">{row.name}</span>
+        </span>
+        "made_at" => "{locale.date_time(row.made_at)}"
+        else => "{@table.cell_text(row, field)}"
+      }
+    }
+  </data_table.Table>
+}
