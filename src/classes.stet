@@ -1,9 +1,9 @@
 // What staff do to classes.
-import calls
+import calls { Edit, Seen }
 import text_search
 import tzdata
 import server/backend { Staff, Tx }
-import ./class { Details }
+import ./class { Details, Label }
 import ./state { State }
 
 pub type Weeks = Int where 1 <= it <= 26, "Enter from 1 to 26 weeks."
@@ -24,6 +24,40 @@ export mutation publish(
   }
 
   db.add_classes(edit tx, series)
+}
+
+// Any places that this adds go straight to the people who are waiting.
+export mutation update(
+  _: Staff,
+  edit db: State,
+  edit tx: Tx,
+  id: Text,
+  change: Edit<Details>,
+) -> Details {
+  details = change.over(db.upcoming_class(id, tx.now).details)
+  taken = db.places_taken(id)
+  if details.places < taken {
+    fail calls.invalid(
+      "{taken} places are taken, and nobody can be made to give one up.",
+      field: "places",
+    )
+  }
+
+  db.classes.put(id, class.scheduled(details, tx.now))
+  db.fill_places([id], tx.now)
+  details
+}
+
+export mutation remove(_: Staff, edit db: State, edit tx: Tx, seen: Seen<Label>) {
+  id = seen.value.id
+  seen.check_unchanged(db.upcoming_class(id, tx.now).label(id))
+  if db.places_taken(id) > 0 {
+    fail calls.invalid(
+      "Someone has a place in this class, so it can't be removed. You can move it or add a note."
+    )
+  }
+
+  db.classes.remove(id)
 }
 
 export query zones_like(_: Staff, typed: Text) -> List<Text> {

@@ -3,6 +3,7 @@ import server/scenarios { TestClient, wait }
 import ./account { joined, signed_in }
 import ./class { Label }
 import ./main { play }
+import ./requests { ask, asker, chain_of_four, standings }
 import ./timetable
 
 with scenarios
@@ -84,5 +85,76 @@ test "a class needs a time that's still to come, or none of its weeks are publis
 test "a member can't publish a class" {
   play(() => {
     expect published(joined("ann"), details_of("Yoga")) fails e and e.kind is :forbidden
+  })
+}
+
+// ## Changing a class
+
+pub fn change(staff: TestClient, label: Label, make_edit: fn(edit Details)) {
+  listing =
+    staff.send(Server.timetable.upcoming()).first_where(it => it.label.id == label.id) else never
+  var edited = copy listing.details
+  make_edit(edit edited)
+  _ = staff.send(Server.classes.update(label.id, Edit.of(listing.details, edited)))
+}
+
+test "added places go to the people who are waiting, whose old places are passed on" {
+  play(() => {
+    (yoga, spin, barre) = three_classes()
+    (_, bo, cy, di) = chain_of_four(yoga, spin, barre)
+    ed = asker("ed", [yoga, barre])
+    change(signed_in("admin"), yoga, it => { it.places = 3 })
+    expect standings(bo) == ["Yoga held", "Spin not needed"]
+    expect standings(cy) == ["Spin held", "Barre not needed"]
+    expect standings(di) == ["Yoga held", "Barre not needed"]
+    expect standings(ed) == ["Yoga 1/1", "Barre held"]
+  })
+}
+
+test "staff can't take a place away by shrinking a class or removing it" {
+  play(() => {
+    admin = signed_in("admin")
+    yoga = published(admin, details_of("Yoga", places: 3))
+    _ = (asker("ann", [yoga]), asker("bo", [yoga]))
+    change(admin, yoga, it => { it.places = 2 })
+    expect change(admin, yoga, it => { it.places = 1 }) fails e
+      and e.message.starts_with("2 places are taken")
+    expect admin.send(Server.classes.remove(Seen.of(yoga))) fails e
+      and e.message.starts_with("Someone has a place")
+  })
+}
+
+test "a class that was only someone's backup can be removed" {
+  play(() => {
+    (yoga, spin, barre) = three_classes()
+    ann = asker("ann", [yoga, spin, barre])
+    signed_in("admin").send(Server.classes.remove(Seen.of(spin)))
+    expect standings(ann) == ["Yoga held", "Barre not needed"]
+  })
+}
+
+test "a class that has been moved can't be asked for at its old time" {
+  play(() => {
+    (yoga, _, _) = three_classes()
+    change(signed_in("admin"), yoga, it => { it.time = it.time.plus(1h) })
+    expect ask(joined("ann"), [yoga]) fails e and e.message.contains("has just changed")
+  })
+}
+
+test "a member can't change or remove a class, and nor can staff once it has started" {
+  play(() => {
+    (yoga, _, _) = three_classes()
+    moving = Server.classes.update(
+      yoga.id,
+      Edit.of(details_of("Yoga"), details_of("Yoga", day: "2027-04-01")),
+    )
+    (removing, ann) = (Server.classes.remove(Seen.of(yoga)), joined("ann"))
+    expect ann.send(moving) fails e and e.kind is :forbidden
+    expect ann.send(removing) fails e and e.kind is :forbidden
+
+    wait(33h)
+    admin = signed_in("admin")
+    expect admin.send(moving) fails e and e.message == "Yoga has already started."
+    expect admin.send(removing) fails e and e.message == "Yoga has already started."
   })
 }

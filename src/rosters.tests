@@ -51,3 +51,28 @@ test "a member can't see the roster, even of their own class" {
       and e.kind is :forbidden
   })
 }
+
+test "staff add a place from the roster, and see who gets it" with test_tabs {
+  play(() => {
+    (yoga, _, _) = three_classes()
+    for name in ["ann", "cy", "bo"] { asker(name, [yoga]) }
+    tab = signed_in("admin").open_tab("/classes/{yoga.id}")
+    expect not tab.is_visible("Remove")
+    tab.click("Edit")
+    tab.type("Places", "2")
+    tab.click("Save")
+    expect read_all(tab, "#placed .name") == ["ann", "cy"]
+    expect read_all(tab, "#waiting .name") == ["bo"]
+  })
+}
+
+test "staff remove an empty class from its roster" with test_tabs {
+  play(() => {
+    (_, spin, _) = three_classes()
+    tab = signed_in("admin").open_tab("/classes/{spin.id}")
+    expect tab.is_visible("Nobody has a place.") and tab.is_visible("Nobody is waiting.")
+    tab.click("Remove")
+    tab.click("Remove it")
+    expect tab.address() == "/classes" and read_all(tab, ".row-link") == ["Yoga", "Barre"]
+  })
+}

@@ -34,6 +34,29 @@ pub view PublishDialog(on.close) {
   </dialog.Dialog>
 }
 
+pub view EditDialog(id: Str, details: Details, on.close) {
+  var draft = Draft.of(details)
+
+  <dialog.Dialog aria-label="Edit this class" class="class-dialog" on.close={on.close()}>
+    <form
+      edits={edit @draft}
+      key={id}
+      on.submit={
+        await Server.classes.update(id, form)
+        on.close()
+      }
+    >
+      <h2>"Edit this class"</h2>
+      <ClassFields draft={edit @draft}/>
+      <p class="muted">"Any places that you add go straight to the people who are waiting."</p>
+      <footer>
+        <button type="button" on.click={on.close()}>"Cancel"</button>
+        <button class="primary">"Save"</button>
+      </footer>
+    </form>
+  </dialog.Dialog>
+}
+
 // Any children go beside the time zone.
 view ClassFields(edit draft: Draft<Details>, children: view()) {
   live zones = Server.classes.zones_like(@draft.zone.text())

@@ -1,6 +1,11 @@
 // One class, as staff see it: who is in it, and who is waiting.
+import calls
 import icons { Icon }
+import router
+import widgets/dialog
+import ../../src/classes
 import ../../src/rosters
+import ./class_forms { EditDialog }
 import ./class_parts { StaffNote }
 import ./layout { Shell }
 import ./roster_tables { PlacedTable, WaitingTable }
@@ -10,6 +15,19 @@ view RosterScreen(id: Text) at "/classes/{id}" in Shell {
   live roster = await Server.rosters.of_class(id)
   live label = @roster.listing.label
   live details = @roster.listing.details
+  live decision = calls.deciding_on(@label)
+  var is_editing = false
+
+  fn remove() {
+    if await dialog.confirm(
+      "Remove {words.full_name(@label)}?",
+      accept: "Remove it",
+      is_destructive: true,
+    ) {
+      await Server.classes.remove(@decision.seen)
+      router.replace("/classes")
+    }
+  }
 
   <title>{words.full_name(@label)}</title>
   <header>
@@ -19,6 +37,16 @@ view RosterScreen(id: Text) at "/classes/{id}" in Shell {
     </hgroup>
     <div class="row screen-only">
       <button class="ghost" on.click={Window.print()}><Icon name={icons.printer}/>"Print"</button>
+      if not @roster.has_started {
+        if @roster.placed.is_empty() {
+          <button class="ghost" on.click={await remove()}>
+            <Icon name={icons.trash}/>"Remove"
+          </button>
+        }
+        <button class="primary" on.click={@is_editing = true}>
+          <Icon name={icons.pencil}/>"Edit"
+        </button>
+      }
     </div>
   </header>
   <StaffNote note={@details.note}/>
@@ -35,5 +63,8 @@ view RosterScreen(id: Text) at "/classes/{id}" in Shell {
       <h2>"Waiting list " <span class="badge">"{@roster.waiting.size}"</span></h2>
       <WaitingTable entries={@roster.waiting}/>
     </section>
+  }
+  if @is_editing {
+    <EditDialog id={id} details={@details} on.close={@is_editing = false}/>
   }
 }
