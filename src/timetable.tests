@@ -1,7 +1,7 @@
 import test_tabs { BrowserTab, css }
 import server/scenarios { anonymous, becomes_true, wait }
 import ./account { joined, signed_in }
-import ./classes { details_of, published, three_classes }
+import ./classes { change, details_of, published, three_classes }
 import ./main { play }
 import ./requests { ask, asker, cancel, standings }
 
@@ -120,5 +120,21 @@ test "a request is made once, whatever the network does" with test_tabs {
     tab.click("Send request")
     wait(45s)
     expect standings(ann) == ["Yoga held"] and not tab.is_visible("Send request")
+  })
+}
+
+test "if a ranked class is moved, the member is stopped once before they ask for it"
+    with test_tabs {
+  play(() => {
+    ((yoga, _, _), ann) = (three_classes(), joined("ann"))
+    tab = ann.open_tab("/")
+    tab.click("Choose {yoga_name}")
+    change(signed_in("admin"), yoga, it => { it.time = it.time.plus(1h) })
+    wait(5s)
+    tab.click("Send request")
+    expect tab.has_text(css("body"), "has changed since") and standings(ann).is_empty()
+    wait(1s)
+    tab.click("Send request")
+    expect standings(ann) == ["Yoga held"]
   })
 }

@@ -11,11 +11,12 @@ import ./words
 // `on.change` is given the ids of the classes that are now ranked.
 pub view RankingTray(ranked: List<Listing>, on.change: List<Text>) {
   live ids = ranked.map(it => copy it.label.id)
+  live decision = calls.deciding_on(ranked.map(it => copy it.label))
 
   action send() {
     skip if running
 
-    holding = await Server.requests.make(calls.Seen.of(ranked.map(it => copy it.label)))
+    holding = await Server.requests.make(@decision.seen)
     match holding.place {
       some(place) => toasts.show("You have a place in {words.full_name(place)}.", kind: :success)
       none => toasts.show("You're on the waiting list.")
