@@ -16,6 +16,12 @@ fieldset[name=code] { display: contents }
 .account .wide-only { overflow: hidden; text-overflow: ellipsis; white-space: nowrap }
 .short-form { max-width: 28rem }
 
+.with-aside { display: grid; grid-template-columns: minmax(0, 1fr); gap: 2rem; align-items: start }
+
+@media (width >= 72rem) {
+  .with-aside { grid-template-columns: minmax(0, 1fr) 20rem }
+}
+
 /* A choice's number in a ranking. */
 .rank {
   display: inline-grid; flex: none; place-items: center; width: 1.6rem; height: 1.6rem;

@@ -52,6 +52,25 @@ fn State.request_to_change(self, tx: saved_state.Tx, id: Str) -> Request {
   request
 }
 
+// The user's latest notices, with their ids, and the newest first.
+pub fn State.own_notices(self, user: User, limit: Int) -> List<(Text, Notice)> {
+  claim before private_rows.read_as(owner) { owner == user.id }
+
+  reader = private_rows.read_as(user.id)
+  rows = @notices.all().under(user.id).reversed().limit(limit).to_list()
+  rows.filter_map((((_, id), stored)) => (copy id, copy try stored.read(reader)))
+}
+
+pub fn State.has_read(self, user: User, notice_id: Str) -> Bool {
+  @last_read.get(user.id) is some(last) and notice_id <= last
+}
+
+// Marks this notice and all the earlier ones.
+pub fn State.mark_read(edit self, user: User, notice_id: Str) {
+  if not @notices.has((user.id, notice_id)) { fail calls.not_found("You have no such update.") }
+  if not @has_read(user, notice_id) { @last_read.put(user.id, notice_id) }
+}
+
 // ## For staff
 // Only the server library can make a `Staff`, and it does so only for an export that staff call.
 

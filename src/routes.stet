@@ -10,6 +10,7 @@ import ./reset
 import ./rosters
 import ./state { database }
 import ./timetable
+import ./updates
 
 // To keep one user from filling the server, add `calls_per_tenant` (`stet doc OVERLOAD`).
 pub fn config() -> http.Config {
@@ -27,6 +28,7 @@ pub fn add(edit router: backend.Router) {
   reset.add_routes(edit router)
   rosters.add_routes(edit router)
   timetable.add_routes(edit router)
+  updates.add_routes(edit router)
   backend.add_sign_out(edit router, database)
   router.background(() => account_mail.send_codes(database))
   router.background(() => account_mail.send_links(database))

@@ -8,9 +8,13 @@ pub State is saved_state.Stored {
   keeps_jobs = true
   staff_role = Role.staff.rank()  // The lowest rank for an export that takes `Staff`.
 
+  fn add_to_change(before: State, edit after: State, edit tx: saved_state.Tx) {
+    after.add_news(before, edit tx)
+  }
+
   fn rules(before: State, after: State, edit tx: saved_state.Tx) {
     // A new table won't compile until it's listed here.
-    State { names, classes, requests: _ } = after
+    State { names, classes, requests: _, notices, last_read } = after
     (user_id, now) = (copy tx.user_id, tx.now)
     is_staff = tx.role >= Role.staff.rank()
 
@@ -65,6 +69,10 @@ pub State is saved_state.Stored {
 
     // This rests on the order of the store's ids, which a proof doesn't know.
     tx.guard_rule("a new request goes to the back", new_requests_are_last(before, after))
+
+    tx.guard_rule("a notice is never changed", notices.all_old_rows(before.notices, _ => false))
+    only_own_mark = last_read.all_changes(before.last_read, (id, _, _) => id == user_id)
+    tx.guard_rule("nobody can mark someone else's notices as read", only_own_mark)
   }
 }
 

@@ -90,3 +90,9 @@ test "no place is left open while someone is waiting for it" {
   expect broken_rule("di", db => db.requests.put("4", request_by("di", ["barre"]))).contains(rule)
   expect broken_rule("sam", db => db.classes.put("yoga", class_with(2))).contains(rule)
 }
+
+test "a notice is never changed, and only its member marks it as read" {
+  expect broken_rule("bo", db => db.notices.remove(("bo", "1"))).contains("never changed")
+  expect broken_rule("bo", db => db.last_read.put("bo", "1")) == ""
+  expect broken_rule("sam", db => db.last_read.put("bo", "1")).contains("as read")
+}

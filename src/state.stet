@@ -1,13 +1,15 @@
 // What the server saves. Rows are held in memory, and each change is synced to a log on disk before
 // the reply is sent.
-part access, fairness, requesting, rules, waiting_lists
+part access, fairness, news, requesting, rules, waiting_lists
 
 import calls
 import server/backend { Staff, User }
 import server/members
+import server/private_rows { Private }
 import server/saved_state
 import server/store
 import ./class { Class, Label }
+import ./notice { Notice }
 import ./request { Choices, Request }
 import ./roles { Role }
 
@@ -61,6 +63,9 @@ pub type State {
   // A later request has a greater id. Only this module can reach the table. `Private` rows would
   // hide less, since any query could use the indexes and the owners to see who is in a class.
   requests: store.Table<Text, Request, store.InMemory, RequestIndexes> = store.Table(),
+
+  notices: store.Table<(Text, Text), Private<Notice>> = store.Table(),  // by member and id
+  last_read: store.Table<Text, Text> = store.Table(),                   // a notice's id, by member
 }
 
 pub State is store.Tables

@@ -22,5 +22,7 @@ pub fn sample_state() -> State {
   sample.requests.insert("1", request_by("ann", ["yoga", "barre"], holding: "yoga"))
   sample.requests.insert("2", request_by("bo", ["yoga", "spin"], holding: "spin"))
   sample.requests.insert("3", request_by("cy", ["yoga"]))
+  moved = Notice { at: today, kind: :new_place, headline: "You have a place", text: "" }
+  sample.notices.insert(("bo", "1"), Private("bo", moved))
   sample
 }

@@ -48,7 +48,9 @@ pub view EditDialog(id: Str, details: Details, on.close) {
     >
       <h2>"Edit this class"</h2>
       <ClassFields draft={edit @draft}/>
-      <p class="muted">"Any places that you add go straight to the people who are waiting."</p>
+      <p class="muted">
+        "Added places go straight to the people who are waiting. Everyone in the class or on its list is told of any other change."
+      </p>
       <footer>
         <button type="button" on.click={on.close()}>"Cancel"</button>
         <button class="primary">"Save"</button>

@@ -5,6 +5,7 @@ import router
 import widgets/dialog
 import widgets/toasts
 import ../../src/account
+import ../../src/updates
 import ./sign_in { SignInAgain }
 
 // Goes around every screen.
@@ -26,6 +27,8 @@ pub view Plain(children: view()) in Layout { <main class="flow narrow">children(
 pub view Shell(children: view()) in Layout {
   live name = await Server.account.my_name()
   live is_staff = await Server.account.is_staff()
+  live updates = await Server.updates.mine()
+  live unread = @updates.count(it => it.is_new)
 
   task live { await Server.follow_changes() }
 
@@ -36,6 +39,9 @@ pub view Shell(children: view()) in Layout {
         <NavLink href="/" section=""><Icon name={icons.calendar_days}/>"Timetable"</NavLink>
         <NavLink href="/requests" section="requests">
           <Icon name={icons.list_ordered}/>"My requests"
+          if @unread > 0 {
+            <span class="badge primary unread" title="New updates">"{@unread}"</span>
+          }
         </NavLink>
         if @is_staff {
           <NavLink href="/classes" section="classes">

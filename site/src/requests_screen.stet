@@ -6,18 +6,21 @@ import ../../src/class { Label }
 import ../../src/requests { Choice, OwnRequest }
 import ./class_parts { StaffNote, StandingBadge }
 import ./layout { Shell }
+import ./updates_panel { UpdatesPanel }
 import ./words
+import ../../src/updates
 
 view RequestsScreen() at "/requests" in Shell {
   live mine = await Server.requests.mine()
+  live updates = await Server.updates.mine()
 
   <title>"My requests"</title>
   <hgroup>
     <h1>"My requests"</h1>
     <p>"Each request holds one place. It's yours until you give it up or get a better one."</p>
   </hgroup>
-  <div class="columns">
-    <div class="wide stack">
+  <div class="with-aside">
+    <div class="stack">
       if @mine.open.is_empty() {
         <div class="empty">
           <p>"You have no open requests."</p>
@@ -27,6 +30,7 @@ view RequestsScreen() at "/requests" in Shell {
       for request in @mine.open key request.holding.request_id { <RequestCard request={request}/> }
       if not @mine.past.is_empty() { <PastRequests past={@mine.past}/> }
     </div>
+    <UpdatesPanel updates={@updates}/>
   </div>
 }
 

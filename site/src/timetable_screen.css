@@ -1,4 +1,3 @@
-.timetable { display: grid; grid-template-columns: minmax(0, 1fr); gap: 2rem; align-items: start }
 h2 { margin: 1.5rem 0 0.5rem; font-size: 1.05rem }
 h2 > span { font-weight: 400 }
 
@@ -17,10 +16,6 @@ time { grid-area: time; font-weight: 600; font-variant-numeric: tabular-nums; wh
 .room { grid-area: room }
 .action { grid-area: action; justify-self: end }
 button[aria-pressed=true] { background: var(--primary); color: var(--primary-foreground) }
-
-@media (width >= 72rem) {
-  .timetable { grid-template-columns: minmax(0, 1fr) 20rem }
-}
 
 @media (width < 40rem) {
   li { grid-template: "about time" "room action" / minmax(0, 1fr) auto }

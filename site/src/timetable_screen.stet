@@ -33,7 +33,7 @@ view TimetableScreen(edit week: time.Date? = none) at "/" in Shell {
     <p>"Rank up to three classes. You get the best that has room, and move up as places open."</p>
   </hgroup>
   if @monday is some(monday) {
-    <div class="timetable">
+    <div class="with-aside">
       <div>
         <tabs.Tabs
           id="weeks"

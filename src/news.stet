@@ -1,0 +1,51 @@
+// Tells people what a change has done to them. This compares the rows before and after every
+// change, so no mutation can move someone without their hearing of it.
+part of state
+
+// A request that held something else, or nothing, before the change.
+data Move { member_id: Text, from: Label?, to: Label? }
+
+fn State.add_news(edit self, before: State, edit tx: saved_state.Tx) {
+  moves = moves_between(before, self)
+  news = news_of_changes(before, self, tx.now) + moves.filter_map(it => news_of_move(it, tx.now))
+  for (member_id, item) in news {
+    @notices.insert((member_id, tx.new_id()), Private(member_id, item))
+  }
+}
+
+// Someone who moves twice in one chain has just one move here, from their first class to their
+// last.
+fn moves_between(before: State, after: State) -> List<Move> {
+  var moves = List<Move>()
+  _ = after.requests.all_changes(before.requests, (_, old_request, new_request) => {
+    if old_request is some(previous) and previous.place() != new_request?.place() {
+      to = if new_request is some(current) { after.place_label(current) } else { none }
+      moves.push(Move { member_id: previous.member_id, from: after.place_label(previous), to })
+    }
+
+    true
+  })
+
+  moves
+}
+
+fn news_of_move(move: Move, now: Moment) -> (Text, Notice)? {
+  (move.member_id, notice.of_move(move.from, try move.to, now))
+}
+
+fn news_of_changes(before: State, after: State, now: Moment) -> List<(Text, Notice)> {
+  var news = List<(Text, Notice)>()
+  _ = after.classes.all_changes(before.classes, (id, old_class, new_class) => {
+    (some(was), some(current)) = (old_class, new_class) else return true
+    item = notice.of_change(was.details, current.details, now) else return true
+    for member_id in after.members_in_or_waiting(id, now) { news.push((member_id, item)) }
+    true
+  })
+
+  news
+}
+
+fn State.members_in_or_waiting(self, class_id: Str, now: Moment) -> List<Text> {
+  ids = @requests.all_with_key(it => it.place, class_id).keys() + @waiting_list(class_id, now)
+  @requests.get_all(ids).map(((_, request)) => copy request.member_id)
+}

@@ -1,0 +1,18 @@
+// A member's own notices, which the page calls updates.
+import server/backend { User }
+import ./notice { Kind }
+import ./state { State }
+
+pub data Update { key id: Text, at: Moment, kind: Kind, headline: Text, text: Text, is_new: Bool }
+
+const max_shown = 20
+
+export query mine(user: User, db: State) -> List<Update> {
+  db.own_notices(user, max_shown).map(((id, saved)) => {
+    notice.Notice { at, kind, headline, text } = saved
+    Update { id, at, kind, headline, text, is_new: not db.has_read(user, id) }
+  })
+}
+
+// Takes the newest one that the member saw, so one that has come since stays new.
+export mutation mark_read(user: User, edit db: State, id: Text) { db.mark_read(user, id) }

@@ -1,0 +1,67 @@
+import test_tabs
+import server/scenarios { TestClient, becomes_true, wait }
+import ./account { signed_in }
+import ./classes { change, three_classes }
+import ./main { play }
+import ./requests { asker, cancel, chain_of_four }
+import ./timetable { read_all }
+
+with scenarios
+
+fn told(member: TestClient) -> List<Text> {
+  member.send(Server.updates.mine()).map(it => copy it.text)
+}
+
+test "everyone whom a chain moves is told, and nobody else" {
+  play(() => {
+    (yoga, spin, barre) = three_classes()
+    (ann, bo, cy, di) = chain_of_four(yoga, spin, barre)
+    ed = asker("ed", [yoga])
+    cancel(ann)
+    expect told(bo) == [
+      "Your turn came for Yoga on Tue, Mar 2 at 6:00 PM. It replaces your place in Spin on Wed, Mar 3 at 6:00 PM.",
+    ]
+    expect told(di) == ["Your turn came for Barre on Thu, Mar 4 at 6:00 PM."]
+    expect told(cy).size == 1 and told(ann).is_empty() and told(ed).is_empty()
+  })
+}
+
+test "a change to a class reaches those who are in it or waiting for it" {
+  play(() => {
+    (yoga, spin, _) = three_classes()
+    (ann, bo, cy) = (asker("ann", [yoga]), asker("bo", [yoga]), asker("cy", [spin, yoga]))
+    change(signed_in("admin"), yoga, it => {
+      it.time = it.time.plus(90m)
+      it.room = "Loft"
+      it.note = "Bring a mat."
+    })
+
+    expect told(ann)
+      == ["It's now on Tue, Mar 2 at 7:30 PM. Its room is now Loft. Note: Bring a mat."]
+    expect told(bo) == told(ann) and told(cy).is_empty()
+  })
+}
+
+test "new updates are counted until they're marked as read" with test_tabs {
+  play(() => {
+    ((yoga, _, _), admin) = (three_classes(), signed_in("admin"))
+    (ann, bo) = (asker("ann", [yoga]), asker("bo", [yoga]))
+    change(admin, yoga, it => { it.instructor = "Maya" })
+    change(admin, yoga, it => { it.places = 2 })
+    expect told(ann) == ["Its instructor is now Maya."]
+
+    bos_newest = copy bo.send(Server.updates.mine())[0].id
+    expect ann.send(Server.updates.mark_read(bos_newest)) fails e and e.kind is :not_found
+
+    tab = bo.open_tab("/requests")
+    expect read_all(tab, ".unread") == ["2"]
+    expect read_all(tab, ".new strong")
+      == ["You have a place in Yoga", "A change to Yoga on Tue, Mar 2 at 6:00 PM"]
+    tab.click("Mark as read")
+    expect read_all(tab, ".unread").is_empty()
+
+    change(admin, yoga, it => { it.minutes = 45 })
+    expect becomes_true(5s, () => read_all(tab, ".unread") == ["1"])
+    expect read_all(tab, ".new p") == ["It now lasts 45 minutes."]
+  })
+}
