@@ -61,6 +61,13 @@ pub fn State.own_notices(self, user: User, limit: Int) -> List<(Text, Notice)> {
   rows.filter_map((((_, id), stored)) => (copy id, copy try stored.read(reader)))
 }
 
+pub fn State.notice_to_mail(self, job: jobs.Job<NoticeKey>) -> Notice? {
+  claim before private_rows.read_as(owner) { owner == job.value.member_id }
+
+  stored = try @notices.get((job.value.member_id, job.value.id))
+  stored.read(private_rows.read_as(job.value.member_id))
+}
+
 pub fn State.has_read(self, user: User, notice_id: Str) -> Bool {
   @last_read.get(user.id) is some(last) and notice_id <= last
 }

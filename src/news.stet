@@ -2,6 +2,18 @@
 // change, so no mutation can move someone without their hearing of it.
 part of state
 
+pub data NoticeKey { member_id: Text, id: Text }
+
+pub NoticeKey is Json { is_saved = true }
+
+// The notices that are still to be mailed.
+pub data NoticeMails {}
+
+pub NoticeMails is jobs.Queue {
+  name = "notices"
+  Value = NoticeKey
+}
+
 // A request that held something else, or nothing, before the change.
 data Move { member_id: Text, from: Label?, to: Label? }
 
@@ -9,7 +21,9 @@ fn State.add_news(edit self, before: State, edit tx: saved_state.Tx) {
   moves = moves_between(before, self)
   news = news_of_changes(before, self, tx.now) + moves.filter_map(it => news_of_move(it, tx.now))
   for (member_id, item) in news {
-    @notices.insert((member_id, tx.new_id()), Private(member_id, item))
+    id = tx.new_id()
+    @notices.insert((member_id, id), Private(member_id, item))
+    NoticeMails {}.add(edit tx, member_id, NoticeKey { member_id, id })
   }
 }
 

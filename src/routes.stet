@@ -10,6 +10,7 @@ import ./reset
 import ./rosters
 import ./state { database }
 import ./timetable
+import ./update_mail
 import ./updates
 
 // To keep one user from filling the server, add `calls_per_tenant` (`stet doc OVERLOAD`).
@@ -32,6 +33,7 @@ pub fn add(edit router: backend.Router) {
   backend.add_sign_out(edit router, database)
   router.background(() => account_mail.send_codes(database))
   router.background(() => account_mail.send_links(database))
+  router.background(() => update_mail.send_all())
 }
 
 // Says who sent each request.

@@ -3,7 +3,9 @@
 part access, fairness, news, requesting, rules, waiting_lists
 
 import calls
+import json { Json }
 import server/backend { Staff, User }
+import server/jobs
 import server/members
 import server/private_rows { Private }
 import server/saved_state

@@ -1,5 +1,5 @@
 import test_tabs
-import server/scenarios { TestClient, becomes_true, wait }
+import server/scenarios { TestClient, becomes_true, checkpoint, kill, last_as_reply, start, wait }
 import ./account { signed_in }
 import ./classes { change, three_classes }
 import ./main { play }
@@ -63,5 +63,25 @@ test "new updates are counted until they're marked as read" with test_tabs {
     change(admin, yoga, it => { it.minutes = 45 })
     expect becomes_true(5s, () => read_all(tab, ".unread") == ["1"])
     expect read_all(tab, ".new p") == ["It now lasts 45 minutes."]
+  })
+}
+
+test "a move is mailed to its member alone, even if the server is killed first" {
+  play(() => {
+    (yoga, _, _) = three_classes()
+    (ann, _, _) = (asker("ann", [yoga]), asker("bo", [yoga]), asker("cy", [yoga]))
+    since = checkpoint()
+    cancel(ann)
+    kill()
+    start([])
+    wait(5m)
+
+    to_bo = since.outgoing_calls("MAIL bo@example.com")
+    body = last_as_reply(to_bo).body
+    expect body.starts_with("Your turn came for Yoga on Tue, Mar 2 at 6:00 PM.")
+    expect body.contains("https://app.example/requests")
+    for other in ["ann", "cy"] {
+      expect since.outgoing_calls("MAIL {other}@example.com").is_empty()
+    }
   })
 }

@@ -17,7 +17,7 @@ pub view UpdatesPanel(updates: List<Update>) {
     </div>
     if updates.is_empty() {
       <p class="muted">
-        "If you're moved up, or one of your classes changes, we'll tell you here."
+        "If you're moved up, or one of your classes changes, we'll tell you here and by email."
       </p>
     }
     <ul>
