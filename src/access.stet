@@ -95,3 +95,15 @@ pub fn State.requests_waiting_for(
 ) -> List<(Text, Request)> {
   @requests.get_all(@waiting_list(class_id, now))
 }
+
+// The owner of the private rows that are only for staff. It's no member's id.
+const staff_owner = "staff"
+
+// These come with their ids, and the newest first.
+pub fn State.latest_chains(self, _: Staff, limit: Int) -> List<(Text, Chain)> {
+  claim before private_rows.read_as(owner) { owner == staff_owner }
+
+  reader = private_rows.read_as(staff_owner)
+  rows = @chains.all().reversed().limit(limit).to_list()
+  rows.filter_map(((id, stored)) => (copy id, copy try stored.read(reader)))
+}

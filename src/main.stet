@@ -17,7 +17,11 @@ import ./routes
 import ./state { database }
 
 // Only these functions can look inside a private row. This doesn't cover a copy of its text.
-claim never uses private_rows.read_as except [state.State.own_notices, state.State.notice_to_mail]
+claim never uses private_rows.read_as except [
+  state.State.own_notices,
+  state.State.notice_to_mail,
+  state.State.latest_chains,
+]
 
 fn main() {
   system.private_file_modes()  // so that this machine's other users can't read what it saves

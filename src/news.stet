@@ -1,5 +1,5 @@
-// Tells people what a change has done to them. This compares the rows before and after every
-// change, so no mutation can move someone without their hearing of it.
+// Tells members what a change has done to them, and logs its moves for the staff. This compares the
+// rows before and after every change, so no mutation can move someone unnoticed.
 part of state
 
 pub data NoticeKey { member_id: Text, id: Text }
@@ -14,11 +14,19 @@ pub NoticeMails is jobs.Queue {
   Value = NoticeKey
 }
 
-// A request that held something else, or nothing, before the change.
-data Move { member_id: Text, from: Label?, to: Label? }
+// `from` is none if the request had no place, and `to` is none if its member gave their place up.
+pub data Move { member_id: Text, from: Label?, to: Label? }
+
+// All that followed from one person's action, with the earliest request's move first.
+pub data Chain { at: Moment, started_by: Text, moves: List<Move> }
 
 fn State.add_news(edit self, before: State, edit tx: saved_state.Tx) {
   moves = moves_between(before, self)
+  if moves.any(move => move.to is not none) {
+    chain = Chain { at: tx.now, started_by: tx.user_id, moves }
+    @chains.insert(tx.new_id(), Private(staff_owner, chain))
+  }
+
   news = news_of_changes(before, self, tx.now) + moves.filter_map(it => news_of_move(it, tx.now))
   for (member_id, item) in news {
     id = tx.new_id()
@@ -30,17 +38,18 @@ fn State.add_news(edit self, before: State, edit tx: saved_state.Tx) {
 // Someone who moves twice in one chain has just one move here, from their first class to their
 // last.
 fn moves_between(before: State, after: State) -> List<Move> {
-  var moves = List<Move>()
-  _ = after.requests.all_changes(before.requests, (_, old_request, new_request) => {
+  var moves = List<(Text, Move)>()
+  _ = after.requests.all_changes(before.requests, (id, old_request, new_request) => {
     if old_request is some(previous) and previous.place() != new_request?.place() {
       to = if new_request is some(current) { after.place_label(current) } else { none }
-      moves.push(Move { member_id: previous.member_id, from: after.place_label(previous), to })
+      from = after.place_label(previous)
+      moves.push((id, Move { member_id: previous.member_id, from, to }))
     }
 
     true
   })
 
-  moves
+  moves.sorted_by(((id, _)) => copy id).map(((_, move)) => copy move)
 }
 
 fn news_of_move(move: Move, now: Moment) -> (Text, Notice)? {

@@ -4,6 +4,7 @@ import server/http
 import ./account
 import ./account_mail
 import ./classes
+import ./moves
 import ./people
 import ./requests
 import ./reset
@@ -24,6 +25,7 @@ pub fn config() -> http.Config {
 pub fn add(edit router: backend.Router) {
   account.add_routes(edit router)
   classes.add_routes(edit router)
+  moves.add_routes(edit router)
   people.add_routes(edit router)
   requests.add_routes(edit router)
   reset.add_routes(edit router)

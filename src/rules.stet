@@ -14,7 +14,7 @@ pub State is saved_state.Stored {
 
   fn rules(before: State, after: State, edit tx: saved_state.Tx) {
     // A new table won't compile until it's listed here.
-    State { names, classes, requests: _, notices, last_read } = after
+    State { names, classes, requests: _, notices, last_read, chains } = after
     (user_id, now) = (copy tx.user_id, tx.now)
     is_staff = tx.role >= Role.staff.rank()
 
@@ -70,6 +70,8 @@ pub State is saved_state.Stored {
     // This rests on the order of the store's ids, which a proof doesn't know.
     tx.guard_rule("a new request goes to the back", new_requests_are_last(before, after))
 
+    log_is_fixed = chains.all_old_rows(before.chains, _ => false)
+    tx.guard_rule("the log of moves is never changed", log_is_fixed)
     tx.guard_rule("a notice is never changed", notices.all_old_rows(before.notices, _ => false))
     only_own_mark = last_read.all_changes(before.last_read, (id, _, _) => id == user_id)
     tx.guard_rule("nobody can mark someone else's notices as read", only_own_mark)

@@ -96,3 +96,7 @@ test "a notice is never changed, and only its member marks it as read" {
   expect broken_rule("bo", db => db.last_read.put("bo", "1")) == ""
   expect broken_rule("sam", db => db.last_read.put("bo", "1")).contains("as read")
 }
+
+test "the log of moves is never changed" {
+  expect broken_rule("sam", db => db.chains.remove("1")).contains("the log of moves")
+}

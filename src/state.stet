@@ -68,6 +68,7 @@ pub type State {
 
   notices: store.Table<(Text, Text), Private<Notice>> = store.Table(),  // by member and id
   last_read: store.Table<Text, Text> = store.Table(),                   // a notice's id, by member
+  chains: store.Table<Text, Private<Chain>> = store.Table(),
 }
 
 pub State is store.Tables

@@ -24,5 +24,6 @@ pub fn sample_state() -> State {
   sample.requests.insert("3", request_by("cy", ["yoga"]))
   moved = Notice { at: today, kind: :new_place, headline: "You have a place", text: "" }
   sample.notices.insert(("bo", "1"), Private("bo", moved))
+  sample.chains.insert("1", Private(staff_owner, Chain { at: today, started_by: "sam", moves: [] }))
   sample
 }

@@ -5,6 +5,7 @@ import site
 import ./layout { Plain }
 import ./account_screen
 import ./classes_screen
+import ./moves_screen
 import ./people_screen
 import ./requests_screen
 import ./reset_screens

@@ -47,6 +47,7 @@ pub view Shell(children: view()) in Layout {
           <NavLink href="/classes" section="classes">
             <Icon name={icons.clipboard_list}/>"Classes"
           </NavLink>
+          <NavLink href="/moves" section="moves"><Icon name={icons.route}/>"Moves"</NavLink>
           <NavLink href="/people" section="people"><Icon name={icons.users}/>"People"</NavLink>
         }
       </nav>

@@ -1,0 +1,23 @@
+// The staff's log of who has been moved, and why.
+import server/backend { Staff }
+import ./account
+import ./class { Label }
+import ./state { State }
+
+pub data Step { name: Text, from: Label?, to: Label? }
+pub data Story { key id: Text, at: Moment, started_by: Text, steps: List<Step> }
+
+const max_shown = 50
+
+export query latest(staff: Staff, db: State) -> List<Story> {
+  db.latest_chains(staff, max_shown).map(((id, chain)) => Story {
+    id,
+    at: chain.at,
+    started_by: account.name_of(db, chain.started_by),
+    steps: chain.moves.map(move => step_of(db, move)),
+  })
+}
+
+fn step_of(db: State, move: state.Move) -> Step {
+  Step { name: account.name_of(db, move.member_id), from: move.from, to: move.to }
+}
