@@ -1,4 +1,4 @@
-// What the brief's words mean. The claims in waiting_lists.stet are written in these terms. None of
+// What the brief's words mean. This module's claims are written in these terms. None of
 // this is ever run, and it's kept apart from the code so that one slip can't change both.
 part of state
 
@@ -30,6 +30,15 @@ spec fn State.waits_for(self, request_id: Text, class_id: Text, now: Moment) -> 
 
 spec fn State.wastes_place(self, class_id: Text, now: Moment) -> Bool {
   @has_open_place(class_id, now) and any id: Text { @waits_for(id, class_id, now) }
+}
+
+// The class hasn't started, and the member has neither a place in it nor a turn on its list.
+spec fn State.may_ask_for(self, member_id: Text, class_id: Text, now: Moment) -> Bool {
+  @classes.row(class_id) is some(class) and now < class.starts and every id: Text {
+    if @requests.row(id)?.member_id == member_id {
+      @place_of(id) != class_id and not @waits_for(id, class_id, now)
+    }
+  }
 }
 
 // No request has come or gone, and each has stayed where it was or moved up its own ranking.

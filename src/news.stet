@@ -21,6 +21,8 @@ pub data Move { member_id: Text, from: Label?, to: Label? }
 pub data Chain { at: Moment, started_by: Text, moves: List<Move> }
 
 fn State.add_news(edit self, before: State, edit tx: saved_state.Tx) {
+  claim identical(self, State { ..old self, notices: @notices, chains: @chains })
+
   moves = moves_between(before, self)
   if moves.any(move => move.to is not none) {
     chain = Chain { at: tx.now, started_by: tx.user_id, moves }

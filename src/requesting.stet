@@ -9,6 +9,14 @@ pub fn State.is_open(self, request: Request, now: Moment) -> Bool {
 
 // Puts a new request at the back of its lists, and returns its id.
 pub fn State.make_request(edit self, edit tx: saved_state.Tx, choices: Choices) -> Text {
+  claim if succeeds {
+    @requests.row(result) is some(saved)
+      and saved.member_id == tx.user_id
+      and saved.choices == choices
+  }
+
+  claim moved_in_turn(old self, self, tx.now)
+
   @check_choices(tx.user_id, choices, tx.now)
 
   id = tx.new_id()
@@ -19,6 +27,11 @@ pub fn State.make_request(edit self, edit tx: saved_state.Tx, choices: Choices) 
 }
 
 fn State.check_choices(self, member_id: Str, choices: [Text], now: Moment) {
+  // The rules would all hold if every request were refused, so this says exactly which ones aren't.
+  claim succeeds == every rank, id in choices {
+    not choices[..rank].has(id) and @may_ask_for(member_id, id, now)
+  }
+
   theirs = @requests.all_with_key(it => it.member, member_id).values()
   for rank, id in choices {
     title = @upcoming_class(id, now).details.title
@@ -36,6 +49,7 @@ pub fn State.withdraw_request(edit self, tx: saved_state.Tx, id: Str) {
       and saved.member_id == tx.user_id
       and (old self).is_open(saved, tx.now))
   claim if succeeds { @requests.row(id) is none }
+  claim moved_in_turn(old self, self, tx.now)
 
   request = @request_to_change(tx, id)
   @requests.remove(id)
@@ -44,6 +58,8 @@ pub fn State.withdraw_request(edit self, tx: saved_state.Tx, id: Str) {
 
 // Leaves one list, or gives up the place. The request keeps its turn on its other lists.
 pub fn State.drop_choice(edit self, tx: saved_state.Tx, id: Str, class_id: Text) {
+  claim moved_in_turn(old self, self, tx.now)
+
   request = @request_to_change(tx, id)
   if not request.holds_or_prefers(class_id) {
     fail calls.invalid("That class is no longer part of this request.")
