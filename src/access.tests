@@ -1,15 +1,17 @@
+import calls { Edit, Seen }
 import server/access_test { Customer }
-import server/scenarios { anonymous }
+import server/scenarios { Reply, TestClient, anonymous }
 import server/two_worlds
 import ./account { joined, signed_in }
-import ./classes { details_of, published }
+import ./class { Label }
+import ./classes { change, details_of, published, three_classes }
 import ./main { play }
 import ./people { invited }
-import ./requests { ask }
+import ./requests { ask, asker, cancel }
+import ./updates
 
 // This fails if a user can see or change what's another's, or use what's only for staff. It finds
-// each export by itself, so keep it when you replace the example. If the app is meant to share
-// something, list that here.
+// each export by itself. What the app is meant to share is listed here.
 test "each route keeps users apart" with scenarios {
   set_time_limit(5m)
   access_test.run(play, set_up_users, [
@@ -20,9 +22,8 @@ test "each route keeps users apart" with scenarios {
   ])
 }
 
-// The test above lets a `:shared` route send anything. This one plays a scene twice, changing only
-// a secret, and fails if any route then sends an outsider something different. Copy it for each
-// thing that your app hides, such as a private title or a bid.
+// The test above lets a `:shared` route send anything. The next two play a scene twice, changing
+// only a secret, and fail if any route then sends an outsider something different.
 test "only staff can tell what a member's email address is" with scenarios {
   set_time_limit(5m)
   two_worlds.run(play, worlds => {
@@ -33,7 +34,42 @@ test "only staff can tell what a member's email address is" with scenarios {
       () => admin.post_call(Server.people.invite("Ann", "ann@example.com", :member)),
       () => admin.post_call(Server.people.invite("Ann", "amy@example.com", :member)),
     )
+    try_class_calls([bo, anonymous()], three_classes().0)
   })
+}
+
+test "a member can't tell who is ahead of them, or what backups they chose" with scenarios {
+  set_time_limit(5m)
+  two_worlds.run(play, worlds => {
+    ((yoga, spin, barre), admin) = (three_classes(), signed_in("admin"))
+    (ann, bo, cy, di) = (asker("ann", [yoga]), joined("bo"), joined("cy"), joined("di"))
+    _ = worlds.secretly_either(
+      owner: admin,
+      outsiders: [di, anonymous()],
+      () => post_request(bo, [yoga, spin]),
+      () => post_request(cy, [yoga, spin, barre]),
+    )
+
+    // Di is moved into the place that the secret person leaves.
+    ask(di, [yoga, spin])
+    cancel(ann)
+    try_class_calls([di, anonymous()], barre)
+  })
+}
+
+fn post_request(member: TestClient, ranking: List<Label>) -> Reply {
+  member.post_call(Server.requests.make(Seen.of(ranking)))
+}
+
+// Makes the calls for which two_worlds can't think up arguments.
+fn try_class_calls(outsiders: [TestClient], label: Label) {
+  details = details_of(label.title)
+  for outsider in outsiders {
+    _ = outsider.post_call(Server.classes.publish(details, 1))
+    _ = outsider.post_call(Server.classes.update(label.id, Edit.of(details, details)))
+    _ = outsider.post_call(Server.classes.remove(Seen.of(label)))
+    _ = post_request(outsider, [label])
+  }
 }
 
 // List what a lower role may use after `except`, so that a route that's added later is refused too.
@@ -49,7 +85,12 @@ fn set_up_users(name: Str) -> Customer {
   expect signed_out.post("/_calls/sign_out", "").status() == 204
   ((clerk, _), (leaver, leaver_id)) =
     (invited("clerk-{name}", :staff), invited("left-{name}", :staff))
-  _ = ask(user, [published(admin, details_of("Yoga", places: 5))])
+
+  yoga = published(admin, details_of("Yoga", places: 5))
+  ask(user, [yoga])
+  change(admin, yoga, it => { it.note = "Welcome, {name}." })
+  user.send(Server.updates.mark_read(user.send(Server.updates.mine())[0].id))
+
   Customer {
     people: [user],
     staff: [copy admin, copy clerk],  // They may see every user's data.

@@ -135,6 +135,7 @@ pub fn chain_of_four(
 }
 
 test "one cancellation moves a whole chain, even if the server crashes or its disk fails" {
+  set_time_limit(5m)
   play(() => {
     (yoga, spin, barre) = three_classes()
     (ann, bo, cy, di) = chain_of_four(yoga, spin, barre)
