@@ -14,6 +14,7 @@ fieldset[name=code] { display: contents }
 .account { flex-wrap: nowrap; justify-content: space-between }
 .account > a { display: flex; align-items: center; gap: 0.5rem; min-width: 0; color: inherit; text-decoration: none }
 .account .wide-only { overflow: hidden; text-overflow: ellipsis; white-space: nowrap }
+.unread { background: var(--primary); color: var(--primary-foreground) }
 .short-form { max-width: 28rem }
 
 .with-aside { display: grid; grid-template-columns: minmax(0, 1fr); gap: 2rem; align-items: start }
@@ -32,6 +33,7 @@ fieldset[name=code] { display: contents }
 .class-dialog { width: 36rem }
 .fields { display: grid; grid-template-columns: repeat(auto-fit, minmax(8.5rem, 1fr)); gap: 1rem }
 
+.row-link { font-weight: 600; color: var(--primary-text) }
 .person { display: inline-flex; align-items: center; gap: 0.6rem; vertical-align: middle }
 
 @media print {

@@ -10,8 +10,8 @@ import ./people_screen
 import ./requests_screen
 import ./reset_screens
 import ./roster_screen
-import ./sign_in { SignInForm }
 import ./timetable_screen
+import ./welcome { Welcome }
 
 // The page's settings, which an ordinary app leaves as they are.
 const config = site.Config {}
@@ -21,7 +21,7 @@ const config = site.Config {}
 view ErrorPage(error: CallError) at else in Plain {
   // If a session has just ended, the layout is already offering a sign-in.
   if error.kind is :signed_out and not Server.session_ended {
-    <SignInForm/>
+    <Welcome/>
   } else {
     <h1>{error.message}</h1>
     <a href="/">"Go to the timetable"</a>

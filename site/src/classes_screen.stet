@@ -89,7 +89,7 @@ view ClassTable(listings: List<Listing>, empty: Str) {
   live columns = [
     data_table.column("title", "Class", cell_class: "wrap"),
     data_table.column("order", "When", also_shows: ["when"]),
-    data_table.column("instructor", "Led by"),
+    data_table.column("instructor", "Instructor"),
     data_table.column("taken", "Taken"),
     data_table.column("waiting", "Waiting"),
   ]

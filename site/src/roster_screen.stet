@@ -34,6 +34,7 @@ view RosterScreen(id: Text) at "/classes/{id}" in Shell {
     <hgroup>
       <h1>{@label.title}</h1>
       <p>"{words.when(@label)} · {words.particulars(@details)}"</p>
+      <StaffNote note={@details.note}/>
     </hgroup>
     <div class="row screen-only">
       <button class="ghost" on.click={Window.print()}><Icon name={icons.printer}/>"Print"</button>
@@ -49,7 +50,6 @@ view RosterScreen(id: Text) at "/classes/{id}" in Shell {
       }
     </div>
   </header>
-  <StaffNote note={@details.note}/>
   if @roster.has_started {
     <p class="alert">"This class has started, so its roster is final."</p>
   }

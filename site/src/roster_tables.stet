@@ -46,7 +46,7 @@ fn person_columns(elsewhere: Str) -> List<data_table.Column> {
     data_table.column("name", "Name"),
     data_table.column("choice", "Their choice"),
     data_table.column("elsewhere", elsewhere, cell_class: "wrap"),
-    data_table.column("made_at", "Requested"),
+    data_table.column("made_at", "Requested", cell_class: "wide-only"),
   ]
 }
 
