@@ -33,6 +33,10 @@ test "the timetable shows a week at a time, by day and then by time" with test_t
     expect read_all(tab, ".day time") == ["7:15 AM", "6:00 PM", "6:00 PM"]
     expect read_all(tab, ".day small") == ["45 min", "60 min · Maya · Loft", "60 min"]
     tab.click("Week of Mar 8")
+    expect read_all(tab, ".day strong") == ["Boxing"] and tab.is_disabled("Next week")
+    tab.click("Previous week")
+    expect read_all(tab, ".day strong").size == 3
+    tab.click("Next week")
     expect read_all(tab, ".day strong") == ["Boxing"]
   })
 }

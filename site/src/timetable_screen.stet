@@ -1,7 +1,6 @@
 // The first screen, which lists the classes that haven't started, a week at a time.
 import locale
 import time
-import widgets/tabs
 import ../../share/choices { max_choices }
 import ../../src/class { Label }
 import ../../src/requests { OwnRequest, Standing }
@@ -9,6 +8,7 @@ import ../../src/timetable { Listing }
 import ./class_parts { Availability, StaffNote, StandingBadge }
 import ./layout { Shell }
 import ./ranking_tray { RankingTray }
+import ./week_tabs { WeekTabs }
 import ./words
 
 view TimetableScreen(edit week: time.Date? = none) at "/" in Shell {
@@ -35,16 +35,7 @@ view TimetableScreen(edit week: time.Date? = none) at "/" in Shell {
   if @monday is some(monday) {
     <div class="with-aside">
       <div>
-        <tabs.Tabs
-          id="weeks"
-          aria-label="Weeks"
-          items={@mondays}
-          selected={monday}
-          on.select={@week = value}
-        >
-          view label(day) { "Week of {locale.date(day, :month_and_day)}" }
-        </tabs.Tabs>
-        <tabs.Panel id="weeks">
+        <WeekTabs mondays={@mondays} selected={monday} on.select={@week = value}>
           for day in distinct(@shown.map(it => it.label.day)) key day.day_number() {
             <h2>
               {locale.date(day, :weekday)}" "
@@ -66,7 +57,7 @@ view TimetableScreen(edit week: time.Date? = none) at "/" in Shell {
               }
             </ul>
           }
-        </tabs.Panel>
+        </WeekTabs>
       </div>
       <RankingTray ranked={@ranked} on.change={@picked = value}/>
     </div>

@@ -1,0 +1,44 @@
+// The timetable's weeks. There may be more than fit, so there are arrows too.
+import icons { Icon }
+import locale
+import time
+import widgets/tabs
+
+pub view WeekTabs(
+  mondays: List<time.Date>,
+  selected: time.Date,
+  on.select: time.Date,
+  children: view(),
+) {
+  live earlier = copy mondays.last_where(day => day < selected)
+  live later = copy mondays.first_where(day => day > selected)
+
+  <div class="weeks">
+    <tabs.Tabs
+      id="weeks"
+      aria-label="Weeks"
+      items={mondays}
+      selected={selected}
+      on.select={on.select(value)}
+    >
+      view label(day) { "Week of {locale.date(day, :month_and_day)}" }
+    </tabs.Tabs>
+    <button
+      class="ghost icon"
+      aria-label="Previous week"
+      disabled={@earlier is none}
+      on.click={on.select(@earlier else selected)}
+    >
+      <Icon name={icons.chevron_left}/>
+    </button>
+    <button
+      class="ghost icon"
+      aria-label="Next week"
+      disabled={@later is none}
+      on.click={on.select(@later else selected)}
+    >
+      <Icon name={icons.chevron_right}/>
+    </button>
+  </div>
+  <tabs.Panel id="weeks">children()</tabs.Panel>
+}
