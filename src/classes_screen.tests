@@ -1,6 +1,7 @@
 import test_tabs { BrowserTab, css, open_blank_tab }
 import server/scenarios { wait }
 import ./account { joined, sign_in_by_form, signed_in }
+import ./class { Details }
 import ./classes { details_of, published, three_classes }
 import ./main { play }
 import ./requests { asker }
@@ -31,6 +32,16 @@ test "staff publish a weekly class, in their device's time zone" {
     expect read_all(tab, "tbody tr:last-child > *")
       == ["Yoga", "Tue, Mar 9, 6:00 PM", "Maya", "0 of 8", "0"]
     expect admin.send(Server.timetable.upcoming())[0].details.zone == "Europe/Berlin"
+  })
+}
+
+test "later classes are offered the studio's time zone, wherever the device is" {
+  play(() => {
+    admin = signed_in("admin")
+    _ = published(admin, Details { ..details_of("Yoga"), zone: "Asia/Tokyo" })
+    tab = admin.open_tab("/classes")
+    tab.click("New class")
+    expect tab.value("Time zone") == "Asia/Tokyo"
   })
 }
 

@@ -8,9 +8,11 @@ import ../../src/class { Details }
 import ../../src/classes
 import ./layout { Field }
 
-pub view PublishDialog(on.close) {
-  var draft =
-    Draft<Details>.blank().preset((edit new) => new.zone.set(locale.zone_name() else "UTC"))
+// The device's time zone is only a guess for the first class, since staff may publish from
+// anywhere.
+pub view PublishDialog(usual_zone: Text?, on.close) {
+  var draft = Draft<Details>.blank()
+    .preset((edit new) => new.zone.set(usual_zone else locale.zone_name() else "UTC"))
 
   <dialog.Dialog aria-label="Publish a class" class="class-dialog" on.close={on.close()}>
     <form

@@ -16,6 +16,7 @@ table Period | title: Str {
 
 view ClassesScreen(edit period: Period = :upcoming) at "/classes" in Shell {
   live overview = await Server.rosters.overview()
+  live usual_zone = copy (@overview.upcoming + @overview.past).first()?.details.zone
   var is_publishing = false
 
   <title>"Classes"</title>
@@ -44,7 +45,9 @@ view ClassesScreen(edit period: Period = :upcoming) at "/classes" in Shell {
       :past => <ClassTable listings={@overview.past} empty="No class has started yet."/>
     }
   </tabs.Panel>
-  if @is_publishing { <PublishDialog on.close={@is_publishing = false}/> }
+  if @is_publishing {
+    <PublishDialog usual_zone={@usual_zone} on.close={@is_publishing = false}/>
+  }
 }
 
 view Totals(upcoming: List<Listing>) {
