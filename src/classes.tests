@@ -1,8 +1,10 @@
+import tasks
 import time
 import server/scenarios { TestClient, wait }
 import ./account { joined, signed_in }
 import ./class { Label }
 import ./main { play }
+import ./people { invited }
 import ./requests { ask, asker, chain_of_four, standings }
 import ./timetable
 
@@ -156,5 +158,33 @@ test "a member can't change or remove a class, and nor can staff once it has sta
     admin = signed_in("admin")
     expect admin.send(moving) fails e and e.message == "Yoga has already started."
     expect admin.send(removing) fails e and e.message == "Yoga has already started."
+  })
+}
+
+test "an edit from a screen that's out of date doesn't undo a colleague's" {
+  play(() => {
+    ((yoga, _, _), admin) = (three_classes(), signed_in("admin"))
+    change(invited("sam", :staff).0, yoga, it => { it.places = 9 })
+    renaming = Edit.of(details_of("Yoga"), details_of("Hot Yoga"))
+    expect admin.send(Server.classes.update(yoga.id, renaming)) fails e
+      and e.code == "changed_elsewhere"
+  })
+}
+
+test "if a class is removed as someone asks for it, just one of them succeeds" {
+  play(() => {
+    simulate(only: [], () => {
+      ((yoga, _, _), admin, ann) = (three_classes(), signed_in("admin"), joined("ann"))
+      (removing, asking) =
+        (Server.classes.remove(Seen.of(yoga)), Server.requests.make(Seen.of([yoga])))
+      replies = tasks.map_index(2, i => if i == 0 {
+        admin.post_call(removing)
+      } else {
+        ann.post_call(asking)
+      })
+
+      expect replies.count(reply => reply.status() < 300) == 1
+      expect listed(ann).has("Yoga 2027-03-02") == (standings(ann) == ["Yoga held"])
+    })
   })
 }

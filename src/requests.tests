@@ -3,6 +3,7 @@ import server/scenarios { TestClient, anonymous, kill, start, wait }
 import ./account { joined, signed_in }
 import ./classes { details_of, published, three_classes }
 import ./main { play }
+import ./people { invited }
 
 with scenarios
 
@@ -228,5 +229,17 @@ test "a place can't be given up once its class has started" {
     wait(33h)
     giving_up = each(Server.requests.withdraw(anns), Server.requests.drop_choice(anns, yoga.id))
     expect ann.send(giving_up) fails e and e.message.contains("too late")
+  })
+}
+
+test "disabling a member doesn't cost them their turn" {
+  play(() => {
+    ((yoga, _, _), admin, (bo, bo_id)) = (three_classes(), signed_in("admin"), invited("bo"))
+    ann = asker("ann", [yoga])
+    ask(bo, [yoga])
+    admin.send(Server.people.set_disabled(bo_id, true))
+    cancel(ann)
+    admin.send(Server.people.set_disabled(bo_id, false))
+    expect standings(signed_in("bo")) == ["Yoga held"]
   })
 }

@@ -11,6 +11,17 @@ test "a request whose class has started is passed over" {
   expect places(db) == ["spin", "yoga"]
 }
 
+test "a chain can run through hundreds of classes" {
+  var db = State {}
+  for i in 0..=500 { db.classes.insert("{i}", class_with(1)) }
+  for i in 1..=500 {
+    db.requests.insert(i.zero_pad(3), request_by("member {i}", ["{i - 1}", "{i}"], holding: "{i}"))
+  }
+
+  db.fill_places(["0"], today)
+  expect places(db) == List.filled_by(500, i => "{i}")
+}
+
 // ## A plain model
 // Here there are no chains. Everyone starts again with nothing, and picks in the order they asked.
 
