@@ -84,6 +84,19 @@ test "a request is over once its class starts, and its member can ask again for 
   })
 }
 
+test "only the ten latest past requests are listed" {
+  play(() => {
+    (admin, ann) = (signed_in("admin"), joined("ann"))
+    for hour in 10..=21 {
+      ask(ann, [published(admin, details_of("{hour}", at: "{hour}:00"))])
+    }
+
+    wait(36h)
+    titles = ann.send(Server.requests.mine()).past.map(it => copy it.choices[0].label.title)
+    expect titles.join(" ") == "21 20 19 18 17 16 15 14 13 12"
+  })
+}
+
 test "five people race for two places, and the other three each get a turn of their own" {
   play(() => {
     simulate(only: [], () => {

@@ -25,13 +25,18 @@ test "the timetable shows a week at a time, by day and then by time" with test_t
     _ = published(admin, Details { ..details_of("Yoga"), instructor: "Maya", room: "Loft" })
     _ = published(admin, details_of("Boxing", day: "2027-03-08"))
     _ = published(admin, details_of("Barre", day: "2027-03-07"))
-    _ = published(admin, Details { ..details_of("Spin", at: "07:15"), minutes: 45 })
+    _ = published(admin, Details {
+      ..details_of("Spin", at: "07:15"),
+      minutes: 45,
+      note: "Bring water.",
+    })
 
     tab = joined("ann").open_tab("/")
     expect read_all(tab, "[role=tabpanel] h2") == ["Tuesday Mar 2", "Sunday Mar 7"]
     expect read_all(tab, ".day strong") == ["Spin", "Yoga", "Barre"]
     expect read_all(tab, ".day time") == ["7:15 AM", "6:00 PM", "6:00 PM"]
     expect read_all(tab, ".day small") == ["45 min", "60 min · Maya · Loft", "60 min"]
+    expect read_all(tab, ".staff-note") == ["Bring water."]
     tab.click("Week of Mar 8")
     expect read_all(tab, ".day strong") == ["Boxing"] and tab.is_disabled("Next week")
     tab.click("Previous week")
@@ -96,6 +101,7 @@ test "a ranking can be reordered and cut down before it's sent" with test_tabs {
     tab.press("up")
     tab.press("space")
     expect read_all(tab, ".tray strong") == ["Barre", "Yoga"]
+    expect read_all(tab, ".tray .rank") == ["1", "2"]
     tab.click("Send request")
     expect standings(ann) == ["Barre held", "Yoga not needed"]
   })

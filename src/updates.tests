@@ -58,6 +58,11 @@ test "new updates are counted until they're marked as read" with test_tabs {
     expect read_all(tab, ".new strong")
       == ["You have a place in Yoga", "A change to Yoga on Tue, Mar 2 at 6:00 PM"]
     tab.click("Mark as read")
+
+    // A late call from another tab, which had seen only the first, doesn't make the second new
+    // again.
+    bo.send(Server.updates.mark_read(bo.send(Server.updates.mine())[1].id))
+    wait(5s)
     expect read_all(tab, ".unread").is_empty()
 
     change(admin, yoga, it => { it.minutes = 45 })
