@@ -32,4 +32,7 @@
 - Choices can't be added to a request or reordered, since that would put it ahead of people who asked first.
 - Staff can't cut a class's places below the number that are taken.
 - A class's date and time are shown as staff entered them, wherever the reader is. Its time zone decides when it starts.
+- A member is told, on the page and by email, when they're moved up, and when a class that they're in or waiting for changes in anything but its number of places. A disabled member gets no mail.
+- Staff can publish a class for up to 26 weeks at once. Each week's is then a class of its own, with from 1 to 500 places.
+- A member is shown their 10 latest past requests and 20 latest updates. Staff are shown the 200 latest classes to have started and the 50 latest chains of moves.
 - Staff can make requests of their own, and wait their turn like anyone else.
