@@ -41,6 +41,8 @@ spec fn State.may_ask_for(self, member_id: Text, class_id: Text, now: Moment) ->
   }
 }
 
+spec fn State.total_turns(self) -> Int { @requests.sum(request => request.awaited_count) }
+
 // No request has come or gone, and each has stayed where it was or moved up its own ranking.
 spec fn only_moved_up(before: State, after: State) -> Bool {
   every id: Text {

@@ -41,6 +41,7 @@ fn State.next_in_line(self, class_id: Str, now: Moment) -> Text? {
 fn State.promote(edit self, request_id: Str, class_id: Str, now: Moment) -> Text? {
   proved require @has_open_place(class_id, now) and @waits_for(request_id, class_id, now)
   claim result == (old self).place_of(request_id)
+  claim 0 <= @total_turns() < (old self).total_turns()
   claim @place_of(request_id) == class_id and not @waits_for(request_id, class_id, now)
   claim @requests.differs_only_at(old @requests, request_id) and only_moved_up(old self, self)
   claim every id: Text {
@@ -96,7 +97,7 @@ pub fn State.fill_places(edit self, class_ids: [Text], now: Moment) {
     }
 
     // Each move leaves someone with fewer classes to wait for, so the chain ends.
-    decreases (@requests.sum(request => request.awaited_count), vacancies.size)
+    decreases (@total_turns(), vacancies.size)
 
     class_id = copy vacancies[0]
     if @next_in_line(class_id, now) is some(request_id) {
