@@ -46,6 +46,17 @@ test "the timetable shows a week at a time, by day and then by time" with test_t
   })
 }
 
+test "the arrows reach the weeks beyond the first four" with test_tabs {
+  play(() => {
+    _ = signed_in("admin").send(Server.classes.publish(details_of("Yoga"), 6))
+    tab = joined("ann").open_tab("/")
+    tab.click("Week of Mar 22")
+    tab.click("Next week")
+    expect read_all(tab, "[role=tab]") == ["Week of Mar 29", "Week of Apr 5"]
+    expect read_all(tab, "[role=tabpanel] h2") == ["Tuesday Mar 30"]
+  })
+}
+
 test "the timetable follows how full each class is, and where the member stands" with test_tabs {
   play(() => {
     (yoga, spin, _) = three_classes()

@@ -4,12 +4,16 @@ import locale
 import time
 import widgets/tabs
 
+const weeks_shown = 4
+
 pub view WeekTabs(
   mondays: List<time.Date>,
   selected: time.Date,
   on.select: time.Date,
   children: view(),
 ) {
+  live first = (mondays.find(selected) else 0) / weeks_shown * weeks_shown
+  live shown: List<time.Date> = mondays[@first..min(@first + weeks_shown, mondays.size)]
   live earlier = copy mondays.last_where(day => day < selected)
   live later = copy mondays.first_where(day => day > selected)
 
@@ -17,11 +21,13 @@ pub view WeekTabs(
     <tabs.Tabs
       id="weeks"
       aria-label="Weeks"
-      items={mondays}
+      items={@shown}
       selected={selected}
       on.select={on.select(value)}
     >
-      view label(day) { "Week of {locale.date(day, :month_and_day)}" }
+      view label(day) {
+        <span><span class="wide-only">"Week of "</span>{locale.date(day, :month_and_day)}</span>
+      }
     </tabs.Tabs>
     <button
       class="ghost icon"
