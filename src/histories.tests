@@ -1,0 +1,233 @@
+// Plays generated histories on the real server and on the plain studio. They have to accept the
+// same calls, and after each one, everyone has to be shown the same things.
+import calls { Edit, Seen }
+import sim
+import server/scenarios { TestClient, kill, move_clock, start }
+import ./account { joined, signed_in }
+import ./class { Details, Label }
+import ./classes { details_of, published }
+import ./main { play }
+import ./plain_studio { PlainClass, PlainRequest, Studio }
+import ./requests { Holding, OwnRequest, Standing, Turn, ask }
+import ./rosters
+import ./timetable
+
+with scenarios
+
+type Member = ann | bo | cy | di | ed | flo
+
+// A step is drawn in proportion to its weight, so that classes fill up and lists form.
+table Step     | weight: Int {
+  ask          | 20
+  withdraw     | 3
+  drop_choice  | 8
+  edit_class   | 4
+  remove_class | 1
+  publish      | 2
+  next_day     | 2
+  restart      | 1
+}
+
+// The two sides. `class_ids` has the server's id for each of the studio's classes.
+data History {
+  studio: Studio = Studio {},
+  class_ids: List<Text> = [],
+  staff: TestClient,
+  members: List<TestClient>,
+}
+
+test "after any history, everyone sees what the plain studio shows" (_run: Int) {
+  set_time_limit(5m)
+  play(() => {
+    var history = History {
+      staff: signed_in("admin"),
+      members: Member.all.map(it => joined(it.name)),
+    }
+
+    for _ in 0..4 { history.publish() }
+    steps = Step.all.flat_map(step => List.filled(step.weight, step))
+    for _ in 0..50 {
+      history.take_step(sim.one_of(steps))
+      history.studio.pick_afresh()
+      history.compare()
+    }
+  })
+}
+
+// ## Steps
+
+fn History.take_step(edit self, step: Step) {
+  match step {
+    :ask => @make_request()
+    :withdraw => @withdraw()
+    :drop_choice => @drop_choice()
+    :edit_class => @edit_class()
+    :remove_class => @remove_class()
+    :publish => @publish()
+    :next_day => {
+      move_clock(24h)
+      @studio.today += 1
+    }
+    :restart => {
+      kill()
+      start([])
+    }
+  }
+}
+
+// If the store has to stop a call, with a 409 or a 500, that isn't a refusal, and fails the test.
+fn is_accepted(send: fn() fails calls.CallError) -> Bool {
+  send() catch e {
+    expect e.kind is :invalid | :not_found and e.status != 409
+    return false
+  }
+
+  true
+}
+
+fn History.make_request(edit self) {
+  member = sim.one_of(Member.all)
+  var choices = List<Int>(), id = ""
+  for _ in 0..sim.one_of([1, 2, 3, 3, 3, 3]) {
+    class = index_below(@class_ids.size, it => @studio.may_ask(member.name, choices + [it]))
+    if choices.is_empty() or is_rare() or @studio.may_ask(member.name, choices + [class]) {
+      choices.push(class)
+    }
+  }
+
+  is_allowed = @studio.may_ask(member.name, choices)
+  ranking = choices.map(class => @label(class))
+  expect is_accepted(() => { id = ask(@members[Int(member)], ranking).request_id }) == is_allowed
+  if is_allowed {
+    @studio.requests.push(PlainRequest { id, member: member.name, choices })
+  }
+}
+
+fn History.withdraw(edit self) {
+  (index, request, caller) = @any_request() else return
+  is_allowed = @studio.may_withdraw(caller.name, request)
+  call = Server.requests.withdraw(Seen.of(@holding(request)))
+  expect is_accepted(() => @members[Int(caller)].send(call)) == is_allowed
+  if is_allowed { @studio.requests.remove(index) }
+}
+
+fn History.drop_choice(edit self) {
+  (index, request, caller) = @any_request() else return
+  class = if is_rare() { @any_class() } else { sim.one_of(request.choices) }
+  is_allowed = @studio.may_drop(caller.name, request, class)
+  call = Server.requests.drop_choice(Seen.of(@holding(request)), @class_ids[class])
+  expect is_accepted(() => @members[Int(caller)].send(call)) == is_allowed
+  if is_allowed { @studio.drop_choice(index, class) }
+}
+
+// This may shrink it, add places, or move it to an earlier or a later day.
+fn History.edit_class(edit self) {
+  class = @any_class()
+  was = copy @studio.classes[class]
+  edited = PlainClass { day: @studio.today + Sim.below(5), places: sim.one_of([1, 1, 2, 3]) }
+  is_allowed = @studio.is_upcoming(class) and @studio.roster(class).size <= edited.places
+  call =
+    Server.classes.update(@class_ids[class], Edit.of(details(class, was), details(class, edited)))
+  expect is_accepted(() => { _ = @staff.send(call) }) == is_allowed
+  if is_allowed { @studio.classes[class] = edited }
+}
+
+fn History.remove_class(edit self) {
+  class = @any_class()
+  is_allowed = @studio.is_upcoming(class) and @studio.roster(class).is_empty()
+  expect is_accepted(() => @staff.send(Server.classes.remove(Seen.of(@label(class))))) == is_allowed
+  if is_allowed { @studio.classes[class].is_removed = true }
+}
+
+fn History.publish(edit self) {
+  added = PlainClass { day: @studio.today + Sim.below(5), places: 1 }
+  @class_ids.push(published(@staff, details(@class_ids.size, added)).id)
+  @studio.classes.push(added)
+}
+
+// ## What a step is about
+// These mostly choose something that's allowed.
+
+fn is_rare() -> Bool { Sim.below(12) == 5 }
+
+fn index_below(count: Int, is_likely: fn(Int) -> Bool) -> Int {
+  likely = List.filled_by(count, i => i).filter(is_likely)
+  if likely.is_empty() or is_rare() { Sim.below(count) } else { sim.one_of(likely) }
+}
+
+fn History.any_class(self) -> Int { index_below(@class_ids.size, it => @studio.is_upcoming(it)) }
+
+// Returns a request's index, the request, and who will try to change it.
+fn History.any_request(self) -> (Int, PlainRequest, Member)? {
+  if @studio.requests.is_empty() { return none }
+  index = index_below(@studio.requests.size, i => @studio.is_open(@studio.requests[i]))
+  request = @studio.requests[index]
+  (
+    index,
+    request,
+    if is_rare() { sim.one_of(Member.all) } else { try Member.from_name(request.member) },
+  )
+}
+
+// ## What everyone is shown
+
+fn History.compare(self) {
+  for member in Member.all { @compare_requests(member) }
+  for class in 0..@class_ids.size {
+    if not @studio.classes[class].is_removed { @compare_roster(class) }
+  }
+
+  timetable = @members[0].send(Server.timetable.upcoming())
+  for class, id in @class_ids {
+    listing = timetable.first_where(it => it.label.id == id)
+    totals = (@studio.roster(class).size, @studio.line(class).size)
+    expect (listing is not none) == @studio.is_upcoming(class)
+    if listing is some(it) { expect (it.taken, it.waiting) == totals }
+  }
+}
+
+fn History.compare_requests(self, member: Member) {
+  mine = @members[Int(member)].send(Server.requests.mine())
+  theirs = @studio.requests.filter(it => it.member == member.name)
+  expect mine.open.size + mine.past.size == theirs.size
+  for request in theirs {
+    listed = if @studio.is_open(request) { mine.open } else { mine.past }
+    shown = listed.first_where(it => it.holding == @holding(request))
+    kept = request.choices.filter(class => not @studio.classes[class].is_removed)
+    expect shown?.choices.map(it => (copy it.label, it.standing))
+      == kept.map(class => (@label(class), @standing(request, class)))
+  }
+}
+
+fn History.compare_roster(self, class: Int) {
+  roster = @staff.send(Server.rosters.of_class(@class_ids[class]))
+  expect roster.placed.map(it => (copy it.name, copy it.place))
+    == @studio.roster(class).map(it => (copy it.member, @holding(it).place))
+  expect roster.waiting.map(it => (copy it.name, copy it.place))
+    == @studio.line(class).map(it => (copy it.member, @holding(it).place))
+  expect (roster.listing.taken, roster.listing.waiting) == (roster.placed.size, roster.waiting.size)
+}
+
+fn History.standing(self, request: PlainRequest, class: Int) -> Standing {
+  if request.place == class { return :held }
+  line = @studio.line(class)
+  if line.find(request) is some(ahead) {
+    return :waiting(Turn { position: ahead + 1, list_size: line.size })
+  }
+
+  if request.ranks_above_place(class) { :missed } else { :not_needed }
+}
+
+fn History.holding(self, request: PlainRequest) -> Holding {
+  Holding { request_id: request.id, place: request.place.map(class => @label(class)) }
+}
+
+fn History.label(self, class: Int) -> Label {
+  shown = details(class, @studio.classes[class])
+  Label { id: @class_ids[class], title: shown.title, day: shown.day, time: shown.time }
+}
+
+fn details(class: Int, plain: PlainClass) -> Details {
+  first = details_of("Class {class}", places: plain.places, day: "2027-03-01")
+  Details { ..first, day: first.day.plus_days(plain.day) else never }
+}

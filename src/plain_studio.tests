@@ -1,0 +1,77 @@
+// A slow, plain studio, which histories.tests compares with the server. It's written from SPEC.md
+// and NOTES.md, and shares no code with the server. It has no lists and no chains: after each
+// change, everyone starts again with nothing, and picks in the order that they asked.
+
+// A class is known by its index in `Studio.classes`. It starts on the evening of its day.
+pub data PlainClass { day: Int, places: Int, is_removed: Bool = false }
+
+pub data PlainRequest { id: Text, member: Text, choices: List<Int>, place: Int? = none }
+
+// The requests are in the order that they were made.
+pub data Studio {
+  today: Int = 0,
+  classes: List<PlainClass> = [],
+  requests: List<PlainRequest> = [],
+}
+
+pub fn Studio.is_upcoming(self, class: Int) -> Bool {
+  not @classes[class].is_removed and @today <= @classes[class].day
+}
+
+pub fn Studio.is_open(self, request: PlainRequest) -> Bool {
+  match request.place {
+    some(class) => @is_upcoming(class)
+    none => request.choices.any(class => @is_upcoming(class))
+  }
+}
+
+pub fn PlainRequest.ranks_above_place(self, class: Int) -> Bool {
+  @place != class and @choices.first_where(it => it == class or @place == it) == class
+}
+
+pub fn Studio.roster(self, class: Int) -> List<PlainRequest> {
+  @requests.filter(it => it.place == class)
+}
+
+pub fn Studio.line(self, class: Int) -> List<PlainRequest> {
+  @requests.filter(it => @is_upcoming(class) and @is_open(it) and it.ranks_above_place(class))
+}
+
+pub fn Studio.may_ask(self, member: Str, choices: [Int]) -> Bool {
+  choices.all(class => {
+    choices.count(other => other == class) == 1
+      and @is_upcoming(class)
+      and not (@roster(class) + @line(class)).any(it => it.member == member)
+  })
+}
+
+pub fn Studio.may_withdraw(self, member: Str, request: PlainRequest) -> Bool {
+  request.member == member and @is_open(request)
+}
+
+pub fn Studio.may_drop(self, member: Str, request: PlainRequest, class: Int) -> Bool {
+  @may_withdraw(member, request) and (request.place == class or request.ranks_above_place(class))
+}
+
+// The choices below its place go too.
+pub fn Studio.drop_choice(edit self, index: Int, class: Int) {
+  was = copy @requests[index]
+  @requests[index].choices.retain(
+    it => it != class and (was.place == it or was.ranks_above_place(it))
+  )
+  @requests.retain(it => not it.choices.is_empty())
+}
+
+// Only a place in a class that has started is kept.
+pub fn Studio.pick_afresh(edit self) {
+  for i in 0..@requests.size {
+    if @is_open(@requests[i]) { @requests[i].place = none }
+  }
+
+  for i in 0..@requests.size {
+    if @requests[i].place is not none { continue }
+    @requests[i].place = @requests[i].choices.first_where(class => {
+      @is_upcoming(class) and @roster(class).size < @classes[class].places
+    })
+  }
+}
