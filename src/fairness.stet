@@ -2,7 +2,20 @@
 // this is ever run, and it's kept apart from the code so that one slip can't change both.
 part of state
 
+// No request ranks a class twice.
+spec fn State.is_valid(self) -> Bool {
+  every id: Text {
+    if @requests.row(id) is some(request) { request.has_different_choices() }
+  }
+}
+
+pub proof fn new_state_is_valid() { claim State {}.is_valid() }
+
 spec fn State.place_of(self, request_id: Text) -> Text? { @requests.row(request_id)?.place() }
+
+spec fn State.is_still_to_come(self, class_id: Text, now: Moment) -> Bool {
+  @classes.row(class_id) is some(class) and now < class.starts
+}
 
 spec fn State.headcount(self, class_id: Text) -> Int {
   @requests.rows_with(it => it.place, class_id).size()
@@ -63,6 +76,16 @@ spec fn moved_in_turn(before: State, after: State, now: Moment) -> Bool {
       after.is_within_limit(class_id) and every other: Text {
         if after.waits_for(other, class_id, now) { id < other }
       }
+    }
+  }
+}
+
+// Nobody has joined or left a class that has started.
+spec fn moved_in_time(before: State, after: State, now: Moment) -> Bool {
+  every id: Text {
+    if before.place_of(id) != after.place_of(id) {
+      (if before.place_of(id) is some(left) { before.is_still_to_come(left, now) })
+        and if after.place_of(id) is some(joined) { after.is_still_to_come(joined, now) }
     }
   }
 }

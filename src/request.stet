@@ -31,10 +31,29 @@ pub fn Request.is_no_worse_off_than(self, earlier: Request) -> Bool {
     and @awaited_count <= earlier.awaited_count
 }
 
+pub fn Request.has_different_choices(self) -> Bool {
+  claim result == every rank, id in @choices { not @choices[..rank].has(id) }
+
+  for rank, id in @choices {
+    if @choices[..rank].has(id) { return false }
+  }
+
+  true
+}
+
+// Whether its choices are some or all of `earlier`'s, in the same order.
+pub fn Request.keeps_ranking_of(self, earlier: Request) -> Bool {
+  @choices == earlier.choices.filter(id => @choices.has(id))
+}
+
 // What's left once its member drops a class that it holds or prefers, or none if nothing is.
 // Dropping its place drops the choices below that too, since it has no turn on their lists.
 pub fn Request.without(self, class_id: Str) -> Request? {
   claim if @place() != class_id { result?.place() == @place() }
+  claim if result is some(rest) and @has_different_choices() {
+    rest.has_different_choices() and rest.keeps_ranking_of(self)
+  }
+
   claim every id: Text {
     (result?.prefers(id) == true) == (@prefers(id) and id != class_id)
   }

@@ -15,7 +15,7 @@ pub fn State.make_request(edit self, edit tx: saved_state.Tx, choices: Choices) 
       and saved.choices == choices
   }
 
-  claim moved_in_turn(old self, self, tx.now)
+  claim moved_in_turn(old self, self, tx.now) and moved_in_time(old self, self, tx.now)
 
   @check_choices(tx.user_id, choices, tx.now)
 

@@ -45,6 +45,12 @@ pub State is saved_state.Stored {
     )
     proved require kept_choices
 
+    kept_order = rankings_are_kept(before, after)
+    tx.guard_rule("a request's choices are never added to or reordered", kept_order)
+    if not tx.skips_proof {
+      proved require if before.is_valid() { kept_order and after.is_valid() }
+    }
+
     kept_the_past = tx.keeps_rule(
       "once a class has started, it isn't changed, joined or left",
       started_classes_are_left_alone(before, after, now),
@@ -76,6 +82,16 @@ pub State is saved_state.Stored {
     only_own_mark = last_read.all_changes(before.last_read, (id, _, _) => id == user_id)
     tx.guard_rule("nobody can mark someone else's notices as read", only_own_mark)
   }
+
+  // A start tests these too, on rows that another release saved.
+  fn invariants(before: State, after: State, edit checks: saved_state.Checks) {
+    are_different = after.requests.all_changes(before.requests, (_, _, new_request) => {
+      new_request?.has_different_choices() != false
+    })
+
+    checks.guard_rule("a request ranks different classes", are_different)
+    proved require if before.is_valid() and checks.have_passed() { after.is_valid() }
+  }
 }
 
 fn requests_are_in_own_name(before: State, after: State, user_id: Str) -> Bool {
@@ -95,6 +111,13 @@ fn requests_gain_no_choices(before: State, after: State) -> Bool {
     current = new_request else return true
     current.awaited().all(id => previous.prefers(id))
       and (current.place() is not some(held) or previous.holds_or_prefers(held))
+  })
+}
+
+fn rankings_are_kept(before: State, after: State) -> Bool {
+  after.requests.all_changes(before.requests, (_, old_request, new_request) => {
+    (some(previous), some(current)) = (old_request, new_request) else return true
+    current.keeps_ranking_of(previous)
   })
 }
 

@@ -50,6 +50,20 @@ test "a request never joins a list after it's made" {
   expect broken_rule("cy", db => db.requests.put("3", more)).contains("never joins a list")
 }
 
+test "not even its own member can reorder a request's choices, or add a backup" {
+  rule = "never added to or reordered"
+  with_backup = request_by("bo", ["yoga", "spin", "barre"], holding: "spin")
+  swapped = request_by("bo", ["spin", "yoga"], holding: "spin")
+  shorter = request_by("bo", ["spin"], holding: "spin")
+  expect broken_rule("bo", db => db.requests.put("2", each(with_backup, swapped))).contains(rule)
+  expect broken_rule("bo", db => db.requests.put("2", shorter)) == ""
+}
+
+test "a request ranks different classes" {
+  twice = request_by("di", ["yoga", "spin", "yoga"])
+  expect broken_rule("di", db => db.requests.put("4", twice)).contains("different classes")
+}
+
 test "once a class has started, it isn't changed, joined or left" {
   (starts, rule) = (today + 24h, "once a class has started")
   expect broken_rule("bo", starts - 1ms, db => db.requests.remove("2")) == ""

@@ -70,6 +70,7 @@ fn State.promote(edit self, request_id: Str, class_id: Str, now: Moment) -> Text
 // until there's none that anyone wants.
 pub fn State.fill_places(edit self, class_ids: [Text], now: Moment) {
   claim only_moved_up(old self, self) and moved_in_turn(old self, self, now)
+  claim moved_in_time(old self, self, now)
   claim every id: Text {
     if (old self).is_within_limit(id) { @is_within_limit(id) }
   }
@@ -85,6 +86,7 @@ pub fn State.fill_places(edit self, class_ids: [Text], now: Moment) {
   while not vacancies.is_empty() {
     invariant only_moved_up(old self, self)
     invariant moved_in_turn(old self, self, now)
+    invariant moved_in_time(old self, self, now)
     invariant every id: Text {
       if (old self).is_within_limit(id) { @is_within_limit(id) }
     }
