@@ -32,6 +32,18 @@ spec fn State.has_open_place(self, class_id: Text, now: Moment) -> Bool {
     and @headcount(class_id) < class.details.places
 }
 
+// It isn't in a class that has started, and one of its choices is still to come.
+spec fn State.is_live(self, request: Request, now: Moment) -> Bool {
+  (if request.place() is some(held) { @is_still_to_come(held, now) })
+    and any id in request.choices { @is_still_to_come(id, now) }
+}
+
+spec fn State.may_change(self, member_id: Text, request_id: Text, now: Moment) -> Bool {
+  @requests.row(request_id) is some(request)
+    and request.member_id == member_id
+    and @is_live(request, now)
+}
+
 // The request prefers the class to what it holds, and it isn't too late to give that up.
 spec fn State.waits_for(self, request_id: Text, class_id: Text, now: Moment) -> Bool {
   @requests.row(request_id) is some(request)
@@ -54,18 +66,35 @@ spec fn State.may_ask_for(self, member_id: Text, class_id: Text, now: Moment) ->
   }
 }
 
+spec fn State.may_rank(self, member_id: Text, choices: [Text], now: Moment) -> Bool {
+  every rank, id in choices {
+    not choices[..rank].has(id) and @may_ask_for(member_id, id, now)
+  }
+}
+
 spec fn State.total_turns(self) -> Int { @requests.sum(request => request.awaited_count) }
 
 // No request has come or gone, and each has stayed where it was or moved up its own ranking.
 spec fn only_moved_up(before: State, after: State) -> Bool {
   every id: Text {
-    match (before.requests.row(id), after.requests.row(id)) {
-      (some(previous), some(current)) => current.member_id == previous.member_id
-        and identical(current.choices, previous.choices)
-        and current.awaited_count <= previous.awaited_count
-      (none, none) => true
-      else => false
-    }
+    stayed_or_moved_up(before.requests.row(id), after.requests.row(id))
+  }
+}
+
+// The same, for every request but this one, whoever they belong to.
+spec fn others_only_moved_up(before: State, after: State, request_id: Text) -> Bool {
+  every id: Text {
+    id == request_id or stayed_or_moved_up(before.requests.row(id), after.requests.row(id))
+  }
+}
+
+spec fn stayed_or_moved_up(before: Request?, after: Request?) -> Bool {
+  match (before, after) {
+    (some(previous), some(current)) => current.member_id == previous.member_id
+      and identical(current.choices, previous.choices)
+      and current.awaited_count <= previous.awaited_count
+    (none, none) => true
+    else => false
   }
 }
 

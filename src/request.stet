@@ -17,6 +17,17 @@ pub fn Request.awaited(self) -> [Text] { @choices[..@awaited_count] }
 
 pub fn Request.prefers(self, class_id: Str) -> Bool { @awaited().has(class_id) }
 
+// Most claims are written in terms of `place` and `prefers`, so this ties those to the ranking.
+pub proof fn prefers_what_it_ranks_higher(request: Request, class_id: Text) {
+  require request.has_different_choices()
+
+  claim request.prefers(class_id)
+    == (request.choices.find(class_id) is some(rank)
+      and if request.place() is some(held) {
+        request.choices.find(held) is some(held_rank) and rank < held_rank
+      })
+}
+
 // A request never moves down, so it has no more use for the choices below its place.
 pub fn Request.holds_or_prefers(self, class_id: Str) -> Bool {
   @place() == class_id or @prefers(class_id)
@@ -49,7 +60,7 @@ pub fn Request.keeps_ranking_of(self, earlier: Request) -> Bool {
 // What's left once its member drops a class that it holds or prefers, or none if nothing is.
 // Dropping its place drops the choices below that too, since it has no turn on their lists.
 pub fn Request.without(self, class_id: Str) -> Request? {
-  claim if @place() != class_id { result?.place() == @place() }
+  claim if @place() != class_id { result?.place() == @place() } else { result?.place() is none }
   claim if result is some(rest) and @has_different_choices() {
     rest.has_different_choices() and rest.keeps_ranking_of(self)
   }

@@ -3,16 +3,22 @@ part of state
 
 // A request is open until its class starts. With no place, it's open until all of its choices have.
 pub fn State.is_open(self, request: Request, now: Moment) -> Bool {
+  claim result == @is_live(request, now)
+
   if request.place() is some(held) { return @is_upcoming(held, now) }
   request.choices.any(id => @is_upcoming(id, now))
 }
 
 // Puts a new request at the back of its lists, and returns its id.
 pub fn State.make_request(edit self, edit tx: saved_state.Tx, choices: Choices) -> Text {
+  // The rules would all hold if every request were refused, so this says exactly which ones aren't.
+  claim succeeds == (old self).may_rank(tx.user_id, choices, tx.now)
   claim if succeeds {
     @requests.row(result) is some(saved)
       and saved.member_id == tx.user_id
       and saved.choices == choices
+      and (old @requests).row(result) is none
+      and others_only_moved_up(old self, self, result)
   }
 
   claim moved_in_turn(old self, self, tx.now) and moved_in_time(old self, self, tx.now)
@@ -27,10 +33,7 @@ pub fn State.make_request(edit self, edit tx: saved_state.Tx, choices: Choices) 
 }
 
 fn State.check_choices(self, member_id: Str, choices: [Text], now: Moment) {
-  // The rules would all hold if every request were refused, so this says exactly which ones aren't.
-  claim succeeds == every rank, id in choices {
-    not choices[..rank].has(id) and @may_ask_for(member_id, id, now)
-  }
+  claim succeeds == @may_rank(member_id, choices, now)
 
   theirs = @requests.all_with_key(it => it.member, member_id).values()
   for rank, id in choices {
@@ -44,11 +47,9 @@ fn State.check_choices(self, member_id: Str, choices: [Text], now: Moment) {
 
 pub fn State.withdraw_request(edit self, tx: saved_state.Tx, id: Str) {
   // The rules would all hold if nobody could ever withdraw, so this says exactly who can.
-  claim succeeds
-    == ((old @requests).row(id) is some(saved)
-      and saved.member_id == tx.user_id
-      and (old self).is_open(saved, tx.now))
+  claim succeeds == (old self).may_change(tx.user_id, id, tx.now)
   claim if succeeds { @requests.row(id) is none }
+  claim others_only_moved_up(old self, self, id)
   claim moved_in_turn(old self, self, tx.now)
 
   request = @request_to_change(tx, id)
@@ -58,6 +59,18 @@ pub fn State.withdraw_request(edit self, tx: saved_state.Tx, id: Str) {
 
 // Leaves one list, or gives up the place. The request keeps its turn on its other lists.
 pub fn State.drop_choice(edit self, tx: saved_state.Tx, id: Str, class_id: Text) {
+  claim succeeds
+    == ((old self).may_change(tx.user_id, id, tx.now)
+      and ((old self).place_of(id) == class_id or (old self).waits_for(id, class_id, tx.now)))
+
+  // `without` says what's left of it. Like any request, it may then be moved up.
+  claim if succeeds and (old @requests).row(id) is some(saved) {
+    stayed_or_moved_up(saved.without(class_id), @requests.row(id))
+  }
+
+  // Leaving a list never costs a member their place.
+  claim if (old self).place_of(id) is some(held) and held != class_id { @place_of(id) is not none }
+  claim others_only_moved_up(old self, self, id)
   claim moved_in_turn(old self, self, tx.now)
 
   request = @request_to_change(tx, id)

@@ -207,6 +207,16 @@ test "leaving one list, or giving up the place, keeps the other turns" {
   })
 }
 
+test "leaving one list keeps the other choices in the member's order" {
+  play(() => {
+    (yoga, spin, barre) = three_classes()
+    _ = (asker("ann", [yoga]), asker("bo", [spin]), asker("cy", [barre]))
+    di = asker("di", [barre, spin, yoga])
+    di.send(Server.requests.drop_choice(seen_by(di), spin.id))
+    expect standings(di) == ["Barre 1/1", "Yoga 1/1"]
+  })
+}
+
 test "a screen that's out of date can't give up a place that it doesn't show" {
   play(() => {
     (yoga, spin, barre) = three_classes()
