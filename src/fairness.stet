@@ -98,6 +98,36 @@ spec fn stayed_or_moved_up(before: Request?, after: Request?) -> Bool {
   }
 }
 
+// The request is this member's, and is over. It has kept its place, and gained nothing.
+spec fn only_dropped_lapsed_turns(
+  before: State,
+  after: State,
+  request_id: Text,
+  member_id: Text,
+  now: Moment,
+) -> Bool {
+  before.requests.row(request_id) is some(previous)
+    and after.requests.row(request_id) is some(current)
+    and previous.member_id == member_id
+    and current.member_id == member_id
+    and previous.place() is some(held)
+    and not before.is_still_to_come(held, now)
+    and current.place() == held
+    and (every id: Text {
+      if current.prefers(id) { previous.prefers(id) }
+    })
+    and if previous.has_different_choices() {
+      current.has_different_choices() and current.keeps_ranking_of(previous)
+    }
+}
+
+// If the request is this member's, it prefers none of these classes.
+spec fn State.is_off_lists(self, request_id: Text, member_id: Text, class_ids: [Text]) -> Bool {
+  if @requests.row(request_id) is some(request) and request.member_id == member_id {
+    every id in class_ids { not request.prefers(id) }
+  }
+}
+
 // Each request that has a new place fits in its class, and no earlier one is waiting for that.
 spec fn moved_in_turn(before: State, after: State, now: Moment) -> Bool {
   every id: Text {

@@ -74,3 +74,21 @@ pub fn Request.without(self, class_id: Str) -> Request? {
   if @place() is some(held) and held != class_id { kept.push(held) }
   Request { ..self, choices: try Choices.of(kept), awaited_count }
 }
+
+// The same request in the same place, once it has stopped waiting for these classes.
+pub fn Request.off_lists(self, class_ids: [Text]) -> Request {
+  proved require @place() is not none
+  claim result.member_id == @member_id and result.place() == @place()
+  claim every id: Text {
+    result.prefers(id) == (@prefers(id) and not class_ids.has(id))
+  }
+
+  claim if @has_different_choices() {
+    result.has_different_choices() and result.keeps_ranking_of(self)
+  }
+
+  var kept = @awaited().filter(id => not class_ids.has(id))
+  awaited_count = kept.size
+  kept.push(@choices[@awaited_count])
+  Request { ..self, choices: kept, awaited_count }
+}

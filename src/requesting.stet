@@ -18,12 +18,20 @@ pub fn State.make_request(edit self, edit tx: saved_state.Tx, choices: Choices) 
       and saved.member_id == tx.user_id
       and saved.choices == choices
       and (old @requests).row(result) is none
-      and others_only_moved_up(old self, self, result)
+  }
+
+  claim if succeeds {
+    every id: Text {
+      id == result
+        or stayed_or_moved_up((old @requests).row(id), @requests.row(id))
+        or only_dropped_lapsed_turns(old self, self, id, tx.user_id, tx.now)
+    }
   }
 
   claim moved_in_turn(old self, self, tx.now) and moved_in_time(old self, self, tx.now)
 
   @check_choices(tx.user_id, choices, tx.now)
+  @drop_lapsed_turns(tx.user_id, choices, tx.now)
 
   id = tx.new_id()
   request = Request { member_id: tx.user_id, made_at: tx.now, choices, awaited_count: choices.size }
@@ -41,6 +49,33 @@ fn State.check_choices(self, member_id: Str, choices: [Text], now: Moment) {
     if choices[..rank].has(id) { fail calls.invalid("You've chosen {title} twice.") }
     if theirs.any(other => other.holds_or_prefers(id) and @is_open(other, now)) {
       fail calls.invalid("{title} is already in one of your requests.")
+    }
+  }
+}
+
+// A request that's over no longer counts on its lists, but would again if the clock were set back.
+// So it leaves those that its member is about to join again, or they could have two turns.
+fn State.drop_lapsed_turns(edit self, member_id: Str, class_ids: [Text], now: Moment) {
+  proved require @may_rank(member_id, class_ids, now)
+  claim every id: Text {
+    identical(@requests.row(id), (old @requests).row(id))
+      or only_dropped_lapsed_turns(old self, self, id, member_id, now)
+  }
+
+  claim every id: Text { @is_off_lists(id, member_id, class_ids) }
+
+  theirs = @requests.all_with_key(it => it.member, member_id).keys()
+  for done, request_id in theirs {
+    invariant every id: Text {
+      identical(@requests.row(id), (old @requests).row(id))
+        or only_dropped_lapsed_turns(old self, self, id, member_id, now)
+    }
+
+    invariant every id in theirs[..done] { @is_off_lists(id, member_id, class_ids) }
+
+    request = @requests.get(request_id) else panic("an index only has rows that exist")
+    if class_ids.any(class_id => request.prefers(class_id)) {
+      @requests.put(request_id, request.off_lists(class_ids))
     }
   }
 }

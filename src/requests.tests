@@ -1,5 +1,5 @@
 import tasks
-import server/scenarios { TestClient, anonymous, kill, start, wait }
+import server/scenarios { TestClient, anonymous, kill, move_clock, start, wait }
 import ./account { joined, signed_in }
 import ./classes { details_of, published, three_classes }
 import ./main { play }
@@ -81,6 +81,23 @@ test "a request is over once its class starts, and its member can ask again for 
 
     ask(bo, [spin])
     expect standings(bo) == ["Spin 2/2"]
+  })
+}
+
+test "asking again doesn't give a member two turns, even if the clock is then set back" {
+  play(() => {
+    (yoga, _, _) = three_classes()
+    boxing = published(signed_in("admin"), details_of("Boxing", places: 2, day: "2027-03-05"))
+    (ann, cy, bo) = (asker("ann", [boxing]), asker("cy", [boxing]), asker("bo", [boxing, yoga]))
+    wait(33h)
+    ask(bo, [boxing])
+    move_clock(-10m)
+    expect standings(bo) == ["Yoga held", "Boxing 1/1"]
+
+    // With two turns, Bo would be given both places, and so Cy's cancellation would be refused.
+    cancel(ann)
+    cancel(cy)
+    expect standings(bo) == ["Yoga held", "Boxing held"]
   })
 }
 
