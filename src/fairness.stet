@@ -9,7 +9,7 @@ spec fn State.is_valid(self) -> Bool {
   }
 }
 
-pub proof fn new_state_is_valid() { claim State {}.is_valid() }
+pub proof fn new_state_is_valid() { claim State {}.is_valid() and State {}.has_no_doubles() }
 
 spec fn State.place_of(self, request_id: Text) -> Text? { @requests.row(request_id)?.place() }
 
@@ -70,6 +70,26 @@ spec fn State.may_rank(self, member_id: Text, choices: [Text], now: Moment) -> B
   every rank, id in choices {
     not choices[..rank].has(id) and @may_ask_for(member_id, id, now)
   }
+}
+
+// These are two requests of one member's, and each has a place in the class or a turn on its list.
+spec fn State.overlap(self, first_id: Text, second_id: Text, class_id: Text) -> Bool {
+  first_id != second_id
+    and @requests.row(first_id) is some(first)
+    and @requests.row(second_id) is some(second)
+    and first.member_id == second.member_id
+    and (first.place() == class_id or first.prefers(class_id))
+    and (second.place() == class_id or second.prefers(class_id))
+}
+
+spec fn State.stands_alone(self, request_id: Text) -> Bool {
+  every other: Text {
+    every class_id: Text { not @overlap(request_id, other, class_id) }
+  }
+}
+
+spec fn State.has_no_doubles(self) -> Bool {
+  every id: Text { @stands_alone(id) }
 }
 
 spec fn State.total_turns(self) -> Int { @requests.sum(request => request.awaited_count) }

@@ -18,6 +18,7 @@ pub fn State.make_request(edit self, edit tx: saved_state.Tx, choices: Choices) 
       and saved.member_id == tx.user_id
       and saved.choices == choices
       and (old @requests).row(result) is none
+      and @stands_alone(result)
   }
 
   claim if succeeds {

@@ -51,6 +51,18 @@ pub State is saved_state.Stored {
       proved require if before.is_valid() { kept_order and after.is_valid() }
     }
 
+    kept_one_each = tx.keeps_rule(
+      "nobody gets a second place in a class, or a second turn on its list",
+      nobody_doubles_up(before, after),
+    )
+    proved require kept_one_each
+
+    // That's enough to keep it true of all the rows, so the index `member_and_place` never has to
+    // refuse a cancellation.
+    if not tx.skips_proof {
+      proved require if before.has_no_doubles() { after.has_no_doubles() }
+    }
+
     kept_the_past = tx.keeps_rule(
       "once a class has started, it isn't changed, joined or left",
       started_classes_are_left_alone(before, after, now),
@@ -118,6 +130,24 @@ fn rankings_are_kept(before: State, after: State) -> Bool {
   after.requests.all_changes(before.requests, (_, old_request, new_request) => {
     (some(previous), some(current)) = (old_request, new_request) else return true
     current.keeps_ranking_of(previous)
+  })
+}
+
+// Only a new request could, since no other can come to hold or prefer a class that it didn't.
+fn nobody_doubles_up(before: State, after: State) -> Bool {
+  after.requests.all_changes(before.requests, (id, old_request, _) => {
+    old_request is not none or after.overlaps_no_other(id)
+  })
+}
+
+fn State.overlaps_no_other(self, request_id: Str) -> Bool {
+  claim result == @stands_alone(request_id)
+
+  request = @requests.get(request_id) else return true
+  theirs = @requests.all_with_key(it => it.member, request.member_id).to_list()
+  theirs.all(((id, other)) => {
+    id == request_id
+      or not request.choices.any(it => request.holds_or_prefers(it) and other.holds_or_prefers(it))
   })
 }
 

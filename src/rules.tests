@@ -64,6 +64,18 @@ test "a request ranks different classes" {
   expect broken_rule("di", db => db.requests.put("4", twice)).contains("different classes")
 }
 
+test "nobody gets a second place in a class, or a second turn on its list" {
+  (member, rule) = (each("ann", "bo", "cy"), "a second place")
+  expect broken_rule(member, db => db.requests.put("4", request_by(member, ["yoga"])))
+    .contains(rule)
+
+  // Ann's first request has no use for Barre, which it ranks below her place.
+  (again, backup) =
+    (request_by("ann", ["yoga"], holding: "yoga"), request_by("ann", ["barre"], holding: "barre"))
+  expect broken_rule("ann", db => db.requests.put("4", again)).contains(rule)
+  expect broken_rule("ann", db => db.requests.put("4", backup)) == ""
+}
+
 test "once a class has started, it isn't changed, joined or left" {
   (starts, rule) = (today + 24h, "once a class has started")
   expect broken_rule("bo", starts - 1ms, db => db.requests.remove("2")) == ""
