@@ -27,7 +27,17 @@ pub fn State.upcoming_class(self, id: Str, now: Moment) -> Class {
 
 // The user's requests, with their ids, from the earliest to the latest.
 pub fn State.own_requests(self, user: User) -> List<(Text, Request)> {
-  claim every (_, request) in result { request.member_id == user.id }
+  claim every (id, request) in result {
+    request.member_id == user.id and identical(@requests.row(id), some(request))
+  }
+
+  claim every id: Text {
+    if @requests.row(id)?.member_id == user.id {
+      any (found, _) in result { found == id }
+    }
+  }
+
+  claim result.all_distinct(row => row.0)
 
   @requests.all_with_key(it => it.member, user.id).to_list()
 }

@@ -1,4 +1,4 @@
-// What the brief's words mean. This module's claims are written in these terms. None of
+// What the brief's words mean. The server's claims are written in these terms. None of
 // this is ever run, and it's kept apart from the code so that one slip can't change both.
 part of state
 
@@ -11,9 +11,12 @@ spec fn State.is_valid(self) -> Bool {
 
 pub proof fn new_state_is_valid() { claim State {}.is_valid() and State {}.has_no_doubles() }
 
+// This lets other modules' claims read the table, which their code can't.
+pub spec fn State.saved_request(self, id: Text) -> Request? { @requests.row(id) }
+
 spec fn State.place_of(self, request_id: Text) -> Text? { @requests.row(request_id)?.place() }
 
-spec fn State.is_still_to_come(self, class_id: Text, now: Moment) -> Bool {
+pub spec fn State.is_still_to_come(self, class_id: Text, now: Moment) -> Bool {
   @classes.row(class_id) is some(class) and now < class.starts
 }
 
@@ -38,19 +41,24 @@ spec fn State.is_live(self, request: Request, now: Moment) -> Bool {
     and any id in request.choices { @is_still_to_come(id, now) }
 }
 
-spec fn State.may_change(self, member_id: Text, request_id: Text, now: Moment) -> Bool {
+pub spec fn State.may_change(self, member_id: Text, request_id: Text, now: Moment) -> Bool {
   @requests.row(request_id) is some(request)
     and request.member_id == member_id
     and @is_live(request, now)
 }
 
 // The request prefers the class to what it holds, and it isn't too late to give that up.
-spec fn State.waits_for(self, request_id: Text, class_id: Text, now: Moment) -> Bool {
+pub spec fn State.waits_for(self, request_id: Text, class_id: Text, now: Moment) -> Bool {
   @requests.row(request_id) is some(request)
     and request.prefers(class_id)
     and if request.place() is some(held) {
       @classes.row(held) is some(class) and now < class.starts
     }
+}
+
+// The ids of all the requests that wait for a class, with the earliest first.
+pub spec fn State.queue(self, class_id: Text, now: Moment) -> [Text] {
+  @requests.entries().map(entry => entry.0).filter(id => @waits_for(id, class_id, now))
 }
 
 spec fn State.wastes_place(self, class_id: Text, now: Moment) -> Bool {

@@ -1,4 +1,6 @@
 // A member's own requests.
+part true_picture
+
 import calls { Seen }
 import server/backend { Now, Tx, User }
 import ./class { Details, Label }
@@ -28,6 +30,21 @@ pub data OwnRequests { open: List<OwnRequest>, past: List<OwnRequest> }
 const max_past_shown = 10
 
 export query mine(user: User, db: State, now: Now) -> OwnRequests {
+  claim succeeds and every it in result.open {
+    is_true_picture(it, db, user.id, now) and db.may_change(user.id, it.holding.request_id, now)
+  }
+
+  claim succeeds and every it in result.past {
+    is_true_picture(it, db, user.id, now) and not db.may_change(user.id, it.holding.request_id, now)
+  }
+
+  // None of their open requests is left out.
+  claim succeeds and every id: Text {
+    if db.may_change(user.id, id, now) {
+      any it in result.open { it.holding.request_id == id }
+    }
+  }
+
   all = db.own_requests(user).sorted_by(((_, saved)) => class_time(db, saved))
   open = all.filter(((_, saved)) => db.is_open(saved, now))
   var past = all.filter(((_, saved)) => not db.is_open(saved, now)).reversed()
@@ -45,6 +62,9 @@ fn class_time(db: State, saved: Request) -> Moment {
 }
 
 fn shown(db: State, id: Str, saved: Request, now: Moment) -> OwnRequest {
+  proved require identical(db.saved_request(id), some(saved))
+  claim result.holding.request_id == id and is_true_picture(result, db, saved.member_id, now)
+
   var choices = List<Choice>()
   for i, class_id in saved.choices {
     chosen = db.classes.get(class_id) else continue  // Staff can remove one that wasn't needed.
@@ -60,12 +80,16 @@ fn shown(db: State, id: Str, saved: Request, now: Moment) -> OwnRequest {
 }
 
 fn standing_in(db: State, id: Str, saved: Request, class_id: Str, now: Moment) -> Standing {
+  proved require identical(db.saved_request(id), some(saved))
+  claim is_true_standing(result, db, id, class_id, now)
+
   if saved.place() == class_id { return :held }
   if not saved.prefers(class_id) { return :not_needed }
   if not db.is_upcoming(class_id, now) { return :missed }
 
   list = db.waiting_list(class_id, now)
   ahead = list.find(id) else return :missed
+  proof index_counts_earlier(list, ahead)
   :waiting(Turn { position: ahead + 1, list_size: list.size })
 }
 

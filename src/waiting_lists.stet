@@ -10,13 +10,18 @@ pub fn State.places_taken(self, class_id: Str) -> Int {
 
 // The ids of the requests that are waiting for a class, with the earliest first.
 pub fn State.waiting_list(self, class_id: Str, now: Moment) -> List<Text> {
+  claim identical(result, @queue(class_id, now))
   claim every id: Text { result.has(id) == @waits_for(id, class_id, now) }
   claim every i in 0..result.size {
-    every j in i..result.size { result[i] <= result[j] }
+    every j in i + 1..result.size { result[i] < result[j] }
   }
 
   hopeful = @requests.all_with_key(it => it.awaited, class_id).keys()
-  hopeful.filter(id => @can_still_move(id, now)).sorted()
+  prove hopeful.all_distinct(id => id)
+  waiting = hopeful.filter(id => @can_still_move(id, now)).sorted()
+  prove waiting.all_distinct(id => id)
+  proof same_members_sorted(waiting, @queue(class_id, now), (a, b) => a < b)
+  waiting
 }
 
 fn State.can_still_move(self, request_id: Str, now: Moment) -> Bool {
