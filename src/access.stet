@@ -93,6 +93,10 @@ pub fn State.mark_read(edit self, user: User, notice_id: Str) {
 
 // The requests that hold a place in a class, with their ids, from the earliest to the latest.
 pub fn State.requests_in(self, _: Staff, class_id: Str) -> List<(Text, Request)> {
+  claim every id: Text {
+    result.map(row => row.0).has(id) == (@place_of(id) == class_id)
+  }
+
   @requests.all_with_key(it => it.place, class_id).to_list()
 }
 
@@ -103,6 +107,8 @@ pub fn State.requests_waiting_for(
   class_id: Str,
   now: Moment,
 ) -> List<(Text, Request)> {
+  claim result.map(row => row.0) == @queue(class_id, now)
+
   @requests.get_all(@waiting_list(class_id, now))
 }
 

@@ -14,13 +14,13 @@ pub proof fn new_state_is_valid() { claim State {}.is_valid() and State {}.has_n
 // This lets other modules' claims read the table, which their code can't.
 pub spec fn State.saved_request(self, id: Text) -> Request? { @requests.row(id) }
 
-spec fn State.place_of(self, request_id: Text) -> Text? { @requests.row(request_id)?.place() }
+pub spec fn State.place_of(self, request_id: Text) -> Text? { @requests.row(request_id)?.place() }
 
 pub spec fn State.is_still_to_come(self, class_id: Text, now: Moment) -> Bool {
   @classes.row(class_id) is some(class) and now < class.starts
 }
 
-spec fn State.headcount(self, class_id: Text) -> Int {
+pub spec fn State.headcount(self, class_id: Text) -> Int {
   @requests.rows_with(it => it.place, class_id).size()
 }
 

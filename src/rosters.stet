@@ -32,6 +32,17 @@ pub data Entry {
 pub data Roster { listing: Listing, has_started: Bool, placed: List<Entry>, waiting: List<Entry> }
 
 export query of_class(staff: Staff, db: State, now: Now, id: Text) -> Roster {
+  claim succeeds == (db.classes.row(id) is not none)
+  claim if succeeds {
+    every request_id: Text {
+      result.placed.map(it => it.request_id).has(request_id) == (db.place_of(request_id) == id)
+    }
+  }
+
+  claim if succeeds and db.is_still_to_come(id, now) {
+    result.waiting.map(it => it.request_id) == db.queue(id, now)
+  }
+
   listing = timetable.listing(db, id, db.class(id), now)
   has_started = not db.is_upcoming(id, now)
   placed = entries(db, db.requests_in(staff, id), id, now)
@@ -42,6 +53,8 @@ export query of_class(staff: Staff, db: State, now: Now, id: Text) -> Roster {
 }
 
 fn entries(db: State, rows: [(Text, Request)], class_id: Str, now: Moment) -> List<Entry> {
+  claim result.map(it => it.request_id) == rows.map(row => row.0)
+
   rows.map(((request_id, saved)) => {
     still_awaited = saved.awaited().filter(id => db.is_open(saved, now) and db.is_upcoming(id, now))
     index = saved.choices.find(class_id) else panic("it was found by one of its choices")

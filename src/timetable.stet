@@ -6,6 +6,9 @@ import ./state { State }
 pub data Listing { label: Label, details: Details, taken: Int, waiting: Int }
 
 pub fn listing(db: State, id: Str, saved: Class, now: Moment) -> Listing {
+  claim result.label.id == id and result.taken == min(db.headcount(id), 1 << 50)
+  claim result.waiting == if now < saved.starts { db.queue(id, now).size } else { 0 }
+
   Listing {
     label: saved.label(id),
     details: saved.details,
