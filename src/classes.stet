@@ -49,6 +49,12 @@ export mutation update(
 }
 
 export mutation remove(_: Staff, edit db: State, edit tx: Tx, seen: Seen<Label>) {
+  claim succeeds
+    == ((old db).is_still_to_come(seen.value.id, tx.now)
+      and (old db).headcount(seen.value.id) == 0
+      and (old db).classes.row(seen.value.id)?.label(seen.value.id) == seen.value)
+  claim if succeeds { db.classes.row(seen.value.id) is none }
+
   id = seen.value.id
   seen.check_unchanged(db.upcoming_class(id, tx.now).label(id))
   if db.places_taken(id) > 0 {

@@ -47,6 +47,17 @@ pub spec fn State.may_change(self, member_id: Text, request_id: Text, now: Momen
     and @is_live(request, now)
 }
 
+pub spec fn State.may_drop(
+  self,
+  member_id: Text,
+  request_id: Text,
+  class_id: Text,
+  now: Moment,
+) -> Bool {
+  @may_change(member_id, request_id, now)
+    and (@place_of(request_id) == class_id or @waits_for(request_id, class_id, now))
+}
+
 // The request prefers the class to what it holds, and it isn't too late to give that up.
 pub spec fn State.waits_for(self, request_id: Text, class_id: Text, now: Moment) -> Bool {
   @requests.row(request_id) is some(request)
@@ -74,7 +85,7 @@ spec fn State.may_ask_for(self, member_id: Text, class_id: Text, now: Moment) ->
   }
 }
 
-spec fn State.may_rank(self, member_id: Text, choices: [Text], now: Moment) -> Bool {
+pub spec fn State.may_rank(self, member_id: Text, choices: [Text], now: Moment) -> Bool {
   every rank, id in choices {
     not choices[..rank].has(id) and @may_ask_for(member_id, id, now)
   }
@@ -110,7 +121,7 @@ spec fn only_moved_up(before: State, after: State) -> Bool {
 }
 
 // The same, for every request but this one, whoever they belong to.
-spec fn others_only_moved_up(before: State, after: State, request_id: Text) -> Bool {
+pub spec fn others_only_moved_up(before: State, after: State, request_id: Text) -> Bool {
   every id: Text {
     id == request_id or stayed_or_moved_up(before.requests.row(id), after.requests.row(id))
   }
@@ -162,6 +173,26 @@ spec fn moved_in_turn(before: State, after: State, now: Moment) -> Bool {
     if after.place_of(id) is some(class_id) and before.place_of(id) != class_id {
       after.is_within_limit(class_id) and every other: Text {
         if after.waits_for(other, class_id, now) { id < other }
+      }
+    }
+  }
+}
+
+// No class that someone has left has a place open while someone is waiting for it.
+spec fn released_places_are_filled(before: State, after: State, now: Moment) -> Bool {
+  every mover: Text {
+    if before.place_of(mover) is some(left) and after.place_of(mover) != left {
+      not after.wastes_place(left, now)
+    }
+  }
+}
+
+// Nor has any class whose list someone has joined.
+pub spec fn left_no_place_open(before: State, after: State, now: Moment) -> Bool {
+  released_places_are_filled(before, after, now) and every id: Text {
+    if after.requests.row(id) is some(request) {
+      every class_id in request.awaited() {
+        before.requests.row(id)?.prefers(class_id) == true or not after.wastes_place(class_id, now)
       }
     }
   }

@@ -30,6 +30,7 @@ pub fn State.make_request(edit self, edit tx: saved_state.Tx, choices: Choices) 
   }
 
   claim moved_in_turn(old self, self, tx.now) and moved_in_time(old self, self, tx.now)
+  claim left_no_place_open(old self, self, tx.now)
 
   @check_choices(tx.user_id, choices, tx.now)
   @drop_lapsed_turns(tx.user_id, choices, tx.now)
@@ -95,9 +96,7 @@ pub fn State.withdraw_request(edit self, tx: saved_state.Tx, id: Str) {
 
 // Leaves one list, or gives up the place. The request keeps its turn on its other lists.
 pub fn State.drop_choice(edit self, tx: saved_state.Tx, id: Str, class_id: Text) {
-  claim succeeds
-    == ((old self).may_change(tx.user_id, id, tx.now)
-      and ((old self).place_of(id) == class_id or (old self).waits_for(id, class_id, tx.now)))
+  claim succeeds == (old self).may_drop(tx.user_id, id, class_id, tx.now)
 
   // `without` says what's left of it. Like any request, it may then be moved up.
   claim if succeeds and (old @requests).row(id) is some(saved) {

@@ -104,6 +104,21 @@ export mutation make(
   edit tx: Tx,
   ranking: Seen<List<Label>>,
 ) -> Holding {
+  spec ids = ranking.value.map(label => label.id)
+  spec is_current = every label in ranking.value {
+    (old db).classes.row(label.id)?.label(label.id) == label
+  }
+
+  claim if user.id == tx.user_id {
+    succeeds == (1 <= ids.size <= 3 and is_current and (old db).may_rank(user.id, ids, tx.now))
+  }
+
+  claim if succeeds {
+    db.saved_request(result.request_id) is some(saved) and saved.choices == ids
+  }
+
+  claim state.left_no_place_open(old db, db, tx.now)
+
   choices = Choices.of(ranking.value.map(label => copy label.id))
     else fail calls.invalid("Choose one, two or three classes.")
   ranking.check_unchanged(
@@ -116,6 +131,17 @@ export mutation make(
 }
 
 export mutation withdraw(user: User, edit db: State, edit tx: Tx, seen: Seen<Holding>) {
+  spec id = seen.value.request_id
+  claim if user.id == tx.user_id and is_up_to_date(seen.value, old db) {
+    succeeds == (old db).may_change(user.id, id, tx.now)
+  }
+
+  claim if succeeds {
+    is_up_to_date(seen.value, old db)
+      and db.saved_request(id) is none
+      and state.others_only_moved_up(old db, db, id)
+  }
+
   check_still_holding(db, user, seen)
   db.withdraw_request(tx, seen.value.request_id)
 }
@@ -127,6 +153,18 @@ export mutation drop_choice(
   seen: Seen<Holding>,
   class_id: Text,
 ) {
+  spec id = seen.value.request_id
+  claim if user.id == tx.user_id and is_up_to_date(seen.value, old db) {
+    succeeds == (old db).may_drop(user.id, id, class_id, tx.now)
+  }
+
+  claim if succeeds {
+    is_up_to_date(seen.value, old db)
+      and db.place_of(id) != class_id
+      and not db.waits_for(id, class_id, tx.now)
+      and state.others_only_moved_up(old db, db, id)
+  }
+
   check_still_holding(db, user, seen)
   db.drop_choice(tx, seen.value.request_id, class_id)
 }

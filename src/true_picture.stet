@@ -44,6 +44,12 @@ spec fn is_true_standing(
   }
 }
 
+// It shows the class that the request is in now, with that class's name and time.
+spec fn is_up_to_date(holding: Holding, db: State) -> Bool {
+  held = db.place_of(holding.request_id) else return holding.place is none
+  holding.place == db.classes.row(held)?.label(held)
+}
+
 proof fn index_counts_earlier(ids: [Text], index: Int) {
   require 0 <= index < ids.size
   require every i in 0..ids.size {

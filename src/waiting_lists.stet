@@ -81,11 +81,7 @@ pub fn State.fill_places(edit self, class_ids: [Text], now: Moment) {
   }
 
   claim every id in class_ids { not @wastes_place(id, now) }
-  claim every mover: Text {
-    if (old self).place_of(mover) is some(left) and @place_of(mover) != left {
-      not @wastes_place(left, now)
-    }
-  }
+  claim released_places_are_filled(old self, self, now)
 
   var vacancies: List<Text> = class_ids
   while not vacancies.is_empty() {
