@@ -3,7 +3,7 @@ import server/scenarios
 import ./account { signed_in }
 import ./classes { change, three_classes }
 import ./main { play }
-import ./requests { cancel, chain_of_four }
+import ./requests { ask, asker, cancel, chain_of_four }
 import ./timetable { read_all }
 
 test "only staff see each chain, in order, with what set it off" with scenarios, test_tabs {
@@ -21,5 +21,19 @@ test "only staff see each chain, in order, with what set it off" with scenarios,
     expect read_all(tab, "strong + .stop > span") == ["Barre", "Yoga", "Spin", "Barre", "Waiting"]
     expect read_all(tab, ".arrow + .stop > span") == ["Yoga", "Gave it up", "Yoga", "Spin", "Barre"]
     expect bo.send(Server.moves.latest()) fails e and e.kind is :forbidden
+  })
+}
+
+test "only the 50 latest chains are listed" with scenarios {
+  play(() => {
+    (yoga, _, _) = three_classes()
+    members = ["ann", "bo", "cy"].map(name => asker(name, [yoga]))
+    for turn in 0..51 {
+      cancel(members[turn % 3])
+      ask(members[turn % 3], [yoga])
+    }
+
+    starters = signed_in("admin").send(Server.moves.latest()).map(it => copy it.started_by)
+    expect starters.size == 50 and starters.first() == "cy" and starters.last() == "bo"
   })
 }

@@ -1,5 +1,5 @@
 import test_tabs
-import server/scenarios { becomes_true, wait }
+import server/scenarios { becomes_true, move_clock, wait }
 import ./account { signed_in }
 import ./classes { details_of, published, three_classes }
 import ./main { play }
@@ -41,6 +41,30 @@ test "a roster lasts after its class starts, when nobody is waiting any more" {
     roster = signed_in("admin").send(Server.rosters.of_class(yoga.id))
     expect roster.has_started and roster.waiting.is_empty()
     expect roster.placed.map(it => "{it.name} {it.awaited.size}") == ["bo 0"]
+  })
+}
+
+test "a waiting list shows how each member ranked that class, and not their place" {
+  play(() => {
+    (yoga, spin, barre) = three_classes()
+    _ = (asker("ann", [yoga]), asker("bo", [yoga, spin]), asker("cy", [spin, yoga, barre]))
+    roster = signed_in("admin").send(Server.rosters.of_class(yoga.id))
+    expect roster.waiting.map(it => "{it.name} {it.rank}") == ["bo 1", "cy 2"]
+  })
+}
+
+test "staff publish 26 weeks at once, and are shown the 200 latest classes to have started" {
+  play(() => {
+    admin = signed_in("admin")
+    for hour in 10..18 {
+      _ = admin.send(Server.classes.publish(details_of("{hour}", at: "{hour}:00"), 26))
+    }
+
+    move_clock(24h * 7 * 26)
+    past = signed_in("admin")
+      .send(Server.rosters.overview()).past
+      .map(it => "{it.details.day} {it.details.title}")
+    expect past.size == 200 and past.first() == "2027-08-24 17" and past.last() == "2027-03-09 10"
   })
 }
 

@@ -3,7 +3,8 @@ import server/scenarios { TestClient, becomes_true, checkpoint, kill, last_as_re
 import ./account { signed_in }
 import ./classes { change, three_classes }
 import ./main { play }
-import ./requests { asker, cancel, chain_of_four }
+import ./people { invited }
+import ./requests { ask, asker, cancel, chain_of_four }
 import ./timetable { read_all }
 
 with scenarios
@@ -39,6 +40,35 @@ test "a change to a class reaches those who are in it or waiting for it" {
     expect told(ann)
       == ["It's now on Tue, Mar 2 at 7:30 PM. Its room is now Loft. Note: Bring a mat."]
     expect told(bo) == told(ann) and told(cy).is_empty()
+  })
+}
+
+test "a new name, day or time zone is news, but not for a request that's over" {
+  play(() => {
+    ((yoga, spin, _), admin) = (three_classes(), signed_in("admin"))
+    (ann, bo) = (asker("ann", [spin]), asker("bo", [spin, yoga]))
+    wait(33h)
+    change(admin, spin, it => { it.title = "Cycle" })
+    change(admin, spin, it => { it.day = it.day.plus_days(1) else never })
+    change(admin, spin, it => { it.zone = "Europe/Berlin" })
+    expect told(ann) == [
+      "Its time zone is now Europe/Berlin.",
+      "It's now on Thu, Mar 4 at 6:00 PM.",
+      "It's now called Cycle.",
+    ]
+    expect told(bo).is_empty()
+  })
+}
+
+test "only the 20 latest updates are listed" {
+  play(() => {
+    ((yoga, _, _), admin) = (three_classes(), signed_in("admin"))
+    ann = asker("ann", [yoga])
+    for number in 1..=21 {
+      change(admin, yoga, it => { it.note = "{number}" })
+    }
+
+    expect told(ann) == List.filled_by(20, i => "Note: {21 - i}")
   })
 }
 
@@ -88,5 +118,19 @@ test "a move is mailed to its member alone, even if the server is killed first" 
     for other in ["ann", "cy"] {
       expect since.outgoing_calls("MAIL {other}@example.com").is_empty()
     }
+  })
+}
+
+test "a disabled member gets no mail, and doesn't hold up anyone else's" {
+  play(() => {
+    ((yoga, _, _), admin, (bo, bo_id)) = (three_classes(), signed_in("admin"), invited("bo"))
+    ask(bo, [yoga])
+    asker("cy", [yoga])
+    admin.send(Server.people.set_disabled(bo_id, true))
+    since = checkpoint()
+    change(admin, yoga, it => { it.room = "Loft" })
+    wait(5m)
+    expect since.outgoing_calls("MAIL bo@example.com").is_empty()
+    expect since.outgoing_calls("MAIL cy@example.com").size == 1
   })
 }
