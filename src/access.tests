@@ -1,13 +1,14 @@
 import calls { Edit, Seen }
 import server/access_test { Customer }
-import server/scenarios { Reply, TestClient, anonymous }
+import server/scenarios { Reply, TestClient, anonymous, checkpoint, wait }
 import server/two_worlds
-import ./account { joined, signed_in }
+import ./account { joined, mailed_code, signed_in }
 import ./class { Label }
 import ./classes { change, details_of, published, three_classes }
 import ./main { play }
 import ./people { invited }
-import ./requests { ask, asker, cancel }
+import ./requests { Holding, ask, asker, cancel, seen_by }
+import ./reset
 import ./updates
 
 // This fails if a user can see or change what's another's, or use what's only for staff. It finds
@@ -54,7 +55,25 @@ test "a member can't tell who is ahead of them, or what backups they chose" with
     ask(di, [yoga, spin])
     cancel(ann)
     try_class_calls([di, anonymous()], barre)
+    try_resetting([di, anonymous()], "ann")
   })
+}
+
+test "someone else's request is refused just as one that doesn't exist is" with scenarios {
+  play(() => {
+    (yoga, spin, _) = three_classes()
+    (anns_id, bo) = (copy seen_by(asker("ann", [yoga])).value.request_id, joined("bo"))
+
+    // A right guess at Ann's class has to get the same answer as a wrong one.
+    guess = each(yoga, spin)
+    expect refusals(bo, anns_id, guess) == refusals(bo, "made-up", guess)
+  })
+}
+
+fn refusals(member: TestClient, request_id: Str, place: Label) -> List<Text> {
+  seen = Seen.of(Holding { request_id, place })
+  attempts = [Server.requests.withdraw(seen), Server.requests.drop_choice(seen, place.id)]
+  attempts.map(call => member.post_call(call)).map(reply => "{reply.status()} {reply.body}")
 }
 
 fn post_request(member: TestClient, ranking: List<Label>) -> Reply {
@@ -69,6 +88,15 @@ fn try_class_calls(outsiders: [TestClient], label: Label) {
     _ = outsider.post_call(Server.classes.update(label.id, Edit.of(details, details)))
     _ = outsider.post_call(Server.classes.remove(Seen.of(label)))
     _ = post_request(outsider, [label])
+  }
+}
+
+fn try_resetting(outsiders: [TestClient], name: Str) {
+  for outsider in outsiders {
+    wait(10m)
+    since = checkpoint()
+    outsider.send(Server.reset.send_link("{name}@example.com"))
+    outsider.send(Server.reset.set_password(mailed_code(name, since), "another-password"))
   }
 }
 
