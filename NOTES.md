@@ -19,6 +19,8 @@
 - A request ranks one, two or three different classes.
 - A request never holds two places, or a place in a class that it didn't ask for.
 - Nobody loses a place, or their turn, through someone else's action. That can only move them to a class that they ranked higher.
+- Withdrawing a request or dropping a choice leaves the same member's other requests no worse off.
+- Choices can't be added to a request or reordered, since that would put it ahead of people who asked first.
 - A class never has more people than places.
 - An open place goes to the earliest request that prefers it to what it holds.
 - No place is left open while someone is waiting for it.
@@ -29,7 +31,6 @@
 - A member may have several requests, and gets up to one place from each. Nothing stops them from booking two classes at the same hour.
 - A request that holds a place in a class that has started is over, and no longer counts on any list. If its member asks again for one of those classes, it leaves that list for good. As when any list is left, its place may then show as a higher choice on the roster.
 - A member can leave one list, or give up their place and go on waiting for their higher choices. Neither costs them their turn. Giving up a place drops the choices below it too.
-- Choices can't be added to a request or reordered, since that would put it ahead of people who asked first.
 - Staff can't cut a class's places below the number that are taken.
 - A class's date and time are shown as staff entered them, wherever the reader is. Its time zone decides when it starts.
 - A member is told, on the page and by email, when they're moved up, and when a class that they're in or waiting for changes in anything but its number of places. A disabled member gets no mail.
