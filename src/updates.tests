@@ -1,5 +1,7 @@
 import test_tabs
-import server/scenarios { TestClient, becomes_true, checkpoint, kill, last_as_reply, start, wait }
+import server/scenarios {
+  TestClient, becomes_true, checkpoint, kill, last_as_reply, start, stored_rows, wait,
+}
 import ./account { signed_in }
 import ./classes { change, three_classes }
 import ./main { play }
@@ -132,5 +134,18 @@ test "a disabled member gets no mail, and doesn't hold up anyone else's" {
     wait(5m)
     expect since.outgoing_calls("MAIL bo@example.com").is_empty()
     expect since.outgoing_calls("MAIL cy@example.com").size == 1
+  })
+}
+
+test "two members who pass a place back and forth don't fill the server" {
+  play(() => {
+    (yoga, _, _) = three_classes()
+    members = ["ann", "bo"].map(name => asker(name, [yoga]))
+    for turn in 0..210 {
+      cancel(members[turn % 2])
+      ask(members[turn % 2], [yoga])
+    }
+
+    expect (stored_rows("notices").size, stored_rows("chains").size) == (200, 100)
   })
 }
