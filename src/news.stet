@@ -2,6 +2,10 @@
 // rows before and after every change, so no mutation can move someone unnoticed.
 part of state
 
+// How many chains are kept, and how many notices for each member. Members can cause any number of
+// both. It's well over what's shown, since a notice has to last until it has been mailed.
+const max_kept = 100
+
 pub data NoticeKey { member_id: Text, id: Text }
 
 pub NoticeKey is Json { is_saved = true }

@@ -91,6 +91,7 @@ pub State is saved_state.Stored {
     log_is_fixed = chains.all_old_rows(before.chains, _ => false)
     tx.guard_rule("the log of moves is never changed", log_is_fixed)
     tx.guard_rule("a notice is never changed", notices.all_old_rows(before.notices, _ => false))
+    tx.guard_rule("notices and the log of moves don't pile up", news_is_bounded(before, after))
     only_own_mark = last_read.all_changes(before.last_read, (id, _, _) => id == user_id)
     tx.guard_rule("nobody can mark someone else's notices as read", only_own_mark)
   }
@@ -220,4 +221,12 @@ fn new_requests_are_last(before: State, after: State) -> Bool {
   after.requests.all_changes(before.requests, (id, old_request, _) => {
     old_request is not none or before.requests.all().after(id).count() == 0
   })
+}
+
+// Older data may be over the limit already, and then it can't grow.
+fn news_is_bounded(before: State, after: State) -> Bool {
+  after.chains.size() <= max(max_kept, before.chains.size())
+    and after.notices.all_changes(before.notices, ((member_id, _), _, _) => {
+      after.notices.count_under(member_id) <= max(max_kept, before.notices.count_under(member_id))
+    })
 }

@@ -126,3 +126,20 @@ test "a notice is never changed, and only its member marks it as read" {
 test "the log of moves is never changed" {
   expect broken_rule("sam", db => db.chains.remove("1")).contains("the log of moves")
 }
+
+test "notices and the log of moves don't pile up" {
+  (added, rule) = each((99, ""), (100, "notices and the log of moves don't pile up"))
+  expect broken_rule("ann", db => add_notices(edit db, added)) == rule
+  expect broken_rule("ann", db => add_chains(edit db, added)) == rule
+}
+
+// These come after the sample's, whose id is "1".
+fn add_notices(edit db: State, count: Int) {
+  for i in 0..count {
+    db.notices.insert(("bo", "2-{i}"), db.notices.get(("bo", "1")) else never)
+  }
+}
+
+fn add_chains(edit db: State, count: Int) {
+  for i in 0..count { db.chains.insert("2-{i}", db.chains.get("1") else never) }
+}
