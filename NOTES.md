@@ -36,4 +36,5 @@
 - A member is told, on the page and by email, when they're moved up, and when a class that they're in or waiting for changes in anything but its number of places. A disabled member gets no mail.
 - Staff can publish a class for up to 26 weeks at once. Each week's is then a class of its own, with from 1 to 500 places.
 - A member is shown their 10 latest past requests and 20 latest updates. Staff are shown the 200 latest classes to have started and the 50 latest chains of moves.
+- Only each member's 100 latest updates are kept, and the 100 latest chains of moves. An update that goes before it could be mailed isn't mailed.
 - Staff can make requests of their own, and wait their turn like anyone else.

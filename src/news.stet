@@ -31,6 +31,7 @@ fn State.add_news(edit self, before: State, edit tx: saved_state.Tx) {
   if moves.any(move => move.to is not none) {
     chain = Chain { at: tx.now, started_by: tx.user_id, moves }
     @chains.insert(tx.new_id(), Private(staff_owner, chain))
+    if @chains.size() > max_kept { @chains.remove(@chains.all().limit(1).keys()[0]) }
   }
 
   news = news_of_changes(before, self, tx.now) + moves.filter_map(it => news_of_move(it, tx.now))
@@ -38,6 +39,9 @@ fn State.add_news(edit self, before: State, edit tx: saved_state.Tx) {
     id = tx.new_id()
     @notices.insert((member_id, id), Private(member_id, item))
     NoticeMails {}.add(edit tx, member_id, NoticeKey { member_id, id })
+    if @notices.count_under(member_id) > max_kept {
+      @notices.remove(@notices.all().under(member_id).limit(1).keys()[0])
+    }
   }
 }
 

@@ -14,7 +14,7 @@ pub State is saved_state.Stored {
 
   fn rules(before: State, after: State, edit tx: saved_state.Tx) {
     // A new table won't compile until it's listed here.
-    State { names, classes, requests: _, notices, last_read, chains } = after
+    State { names, classes, requests: _, notices: _, last_read, chains: _ } = after
     (user_id, now) = (copy tx.user_id, tx.now)
     is_staff = tx.role >= Role.staff.rank()
 
@@ -88,9 +88,8 @@ pub State is saved_state.Stored {
     // This rests on the order of the store's ids, which a proof doesn't know.
     tx.guard_rule("a new request goes to the back", new_requests_are_last(before, after))
 
-    log_is_fixed = chains.all_old_rows(before.chains, _ => false)
-    tx.guard_rule("the log of moves is never changed", log_is_fixed)
-    tx.guard_rule("a notice is never changed", notices.all_old_rows(before.notices, _ => false))
+    tx.guard_rule("the log of moves is never changed while it's kept", log_is_fixed(before, after))
+    tx.guard_rule("a notice is never changed while it's kept", notices_are_fixed(before, after))
     tx.guard_rule("notices and the log of moves don't pile up", news_is_bounded(before, after))
     only_own_mark = last_read.all_changes(before.last_read, (id, _, _) => id == user_id)
     tx.guard_rule("nobody can mark someone else's notices as read", only_own_mark)
@@ -220,6 +219,21 @@ fn State.is_settled(self, class_id: Str, now: Moment) -> Bool {
 fn new_requests_are_last(before: State, after: State) -> Bool {
   after.requests.all_changes(before.requests, (id, old_request, _) => {
     old_request is not none or before.requests.all().after(id).count() == 0
+  })
+}
+
+// A chain or a notice may only go once there are enough newer ones.
+fn log_is_fixed(before: State, after: State) -> Bool {
+  after.chains.all_changes(before.chains, (id, old_chain, new_chain) => {
+    if old_chain is none { return true }
+    new_chain is none and after.chains.all().after(id).count() >= max_kept
+  })
+}
+
+fn notices_are_fixed(before: State, after: State) -> Bool {
+  after.notices.all_changes(before.notices, (key, old_notice, new_notice) => {
+    if old_notice is none { return true }
+    new_notice is none and after.notices.all().under(key.0).after(key).count() >= max_kept
   })
 }
 

@@ -3,8 +3,11 @@
 
 // Returns the name of the rule that refuses this edit, or "" if it's allowed. Sam is on the staff.
 fn broken_rule(user_id: Str, now: Moment = today, make_edit: fn(edit State)) -> Text {
+  broken_rule_from(sample_state(), user_id, now, make_edit)
+}
+
+fn broken_rule_from(before: State, user_id: Str, now: Moment, make_edit: fn(edit State)) -> Text {
   role = if user_id == "sam" { Role.staff } else { Role.member }
-  before = sample_state()
   var after = copy before, tx = saved_state.fake_tx(user_id, now, role.rank())
   make_edit(edit after)
   saved_state.run_rules(before, after, edit tx)
@@ -133,13 +136,37 @@ test "notices and the log of moves don't pile up" {
   expect broken_rule("ann", db => add_chains(edit db, added)) == rule
 }
 
-// These come after the sample's, whose id is "1".
+test "only the oldest notice or chain can make way for a new one" {
+  var full = sample_state()
+  add_notices(edit full, 100)
+  add_chains(edit full, 100)
+
+  id = each("-0", "-1", "1")
+  expect (broken_rule_from(full, "ann", today, db => db.notices.remove(("bo", id))) == "")
+    == (id == "-0")
+  expect (broken_rule_from(full, "ann", today, db => db.chains.remove(id)) == "") == (id == "-0")
+}
+
+test "a cancellation is allowed however many notices and chains were saved before" {
+  var before = sample_state(), tx = saved_state.fake_tx("ann", today)
+  count = each(98, 99, 100, 300)
+  add_notices(edit before, count)
+  add_chains(edit before, count)
+
+  var after = copy before
+  after.withdraw_request(tx, "1")
+  after.add_news(before, edit tx)
+  saved_state.run_rules(before, after, edit tx)
+  expect tx.broken_rule is none
+}
+
+// These ids sort before the sample's, and before any that the store makes.
 fn add_notices(edit db: State, count: Int) {
   for i in 0..count {
-    db.notices.insert(("bo", "2-{i}"), db.notices.get(("bo", "1")) else never)
+    db.notices.insert(("bo", "-{i}"), db.notices.get(("bo", "1")) else never)
   }
 }
 
 fn add_chains(edit db: State, count: Int) {
-  for i in 0..count { db.chains.insert("2-{i}", db.chains.get("1") else never) }
+  for i in 0..count { db.chains.insert("-{i}", db.chains.get("1") else never) }
 }

@@ -1,6 +1,6 @@
 import test_tabs
 import server/scenarios {
-  TestClient, becomes_true, checkpoint, kill, last_as_reply, start, stored_rows, wait,
+  TestClient, becomes_true, checkpoint, kill, last_as_reply, set_peer, start, stored_rows, wait,
 }
 import ./account { signed_in }
 import ./classes { change, three_classes }
@@ -147,5 +147,23 @@ test "two members who pass a place back and forth don't fill the server" {
     }
 
     expect (stored_rows("notices").size, stored_rows("chains").size) == (200, 100)
+  })
+}
+
+test "a member's latest hundred updates are all mailed after the relay has been down" {
+  play(() => {
+    ((yoga, _, _), admin) = (three_classes(), signed_in("admin"))
+    ann = asker("ann", [yoga])
+    set_peer("smtp", :down)
+    for number in 1..=101 {
+      change(admin, yoga, it => { it.note = "{number}" })
+    }
+
+    since = checkpoint()
+    set_peer("smtp", :ok)
+    wait(30m)
+    mailed = since.outgoing_calls("MAIL ann@example.com").map(it => Text(it.body.lines()[0]))
+    expect mailed.sorted() == List.filled_by(100, i => "Note: {i + 2}").sorted()
+    expect told(ann)[0] == "Note: 101"
   })
 }
