@@ -159,3 +159,13 @@ test "if a ranked class is moved, the member is stopped once before they ask for
     expect standings(ann) == ["Yoga held"]
   })
 }
+
+test "a ranking is still there after a look at another screen" with test_tabs {
+  play(() => {
+    (_, tab) = (three_classes(), joined("ann").open_tab("/"))
+    for name in [spin_name, yoga_name] { tab.click("Choose {name}") }
+    tab.click("My requests")
+    tab.click("Timetable")
+    expect read_all(tab, ".tray strong") == ["Spin", "Yoga"]
+  })
+}
