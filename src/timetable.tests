@@ -1,6 +1,6 @@
 import test_tabs { BrowserTab, css }
 import server/scenarios { anonymous, becomes_true, wait }
-import ./account { joined, signed_in }
+import ./account { joined, sign_in_by_form, signed_in }
 import ./classes { change, details_of, published, three_classes }
 import ./main { play }
 import ./requests { ask, asker, cancel, standings }
@@ -167,5 +167,39 @@ test "a ranking is still there after a look at another screen" with test_tabs {
     tab.click("My requests")
     tab.click("Timetable")
     expect read_all(tab, ".tray strong") == ["Spin", "Yoga"]
+  })
+}
+
+type Detour = link | back | reload | reload_elsewhere
+
+fn leave_and_return(tab: BrowserTab, detour: Detour) {
+  if detour is not :reload { tab.click("My requests") }
+  if detour is :reload | :reload_elsewhere { tab.reload() }
+  if detour is :back { tab.back() } else { tab.click("Timetable") }
+}
+
+test "however a member leaves and returns, their ranking lasts just until it's sent"
+    with test_tabs {
+  play(() => {
+    (_, tab, detour) = (three_classes(), joined("ann").open_tab("/"), each(Detour.all))
+    for name in [spin_name, barre_name, yoga_name] { tab.click("Choose {name}") }
+    leave_and_return(tab, detour)
+    expect read_all(tab, ".tray strong") == ["Spin", "Barre", "Yoga"]
+
+    tab.click("Send request")
+    expect read_all(tab, ".request strong") == ["Spin", "Barre", "Yoga"]
+    tab.click("Timetable")
+    leave_and_return(tab, detour)
+    expect read_all(tab, ".tray strong").is_empty()
+  })
+}
+
+test "the next person to sign in doesn't get a ranking that wasn't sent" with test_tabs {
+  play(() => {
+    (_, _, tab) = (three_classes(), joined("bo"), joined("ann").open_tab("/"))
+    tab.click("Choose {yoga_name}")
+    tab.click("Sign out")
+    sign_in_by_form(tab, "bo", "a-password")
+    expect read_all(tab, ".day button") == ["Choose", "Choose", "Choose"]
   })
 }
