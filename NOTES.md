@@ -29,6 +29,7 @@
 
 ## Other rules that someone would notice
 - A member may have several requests, and gets up to one place from each. Nothing stops them from booking two classes at the same hour.
+- A ranking that hasn't been sent stays in its browser tab, through a reload too, until its member signs out.
 - A request that holds a place in a class that has started is over, and no longer counts on any list. If its member asks again for one of those classes, it leaves that list for good. As when any list is left, its place may then show as a higher choice on the roster.
 - A member can leave one list, or give up their place and go on waiting for their higher choices. Neither costs them their turn. Giving up a place drops the choices below it too.
 - Staff can't cut a class's places below the number that are taken.

@@ -17,6 +17,7 @@ pub view RankingTray(ranked: List<Listing>, on.change: List<Text>) {
     skip if running
 
     holding = await Server.requests.make(@decision.seen)
+    await on.change([])
     match holding.place {
       some(place) => toasts.show("You have a place in {words.full_name(place)}.", kind: :success)
       none => toasts.show("You're on the waiting list.")

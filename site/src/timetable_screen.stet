@@ -1,5 +1,6 @@
 // The first screen, which lists the classes that haven't started, a week at a time.
 import locale
+import storage
 import time
 import ../../share/choices { max_choices }
 import ../../src/class { Label }
@@ -11,6 +12,9 @@ import ./ranking_tray { RankingTray }
 import ./week_tabs { WeekTabs }
 import ./words
 
+// The ids of the classes that have been chosen in this tab, until they're sent.
+live picked = storage.slot("ranking", List<Text>(), area: :session)
+
 view TimetableScreen(edit week: time.Date? = none) at "/" in Shell {
   live listings = await Server.timetable.upcoming()
   live mine = await Server.requests.mine()
@@ -21,8 +25,7 @@ view TimetableScreen(edit week: time.Date? = none) at "/" in Shell {
   live shown = @listings.filter(it => it.label.day.monday() == @monday)
 
   // A class drops out of the ranking if it starts, is removed, or is asked for in another tab.
-  var picked: List<Text> = []
-  live ranked = @picked
+  live ranked = @picked.value
     .filter(id => not @standings.has(id))
     .filter_map(id => copy @listings.first_where(it => it.label.id == id))
   live ranked_ids = @ranked.map(it => copy it.label.id)
@@ -50,7 +53,7 @@ view TimetableScreen(edit week: time.Date? = none) at "/" in Shell {
                     <ChooseButton
                       label={listing.label}
                       ranked_ids={@ranked_ids}
-                      on.change={@picked = value}
+                      on.change={@picked.set(value)}
                     />
                   }
                 </ClassRow>
@@ -59,7 +62,7 @@ view TimetableScreen(edit week: time.Date? = none) at "/" in Shell {
           }
         </WeekTabs>
       </div>
-      <RankingTray ranked={@ranked} on.change={@picked = value}/>
+      <RankingTray ranked={@ranked} on.change={@picked.set(value)}/>
     </div>
   } else {
     <p class="empty">"There are no classes coming up."</p>
