@@ -90,6 +90,14 @@ test "a member can't publish a class" {
   })
 }
 
+test "time zones are found by part of their name, and a long text finds none at once" {
+  play(() => {
+    admin = signed_in("admin")
+    expect admin.send(Server.classes.zones_like("new york")) == ["America/New_York"]
+    expect admin.send(Server.classes.zones_like("é".repeat(900_000))).is_empty()
+  })
+}
+
 // ## Changing a class
 
 pub fn change(staff: TestClient, label: Label, make_edit: fn(edit Details)) {
