@@ -67,6 +67,8 @@ export mutation remove(_: Staff, edit db: State, edit tx: Tx, seen: Seen<Label>)
 }
 
 export query zones_like(_: Staff, typed: Text) -> List<Text> {
+  if class.ShortText.of(typed) is none { return [] }  // No zone's name is that long.
+
   var found = tzdata.names().filter(name => text_search.contains(name, typed.replace(" ", "_")))
   found.truncate(8)
   found
