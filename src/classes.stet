@@ -34,6 +34,9 @@ export mutation update(
   id: Text,
   change: Edit<Details>,
 ) -> Details {
+  claim if succeeds { db.classes.row(id)?.details == result }
+  claim state.only_moved_up(old db, db)  // The rules leave out the caller's own requests.
+
   details = change.over(db.upcoming_class(id, tx.now).details)
   taken = db.places_taken(id)
   if details.places < taken {

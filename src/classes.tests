@@ -134,6 +134,16 @@ test "staff can't take a place away by shrinking a class or removing it" {
   })
 }
 
+test "staff can't end a request by moving its class into the past" {
+  play(() => {
+    ((yoga, spin, _), admin) = (three_classes(), signed_in("admin"))
+    (_, bo) = (asker("ann", [spin]), asker("bo", [spin, yoga]))
+    expect change(admin, yoga, it => { it.day = it.day.plus_days(-2) else never }) fails e
+      and e.message == "That date and time have already passed."
+    expect standings(bo) == ["Spin 1/1", "Yoga held"]
+  })
+}
+
 test "a class that was only someone's backup can be removed" {
   play(() => {
     (yoga, spin, barre) = three_classes()

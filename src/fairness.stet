@@ -114,7 +114,7 @@ spec fn State.has_no_doubles(self) -> Bool {
 spec fn State.total_turns(self) -> Int { @requests.sum(request => request.awaited_count) }
 
 // No request has come or gone, and each has stayed where it was or moved up its own ranking.
-spec fn only_moved_up(before: State, after: State) -> Bool {
+pub spec fn only_moved_up(before: State, after: State) -> Bool {
   every id: Text {
     stayed_or_moved_up(before.requests.row(id), after.requests.row(id))
   }
@@ -208,11 +208,12 @@ spec fn moved_in_time(before: State, after: State, now: Moment) -> Bool {
   }
 }
 
-// Each class is as it was, or else it's new, and has nobody in it or waiting for it.
+// Each class is as it was, or else it's new and still to come, with nobody in it or waiting for it.
 spec fn only_added_empty_classes(before: State, after: State, now: Moment) -> Bool {
   every id: Text {
     identical(after.classes.row(id), before.classes.row(id))
       or (before.classes.row(id) is none
+        and after.is_still_to_come(id, now)
         and after.headcount(id) == 0
         and every other: Text { not after.waits_for(other, id, now) })
   }

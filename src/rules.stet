@@ -69,6 +69,13 @@ pub State is saved_state.Stored {
     )
     proved require kept_the_past
 
+    // Otherwise an edit could end the requests that are in a class, and cost them their turns.
+    kept_ahead = tx.keeps_rule(
+      "a class is never given a time that has passed",
+      classes.all_new_values(before.classes, it => it.starts, starts => now < starts),
+    )
+    proved require kept_ahead
+
     kept_limits =
       tx.keeps_rule("a class never has more people than places", nothing_is_overfull(before, after))
     proved require kept_limits

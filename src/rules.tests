@@ -89,6 +89,13 @@ test "once a class has started, it isn't changed, joined or left" {
   expect broken_rule("di", starts, db => db.requests.put("4", late)).contains(rule)
 }
 
+test "a class is never given a time that has passed" {
+  id = each("yoga", "boxing")
+  expect broken_rule("sam", db => db.classes.put(id, class_with(1, starts: today + 1ms))) == ""
+  expect broken_rule("sam", db => db.classes.put(id, class_with(1, starts: today)))
+    .contains("has passed")
+}
+
 test "a new request goes to the back" {
   added = request_by("di", ["yoga"])
   expect broken_rule("di", db => db.requests.put("2a", added)).contains("goes to the back")

@@ -95,6 +95,7 @@ pub fn State.place_label(self, request: Request) -> Label? { @label(try request.
 
 // Returns their ids.
 pub fn State.add_classes(edit self, edit tx: saved_state.Tx, added: [Class]) -> List<Text> {
+  proved require every class in added { tx.now < class.starts }
   claim identical(@requests, old @requests) and only_added_empty_classes(old self, self, tx.now)
 
   var ids = List<Text>()
