@@ -1,4 +1,5 @@
 // The first screen, which lists the classes that haven't started, a week at a time.
+import json { Json }
 import locale
 import storage
 import time
@@ -12,8 +13,12 @@ import ./ranking_tray { RankingTray }
 import ./week_tabs { WeekTabs }
 import ./words
 
-// The ids of the classes that have been chosen in this tab, until they're sent.
-live picked = storage.slot("ranking", List<Text>(), area: :session)
+// The classes that have been chosen in this tab, until they're sent.
+data Picked { ids: List<Text> = [] }
+
+Picked is Json
+
+live picked = storage.slot("ranking", Picked {}, area: :session)
 
 view TimetableScreen(edit week: time.Date? = none) at "/" in Shell {
   live listings = await Server.timetable.upcoming()
@@ -25,7 +30,7 @@ view TimetableScreen(edit week: time.Date? = none) at "/" in Shell {
   live shown = @listings.filter(it => it.label.day.monday() == @monday)
 
   // A class drops out of the ranking if it starts, is removed, or is asked for in another tab.
-  live ranked = @picked.value
+  live ranked = @picked.value.ids
     .filter(id => not @standings.has(id))
     .filter_map(id => copy @listings.first_where(it => it.label.id == id))
   live ranked_ids = @ranked.map(it => copy it.label.id)
@@ -53,7 +58,7 @@ view TimetableScreen(edit week: time.Date? = none) at "/" in Shell {
                     <ChooseButton
                       label={listing.label}
                       ranked_ids={@ranked_ids}
-                      on.change={@picked.set(value)}
+                      on.change={@picked.set(Picked { ids: value })}
                     />
                   }
                 </ClassRow>
@@ -62,7 +67,7 @@ view TimetableScreen(edit week: time.Date? = none) at "/" in Shell {
           }
         </WeekTabs>
       </div>
-      <RankingTray ranked={@ranked} on.change={@picked.set(value)}/>
+      <RankingTray ranked={@ranked} on.change={@picked.set(Picked { ids: value })}/>
     </div>
   } else {
     <p class="empty">"There are no classes coming up."</p>
