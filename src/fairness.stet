@@ -127,7 +127,7 @@ pub spec fn others_only_moved_up(before: State, after: State, request_id: Text) 
   }
 }
 
-spec fn stayed_or_moved_up(before: Request?, after: Request?) -> Bool {
+pub spec fn stayed_or_moved_up(before: Request?, after: Request?) -> Bool {
   match (before, after) {
     (some(previous), some(current)) => current.member_id == previous.member_id
       and identical(current.choices, previous.choices)

@@ -114,7 +114,9 @@ export mutation make(
   }
 
   claim if succeeds {
-    db.saved_request(result.request_id) is some(saved) and saved.choices == ids
+    db.saved_request(result.request_id) is some(saved)
+      and saved.choices == ids
+      and names_place(result.place, db, saved)
   }
 
   claim state.left_no_place_open(old db, db, tx.now)
@@ -163,6 +165,10 @@ export mutation drop_choice(
       and db.place_of(id) != class_id
       and not db.waits_for(id, class_id, tx.now)
       and state.others_only_moved_up(old db, db, id)
+  }
+
+  claim if succeeds and (old db).saved_request(id) is some(saved) {
+    state.stayed_or_moved_up(saved.without(class_id), db.saved_request(id))
   }
 
   check_still_holding(db, user, seen)

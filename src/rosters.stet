@@ -12,6 +12,9 @@ pub data Overview { upcoming: List<Listing>, past: List<Listing> }
 const max_past_shown = 200
 
 export query overview(_: Staff, db: State, now: Now) -> Overview {
+  claim succeeds and every it in result.upcoming { timetable.has_true_totals(it, db, now) }
+  claim succeeds and every it in result.past { timetable.has_true_totals(it, db, now) }
+
   past = db.classes.all_by(it => it.starts).through(now).reversed().limit(max_past_shown).to_list()
   Overview {
     upcoming: db.upcoming_classes(now).map(((id, saved)) => timetable.listing(db, id, saved, now)),
@@ -33,6 +36,10 @@ pub data Roster { listing: Listing, has_started: Bool, placed: List<Entry>, wait
 
 export query of_class(staff: Staff, db: State, now: Now, id: Text) -> Roster {
   claim succeeds == (db.classes.row(id) is not none)
+  claim if succeeds {
+    result.listing.label.id == id and timetable.has_true_totals(result.listing, db, now)
+  }
+
   claim if succeeds {
     every request_id: Text {
       result.placed.map(it => it.request_id).has(request_id) == (db.place_of(request_id) == id)

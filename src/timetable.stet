@@ -5,9 +5,15 @@ import ./state { State }
 
 pub data Listing { label: Label, details: Details, taken: Int, waiting: Int }
 
+pub spec fn has_true_totals(shown: Listing, db: State, now: Moment) -> Bool {
+  id = shown.label.id
+  shown.taken == min(db.headcount(id), 1 << 50)
+    and shown.waiting == if db.is_still_to_come(id, now) { db.queue(id, now).size } else { 0 }
+}
+
 pub fn listing(db: State, id: Str, saved: Class, now: Moment) -> Listing {
-  claim result.label.id == id and result.taken == min(db.headcount(id), 1 << 50)
-  claim result.waiting == if now < saved.starts { db.queue(id, now).size } else { 0 }
+  proved require identical(db.classes.row(id), some(saved))
+  claim result.label.id == id and has_true_totals(result, db, now)
 
   Listing {
     label: saved.label(id),
@@ -18,5 +24,7 @@ pub fn listing(db: State, id: Str, saved: Class, now: Moment) -> Listing {
 }
 
 export query upcoming(_: User, db: State, now: Now) -> List<Listing> {
+  claim succeeds and every it in result { has_true_totals(it, db, now) }
+
   db.upcoming_classes(now).map(((id, saved)) => listing(db, id, saved, now))
 }

@@ -9,6 +9,8 @@ spec fn is_true_picture(picture: OwnRequest, db: State, member_id: Text, now: Mo
     and names_place(picture.holding.place, db, saved)
     and (every choice in picture.choices {
       saved.choices.get(choice.rank - 1) == choice.label.id
+        and is_true_label(choice.label, db)
+        and db.classes.row(choice.label.id)?.details == choice.details
         and is_true_standing(choice.standing, db, id, choice.label.id, now)
     })
     and every class_id in saved.choices {
@@ -19,10 +21,15 @@ spec fn is_true_picture(picture: OwnRequest, db: State, member_id: Text, now: Mo
 
 spec fn names_place(label: Label?, db: State, saved: Request) -> Bool {
   if saved.place() is some(held) and db.classes.row(held) is not none {
-    label?.id == held
+    label is some(named) and named.id == held and is_true_label(named, db)
   } else {
     label is none
   }
+}
+
+spec fn is_true_label(label: Label, db: State) -> Bool {
+  details = db.classes.row(label.id)?.details else return false
+  label.title == details.title and label.day == details.day and label.time == details.time
 }
 
 spec fn is_true_standing(
