@@ -101,6 +101,18 @@ test "asking again doesn't give a member two turns, even if the clock is then se
   })
 }
 
+test "if the clock is set back, a newcomer doesn't get a place that was left open meanwhile" {
+  play(() => {
+    (yoga, spin, _) = three_classes()
+    (ann, bo) = (asker("ann", [spin]), asker("bo", [spin, yoga]))
+    wait(33h)
+    cancel(ann)
+    move_clock(-10m)
+    expect standings(asker("cy", [spin])) == ["Spin 1/1"]
+    expect standings(bo) == ["Spin held", "Yoga not needed"]
+  })
+}
+
 test "only the ten latest past requests are listed" {
   play(() => {
     (admin, ann) = (signed_in("admin"), joined("ann"))
