@@ -1,9 +1,12 @@
 # Notes
 
 ## Open questions
-- **May staff call off a class that has people in it?** The brief says that nobody loses a place through someone else's action, so today they can't. They can move the class or put a note on it, and everyone in it is told.
-- **Should moves stop some hours before a class?** The brief has no cut-off, so today a member can be moved up until the minute that it starts. A member who wants to be sure of their plans can leave their lists.
-- **What becomes of a disabled member's requests?** Only a member can withdraw their own, so today they keep their places and their turn. Staff can add a place to make up for one.
+- **May staff call off a class that has people in it?** The brief says that nobody loses a place through someone else's action, so today they can't. They can move the class or put a note on it, and everyone in it is told. There's no limit on the move, so it can make a place useless, or start the class in a minute and so end its members' turns on other lists.
+- **Should moves stop some hours before a class?** The brief has no cut-off, so today a member can be moved up until the minute that it starts. So they can lose tomorrow's place for one that they can't reach in time, or be moved out of a class on their way to it. A member who wants to be sure of their plans can leave their lists.
+- **What becomes of a disabled member's requests?** Only a member can withdraw their own, so today they keep their places and their turn. They're still moved into places that they can't use, ahead of people who could. Staff can add a place to make up for one.
+- **Should there be a limit on one member's requests?** The brief has none, and anyone can join. So today a stranger can take a place in every class, and disabling them frees none. Two accounts that pass a place back and forth can also cause 100,000 mails a day, which could use up the mail relay's allowance.
+- **Should setting the server's clock back move people by itself?** Today it doesn't, since a clock that had wrongly gone back would then rewrite past rosters. But when a fast clock is put right, a request that seemed to be over is open again. It may have been passed over meanwhile, and it may be shown waiting for a class that has room. It gets that place when someone else asks for the class, and the log of moves then says that they made more room.
+- **Should a class be allowed more than a year ahead?** Today it is, and no class's date is shown with its year. So one that's published for the wrong year is easy to miss.
 
 ## Rules that always hold
 
@@ -23,8 +26,9 @@
 - Choices can't be added to a request or reordered, since that would put it ahead of people who asked first.
 - A class never has more people than places.
 - An open place goes to the earliest request that prefers it to what it holds.
-- No place is left open while someone is waiting for it.
+- No change leaves a place open while someone is waiting for it. For a clock that's set back, see the open questions.
 - Nobody has two places in one class, or two turns on its list.
+- A class is never given a time that has passed.
 - Once a class has started, it can't be changed, and nobody joins it or leaves it.
 
 ## Other rules that someone would notice
