@@ -36,6 +36,7 @@ export mutation update(
 ) -> Details {
   claim if succeeds { db.classes.row(id)?.details == result }
   claim state.only_moved_up(old db, db)  // The rules leave out the caller's own requests.
+  claim state.moved_in_turn(old db, db, tx.now)
 
   details = change.over(db.upcoming_class(id, tx.now).details)
   taken = db.places_taken(id)

@@ -168,7 +168,7 @@ spec fn State.is_off_lists(self, request_id: Text, member_id: Text, class_ids: [
 }
 
 // Each request that has a new place fits in its class, and no earlier one is waiting for that.
-spec fn moved_in_turn(before: State, after: State, now: Moment) -> Bool {
+pub spec fn moved_in_turn(before: State, after: State, now: Moment) -> Bool {
   every id: Text {
     if after.place_of(id) is some(class_id) and before.place_of(id) != class_id {
       after.is_within_limit(class_id) and every other: Text {
