@@ -4,6 +4,7 @@ import ./account { joined, signed_in }
 import ./classes { details_of, published, three_classes }
 import ./main { play }
 import ./people { invited }
+import ./rosters
 
 with scenarios
 
@@ -20,7 +21,11 @@ pub fn asker(name: Str, ranking: List<Label>) -> ignorable TestClient {
 
 // Describes each choice in a member's open requests.
 pub fn standings(member: TestClient) -> List<Text> {
-  choices = member.send(Server.requests.mine()).open.flat_map(it => copy it.choices)
+  described(member.send(Server.requests.mine()).open)
+}
+
+fn described(requests: [OwnRequest]) -> List<Text> {
+  choices = requests.flat_map(it => copy it.choices)
   choices.map(choice => match choice.standing {
     :held => "{choice.label.title} held"
     :waiting(turn) => "{choice.label.title} {turn.position}/{turn.list_size}"
@@ -81,6 +86,24 @@ test "a request is over once its class starts, and its member can ask again for 
 
     ask(bo, [spin])
     expect standings(bo) == ["Spin 2/2"]
+  })
+}
+
+test "asking again for a class that was missed doesn't rewrite the past request" {
+  play(() => {
+    admin = signed_in("admin")
+    pilates = published(admin, details_of("Pilates", day: "2027-03-05"))
+    barre = published(admin, details_of("Barre", day: "2027-03-01"))
+    (_, di) = (asker("ann", [pilates]), asker("di", [pilates, barre]))
+    wait(9h)
+    ask(di, [pilates])
+    expect admin.send(Server.rosters.of_class(barre.id)).placed.map(it => it.rank) == [2]
+    expect described(di.send(Server.requests.mine()).past) == ["Pilates missed", "Barre held"]
+    expect standings(di) == ["Pilates 1/1"]
+
+    move_clock(-10m)
+    expect admin.send(Server.rosters.of_class(pilates.id)).waiting.map(it => copy it.name) == ["di"]
+    expect standings(di) == ["Pilates missed", "Barre held", "Pilates 1/1"]
   })
 }
 
