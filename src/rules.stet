@@ -69,6 +69,12 @@ pub State is saved_state.Stored {
     )
     proved require kept_the_past
 
+    kept_history = tx.keeps_rule(
+      "a request that's over keeps its ranking and its place",
+      past_requests_are_kept(before, after, now),
+    )
+    proved require kept_history
+
     // Otherwise an edit could end the requests that are in a class, and cost them their turns.
     kept_ahead = tx.keeps_rule(
       "a class is never given a time that has passed",
@@ -170,6 +176,16 @@ fn started_classes_are_left_alone(before: State, after: State, now: Moment) -> B
   )
 
   only_upcoming_places and after.classes.all_old_rows(before.classes, class => now < class.starts)
+}
+
+fn past_requests_are_kept(before: State, after: State, now: Moment) -> Bool {
+  after.requests.all_changes(before.requests, (_, old_request, new_request) => {
+    previous = old_request else return true
+    before.is_open(previous, now)
+      or (new_request is some(current)
+        and current.choices == previous.choices
+        and current.place() == previous.place())
+  })
 }
 
 fn nothing_is_overfull(before: State, after: State) -> Bool {

@@ -89,6 +89,14 @@ test "once a class has started, it isn't changed, joined or left" {
   expect broken_rule("di", starts, db => db.requests.put("4", late)).contains(rule)
 }
 
+test "a request that's over keeps its ranking and its place" {
+  (starts, rule) = (today + 24h, "a request that's over")
+  shorter = request_by("bo", ["spin"], holding: "spin")
+  expect broken_rule("bo", starts - 1ms, db => db.requests.put("2", shorter)) == ""
+  expect broken_rule("bo", starts, db => db.requests.put("2", shorter)).contains(rule)
+  expect broken_rule("cy", starts, db => db.requests.remove("3")).contains(rule)
+}
+
 test "a class is never given a time that has passed" {
   id = each("yoga", "boxing")
   expect broken_rule("sam", db => db.classes.put(id, class_with(1, starts: today + 1ms))) == ""
