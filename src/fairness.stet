@@ -35,10 +35,10 @@ spec fn State.has_open_place(self, class_id: Text, now: Moment) -> Bool {
     and @headcount(class_id) < class.details.places
 }
 
-// It isn't in a class that has started, and one of its choices is still to come.
+// It isn't in a class that has started, and it has a place or a turn in one that's still to come.
 spec fn State.is_live(self, request: Request, now: Moment) -> Bool {
   (if request.place() is some(held) { @is_still_to_come(held, now) })
-    and any id in request.choices { @is_still_to_come(id, now) }
+    and any id in request.choices { request.holds_or_prefers(id) and @is_still_to_come(id, now) }
 }
 
 pub spec fn State.may_change(self, member_id: Text, request_id: Text, now: Moment) -> Bool {
@@ -131,13 +131,14 @@ pub spec fn stayed_or_moved_up(before: Request?, after: Request?) -> Bool {
   match (before, after) {
     (some(previous), some(current)) => current.member_id == previous.member_id
       and identical(current.choices, previous.choices)
+      and identical(current.lapsed, previous.lapsed)
       and current.awaited_count <= previous.awaited_count
     (none, none) => true
     else => false
   }
 }
 
-// The request is this member's, and is over. It has kept its place, and gained nothing.
+// The request is this member's, and is over. It has lost some turns, and is otherwise as it was.
 spec fn only_dropped_lapsed_turns(
   before: State,
   after: State,
@@ -148,15 +149,11 @@ spec fn only_dropped_lapsed_turns(
   before.requests.row(request_id) is some(previous)
     and after.requests.row(request_id) is some(current)
     and previous.member_id == member_id
-    and current.member_id == member_id
     and previous.place() is some(held)
     and not before.is_still_to_come(held, now)
-    and current.place() == held
-    and (every id: Text {
+    and identical(current, Request { ..previous, lapsed: current.lapsed })
+    and every id: Text {
       if current.prefers(id) { previous.prefers(id) }
-    })
-    and if previous.has_different_choices() {
-      current.has_different_choices() and current.keeps_ranking_of(previous)
     }
 }
 

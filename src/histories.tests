@@ -99,7 +99,7 @@ fn History.make_request(edit self) {
   ranking = choices.map(class => @label(class))
   expect is_accepted(() => { id = ask(@members[Int(member)], ranking).request_id }) == is_allowed
   if is_allowed {
-    @studio.add(PlainRequest { id, member: member.name, choices })
+    @studio.requests.push(PlainRequest { id, member: member.name, choices })
   }
 }
 

@@ -45,19 +45,6 @@ pub fn Studio.may_ask(self, member: Str, choices: [Int]) -> Bool {
   })
 }
 
-// A past request that had been waiting for one of these classes gives that up.
-pub fn Studio.add(edit self, take request: PlainRequest) {
-  for i in 0..@requests.size {
-    for class in request.choices {
-      if @requests[i].member == request.member and @requests[i].ranks_above_place(class) {
-        @drop_choice(i, class)
-      }
-    }
-  }
-
-  @requests.push(request)
-}
-
 pub fn Studio.may_withdraw(self, member: Str, request: PlainRequest) -> Bool {
   request.member == member and @is_open(request)
 }

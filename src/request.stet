@@ -4,18 +4,35 @@ import ../share/choices { max_choices }
 // The classes' ids, with the favorite first.
 pub type Choices = List<Text> where 1 <= it.size <= max_choices
 
-// The request is waiting for its first `awaited_count` choices, and holds a place in the next one,
-// if it has another. So there's no way to write down two places, or one that wasn't asked for.
-pub data Request { member_id: Text, made_at: Moment, choices: Choices, awaited_count: Size }
-  where awaited_count <= choices.size
+// The request holds a place in the choice that follows its first `awaited_count`, if it has
+// another. So there's no way to write down two places, or one that wasn't asked for.
+pub data Request {
+  member_id: Text,
+  made_at: Moment,
+  choices: Choices,
+  awaited_count: Size,
+
+  // The choices that it missed, and that its member has since asked for again. It has no turn for
+  // these, but they stay in its ranking.
+  lapsed: List<Text> = [],
+} where awaited_count <= choices.size
 
 // The id of the class that it holds a place in.
 pub fn Request.place(self) -> Text? { @choices.get(@awaited_count) }
 
 // The classes that it ranks above its place, or all of its choices if it has no place.
-pub fn Request.awaited(self) -> [Text] { @choices[..@awaited_count] }
+pub fn Request.ranked_higher(self) -> [Text] { @choices[..@awaited_count] }
 
-pub fn Request.prefers(self, class_id: Str) -> Bool { @awaited().has(class_id) }
+// Those of them that it has a turn for.
+pub fn Request.awaited(self) -> List<Text> {
+  claim every id: Text { result.has(id) == @prefers(id) }
+
+  @ranked_higher().filter(id => not @lapsed.has(id))
+}
+
+pub fn Request.prefers(self, class_id: Str) -> Bool {
+  @ranked_higher().has(class_id) and not @lapsed.has(class_id)
+}
 
 // Most claims are written in terms of `place` and `prefers`, so this ties those to the ranking.
 pub proof fn prefers_what_it_ranks_higher(request: Request, class_id: Text) {
@@ -23,6 +40,7 @@ pub proof fn prefers_what_it_ranks_higher(request: Request, class_id: Text) {
 
   claim request.prefers(class_id)
     == (request.choices.find(class_id) is some(rank)
+      and not request.lapsed.has(class_id)
       and if request.place() is some(held) {
         request.choices.find(held) is some(held_rank) and rank < held_rank
       })
@@ -39,6 +57,7 @@ pub fn Request.is_no_worse_off_than(self, earlier: Request) -> Bool {
 
   @member_id == earlier.member_id
     and @choices == earlier.choices
+    and @lapsed == earlier.lapsed
     and @awaited_count <= earlier.awaited_count
 }
 
@@ -69,26 +88,23 @@ pub fn Request.without(self, class_id: Str) -> Request? {
     (result?.prefers(id) == true) == (@prefers(id) and id != class_id)
   }
 
-  var kept = @awaited().filter(id => id != class_id)
+  var kept = @ranked_higher().filter(id => id != class_id)
   awaited_count = kept.size
-  if @place() is some(held) and held != class_id { kept.push(held) }
+  if @place() is some(held) and held != class_id {
+    kept.push(held)
+  } else if kept.all(id => @lapsed.has(id)) {
+    return none
+  }
+
   Request { ..self, choices: try Choices.of(kept), awaited_count }
 }
 
 // The same request in the same place, once it has stopped waiting for these classes.
 pub fn Request.off_lists(self, class_ids: [Text]) -> Request {
-  proved require @place() is not none
-  claim result.member_id == @member_id and result.place() == @place()
+  claim identical(result, Request { ..self, lapsed: result.lapsed })
   claim every id: Text {
     result.prefers(id) == (@prefers(id) and not class_ids.has(id))
   }
 
-  claim if @has_different_choices() {
-    result.has_different_choices() and result.keeps_ranking_of(self)
-  }
-
-  var kept = @awaited().filter(id => not class_ids.has(id))
-  awaited_count = kept.size
-  kept.push(@choices[@awaited_count])
-  Request { ..self, choices: kept, awaited_count }
+  Request { ..self, lapsed: @lapsed + class_ids.filter(id => @prefers(id)) }
 }

@@ -1,12 +1,12 @@
 // What a member can do to their own requests. Each change ends by filling the places that it opens.
 part of state
 
-// A request is open until its class starts. With no place, it's open until all of its choices have.
+// A request is open until its class starts. With no place, it's open until all that it awaits have.
 pub fn State.is_open(self, request: Request, now: Moment) -> Bool {
   claim result == @is_live(request, now)
 
   if request.place() is some(held) { return @is_upcoming(held, now) }
-  request.choices.any(id => @is_upcoming(id, now))
+  request.awaited().any(id => @is_upcoming(id, now))
 }
 
 // Puts a new request at the back of its lists, and returns its id.

@@ -84,7 +84,7 @@ fn standing_in(db: State, id: Str, saved: Request, class_id: Str, now: Moment) -
   claim is_true_standing(result, db, id, class_id, now)
 
   if saved.place() == class_id { return :held }
-  if not saved.prefers(class_id) { return :not_needed }
+  if not saved.ranked_higher().has(class_id) { return :not_needed }
   if not db.is_upcoming(class_id, now) { return :missed }
 
   list = db.waiting_list(class_id, now)

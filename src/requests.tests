@@ -115,12 +115,29 @@ test "asking again doesn't give a member two turns, even if the clock is then se
     wait(33h)
     ask(bo, [boxing])
     move_clock(-10m)
-    expect standings(bo) == ["Yoga held", "Boxing 1/1"]
+    expect standings(bo) == ["Boxing missed", "Yoga held", "Boxing 1/1"]
 
     // With two turns, Bo would be given both places, and so Cy's cancellation would be refused.
     cancel(ann)
     cancel(cy)
-    expect standings(bo) == ["Yoga held", "Boxing held"]
+    expect standings(bo) == ["Boxing missed", "Yoga held", "Boxing held"]
+  })
+}
+
+test "a request that the clock opens again never gets back a turn that has lapsed" {
+  play(() => {
+    (yoga, spin, barre) = three_classes()
+    (ann, _, bo) = (asker("ann", [spin]), asker("cy", [barre]), asker("bo", [spin, barre, yoga]))
+    wait(33h)
+    bo.send(Server.requests.withdraw(Seen.of(ask(bo, [spin]))))
+    move_clock(-10m)
+    cancel(ann)
+    expect standings(bo) == ["Spin missed", "Barre 1/1", "Yoga held"]
+
+    bo.send(Server.requests.drop_choice(seen_by(bo), barre.id))
+    expect standings(bo) == ["Spin missed", "Yoga held"]
+    bo.send(Server.requests.drop_choice(seen_by(bo), yoga.id))
+    expect bo.send(Server.requests.mine()) == OwnRequests { open: [], past: [] }
   })
 }
 

@@ -46,8 +46,8 @@ spec fn is_true_standing(
     :waiting(turn) => is_waiting
       and turn.position == 1 + db.queue(class_id, now).count(other => other < id)
       and turn.list_size == db.queue(class_id, now).size
-    :missed => saved.prefers(class_id) and not is_waiting
-    :not_needed => saved.place() != class_id and not saved.prefers(class_id)
+    :missed => saved.ranked_higher().has(class_id) and not is_waiting
+    :not_needed => saved.place() != class_id and not saved.ranked_higher().has(class_id)
   }
 }
 
