@@ -92,3 +92,16 @@ test "open requests have the soonest first, and past ones the latest" {
       == ["No place came in time for Spin.", "You had a place in {yoga_name}."]
   })
 }
+
+test "a past request shows the class that it missed, even once that's asked for again" {
+  play(() => {
+    (yoga, spin, barre) = three_classes()
+    (_, bo) = (asker("ann", [spin]), asker("bo", [spin, yoga, barre]))
+    wait(33h)
+    ask(bo, [spin])
+    tab = bo.open_tab("/requests")
+    expect read_all(tab, ".request .badge") == ["1st of 1 waiting"]
+    expect read_all(tab, ".past span")
+      == ["You had a place in {yoga_name}.", "No place came in time for Spin."]
+  })
+}

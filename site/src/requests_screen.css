@@ -3,6 +3,7 @@
 .placed > hgroup { background: color-mix(in oklab, var(--success) 12%, var(--card)) }
 h2 { margin: 0; font-size: 1.15rem; overflow-wrap: anywhere }
 .past-heading { margin-top: 1rem; font-size: 1.05rem }
+.past > li { display: grid; gap: 0 }
 
 ol { margin: 0; padding: 0; list-style: none }
 ol > li, footer { margin: 0; padding: 0.7rem 1.1rem; border-top: 1px solid var(--border) }

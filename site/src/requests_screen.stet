@@ -101,7 +101,7 @@ view RequestCard(request: OwnRequest) {
       <small class="muted">"Requested {locale.date_time(request.made_at)}"</small>
       <button
         class="small end"
-        aria-label="Withdraw request for {titles(request)}"
+        aria-label="Withdraw request for {titles(request.choices)}"
         on.click={await withdraw()}
       >
         "Withdraw request"
@@ -128,14 +128,19 @@ view PastRequests(past: List<OwnRequest>) {
   <h2 class="past-heading">"Past requests"</h2>
   <ul class="list past">
     for request in past key request.holding.request_id {
-      match request.holding.place {
-        some(place) => <li>"You had a place in {words.full_name(place)}."</li>
-        none => <li class="muted">"No place came in time for {titles(request)}."</li>
-      }
+      missed = request.choices.filter(it => it.standing is :missed)
+      <li>
+        if request.holding.place is some(place) {
+          <span>"You had a place in {words.full_name(place)}."</span>
+        }
+        if not missed.is_empty() {
+          <span class="muted">"No place came in time for {titles(missed)}."</span>
+        }
+      </li>
     }
   </ul>
 }
 
-fn titles(request: OwnRequest) -> Text {
-  locale.list(request.choices.map(it => copy it.label.title), :disjunction)
+fn titles(choices: [Choice]) -> Text {
+  locale.list(choices.map(it => copy it.label.title), :disjunction)
 }
