@@ -5,6 +5,7 @@ import ./classes { details_of, published, three_classes }
 import ./main { play }
 import ./people { invited }
 import ./rosters
+import ./timetable
 
 with scenarios
 
@@ -190,6 +191,41 @@ test "a request is made once and keeps its turn, even if the server is killed" {
     cy = asker("cy", [yoga])
     ask(same_call, [yoga])
     expect standings(bo) == ["Yoga 1/2"] and standings(cy) == ["Yoga 2/2"]
+  })
+}
+
+// ## The limit on open requests
+
+pub const too_many = "You can have up to 20 open requests. Withdraw one, or wait until one is over."
+
+// Has a member take a place in each of this many new classes. The first starts on Monday at noon.
+pub fn book_weeks(member: TestClient, weeks: Int) {
+  details = details_of("Boxing", day: "2027-03-01", at: "12:00")
+  ids = signed_in("admin").send(Server.classes.publish(details, weeks))
+  for listing in member.send(Server.timetable.upcoming()) {
+    if ids.has(listing.label.id) { ask(member, [listing.label]) }
+  }
+}
+
+test "with 20 requests open, not even staff can ask until one is withdrawn or over" {
+  play(() => {
+    ((yoga, spin, barre), admin) = (three_classes(), signed_in("admin"))
+    for label in [yoga, spin, barre] { ask(admin, [label]) }
+    (ed, _) = invited("ed", each(:member, :staff))
+    book_weeks(ed, 19)
+    waiting = ask(ed, [yoga, spin, barre])
+
+    (pilates, step) =
+      (published(admin, details_of("Pilates")), published(admin, details_of("Step")))
+    expect ask(ed, [pilates]) fails e and e.message == too_many
+    expect admin.send(Server.rosters.of_class(pilates.id)).placed.is_empty()
+    expect ed.send(Server.requests.mine()).open.size == 20
+
+    ed.send(Server.requests.withdraw(Seen.of(waiting)))
+    expect ask(ed, [pilates]).place == pilates
+    expect ask(ed, [step]) fails e and e.message == too_many
+    wait(3h)
+    expect ask(ed, [step]).place == step
   })
 }
 
