@@ -91,6 +91,14 @@ pub spec fn State.may_rank(self, member_id: Text, choices: [Text], now: Moment) 
   }
 }
 
+pub spec fn State.open_requests(self, member_id: Text, now: Moment) -> [Text] {
+  @requests.entries().map(entry => entry.0).filter(id => @may_change(member_id, id, now))
+}
+
+pub spec fn State.may_request(self, member_id: Text, choices: [Text], now: Moment) -> Bool {
+  @open_requests(member_id, now).size < 20 and @may_rank(member_id, choices, now)
+}
+
 // These are two requests of one member's, and each has a place in the class or a turn on its list.
 spec fn State.overlap(self, first_id: Text, second_id: Text, class_id: Text) -> Bool {
   first_id != second_id

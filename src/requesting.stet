@@ -1,6 +1,8 @@
 // What a member can do to their own requests. Each change ends by filling the places that it opens.
 part of state
 
+const max_open_requests = 20
+
 // A request is open until its class starts. With no place, it's open until all that it awaits have.
 pub fn State.is_open(self, request: Request, now: Moment) -> Bool {
   claim result == @is_live(request, now)
@@ -9,10 +11,21 @@ pub fn State.is_open(self, request: Request, now: Moment) -> Bool {
   request.awaited().any(id => @is_upcoming(id, now))
 }
 
+fn State.count_open_requests(self, member_id: Str, now: Moment) -> Int {
+  claim result == @open_requests(member_id, now).size
+
+  theirs = @requests.all_with_key(it => it.member, member_id).keys()
+  prove theirs.all_distinct(id => id)
+  open = theirs.filter(id => @requests.get(id) is some(request) and @is_open(request, now)).sorted()
+  prove open.all_distinct(id => id)
+  proof same_members_sorted(open, @open_requests(member_id, now), (a, b) => a < b)
+  open.size
+}
+
 // Puts a new request at the back of its lists, and returns its id.
 pub fn State.make_request(edit self, edit tx: saved_state.Tx, choices: Choices) -> Text {
   // The rules would all hold if every request were refused, so this says exactly which ones aren't.
-  claim succeeds == (old self).may_rank(tx.user_id, choices, tx.now)
+  claim succeeds == (old self).may_request(tx.user_id, choices, tx.now)
   claim if succeeds {
     @requests.row(result) is some(saved)
       and saved.member_id == tx.user_id

@@ -110,7 +110,7 @@ export mutation make(
   }
 
   claim if user.id == tx.user_id {
-    succeeds == (1 <= ids.size <= 3 and is_current and (old db).may_rank(user.id, ids, tx.now))
+    succeeds == (1 <= ids.size <= 3 and is_current and (old db).may_request(user.id, ids, tx.now))
   }
 
   claim if succeeds {

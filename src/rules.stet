@@ -33,6 +33,12 @@ pub State is saved_state.Stored {
     )
     proved require kept_own_name
 
+    kept_share = tx.keeps_rule(
+      "nobody makes a request while they have 20 open",
+      askers_are_under_limit(before, after, now),
+    )
+    proved require kept_share
+
     kept_places = tx.keeps_rule(
       "nobody loses a place or their turn through someone else's action",
       others_are_no_worse_off(before, after, user_id),
@@ -121,6 +127,14 @@ pub State is saved_state.Stored {
 
 fn requests_are_in_own_name(before: State, after: State, user_id: Str) -> Bool {
   after.requests.all_new_values(before.requests, it => it.member_id, id => id == user_id)
+}
+
+fn askers_are_under_limit(before: State, after: State, now: Moment) -> Bool {
+  after.requests.all_new_values(
+    before.requests,
+    it => it.member_id,
+    id => { before.count_open_requests(id, now) < max_open_requests },
+  )
 }
 
 fn others_are_no_worse_off(before: State, after: State, user_id: Str) -> Bool {

@@ -33,6 +33,20 @@ test "nobody can make a request for someone else" {
     .contains("for someone else")
 }
 
+test "nobody makes a request while they have 20 open, but they keep any more that they have" {
+  var before = sample_state()
+  count = each(19, 20, 26)
+  for i in 0..count {
+    before.classes.insert("{i}", class_with(1))
+    before.requests.insert("3-{i}", request_by("di", ["{i}"], holding: "{i}"))
+  }
+
+  rule =
+    broken_rule_from(before, "di", today, db => db.requests.put("4", request_by("di", ["yoga"])))
+  expect rule == if count < 20 { "" } else { "nobody makes a request while they have 20 open" }
+  expect broken_rule_from(before, "di", today, db => db.requests.remove("3-0")) == ""
+}
+
 test "nobody loses a place or their turn through someone else's action" {
   (other, rule) = (each("di", "sam"), "nobody loses a place")
   expect broken_rule("cy", db => db.requests.remove("3")) == ""
