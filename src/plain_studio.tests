@@ -38,6 +38,7 @@ pub fn Studio.line(self, class: Int) -> List<PlainRequest> {
 }
 
 pub fn Studio.may_ask(self, member: Str, choices: [Int]) -> Bool {
+  if @requests.count(it => it.member == member and @is_open(it)) >= 20 { return false }
   choices.all(class => {
     choices.count(other => other == class) == 1
       and @is_upcoming(class)

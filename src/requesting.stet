@@ -45,6 +45,12 @@ pub fn State.make_request(edit self, edit tx: saved_state.Tx, choices: Choices) 
   claim moved_in_turn(old self, self, tx.now) and moved_in_time(old self, self, tx.now)
   claim left_no_place_open(old self, self, tx.now)
 
+  if @count_open_requests(tx.user_id, tx.now) >= max_open_requests {
+    fail calls.invalid(
+      "You can have up to {max_open_requests} open requests. Withdraw one, or wait until one is over."
+    )
+  }
+
   @check_choices(tx.user_id, choices, tx.now)
   @drop_lapsed_turns(tx.user_id, choices, tx.now)
 

@@ -229,6 +229,18 @@ test "with 20 requests open, not even staff can ask until one is withdrawn or ov
   })
 }
 
+test "of three requests that race to be a member's twentieth, just one is accepted" {
+  set_time_limit(2m)
+  play(() => {
+    ((yoga, spin, barre), ed) = (three_classes(), joined("ed"))
+    book_weeks(ed, 19)
+    asking = [yoga, spin, barre].map(label => Server.requests.make(Seen.of([label])))
+    replies = simulate(only: [], () => tasks.map_index(3, i => ed.post_call(asking[i])))
+    expect replies.count(reply => reply.contains(too_many)) == 2
+    expect standings(ed).size == 20
+  })
+}
+
 // ## Giving things up
 
 // What a member sees of their first open request.

@@ -3,7 +3,7 @@ import server/scenarios { anonymous, becomes_true, wait }
 import ./account { joined, sign_in_by_form, signed_in }
 import ./classes { change, details_of, published, three_classes }
 import ./main { play }
-import ./requests { ask, asker, cancel, standings }
+import ./requests { ask, asker, book_weeks, cancel, standings, too_many }
 
 with scenarios
 
@@ -157,6 +157,23 @@ test "if a ranked class is moved, the member is stopped once before they ask for
     wait(1s)
     tab.click("Send request")
     expect standings(ann) == ["Yoga held"]
+  })
+}
+
+test "a ranking that's refused for the limit stays in the tray, and can be sent later"
+    with test_tabs {
+  play(() => {
+    (_, ed) = (three_classes(), joined("ed"))
+    book_weeks(ed, 20)
+    tab = ed.open_tab("/")
+    for name in [spin_name, yoga_name] { tab.click("Choose {name}") }
+    tab.click("Send request")
+    expect tab.is_visible(too_many) and read_all(tab, ".tray strong") == ["Spin", "Yoga"]
+
+    cancel(ed)
+    wait(1s)
+    tab.click("Send request")
+    expect standings(ed)[..2] == ["Spin held", "Yoga not needed"]
   })
 }
 
