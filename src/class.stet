@@ -35,11 +35,29 @@ pub fn Class.label(self, id: Str) -> Label {
   Label { id, title: @details.title, day: @details.day, time: @details.time }
 }
 
-// Works out when the class starts, and refuses a time that has passed or that never comes.
-pub fn scheduled(details: Details, now: Moment) -> Class {
-  claim if succeeds { now < result.starts and identical(result.details, details) }
+const max_days_ahead = 365
 
-  starts = start_of(details)
+// Its date is at most 365 days after today's, in its own time zone.
+pub spec fn is_within_a_year(details: Details, now: Moment) -> Bool {
+  tzdata.load(details.zone) is some(its_zone)
+    and details.day.day_number() <= its_zone.to_local(now).date.day_number() + 365
+}
+
+// Works out when the class starts, and refuses a time that has passed, never comes or is too far
+// ahead. A class may keep its `saved_day`, however far off that is.
+pub fn scheduled(details: Details, now: Moment, saved_day: time.Date? = none) -> Class {
+  claim if succeeds { now < result.starts and identical(result.details, details) }
+  claim if succeeds { saved_day == details.day or is_within_a_year(details, now) }
+
+  studio_zone = tzdata.load(details.zone)
+    else fail calls.invalid("Choose a time zone, such as Europe/London.", field: "zone")
+
+  days_ahead = details.day.day_number() - studio_zone.to_local(now).date.day_number()
+  if days_ahead > max_days_ahead and saved_day != details.day {
+    fail calls.invalid("A class can be up to {max_days_ahead} days ahead.", field: "day")
+  }
+
+  starts = start_of(details, studio_zone)
   if starts <= now {
     fail calls.invalid("That date and time have already passed.", field: "day")
   }
@@ -47,10 +65,7 @@ pub fn scheduled(details: Details, now: Moment) -> Class {
   Class { details, starts }
 }
 
-fn start_of(details: Details) -> Moment {
-  studio_zone = tzdata.load(details.zone)
-    else fail calls.invalid("Choose a time zone, such as Europe/London.", field: "zone")
-
+fn start_of(details: Details, studio_zone: zone.Zone) -> Moment {
   match studio_zone.to_moment(zone.LocalTime { date: details.day, time: details.time }) {
     :unique(starts) | :ambiguous(starts, _) => starts
     :skipped(_, _) =>

@@ -35,10 +35,15 @@ export mutation update(
   change: Edit<Details>,
 ) -> Details {
   claim if succeeds { db.classes.row(id)?.details == result }
+  claim if succeeds {
+    (old db).classes.row(id)?.details.day == result.day or class.is_within_a_year(result, tx.now)
+  }
+
   claim state.only_moved_up(old db, db)  // The rules leave out the caller's own requests.
   claim state.moved_in_turn(old db, db, tx.now)
 
-  details = change.over(db.upcoming_class(id, tx.now).details)
+  saved = db.upcoming_class(id, tx.now).details
+  details = change.over(saved)
   taken = db.places_taken(id)
   if details.places < taken {
     fail calls.invalid(
@@ -47,7 +52,7 @@ export mutation update(
     )
   }
 
-  db.classes.put(id, class.scheduled(details, tx.now))
+  db.classes.put(id, class.scheduled(details, tx.now, saved_day: saved.day))
   db.fill_places([id], tx.now)
   details
 }

@@ -1,6 +1,6 @@
 import tasks
 import time
-import server/scenarios { TestClient, wait }
+import server/scenarios { TestClient, checkpoint, move_clock, wait }
 import ./account { joined, signed_in }
 import ./class { Label }
 import ./main { play }
@@ -204,5 +204,65 @@ test "if a class is removed as someone asks for it, just one of them succeeds" {
       expect replies.count(reply => reply.status() < 300) == 1
       expect listed(ann).has("Yoga 2027-03-02") == (standings(ann) == ["Yoga held"])
     })
+  })
+}
+
+// ## How far ahead
+
+pub const too_far = "A class can be up to 365 days ahead."
+
+pub fn set_clock(to: Str) {
+  move_clock(Duration.from_ms((time.parse(to) else never).ms() - checkpoint().at))
+}
+
+fn move_to(staff: TestClient, label: Label, day: Str) {
+  change(staff, label, it => { it.day = time.Date.parse(day) else never })
+}
+
+test "a class can be up to 365 days ahead, and so can the last week of a series" {
+  play(() => {
+    set_clock("2027-01-08T12:00:00Z")
+    admin = signed_in("admin")
+    yoga = published(admin, details_of("Yoga", day: "2028-01-08"))
+    for day in ["2028-01-09", "2028-03-02", "9999-12-31"] {
+      expect published(admin, details_of("Spin", day: day)) fails e and e.message == too_far
+      expect move_to(admin, yoga, day) fails e and e.message == too_far
+    }
+
+    _ = admin.send(Server.classes.publish(details_of("Barre", day: "2028-01-01"), 2))
+    expect admin.send(Server.classes.publish(details_of("Spin", day: "2028-01-02"), 2)) fails e
+      and e.message == too_far
+    expect listed(admin) == ["Barre 2028-01-01", "Yoga 2028-01-08", "Barre 2028-01-08"]
+  })
+}
+
+test "the 365 days are counted from today in the class's own time zone, leap day and all" {
+  (now, zone, last, next) = each(
+    ("2027-01-08T12:00:00Z", "Pacific/Auckland", "2028-01-09", "2028-01-10"),
+    ("2027-01-08T07:50:00Z", "America/Los_Angeles", "2028-01-07", "2028-01-08"),
+    ("2027-03-01T23:50:00Z", "UTC", "2028-02-29", "2028-03-01"),
+  )
+  play(() => {
+    set_clock(now)
+    admin = signed_in("admin")
+    _ = published(admin, Details { ..details_of("Yoga", day: last, at: "23:59"), zone })
+    expect published(admin, Details { ..details_of("Yoga", day: next, at: "00:00"), zone }) fails e
+      and e.message == too_far
+  })
+}
+
+test "a class that's already further off can be edited, if its date stays or comes within a year" {
+  play(() => {
+    yoga = published(signed_in("admin"), details_of("Yoga", day: "2028-02-20"))
+    set_clock("2027-01-08T12:00:00Z")
+    admin = signed_in("admin")
+    change(admin, yoga, it => {
+      it.time = it.time.plus(1h)
+      it.zone = "Europe/Berlin"
+    })
+
+    expect move_to(admin, yoga, each("2028-02-21", "2028-01-09")) fails e and e.message == too_far
+    move_to(admin, yoga, "2028-01-08")
+    expect listed(admin) == ["Yoga 2028-01-08"]
   })
 }

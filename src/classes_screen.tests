@@ -2,7 +2,7 @@ import test_tabs { BrowserTab, css, open_blank_tab }
 import server/scenarios { wait }
 import ./account { joined, sign_in_by_form, signed_in }
 import ./class { Details }
-import ./classes { details_of, published, three_classes }
+import ./classes { details_of, published, three_classes, too_far }
 import ./main { play }
 import ./requests { asker }
 import ./timetable { read_all }
@@ -57,6 +57,23 @@ test "a mistake in a class is explained, and what was typed stays" {
     tab.type(field, typed)
     tab.click("Publish")
     expect tab.is_visible(message) and tab.value("Name") == "Yoga"
+  })
+}
+
+test "the date field says when a new class, or one that's moved, is too far ahead" {
+  play(() => {
+    (_, tab) = (three_classes(), signed_in("admin").open_tab("/classes"))
+    button = each("Publish", "Save")
+    if button == "Publish" {
+      begin_class(tab)
+    } else {
+      tab.click("Yoga")
+      tab.click("Edit")
+    }
+
+    tab.type("Date", "2028-03-02")
+    tab.click(button)
+    expect tab.is_visible(too_far) and tab.attribute("Date", "aria-invalid") == "true"
   })
 }
 

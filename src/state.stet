@@ -10,7 +10,7 @@ import server/members
 import server/private_rows { Private }
 import server/saved_state
 import server/store
-import ./class { Class, Label }
+import ./class { Class, Label, is_within_a_year }
 import ./notice { Notice }
 import ./request { Choices, Request }
 import ./roles { Role }
@@ -95,7 +95,10 @@ pub fn State.place_label(self, request: Request) -> Label? { @label(try request.
 
 // Returns their ids.
 pub fn State.add_classes(edit self, edit tx: saved_state.Tx, added: [Class]) -> List<Text> {
-  proved require every class in added { tx.now < class.starts }
+  proved require every class in added {
+    tx.now < class.starts and is_within_a_year(class.details, tx.now)
+  }
+
   claim identical(@requests, old @requests) and only_added_empty_classes(old self, self, tx.now)
 
   var ids = List<Text>()
