@@ -1,6 +1,9 @@
-import server/scenarios { Checkpoint, anonymous, checkpoint, move_clock, wait }
+import sim
+import server/scenarios {
+  Checkpoint, anonymous, checkpoint, kill, move_clock, set_peer, start, stored_rows, wait,
+}
 import ./account { joined, mailed_code, signed_in }
-import ./classes { three_classes }
+import ./classes { change, details_of, published, three_classes }
 import ./main { play }
 import ./moves
 import ./requests { ask, asker, cancel }
@@ -25,7 +28,7 @@ test "two members who pass a place 140 times are each mailed 50 updates that day
 
     wait(5m)
     expect mails_to("ann", first_day) == 50 and mails_to("cy", first_day) == 50
-    expect scenarios.stored_rows("notices").size == 140
+    expect stored_rows("notices").size == 140
     latest_moves = signed_in("admin").send(Server.moves.latest())
     for i, member in members {
       expect member.send(Server.updates.mine())[0].id > latest_moves[i].id
@@ -41,5 +44,48 @@ test "two members who pass a place 140 times are each mailed 50 updates that day
     cancel(signed_in("ann"))
     wait(30m)
     expect mails_to("ann", next_day) == 0 and mails_to("cy", next_day) == 1
+  })
+}
+
+type Outage = no_outage | brief | overnight
+
+test "whatever the bursts, outages, restarts and dates, a day's mail stops at just 50" (_run: Int) {
+  set_time_limit(5m)
+  play(() => {
+    admin = signed_in("admin")
+    yoga = published(admin, details_of("Yoga", day: "2027-04-01"))
+    asker("ann", [yoga])
+
+    var today = 0, mailed_on = Map<Int, Int>()
+    for burst in 0..5 {
+      (count, outage, since) = (sim.one_of([1, 20, 30, 55]), sim.one_of(Outage.all), checkpoint())
+      if outage is not :no_outage { set_peer("smtp", :down, optional: true) }
+      for i in 0..count {
+        change(admin, yoga, it => { it.note = "{burst}.{i}" })
+      }
+
+      wait(1m)
+      if Sim.below(2) == 1 {
+        kill()
+        start([])
+      }
+
+      // What comes after a day's 50th isn't saved for the next day.
+      due = if mailed_on.get(today) == 50 { 0 } else { count }
+      if outage is :overnight {
+        move_clock(24h)
+        today += 1
+      }
+
+      set_peer("smtp", :ok)
+      wait(15m)
+      expected = min(due, 50 - mailed_on.get_or_insert(today, 0))
+      expect mails_to("ann", since) == expected
+      mailed_on.get_or_insert(today, 0) += expected
+
+      days = sim.one_of([0, 0, 1, -1])
+      move_clock(24h * days)
+      today += days
+    }
   })
 }
