@@ -155,6 +155,17 @@ test "a notice is never changed, and only its member marks it as read" {
   expect broken_rule("sam", db => db.last_read.put("bo", "1")).contains("as read")
 }
 
+test "today's count of a member's mail never goes down" {
+  var before = sample_state()
+  key = (Text("bo"), time.date(today))
+  rule = "never goes down"
+  before.mail_counts.put(key, 7)
+  expect broken_rule_from(before, "", today, db => db.mail_counts.put(key, 8)) == ""
+  expect broken_rule_from(before, "", today, db => db.mail_counts.put(key, 6)).contains(rule)
+  expect broken_rule_from(before, "", today, db => db.mail_counts.remove(key)).contains(rule)
+  expect broken_rule_from(before, "", today + 24h, db => db.mail_counts.remove(key)) == ""
+}
+
 test "the log of moves is never changed" {
   expect broken_rule("sam", db => db.chains.remove("1")).contains("the log of moves")
 }

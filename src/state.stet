@@ -1,9 +1,10 @@
 // What the server saves. Rows are held in memory, and each change is synced to a log on disk before
 // the reply is sent.
-part access, fairness, news, requesting, rules, waiting_lists
+part access, fairness, mail_limit, news, requesting, rules, waiting_lists
 
 import calls
 import json { Json }
+import time
 import server/backend { Staff, User }
 import server/jobs
 import server/members
@@ -69,6 +70,9 @@ pub type State {
   notices: store.Table<(Text, Text), Private<Notice>> = store.Table(),  // by member and id
   last_read: store.Table<Text, Text> = store.Table(),                   // a notice's id, by member
   chains: store.Table<Text, Private<Chain>> = store.Table(),
+
+  // How many notices have been mailed, by member and UTC date.
+  mail_counts: store.Table<(Text, time.Date), Int> = store.Table(),
 }
 
 pub State is store.Tables

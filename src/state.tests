@@ -1,5 +1,4 @@
 // Rows for the tests that use a State without a server.
-import time
 import ./class { Details, Places }
 
 pub const today = Moment.epoch()

@@ -9,15 +9,24 @@ import ./state { database, NoticeKey, NoticeMails }
 // Runs until the server stops. If the settings are wrong, account_mail.stet logs why.
 pub fn send_all() {
   (mailer, site_url) = (mail_settings.mailer(), mail_settings.site_url()) catch _ { return }
-  NoticeMails {}.run_calls(database, :one_peer, job => send(mailer, site_url, job))
+  NoticeMails {}.run(
+    database,
+    :one_peer,
+    job => send(mailer, site_url, job),
+    (db, tx, key, is_sent) => {
+      if is_sent { db.count_mail(edit tx, key.member_id) }
+    },
+    // So that each of a member's mails is counted before their next is begun.
+    options: jobs.Options { max_concurrent_per_owner: 1 },
+  )
 }
 
-// If this fails, it's called again later.
-fn send(mailer: Mailer, site_url: Href, job: jobs.Job<NoticeKey>) {
-  member = database.members().get(job.value.member_id) else return
-  if member.disabled { return }
+// Returns false if the notice isn't to be mailed. If this fails, it's called again later.
+fn send(mailer: Mailer, site_url: Href, job: jobs.Job<NoticeKey>) -> Bool {
+  member = database.members().get(job.value.member_id) else return false
+  if member.disabled or not database.state().may_mail(member.id, Clock.now()) { return false }
 
-  notice = database.state().notice_to_mail(job) else return
+  notice = database.state().notice_to_mail(job) else return false
   address =
     smtp.Address.parse_international(member.name) else fail jobs.give_up(error.other("bad address"))
 
@@ -31,4 +40,5 @@ fn send(mailer: Mailer, site_url: Href, job: jobs.Job<NoticeKey>) {
   }
 
   jobs.require_sent(mail.try_send_smtp(mailer.relay, job.idempotency_key, message))
+  true
 }

@@ -89,3 +89,22 @@ test "whatever the bursts, outages, restarts and dates, a day's mail stops at ju
     }
   })
 }
+
+test "a slow relay is sent no more than 50, and the rest don't follow the next day" {
+  play(() => {
+    ((_, _, barre), admin) = (three_classes(), signed_in("admin"))
+    asker("ann", [barre])
+    since = checkpoint()
+    set_peer("smtp", :slow(1s))
+    for number in 1..=70 {
+      change(admin, barre, it => { it.note = "{number}" })
+    }
+
+    wait(5m)
+    kill()
+    move_clock(24h)
+    start([])
+    wait(15m)
+    expect mails_to("ann", since) == 50
+  })
+}
