@@ -7,6 +7,7 @@ import ./account { joined, signed_in }
 import ./class { Details, Label }
 import ./classes { details_of, published }
 import ./main { play }
+import ./people { disable, enable }
 import ./plain_studio { PlainClass, PlainRequest, Studio }
 import ./requests { Holding, OwnRequest, Standing, Turn, ask }
 import ./rosters
@@ -24,6 +25,8 @@ table Step     | weight: Int {
   edit_class   | 4
   remove_class | 1
   publish      | 2
+  disable      | 3
+  enable       | 4
   next_day     | 2
   restart      | 1
 }
@@ -46,9 +49,9 @@ test "after any history, everyone sees what the plain studio shows" (_run: Int) 
 
     for _ in 0..4 { history.publish() }
     steps = Step.all.flat_map(step => List.filled(step.weight, step))
-    for _ in 0..50 {
+    for _ in 0..60 {
       history.take_step(sim.one_of(steps))
-      history.studio.pick_afresh()
+      history.studio.settle()
       history.compare()
     }
   })
@@ -64,6 +67,8 @@ fn History.take_step(edit self, step: Step) {
     :edit_class => @edit_class()
     :remove_class => @remove_class()
     :publish => @publish()
+    :disable => @disable_someone()
+    :enable => @enable_someone()
     :next_day => {
       move_clock(24h)
       @studio.today += 1
@@ -87,6 +92,8 @@ fn is_accepted(send: fn() fails calls.CallError) -> Bool {
 
 fn History.make_request(edit self) {
   member = sim.one_of(Member.all)
+  if @is_disabled(member) { return }
+
   var choices = List<Int>(), id = ""
   for _ in 0..sim.one_of([1, 2, 3, 3, 3, 3]) {
     class = index_below(@class_ids.size, it => @studio.may_ask(member.name, choices + [it]))
@@ -145,6 +152,21 @@ fn History.publish(edit self) {
   @studio.classes.push(added)
 }
 
+fn History.disable_someone(edit self) {
+  member = sim.one_of(Member.all)
+  disable(@staff, member.name)
+  @studio.disabled.push(member.name)
+}
+
+fn History.enable_someone(edit self) {
+  member = Member.all[index_below(Member.all.size, i => @is_disabled(Member.all[i]))]
+  @members[Int(member)] = enable(@staff, member.name)
+  @studio.disabled.retain(name => name != member.name)
+}
+
+// They're signed out, so they make no calls.
+fn History.is_disabled(self, member: Member) -> Bool { @studio.disabled.has(member.name) }
+
 // ## What a step is about
 // These mostly choose something that's allowed.
 
@@ -162,22 +184,20 @@ fn History.any_request(self) -> (Int, PlainRequest, Member)? {
   if @studio.requests.is_empty() { return none }
   index = index_below(@studio.requests.size, i => @studio.is_open(@studio.requests[i]))
   request = @studio.requests[index]
-  (
-    index,
-    request,
-    if is_rare() { sim.one_of(Member.all) } else { try Member.from_name(request.member) },
-  )
+  caller = if is_rare() { sim.one_of(Member.all) } else { try Member.from_name(request.member) }
+  if @is_disabled(caller) { return none }
+  (index, request, caller)
 }
 
 // ## What everyone is shown
 
 fn History.compare(self) {
-  for member in Member.all { @compare_requests(member) }
+  for member in Member.all.filter(it => not @is_disabled(it)) { @compare_requests(member) }
   for class in 0..@class_ids.size {
     if not @studio.classes[class].is_removed { @compare_roster(class) }
   }
 
-  timetable = @members[0].send(Server.timetable.upcoming())
+  timetable = @staff.send(Server.timetable.upcoming())
   for class, id in @class_ids {
     listing = timetable.first_where(it => it.label.id == id)
     totals = (@studio.roster(class).size, @studio.line(class).size)

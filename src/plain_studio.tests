@@ -1,6 +1,6 @@
 // A slow, plain studio, which histories.tests compares with the server. It's written from SPEC.md
 // and NOTES.md, and shares no code with the server. It has no lists and no chains: after each
-// change, everyone starts again with nothing, and picks in the order that they asked.
+// change, the earliest request that can better itself does so, until none can.
 
 // A class is known by its index in `Studio.classes`. It starts on the evening of its day.
 pub data PlainClass { day: Int, places: Int, is_removed: Bool = false }
@@ -12,6 +12,7 @@ pub data Studio {
   today: Int = 0,
   classes: List<PlainClass> = [],
   requests: List<PlainRequest> = [],
+  disabled: List<Text> = [],
 }
 
 pub fn Studio.is_upcoming(self, class: Int) -> Bool {
@@ -34,7 +35,8 @@ pub fn Studio.roster(self, class: Int) -> List<PlainRequest> {
 }
 
 pub fn Studio.line(self, class: Int) -> List<PlainRequest> {
-  @requests.filter(it => @is_upcoming(class) and @is_open(it) and it.ranks_above_place(class))
+  active = @requests.filter(it => @is_open(it) and not @disabled.has(it.member))
+  active.filter(it => @is_upcoming(class) and it.ranks_above_place(class))
 }
 
 pub fn Studio.may_ask(self, member: Str, choices: [Int]) -> Bool {
@@ -63,16 +65,14 @@ pub fn Studio.drop_choice(edit self, index: Int, class: Int) {
   @requests.retain(it => not it.choices.is_empty())
 }
 
-// Only a place in a class that has started is kept.
-pub fn Studio.pick_afresh(edit self) {
-  for i in 0..@requests.size {
-    if @is_open(@requests[i]) { @requests[i].place = none }
+pub fn Studio.settle(edit self) {
+  while @requests.find_where(it => @better_place(it) is not none) is some(earliest) {
+    @requests[earliest].place = @better_place(@requests[earliest])
   }
+}
 
-  for i in 0..@requests.size {
-    if @requests[i].place is not none { continue }
-    @requests[i].place = @requests[i].choices.first_where(class => {
-      @is_upcoming(class) and @roster(class).size < @classes[class].places
-    })
-  }
+fn Studio.better_place(self, request: PlainRequest) -> Int? {
+  request.choices.first_where(class => {
+    @roster(class).size < @classes[class].places and @line(class).has(request)
+  })
 }

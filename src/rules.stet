@@ -104,6 +104,14 @@ pub State is saved_state.Stored {
     )
     proved require kept_full
 
+    // This goes by the accounts themselves, which a proof can't follow.
+    only_enabled = after.requests.all_changes(before.requests, (_, old_request, new_request) => {
+      current = new_request else return true
+      current.place() == old_request?.place() or tx.members.get(current.member_id)?.disabled != true
+    })
+
+    tx.guard_rule("nobody is moved while their account is disabled", only_enabled)
+
     // This rests on the order of the store's ids, which a proof doesn't know.
     tx.guard_rule("a new request goes to the back", new_requests_are_last(before, after))
 
