@@ -1,11 +1,15 @@
-import server/scenarios { TestClient, kill, start }
+import tasks
+import server/scenarios { TestClient, checkpoint, kill, run_command, start, wait }
 import ./account { signed_in }
 import ./class { Label }
-import ./classes { three_classes }
+import ./classes { change, three_classes }
 import ./main { play }
-import ./people { disable }
+import ./moves
+import ./people { disable, enable }
 import ./requests { asker, cancel, standings }
 import ./rosters
+import ./timetable
+import ./updates { told }
 
 with scenarios
 
@@ -26,5 +30,95 @@ test "a place passes over a disabled member, who keeps their own, even after a r
     expect admin.send(Server.rosters.of_class(yoga.id)).waiting.is_empty()
     expect admin.send(Server.rosters.of_class(spin.id)).placed.map(it => "{it.name} {it.rank}")
       == ["bo 2"]
+  })
+}
+
+test "a disabled member is on no list, and has their old turn once they're enabled" {
+  play(() => {
+    ((yoga, spin, _), admin) = (three_classes(), signed_in("admin"))
+    (ann, _, cy) = ann_bo_and_cy(yoga, spin)
+    disable(admin, "bo")
+    expect standings(cy) == ["Yoga 1/1"] and cy.send(Server.timetable.upcoming())[0].waiting == 1
+
+    bo = enable(admin, "bo")
+    expect standings(bo) == ["Yoga 1/2", "Spin held"] and standings(cy) == ["Yoga 2/2"]
+    expect [ann, bo, cy].flat_map(told).is_empty() and admin.send(Server.moves.latest()).is_empty()
+  })
+}
+
+test "enabling a member moves them to a class that has room, and the chain runs on" {
+  play(() => {
+    ((yoga, spin, _), admin) = (three_classes(), signed_in("admin"))
+    (ann, _, cy) = ann_bo_and_cy(yoga, spin)
+    disable(admin, "bo")
+    cancel(ann)
+    di = asker("di", [spin])
+    cancel(cy)
+    expect admin.send(Server.rosters.of_class(yoga.id)).placed.is_empty()
+
+    since = checkpoint()
+    bo = enable(admin, "bo")
+    wait(1m)
+    expect standings(bo) == ["Yoga held", "Spin not needed"] and standings(di) == ["Spin held"]
+    expect told(bo).size == 1 and told(di).size == 1
+    for name in ["bo", "di"] {
+      expect since.outgoing_calls("MAIL {name}@example.com").size == 1
+    }
+  })
+}
+
+test "a place that was given out while a member was disabled stays given" {
+  play(() => {
+    ((yoga, spin, _), admin) = (three_classes(), signed_in("admin"))
+    (ann, _, cy) = ann_bo_and_cy(yoga, spin)
+    disable(admin, "bo")
+    di = asker("di", [yoga])
+    cancel(ann)
+    expect standings(enable(admin, "bo")) == ["Yoga 1/2", "Spin held"]
+    expect standings(cy) == ["Yoga held"] and standings(di) == ["Yoga 2/2"]
+  })
+}
+
+test "a disabled member is only told of changes to a class that they're in" {
+  play(() => {
+    ((yoga, spin, _), admin) = (three_classes(), signed_in("admin"))
+    _ = ann_bo_and_cy(yoga, spin)
+    disable(admin, "bo")
+    for label in [yoga, spin] {
+      change(admin, label, it => { it.note = "{label.title}" })
+    }
+
+    expect told(enable(admin, "bo")) == ["Note: Spin"]
+  })
+}
+
+test "if a member is enabled just as a place opens, it goes to one of the two who want it" {
+  play(() => {
+    ((yoga, spin, _), admin) = (three_classes(), signed_in("admin"))
+    (ann, _, cy) = ann_bo_and_cy(yoga, spin)
+    disable(admin, "bo")
+    _ = simulate(only: [], () => tasks.map_index(2, i => if i == 0 {
+      cancel(ann)
+    } else {
+      _ = enable(admin, "bo")
+    }))
+
+    outcome = (standings(signed_in("bo")) + standings(cy)).join(", ")
+    expect outcome == "Yoga held, Spin not needed, Yoga 1/1"
+      or outcome == "Yoga 1/1, Spin held, Yoga held"
+  })
+}
+
+test "a member whom an older build disabled waits for nothing too" {
+  play(() => {
+    ((yoga, spin, _), admin) = (three_classes(), signed_in("admin"))
+    (ann, _, cy) = ann_bo_and_cy(yoga, spin)
+    kill()
+    expect run_command("", program: "bo@example.com").exit_code == 0
+    start([])
+    expect standings(cy) == ["Yoga 1/1"]
+    cancel(ann)
+    cancel(cy)
+    expect standings(enable(admin, "bo")) == ["Yoga held", "Spin not needed"]
   })
 }

@@ -55,16 +55,29 @@ pub spec fn State.may_drop(
   now: Moment,
 ) -> Bool {
   @may_change(member_id, request_id, now)
-    and (@place_of(request_id) == class_id or @waits_for(request_id, class_id, now))
+    and (@place_of(request_id) == class_id or @has_turn(request_id, class_id, now))
 }
 
 // The request prefers the class to what it holds, and it isn't too late to give that up.
-pub spec fn State.waits_for(self, request_id: Text, class_id: Text, now: Moment) -> Bool {
+pub spec fn State.has_turn(self, request_id: Text, class_id: Text, now: Moment) -> Bool {
   @requests.row(request_id) is some(request)
     and request.prefers(class_id)
     and if request.place() is some(held) {
       @classes.row(held) is some(class) and now < class.starts
     }
+}
+
+pub spec fn State.is_disabled(self, member_id: Text) -> Bool {
+  @disabled.row(member_id) is not none
+}
+
+// It has a turn, and its member could use the place.
+pub spec fn State.waits_for(self, request_id: Text, class_id: Text, now: Moment) -> Bool {
+  @has_turn(request_id, class_id, now) and not @is_paused(request_id)
+}
+
+spec fn State.is_paused(self, request_id: Text) -> Bool {
+  @requests.row(request_id) is some(request) and @is_disabled(request.member_id)
 }
 
 // The ids of all the requests that wait for a class, with the earliest first.
@@ -80,7 +93,7 @@ spec fn State.wastes_place(self, class_id: Text, now: Moment) -> Bool {
 spec fn State.may_ask_for(self, member_id: Text, class_id: Text, now: Moment) -> Bool {
   @classes.row(class_id) is some(class) and now < class.starts and every id: Text {
     if @requests.row(id)?.member_id == member_id {
-      @place_of(id) != class_id and not @waits_for(id, class_id, now)
+      @place_of(id) != class_id and not @has_turn(id, class_id, now)
     }
   }
 }
@@ -172,11 +185,12 @@ spec fn State.is_off_lists(self, request_id: Text, member_id: Text, class_ids: [
   }
 }
 
-// Each request that has a new place fits in its class, and no earlier one is waiting for that.
+// Each request that has a new place is an enabled member's and fits in its class, and no earlier
+// one is waiting for that.
 pub spec fn moved_in_turn(before: State, after: State, now: Moment) -> Bool {
   every id: Text {
     if after.place_of(id) is some(class_id) and before.place_of(id) != class_id {
-      after.is_within_limit(class_id) and every other: Text {
+      not after.is_paused(id) and after.is_within_limit(class_id) and every other: Text {
         if after.waits_for(other, class_id, now) { id < other }
       }
     }

@@ -1,4 +1,6 @@
 // Scenes run the real main on a simulated network, disk and clock.
+import server/members
+import server/rules
 import server/scenarios
 import ./account { joined }  // so that stet eval has it
 
@@ -12,5 +14,23 @@ pub fn play(scene: fn()) {
     "SITE_URL=https://app.example",
   ]
 
-  scenarios.run(main, settings: settings, scene)
+  scenarios.run(
+    main,
+    settings: settings,
+    other_programs: address => disable_as_older_build(address) catch _ { 1 },
+    scene,
+  )
+}
+
+// A scene runs this as a program that's named for an address. It disables that account, and saves
+// nothing in the State.
+fn disable_as_older_build(address: Str) -> u8 {
+  with saved_state.Store = database.open(state.store_options) {
+    database.upkeep().run(() => database.change(rules.no_caller(), (_, tx) => {
+      member = tx.members.by_name(address) else never
+      members.disable(edit tx, member.id, members.allowed_by_app(), database)
+    }))
+  }
+
+  0
 }

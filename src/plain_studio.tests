@@ -62,6 +62,7 @@ pub fn Studio.drop_choice(edit self, index: Int, class: Int) {
   @requests[index].choices.retain(
     it => it != class and (was.place == it or was.ranks_above_place(it))
   )
+  if was.place == class { @requests[index].place = none }
   @requests.retain(it => not it.choices.is_empty())
 }
 

@@ -163,7 +163,7 @@ export mutation drop_choice(
   claim if succeeds {
     is_up_to_date(seen.value, old db)
       and db.place_of(id) != class_id
-      and not db.waits_for(id, class_id, tx.now)
+      and not db.has_turn(id, class_id, tx.now)
       and state.others_only_moved_up(old db, db, id)
   }
 

@@ -14,7 +14,8 @@ pub State is saved_state.Stored {
 
   fn rules(before: State, after: State, edit tx: saved_state.Tx) {
     // A new table won't compile until it's listed here.
-    State { names, classes, requests: _, notices: _, last_read, chains: _, mail_counts } = after
+    State { names, classes, requests: _, disabled, notices: _, last_read, chains: _, mail_counts } =
+      after
     (user_id, now) = (copy tx.user_id, tx.now)
     is_staff = tx.role >= Role.staff.rank()
 
@@ -104,13 +105,25 @@ pub State is saved_state.Stored {
     )
     proved require kept_full
 
-    // This goes by the accounts themselves, which a proof can't follow.
+    kept_usable = tx.keeps_rule(
+      "a disabled member is never given a place",
+      places_go_to_enabled_members(before, after),
+    )
+    proved require kept_usable
+
+    // These two go by the accounts themselves, which a proof can't follow.
     only_enabled = after.requests.all_changes(before.requests, (_, old_request, new_request) => {
       current = new_request else return true
       current.place() == old_request?.place() or tx.members.get(current.member_id)?.disabled != true
     })
 
     tx.guard_rule("nobody is moved while their account is disabled", only_enabled)
+
+    follows_accounts = disabled.all_changes(before.disabled, (id, _, row) => {
+      (row is not none) == (tx.members.get(id)?.disabled == true)
+    })
+
+    tx.guard_rule("a member is only disabled or enabled along with their account", follows_accounts)
 
     // This rests on the order of the store's ids, which a proof doesn't know.
     tx.guard_rule("a new request goes to the back", new_requests_are_last(before, after))
@@ -242,7 +255,16 @@ fn nobody_is_passed_over(before: State, after: State, now: Moment) -> Bool {
   })
 }
 
-// That could come about in three ways: a place is released, a list is joined, or a class changes.
+fn places_go_to_enabled_members(before: State, after: State) -> Bool {
+  after.requests.all_changes(before.requests, (_, old_request, new_request) => {
+    current = new_request else return true
+    class_id = current.place() else return true
+    old_request?.place() == class_id or not after.disabled.has(current.member_id)
+  })
+}
+
+// That could come about in four ways: a place is released, a list is joined, a class changes, or a
+// member is enabled.
 fn no_place_is_wasted(before: State, after: State, now: Moment) -> Bool {
   released_are_filled = after.requests.all_changes(
     before.requests,
@@ -260,7 +282,15 @@ fn no_place_is_wasted(before: State, after: State, now: Moment) -> Bool {
   changed_are_filled =
     after.classes.all_changes(before.classes, (id, _, _) => after.is_settled(id, now))
 
-  released_are_filled and awaited_are_full and changed_are_filled
+  rejoined_are_full = after.disabled.all_changes(before.disabled, (member_id, _, _) => {
+    if after.disabled.has(member_id) { return true }
+    theirs = after.requests.all_with_key(it => it.member, member_id).values()
+    theirs.all(
+      it => not after.is_open(it, now) or it.awaited().all(id => after.is_settled(id, now))
+    )
+  })
+
+  released_are_filled and awaited_are_full and changed_are_filled and rejoined_are_full
 }
 
 fn State.is_settled(self, class_id: Str, now: Moment) -> Bool {

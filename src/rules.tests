@@ -149,6 +149,23 @@ test "no place is left open while someone is waiting for it" {
   expect broken_rule("sam", db => db.classes.put("yoga", class_with(2))).contains(rule)
 }
 
+test "a disabled member is never given a place, until enabling them has to give them one" {
+  var before = sample_state()
+  before.disable("bo")
+  expect broken_rule_from(before, "ann", today, db => give_anns_place(edit db, "3")) == ""
+  expect broken_rule_from(before, "ann", today, db => give_anns_place(edit db, "2"))
+    .contains("a disabled member")
+
+  for id in ["1", "3"] { before.requests.remove(id) }
+  expect broken_rule_from(before, "sam", today, db => db.disabled.remove("bo"))
+    .contains("no place is left open")
+  expect broken_rule_from(before, "sam", today, db => db.enable("bo", today)) == ""
+}
+
+test "nobody is taken off the lists unless their account is disabled" {
+  expect broken_rule(each("cy", "sam"), db => db.disable("bo")).contains("along with their account")
+}
+
 test "a notice is never changed, and only its member marks it as read" {
   expect broken_rule("bo", db => db.notices.remove(("bo", "1"))).contains("never changed")
   expect broken_rule("bo", db => db.last_read.put("bo", "1")) == ""

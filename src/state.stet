@@ -1,6 +1,6 @@
 // What the server saves. Rows are held in memory, and each change is synced to a log on disk before
 // the reply is sent.
-part access, fairness, mail_limit, news, requesting, rules, waiting_lists
+part access, disabling, fairness, mail_limit, news, requesting, rules, waiting_lists
 
 import calls
 import json { Json }
@@ -66,6 +66,10 @@ pub type State {
   // A later request has a greater id. Only this module can reach the table. `Private` rows would
   // hide less, since any query could use the indexes and the owners to see who is in a class.
   requests: store.Table<Text, Request, store.InMemory, RequestIndexes> = store.Table(),
+
+  // The ids of the disabled members. Their accounts say so too, but a query of the State can't read
+  // those.
+  disabled: store.Table<Text, ()> = store.Table(),
 
   notices: store.Table<(Text, Text), Private<Notice>> = store.Table(),  // by member and id
   last_read: store.Table<Text, Text> = store.Table(),                   // a notice's id, by member

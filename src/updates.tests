@@ -11,7 +11,7 @@ import ./timetable { read_all }
 
 with scenarios
 
-fn told(member: TestClient) -> List<Text> {
+pub fn told(member: TestClient) -> List<Text> {
   member.send(Server.updates.mine()).map(it => copy it.text)
 }
 

@@ -25,7 +25,9 @@ pub fn State.waiting_list(self, class_id: Str, now: Moment) -> List<Text> {
 }
 
 fn State.can_still_move(self, request_id: Str, now: Moment) -> Bool {
-  @requests.get(request_id)?.place() is not some(held) or @is_upcoming(held, now)
+  request = @requests.get(request_id) else return false
+  if @disabled.has(request.member_id) { return false }
+  request.place() is not some(held) or @is_upcoming(held, now)
 }
 
 // The request that a class's open place goes to. It's none if there's no place, or nobody wants it.
