@@ -112,6 +112,8 @@ pub fn State.requests_waiting_for(
   @requests.get_all(@waiting_list(class_id, now))
 }
 
+pub fn State.is_member_disabled(self, _: Staff, member_id: Str) -> Bool { @disabled.has(member_id) }
+
 // The owner of the private rows that are only for staff. It's no member's id.
 const staff_owner = "staff"
 

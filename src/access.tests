@@ -59,6 +59,24 @@ test "a member can't tell who is ahead of them, or what backups they chose" with
   })
 }
 
+test "a member can't tell which of those ahead of them is disabled" with scenarios {
+  set_time_limit(5m)
+
+  // The test would sign in with Cy's own password, and Cy is meant to be told.
+  two_worlds.run(play, except: ["POST /_calls/account/sign_in"], worlds => {
+    ((yoga, _, barre), admin) = (three_classes(), signed_in("admin"))
+    ((bo, bo_id), (cy, cy_id), di) = (invited("bo"), invited("cy"), joined("di"))
+    for member in [admin, bo, cy, di] { ask(member, [yoga]) }
+    _ = worlds.secretly_either(
+      owner: admin,
+      outsiders: [di, anonymous()],
+      () => admin.post_call(Server.people.set_disabled(bo_id, true)),
+      () => admin.post_call(Server.people.set_disabled(cy_id, true)),
+    )
+    try_class_calls([di, anonymous()], barre)
+  })
+}
+
 test "someone else's request is refused just as one that doesn't exist is" with scenarios {
   play(() => {
     (yoga, spin, _) = three_classes()

@@ -30,6 +30,7 @@ pub data Entry {
   made_at: Moment,
   place: Label?,
   awaited: List<Label>,
+  is_disabled: Bool,  // This is false once the class has started, since its roster is then final.
 }
 
 pub data Roster { listing: Listing, has_started: Bool, placed: List<Entry>, waiting: List<Entry> }
@@ -52,18 +53,26 @@ export query of_class(staff: Staff, db: State, now: Now, id: Text) -> Roster {
 
   listing = timetable.listing(db, id, db.class(id), now)
   has_started = not db.is_upcoming(id, now)
-  placed = entries(db, db.requests_in(staff, id), id, now)
+  placed = entries(db, staff, db.requests_in(staff, id), id, now)
   if has_started { return Roster { listing, has_started, placed, waiting: [] } }
 
-  waiting = entries(db, db.requests_waiting_for(staff, id, now), id, now)
+  waiting = entries(db, staff, db.requests_waiting_for(staff, id, now), id, now)
   Roster { listing, has_started, placed, waiting }
 }
 
-fn entries(db: State, rows: [(Text, Request)], class_id: Str, now: Moment) -> List<Entry> {
+fn entries(
+  db: State,
+  staff: Staff,
+  rows: [(Text, Request)],
+  class_id: Str,
+  now: Moment,
+) -> List<Entry> {
   claim result.map(it => it.request_id) == rows.map(row => row.0)
 
   rows.map(((request_id, saved)) => {
-    still_awaited = saved.awaited().filter(id => db.is_open(saved, now) and db.is_upcoming(id, now))
+    is_disabled = db.is_member_disabled(staff, saved.member_id)
+    is_waiting = db.is_open(saved, now) and not is_disabled
+    still_awaited = saved.awaited().filter(id => is_waiting and db.is_upcoming(id, now))
     index = saved.choices.find(class_id) else panic("it was found by one of its choices")
     Entry {
       request_id,
@@ -72,6 +81,7 @@ fn entries(db: State, rows: [(Text, Request)], class_id: Str, now: Moment) -> Li
       made_at: saved.made_at,
       place: db.place_label(saved),
       awaited: still_awaited.filter_map(id => db.label(id)),
+      is_disabled: is_disabled and db.is_upcoming(class_id, now),
     }
   })
 }

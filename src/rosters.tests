@@ -3,6 +3,7 @@ import server/scenarios { becomes_true, move_clock, wait }
 import ./account { signed_in }
 import ./classes { details_of, published, three_classes }
 import ./main { play }
+import ./people { disable, enable }
 import ./requests { asker, cancel }
 import ./timetable { barre_name, read_all, spin_name }
 
@@ -30,6 +31,31 @@ test "a roster goes by name, its waiting list goes by turn, and both follow a ch
     cancel(flo)
     expect becomes_true(5s, () => read_all(tab, "#placed .name") == ["cy", "di"])
     expect read_all(tab, "#waiting .name") == ["bo"]
+  })
+}
+
+test "a roster marks a disabled member, who waits for nothing, until its class starts"
+    with test_tabs {
+  play(() => {
+    ((_, spin, _), admin) = (three_classes(), signed_in("admin"))
+    boxing = published(admin, details_of("Boxing", places: 2))
+    _ = (asker("ann", [spin]), asker("bo", [spin, boxing]), asker("cy", [spin, boxing]))
+    disable(admin, "bo")
+
+    tab = admin.open_tab("/classes/{boxing.id}")
+    expect read_all(tab, ".person .badge") == ["Disabled"]
+    expect read_all(tab, ".person:has(.badge) .name") == ["bo"]
+    expect read_all(tab, "#placed td:nth-child(2)") == ["2nd", "2nd"]
+    expect read_all(tab, "#placed td:nth-child(3)") == ["", spin_name]
+
+    enable(admin, "bo")
+    expect becomes_true(5s, () => not tab.is_visible("Disabled"))
+    expect read_all(tab, "#placed td:nth-child(3)") == [spin_name, spin_name]
+
+    disable(admin, "bo")
+    move_clock(33h)
+    tab.reload()
+    expect read_all(tab, "#placed .name") == ["bo", "cy"] and not tab.is_visible("Disabled")
   })
 }
 

@@ -6,7 +6,15 @@ import extra/data_table
 import ../../src/rosters { Entry }
 import ./words
 
-data PersonRow { id: Text, turn: Int, name: Text, choice: Text, elsewhere: Text, made_at: Moment }
+data PersonRow {
+  id: Text,
+  turn: Int,
+  name: Text,
+  is_disabled: Bool,
+  choice: Text,
+  elsewhere: Text,
+  made_at: Moment,
+}
 
 PersonRow is fields.Fields
 
@@ -35,6 +43,7 @@ fn rows_for(entries: [Entry], elsewhere: fn(Entry) -> Text) -> List<PersonRow> {
     id: entries[i].request_id,
     turn: i + 1,
     name: entries[i].name,
+    is_disabled: entries[i].is_disabled,
     choice: words.ordinal(entries[i].rank),
     elsewhere: elsewhere(entries[i]),
     made_at: entries[i].made_at,
@@ -65,6 +74,7 @@ view PeopleTable(
       match field {
         "name" => <span class="person">
           <Avatar name={row.name}/><span class="name">{row.name}</span>
+          if row.is_disabled { <span class="badge warning">"Disabled"</span> }
         </span>
         "made_at" => "{locale.date_time(row.made_at)}"
         else => "{@table.cell_text(row, field)}"
