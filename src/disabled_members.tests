@@ -1,4 +1,5 @@
 import tasks
+import test_tabs
 import server/scenarios { TestClient, checkpoint, kill, run_command, start, wait }
 import ./account { signed_in }
 import ./class { Label }
@@ -8,7 +9,7 @@ import ./moves
 import ./people { disable, enable }
 import ./requests { asker, cancel, standings }
 import ./rosters
-import ./timetable
+import ./timetable { read_all }
 import ./updates { told }
 
 with scenarios
@@ -46,7 +47,7 @@ test "a disabled member is on no list, and has their old turn once they're enabl
   })
 }
 
-test "enabling a member moves them to a class that has room, and the chain runs on" {
+test "enabling a member moves them to a class that has room, and the chain runs on" with test_tabs {
   play(() => {
     ((yoga, spin, _), admin) = (three_classes(), signed_in("admin"))
     (ann, _, cy) = ann_bo_and_cy(yoga, spin)
@@ -64,6 +65,11 @@ test "enabling a member moves them to a class that has room, and the chain runs 
     for name in ["bo", "di"] {
       expect since.outgoing_calls("MAIL {name}@example.com").size == 1
     }
+
+    tab = admin.open_tab("/moves")
+    expect read_all(tab, ".story h2") == ["Admin enabled bo", "ann gave up a place"]
+    expect read_all(tab, ".story strong") == ["bo", "di", "ann", "cy"]
+    expect read_all(tab, ".arrow + .stop > span") == ["Yoga", "Spin", "Gave it up", "Yoga"]
   })
 }
 
@@ -76,6 +82,11 @@ test "a place that was given out while a member was disabled stays given" {
     cancel(ann)
     expect standings(enable(admin, "bo")) == ["Yoga 1/2", "Spin held"]
     expect standings(cy) == ["Yoga held"] and standings(di) == ["Yoga 2/2"]
+
+    // Bo's request is the earlier, but the chain begins with Cy.
+    cancel(cy)
+    story = admin.send(Server.moves.latest())[0]
+    expect story.enabled is none and story.steps.map(it => copy it.name) == ["cy", "bo"]
   })
 }
 

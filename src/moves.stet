@@ -5,7 +5,7 @@ import ./class { Label }
 import ./state { State }
 
 pub data Step { name: Text, from: Label?, to: Label? }
-pub data Story { key id: Text, at: Moment, started_by: Text, steps: List<Step> }
+pub data Story { key id: Text, at: Moment, started_by: Text, enabled: Text?, steps: List<Step> }
 
 const max_shown = 50
 
@@ -14,6 +14,7 @@ export query latest(staff: Staff, db: State) -> List<Story> {
     id,
     at: chain.at,
     started_by: account.name_of(db, chain.started_by),
+    enabled: chain.enabled.map(member_id => account.name_of(db, member_id)),
     steps: chain.moves.map(move => step_of(db, move)),
   })
 }

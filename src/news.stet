@@ -21,15 +21,18 @@ pub NoticeMails is jobs.Queue {
 // `from` is none if the request had no place, and `to` is none if its member gave their place up.
 pub data Move { member_id: Text, from: Label?, to: Label? }
 
-// All that followed from one person's action, with the earliest request's move first.
-pub data Chain { at: Moment, started_by: Text, moves: List<Move> }
+// All that followed from one person's action. If they enabled a member, `enabled` is that one's id.
+pub data Chain { at: Moment, started_by: Text, moves: List<Move>, enabled: Text? = none }
 
 fn State.add_news(edit self, before: State, edit tx: saved_state.Tx) {
   claim identical(self, State { ..old self, notices: @notices, chains: @chains })
 
-  moves = moves_between(before, self)
+  enabled = member_enabled_between(before, self)
+
+  // Whoever set the chain off comes first, even if an earlier request got the place that they left.
+  moves = moves_between(before, self).sorted_by(it => it.to is not none and enabled != it.member_id)
   if moves.any(move => move.to is not none) {
-    chain = Chain { at: tx.now, started_by: tx.user_id, moves }
+    chain = Chain { at: tx.now, started_by: tx.user_id, moves, enabled }
     @chains.insert(tx.new_id(), Private(staff_owner, chain))
     if @chains.size() > max_kept { @chains.remove(@chains.all().limit(1).keys()[0]) }
   }
@@ -48,8 +51,18 @@ fn State.add_news(edit self, before: State, edit tx: saved_state.Tx) {
   }
 }
 
-// Someone who moves twice in one chain has just one move here, from their first class to their
-// last.
+fn member_enabled_between(before: State, after: State) -> Text? {
+  var enabled: Text? = none
+  _ = after.disabled.all_changes(before.disabled, (member_id, _, new_row) => {
+    if new_row is none { enabled = member_id }
+    true
+  })
+
+  enabled
+}
+
+// The earliest request's move is first. Someone who moves twice in one chain has just one move
+// here, from their first class to their last.
 fn moves_between(before: State, after: State) -> List<Move> {
   var moves = List<(Text, Move)>()
   _ = after.requests.all_changes(before.requests, (id, old_request, new_request) => {

@@ -21,7 +21,13 @@ view MovesScreen() at "/moves" in Shell {
 
 view StoryCard(story: Story) {
   live moved_up = story.steps.count(step => step.to is not none)
-  live cause = if @moved_up < story.steps.size { "gave up a place" } else { "made more room" }
+  live cause = if story.enabled is some(name) {
+    "enabled {name}"
+  } else if @moved_up < story.steps.size {
+    "gave up a place"
+  } else {
+    "made more room"
+  }
 
   <article class="card story">
     <div class="row">
