@@ -1,6 +1,7 @@
+import calls { Seen }
 import tasks
 import test_tabs
-import server/scenarios { TestClient, checkpoint, kill, run_command, start, wait }
+import server/scenarios { TestClient, checkpoint, kill, run_command, start, stored_rows, wait }
 import ./account { signed_in }
 import ./class { Label }
 import ./classes { change, three_classes }
@@ -131,5 +132,30 @@ test "a member whom an older build disabled waits for nothing too" {
     cancel(ann)
     cancel(cy)
     expect standings(enable(admin, "bo")) == ["Yoga held", "Spin not needed"]
+  })
+}
+
+test "a class that only disabled members wanted can be removed, and they can then be enabled"
+    with test_tabs {
+  play(() => {
+    ((yoga, spin, _), admin) = (three_classes(), signed_in("admin"))
+    (ann, _, _) = ann_bo_and_cy(yoga, spin)
+    for name in ["bo", "cy"] { disable(admin, name) }
+    cancel(ann)
+    admin.send(Server.classes.remove(Seen.of(yoga)))
+
+    expect standings(enable(admin, "bo")) == ["Spin held"]
+    tab = enable(admin, "cy").open_tab("/requests")
+    expect read_all(tab, ".past li") == ["What you asked for was taken off the timetable."]
+  })
+}
+
+test "withdrawing a disabled person's invitation leaves no row behind" {
+  play(() => {
+    admin = signed_in("admin")
+    admin.send(Server.people.invite("bo", "bo@example.com", :member))
+    disable(admin, "bo")
+    admin.send(Server.people.withdraw(admin.send(Server.people.list())[1].id))
+    expect stored_rows("disabled").is_empty()
   })
 }

@@ -136,6 +136,9 @@ view PastRequests(past: List<OwnRequest>) {
         if not missed.is_empty() {
           <span class="muted">"No place came in time for {titles(missed)}."</span>
         }
+        if request.choices.is_empty() {
+          <span class="muted">"What you asked for was taken off the timetable."</span>
+        }
       </li>
     }
   </ul>
