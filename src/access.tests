@@ -7,7 +7,7 @@ import ./class { Label }
 import ./classes { change, details_of, published, three_classes }
 import ./main { play }
 import ./people { invited }
-import ./requests { Holding, ask, asker, cancel, seen_by }
+import ./requests { Holding, ask, asker, cancel, seen_by, standings }
 import ./reset
 import ./updates
 
@@ -73,6 +73,9 @@ test "a member can't tell which of those ahead of them is disabled" with scenari
       () => admin.post_call(Server.people.set_disabled(bo_id, true)),
       () => admin.post_call(Server.people.set_disabled(cy_id, true)),
     )
+    expect standings(di) == ["Yoga 2/2"]
+    di.send(Server.requests.drop_choice(seen_by(di), yoga.id))
+    ask(di, [yoga])
     try_class_calls([di, anonymous()], barre)
   })
 }
