@@ -40,7 +40,7 @@ export mutation update(
   }
 
   claim state.only_moved_up(old db, db)  // The rules leave out the caller's own requests.
-  claim state.moved_in_turn(old db, db, tx.now)
+  claim state.moved_in_turn(old db, db, tx.now) and state.left_no_place_open(old db, db, tx.now)
 
   saved = db.upcoming_class(id, tx.now).details
   details = change.over(saved)

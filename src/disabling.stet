@@ -17,10 +17,29 @@ pub fn State.enable(edit self, member_id: Text, now: Moment) {
   }
 
   claim only_moved_up(old self, self) and moved_in_turn(old self, self, now)
+  claim left_no_place_open(old self, self, now)
+  claim if (old self).is_disabled(member_id) { @wastes_no_place_for(member_id, now) }
 
   if not @disabled.has(member_id) { return }
   @disabled.remove(member_id)
+  @fill_places(@classes_awaited_by(member_id, now), now)
+}
 
-  theirs = @requests.all_with_key(it => it.member, member_id).values()
-  @fill_places(theirs.filter(it => @is_open(it, now)).flat_map(it => it.awaited()), now)
+fn State.classes_awaited_by(self, member_id: Str, now: Moment) -> List<Text> {
+  claim every class_id: Text {
+    result.has(class_id) == @member_waits_for(member_id, class_id, now)
+  }
+
+  theirs = @requests.all_with_key(it => it.member, member_id).keys()
+  var class_ids = List<Text>()
+  for done, request_id in theirs {
+    invariant every class_id: Text {
+      class_ids.has(class_id) == any id in theirs[..done] { @waits_for(id, class_id, now) }
+    }
+
+    request = @requests.get(request_id) else panic("an index only has rows that exist")
+    if @can_still_move(request_id, now) { class_ids += request.awaited() }
+  }
+
+  class_ids
 }

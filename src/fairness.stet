@@ -80,6 +80,12 @@ spec fn State.is_paused(self, request_id: Text) -> Bool {
   @requests.row(request_id) is some(request) and @is_disabled(request.member_id)
 }
 
+spec fn State.member_waits_for(self, member_id: Text, class_id: Text, now: Moment) -> Bool {
+  any id: Text {
+    @requests.row(id)?.member_id == member_id and @waits_for(id, class_id, now)
+  }
+}
+
 // The ids of all the requests that wait for a class, with the earliest first.
 pub spec fn State.queue(self, class_id: Text, now: Moment) -> [Text] {
   @requests.entries().map(entry => entry.0).filter(id => @waits_for(id, class_id, now))
@@ -122,7 +128,7 @@ spec fn State.overlap(self, first_id: Text, second_id: Text, class_id: Text) -> 
     and (second.place() == class_id or second.prefers(class_id))
 }
 
-spec fn State.stands_alone(self, request_id: Text) -> Bool {
+pub spec fn State.stands_alone(self, request_id: Text) -> Bool {
   every other: Text {
     every class_id: Text { not @overlap(request_id, other, class_id) }
   }
@@ -154,12 +160,25 @@ pub spec fn stayed_or_moved_up(before: Request?, after: Request?) -> Bool {
       and identical(current.choices, previous.choices)
       and identical(current.lapsed, previous.lapsed)
       and current.awaited_count <= previous.awaited_count
+      and if current.place() is some(held) { previous.holds_or_prefers(held) }
     (none, none) => true
     else => false
   }
 }
 
-// The request is this member's, and is over. It has lost some turns, and is otherwise as it was.
+// No request that was there before holds or prefers a class that it didn't.
+pub spec fn gained_no_choices(before: State, after: State) -> Bool {
+  every id: Text {
+    if before.requests.row(id) is some(previous) and after.requests.row(id) is some(current) {
+      (if current.place() is some(held) { previous.holds_or_prefers(held) })
+        and every class_id: Text {
+          if current.prefers(class_id) { previous.prefers(class_id) }
+        }
+    }
+  }
+}
+
+// The request is this member's, and is over. It has kept its place and ranking, and gained no turn.
 spec fn only_dropped_lapsed_turns(
   before: State,
   after: State,
@@ -170,9 +189,11 @@ spec fn only_dropped_lapsed_turns(
   before.requests.row(request_id) is some(previous)
     and after.requests.row(request_id) is some(current)
     and previous.member_id == member_id
+    and current.member_id == member_id
     and previous.place() is some(held)
     and not before.is_still_to_come(held, now)
-    and identical(current, Request { ..previous, lapsed: current.lapsed })
+    and current.place() == held
+    and identical(current.choices, previous.choices)
     and every id: Text {
       if current.prefers(id) { previous.prefers(id) }
     }
@@ -210,15 +231,24 @@ spec fn released_places_are_filled(before: State, after: State, now: Moment) -> 
 pub spec fn left_no_place_open(before: State, after: State, now: Moment) -> Bool {
   released_places_are_filled(before, after, now) and every id: Text {
     if after.requests.row(id) is some(request) {
-      every class_id in request.awaited() {
-        before.requests.row(id)?.prefers(class_id) == true or not after.wastes_place(class_id, now)
+      every class_id: Text {
+        if request.prefers(class_id) and before.requests.row(id)?.prefers(class_id) != true {
+          not after.wastes_place(class_id, now)
+        }
       }
     }
   }
 }
 
+// Nor has any class that this member is waiting for.
+pub spec fn State.wastes_no_place_for(self, member_id: Text, now: Moment) -> Bool {
+  every class_id: Text {
+    if @member_waits_for(member_id, class_id, now) { not @wastes_place(class_id, now) }
+  }
+}
+
 // Nobody has joined or left a class that has started.
-spec fn moved_in_time(before: State, after: State, now: Moment) -> Bool {
+pub spec fn moved_in_time(before: State, after: State, now: Moment) -> Bool {
   every id: Text {
     if before.place_of(id) != after.place_of(id) {
       (if before.place_of(id) is some(left) { before.is_still_to_come(left, now) })

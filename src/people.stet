@@ -100,7 +100,13 @@ export mutation set_disabled(
   is_disabled: Bool,
 ) {
   claim if succeeds { db.is_disabled(id) == is_disabled }
+  claim every other: Text {
+    other == id or db.is_disabled(other) == (old db).is_disabled(other)
+  }
+
   claim state.only_moved_up(old db, db)  // The rules leave out the caller's own requests.
+  claim state.moved_in_turn(old db, db, tx.now) and state.left_no_place_open(old db, db, tx.now)
+  claim if succeeds and (old db).is_disabled(id) { db.wastes_no_place_for(id, tx.now) }
 
   if is_disabled {
     members.disable(edit tx, id, members.as_staff(staff), database)

@@ -30,6 +30,11 @@ pub fn Request.awaited(self) -> List<Text> {
   @ranked_higher().filter(id => not @lapsed.has(id))
 }
 
+// This builds no list, so a rule's proof can follow it.
+pub fn Request.all_awaited(self, test: fn(Text) -> Bool) -> Bool {
+  @ranked_higher().all(id => @lapsed.has(id) or test(id))
+}
+
 pub fn Request.prefers(self, class_id: Str) -> Bool {
   @ranked_higher().has(class_id) and not @lapsed.has(class_id)
 }

@@ -8,7 +8,7 @@ pub fn State.is_open(self, request: Request, now: Moment) -> Bool {
   claim result == @is_live(request, now)
 
   if request.place() is some(held) { return @is_upcoming(held, now) }
-  request.awaited().any(id => @is_upcoming(id, now))
+  request.choices.any(id => request.prefers(id) and @is_upcoming(id, now))
 }
 
 fn State.count_open_requests(self, member_id: Str, now: Moment) -> Int {
@@ -44,6 +44,7 @@ pub fn State.make_request(edit self, edit tx: saved_state.Tx, choices: Choices) 
 
   claim moved_in_turn(old self, self, tx.now) and moved_in_time(old self, self, tx.now)
   claim left_no_place_open(old self, self, tx.now)
+  claim gained_no_choices(old self, self)
 
   if @count_open_requests(tx.user_id, tx.now) >= max_open_requests {
     fail calls.invalid(
@@ -106,7 +107,8 @@ pub fn State.withdraw_request(edit self, tx: saved_state.Tx, id: Str) {
   claim succeeds == (old self).may_change(tx.user_id, id, tx.now)
   claim if succeeds { @requests.row(id) is none }
   claim others_only_moved_up(old self, self, id)
-  claim moved_in_turn(old self, self, tx.now)
+  claim moved_in_turn(old self, self, tx.now) and left_no_place_open(old self, self, tx.now)
+  claim moved_in_time(old self, self, tx.now)
 
   request = @request_to_change(tx, id)
   @requests.remove(id)
@@ -125,7 +127,7 @@ pub fn State.drop_choice(edit self, tx: saved_state.Tx, id: Str, class_id: Text)
   // Leaving a list never costs a member their place.
   claim if (old self).place_of(id) is some(held) and held != class_id { @place_of(id) is not none }
   claim others_only_moved_up(old self, self, id)
-  claim moved_in_turn(old self, self, tx.now)
+  claim moved_in_turn(old self, self, tx.now) and left_no_place_open(old self, self, tx.now)
 
   request = @request_to_change(tx, id)
   if not request.holds_or_prefers(class_id) {

@@ -120,6 +120,8 @@ export mutation make(
   }
 
   claim state.left_no_place_open(old db, db, tx.now)
+  claim state.moved_in_turn(old db, db, tx.now) and state.gained_no_choices(old db, db)
+  claim if succeeds { db.stands_alone(result.request_id) }
 
   choices = Choices.of(ranking.value.map(label => copy label.id))
     else fail calls.invalid("Choose one, two or three classes.")
@@ -143,6 +145,10 @@ export mutation withdraw(user: User, edit db: State, edit tx: Tx, seen: Seen<Hol
       and db.saved_request(id) is none
       and state.others_only_moved_up(old db, db, id)
   }
+
+  claim state.moved_in_turn(old db, db, tx.now) and state.left_no_place_open(old db, db, tx.now)
+  claim state.moved_in_time(old db, db, tx.now)
+  claim if succeeds { (old db).may_change(tx.user_id, id, tx.now) }
 
   check_still_holding(db, user, seen)
   db.withdraw_request(tx, seen.value.request_id)
@@ -170,6 +176,8 @@ export mutation drop_choice(
   claim if succeeds and (old db).saved_request(id) is some(saved) {
     state.stayed_or_moved_up(saved.without(class_id), db.saved_request(id))
   }
+
+  claim state.moved_in_turn(old db, db, tx.now) and state.left_no_place_open(old db, db, tx.now)
 
   check_still_holding(db, user, seen)
   db.drop_choice(tx, seen.value.request_id, class_id)

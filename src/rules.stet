@@ -174,10 +174,12 @@ fn others_are_no_worse_off(before: State, after: State, user_id: Str) -> Bool {
 }
 
 fn requests_gain_no_choices(before: State, after: State) -> Bool {
+  claim if gained_no_choices(before, after) { result }
+
   after.requests.all_changes(before.requests, (_, old_request, new_request) => {
     previous = old_request else return true
     current = new_request else return true
-    current.awaited().all(id => previous.prefers(id))
+    current.all_awaited(id => previous.prefers(id))
       and (current.place() is not some(held) or previous.holds_or_prefers(held))
   })
 }
@@ -266,6 +268,19 @@ fn places_go_to_enabled_members(before: State, after: State) -> Bool {
 // That could come about in four ways: a place is released, a list is joined, a class changes, or a
 // member is enabled.
 fn no_place_is_wasted(before: State, after: State, now: Moment) -> Bool {
+  changed_are_filled =
+    after.classes.all_changes(before.classes, (id, _, _) => after.is_settled(id, now))
+
+  rejoined_are_full = after.disabled.all_changes(before.disabled, (member_id, old_row, new_row) => {
+    old_row is none or new_row is not none or after.is_settled_for(member_id, now)
+  })
+
+  requests_waste_no_place(before, after, now) and changed_are_filled and rejoined_are_full
+}
+
+fn requests_waste_no_place(before: State, after: State, now: Moment) -> Bool {
+  claim if left_no_place_open(before, after, now) { result }
+
   released_are_filled = after.requests.all_changes(
     before.requests,
     (_, old_request, new_request) => {
@@ -276,27 +291,22 @@ fn no_place_is_wasted(before: State, after: State, now: Moment) -> Bool {
 
   awaited_are_full = after.requests.all_changes(before.requests, (_, old_request, new_request) => {
     current = new_request else return true
-    current.awaited().all(id => old_request?.prefers(id) == true or after.is_settled(id, now))
+    current.all_awaited(id => old_request?.prefers(id) == true or after.is_settled(id, now))
   })
 
-  changed_are_filled =
-    after.classes.all_changes(before.classes, (id, _, _) => after.is_settled(id, now))
-
-  rejoined_are_full = after.disabled.all_changes(before.disabled, (member_id, _, _) => {
-    if after.disabled.has(member_id) { return true }
-    theirs = after.requests.all_with_key(it => it.member, member_id).values()
-    theirs.all(
-      it => not after.is_open(it, now) or it.awaited().all(id => after.is_settled(id, now))
-    )
-  })
-
-  released_are_filled and awaited_are_full and changed_are_filled and rejoined_are_full
+  released_are_filled and awaited_are_full
 }
 
 fn State.is_settled(self, class_id: Str, now: Moment) -> Bool {
   claim result == not @wastes_place(class_id, now)
 
   @next_in_line(class_id, now) is none
+}
+
+fn State.is_settled_for(self, member_id: Str, now: Moment) -> Bool {
+  claim result == @wastes_no_place_for(member_id, now)
+
+  @classes_awaited_by(member_id, now).all(class_id => @is_settled(class_id, now))
 }
 
 fn new_requests_are_last(before: State, after: State) -> Bool {
