@@ -1,7 +1,9 @@
 import calls { Seen }
 import tasks
 import test_tabs
-import server/scenarios { TestClient, checkpoint, kill, run_command, start, stored_rows, wait }
+import server/scenarios {
+  TestClient, checkpoint, kill, run_command, set_disk_fault, start, stored_rows, wait,
+}
 import ./account { signed_in }
 import ./class { Label }
 import ./classes { change, three_classes }
@@ -132,6 +134,18 @@ test "a member whom an older build disabled waits for nothing too" {
     cancel(ann)
     cancel(cy)
     expect standings(enable(admin, "bo")) == ["Yoga held", "Spin not needed"]
+  })
+}
+
+test "a server that has a disabled member still starts when its disk is full" {
+  play(() => {
+    ((yoga, spin, _), admin) = (three_classes(), signed_in("admin"))
+    (_, _, cy) = ann_bo_and_cy(yoga, spin)
+    disable(admin, "bo")
+    kill()
+    set_disk_fault(:full, optional: true)
+    start([])
+    expect standings(cy) == ["Yoga 1/1"]
   })
 }
 
