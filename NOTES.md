@@ -48,7 +48,7 @@ None.
 - A class that's already over 365 days ahead can be edited if its date stays or comes within the limit. An edit that keeps the date isn't a move, even if it changes the time zone.
 - A class's date and time are shown as staff entered them, wherever the reader is. Its time zone decides when it starts.
 - A member is told, on the page and by email, when they're moved up, and when a class that they're in or waiting for changes in anything but its number of places. A disabled member gets no mail.
-- An update counts toward the 50 of the day on which the relay takes it, so mail that an outage held up counts on the day that it goes out. Whatever is still waiting when the 50th goes is never mailed.
+- An update counts toward the 50 of the day on which it's sent, so mail that an outage held up counts on the day that it goes out. Whatever is still waiting when the 50th goes is never mailed. One that has to be sent again, after a crash or a lost reply, counts once that day.
 - Staff can publish a class for up to 26 weeks at once, and if any week is refused, none is published. Each week's is then a class of its own, with from 1 to 500 places.
 - A member is shown their 10 latest past requests and 20 latest updates. Staff are shown the 200 latest classes to have started and the 50 latest chains of moves.
 - Only each member's 100 latest updates are kept, and the 100 latest chains of moves. An update that goes before it could be mailed isn't mailed.

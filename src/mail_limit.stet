@@ -1,27 +1,38 @@
-// How many notices a member may be mailed in a day. They're counted as they're sent, and not as
-// they're queued, or the day after an outage would have the day before's mail on top of its own.
+// How many notices a member may be mailed in a day. A notice takes one of the day's slots just
+// before it's sent. If it took one when it was queued, the day after an outage would have two days'
+// mail, and if it took one afterward, a crash could leave it uncounted.
 part of state
 
 const max_daily_mails = 50
 
-// A member's earlier counts only matter if the clock is set back.
-const max_days_counted = 7
+// A member's earlier days only matter to mail that was held up, or if the clock is set back.
+const max_days_kept = 7
 
-pub fn State.may_mail(self, member_id: Str, now: Moment) -> Bool {
-  (@mail_counts.get((member_id, time.date(now))) else 0) < max_daily_mails
-}
+// It's `kept` if an earlier try took it today, and may have been delivered.
+pub type MailSlot = refused | kept | taken(time.Date)
 
-pub fn State.count_mail(edit self, edit tx: saved_state.Tx, member_id: Str) {
-  claim identical(self, State { ..old self, mail_counts: @mail_counts })
+pub fn State.take_mail_slot(edit self, key: NoticeKey, queued_at: Moment, now: Moment) -> MailSlot {
+  today = time.date(now)
+  ids = @mailed.get((key.member_id, today)) else []
+  if ids.has(key.id) { return :kept }
 
-  today = time.date(tx.now)
-  sent = @mail_counts.get((member_id, today)) else 0
-  if sent == 0 and @mail_counts.count_under(member_id) >= max_days_counted {
-    @mail_counts.remove(@mail_counts.all().under(member_id).limit(1).keys()[0])
+  // A notice that an earlier day had no room for isn't mailed on a later one.
+  days_waited = @mailed.all()
+    .from((key.member_id, time.date(min(queued_at, now))))
+    .through((key.member_id, today))
+  if days_waited.values().any(it => it.size >= max_daily_mails and not it.has(key.id)) {
+    return :refused
   }
 
-  @mail_counts.put((member_id, today), sent + 1)
+  if not @mailed.has((key.member_id, today))
+      and @mailed.count_under(key.member_id) >= max_days_kept {
+    @mailed.remove(@mailed.all().under(key.member_id).limit(1).keys()[0])
+  }
 
-  // Otherwise the rest could wait in the queue until tomorrow.
-  if not @may_mail(member_id, tx.now) { NoticeMails {}.remove_for(edit tx, member_id) }
+  @mailed.put((key.member_id, today), ids + [key.id])
+  :taken(today)
+}
+
+pub fn State.give_back_mail_slot(edit self, key: NoticeKey, day: time.Date) {
+  _ = @mailed.update((key.member_id, day), ids => ids.retain(id => id != key.id))
 }

@@ -1,29 +1,24 @@
-test "each member's 50 mails last until midnight UTC, and their counts don't pile up" {
+fn anns(number: Int) -> NoticeKey { NoticeKey { member_id: "ann", id: "{number}" } }
+
+test "each member's 50 slots last until midnight UTC, and their days don't pile up" {
   var db = State {}
   for day in 0..10 {
-    midnight = today + 24h * day
-    var tx = saved_state.fake_tx("", midnight + 12h)
-    for _ in 0..50 {
-      expect db.may_mail("ann", midnight)
-      db.count_mail(edit tx, "ann")
+    (first, last) = (today + 24h * day, today + 24h * (day + 1) - 1ms)
+    for i in 0..50 {
+      expect db.take_mail_slot(anns(100 * day + i), first, first) is :taken(_)
     }
 
-    expect not db.may_mail("ann", midnight + 24h - 1ms) and db.may_mail("bo", tx.now)
+    expect db.take_mail_slot(anns(100 * day + 50), last, last) is :refused
+    expect db.take_mail_slot(NoticeKey { member_id: "bo", id: "{day}" }, last, last) is :taken(_)
   }
 
-  expect db.mail_counts.size() == 7
+  expect db.mailed.size() == 2 * 7
 }
 
-test "the 50th mail clears that member's queue, and nobody else's" {
-  var db = State {}, tx = saved_state.fake_tx("", today)
-  for member_id in ["ann", "bo"] {
-    NoticeMails {}.add(edit tx, member_id, NoticeKey { member_id, id: "1" })
-  }
-
-  for _ in 0..50 {
-    expect NoticeMails {}.count_for(tx, "ann") == 1
-    db.count_mail(edit tx, "ann")
-  }
-
-  expect NoticeMails {}.count_for(tx, "ann") == 0 and NoticeMails {}.count_for(tx, "bo") == 1
+test "a notice that had a slot can be tried again, and one that had none isn't mailed tomorrow" {
+  var db = State {}
+  for i in 0..50 { _ = db.take_mail_slot(anns(i), today, today) }
+  expect db.take_mail_slot(anns(49), today, today) is :kept
+  expect db.take_mail_slot(anns(49), today, today + 24h) is :taken(_)
+  expect db.take_mail_slot(anns(50), today, today + 24h) is :refused
 }

@@ -41,10 +41,7 @@ fn State.add_news(edit self, before: State, edit tx: saved_state.Tx) {
   for (member_id, item) in news {
     id = tx.new_id()
     @notices.insert((member_id, id), Private(member_id, item))
-    if @may_mail(member_id, tx.now) {
-      NoticeMails {}.add(edit tx, member_id, NoticeKey { member_id, id })
-    }
-
+    NoticeMails {}.add(edit tx, member_id, NoticeKey { member_id, id })
     if @notices.count_under(member_id) > max_kept {
       @notices.remove(@notices.all().under(member_id).limit(1).keys()[0])
     }

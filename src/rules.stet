@@ -14,7 +14,7 @@ pub State is saved_state.Stored {
 
   fn rules(before: State, after: State, edit tx: saved_state.Tx) {
     // A new table won't compile until it's listed here.
-    State { names, classes, requests: _, disabled, notices: _, last_read, chains: _, mail_counts } =
+    State { names, classes, requests: _, disabled, notices: _, last_read, chains: _, mailed } =
       after
     (user_id, now) = (copy tx.user_id, tx.now)
     is_staff = tx.role >= Role.staff.rank()
@@ -134,13 +134,11 @@ pub State is saved_state.Stored {
     only_own_mark = last_read.all_changes(before.last_read, (id, _, _) => id == user_id)
     tx.guard_rule("nobody can mark someone else's notices as read", only_own_mark)
 
-    only_counts_up = mail_counts.all_changes(
-      before.mail_counts,
-      ((_, day), old_count, new_count) => {
-        day != time.date(now) or (old_count else 0) <= (new_count else 0)
-      },
-    )
-    tx.guard_rule("today's count of a member's mail never goes down", only_counts_up)
+    within_allowance = mailed.all_changes(before.mailed, ((_, day), _, new_ids) => {
+      if new_ids is some(ids) { ids.size <= max_daily_mails } else { day != time.date(now) }
+    })
+
+    tx.guard_rule("today's count of a member's mail is kept, and stops at 50", within_allowance)
   }
 
   // A start tests these too, on rows that another release saved.

@@ -172,15 +172,15 @@ test "a notice is never changed, and only its member marks it as read" {
   expect broken_rule("sam", db => db.last_read.put("bo", "1")).contains("as read")
 }
 
-test "today's count of a member's mail never goes down" {
+test "today's count of a member's mail is kept, and stops at 50" {
   var before = sample_state()
   key = (Text("bo"), time.date(today))
-  rule = "never goes down"
-  before.mail_counts.put(key, 7)
-  expect broken_rule_from(before, "", today, db => db.mail_counts.put(key, 8)) == ""
-  expect broken_rule_from(before, "", today, db => db.mail_counts.put(key, 6)).contains(rule)
-  expect broken_rule_from(before, "", today, db => db.mail_counts.remove(key)).contains(rule)
-  expect broken_rule_from(before, "", today + 24h, db => db.mail_counts.remove(key)) == ""
+  (ids, rule) = (List.filled_by(51, i => "{i}"), "today's count")
+  before.mailed.put(key, ids[..49])
+  expect broken_rule_from(before, "", today, db => db.mailed.put(key, ids[..50])) == ""
+  expect broken_rule_from(before, "", today, db => db.mailed.put(key, ids)).contains(rule)
+  expect broken_rule_from(before, "", today, db => db.mailed.remove(key)).contains(rule)
+  expect broken_rule_from(before, "", today + 24h, db => db.mailed.remove(key)) == ""
 }
 
 test "the log of moves is never changed" {

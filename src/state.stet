@@ -75,8 +75,8 @@ pub type State {
   last_read: store.Table<Text, Text> = store.Table(),                   // a notice's id, by member
   chains: store.Table<Text, Private<Chain>> = store.Table(),
 
-  // How many notices have been mailed, by member and UTC date.
-  mail_counts: store.Table<(Text, time.Date), Int> = store.Table(),
+  // The ids of the notices that have been mailed, or may have been, by member and UTC date.
+  mailed: store.Table<(Text, time.Date), List<Text>> = store.Table(),
 }
 
 pub State is store.Tables

@@ -3,30 +3,25 @@ import error
 import smtp
 import server/jobs { Queue }
 import server/mail
+import server/rules
 import ./mail_settings { Mailer }
 import ./state { database, NoticeKey, NoticeMails }
 
 // Runs until the server stops. If the settings are wrong, account_mail.stet logs why.
 pub fn send_all() {
   (mailer, site_url) = (mail_settings.mailer(), mail_settings.site_url()) catch _ { return }
-  NoticeMails {}.run(
-    database,
-    :one_peer,
-    job => send(mailer, site_url, job),
-    (db, tx, key, is_sent) => {
-      if is_sent { db.count_mail(edit tx, key.member_id) }
-    },
-    // So that each of a member's mails is counted before their next is begun.
-    options: jobs.Options { max_concurrent_per_owner: 1 },
-  )
+
+  // Otherwise a notice could be refused for want of a slot that's about to be given back.
+  one_at_a_time = jobs.Options { max_concurrent_per_owner: 1 }
+  NoticeMails {}.run_calls(database, :one_peer, job => send(mailer, site_url, job), one_at_a_time)
 }
 
-// Returns false if the notice isn't to be mailed. If this fails, it's called again later.
-fn send(mailer: Mailer, site_url: Href, job: jobs.Job<NoticeKey>) -> Bool {
-  member = database.members().get(job.value.member_id) else return false
-  if member.disabled or not database.state().may_mail(member.id, Clock.now()) { return false }
+// If this fails, it's called again later.
+fn send(mailer: Mailer, site_url: Href, job: jobs.Job<NoticeKey>) {
+  member = database.members().get(job.value.member_id) else return
+  if member.disabled { return }
 
-  notice = database.state().notice_to_mail(job) else return false
+  notice = database.state().notice_to_mail(job) else return
   address =
     smtp.Address.parse_international(member.name) else fail jobs.give_up(error.other("bad address"))
 
@@ -39,6 +34,14 @@ fn send(mailer: Mailer, site_url: Href, job: jobs.Job<NoticeKey>) -> Bool {
     text: "{notice.text}\n\nTo see where you stand now, or to give up a place:\n{link}\n",
   }
 
-  jobs.require_sent(mail.try_send_smtp(mailer.relay, job.idempotency_key, message))
-  true
+  slot =
+    database.change(rules.no_caller(), (db, tx) => db.take_mail_slot(job.value, notice.at, tx.now))
+  if slot is :refused { return }
+
+  verdict = mail.try_send_smtp(mailer.relay, job.idempotency_key, message)
+  if slot is :taken(day) and verdict is :retry(_) | :busy(_) {
+    database.change(rules.no_caller(), (db, _) => db.give_back_mail_slot(job.value, day))
+  }
+
+  jobs.require_sent(verdict)
 }

@@ -108,3 +108,25 @@ test "a slow relay is sent no more than 50, and the rest don't follow the next d
     expect mails_to("ann", since) == 50
   })
 }
+
+test "no 51st update gets out if the server is killed again and again as it sends them" {
+  play(() => {
+    ((_, _, barre), admin) = (three_classes(), signed_in("admin"))
+    asker("ann", [barre])
+    since = checkpoint()
+    set_peer("smtp", :slow(1s))
+    for number in 1..=70 {
+      change(admin, barre, it => { it.note = "{number}" })
+    }
+
+    for _ in 0..30 {
+      wait(2500ms)
+      kill()
+      start([])
+    }
+
+    // A mail that the relay took just before a kill is sent again.
+    wait(15m)
+    expect Set.of(since.outgoing_calls("MAIL ann@example.com").map(it => copy it.body)).size == 50
+  })
+}
