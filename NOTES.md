@@ -1,7 +1,8 @@
 # Notes
 
 ## Open questions
-None.
+- The ticket says that anyone who comes after a late place has gone is told "That place has just been taken." That's said to those who press "Take this place". Someone who sends a new request for it isn't refused, and gets their next choice or a turn, as for any full class. Should they be refused too?
+- "A backup that's itself full should say so too" is read as: the tray says that it's full, and also that it's too late if it would be.
 
 ## Rules that always hold
 
@@ -10,8 +11,8 @@ None.
 - A member sees the timetable, with how many people are in each class and how many are waiting, but not who.
 - A member sees, changes and withdraws only their own requests, and reads only their own updates.
 - Only staff publish, change or remove a class.
-- Only staff see the rosters, the names on the waiting lists, who has been moved, and who is disabled.
-- Not even staff can make or withdraw a request for someone else, or reorder a list.
+- Only staff see the rosters, the names on the waiting lists, who is too late to move, who has been moved, and who is disabled.
+- Not even staff can make or withdraw a request for someone else, change its notice period, take a place for them, or reorder a list.
 
 ### Places
 - A request ranks one, two or three different classes.
@@ -22,7 +23,7 @@ None.
 - Choices can't be added to a request or reordered, since that would put it ahead of people who asked first.
 - A class never has more people than places.
 - An open place goes to the earliest request that's waiting for it.
-- A disabled member waits for nothing, and is never given a place. Neither disabling nor enabling costs anyone a place.
+- A disabled member waits for nothing, and is never given or offered a place. Neither disabling nor enabling costs anyone a place.
 - No change leaves a place open while someone is waiting for it.
 - Nobody has two places in one class, or two turns on its list.
 - A class is never given a time that has passed.
@@ -30,24 +31,38 @@ None.
 - Once a class has started, it can't be changed, and nobody joins it or leaves it.
 - A request that's over keeps its ranking and its place.
 
+### Notice periods
+- A request's notice period is none, 2, 12 or 24 hours. One that was saved before there were any has none.
+- A request is too late for a class once that class, or the one that it holds, starts in its notice period or less, in elapsed time. It then isn't waiting for that class, but keeps its place and its turn.
+- Nobody is moved into or out of a class within their notice period, except by their own asking, taking or giving up.
+- A new request gets its best choice that has room, whatever its notice period.
+- A request can take a place exactly when it's too late for that class, the place is open, nobody is waiting for it, and neither class has started. The place isn't reserved.
+- A request that comes back in time is waiting again in its old order, and any open place that it waits for is given out at once. Places given out meanwhile stay given.
+- A request is told once for each class that it can take a place there, the first time that a change leaves it able to, however often the server restarts.
+
 ### Mail
 - A member is mailed at most 50 updates in one day, by UTC, however often the server restarts. The rest are never mailed.
 - Mail for joining, invitations and passwords is neither counted nor held back.
 
 ## Other rules that someone would notice
 - A member gets up to one place from each request, and each counts once toward their 20 until it's withdrawn or over. Nothing stops them from booking two classes at the same hour.
-- A ranking that hasn't been sent stays in its browser tab, through a reload or a refusal too, until its member signs out.
+- A ranking that hasn't been sent stays in its browser tab with its notice period, through a reload or a refusal too, until its member signs out. The tray starts at 2 hours for each request.
+- The tray promises no position in a full class that the request would be too late for, counting the class that it would hold. It says when a backup is full.
+- On a 390 by 800 phone, a full tray covers a third of the screen at most, and each person on a roster takes two lines at most. Text that doesn't fit is cut short.
 - A request that holds a place in a class that has started is over, and no longer counts on any list. If its member asks again for one of those classes, only the new request has a turn for it, even if the clock is set back. The past one shows it as missed.
 - A member can leave one list, or give up their place and go on waiting for their higher choices. Neither costs them their turn. Giving up a place drops the choices below it too, and leaving a list makes those below it show as higher choices.
-- Moves go on until a class starts.
-- Setting the clock back moves nobody by itself, though it can open a request again and leave it waiting for a class that has room.
+- With no notice period, moves go on until a class starts.
+- A request that's too late for a class counts in no position or total. Its member can leave that list, and can't ask for the class again while they're on it. Staff see them under "Too late to move", earliest request first, unless they're disabled.
+- Taking a place is refused if the screen shows the wrong place as held, or either class's old name, date or time.
+- Setting the clock back moves nobody by itself, though it can open a request again, or put it back in time, and leave it waiting for a class that has room. A new request doesn't get that place ahead of it.
 - A disabled member keeps their places, and is marked "Disabled" on the roster of a class that hasn't started. They're told nothing about the classes that they had been waiting for, and staff can remove one that's empty.
 - Enabling a member puts their open requests back on their lists, in the order in which all requests were made. Places given out meanwhile stay given. If a class that they prefer has room, they move up at once, and the log says that enabling them set off the chain.
-- In the log, a chain begins with whoever gave up a place or was enabled. The other moves are in the order of their requests.
+- In the log, a chain begins with whoever gave up a place, took a late one, shortened their notice period or was enabled. The other moves are in the order of their requests. Someone who moves twice in a chain has one move, from their first class to their last.
+- The log says that staff moved a class later if anyone whom that edit moved had been too late, even if it also added places.
 - Staff can't cut a class's places below the number that are taken, or remove a class that has people in it.
 - A class that's already over 365 days ahead can be edited if its date stays or comes within the limit. An edit that keeps the date isn't a move, even if it changes the time zone.
 - A class's date and time are shown as staff entered them, wherever the reader is. Its time zone decides when it starts.
-- A member is told, on the page and by email, when they're moved up, and when a class that they're in or waiting for changes in anything but its number of places. A disabled member gets no mail.
+- A member is told, on the page and by email, when they're moved up or take a place, when they can first take one, and when a class that they're in, waiting for or too late for is removed, or changes in anything but its number of places. A disabled member gets no mail.
 - An update counts toward the 50 of the day on which it's sent, so mail that an outage held up counts on the day that it goes out. Whatever is still waiting when the 50th goes is never mailed. One that has to be sent again, after a crash or a lost reply, counts once that day.
 - Staff can publish a class for up to 26 weeks at once, and if any week is refused, none is published. Each week's is then a class of its own, with from 1 to 500 places.
 - A member is shown their 10 latest past requests and 20 latest updates. Staff are shown the 200 latest classes to have started and the 50 latest chains of moves.
