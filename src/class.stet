@@ -3,6 +3,7 @@ import calls
 import time
 import tzdata
 import zone
+import ../share/notice_period { NoticeHours }
 
 pub type Title = Text
   where not it.is_blank() and it.char_count() <= 60, "Enter a name of up to 60 characters."
@@ -33,6 +34,10 @@ pub data Label { key id: Text, title: Text, day: time.Date, time: time.TimeOfDay
 
 pub fn Class.label(self, id: Str) -> Label {
   Label { id, title: @details.title, day: @details.day, time: @details.time }
+}
+
+pub fn is_short_notice(starts: Moment, hours: NoticeHours, now: Moment) -> Bool {
+  starts - now <= 1h * hours
 }
 
 const max_days_ahead = 365

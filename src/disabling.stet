@@ -38,7 +38,7 @@ fn State.classes_awaited_by(self, member_id: Str, now: Moment) -> List<Text> {
     }
 
     request = @requests.get(request_id) else panic("an index only has rows that exist")
-    if @can_still_move(request_id, now) { class_ids += request.awaited() }
+    class_ids += request.awaited().filter(id => @timing(request_id, id, now) is :in_time)
   }
 
   class_ids

@@ -58,7 +58,7 @@ pub spec fn State.may_drop(
     and (@place_of(request_id) == class_id or @has_turn(request_id, class_id, now))
 }
 
-// The request prefers the class to what it holds, and it isn't too late to give that up.
+// The request prefers the class to what it holds, and the class that it holds hasn't started.
 pub spec fn State.has_turn(self, request_id: Text, class_id: Text, now: Moment) -> Bool {
   @requests.row(request_id) is some(request)
     and request.prefers(class_id)
@@ -72,8 +72,31 @@ pub spec fn State.is_disabled(self, member_id: Text) -> Bool {
 }
 
 // It has a turn, and its member could use the place.
+spec fn State.could_use(self, request_id: Text, class_id: Text, now: Moment) -> Bool {
+  @has_turn(request_id, class_id, now)
+    and not @is_paused(request_id)
+    and @is_still_to_come(class_id, now)
+}
+
+// The class starts in more than this many hours.
+pub spec fn State.starts_after(self, class_id: Text, hours: Int, now: Moment) -> Bool {
+  @classes.row(class_id) is some(class)
+    and class.starts.micros() - now.micros() > hours * 3_600_000_000
+}
+
+// Neither the class nor the one that the request holds starts in its notice period or less.
+spec fn State.leaves_notice(self, request_id: Text, class_id: Text, now: Moment) -> Bool {
+  @requests.row(request_id) is some(request)
+    and @starts_after(class_id, request.notice_hours, now)
+    and if request.place() is some(held) { @starts_after(held, request.notice_hours, now) }
+}
+
 pub spec fn State.waits_for(self, request_id: Text, class_id: Text, now: Moment) -> Bool {
-  @has_turn(request_id, class_id, now) and not @is_paused(request_id)
+  @could_use(request_id, class_id, now) and @leaves_notice(request_id, class_id, now)
+}
+
+pub spec fn State.is_too_late(self, request_id: Text, class_id: Text, now: Moment) -> Bool {
+  @could_use(request_id, class_id, now) and not @leaves_notice(request_id, class_id, now)
 }
 
 spec fn State.is_paused(self, request_id: Text) -> Bool {
@@ -159,6 +182,7 @@ pub spec fn stayed_or_moved_up(before: Request?, after: Request?) -> Bool {
     (some(previous), some(current)) => current.member_id == previous.member_id
       and identical(current.choices, previous.choices)
       and identical(current.lapsed, previous.lapsed)
+      and current.notice_hours == previous.notice_hours
       and current.awaited_count <= previous.awaited_count
       and if current.place() is some(held) { previous.holds_or_prefers(held) }
     (none, none) => true

@@ -1,5 +1,6 @@
 // A member's request for one place, out of up to three classes.
 import ../share/choices { max_choices }
+import ../share/notice_period { NoticeHours }
 
 // The classes' ids, with the favorite first.
 pub type Choices = List<Text> where 1 <= it.size <= max_choices
@@ -15,6 +16,7 @@ pub data Request {
   // The choices that it missed, and that its member has since asked for again. It has no turn for
   // these, but they stay in its ranking.
   lapsed: List<Text> = [],
+  notice_hours: NoticeHours = 0,
 } where awaited_count <= choices.size
 
 // The id of the class that it holds a place in.
@@ -63,6 +65,7 @@ pub fn Request.is_no_worse_off_than(self, earlier: Request) -> Bool {
   @member_id == earlier.member_id
     and @choices == earlier.choices
     and @lapsed == earlier.lapsed
+    and @notice_hours == earlier.notice_hours
     and @awaited_count <= earlier.awaited_count
 }
 

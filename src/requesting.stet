@@ -22,14 +22,21 @@ fn State.count_open_requests(self, member_id: Str, now: Moment) -> Int {
   open.size
 }
 
-// Puts a new request at the back of its lists, and returns its id.
-pub fn State.make_request(edit self, edit tx: saved_state.Tx, choices: Choices) -> Text {
+// Gives a new request its best choice that has room, and puts it at the back of the lists above
+// that. Returns its id.
+pub fn State.make_request(
+  edit self,
+  edit tx: saved_state.Tx,
+  choices: Choices,
+  notice_hours: NoticeHours,
+) -> Text {
   // The rules would all hold if every request were refused, so this says exactly which ones aren't.
   claim succeeds == (old self).may_request(tx.user_id, choices, tx.now)
   claim if succeeds {
     @requests.row(result) is some(saved)
       and saved.member_id == tx.user_id
       and saved.choices == choices
+      and saved.notice_hours == notice_hours
       and (old @requests).row(result) is none
       and @stands_alone(result)
   }
@@ -55,10 +62,20 @@ pub fn State.make_request(edit self, edit tx: saved_state.Tx, choices: Choices) 
   @check_choices(tx.user_id, choices, tx.now)
   @drop_lapsed_turns(tx.user_id, choices, tx.now)
 
-  id = tx.new_id()
-  request = Request { member_id: tx.user_id, made_at: tx.now, choices, awaited_count: choices.size }
-  @requests.insert(id, request)
+  // If the clock has been set back, someone may be waiting for a class that has room.
   @fill_places(choices, tx.now)
+  is_enabled = not @disabled.has(tx.user_id)
+  best = choices.find_where(class_id => is_enabled and @has_room(class_id, tx.now))
+
+  id = tx.new_id()
+  @requests.insert(id, Request {
+    member_id: tx.user_id,
+    made_at: tx.now,
+    choices,
+    awaited_count: best else choices.size,
+    notice_hours,
+  })
+
   id
 }
 

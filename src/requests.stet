@@ -3,6 +3,7 @@ part true_picture
 
 import calls { Seen }
 import server/backend { Now, Tx, User }
+import ../share/notice_period { NoticeHours }
 import ./class { Details, Label }
 import ./request { Choices, Request }
 import ./state { State }
@@ -13,6 +14,7 @@ pub data Turn { position: Int, list_size: Int }
 pub type Standing =
   | held
   | waiting(Turn)
+  | too_late    // It keeps its turn, but isn't moved at such short notice.
   | missed      // No place came in time.
   | not_needed  // The request holds something better.
 
@@ -22,7 +24,12 @@ pub data Choice { key rank: Int, label: Label, details: Details, standing: Stand
 // What a member goes by when they give something up. They may have been moved since they saw it.
 pub data Holding { request_id: Text, place: Label? }
 
-pub data OwnRequest { holding: Holding, made_at: Moment, choices: List<Choice> }
+pub data OwnRequest {
+  holding: Holding,
+  made_at: Moment,
+  notice_hours: NoticeHours,
+  choices: List<Choice>,
+}
 
 // The open ones are in the order of their classes, and the past ones have the latest first.
 pub data OwnRequests { open: List<OwnRequest>, past: List<OwnRequest> }
@@ -76,7 +83,12 @@ fn shown(db: State, id: Str, saved: Request, now: Moment) -> OwnRequest {
     })
   }
 
-  OwnRequest { holding: holding_of(db, id, saved), made_at: saved.made_at, choices }
+  OwnRequest {
+    holding: holding_of(db, id, saved),
+    made_at: saved.made_at,
+    notice_hours: saved.notice_hours,
+    choices,
+  }
 }
 
 fn standing_in(db: State, id: Str, saved: Request, class_id: Str, now: Moment) -> Standing {
@@ -86,6 +98,7 @@ fn standing_in(db: State, id: Str, saved: Request, class_id: Str, now: Moment) -
   if saved.place() == class_id { return :held }
   if not saved.ranked_higher().has(class_id) { return :not_needed }
   if not db.is_upcoming(class_id, now) { return :missed }
+  if db.timing(id, class_id, now) is :too_late { return :too_late }
 
   list = db.waiting_list(class_id, now)
   ahead = list.find(id) else return :missed
@@ -103,6 +116,7 @@ export mutation make(
   edit db: State,
   edit tx: Tx,
   ranking: Seen<List<Label>>,
+  notice_hours: NoticeHours = 0,
 ) -> Holding {
   spec ids = ranking.value.map(label => label.id)
   spec is_current = every label in ranking.value {
@@ -116,6 +130,7 @@ export mutation make(
   claim if succeeds {
     db.saved_request(result.request_id) is some(saved)
       and saved.choices == ids
+      and saved.notice_hours == notice_hours
       and names_place(result.place, db, saved)
   }
 
@@ -130,7 +145,7 @@ export mutation make(
     message: "One of those classes has just changed. Check its time, and send your request again.",
   )
 
-  id = db.make_request(edit tx, choices)
+  id = db.make_request(edit tx, choices, notice_hours)
   holding_of(db, id, db.own_request(user, id))
 }
 

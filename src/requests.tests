@@ -9,14 +9,14 @@ import ./timetable
 
 with scenarios
 
-pub fn ask(member: TestClient, ranking: List<Label>) -> ignorable Holding {
-  member.send(Server.requests.make(Seen.of(ranking)))
+pub fn ask(member: TestClient, ranking: List<Label>, hours: NoticeHours = 0) -> ignorable Holding {
+  member.send(Server.requests.make(Seen.of(ranking), hours))
 }
 
 // Has someone join and make a request.
-pub fn asker(name: Str, ranking: List<Label>) -> ignorable TestClient {
+pub fn asker(name: Str, ranking: List<Label>, hours: NoticeHours = 0) -> ignorable TestClient {
   member = joined(name)
-  ask(member, ranking)
+  ask(member, ranking, hours: hours)
   member
 }
 
@@ -30,6 +30,7 @@ fn described(requests: [OwnRequest]) -> List<Text> {
   choices.map(choice => match choice.standing {
     :held => "{choice.label.title} held"
     :waiting(turn) => "{choice.label.title} {turn.position}/{turn.list_size}"
+    :too_late => "{choice.label.title} too late"
     :missed => "{choice.label.title} missed"
     :not_needed => "{choice.label.title} not needed"
   })

@@ -11,7 +11,8 @@ import server/members
 import server/private_rows { Private }
 import server/saved_state
 import server/store
-import ./class { Class, Label, is_within_a_year }
+import ../share/notice_period { NoticeHours }
+import ./class { Class, Label, is_short_notice, is_within_a_year }
 import ./notice { Notice }
 import ./request { Choices, Request }
 import ./roles { Role }
@@ -115,11 +116,11 @@ pub fn State.add_classes(edit self, edit tx: saved_state.Tx, added: [Class]) -> 
 
     // A proof doesn't know that no request can name an id that has only just been made.
     id = tx.new_id()
+    @classes.insert(id, class)
     if @places_taken(id) > 0 or not @waiting_list(id, tx.now).is_empty() {
       panic("a new id is in use")
     }
 
-    @classes.insert(id, class)
     ids.push(id)
   }
 

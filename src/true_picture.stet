@@ -6,6 +6,7 @@ spec fn is_true_picture(picture: OwnRequest, db: State, member_id: Text, now: Mo
   id = picture.holding.request_id
   saved = db.saved_request(id) else return false
   saved.member_id == member_id
+    and picture.notice_hours == saved.notice_hours
     and names_place(picture.holding.place, db, saved)
     and (every choice in picture.choices {
       saved.choices.get(choice.rank - 1) == choice.label.id
@@ -46,7 +47,10 @@ spec fn is_true_standing(
     :waiting(turn) => is_waiting
       and turn.position == 1 + db.queue(class_id, now).count(other => other < id)
       and turn.list_size == db.queue(class_id, now).size
-    :missed => saved.ranked_higher().has(class_id) and not is_waiting
+    :too_late => db.is_too_late(id, class_id, now)
+    :missed => saved.ranked_higher().has(class_id)
+      and not is_waiting
+      and not db.is_too_late(id, class_id, now)
     :not_needed => saved.place() != class_id and not saved.ranked_higher().has(class_id)
   }
 }

@@ -16,18 +16,44 @@ pub fn State.waiting_list(self, class_id: Str, now: Moment) -> List<Text> {
     every j in i + 1..result.size { result[i] < result[j] }
   }
 
+  starts = @classes.get(class_id)?.starts
   hopeful = @requests.all_with_key(it => it.awaited, class_id).keys()
   prove hopeful.all_distinct(id => id)
-  waiting = hopeful.filter(id => @can_still_move(id, now)).sorted()
+  waiting = hopeful.filter(id => @timing_at(id, starts, now) is :in_time).sorted()
   prove waiting.all_distinct(id => id)
   proof same_members_sorted(waiting, @queue(class_id, now), (a, b) => a < b)
   waiting
 }
 
-fn State.can_still_move(self, request_id: Str, now: Moment) -> Bool {
-  request = @requests.get(request_id) else return false
-  if @disabled.has(request.member_id) { return false }
-  request.place() is not some(held) or @is_upcoming(held, now)
+// It's `out` if the request has no use for a place in the class, whatever its notice period.
+pub type Timing = in_time | too_late | out
+
+pub fn State.timing(self, request_id: Str, class_id: Str, now: Moment) -> Timing {
+  claim (result is :in_time) == @waits_for(request_id, class_id, now)
+  claim (result is :too_late) == @is_too_late(request_id, class_id, now)
+
+  if @requests.get(request_id)?.prefers(class_id) != true { return :out }
+  @timing_at(request_id, @classes.get(class_id)?.starts, now)
+}
+
+// The same, for a class that the request prefers. `starts` is none if that has been removed.
+fn State.timing_at(self, request_id: Str, starts: Moment?, now: Moment) -> Timing {
+  request = @requests.get(request_id) else return :out
+  var soonest = starts else return :out
+  if request.place() is some(held) {
+    held_starts = @classes.get(held)?.starts else return :out
+    soonest = min(soonest, held_starts)
+  }
+
+  if soonest <= now or @disabled.has(request.member_id) { return :out }
+  if is_short_notice(soonest, request.notice_hours, now) { :too_late } else { :in_time }
+}
+
+fn State.has_room(self, class_id: Str, now: Moment) -> Bool {
+  claim result == @has_open_place(class_id, now)
+
+  class = @classes.get(class_id) else return false
+  now < class.starts and @places_taken(class_id) < class.details.places
 }
 
 // The request that a class's open place goes to. It's none if there's no place, or nobody wants it.
@@ -39,8 +65,7 @@ fn State.next_in_line(self, class_id: Str, now: Moment) -> Text? {
     }
   }
 
-  class = try @classes.get(class_id)
-  if class.starts <= now or @places_taken(class_id) >= class.details.places { return none }
+  if not @has_room(class_id, now) { return none }
   @waiting_list(class_id, now).first()
 }
 

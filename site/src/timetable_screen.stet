@@ -116,8 +116,9 @@ fn distinct(days: [time.Date]) -> List<time.Date> {
   found
 }
 
-// Has only the classes that the member holds or is waiting for, since they may ask for any other.
+// Has only the classes that the member holds or has a turn for, since they may ask for any other.
 fn standings_by_class(open: [OwnRequest]) -> Map<Text, Standing> {
-  choices = open.flat_map(it => copy it.choices).filter(it => it.standing is :held | :waiting(_))
+  choices =
+    open.flat_map(it => copy it.choices).filter(it => it.standing is not :missed | :not_needed)
   Map.of(choices, choice => (choice.label.id, choice.standing))
 }
