@@ -93,7 +93,11 @@ test "someone else's request is refused just as one that doesn't exist is" with 
 
 fn refusals(member: TestClient, request_id: Str, place: Label) -> List<Text> {
   seen = Seen.of(Holding { request_id, place })
-  attempts = [Server.requests.withdraw(seen), Server.requests.drop_choice(seen, place.id)]
+  attempts = [
+    Server.requests.withdraw(seen),
+    Server.requests.drop_choice(seen, place.id),
+    Server.requests.set_notice(request_id, 2),
+  ]
   attempts.map(call => member.post_call(call)).map(reply => "{reply.status()} {reply.body}")
 }
 

@@ -26,7 +26,8 @@ export mutation publish(
   db.add_classes(edit tx, series)
 }
 
-// Any places that this adds go straight to the people who are waiting.
+// Any places that this adds go straight to the people who are waiting. A later start may put people
+// back in time, for this class or to leave it.
 export mutation update(
   _: Staff,
   edit db: State,
@@ -53,7 +54,7 @@ export mutation update(
   }
 
   db.classes.put(id, class.scheduled(details, tx.now, saved_day: saved.day))
-  db.fill_places([id], tx.now)
+  db.fill_places([id] + db.classes_awaited_from(id), tx.now)
   details
 }
 

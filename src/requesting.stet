@@ -156,5 +156,25 @@ pub fn State.drop_choice(edit self, tx: saved_state.Tx, id: Str, class_id: Text)
     none => @requests.remove(id)
   }
 
-  @fill_places([class_id], tx.now)
+  // Without its place, it may be back in time for the classes above.
+  @fill_places(
+    if request.place() == class_id { [class_id] + request.awaited() } else { [class_id] },
+    tx.now,
+  )
+}
+
+pub fn State.set_notice(edit self, tx: saved_state.Tx, id: Str, notice_hours: NoticeHours) {
+  claim succeeds == (old self).may_change(tx.user_id, id, tx.now)
+
+  // It keeps its ranking and its turns. Like any request, it may then be moved up.
+  claim if succeeds and (old @requests).row(id) is some(saved) {
+    stayed_or_moved_up(Request { ..saved, notice_hours }, @requests.row(id))
+  }
+
+  claim others_only_moved_up(old self, self, id)
+  claim moved_in_turn(old self, self, tx.now) and left_no_place_open(old self, self, tx.now)
+
+  request = @request_to_change(tx, id)
+  @requests.put(id, Request { ..request, notice_hours })
+  if notice_hours < request.notice_hours { @fill_places(request.awaited(), tx.now) }
 }

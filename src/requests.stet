@@ -198,6 +198,18 @@ export mutation drop_choice(
   db.drop_choice(tx, seen.value.request_id, class_id)
 }
 
+export mutation set_notice(_: User, edit db: State, edit tx: Tx, id: Text, notice_hours: NoticeHours) {
+  claim succeeds == (old db).may_change(tx.user_id, id, tx.now)
+  claim if succeeds and (old db).saved_request(id) is some(saved) {
+    state.stayed_or_moved_up(Request { ..saved, notice_hours }, db.saved_request(id))
+  }
+
+  claim state.others_only_moved_up(old db, db, id)
+  claim state.moved_in_turn(old db, db, tx.now) and state.left_no_place_open(old db, db, tx.now)
+
+  db.set_notice(tx, id, notice_hours)
+}
+
 fn check_still_holding(db: State, user: User, seen: Seen<Holding>) {
   id = seen.value.request_id
   seen.check_unchanged(

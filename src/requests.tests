@@ -251,6 +251,10 @@ pub fn seen_by(member: TestClient) -> Seen<Holding> {
 
 pub fn cancel(member: TestClient) { member.send(Server.requests.withdraw(seen_by(member))) }
 
+pub fn pick_notice(member: TestClient, hours: NoticeHours) {
+  member.send(Server.requests.set_notice(seen_by(member).value.request_id, hours))
+}
+
 // Ann is in Yoga. Bo is in Spin and prefers Yoga, Cy is in Barre and prefers Spin, and Di has no
 // place and is waiting for Yoga and Barre.
 pub fn chain_of_four(

@@ -69,6 +69,20 @@ fn State.next_in_line(self, class_id: Str, now: Moment) -> Text? {
   @waiting_list(class_id, now).first()
 }
 
+// The classes that the people in this one would rather be in, each just once.
+pub fn State.classes_awaited_from(self, class_id: Str) -> List<Text> {
+  claim every id: Text {
+    if @requests.row(id) is some(request) and request.place() == class_id {
+      every better: Text {
+        if request.prefers(better) { result.has(better) }
+      }
+    }
+  }
+
+  placed = @requests.all_with_key(it => it.place, class_id).values()
+  Set.of(placed.flat_map(request => request.awaited())).into_list()
+}
+
 // Moves a request up to an open place, and returns the class that it has left, if any.
 fn State.promote(edit self, request_id: Str, class_id: Str, now: Moment) -> Text? {
   proved require @has_open_place(class_id, now) and @waits_for(request_id, class_id, now)
