@@ -97,6 +97,7 @@ fn refusals(member: TestClient, request_id: Str, place: Label) -> List<Text> {
     Server.requests.withdraw(seen),
     Server.requests.drop_choice(seen, place.id),
     Server.requests.set_notice(request_id, 2),
+    Server.requests.take_place(seen, Seen.of(place)),
   ]
   attempts.map(call => member.post_call(call)).map(reply => "{reply.status()} {reply.body}")
 }
@@ -143,6 +144,13 @@ fn set_up_users(name: Str) -> Customer {
   ask(user, [yoga])
   change(admin, yoga, it => { it.note = "Welcome, {name}." })
   user.send(Server.updates.mark_read(user.send(Server.updates.mine())[0].id))
+
+  tonight = published(admin, details_of("Spin", day: "2027-03-01"))
+  user.send(Server.requests.drop_choice(Seen.of(ask(user, [tonight])), tonight.id))
+  ask(clerk, [tonight])
+  too_late = ask(user, [tonight], hours: 24)
+  cancel(clerk)
+  user.send(Server.requests.take_place(Seen.of(too_late), Seen.of(tonight)))
 
   Customer {
     people: [user],

@@ -47,7 +47,7 @@ test "a shorter notice period gets an open place at once, but not one that was g
     pick_notice(bo, 24)
     cancel(ed)
     pick_notice(bo, 12)
-    expect standings(bo) == ["Yoga too late", "Spin held"]
+    expect standings(bo) == ["Yoga offered", "Spin held"]
     pick_notice(bo, 2)
     expect standings(bo) == ["Yoga held", "Spin not needed"] and standings(di) == ["Spin held"]
   })
@@ -60,7 +60,7 @@ pub fn bo_stuck_in_yoga(yoga: Label, barre: Label) -> (TestClient, TestClient) {
   (bo, di) = (asker("bo", [barre, yoga], hours: 2), asker("di", [yoga]))
   on_tuesday("17:00")
   cancel(ann)
-  expect standings(bo) == ["Barre too late", "Yoga held"]
+  expect standings(bo) == ["Barre offered", "Yoga held"]
   (bo, di)
 }
 

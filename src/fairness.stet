@@ -118,6 +118,13 @@ spec fn State.wastes_place(self, class_id: Text, now: Moment) -> Bool {
   @has_open_place(class_id, now) and any id: Text { @waits_for(id, class_id, now) }
 }
 
+// It's too late for the class, which has an open place that nobody is waiting for.
+pub spec fn State.can_take(self, request_id: Text, class_id: Text, now: Moment) -> Bool {
+  @is_too_late(request_id, class_id, now)
+    and @has_open_place(class_id, now)
+    and every other: Text { not @waits_for(other, class_id, now) }
+}
+
 // The class hasn't started, and the member has neither a place in it nor a turn on its list.
 spec fn State.may_ask_for(self, member_id: Text, class_id: Text, now: Moment) -> Bool {
   @classes.row(class_id) is some(class) and now < class.starts and every id: Text {
@@ -188,6 +195,18 @@ pub spec fn stayed_or_moved_up(before: Request?, after: Request?) -> Bool {
     (none, none) => true
     else => false
   }
+}
+
+// The request is in that class, or in one that it ranks higher still.
+pub spec fn took_or_bettered(
+  before: State,
+  after: State,
+  request_id: Text,
+  class_id: Text,
+) -> Bool {
+  before.requests.row(request_id)?.choices.find(class_id) is some(rank)
+    and after.requests.row(request_id) is some(current)
+    and current.awaited_count <= rank
 }
 
 // No request that was there before holds or prefers a class that it didn't.

@@ -2,6 +2,7 @@
 part of state
 
 const max_open_requests = 20
+const not_in_request = "That class is no longer part of this request."
 
 // A request is open until its class starts. With no place, it's open until all that it awaits have.
 pub fn State.is_open(self, request: Request, now: Moment) -> Bool {
@@ -147,9 +148,7 @@ pub fn State.drop_choice(edit self, tx: saved_state.Tx, id: Str, class_id: Text)
   claim moved_in_turn(old self, self, tx.now) and left_no_place_open(old self, self, tx.now)
 
   request = @request_to_change(tx, id)
-  if not request.holds_or_prefers(class_id) {
-    fail calls.invalid("That class is no longer part of this request.")
-  }
+  if not request.holds_or_prefers(class_id) { fail calls.invalid(not_in_request) }
 
   match request.without(class_id) {
     some(rest) => @requests.put(id, rest)
@@ -177,4 +176,30 @@ pub fn State.set_notice(edit self, tx: saved_state.Tx, id: Str, notice_hours: No
   request = @request_to_change(tx, id)
   @requests.put(id, Request { ..request, notice_hours })
   if notice_hours < request.notice_hours { @fill_places(request.awaited(), tx.now) }
+}
+
+// Moves a request to an open place that it's too late to be given.
+pub fn State.take_place(edit self, tx: saved_state.Tx, id: Str, class_id: Text) {
+  claim succeeds
+    == ((old self).may_change(tx.user_id, id, tx.now) and (old self).can_take(id, class_id, tx.now))
+  claim if succeeds { took_or_bettered(old self, self, id, class_id) }
+  claim only_moved_up(old self, self)
+  claim moved_in_turn(old self, self, tx.now) and left_no_place_open(old self, self, tx.now)
+  claim moved_in_time(old self, self, tx.now)
+
+  var request = @request_to_change(tx, id)
+  _ = @upcoming_class(class_id, tx.now)
+  if not request.prefers(class_id) { fail calls.invalid(not_in_request) }
+  if @timing(id, class_id, tx.now) is not :too_late or not @has_spare_place(class_id, tx.now) {
+    fail calls.invalid("That place has just been taken.")
+  }
+
+  released = request.place()
+  request.awaited_count = request.choices.find(class_id) else panic("it prefers one of its choices")
+  @requests.put(id, request)
+
+  // In its new place, it may be back in time for the classes above.
+  var vacancies = request.awaited()
+  if released is some(left) { vacancies.push(left) }
+  @fill_places(vacancies, tx.now)
 }

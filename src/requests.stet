@@ -15,6 +15,7 @@ pub type Standing =
   | held
   | waiting(Turn)
   | too_late    // It keeps its turn, but isn't moved at such short notice.
+  | offered     // It's too late too, but there's a place that its member can take.
   | missed      // No place came in time.
   | not_needed  // The request holds something better.
 
@@ -98,7 +99,9 @@ fn standing_in(db: State, id: Str, saved: Request, class_id: Str, now: Moment) -
   if saved.place() == class_id { return :held }
   if not saved.ranked_higher().has(class_id) { return :not_needed }
   if not db.is_upcoming(class_id, now) { return :missed }
-  if db.timing(id, class_id, now) is :too_late { return :too_late }
+  if db.timing(id, class_id, now) is :too_late {
+    return if db.has_spare_place(class_id, now) { :offered } else { :too_late }
+  }
 
   list = db.waiting_list(class_id, now)
   ahead = list.find(id) else return :missed
@@ -208,6 +211,28 @@ export mutation set_notice(_: User, edit db: State, edit tx: Tx, id: Text, notic
   claim state.moved_in_turn(old db, db, tx.now) and state.left_no_place_open(old db, db, tx.now)
 
   db.set_notice(tx, id, notice_hours)
+}
+
+// Takes both classes as the member saw them, since they give up one for the other.
+export mutation take_place(user: User, edit db: State, edit tx: Tx, seen: Seen<Holding>, wanted: Seen<Label>) {
+  spec id = seen.value.request_id
+  spec is_current = is_up_to_date(seen.value, old db) and (old db).classes.row(wanted.value.id)?.label(wanted.value.id) == wanted.value
+  claim if user.id == tx.user_id {
+    succeeds == (is_current and (old db).may_change(user.id, id, tx.now) and (old db).can_take(id, wanted.value.id, tx.now))
+  }
+
+  claim if succeeds { state.took_or_bettered(old db, db, id, wanted.value.id) }
+  claim state.only_moved_up(old db, db) and state.moved_in_time(old db, db, tx.now)
+  claim state.moved_in_turn(old db, db, tx.now) and state.left_no_place_open(old db, db, tx.now)
+
+  check_still_holding(db, user, seen)
+  class_id = wanted.value.id
+  wanted.check_unchanged(
+    db.class(class_id).label(class_id),
+    message: "That class has just changed. Check its time before you take the place.",
+  )
+
+  db.take_place(tx, seen.value.request_id, class_id)
 }
 
 fn check_still_holding(db: State, user: User, seen: Seen<Holding>) {

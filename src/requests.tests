@@ -31,6 +31,7 @@ fn described(requests: [OwnRequest]) -> List<Text> {
     :held => "{choice.label.title} held"
     :waiting(turn) => "{choice.label.title} {turn.position}/{turn.list_size}"
     :too_late => "{choice.label.title} too late"
+    :offered => "{choice.label.title} offered"
     :missed => "{choice.label.title} missed"
     :not_needed => "{choice.label.title} not needed"
   })

@@ -20,6 +20,9 @@ test "a call with a huge text is answered as one with a short text is" with scen
         admin.post_call(Server.requests.withdraw(Seen.of(Holding { ..holding, request_id: text }))),
         admin.post_call(Server.requests.drop_choice(Seen.of(holding), text)),
         admin.post_call(Server.requests.set_notice(text, 2)),
+        admin.post_call(
+          Server.requests.take_place(Seen.of(holding), Seen.of(Label { ..spin, id: text }))
+        ),
         admin.post_call(Server.rosters.of_class(text)),
         admin.post_call(Server.updates.mark_read(text)),
         admin.post_call(Server.classes.zones_like(text)),

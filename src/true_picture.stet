@@ -47,7 +47,8 @@ spec fn is_true_standing(
     :waiting(turn) => is_waiting
       and turn.position == 1 + db.queue(class_id, now).count(other => other < id)
       and turn.list_size == db.queue(class_id, now).size
-    :too_late => db.is_too_late(id, class_id, now)
+    :too_late => db.is_too_late(id, class_id, now) and not db.can_take(id, class_id, now)
+    :offered => db.can_take(id, class_id, now)
     :missed => saved.ranked_higher().has(class_id)
       and not is_waiting
       and not db.is_too_late(id, class_id, now)

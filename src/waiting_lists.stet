@@ -69,6 +69,13 @@ fn State.next_in_line(self, class_id: Str, now: Moment) -> Text? {
   @waiting_list(class_id, now).first()
 }
 
+// It has an open place that nobody is waiting for, so whoever is too late for it may take that.
+pub fn State.has_spare_place(self, class_id: Str, now: Moment) -> Bool {
+  claim result == (@has_open_place(class_id, now) and not @wastes_place(class_id, now))
+
+  @has_room(class_id, now) and @next_in_line(class_id, now) is none
+}
+
 // The classes that the people in this one would rather be in, each just once.
 pub fn State.classes_awaited_from(self, class_id: Str) -> List<Text> {
   claim every id: Text {

@@ -31,7 +31,7 @@ pub view StandingBadge(standing: Standing) {
     :waiting(turn) => <span class="badge warning">
       "{words.ordinal(turn.position)} of {turn.list_size} waiting"
     </span>
-    :too_late => <span class="badge">"Too late to move you"</span>
+    :too_late | :offered => <span class="badge">"Too late to move you"</span>
     :missed => <span class="badge">"No place came in time"</span>
     :not_needed => <span class="badge">"Not needed"</span>
   }

@@ -1,0 +1,153 @@
+// Places that are open when it's too late to move anyone into them.
+import calls { Seen }
+import tasks
+import server/scenarios { TestClient, kill, move_clock, start }
+import ./account { joined, signed_in }
+import ./class { Label }
+import ./classes { change, three_classes }
+import ./main { play }
+import ./notice_periods { ann_bo_and_di, on_tuesday }
+import ./people { disable, enable }
+import ./requests { ask, asker, cancel, seen_by, standings }
+import ./timetable
+
+with scenarios
+
+pub const just_taken = "That place has just been taken."
+
+// The call that a member's page would make now.
+fn taking(member: TestClient, label: Label) -> calls.ExportCall<()> {
+  Server.requests.take_place(seen_by(member), Seen.of(label))
+}
+
+pub fn take_late(member: TestClient, label: Label) { member.send(taking(member, label)) }
+
+test "a late place stays open until its member takes it, and then the chain runs on" {
+  play(() => {
+    (yoga, spin, _) = three_classes()
+    (ann, bo, di) = ann_bo_and_di(yoga, spin)
+    on_tuesday("17:00")
+    cancel(ann)
+    expect standings(bo) == ["Yoga offered", "Spin held"]
+    for other in [signed_in("admin"), di] {
+      expect other.send(taking(bo, yoga)) fails e and e.kind is :not_found
+    }
+
+    expect take_late(di, yoga) fails e
+      and e.message == "That class is no longer part of this request."
+    take_late(bo, yoga)
+    expect standings(bo) == ["Yoga held", "Spin not needed"] and standings(di) == ["Spin held"]
+  })
+}
+
+test "a late place isn't reserved, and whoever is too slow keeps what they had" {
+  play(() => {
+    (yoga, spin, _) = three_classes()
+    (ann, bo, _) = ann_bo_and_di(yoga, spin)
+    on_tuesday("17:00")
+    cancel(ann)
+    ed = asker("ed", [yoga], hours: 24)
+    expect standings(ed) == ["Yoga held"]
+    expect take_late(bo, yoga) fails e and e.message == just_taken
+    expect standings(bo) == ["Yoga too late", "Spin held"]
+
+    kill()
+    start([])
+    cancel(ed)
+    expect standings(bo) == ["Yoga offered", "Spin held"]
+  })
+}
+
+test "a disabled member is offered a place once they're enabled, and until the class starts" {
+  play(() => {
+    ((yoga, spin, _), admin) = (three_classes(), signed_in("admin"))
+    (ann, _, _) = ann_bo_and_di(yoga, spin)
+    disable(admin, "bo")
+    on_tuesday("17:00")
+    cancel(ann)
+    bo = enable(admin, "bo")
+    expect standings(bo) == ["Yoga offered", "Spin held"]
+
+    on_tuesday("18:00")
+    expect take_late(bo, yoga) fails e and e.message == "Yoga has already started."
+    expect standings(bo) == ["Yoga missed", "Spin held"]
+  })
+}
+
+// Bo ranks Barre, Spin and Yoga. He's in Yoga, and the other two are empty.
+pub fn bo_with_two_offers(yoga: Label, spin: Label, barre: Label) -> TestClient {
+  (ann, cy) = (asker("ann", [barre]), asker("cy", [spin]))
+  bo = asker("bo", [barre, spin, yoga], hours: 2)
+  on_tuesday("17:00")
+  cancel(ann)
+  cancel(cy)
+  bo
+}
+
+test "taking one place can put a request back in time for a better one" {
+  play(() => {
+    (yoga, spin, barre) = three_classes()
+    bo = bo_with_two_offers(yoga, spin, barre)
+    expect standings(bo) == ["Barre offered", "Spin offered", "Yoga held"]
+    take_late(bo, spin)
+    expect standings(bo) == ["Barre held", "Spin not needed", "Yoga not needed"]
+    expect bo.send(Server.timetable.upcoming()).map(it => it.taken) == [0, 0, 1]
+  })
+}
+
+test "a place can't be taken once the class that it would replace has started" {
+  play(() => {
+    (yoga, spin, barre) = three_classes()
+    bo = bo_with_two_offers(yoga, spin, barre)
+    call = taking(bo, spin)
+    on_tuesday("18:00")
+    expect bo.send(call) fails e and e.message.contains("That class has started")
+  })
+}
+
+test "a place can't be taken from a screen that shows either class's old time" {
+  play(() => {
+    (yoga, spin, barre) = three_classes()
+    bo = bo_with_two_offers(yoga, spin, barre)
+    call = taking(bo, barre)
+    change(signed_in("admin"), each(yoga, barre), it => { it.time = it.time.plus(30m) })
+    expect bo.send(call) fails e and e.message.contains("has just changed")
+    expect standings(bo)[2] == "Yoga held"
+  })
+}
+
+test "if the clock is set back, a place that someone is then waiting for can't be taken" {
+  play(() => {
+    (yoga, _, _) = three_classes()
+    ann = asker("ann", [yoga])
+    (bo, cy) = (asker("bo", [yoga], hours: 12), asker("cy", [yoga], hours: 2))
+    on_tuesday("16:05")
+    cancel(ann)
+    move_clock(-10m)
+    expect standings(bo) == ["Yoga too late"] and standings(cy) == ["Yoga 1/1"]
+    expect take_late(bo, yoga) fails e and e.message == just_taken
+  })
+}
+
+test "of two who take a late place and one who asks for it, all at once, just one gets it" {
+  set_time_limit(2m)
+  play(() => {
+    (yoga, spin, barre) = three_classes()
+    (ann, ed) = (asker("ann", [yoga]), joined("ed"))
+    members = [asker("bo", [yoga, spin], hours: 2), asker("cy", [yoga, barre], hours: 2), ed]
+    on_tuesday("17:00")
+    cancel(ann)
+    takings = members[..2].map(member => taking(member, yoga))
+    were_told = simulate(only: [], () => tasks.map_index(3, i => if i < 2 {
+      members[i].post_call(takings[i]).contains(just_taken)
+    } else {
+      ask(ed, [yoga]).place is none
+    }))
+
+    expect were_told.count(it => it) == 2
+    places = members.map(member => copy seen_by(member).value.place)
+    had: [Label?] = [spin, barre, none]
+    expect places
+      == List.filled_by(3, i => if were_told[i] { copy had[i] } else { some(copy yoga) })
+  })
+}
