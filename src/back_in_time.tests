@@ -7,6 +7,7 @@ import ./classes { change, three_classes }
 import ./main { play }
 import ./notice_periods { ann_bo_and_di, on_tuesday, status_with_hours }
 import ./requests { asker, cancel, pick_notice, seen_by, standings }
+import ./updates { headlines }
 
 with scenarios
 
@@ -61,6 +62,7 @@ pub fn bo_stuck_in_yoga(yoga: Label, barre: Label) -> (TestClient, TestClient) {
   on_tuesday("17:00")
   cancel(ann)
   expect standings(bo) == ["Barre offered", "Yoga held"]
+  expect headlines(bo) == ["A place is open in Barre"]
   (bo, di)
 }
 

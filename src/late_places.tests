@@ -1,7 +1,7 @@
 // Places that are open when it's too late to move anyone into them.
 import calls { Seen }
 import tasks
-import server/scenarios { TestClient, kill, move_clock, start }
+import server/scenarios { TestClient, checkpoint, kill, move_clock, start, stored_rows, wait }
 import ./account { joined, signed_in }
 import ./class { Label }
 import ./classes { change, three_classes }
@@ -10,6 +10,7 @@ import ./notice_periods { ann_bo_and_di, on_tuesday }
 import ./people { disable, enable }
 import ./requests { ask, asker, cancel, seen_by, standings }
 import ./timetable
+import ./updates { headlines, told }
 
 with scenarios
 
@@ -27,8 +28,17 @@ test "a late place stays open until its member takes it, and then the chain runs
     (yoga, spin, _) = three_classes()
     (ann, bo, di) = ann_bo_and_di(yoga, spin)
     on_tuesday("17:00")
+    since = checkpoint()
     cancel(ann)
+    wait(1m)
     expect standings(bo) == ["Yoga offered", "Spin held"]
+    expect headlines(bo) == ["A place is open in Yoga"] and told(di).is_empty()
+    expect told(bo) == [
+      "Yoga on Tue, Mar 2 at 6:00 PM has an open place. It's too late to move you, so you must take it yourself. It isn't reserved for you.",
+    ]
+    [mail] = since.outgoing_calls("MAIL bo@example.com") else never
+    expect mail.text.contains("A place is open in Yoga") and mail.body.starts_with(told(bo)[0])
+
     for other in [signed_in("admin"), di] {
       expect other.send(taking(bo, yoga)) fails e and e.kind is :not_found
     }
@@ -55,6 +65,15 @@ test "a late place isn't reserved, and whoever is too slow keeps what they had" 
     start([])
     cancel(ed)
     expect standings(bo) == ["Yoga offered", "Spin held"]
+    expect headlines(bo) == ["A place is open in Yoga"]
+
+    // A new request is told afresh, and nothing is kept of the old one.
+    ask(ann, [yoga])
+    cancel(bo)
+    expect stored_rows("offered").is_empty()
+    ask(bo, [yoga], hours: 2)
+    cancel(ann)
+    expect headlines(bo) == ["A place is open in Yoga", "A place is open in Yoga"]
   })
 }
 
@@ -65,8 +84,10 @@ test "a disabled member is offered a place once they're enabled, and until the c
     disable(admin, "bo")
     on_tuesday("17:00")
     cancel(ann)
+    expect stored_rows("notices").is_empty()
     bo = enable(admin, "bo")
     expect standings(bo) == ["Yoga offered", "Spin held"]
+    expect headlines(bo) == ["A place is open in Yoga"]
 
     on_tuesday("18:00")
     expect take_late(bo, yoga) fails e and e.message == "Yoga has already started."
@@ -89,6 +110,7 @@ test "taking one place can put a request back in time for a better one" {
     (yoga, spin, barre) = three_classes()
     bo = bo_with_two_offers(yoga, spin, barre)
     expect standings(bo) == ["Barre offered", "Spin offered", "Yoga held"]
+    expect headlines(bo) == ["A place is open in Spin", "A place is open in Barre"]
     take_late(bo, spin)
     expect standings(bo) == ["Barre held", "Spin not needed", "Yoga not needed"]
     expect bo.send(Server.timetable.upcoming()).map(it => it.taken) == [0, 0, 1]
@@ -113,6 +135,58 @@ test "a place can't be taken from a screen that shows either class's old time" {
     change(signed_in("admin"), each(yoga, barre), it => { it.time = it.time.plus(30m) })
     expect bo.send(call) fails e and e.message.contains("has just changed")
     expect standings(bo)[2] == "Yoga held"
+  })
+}
+
+test "a place that staff add is offered to everyone who is too late, once nobody is waiting" {
+  play(() => {
+    ((yoga, _, _), admin) = (three_classes(), signed_in("admin"))
+    asker("ann", [yoga])
+    members = [asker("bo", [yoga], hours: 2), asker("cy", [yoga], hours: 12), asker("di", [yoga])]
+    on_tuesday("17:00")
+    change(admin, yoga, it => { it.places = 2 })
+    expect members.flat_map(headlines) == ["You have a place in Yoga"]
+    change(admin, yoga, it => { it.places = 3 })
+    expect members.flat_map(headlines)
+      == ["A place is open in Yoga", "A place is open in Yoga", "You have a place in Yoga"]
+  })
+}
+
+test "someone who is too late is told when the class changes or is removed, unless they're disabled" {
+  play(() => {
+    ((yoga, spin, _), admin) = (three_classes(), signed_in("admin"))
+    ((ann, bo, di), _) = (ann_bo_and_di(yoga, spin), asker("cy", [yoga], hours: 2))
+    disable(admin, "cy")
+    on_tuesday("17:00")
+    change(admin, yoga, it => { it.room = "Loft" })
+    expect told(bo) == ["Its room is now Loft."]
+
+    cancel(ann)
+    admin.send(Server.classes.remove(Seen.of(yoga)))
+    expect told(bo)[0] == "Yoga on Tue, Mar 2 at 6:00 PM has been taken off the timetable."
+    expect standings(bo) == ["Spin held"]
+    expect told(di).is_empty() and told(enable(admin, "cy")).is_empty()
+  })
+}
+
+test "an offer counts toward the day's 50 mails" {
+  play(() => {
+    ((yoga, spin, _), admin) = (three_classes(), signed_in("admin"))
+    (ann, bo, _) = ann_bo_and_di(yoga, spin)
+    on_tuesday("17:00")
+    (since, earlier) = (checkpoint(), each(49, 50))
+    for number in 0..earlier {
+      change(admin, spin, it => { it.note = "{number}" })
+    }
+
+    wait(5m)
+    cancel(ann)
+    wait(5m)
+    change(admin, spin, it => { it.note = "" })
+    wait(5m)
+    mails = since.outgoing_calls("MAIL bo@example.com")
+    expect mails.size == 50 and mails[49].contains("A place is open") == (earlier == 49)
+    expect headlines(bo)[1] == "A place is open in Yoga"
   })
 }
 

@@ -25,7 +25,7 @@ pub data Move { member_id: Text, from: Label?, to: Label? }
 pub data Chain { at: Moment, started_by: Text, moves: List<Move>, enabled: Text? = none }
 
 fn State.add_news(edit self, before: State, edit tx: saved_state.Tx) {
-  claim identical(self, State { ..old self, notices: @notices, chains: @chains })
+  claim identical(self, State { ..old self, notices: @notices, chains: @chains, offered: @offered })
 
   enabled = member_enabled_between(before, self)
 
@@ -38,7 +38,8 @@ fn State.add_news(edit self, before: State, edit tx: saved_state.Tx) {
   }
 
   news = news_of_changes(before, self, tx.now) + moves.filter_map(it => news_of_move(it, tx.now))
-  for (member_id, item) in news {
+  offers = @make_offers(before, tx.now)
+  for (member_id, item) in news + offers {
     id = tx.new_id()
     @notices.insert((member_id, id), Private(member_id, item))
     NoticeMails {}.add(edit tx, member_id, NoticeKey { member_id, id })
@@ -82,16 +83,53 @@ fn news_of_move(move: Move, now: Moment) -> (Text, Notice)? {
 fn news_of_changes(before: State, after: State, now: Moment) -> List<(Text, Notice)> {
   var news = List<(Text, Notice)>()
   _ = after.classes.all_changes(before.classes, (id, old_class, new_class) => {
-    (some(was), some(current)) = (old_class, new_class) else return true
-    item = notice.of_change(was.details, current.details, now) else return true
-    for member_id in after.members_in_or_waiting(id, now) { news.push((member_id, item)) }
+    was = old_class else return true
+    if new_class is some(current) {
+      item = notice.of_change(was.details, current.details, now) else return true
+      for member_id in after.members_to_tell(id, now) { news.push((member_id, item)) }
+    } else {
+      item = notice.of_removal(was.details, now)
+      for member_id in before.members_to_tell(id, now) { news.push((member_id, item)) }
+    }
+
     true
   })
 
   news
 }
 
-fn State.members_in_or_waiting(self, class_id: Str, now: Moment) -> List<Text> {
-  ids = @requests.all_with_key(it => it.place, class_id).keys() + @waiting_list(class_id, now)
+fn State.members_to_tell(self, class_id: Str, now: Moment) -> List<Text> {
+  placed = @requests.all_with_key(it => it.place, class_id).keys()
+  ids = placed + @waiting_list(class_id, now) + @too_late_list(class_id, now)
   @requests.get_all(ids).map(((_, request)) => copy request.member_id)
+}
+
+// The news for each request that can take a place in a class, and hasn't been told so before.
+fn State.make_offers(edit self, before: State, now: Moment) -> List<(Text, Notice)> {
+  claim identical(self, State { ..old self, offered: @offered })
+
+  for id in requests_removed_between(before, self) { @offered.remove(id) }
+
+  var news = List<(Text, Notice)>()
+  for class_id in classes_affected(before, self).filter(id => @has_spare_place(id, now)) {
+    label = @label(class_id) else panic("a class that has room exists")
+    for (id, request) in @requests.get_all(@too_late_list(class_id, now)) {
+      earlier = @offered.get(id) else []
+      if earlier.has(class_id) { continue }
+      @offered.put(id, earlier + [class_id])
+      news.push((request.member_id, notice.of_open_place(label, now)))
+    }
+  }
+
+  news
+}
+
+fn requests_removed_between(before: State, after: State) -> List<Text> {
+  var ids = List<Text>()
+  _ = after.requests.all_changes(before.requests, (id, _, new_request) => {
+    if new_request is none { ids.push(id) }
+    true
+  })
+
+  ids
 }

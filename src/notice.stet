@@ -3,7 +3,7 @@ import time
 import zone
 import ./class { Details, Label }
 
-pub type Kind = new_place | class_changed
+pub type Kind = new_place | class_changed | open_place
 pub data Notice { at: Moment, kind: Kind, headline: Text, text: Text }
 
 pub fn of_move(from: Label?, to: Label, at: Moment) -> Notice {
@@ -13,6 +13,16 @@ pub fn of_move(from: Label?, to: Label, at: Moment) -> Notice {
   }
 
   Notice { at, kind: :new_place, headline: "You have a place in {to.title}", text }
+}
+
+pub fn of_open_place(class: Label, at: Moment) -> Notice {
+  text = "{class.title} on {when(class.day, class.time)} has an open place. It's too late to move you, so you must take it yourself. It isn't reserved for you."
+  Notice { at, kind: :open_place, headline: "A place is open in {class.title}", text }
+}
+
+pub fn of_removal(was: Details, at: Moment) -> Notice {
+  text = "{was.title} on {when(was.day, was.time)} has been taken off the timetable."
+  Notice { at, kind: :class_changed, headline: "{was.title} has been removed", text }
 }
 
 // Returns none if nothing that a member goes by has changed.

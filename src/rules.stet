@@ -14,8 +14,18 @@ pub State is saved_state.Stored {
 
   fn rules(before: State, after: State, edit tx: saved_state.Tx) {
     // A new table won't compile until it's listed here.
-    State { names, classes, requests: _, disabled, notices: _, last_read, chains: _, mailed } =
-      after
+    State {
+      names,
+      classes,
+      requests: _,
+      disabled,
+      notices: _,
+      last_read,
+      chains: _,
+      offered: _,
+      mailed,
+    } = after
+
     (user_id, now) = (copy tx.user_id, tx.now)
     is_staff = tx.role >= Role.staff.rank()
 
@@ -131,6 +141,10 @@ pub State is saved_state.Stored {
     tx.guard_rule("the log of moves is never changed while it's kept", log_is_fixed(before, after))
     tx.guard_rule("a notice is never changed while it's kept", notices_are_fixed(before, after))
     tx.guard_rule("notices and the log of moves don't pile up", news_is_bounded(before, after))
+    tx.guard_rule(
+      "a request's offers are remembered as long as it lasts",
+      offers_are_kept(before, after),
+    )
     only_own_mark = last_read.all_changes(before.last_read, (id, _, _) => id == user_id)
     tx.guard_rule("nobody can mark someone else's notices as read", only_own_mark)
 
@@ -325,6 +339,12 @@ fn notices_are_fixed(before: State, after: State) -> Bool {
   after.notices.all_changes(before.notices, (key, old_notice, new_notice) => {
     if old_notice is none { return true }
     new_notice is none and after.notices.all().under(key.0).after(key).count() >= max_kept
+  })
+}
+
+fn offers_are_kept(before: State, after: State) -> Bool {
+  after.offered.all_changes(before.offered, (id, old_ids, new_ids) => {
+    not after.requests.has(id) or (old_ids else []).all(it => new_ids?.has(it) == true)
   })
 }
 

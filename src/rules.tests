@@ -183,6 +183,15 @@ test "today's count of a member's mail is kept, and stops at 50" {
   expect broken_rule_from(before, "", today + 24h, db => db.mailed.remove(key)) == ""
 }
 
+test "a request's offers are remembered as long as it lasts" {
+  var before = sample_state()
+  before.offered.put("3", ["yoga"])
+  rule = "offers are remembered"
+  expect broken_rule_from(before, "cy", today, db => db.offered.put("3", ["yoga", "spin"])) == ""
+  expect broken_rule_from(before, "cy", today, db => db.offered.put("3", ["spin"])).contains(rule)
+  expect broken_rule_from(before, "cy", today, db => db.offered.remove("3")).contains(rule)
+}
+
 test "the log of moves is never changed" {
   expect broken_rule("sam", db => db.chains.remove("1")).contains("the log of moves")
 }

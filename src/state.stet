@@ -76,6 +76,9 @@ pub type State {
   last_read: store.Table<Text, Text> = store.Table(),                   // a notice's id, by member
   chains: store.Table<Text, Private<Chain>> = store.Table(),
 
+  // The classes that each request has been told it can take a place in, by the request's id.
+  offered: store.Table<Text, List<Text>> = store.Table(),
+
   // The ids of the notices that have been mailed, or may have been, by member and UTC date.
   mailed: store.Table<(Text, time.Date), List<Text>> = store.Table(),
 }

@@ -15,6 +15,10 @@ pub fn told(member: TestClient) -> List<Text> {
   member.send(Server.updates.mine()).map(it => copy it.text)
 }
 
+pub fn headlines(member: TestClient) -> List<Text> {
+  member.send(Server.updates.mine()).map(it => copy it.headline)
+}
+
 test "everyone whom a chain moves is told, and nobody else" {
   play(() => {
     (yoga, spin, barre) = three_classes()

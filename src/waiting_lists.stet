@@ -25,6 +25,21 @@ pub fn State.waiting_list(self, class_id: Str, now: Moment) -> List<Text> {
   waiting
 }
 
+// The ids of those that are too late for it, with the earliest first.
+pub fn State.too_late_list(self, class_id: Str, now: Moment) -> List<Text> {
+  claim every id: Text { result.has(id) == @is_too_late(id, class_id, now) }
+  claim every i in 0..result.size {
+    every j in i + 1..result.size { result[i] < result[j] }
+  }
+
+  starts = @classes.get(class_id)?.starts
+  hopeful = @requests.all_with_key(it => it.awaited, class_id).keys()
+  prove hopeful.all_distinct(id => id)
+  late = hopeful.filter(id => @timing_at(id, starts, now) is :too_late).sorted()
+  prove late.all_distinct(id => id)
+  late
+}
+
 // It's `out` if the request has no use for a place in the class, whatever its notice period.
 pub type Timing = in_time | too_late | out
 
@@ -88,6 +103,28 @@ pub fn State.classes_awaited_from(self, class_id: Str) -> List<Text> {
 
   placed = @requests.all_with_key(it => it.place, class_id).values()
   Set.of(placed.flat_map(request => request.awaited())).into_list()
+}
+
+// Each class in which a change may have opened a place, or altered who is waiting or too late.
+fn classes_affected(before: State, after: State) -> List<Text> {
+  var class_ids = List<Text>()
+  _ = after.requests.all_changes(before.requests, (_, old_request, new_request) => {
+    if (old_request else new_request) is some(request) { class_ids += request.choices }
+    true
+  })
+
+  _ = after.classes.all_changes(before.classes, (id, _, _) => {
+    class_ids += [id] + after.classes_awaited_from(id)
+    true
+  })
+
+  _ = after.disabled.all_changes(before.disabled, (member_id, _, _) => {
+    theirs = after.requests.all_with_key(it => it.member, member_id).values()
+    class_ids += theirs.flat_map(request => request.awaited())
+    true
+  })
+
+  Set.of(class_ids).into_list()
 }
 
 // Moves a request up to an open place, and returns the class that it has left, if any.
