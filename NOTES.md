@@ -57,7 +57,7 @@
 - Setting the clock back moves nobody by itself, though it can open a request again, or put it back in time, and leave it waiting for a class that has room. A new request doesn't get that place ahead of it.
 - A disabled member keeps their places, and is marked "Disabled" on the roster of a class that hasn't started. They're told nothing about the classes that they had been waiting for, and staff can remove one that's empty.
 - Enabling a member puts their open requests back on their lists, in the order in which all requests were made. Places given out meanwhile stay given. If a class that they prefer has room, they move up at once, and the log says that enabling them set off the chain.
-- In the log, a chain begins with whoever gave up a place, took a late one, shortened their notice period or was enabled. The other moves are in the order of their requests. Someone who moves twice in a chain has one move, from their first class to their last.
+- In the log, a chain begins with whoever gave up a place, took a late one, came back in time or was enabled. The other moves are in the order of their requests. Someone who moves twice in a chain has one move, from their first class to their last.
 - The log says that staff moved a class later if anyone whom that edit moved had been too late, even if it also added places.
 - Staff can't cut a class's places below the number that are taken, or remove a class that has people in it.
 - A class that's already over 365 days ahead can be edited if its date stays or comes within the limit. An edit that keeps the date isn't a move, even if it changes the time zone.

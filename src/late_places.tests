@@ -11,6 +11,7 @@ import ./people { disable, enable }
 import ./requests { ask, asker, cancel, seen_by, standings }
 import ./timetable
 import ./updates { headlines, told }
+import ./moves
 
 with scenarios
 
@@ -47,6 +48,9 @@ test "a late place stays open until its member takes it, and then the chain runs
       and e.message == "That class is no longer part of this request."
     take_late(bo, yoga)
     expect standings(bo) == ["Yoga held", "Spin not needed"] and standings(di) == ["Spin held"]
+    [story] = signed_in("admin").send(Server.moves.latest()) else never
+    expect story.started_by == "bo" and story.cause == :took_late_place
+    expect story.steps.map(it => (copy it.name, copy it.to)) == [("bo", yoga), ("di", spin)]
   })
 }
 

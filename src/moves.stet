@@ -2,10 +2,18 @@
 import server/backend { Staff }
 import ./account
 import ./class { Label }
-import ./state { State }
+import ./state { Cause, State }
 
 pub data Step { name: Text, from: Label?, to: Label? }
-pub data Story { key id: Text, at: Moment, started_by: Text, enabled: Text?, steps: List<Step> }
+
+pub data Story {
+  key id: Text,
+  at: Moment,
+  started_by: Text,
+  enabled: Text?,
+  cause: Cause?,
+  steps: List<Step>,
+}
 
 const max_shown = 50
 
@@ -15,6 +23,7 @@ export query latest(staff: Staff, db: State) -> List<Story> {
     at: chain.at,
     started_by: account.name_of(db, chain.started_by),
     enabled: chain.enabled.map(member_id => account.name_of(db, member_id)),
+    cause: chain.cause,
     steps: chain.moves.map(move => step_of(db, move)),
   })
 }

@@ -1,9 +1,13 @@
 import test_tabs
 import server/scenarios
 import ./account { signed_in }
+import ./back_in_time { bo_stuck_in_yoga }
 import ./classes { change, three_classes }
+import ./late_places { take_late }
 import ./main { play }
-import ./requests { ask, asker, cancel, chain_of_four }
+import ./notice_periods { on_tuesday }
+import ./people { disable, enable }
+import ./requests { ask, asker, cancel, chain_of_four, pick_notice, seen_by }
 import ./timetable { read_all }
 
 test "only staff see each chain, in order, with what set it off" with scenarios, test_tabs {
@@ -21,6 +25,61 @@ test "only staff see each chain, in order, with what set it off" with scenarios,
     expect read_all(tab, "strong + .stop > span") == ["Barre", "Yoga", "Spin", "Barre", "Waiting"]
     expect read_all(tab, ".arrow + .stop > span") == ["Yoga", "Gave it up", "Yoga", "Spin", "Barre"]
     expect bo.send(Server.moves.latest()) fails e and e.kind is :forbidden
+  })
+}
+
+type WayOut = take_place | shorten_notice | give_up | move_later
+
+test "the log says what got a request out of a class that was about to start"
+    with scenarios, test_tabs {
+  play(() => {
+    ((yoga, _, barre), admin) = (three_classes(), signed_in("admin"))
+    (bo, _) = bo_stuck_in_yoga(yoga, barre)
+    (way_out, heading) = each(
+      (WayOut.take_place, "bo took a late place"),
+      (WayOut.shorten_notice, "bo shortened their notice period"),
+      (WayOut.give_up, "bo gave up a place"),
+      (WayOut.move_later, "Admin moved Yoga later"),
+    )
+    match way_out {
+      :take_place => take_late(bo, barre)
+      :shorten_notice => pick_notice(bo, 0)
+      :give_up => bo.send(Server.requests.drop_choice(seen_by(bo), yoga.id))
+      :move_later => change(admin, yoga, it => { it.time = it.time.plus(2h) })
+    }
+
+    tab = admin.open_tab("/moves")
+    expect read_all(tab, ".story h2") == [heading]
+    expect read_all(tab, ".story strong") == ["bo", "di"]
+    expect read_all(tab, ".arrow + .stop > span") == ["Barre", "Yoga"]
+  })
+}
+
+test "a chain begins with whoever took a late place, even if an earlier request follows"
+    with scenarios {
+  play(() => {
+    ((yoga, spin, _), admin) = (three_classes(), signed_in("admin"))
+    (ann, cy, _) = (asker("ann", [yoga]), asker("cy", [spin]), asker("di", [spin]))
+    disable(admin, "di")
+    cancel(cy)
+    bo = asker("bo", [yoga, spin], hours: 2)
+    enable(admin, "di")
+    on_tuesday("17:00")
+    cancel(ann)
+    take_late(bo, yoga)
+    [story] = admin.send(Server.moves.latest()) else never
+    expect story.cause == :took_late_place and story.steps.map(it => copy it.name) == ["bo", "di"]
+  })
+}
+
+test "a move past a class that it's too late for isn't logged as taking a late place"
+    with scenarios {
+  play(() => {
+    ((yoga, spin, _), admin) = (three_classes(), signed_in("admin"))
+    _ = (asker("ann", [yoga]), asker("cy", [spin]), asker("bo", [spin, yoga], hours: 2))
+    on_tuesday("17:00")
+    change(admin, spin, it => { it.places = 2 })
+    expect admin.send(Server.moves.latest()).map(it => copy it.cause) == [none]
   })
 }
 

@@ -21,8 +21,11 @@ pub NoticeMails is jobs.Queue {
 // `from` is none if the request had no place, and `to` is none if its member gave their place up.
 pub data Move { member_id: Text, from: Label?, to: Label? }
 
+pub type Cause = gave_up_place | took_late_place | shortened_notice | moved_later(Label)
+
 // All that followed from one person's action. If they enabled a member, `enabled` is that one's id.
-pub data Chain { at: Moment, started_by: Text, moves: List<Move>, enabled: Text? = none }
+// There's no `cause` then, or if they added places, or if an older build logged it.
+pub data Chain { at: Moment, started_by: Text, moves: List<Move>, enabled: Text? = none, cause: Cause? = none }
 
 fn State.add_news(edit self, before: State, edit tx: saved_state.Tx) {
   claim identical(self, State { ..old self, notices: @notices, chains: @chains, offered: @offered })
@@ -30,9 +33,10 @@ fn State.add_news(edit self, before: State, edit tx: saved_state.Tx) {
   enabled = member_enabled_between(before, self)
 
   // Whoever set the chain off comes first, even if an earlier request got the place that they left.
-  moves = moves_between(before, self).sorted_by(it => it.to is not none and enabled != it.member_id)
+  caused = moves_between(before, self, tx.now).sorted_by(((move, cause)) => cause is none and enabled != move.member_id)
+  moves = caused.map(((move, _)) => copy move)
   if moves.any(move => move.to is not none) {
-    chain = Chain { at: tx.now, started_by: tx.user_id, moves, enabled }
+    chain = Chain { at: tx.now, started_by: tx.user_id, moves, enabled, cause: caused[0].1 }
     @chains.insert(tx.new_id(), Private(staff_owner, chain))
     if @chains.size() > max_kept { @chains.remove(@chains.all().limit(1).keys()[0]) }
   }
@@ -61,7 +65,7 @@ fn member_enabled_between(before: State, after: State) -> Text? {
 
 // The earliest request's move is first. Someone who moves twice in one chain has just one move
 // here, from their first class to their last.
-fn moves_between(before: State, after: State) -> List<Move> {
+fn moves_between(before: State, after: State, now: Moment) -> List<(Move, Cause?)> {
   var moves = List<(Text, Move)>()
   _ = after.requests.all_changes(before.requests, (id, old_request, new_request) => {
     if old_request is some(previous) and previous.place() != new_request?.place() {
@@ -73,7 +77,31 @@ fn moves_between(before: State, after: State) -> List<Move> {
     true
   })
 
-  moves.sorted_by(((id, _)) => copy id).map(((_, move)) => copy move)
+  moves.sorted_by(((id, _)) => copy id).map(((id, move)) => (copy move, cause_of_move(before, after, id, now)))
+}
+
+// Returns none if the request was only waiting, and its turn came.
+fn cause_of_move(before: State, after: State, request_id: Str, now: Moment) -> Cause? {
+  previous = try before.requests.get(request_id)
+  current = after.requests.get(request_id) else return :gave_up_place
+  if previous.place() is some(held) and not current.choices.has(held) { return :gave_up_place }
+  if current.notice_hours < previous.notice_hours { return :shortened_notice }
+
+  late = previous.awaited().filter(id => before.timing(request_id, id, now) is :too_late)
+  if late.is_empty() { return none }
+  if class_moved_later(before, after) is some(label) { return :moved_later(label) }
+  if late.has(try current.place()) { :took_late_place } else { none }
+}
+
+fn class_moved_later(before: State, after: State) -> Label? {
+  var moved: Label? = none
+  _ = after.classes.all_changes(before.classes, (id, old_class, new_class) => {
+    (some(was), some(current)) = (old_class, new_class) else return true
+    if was.starts < current.starts { moved = current.label(id) }
+    true
+  })
+
+  moved
 }
 
 fn news_of_move(move: Move, now: Moment) -> (Text, Notice)? {

@@ -21,17 +21,10 @@ view MovesScreen() at "/moves" in Shell {
 
 view StoryCard(story: Story) {
   live moved_up = story.steps.count(step => step.to is not none)
-  live cause = if story.enabled is some(name) {
-    "enabled {name}"
-  } else if @moved_up < story.steps.size {
-    "gave up a place"
-  } else {
-    "made more room"
-  }
 
   <article class="card story">
     <div class="row">
-      <h2>"{story.started_by} {@cause}"</h2>
+      <h2>"{story.started_by} {what_set_off(story)}"</h2>
       <span class="badge success">"{@moved_up.with_noun("person", "people")} moved up"</span>
       <small class="muted end"><RelativeTime at={story.at} is_past={true}/></small>
     </div>
@@ -39,6 +32,17 @@ view StoryCard(story: Story) {
       for i, step in story.steps key i { <StepRow step={step}/> }
     </ol>
   </article>
+}
+
+fn what_set_off(story: Story) -> Text {
+  if story.enabled is some(name) { return "enabled {name}" }
+  match story.cause {
+    some(:gave_up_place) => "gave up a place"
+    some(:took_late_place) => "took a late place"
+    some(:shortened_notice) => "shortened their notice period"
+    some(:moved_later(label)) => "moved {label.title} later"
+    none => if story.steps.any(step => step.to is none) { "gave up a place" } else { "made more room" }
+  }
 }
 
 view StepRow(step: Step) {
