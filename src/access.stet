@@ -112,6 +112,13 @@ pub fn State.requests_waiting_for(
   @requests.get_all(@waiting_list(class_id, now))
 }
 
+// Those that are too late for it, from the earliest to the latest.
+pub fn State.requests_too_late_for(self, _: Staff, class_id: Str, now: Moment) -> List<(Text, Request)> {
+  claim result.map(row => row.0) == @too_late_list(class_id, now)
+
+  @requests.get_all(@too_late_list(class_id, now))
+}
+
 pub fn State.is_member_disabled(self, _: Staff, member_id: Str) -> Bool { @disabled.has(member_id) }
 
 // The owner of the private rows that are only for staff. It's no member's id.

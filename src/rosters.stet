@@ -22,7 +22,7 @@ export query overview(_: Staff, db: State, now: Now) -> Overview {
   }
 }
 
-// Someone who is in a class or waiting for it. `rank` is 1 if it's their first choice.
+// Someone who is in a class or has a turn for it. `rank` is 1 if it's their first choice.
 pub data Entry {
   request_id: Text,
   name: Text,
@@ -33,7 +33,13 @@ pub data Entry {
   is_disabled: Bool,  // This is false once the class has started, since its roster is then final.
 }
 
-pub data Roster { listing: Listing, has_started: Bool, placed: List<Entry>, waiting: List<Entry> }
+pub data Roster {
+  listing: Listing,
+  has_started: Bool,
+  placed: List<Entry>,
+  waiting: List<Entry>,
+  too_late: List<Entry>,
+}
 
 export query of_class(staff: Staff, db: State, now: Now, id: Text) -> Roster {
   claim succeeds == (db.classes.row(id) is not none)
@@ -51,13 +57,25 @@ export query of_class(staff: Staff, db: State, now: Now, id: Text) -> Roster {
     result.waiting.map(it => it.request_id) == db.queue(id, now)
   }
 
+  claim if succeeds {
+    every request_id: Text {
+      result.too_late.map(it => it.request_id).has(request_id)
+        == db.is_too_late(request_id, id, now)
+    }
+  }
+
+  claim if succeeds { result.too_late.map(it => it.request_id).is_sorted() }
+
   listing = timetable.listing(db, id, db.class(id), now)
   has_started = not db.is_upcoming(id, now)
   placed = entries(db, staff, db.requests_in(staff, id), id, now)
-  if has_started { return Roster { listing, has_started, placed, waiting: [] } }
+  if has_started {
+    return Roster { listing, has_started, placed, waiting: [], too_late: [] }
+  }
 
   waiting = entries(db, staff, db.requests_waiting_for(staff, id, now), id, now)
-  Roster { listing, has_started, placed, waiting }
+  too_late = entries(db, staff, db.requests_too_late_for(staff, id, now), id, now)
+  Roster { listing, has_started, placed, waiting, too_late }
 }
 
 fn entries(
@@ -71,8 +89,7 @@ fn entries(
 
   rows.map(((request_id, saved)) => {
     is_disabled = db.is_member_disabled(staff, saved.member_id)
-    is_waiting = db.is_open(saved, now) and not is_disabled
-    still_awaited = saved.awaited().filter(id => is_waiting and db.is_upcoming(id, now))
+    still_awaited = saved.awaited().filter(id => db.timing(request_id, id, now) is :in_time)
     index = saved.choices.find(class_id) else panic("it was found by one of its choices")
     Entry {
       request_id,

@@ -3,6 +3,7 @@ import server/scenarios { becomes_true, move_clock, wait }
 import ./account { signed_in }
 import ./classes { details_of, published, three_classes }
 import ./main { play }
+import ./notice_periods { on_tuesday }
 import ./people { disable, enable }
 import ./requests { asker, cancel }
 import ./timetable { barre_name, read_all, spin_name }
@@ -56,6 +57,26 @@ test "a roster marks a disabled member, who waits for nothing, until its class s
     move_clock(33h)
     tab.reload()
     expect read_all(tab, "#placed .name") == ["bo", "cy"] and not tab.is_visible("Disabled")
+  })
+}
+
+test "a roster lists those who are too late apart, with the earliest first" with test_tabs {
+  play(() => {
+    ((yoga, spin, _), admin) = (three_classes(), signed_in("admin"))
+    _ = (asker("ann", [yoga]), asker("ed", [yoga], hours: 12), asker("bo", [yoga, spin], hours: 2))
+    _ = (asker("cy", [yoga]), asker("di", [yoga], hours: 2))
+    disable(admin, "di")
+    on_tuesday("15:59")
+    expect admin.send(Server.rosters.of_class(spin.id)).placed[0].awaited == [yoga]
+    tab = admin.open_tab("/classes/{yoga.id}")
+    expect read_all(tab, "#waiting .name") == ["bo", "cy"]
+
+    wait(65s)
+    expect read_all(tab, "h2") == ["Roster 1 of 1", "Waiting list 1", "Too late to move 2"]
+    expect read_all(tab, "#waiting .name") == ["cy"]
+    expect read_all(tab, "#too-late .name") == ["ed", "bo"]
+    expect read_all(tab, "#too-late td:nth-child(3)") == ["Nothing", spin_name]
+    expect admin.send(Server.rosters.of_class(spin.id)).placed[0].awaited.is_empty()
   })
 }
 

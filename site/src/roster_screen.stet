@@ -1,4 +1,4 @@
-// One class, as staff see it: who is in it, and who is waiting.
+// One class, as staff see it: who is in it, who is waiting, and who is too late to move.
 import calls
 import icons { Icon }
 import router
@@ -8,7 +8,7 @@ import ../../src/rosters
 import ./class_forms { EditDialog }
 import ./class_parts { StaffNote }
 import ./layout { Shell }
-import ./roster_tables { PlacedTable, WaitingTable }
+import ./roster_tables { PlacedTable, TooLateTable, WaitingTable }
 import ./words
 
 view RosterScreen(id: Text) at "/classes/{id}" in Shell {
@@ -62,6 +62,12 @@ view RosterScreen(id: Text) at "/classes/{id}" in Shell {
     <section id="waiting">
       <h2>"Waiting list " <span class="badge">"{@roster.waiting.size}"</span></h2>
       <WaitingTable entries={@roster.waiting}/>
+    </section>
+  }
+  if not @roster.too_late.is_empty() {
+    <section id="too-late">
+      <h2>"Too late to move " <span class="badge">"{@roster.too_late.size}"</span></h2>
+      <TooLateTable entries={@roster.too_late}/>
     </section>
   }
   if @is_editing {

@@ -1,4 +1,4 @@
-// The two tables on a class's roster.
+// The tables on a class's roster.
 import avatar { Avatar }
 import fields
 import locale
@@ -30,13 +30,26 @@ pub view PlacedTable(entries: List<Entry>) {
 
 pub view WaitingTable(entries: List<Entry>) {
   <PeopleTable
-    rows={rows_for(entries, entry => entry.place.map(words.full_name) else "Nothing")}
+    rows={rows_for(entries, place_held)}
     columns={[data_table.column("turn", "Turn", width: 80)] + person_columns("Would give up")}
     sort="turn"
     label="Waiting list"
     empty="Nobody is waiting."
   />
 }
+
+// They have no position, so there's no column for their turn.
+pub view TooLateTable(entries: List<Entry>) {
+  <PeopleTable
+    rows={rows_for(entries, place_held)}
+    columns={person_columns("Would give up")}
+    sort=""
+    label="Too late to move"
+    empty="Nobody is too late."
+  />
+}
+
+fn place_held(entry: Entry) -> Text { entry.place.map(words.full_name) else "Nothing" }
 
 fn rows_for(entries: [Entry], elsewhere: fn(Entry) -> Text) -> List<PersonRow> {
   List.filled_by(entries.size, i => PersonRow {
