@@ -3,6 +3,7 @@
 import calls { Edit, Seen }
 import sim
 import server/scenarios { TestClient, kill, move_clock, start }
+import ../share/notice_period { NoticeHours }
 import ./account { joined, signed_in }
 import ./class { Details, Label }
 import ./classes { details_of, published }
@@ -12,6 +13,7 @@ import ./plain_studio { PlainClass, PlainRequest, Studio }
 import ./requests { Holding, OwnRequest, Standing, Turn, ask }
 import ./rosters
 import ./timetable
+import ./updates
 
 with scenarios
 
@@ -20,14 +22,17 @@ type Member = ann | bo | cy | di | ed | flo
 // A step is drawn in proportion to its weight, so that classes fill up and lists form.
 table Step     | weight: Int {
   ask          | 20
-  withdraw     | 3
+  withdraw     | 5
   drop_choice  | 8
+  set_notice   | 4
+  take_place   | 6
   edit_class   | 4
   remove_class | 1
   publish      | 2
   disable      | 3
   enable       | 4
   next_day     | 2
+  some_hours   | 4
   restart      | 1
 }
 
@@ -37,6 +42,7 @@ data History {
   class_ids: List<Text> = [],
   staff: TestClient,
   members: List<TestClient>,
+  offers_seen: Map<Text, (Text, Text)> = Map(),  // the member and the headline, by the update's id
 }
 
 test "after any history, everyone sees what the plain studio shows" (_run: Int) {
@@ -49,10 +55,11 @@ test "after any history, everyone sees what the plain studio shows" (_run: Int) 
 
     for _ in 0..4 { history.publish() }
     steps = Step.all.flat_map(step => List.filled(step.weight, step))
-    for _ in 0..60 {
+    for _ in 0..75 {
       history.take_step(sim.one_of(steps))
       history.studio.settle()
       history.compare()
+      history.compare_offers()
     }
   })
 }
@@ -64,20 +71,25 @@ fn History.take_step(edit self, step: Step) {
     :ask => @make_request()
     :withdraw => @withdraw()
     :drop_choice => @drop_choice()
+    :set_notice => @set_notice()
+    :take_place => @take_place()
     :edit_class => @edit_class()
     :remove_class => @remove_class()
     :publish => @publish()
     :disable => @disable_someone()
     :enable => @enable_someone()
-    :next_day => {
-      move_clock(24h)
-      @studio.today += 1
-    }
+    :next_day => @pass_hours(24)
+    :some_hours => @pass_hours(sim.one_of([1, 2, 7, 8]))
     :restart => {
       kill()
       start([])
     }
   }
+}
+
+fn History.pass_hours(edit self, hours: Int) {
+  move_clock(1h * hours)
+  @studio.hour += hours
 }
 
 // If the store has to stop a call, with a 409 or a 500, that isn't a refusal, and fails the test.
@@ -103,15 +115,19 @@ fn History.make_request(edit self) {
   }
 
   is_allowed = @studio.may_ask(member.name, choices)
-  ranking = choices.map(class => @label(class))
-  expect is_accepted(() => { id = ask(@members[Int(member)], ranking).request_id }) == is_allowed
+  (ranking, notice) = (choices.map(class => @label(class)), any_notice())
+  expect is_accepted(() => {
+    id = ask(@members[Int(member)], ranking, hours: notice).request_id
+  }) == is_allowed
+
   if is_allowed {
-    @studio.requests.push(PlainRequest { id, member: member.name, choices })
+    place = choices.first_where(class => @studio.has_room(class))
+    @studio.requests.push(PlainRequest { id, member: member.name, choices, notice, place })
   }
 }
 
 fn History.withdraw(edit self) {
-  (index, request, caller) = @any_request() else return
+  (index, request, caller) = @any_request(it => @studio.is_open(it)) else return
   is_allowed = @studio.may_withdraw(caller.name, request)
   call = Server.requests.withdraw(Seen.of(@holding(request)))
   expect is_accepted(() => @members[Int(caller)].send(call)) == is_allowed
@@ -119,7 +135,7 @@ fn History.withdraw(edit self) {
 }
 
 fn History.drop_choice(edit self) {
-  (index, request, caller) = @any_request() else return
+  (index, request, caller) = @any_request(it => @studio.is_open(it)) else return
   class = if is_rare() { @any_class() } else { sim.one_of(request.choices) }
   is_allowed = @studio.may_drop(caller.name, request, class)
   call = Server.requests.drop_choice(Seen.of(@holding(request)), @class_ids[class])
@@ -127,11 +143,32 @@ fn History.drop_choice(edit self) {
   if is_allowed { @studio.drop_choice(index, class) }
 }
 
+fn History.set_notice(edit self) {
+  (index, request, caller) =
+    @any_request(it => it.choices.any(class => @studio.too_late(class).has(it))) else return
+  (is_allowed, notice) = (@studio.may_withdraw(caller.name, request), any_notice())
+  call = Server.requests.set_notice(request.id, notice)
+  expect is_accepted(() => @members[Int(caller)].send(call)) == is_allowed
+  if is_allowed { @studio.requests[index].notice = notice }
+}
+
+fn History.take_place(edit self) {
+  (index, request, caller) =
+    @any_request(it => it.choices.any(class => @studio.can_take(it, class))) else return
+  class = request.choices[
+    index_below(request.choices.size, i => @studio.can_take(request, request.choices[i]))
+  ]
+  is_allowed = request.member == caller.name and @studio.can_take(request, class)
+  call = Server.requests.take_place(Seen.of(@holding(request)), Seen.of(@label(class)))
+  expect is_accepted(() => @members[Int(caller)].send(call)) == is_allowed
+  if is_allowed { @studio.requests[index].place = class }
+}
+
 // This may shrink it, add places, or move it to an earlier or a later day.
 fn History.edit_class(edit self) {
   class = @any_class()
   was = copy @studio.classes[class]
-  edited = PlainClass { day: @studio.today + Sim.below(5), places: sim.one_of([1, 1, 2, 3]) }
+  edited = PlainClass { day: @any_day(), places: sim.one_of([1, 1, 2, 3]) }
   is_allowed = @studio.is_upcoming(class) and @studio.roster(class).size <= edited.places
   call =
     Server.classes.update(@class_ids[class], Edit.of(details(class, was), details(class, edited)))
@@ -147,7 +184,7 @@ fn History.remove_class(edit self) {
 }
 
 fn History.publish(edit self) {
-  added = PlainClass { day: @studio.today + Sim.below(5), places: 1 }
+  added = PlainClass { day: @any_day(), places: 1 }
   @class_ids.push(published(@staff, details(@class_ids.size, added)).id)
   @studio.classes.push(added)
 }
@@ -177,12 +214,16 @@ fn index_below(count: Int, is_likely: fn(Int) -> Bool) -> Int {
   if likely.is_empty() or is_rare() { Sim.below(count) } else { sim.one_of(likely) }
 }
 
+fn any_notice() -> NoticeHours { NoticeHours.of(sim.one_of([0, 0, 2, 12, 24, 24])) else never }
+
+fn History.any_day(self) -> Int { @studio.first_day() + sim.one_of([0, 0, 0, 1, 1, 2, 3, 4]) }
+
 fn History.any_class(self) -> Int { index_below(@class_ids.size, it => @studio.is_upcoming(it)) }
 
 // Returns a request's index, the request, and who will try to change it.
-fn History.any_request(self) -> (Int, PlainRequest, Member)? {
+fn History.any_request(self, is_likely: fn(PlainRequest) -> Bool) -> (Int, PlainRequest, Member)? {
   if @studio.requests.is_empty() { return none }
-  index = index_below(@studio.requests.size, i => @studio.is_open(@studio.requests[i]))
+  index = index_below(@studio.requests.size, i => is_likely(@studio.requests[i]))
   request = @studio.requests[index]
   caller = if is_rare() { sim.one_of(Member.all) } else { try Member.from_name(request.member) }
   if @is_disabled(caller) { return none }
@@ -214,6 +255,7 @@ fn History.compare_requests(self, member: Member) {
     listed = if @studio.is_open(request) { mine.open } else { mine.past }
     shown = listed.first_where(it => it.holding == @holding(request))
     kept = request.choices.filter(class => not @studio.classes[class].is_removed)
+    expect shown?.notice_hours == NoticeHours.of(request.notice)
     expect shown?.choices.map(it => (copy it.label, it.standing))
       == kept.map(class => (@label(class), @standing(request, class)))
   }
@@ -225,11 +267,27 @@ fn History.compare_roster(self, class: Int) {
     == @studio.roster(class).map(it => (copy it.member, @holding(it).place))
   expect roster.waiting.map(it => (copy it.name, copy it.place))
     == @studio.line(class).map(it => (copy it.member, @holding(it).place))
+  expect roster.too_late.map(it => copy it.request_id)
+    == @studio.too_late(class).map(it => copy it.id)
   expect (roster.listing.taken, roster.listing.waiting) == (roster.placed.size, roster.waiting.size)
+}
+
+// Only the latest updates are listed, so this collects them as they come.
+fn History.compare_offers(edit self) {
+  for member in Member.all.filter(it => not @is_disabled(it)) {
+    for update in @members[Int(member)].send(Server.updates.mine()) {
+      if update.kind is :open_place { @offers_seen[update.id] = (member.name, update.headline) }
+    }
+  }
+
+  due = @studio.offers.map(((member, class)) => (copy member, "A place is open in Class {class}"))
+  expect @offers_seen.values().sorted() == due.sorted()
 }
 
 fn History.standing(self, request: PlainRequest, class: Int) -> Standing {
   if request.place == class { return :held }
+  if @studio.can_take(request, class) { return :offered }
+  if @studio.too_late(class).has(request) { return :too_late }
   line = @studio.line(class)
   if line.find(request) is some(ahead) {
     return :waiting(Turn { position: ahead + 1, list_size: line.size })

@@ -2,21 +2,27 @@
 // and NOTES.md, and shares no code with the server. It has no lists and no chains: after each
 // change, the earliest request that can better itself does so, until none can.
 
-// A class is known by its index in `Studio.classes`. It starts on the evening of its day.
+// A class is known by its index in `Studio.classes`. It starts at 18:00 on its day.
 pub data PlainClass { day: Int, places: Int, is_removed: Bool = false }
 
-pub data PlainRequest { id: Text, member: Text, choices: List<Int>, place: Int? = none }
+pub data PlainRequest { id: Text, member: Text, choices: List<Int>, notice: Int, place: Int? = none, told_of: List<Int> = [] }
 
-// The requests are in the order that they were made.
+// The requests are in the order that they were made. `hour` counts from the first day's midnight.
 pub data Studio {
-  today: Int = 0,
+  hour: Int = 9,
   classes: List<PlainClass> = [],
   requests: List<PlainRequest> = [],
   disabled: List<Text> = [],
+  offers: List<(Text, Int)> = [],  // Each member and class for which an update has been sent.
 }
 
+// The first day on which a class could still be held.
+pub fn Studio.first_day(self) -> Int { (@hour + 6) / 24 }
+
+fn Studio.hours_until(self, class: Int) -> Int { 24 * @classes[class].day + 18 - @hour }
+
 pub fn Studio.is_upcoming(self, class: Int) -> Bool {
-  not @classes[class].is_removed and @today <= @classes[class].day
+  not @classes[class].is_removed and @hours_until(class) > 0
 }
 
 pub fn Studio.is_open(self, request: PlainRequest) -> Bool {
@@ -34,9 +40,26 @@ pub fn Studio.roster(self, class: Int) -> List<PlainRequest> {
   @requests.filter(it => it.place == class)
 }
 
-pub fn Studio.line(self, class: Int) -> List<PlainRequest> {
+fn Studio.hopefuls(self, class: Int) -> List<PlainRequest> {
   active = @requests.filter(it => @is_open(it) and not @disabled.has(it.member))
   active.filter(it => @is_upcoming(class) and it.ranks_above_place(class))
+}
+
+pub fn Studio.too_late(self, class: Int) -> List<PlainRequest> {
+  @hopefuls(class).filter(it => {
+    @hours_until(class) <= it.notice or (it.place is some(held) and @hours_until(held) <= it.notice)
+  })
+}
+
+pub fn Studio.line(self, class: Int) -> List<PlainRequest> {
+  late = @too_late(class)
+  @hopefuls(class).filter(it => not late.has(it))
+}
+
+pub fn Studio.has_room(self, class: Int) -> Bool { @roster(class).size < @classes[class].places }
+
+pub fn Studio.can_take(self, request: PlainRequest, class: Int) -> Bool {
+  @has_room(class) and @too_late(class).has(request) and @line(class).is_empty()
 }
 
 pub fn Studio.may_ask(self, member: Str, choices: [Int]) -> Bool {
@@ -44,7 +67,7 @@ pub fn Studio.may_ask(self, member: Str, choices: [Int]) -> Bool {
   choices.all(class => {
     choices.count(other => other == class) == 1
       and @is_upcoming(class)
-      and not (@roster(class) + @line(class)).any(it => it.member == member)
+      and not (@roster(class) + @hopefuls(class)).any(it => it.member == member)
   })
 }
 
@@ -70,10 +93,16 @@ pub fn Studio.settle(edit self) {
   while @requests.find_where(it => @better_place(it) is not none) is some(earliest) {
     @requests[earliest].place = @better_place(@requests[earliest])
   }
+
+  for index in 0..@requests.size {
+    request = copy @requests[index]
+    for class in request.choices.filter(it => @can_take(request, it) and not request.told_of.has(it)) {
+      @requests[index].told_of.push(class)
+      @offers.push((request.member, class))
+    }
+  }
 }
 
 fn Studio.better_place(self, request: PlainRequest) -> Int? {
-  request.choices.first_where(class => {
-    @roster(class).size < @classes[class].places and @line(class).has(request)
-  })
+  request.choices.first_where(class => @has_room(class) and @line(class).has(request))
 }
