@@ -1,9 +1,17 @@
 // The timetable, which is the same for every member.
 import server/backend { Now, User }
-import ./class { Class, Details, Label }
+import ../share/notice_period { NoticeHours, notice_periods }
+import ./class { Class, Details, Label, is_short_notice }
 import ./state { State }
 
-pub data Listing { label: Label, details: Details, taken: Int, waiting: Int }
+// A request whose notice period is over `longest_notice` would be too late for the class.
+pub data Listing {
+  label: Label,
+  details: Details,
+  taken: Int,
+  waiting: Int,
+  longest_notice: NoticeHours,
+}
 
 pub spec fn has_true_totals(shown: Listing, db: State, now: Moment) -> Bool {
   id = shown.label.id
@@ -20,6 +28,9 @@ pub fn listing(db: State, id: Str, saved: Class, now: Moment) -> Listing {
     details: saved.details,
     taken: db.places_taken(id),
     waiting: if now < saved.starts { db.waiting_list(id, now).size } else { 0 },
+    longest_notice: notice_periods.last_where(
+      hours => not is_short_notice(saved.starts, hours, now)
+    ) else 0,
   }
 }
 

@@ -1,8 +1,9 @@
-import test_tabs { BrowserTab, css }
+import test_tabs { BrowserTab, css, open_blank_tab }
 import server/scenarios { anonymous, becomes_true, wait }
 import ./account { joined, sign_in_by_form, signed_in }
 import ./classes { change, details_of, published, three_classes }
 import ./main { play }
+import ./notice_periods { on_tuesday }
 import ./requests { ask, asker, book_weeks, cancel, standings, too_many }
 
 with scenarios
@@ -99,6 +100,88 @@ test "a member ranks three classes, and gets what the tray forecast" with test_t
     tab.click("Send request")
     expect tab.has_text(css(".toast"), "You have a place in {barre_name}.")
     expect standings(cy) == ["Yoga 2/2", "Barre held", "Spin not needed"]
+  })
+}
+
+test "the tray starts at 2 hours, and keeps another notice period until it's sent" with test_tabs {
+  play(() => {
+    (_, ann) = (three_classes(), joined("ann"))
+    tab = ann.open_tab("/")
+    tab.click("Choose {yoga_name}")
+    expect read_all(tab, ".tray option") == ["None", "2 hours", "12 hours", "24 hours"]
+    tab.type("Notice period", "None")
+    tab.click("Choose {barre_name}")
+    tab.reload()
+    tab.click("Send request")
+    tab.click("Timetable")
+    tab.click("Choose {spin_name}")
+    tab.click("Send request")
+    expect ann.send(Server.requests.mine()).open.map(it => it.notice_hours) == [0, 2]
+  })
+}
+
+test "the tray promises no position in a full class that it would be too late for" with test_tabs {
+  play(() => {
+    (yoga, _, _) = three_classes()
+    asker("ann", [yoga])
+    on_tuesday("15:59")
+    tab = joined("bo").open_tab("/")
+    tab.click("Choose {yoga_name}")
+    expect read_all(tab, ".forecast") == ["You'd be 1st on the list"]
+    wait(65s)
+    expect read_all(tab, ".forecast") == ["Full · Too late to move you"]
+    tab.type("Notice period", "None")
+    expect read_all(tab, ".forecast") == ["You'd be 1st on the list"]
+
+    tab.type("Notice period", "12 hours")
+    tab.click("Send request")
+    expect tab.has_text(css(".toast"), "It's too late to move you.")
+    tab.click("Timetable")
+    expect read_all(tab, ".day .badge") == ["Too late to move you"]
+    expect read_all(tab, ".day button") == ["Choose", "Choose"]
+  })
+}
+
+test "the tray goes by the class that would be held too, and says when a backup is full"
+    with test_tabs {
+  play(() => {
+    (_, spin, barre) = three_classes()
+    _ = (asker("ann", [spin]), asker("cy", [barre]))
+    on_tuesday("17:00")
+    tab = joined("bo").open_tab("/")
+    for name in [spin_name, yoga_name, barre_name] { tab.click("Choose {name}") }
+    expect read_all(tab, ".forecast")
+      == ["Full · Too late to move you", "Yours right away", "Full · Only if those above fill up"]
+  })
+}
+
+pub const long_title = "Restorative Yoga and Guided Meditation for Absolute Beginner"
+
+pub fn phone_of(name: Str) -> BrowserTab {
+  tab = open_blank_tab(browser: "phone")
+  tab.add_touch_screen()
+  tab.resize(390, 800)
+  tab.visit("/")
+  sign_in_by_form(tab, name, "a-password")
+  tab
+}
+
+test "on a phone, a full tray covers a third of the screen at most" with test_tabs {
+  play(() => {
+    (admin, ann) = (signed_in("admin"), joined("ann"))
+    for day in ["2027-03-01", "2027-03-03", "2027-03-04"] {
+      label = published(admin, details_of(long_title, day: day, at: "10:30"))
+      if day != "2027-03-03" { ask(ann, [label]) }
+    }
+
+    _ = joined("bo")
+    tab = phone_of("bo")
+    for day in ["Mon, Mar 1", "Wed, Mar 3", "Thu, Mar 4"] {
+      tab.click("Choose {long_title} ({day}, 10:30 AM)")
+    }
+
+    expect tab.bounding_box(css(".tray")).height <= 800.0 / 3.0
+    expect not tab.overflows_horizontally(css(".tray"))
   })
 }
 

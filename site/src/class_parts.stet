@@ -1,5 +1,6 @@
 // The pieces that describe a class, on several screens.
 import icons { Icon }
+import ../../share/notice_period { notice_periods }
 import ../../src/requests { Standing }
 import ../../src/timetable { Listing }
 import ./words
@@ -34,6 +35,12 @@ pub view StandingBadge(standing: Standing) {
     :too_late | :offered => <span class="badge">"Too late to move you"</span>
     :missed => <span class="badge">"No place came in time"</span>
     :not_needed => <span class="badge">"Not needed"</span>
+  }
+}
+
+pub view NoticeOptions() {
+  for hours in notice_periods {
+    <option value="{hours}">if hours == 0 { "None" } else { "{hours} hours" }</option>
   }
 }
 

@@ -75,7 +75,7 @@ data ClassRow {
 ClassRow is fields.Fields
 
 fn row_for(listing: Listing) -> ClassRow {
-  Listing { label, details, taken, waiting } = listing
+  Listing { label, details, taken, waiting, longest_notice: _ } = listing
   ClassRow {
     id: label.id,
     order: "{label.day} {label.time}",

@@ -4,22 +4,26 @@ import icons { Icon }
 import router
 import extra/sortable { Sortable }
 import widgets/toasts
+import ../../share/notice_period { NoticeHours }
 import ../../src/requests
 import ../../src/timetable { Listing }
+import ./class_parts { NoticeOptions }
 import ./words
 
 // `on.change` is given the ids of the classes that are now ranked.
-pub view RankingTray(ranked: List<Listing>, on.change: List<Text>) {
+pub view RankingTray(ranked: List<Listing>, notice_hours: NoticeHours, on.change: List<Text>, on.pick_notice: NoticeHours, on.sent) {
   live ids = ranked.map(it => copy it.label.id)
   live decision = calls.deciding_on(ranked.map(it => copy it.label))
 
   action send() {
     skip if running
 
-    holding = await Server.requests.make(@decision.seen)
-    await on.change([])
+    is_all_too_late = ranked.all(it => is_too_soon(it, notice_hours))
+    holding = await Server.requests.make(@decision.seen, notice_hours)
+    await on.sent()
     match holding.place {
       some(place) => toasts.show("You have a place in {words.full_name(place)}.", kind: :success)
+      none if is_all_too_late => toasts.show("It's too late to move you. We'll tell you if you can take a place.")
       none => toasts.show("You're on the waiting list.")
     }
 
@@ -51,7 +55,7 @@ pub view RankingTray(ranked: List<Listing>, on.change: List<Text>) {
             <div>
               <strong>{listing.label.title}</strong>
               <small class="muted">{words.when(listing.label)}</small>
-              <Forecast listing={listing} above={ranked[..rank]}/>
+              <Forecast listing={listing} above={ranked[..rank]} below={ranked[rank + 1..]} notice_hours={notice_hours}/>
             </div>
             <button
               class="ghost icon small"
@@ -63,17 +67,34 @@ pub view RankingTray(ranked: List<Listing>, on.change: List<Text>) {
           </div>
         }
       </Sortable>
-      <button class="primary" on.click={send()}>"Send request"</button>
+      <div class="sending">
+        <label>
+          "Notice period"
+          <select value={notice_hours} on.change={on.pick_notice(value)}><NoticeOptions/></select>
+        </label>
+        <small class="muted hint">"We won't move you into or out of a class this close to its start."</small>
+        <button class="primary" on.click={send()}>"Send request"</button>
+      </div>
     }
   </aside>
 }
 
 // What would become of one choice if the request were sent now.
-view Forecast(listing: Listing, above: [Listing]) {
-  if above.any(has_room) {
+view Forecast(listing: Listing, above: [Listing], below: [Listing], notice_hours: NoticeHours) {
+  live is_backup = above.any(has_room)
+
+  // While it waits for this class, the request would hold the next one that has room.
+  live is_too_late = is_too_soon(listing, notice_hours)
+    or (below.first_where(has_room) is some(held) and is_too_soon(held, notice_hours))
+
+  if has_room(listing) and @is_backup {
     <small class="forecast muted">"Only if those above fill up"</small>
   } else if has_room(listing) {
     <small class="forecast success">"Yours right away"</small>
+  } else if @is_too_late {
+    <small class="forecast danger">"Full · Too late to move you"</small>
+  } else if @is_backup {
+    <small class="forecast muted">"Full · Only if those above fill up"</small>
   } else {
     <small class="forecast warning">
       "You'd be {words.ordinal(listing.waiting + 1)} on the list"
@@ -82,6 +103,8 @@ view Forecast(listing: Listing, above: [Listing]) {
 }
 
 fn has_room(listing: Listing) -> Bool { listing.taken < listing.details.places }
+
+fn is_too_soon(listing: Listing, notice_hours: NoticeHours) -> Bool { listing.longest_notice < notice_hours }
 
 view HowItWorks() {
   <ol class="muted">

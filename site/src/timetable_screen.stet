@@ -4,6 +4,7 @@ import locale
 import storage
 import time
 import ../../share/choices { max_choices }
+import ../../share/notice_period { NoticeHours }
 import ../../src/class { Label }
 import ../../src/requests { OwnRequest, Standing }
 import ../../src/timetable { Listing }
@@ -13,8 +14,8 @@ import ./ranking_tray { RankingTray }
 import ./week_tabs { WeekTabs }
 import ./words
 
-// The classes that have been chosen in this tab, until they're sent.
-data Picked { ids: List<Text> = [] }
+// The classes and the notice period that have been chosen in this tab, until they're sent.
+data Picked { ids: List<Text> = [], notice_hours: NoticeHours = 2 }
 
 Picked is Json
 
@@ -58,7 +59,7 @@ view TimetableScreen(edit week: time.Date? = none) at "/" in Shell {
                     <ChooseButton
                       label={listing.label}
                       ranked_ids={@ranked_ids}
-                      on.change={@picked.set(Picked { ids: value })}
+                      on.change={@picked.set(Picked { ..@picked.value, ids: value })}
                     />
                   }
                 </ClassRow>
@@ -67,7 +68,13 @@ view TimetableScreen(edit week: time.Date? = none) at "/" in Shell {
           }
         </WeekTabs>
       </div>
-      <RankingTray ranked={@ranked} on.change={@picked.set(Picked { ids: value })}/>
+      <RankingTray
+        ranked={@ranked}
+        notice_hours={@picked.value.notice_hours}
+        on.change={@picked.set(Picked { ..@picked.value, ids: value })}
+        on.pick_notice={@picked.set(Picked { ..@picked.value, notice_hours: value })}
+        on.sent={@picked.set(Picked {})}
+      />
     </div>
   } else {
     <p class="empty">"There are no classes coming up."</p>
