@@ -2,7 +2,9 @@ import test_tabs { css }
 import server/scenarios { becomes_true, wait }
 import ./account { joined }
 import ./classes { three_classes }
+import ./late_places { just_taken }
 import ./main { play }
+import ./notice_periods { ann_bo_and_di, on_tuesday }
 import ./requests { ask, asker, cancel, chain_of_four, standings }
 import ./timetable { barre_name, read_all, spin_name, yoga_name }
 
@@ -103,5 +105,60 @@ test "a past request shows the class that it missed, even once that's asked for 
     expect read_all(tab, ".request .badge") == ["1st of 1 waiting"]
     expect read_all(tab, ".past span")
       == ["You had a place in {yoga_name}.", "No place came in time for Spin."]
+  })
+}
+
+test "a member watches it become too late, and shortens their notice period" {
+  play(() => {
+    (yoga, spin, _) = three_classes()
+    (_, bo, _) = ann_bo_and_di(yoga, spin)
+    on_tuesday("15:59")
+    tab = bo.open_tab("/requests")
+    expect read_all(tab, ".request .badge") == ["1st of 1 waiting", "Your place"]
+    expect tab.value("Notice period") == "2" and not tab.is_visible("Save")
+
+    wait(65s)
+    expect read_all(tab, ".request .badge") == ["Too late to move you", "Your place"]
+    expect read_all(tab, ".standing button") == ["Leave list", "Give up"]
+    tab.type("Notice period", "None")
+    expect standings(bo)[0] == "Yoga too late"
+    tab.click("Save")
+    expect read_all(tab, ".request .badge") == ["1st of 1 waiting", "Your place"]
+    expect tab.value("Notice period") == "0" and not tab.is_visible("Save")
+  })
+}
+
+test "a member takes a late place, from their requests or from the timetable" {
+  play(() => {
+    (yoga, spin, _) = three_classes()
+    (ann, bo, di) = ann_bo_and_di(yoga, spin)
+    on_tuesday("17:00")
+    address = each("/requests", "/")
+    tab = bo.open_tab(address)
+    expect not tab.is_visible("Take this place")
+    cancel(ann)
+    wait(5s)
+    expect tab.is_visible("Instead of Spin") == (address == "/")
+    tab.click("Take this place in {yoga_name}")
+    expect standings(bo) == ["Yoga held", "Spin not needed"] and standings(di) == ["Spin held"]
+    expect not tab.is_visible("Take this place")
+  })
+}
+
+test "a member who is too slow to take a place is told, though the button has gone by then" {
+  play(() => {
+    (yoga, _, _) = three_classes()
+    (ann, bo, ed) = (asker("ann", [yoga]), asker("bo", [yoga], hours: 2), joined("ed"))
+    on_tuesday("17:00")
+    cancel(ann)
+    tab = bo.open_tab("/requests")
+    expect read_all(tab, ".request hgroup p")
+      == ["It's too late to move you, so you'll have to take an open place yourself."]
+    expect read_all(tab, ".new strong") == ["A place is open in Yoga"]
+    tab.set_network(:late_request(5s), only: "/_calls/requests/take_place")
+    tab.click("Take this place in {yoga_name}")
+    ask(ed, [yoga])
+    wait(6s)
+    expect tab.is_visible(just_taken) and not tab.is_visible("Take this place")
   })
 }

@@ -1,7 +1,9 @@
 // The pieces that describe a class, on several screens.
+import calls
 import icons { Icon }
 import ../../share/notice_period { notice_periods }
-import ../../src/requests { Standing }
+import ../../src/class { Label }
+import ../../src/requests { Holding, Standing }
 import ../../src/timetable { Listing }
 import ./words
 
@@ -36,6 +38,19 @@ pub view StandingBadge(standing: Standing) {
     :missed => <span class="badge">"No place came in time"</span>
     :not_needed => <span class="badge">"Not needed"</span>
   }
+}
+
+pub view TakeButton(holding: Holding, label: Label) {
+  live held = calls.deciding_on(holding)
+  live wanted = calls.deciding_on(label)
+
+  <button
+    class="primary small"
+    aria-label="Take this place in {words.full_name(label)}"
+    on.click={await Server.requests.take_place(@held.seen, @wanted.seen)}
+  >
+    "Take this place"
+  </button>
 }
 
 pub view NoticeOptions() {

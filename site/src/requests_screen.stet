@@ -2,9 +2,10 @@
 import calls
 import locale
 import widgets/dialog
+import ../../share/notice_period { NoticeHours }
 import ../../src/class { Label }
 import ../../src/requests { Choice, OwnRequest }
-import ./class_parts { StaffNote, StandingBadge }
+import ./class_parts { NoticeOptions, StaffNote, StandingBadge, TakeButton }
 import ./layout { Shell }
 import ./updates_panel { UpdatesPanel }
 import ./words
@@ -37,6 +38,7 @@ view RequestsScreen() at "/requests" in Shell {
 view RequestCard(request: OwnRequest) {
   live decision = calls.deciding_on(request.holding)
   live is_waiting = request.choices.any(it => it.standing is :waiting(_))
+  live has_a_turn = request.choices.any(has_turn)
 
   fn withdraw() {
     loss = match request.holding.place {
@@ -70,14 +72,19 @@ view RequestCard(request: OwnRequest) {
         <p>{words.when(place)}</p>
       } else {
         <h2>"No place yet"</h2>
-        <p>"You'll be given one as soon as your turn comes."</p>
+        if @is_waiting {
+          <p>"You'll be given one as soon as your turn comes."</p>
+        } else {
+          <p>"It's too late to move you, so you'll have to take an open place yourself."</p>
+        }
       }
     </hgroup>
     <ol>
       for choice in request.choices {
         name = words.full_name(choice.label)
         <ChoiceRow choice={choice}>
-          if choice.standing is :waiting(_) and request.choices.size > 1 {
+          if choice.standing is :offered { <TakeButton holding={request.holding} label={choice.label}/> }
+          if has_turn(choice) and request.choices.size > 1 {
             <button
               class="link"
               aria-label="Leave list for {name}"
@@ -85,7 +92,7 @@ view RequestCard(request: OwnRequest) {
             >
               "Leave list"
             </button>
-          } else if choice.standing is :held and @is_waiting {
+          } else if choice.standing is :held and @has_a_turn {
             <button
               class="link"
               aria-label="Give up {name}"
@@ -97,6 +104,7 @@ view RequestCard(request: OwnRequest) {
         </ChoiceRow>
       }
     </ol>
+    <NoticeForm request_id={request.holding.request_id} saved={request.notice_hours} key={request.notice_hours}/>
     <footer class="row">
       <small class="muted">"Requested {locale.date_time(request.made_at)}"</small>
       <button
@@ -108,6 +116,20 @@ view RequestCard(request: OwnRequest) {
       </button>
     </footer>
   </article>
+}
+
+fn has_turn(choice: Choice) -> Bool { choice.standing is :waiting(_) | :too_late | :offered }
+
+// A shorter one can move its member at once, so picking one doesn't save it.
+view NoticeForm(request_id: Text, saved: NoticeHours) {
+  var hours = saved
+
+  <div class="row notice">
+    <label>"Notice period" <select value={edit @hours}><NoticeOptions/></select></label>
+    if @hours != saved {
+      <button class="small" on.click={await Server.requests.set_notice(request_id, @hours)}>"Save"</button>
+    }
+  </div>
 }
 
 view ChoiceRow(choice: Choice, children: view()) {

@@ -6,9 +6,9 @@ import time
 import ../../share/choices { max_choices }
 import ../../share/notice_period { NoticeHours }
 import ../../src/class { Label }
-import ../../src/requests { OwnRequest, Standing }
+import ../../src/requests { Holding, OwnRequest, Standing }
 import ../../src/timetable { Listing }
-import ./class_parts { Availability, StaffNote, StandingBadge }
+import ./class_parts { Availability, StaffNote, StandingBadge, TakeButton }
 import ./layout { Shell }
 import ./ranking_tray { RankingTray }
 import ./week_tabs { WeekTabs }
@@ -53,8 +53,12 @@ view TimetableScreen(edit week: time.Date? = none) at "/" in Shell {
             <ul class="day">
               for listing in @shown if listing.label.day == day key listing.label.id {
                 <ClassRow listing={listing} is_chosen={@ranked_ids.has(listing.label.id)}>
-                  if @standings.get(listing.label.id) is some(standing) {
+                  if @standings.get(listing.label.id) is some((holding, standing)) {
                     <StandingBadge standing={standing}/>
+                    if standing is :offered {
+                      <TakeButton holding={holding} label={listing.label}/>
+                      if holding.place is some(held) { <small class="muted">"Instead of {held.title}"</small> }
+                    }
                   } else {
                     <ChooseButton
                       label={listing.label}
@@ -124,8 +128,14 @@ fn distinct(days: [time.Date]) -> List<time.Date> {
 }
 
 // Has only the classes that the member holds or has a turn for, since they may ask for any other.
-fn standings_by_class(open: [OwnRequest]) -> Map<Text, Standing> {
-  choices =
-    open.flat_map(it => copy it.choices).filter(it => it.standing is not :missed | :not_needed)
-  Map.of(choices, choice => (choice.label.id, choice.standing))
+fn standings_by_class(open: [OwnRequest]) -> Map<Text, (Holding, Standing)> {
+  var standings = Map<Text, (Holding, Standing)>()
+  for request in open {
+    for choice in request.choices {
+      if choice.standing is :missed | :not_needed { continue }
+      standings[choice.label.id] = (request.holding, choice.standing)
+    }
+  }
+
+  standings
 }
