@@ -36,6 +36,26 @@ fieldset[name=code] { display: contents }
 .row-link { font-weight: 600; color: var(--primary-text) }
 .person { display: inline-flex; align-items: center; gap: 0.6rem; vertical-align: middle }
 
+/* On a phone, a person on a roster takes two lines at most, so what doesn't fit is cut short. */
+@media (width < 40rem) {
+  .roster tr:has(.who) {
+    display: grid; grid-template: "turn who choice" "turn elsewhere elsewhere" / auto minmax(0, 1fr) auto;
+    gap: 0; align-items: baseline; height: auto; padding-block: 0.4rem;
+  }
+  .roster :is(.turn, .who, .choice, .wrap) { display: flex; align-items: baseline; gap: 0.35rem; min-width: 0; width: 100%; margin: 0; padding-block: 0; white-space: nowrap }
+  .roster :is(.choice, .wrap)::before { flex: none; margin: 0; font-size: inherit }
+  .roster .who::before, .roster .wrap:has(.elsewhere:empty)::before { display: none }
+  .roster .turn { grid-area: turn; padding-inline-end: 0.75rem }
+  .roster .who { grid-area: who; font-weight: 600 }
+  .roster .choice { grid-area: choice; padding-inline-start: 0.5rem }
+  .roster .wrap { grid-area: elsewhere }
+  .roster :is(.choice, .wrap) { font-size: 0.85em; color: var(--muted-foreground) }
+  .roster .person { min-width: 0 }
+  .roster .person > :first-child { display: none }
+  .roster :is(.name, .elsewhere) { overflow: hidden; text-overflow: ellipsis }
+  .roster .badge { flex: none }
+}
+
 @media print {
   .screen-only { display: none }
 }

@@ -1,4 +1,4 @@
-import test_tabs
+import test_tabs { css }
 import server/scenarios { becomes_true, move_clock, wait }
 import ./account { signed_in }
 import ./classes { details_of, published, three_classes }
@@ -6,7 +6,7 @@ import ./main { play }
 import ./notice_periods { on_tuesday }
 import ./people { disable, enable }
 import ./requests { asker, cancel }
-import ./timetable { barre_name, read_all, spin_name }
+import ./timetable { barre_name, long_title, phone_of, read_all, spin_name }
 
 with scenarios
 
@@ -77,6 +77,26 @@ test "a roster lists those who are too late apart, with the earliest first" with
     expect read_all(tab, "#too-late .name") == ["ed", "bo"]
     expect read_all(tab, "#too-late td:nth-child(3)") == ["Nothing", spin_name]
     expect admin.send(Server.rosters.of_class(spin.id)).placed[0].awaited.is_empty()
+  })
+}
+
+test "on a phone, each person on a roster takes two lines at most" with test_tabs {
+  play(() => {
+    ((yoga, spin, barre), admin) = (three_classes(), signed_in("admin"))
+    (long, boxing) =
+      (published(admin, details_of(long_title)), published(admin, details_of("Boxing", places: 2)))
+    long_name = "wilhelmina-featherstonehaugh-cholmondeley-the-third"
+    _ = (asker("ann", [long]), asker("bo", [yoga]), asker(long_name, [long, yoga, boxing]))
+    _ = (asker("cy", [boxing]), asker("di", [boxing, spin]), asker("ed", [boxing]))
+    asker("flo", [yoga, boxing, barre], hours: 24)
+    disable(admin, "cy")
+    on_tuesday("09:00")
+
+    tab = phone_of("admin")
+    tab.visit("/classes/{boxing.id}")
+    line = tab.bounding_box(css("#too-late .name")).height
+    rows = tab.bounding_boxes(css("tr:has(.name)"))
+    expect rows.size == 5 and rows.all(it => it.height < 3.0 * line and it.x + it.width <= 390.0)
   })
 }
 

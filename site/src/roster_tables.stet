@@ -31,7 +31,7 @@ pub view PlacedTable(entries: List<Entry>) {
 pub view WaitingTable(entries: List<Entry>) {
   <PeopleTable
     rows={rows_for(entries, place_held)}
-    columns={[data_table.column("turn", "Turn", width: 80)] + person_columns("Would give up")}
+    columns={[data_table.column("turn", "Turn", width: 80, cell_class: "turn")] + person_columns("Would give up")}
     sort="turn"
     label="Waiting list"
     empty="Nobody is waiting."
@@ -65,8 +65,8 @@ fn rows_for(entries: [Entry], elsewhere: fn(Entry) -> Text) -> List<PersonRow> {
 
 fn person_columns(elsewhere: Str) -> List<data_table.Column> {
   [
-    data_table.column("name", "Name"),
-    data_table.column("choice", "Their choice"),
+    data_table.column("name", "Name", cell_class: "who"),
+    data_table.column("choice", "Their choice", cell_class: "choice"),
     data_table.column("elsewhere", elsewhere, cell_class: "wrap"),
     data_table.column("made_at", "Requested", cell_class: "wide-only"),
   ]
@@ -82,13 +82,14 @@ view PeopleTable(
   live table =
     data_table.table(rows, row => copy row.id, columns, default_sort: sort, is_paged: false)
 
-  <data_table.Table table={@table} label={label} empty={empty}>
+  <data_table.Table table={@table} label={label} empty={empty} class="roster">
     view cell(row, field) {
       match field {
         "name" => <span class="person">
           <Avatar name={row.name}/><span class="name">{row.name}</span>
           if row.is_disabled { <span class="badge warning">"Disabled"</span> }
         </span>
+        "elsewhere" => <span class="elsewhere">{row.elsewhere}</span>
         "made_at" => "{locale.date_time(row.made_at)}"
         else => "{@table.cell_text(row, field)}"
       }
