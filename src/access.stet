@@ -113,7 +113,12 @@ pub fn State.requests_waiting_for(
 }
 
 // Those that are too late for it, from the earliest to the latest.
-pub fn State.requests_too_late_for(self, _: Staff, class_id: Str, now: Moment) -> List<(Text, Request)> {
+pub fn State.requests_too_late_for(
+  self,
+  _: Staff,
+  class_id: Str,
+  now: Moment,
+) -> List<(Text, Request)> {
   claim result.map(row => row.0) == @too_late_list(class_id, now)
 
   @requests.get_all(@too_late_list(class_id, now))

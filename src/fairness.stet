@@ -290,6 +290,35 @@ pub spec fn State.wastes_no_place_for(self, member_id: Text, now: Moment) -> Boo
   }
 }
 
+// Any class that has a place open while someone is waiting for it was like that already.
+pub spec fn wastes_no_new_place(before: State, after: State, now: Moment) -> Bool {
+  every class_id: Text {
+    if after.wastes_place(class_id, now) { before.wastes_place(class_id, now) }
+  }
+}
+
+// If the request has moved, neither the class that it left nor the one that it joined starts in its
+// notice period or less.
+spec fn had_notice(before: State, after: State, request_id: Text, now: Moment) -> Bool {
+  if before.requests.row(request_id) is some(previous)
+      and after.requests.row(request_id) is some(current)
+      and previous.place() != current.place() {
+    (if previous.place() is some(left) { after.starts_after(left, current.notice_hours, now) })
+      and if current.place() is some(joined) {
+        after.starts_after(joined, current.notice_hours, now)
+      }
+  }
+}
+
+pub spec fn all_had_notice(before: State, after: State, now: Moment) -> Bool {
+  every id: Text { had_notice(before, after, id, now) }
+}
+
+// The same, for every request but this one, whoever they belong to.
+pub spec fn others_had_notice(before: State, after: State, request_id: Text, now: Moment) -> Bool {
+  every id: Text { id == request_id or had_notice(before, after, id, now) }
+}
+
 // Nobody has joined or left a class that has started.
 pub spec fn moved_in_time(before: State, after: State, now: Moment) -> Bool {
   every id: Text {

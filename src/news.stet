@@ -25,7 +25,13 @@ pub type Cause = gave_up_place | took_late_place | shortened_notice | moved_late
 
 // All that followed from one person's action. If they enabled a member, `enabled` is that one's id.
 // There's no `cause` then, or if they added places, or if an older build logged it.
-pub data Chain { at: Moment, started_by: Text, moves: List<Move>, enabled: Text? = none, cause: Cause? = none }
+pub data Chain {
+  at: Moment,
+  started_by: Text,
+  moves: List<Move>,
+  enabled: Text? = none,
+  cause: Cause? = none,
+}
 
 fn State.add_news(edit self, before: State, edit tx: saved_state.Tx) {
   claim identical(self, State { ..old self, notices: @notices, chains: @chains, offered: @offered })
@@ -33,7 +39,8 @@ fn State.add_news(edit self, before: State, edit tx: saved_state.Tx) {
   enabled = member_enabled_between(before, self)
 
   // Whoever set the chain off comes first, even if an earlier request got the place that they left.
-  caused = moves_between(before, self, tx.now).sorted_by(((move, cause)) => cause is none and enabled != move.member_id)
+  caused = moves_between(before, self, tx.now)
+    .sorted_by(((move, cause)) => cause is none and enabled != move.member_id)
   moves = caused.map(((move, _)) => copy move)
   if moves.any(move => move.to is not none) {
     chain = Chain { at: tx.now, started_by: tx.user_id, moves, enabled, cause: caused[0].1 }
@@ -77,7 +84,9 @@ fn moves_between(before: State, after: State, now: Moment) -> List<(Move, Cause?
     true
   })
 
-  moves.sorted_by(((id, _)) => copy id).map(((id, move)) => (copy move, cause_of_move(before, after, id, now)))
+  moves
+    .sorted_by(((id, _)) => copy id)
+    .map(((id, move)) => (copy move, cause_of_move(before, after, id, now)))
 }
 
 // Returns none if the request was only waiting, and its turn came.

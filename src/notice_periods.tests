@@ -1,6 +1,6 @@
 // Requests that are too late for a class. Yoga starts on Tuesday at 18:00.
 import calls { Seen }
-import server/scenarios { TestClient }
+import server/scenarios { TestClient, kill, start }
 import ./account { joined, signed_in }
 import ./class { Details, Label }
 import ./classes { details_of, published, set_clock, three_classes }
@@ -72,6 +72,20 @@ test "a notice period goes by elapsed time, even when the clocks change" {
     expect standings(bo) == ["Yoga 1/1"]
     set_clock("2027-03-13T14:00:00Z")
     expect standings(bo) == ["Yoga too late"]
+  })
+}
+
+test "a request that was made without a notice period is moved until its class starts" {
+  play(() => {
+    (yoga, spin, _) = three_classes()
+    (ann, bo) = (asker("ann", [yoga]), joined("bo"))
+    _ = bo.send(Server.requests.make(Seen.of([yoga, spin])))
+    kill()
+    start([])
+    expect bo.send(Server.requests.mine()).open[0].notice_hours == 0
+    on_tuesday("17:59")
+    cancel(ann)
+    expect standings(bo) == ["Yoga held", "Spin not needed"]
   })
 }
 

@@ -5,7 +5,14 @@
 // A class is known by its index in `Studio.classes`. It starts at 18:00 on its day.
 pub data PlainClass { day: Int, places: Int, is_removed: Bool = false }
 
-pub data PlainRequest { id: Text, member: Text, choices: List<Int>, notice: Int, place: Int? = none, told_of: List<Int> = [] }
+pub data PlainRequest {
+  id: Text,
+  member: Text,
+  choices: List<Int>,
+  notice: Int,
+  place: Int? = none,
+  told_of: List<Int> = [],
+}
 
 // The requests are in the order that they were made. `hour` counts from the first day's midnight.
 pub data Studio {
@@ -96,7 +103,9 @@ pub fn Studio.settle(edit self) {
 
   for index in 0..@requests.size {
     request = copy @requests[index]
-    for class in request.choices.filter(it => @can_take(request, it) and not request.told_of.has(it)) {
+    for class in request.choices.filter(
+      it => @can_take(request, it) and not request.told_of.has(it)
+    ) {
       @requests[index].told_of.push(class)
       @offers.push((request.member, class))
     }

@@ -201,7 +201,13 @@ export mutation drop_choice(
   db.drop_choice(tx, seen.value.request_id, class_id)
 }
 
-export mutation set_notice(_: User, edit db: State, edit tx: Tx, id: Text, notice_hours: NoticeHours) {
+export mutation set_notice(
+  _: User,
+  edit db: State,
+  edit tx: Tx,
+  id: Text,
+  notice_hours: NoticeHours,
+) {
   claim succeeds == (old db).may_change(tx.user_id, id, tx.now)
   claim if succeeds and (old db).saved_request(id) is some(saved) {
     state.stayed_or_moved_up(Request { ..saved, notice_hours }, db.saved_request(id))
@@ -214,11 +220,21 @@ export mutation set_notice(_: User, edit db: State, edit tx: Tx, id: Text, notic
 }
 
 // Takes both classes as the member saw them, since they give up one for the other.
-export mutation take_place(user: User, edit db: State, edit tx: Tx, seen: Seen<Holding>, wanted: Seen<Label>) {
+export mutation take_place(
+  user: User,
+  edit db: State,
+  edit tx: Tx,
+  seen: Seen<Holding>,
+  wanted: Seen<Label>,
+) {
   spec id = seen.value.request_id
-  spec is_current = is_up_to_date(seen.value, old db) and (old db).classes.row(wanted.value.id)?.label(wanted.value.id) == wanted.value
+  spec is_current = is_up_to_date(seen.value, old db)
+    and (old db).classes.row(wanted.value.id)?.label(wanted.value.id) == wanted.value
   claim if user.id == tx.user_id {
-    succeeds == (is_current and (old db).may_change(user.id, id, tx.now) and (old db).can_take(id, wanted.value.id, tx.now))
+    succeeds
+      == (is_current
+        and (old db).may_change(user.id, id, tx.now)
+        and (old db).can_take(id, wanted.value.id, tx.now))
   }
 
   claim if succeeds { state.took_or_bettered(old db, db, id, wanted.value.id) }

@@ -115,6 +115,23 @@ pub State is saved_state.Stored {
     )
     proved require kept_full
 
+    kept_filled = tx.keeps_rule(
+      "a request that's back in time isn't left waiting for an open place",
+      no_new_place_is_wasted(before, after, now),
+    )
+    proved require kept_filled
+
+    // That looks at the classes that a change is likely to affect, and this covers all of them.
+    if not tx.skips_proof {
+      proved require wastes_no_new_place(before, after, now)
+    }
+
+    kept_notice = tx.keeps_rule(
+      "nobody is moved within their notice period by someone else's action",
+      others_are_given_notice(before, after, user_id, now),
+    )
+    proved require kept_notice
+
     kept_usable = tx.keeps_rule(
       "a disabled member is never given a place",
       places_go_to_enabled_members(before, after),
@@ -269,6 +286,20 @@ fn nobody_is_passed_over(before: State, after: State, now: Moment) -> Bool {
   })
 }
 
+fn others_are_given_notice(before: State, after: State, user_id: Str, now: Moment) -> Bool {
+  after.requests.all_changes(before.requests, (_, old_request, new_request) => {
+    (some(previous), some(current)) = (old_request, new_request) else return true
+    previous.member_id == user_id
+      or previous.place() == current.place()
+      or (after.place_leaves_notice(previous, now) and after.place_leaves_notice(current, now))
+  })
+}
+
+fn State.place_leaves_notice(self, request: Request, now: Moment) -> Bool {
+  held = request.place() else return true
+  @classes.get(held) is some(class) and not is_short_notice(class.starts, request.notice_hours, now)
+}
+
 fn places_go_to_enabled_members(before: State, after: State) -> Bool {
   after.requests.all_changes(before.requests, (_, old_request, new_request) => {
     current = new_request else return true
@@ -307,6 +338,13 @@ fn requests_waste_no_place(before: State, after: State, now: Moment) -> Bool {
   })
 
   released_are_filled and awaited_are_full
+}
+
+fn no_new_place_is_wasted(before: State, after: State, now: Moment) -> Bool {
+  claim if wastes_no_new_place(before, after, now) { result }
+
+  classes_affected(before, after)
+    .all(id => after.is_settled(id, now) or not before.is_settled(id, now))
 }
 
 fn State.is_settled(self, class_id: Str, now: Moment) -> Bool {

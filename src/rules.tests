@@ -149,6 +149,46 @@ test "no place is left open while someone is waiting for it" {
   expect broken_rule("sam", db => db.classes.put("yoga", class_with(2))).contains(rule)
 }
 
+// Bo needs 2 hours' notice, and Cy isn't there.
+fn with_wary_bo() -> State {
+  var sample = sample_state()
+  sample.requests.remove("3")
+  _ = sample.requests.update("2", request => { request.notice_hours = 2 })
+  sample
+}
+
+test "nobody is moved into or out of a class within their notice period by someone else" {
+  var before = with_wary_bo()
+  before.classes.put(each("yoga", "spin"), class_with(1, starts: today + 2h))
+  expect broken_rule_from(before, "ann", today - 1ms, db => give_anns_place(edit db, "2")) == ""
+  expect broken_rule_from(before, "ann", today, db => give_anns_place(edit db, "2"))
+    .contains("within their notice period")
+  expect broken_rule_from(before, "ann", today, db => db.requests.remove("1")) == ""
+}
+
+fn drop_bos_notice(edit db: State) {
+  _ = db.requests.update("2", request => { request.notice_hours = 0 })
+}
+
+test "only its member changes a request's notice period" {
+  expect broken_rule_from(with_wary_bo(), "bo", today, db => drop_bos_notice(edit db)) == ""
+  expect broken_rule_from(with_wary_bo(), each("ann", "sam"), today, db => drop_bos_notice(edit db))
+    .contains("someone else's action")
+}
+
+test "a request that's back in time isn't left waiting for an open place" {
+  var before = with_wary_bo()
+  before.classes.put("spin", class_with(1, starts: today + 2h))
+  before.requests.remove("1")
+  rule = "back in time"
+  expect broken_rule_from(before, "bo", today, db => drop_bos_notice(edit db)).contains(rule)
+  expect broken_rule_from(before, "sam", today, db => db.classes.put("spin", class_with(1)))
+    .contains(rule)
+
+  placeless = Request { ..request_by("bo", ["yoga"]), notice_hours: 2 }
+  expect broken_rule_from(before, "bo", today, db => db.requests.put("2", placeless)).contains(rule)
+}
+
 test "a disabled member is never given a place, until enabling them has to give them one" {
   var before = sample_state()
   before.disable("bo")

@@ -11,6 +11,20 @@ test "a request whose class has started is passed over" {
   expect places(db) == ["spin", "yoga"]
 }
 
+test "a request that's saved as older builds saved them is moved at the last moment" {
+  var db = sample_state()
+  db.requests.put("2", Request {
+    member_id: "bo",
+    made_at: today,
+    choices: ["yoga", "spin"],
+    awaited_count: 1,
+  })
+
+  db.requests.remove("1")
+  db.fill_places(["yoga"], today + 24h - 1ms)
+  expect places(db) == ["yoga", ""]
+}
+
 test "a chain can run through hundreds of classes" {
   var db = State {}
   for i in 0..=500 { db.classes.insert("{i}", class_with(1)) }

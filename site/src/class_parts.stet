@@ -55,7 +55,9 @@ pub view TakeButton(holding: Holding, label: Label) {
 
 pub view NoticeOptions() {
   for hours in notice_periods {
-    <option value="{hours}">if hours == 0 { "None" } else { "{hours} hours" }</option>
+    <option value="{hours}">
+      if hours == 0 { "None" } else { "{hours} hours" }
+    </option>
   }
 }
 

@@ -41,7 +41,11 @@ fn what_set_off(story: Story) -> Text {
     some(:took_late_place) => "took a late place"
     some(:shortened_notice) => "shortened their notice period"
     some(:moved_later(label)) => "moved {label.title} later"
-    none => if story.steps.any(step => step.to is none) { "gave up a place" } else { "made more room" }
+    none => if story.steps.any(step => step.to is none) {
+      "gave up a place"
+    } else {
+      "made more room"
+    }
   }
 }
 

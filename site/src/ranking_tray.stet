@@ -11,7 +11,13 @@ import ./class_parts { NoticeOptions }
 import ./words
 
 // `on.change` is given the ids of the classes that are now ranked.
-pub view RankingTray(ranked: List<Listing>, notice_hours: NoticeHours, on.change: List<Text>, on.pick_notice: NoticeHours, on.sent) {
+pub view RankingTray(
+  ranked: List<Listing>,
+  notice_hours: NoticeHours,
+  on.change: List<Text>,
+  on.pick_notice: NoticeHours,
+  on.sent,
+) {
   live ids = ranked.map(it => copy it.label.id)
   live decision = calls.deciding_on(ranked.map(it => copy it.label))
 
@@ -23,7 +29,8 @@ pub view RankingTray(ranked: List<Listing>, notice_hours: NoticeHours, on.change
     await on.sent()
     match holding.place {
       some(place) => toasts.show("You have a place in {words.full_name(place)}.", kind: :success)
-      none if is_all_too_late => toasts.show("It's too late to move you. We'll tell you if you can take a place.")
+      none if is_all_too_late =>
+        toasts.show("It's too late to move you. We'll tell you if you can take a place.")
       none => toasts.show("You're on the waiting list.")
     }
 
@@ -55,7 +62,12 @@ pub view RankingTray(ranked: List<Listing>, notice_hours: NoticeHours, on.change
             <div>
               <strong>{listing.label.title}</strong>
               <small class="muted">{words.when(listing.label)}</small>
-              <Forecast listing={listing} above={ranked[..rank]} below={ranked[rank + 1..]} notice_hours={notice_hours}/>
+              <Forecast
+                listing={listing}
+                above={ranked[..rank]}
+                below={ranked[rank + 1..]}
+                notice_hours={notice_hours}
+              />
             </div>
             <button
               class="ghost icon small"
@@ -72,7 +84,9 @@ pub view RankingTray(ranked: List<Listing>, notice_hours: NoticeHours, on.change
           "Notice period"
           <select value={notice_hours} on.change={on.pick_notice(value)}><NoticeOptions/></select>
         </label>
-        <small class="muted hint">"We won't move you into or out of a class this close to its start."</small>
+        <small class="muted hint">
+          "We won't move you into or out of a class this close to its start."
+        </small>
         <button class="primary" on.click={send()}>"Send request"</button>
       </div>
     }
@@ -104,7 +118,9 @@ view Forecast(listing: Listing, above: [Listing], below: [Listing], notice_hours
 
 fn has_room(listing: Listing) -> Bool { listing.taken < listing.details.places }
 
-fn is_too_soon(listing: Listing, notice_hours: NoticeHours) -> Bool { listing.longest_notice < notice_hours }
+fn is_too_soon(listing: Listing, notice_hours: NoticeHours) -> Bool {
+  listing.longest_notice < notice_hours
+}
 
 view HowItWorks() {
   <ol class="muted">

@@ -83,7 +83,9 @@ view RequestCard(request: OwnRequest) {
       for choice in request.choices {
         name = words.full_name(choice.label)
         <ChoiceRow choice={choice}>
-          if choice.standing is :offered { <TakeButton holding={request.holding} label={choice.label}/> }
+          if choice.standing is :offered {
+            <TakeButton holding={request.holding} label={choice.label}/>
+          }
           if has_turn(choice) and request.choices.size > 1 {
             <button
               class="link"
@@ -104,7 +106,11 @@ view RequestCard(request: OwnRequest) {
         </ChoiceRow>
       }
     </ol>
-    <NoticeForm request_id={request.holding.request_id} saved={request.notice_hours} key={request.notice_hours}/>
+    <NoticeForm
+      request_id={request.holding.request_id}
+      saved={request.notice_hours}
+      key={request.notice_hours}
+    />
     <footer class="row">
       <small class="muted">"Requested {locale.date_time(request.made_at)}"</small>
       <button
@@ -127,7 +133,9 @@ view NoticeForm(request_id: Text, saved: NoticeHours) {
   <div class="row notice">
     <label>"Notice period" <select value={edit @hours}><NoticeOptions/></select></label>
     if @hours != saved {
-      <button class="small" on.click={await Server.requests.set_notice(request_id, @hours)}>"Save"</button>
+      <button class="small" on.click={await Server.requests.set_notice(request_id, @hours)}>
+        "Save"
+      </button>
     }
   </div>
 }

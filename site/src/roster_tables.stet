@@ -31,7 +31,10 @@ pub view PlacedTable(entries: List<Entry>) {
 pub view WaitingTable(entries: List<Entry>) {
   <PeopleTable
     rows={rows_for(entries, place_held)}
-    columns={[data_table.column("turn", "Turn", width: 80, cell_class: "turn")] + person_columns("Would give up")}
+    columns={
+      [data_table.column("turn", "Turn", width: 80, cell_class: "turn")]
+        + person_columns("Would give up")
+    }
     sort="turn"
     label="Waiting list"
     empty="Nobody is waiting."

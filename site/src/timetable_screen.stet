@@ -57,7 +57,9 @@ view TimetableScreen(edit week: time.Date? = none) at "/" in Shell {
                     <StandingBadge standing={standing}/>
                     if standing is :offered {
                       <TakeButton holding={holding} label={listing.label}/>
-                      if holding.place is some(held) { <small class="muted">"Instead of {held.title}"</small> }
+                      if holding.place is some(held) {
+                        <small class="muted">"Instead of {held.title}"</small>
+                      }
                     }
                   } else {
                     <ChooseButton
