@@ -16,6 +16,8 @@ export mutation publish(
   details: Details,
   weeks: Weeks,
 ) -> List<Text> {
+  claim state.wastes_no_new_place(old db, db, tx.now)
+
   var series = List<class.Class>()
   for week in 0..weeks {
     day = details.day.plus_days(7 * week)
@@ -42,6 +44,7 @@ export mutation update(
 
   claim state.only_moved_up(old db, db)  // The rules leave out the caller's own requests.
   claim state.moved_in_turn(old db, db, tx.now) and state.left_no_place_open(old db, db, tx.now)
+  claim state.all_had_notice(old db, db, tx.now) and state.wastes_no_new_place(old db, db, tx.now)
 
   saved = db.upcoming_class(id, tx.now).details
   details = change.over(saved)

@@ -18,6 +18,7 @@ pub fn State.enable(edit self, member_id: Text, now: Moment) {
 
   claim only_moved_up(old self, self) and moved_in_turn(old self, self, now)
   claim left_no_place_open(old self, self, now)
+  claim all_had_notice(old self, self, now) and wastes_no_new_place(old self, self, now)
   claim if (old self).is_disabled(member_id) { @wastes_no_place_for(member_id, now) }
 
   if not @disabled.has(member_id) { return }

@@ -111,6 +111,10 @@ spec fn State.member_waits_for(self, member_id: Text, class_id: Text, now: Momen
 
 // The ids of all the requests that wait for a class, with the earliest first.
 pub spec fn State.queue(self, class_id: Text, now: Moment) -> [Text] {
+  claim every i in 0..result.size {
+    every j in i + 1..result.size { result[i] < result[j] }
+  }
+
   @requests.entries().map(entry => entry.0).filter(id => @waits_for(id, class_id, now))
 }
 
@@ -123,6 +127,13 @@ pub spec fn State.can_take(self, request_id: Text, class_id: Text, now: Moment) 
   @is_too_late(request_id, class_id, now)
     and @has_open_place(class_id, now)
     and every other: Text { not @waits_for(other, class_id, now) }
+}
+
+// No class that it ranks above its place has room, unless its member is disabled.
+pub spec fn State.got_best_with_room(self, request_id: Text, now: Moment) -> Bool {
+  @requests.row(request_id) is some(request)
+    and (@is_paused(request_id)
+      or every id in request.ranked_higher() { not @has_open_place(id, now) })
 }
 
 // The class hasn't started, and the member has neither a place in it nor a turn on its list.
@@ -197,16 +208,18 @@ pub spec fn stayed_or_moved_up(before: Request?, after: Request?) -> Bool {
   }
 }
 
-// The request is in that class, or in one that it ranks higher still.
+// The request is in that class, or in one that it ranks higher still and has had notice of.
 pub spec fn took_or_bettered(
   before: State,
   after: State,
   request_id: Text,
   class_id: Text,
+  now: Moment,
 ) -> Bool {
   before.requests.row(request_id)?.choices.find(class_id) is some(rank)
     and after.requests.row(request_id) is some(current)
     and current.awaited_count <= rank
+    and (current.place() == class_id or got_no_short_notice_place(before, after, request_id, now))
 }
 
 // No request that was there before holds or prefers a class that it didn't.
@@ -307,6 +320,20 @@ spec fn had_notice(before: State, after: State, request_id: Text, now: Moment) -
       and if current.place() is some(joined) {
         after.starts_after(joined, current.notice_hours, now)
       }
+  }
+}
+
+// If the request has a new place, that starts in more than its notice period.
+pub spec fn got_no_short_notice_place(
+  before: State,
+  after: State,
+  request_id: Text,
+  now: Moment,
+) -> Bool {
+  if after.requests.row(request_id) is some(current)
+      and current.place() is some(joined)
+      and before.place_of(request_id) != joined {
+    after.starts_after(joined, current.notice_hours, now)
   }
 }
 

@@ -107,6 +107,7 @@ export mutation set_disabled(
   claim state.only_moved_up(old db, db)  // The rules leave out the caller's own requests.
   claim state.moved_in_turn(old db, db, tx.now) and state.left_no_place_open(old db, db, tx.now)
   claim if succeeds and (old db).is_disabled(id) { db.wastes_no_place_for(id, tx.now) }
+  claim state.all_had_notice(old db, db, tx.now) and state.wastes_no_new_place(old db, db, tx.now)
 
   if is_disabled {
     members.disable(edit tx, id, members.as_staff(staff), database)

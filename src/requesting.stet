@@ -53,6 +53,8 @@ pub fn State.make_request(
   claim moved_in_turn(old self, self, tx.now) and moved_in_time(old self, self, tx.now)
   claim left_no_place_open(old self, self, tx.now)
   claim gained_no_choices(old self, self)
+  claim all_had_notice(old self, self, tx.now) and wastes_no_new_place(old self, self, tx.now)
+  claim if succeeds { @got_best_with_room(result, tx.now) }
 
   if @count_open_requests(tx.user_id, tx.now) >= max_open_requests {
     fail calls.invalid(
@@ -65,15 +67,45 @@ pub fn State.make_request(
 
   // If the clock has been set back, someone may be waiting for a class that has room.
   @fill_places(choices, tx.now)
+  @add_request(edit tx, choices, notice_hours)
+}
+
+fn State.add_request(
+  edit self,
+  edit tx: saved_state.Tx,
+  choices: Choices,
+  notice_hours: NoticeHours,
+) -> Text {
+  proved require every class_id in choices { not @wastes_place(class_id, tx.now) }
+  claim @requests.differs_only_at(old @requests, result) and (old @requests).row(result) is none
+  claim @requests.row(result) is some(saved)
+    and saved.member_id == tx.user_id
+    and identical(saved.choices, choices)
+    and saved.notice_hours == notice_hours
+
+  claim every id: Text {
+    if (old @requests).row(id) is not none { id < result }
+  }
+
+  claim every id: Text {
+    if (old self).is_within_limit(id) { @is_within_limit(id) }
+  }
+
+  claim @got_best_with_room(result, tx.now) and wastes_no_new_place(old self, self, tx.now)
+  claim moved_in_turn(old self, self, tx.now) and moved_in_time(old self, self, tx.now)
+
+  // A proof doesn't know that a new id sorts last.
+  id = tx.new_id()
+  if not @requests.all().from(id).keys().is_empty() { panic("a new id is out of order") }
+
   is_enabled = not @disabled.has(tx.user_id)
   best = choices.find_where(class_id => is_enabled and @has_room(class_id, tx.now))
-
-  id = tx.new_id()
-  @requests.insert(id, Request {
+  awaited_count = best else choices.size
+  @save_request(id, Request {
     member_id: tx.user_id,
     made_at: tx.now,
     choices,
-    awaited_count: best else choices.size,
+    awaited_count,
     notice_hours,
   })
 
@@ -103,6 +135,7 @@ fn State.drop_lapsed_turns(edit self, member_id: Str, class_ids: [Text], now: Mo
   }
 
   claim every id: Text { @is_off_lists(id, member_id, class_ids) }
+  claim wastes_no_new_place(old self, self, now)
 
   theirs = @requests.all_with_key(it => it.member, member_id).keys()
   for done, request_id in theirs {
@@ -112,10 +145,11 @@ fn State.drop_lapsed_turns(edit self, member_id: Str, class_ids: [Text], now: Mo
     }
 
     invariant every id in theirs[..done] { @is_off_lists(id, member_id, class_ids) }
+    invariant wastes_no_new_place(old self, self, now)
 
     request = @requests.get(request_id) else panic("an index only has rows that exist")
     if class_ids.any(class_id => request.prefers(class_id)) {
-      @requests.put(request_id, request.off_lists(class_ids))
+      @save_request(request_id, request.off_lists(class_ids))
     }
   }
 }
@@ -127,6 +161,7 @@ pub fn State.withdraw_request(edit self, tx: saved_state.Tx, id: Str) {
   claim others_only_moved_up(old self, self, id)
   claim moved_in_turn(old self, self, tx.now) and left_no_place_open(old self, self, tx.now)
   claim moved_in_time(old self, self, tx.now)
+  claim all_had_notice(old self, self, tx.now) and wastes_no_new_place(old self, self, tx.now)
 
   request = @request_to_change(tx, id)
   @requests.remove(id)
@@ -146,13 +181,28 @@ pub fn State.drop_choice(edit self, tx: saved_state.Tx, id: Str, class_id: Text)
   claim if (old self).place_of(id) is some(held) and held != class_id { @place_of(id) is not none }
   claim others_only_moved_up(old self, self, id)
   claim moved_in_turn(old self, self, tx.now) and left_no_place_open(old self, self, tx.now)
+  claim others_had_notice(old self, self, id, tx.now)
+    and wastes_no_new_place(old self, self, tx.now)
+  claim got_no_short_notice_place(old self, self, id, tx.now)
 
   request = @request_to_change(tx, id)
   if not request.holds_or_prefers(class_id) { fail calls.invalid(not_in_request) }
 
   match request.without(class_id) {
-    some(rest) => @requests.put(id, rest)
+    some(rest) => @save_request(id, rest)
     none => @requests.remove(id)
+  }
+
+  prove every other: Text {
+    if @waits_for(id, other, tx.now) and not (old self).waits_for(id, other, tx.now) {
+      request.place() == class_id and request.prefers(other)
+    }
+  }
+
+  prove every other: Text {
+    if @wastes_place(other, tx.now) and not (old self).wastes_place(other, tx.now) {
+      request.place() == class_id and request.holds_or_prefers(other)
+    }
   }
 
   // Without its place, it may be back in time for the classes above.
@@ -172,9 +222,10 @@ pub fn State.set_notice(edit self, tx: saved_state.Tx, id: Str, notice_hours: No
 
   claim others_only_moved_up(old self, self, id)
   claim moved_in_turn(old self, self, tx.now) and left_no_place_open(old self, self, tx.now)
+  claim all_had_notice(old self, self, tx.now) and wastes_no_new_place(old self, self, tx.now)
 
   request = @request_to_change(tx, id)
-  @requests.put(id, Request { ..request, notice_hours })
+  @save_request(id, Request { ..request, notice_hours })
   if notice_hours < request.notice_hours { @fill_places(request.awaited(), tx.now) }
 }
 
@@ -182,10 +233,12 @@ pub fn State.set_notice(edit self, tx: saved_state.Tx, id: Str, notice_hours: No
 pub fn State.take_place(edit self, tx: saved_state.Tx, id: Str, class_id: Text) {
   claim succeeds
     == ((old self).may_change(tx.user_id, id, tx.now) and (old self).can_take(id, class_id, tx.now))
-  claim if succeeds { took_or_bettered(old self, self, id, class_id) }
+  claim if succeeds { took_or_bettered(old self, self, id, class_id, tx.now) }
   claim only_moved_up(old self, self)
   claim moved_in_turn(old self, self, tx.now) and left_no_place_open(old self, self, tx.now)
   claim moved_in_time(old self, self, tx.now)
+  claim others_had_notice(old self, self, id, tx.now)
+    and wastes_no_new_place(old self, self, tx.now)
 
   var request = @request_to_change(tx, id)
   _ = @upcoming_class(class_id, tx.now)
@@ -196,10 +249,34 @@ pub fn State.take_place(edit self, tx: saved_state.Tx, id: Str, class_id: Text) 
 
   released = request.place()
   request.awaited_count = request.choices.find(class_id) else panic("it prefers one of its choices")
-  @requests.put(id, request)
+  @save_request(id, request)
 
   // In its new place, it may be back in time for the classes above.
   var vacancies = request.awaited()
   if released is some(left) { vacancies.push(left) }
   @fill_places(vacancies, tx.now)
+}
+
+// This says which places a change to one request can leave open with someone waiting.
+fn State.save_request(edit self, id: Str, request: Request) {
+  claim identical(@requests.row(id), some(request)) and @requests.differs_only_at(old @requests, id)
+  claim every now: Moment {
+    every class_id: Text {
+      if @wastes_place(class_id, now) {
+        (old self).wastes_place(class_id, now)
+          or ((old self).place_of(id) == class_id and request.place() != class_id)
+          or (@waits_for(id, class_id, now) and not (old self).waits_for(id, class_id, now))
+      }
+    }
+  }
+
+  held = request.place() else {
+    @requests.put(id, request)
+    return
+  }
+
+  // A proof doesn't know that an index still counts a row that's saved again.
+  taken = @places_taken(held)
+  @requests.put(id, request)
+  if @places_taken(held) < taken { panic("a place has gone uncounted") }
 }

@@ -140,6 +140,8 @@ export mutation make(
   claim state.left_no_place_open(old db, db, tx.now)
   claim state.moved_in_turn(old db, db, tx.now) and state.gained_no_choices(old db, db)
   claim if succeeds { db.stands_alone(result.request_id) }
+  claim if succeeds { db.got_best_with_room(result.request_id, tx.now) }
+  claim state.all_had_notice(old db, db, tx.now) and state.wastes_no_new_place(old db, db, tx.now)
 
   choices = Choices.of(ranking.value.map(label => copy label.id))
     else fail calls.invalid("Choose one, two or three classes.")
@@ -167,6 +169,7 @@ export mutation withdraw(user: User, edit db: State, edit tx: Tx, seen: Seen<Hol
   claim state.moved_in_turn(old db, db, tx.now) and state.left_no_place_open(old db, db, tx.now)
   claim state.moved_in_time(old db, db, tx.now)
   claim if succeeds { (old db).may_change(tx.user_id, id, tx.now) }
+  claim state.all_had_notice(old db, db, tx.now) and state.wastes_no_new_place(old db, db, tx.now)
 
   check_still_holding(db, user, seen)
   db.withdraw_request(tx, seen.value.request_id)
@@ -196,6 +199,9 @@ export mutation drop_choice(
   }
 
   claim state.moved_in_turn(old db, db, tx.now) and state.left_no_place_open(old db, db, tx.now)
+  claim state.others_had_notice(old db, db, id, tx.now)
+    and state.wastes_no_new_place(old db, db, tx.now)
+  claim state.got_no_short_notice_place(old db, db, id, tx.now)
 
   check_still_holding(db, user, seen)
   db.drop_choice(tx, seen.value.request_id, class_id)
@@ -215,6 +221,7 @@ export mutation set_notice(
 
   claim state.others_only_moved_up(old db, db, id)
   claim state.moved_in_turn(old db, db, tx.now) and state.left_no_place_open(old db, db, tx.now)
+  claim state.all_had_notice(old db, db, tx.now) and state.wastes_no_new_place(old db, db, tx.now)
 
   db.set_notice(tx, id, notice_hours)
 }
@@ -237,9 +244,14 @@ export mutation take_place(
         and (old db).can_take(id, wanted.value.id, tx.now))
   }
 
-  claim if succeeds { state.took_or_bettered(old db, db, id, wanted.value.id) }
+  claim if succeeds {
+    state.took_or_bettered(old db, db, id, wanted.value.id, tx.now)
+  }
+
   claim state.only_moved_up(old db, db) and state.moved_in_time(old db, db, tx.now)
   claim state.moved_in_turn(old db, db, tx.now) and state.left_no_place_open(old db, db, tx.now)
+  claim state.others_had_notice(old db, db, id, tx.now)
+    and state.wastes_no_new_place(old db, db, tx.now)
 
   check_still_holding(db, user, seen)
   class_id = wanted.value.id

@@ -121,11 +121,6 @@ pub State is saved_state.Stored {
     )
     proved require kept_filled
 
-    // That looks at the classes that a change is likely to affect, and this covers all of them.
-    if not tx.skips_proof {
-      proved require wastes_no_new_place(before, after, now)
-    }
-
     kept_notice = tx.keeps_rule(
       "nobody is moved within their notice period by someone else's action",
       others_are_given_notice(before, after, user_id, now),
@@ -309,7 +304,7 @@ fn places_go_to_enabled_members(before: State, after: State) -> Bool {
 }
 
 // That could come about in four ways: a place is released, a list is joined, a class changes, or a
-// member is enabled.
+// member is enabled. A request that comes back in time has a rule of its own.
 fn no_place_is_wasted(before: State, after: State, now: Moment) -> Bool {
   changed_are_filled =
     after.classes.all_changes(before.classes, (id, _, _) => after.is_settled(id, now))

@@ -112,6 +112,7 @@ pub fn State.add_classes(edit self, edit tx: saved_state.Tx, added: [Class]) -> 
   }
 
   claim identical(@requests, old @requests) and only_added_empty_classes(old self, self, tx.now)
+  claim wastes_no_new_place(old self, self, tx.now)
 
   var ids = List<Text>()
   for class in added {

@@ -21,6 +21,11 @@ pub fn State.waiting_list(self, class_id: Str, now: Moment) -> List<Text> {
   prove hopeful.all_distinct(id => id)
   waiting = hopeful.filter(id => @timing_at(id, starts, now) is :in_time).sorted()
   prove waiting.all_distinct(id => id)
+  prove every id: Text { waiting.has(id) == @waits_for(id, class_id, now) }
+  prove every id: Text {
+    @queue(class_id, now).has(id) == @waits_for(id, class_id, now)
+  }
+
   proof same_members_sorted(waiting, @queue(class_id, now), (a, b) => a < b)
   waiting
 }
@@ -134,6 +139,7 @@ fn State.promote(edit self, request_id: Str, class_id: Str, now: Moment) -> Text
   claim 0 <= @total_turns() < (old self).total_turns()
   claim @place_of(request_id) == class_id and not @waits_for(request_id, class_id, now)
   claim @requests.differs_only_at(old @requests, request_id) and only_moved_up(old self, self)
+  claim all_had_notice(old self, self, now)
   claim every id: Text {
     if (old self).is_within_limit(id) { @is_within_limit(id) }
   }
@@ -161,6 +167,7 @@ fn State.promote(edit self, request_id: Str, class_id: Str, now: Moment) -> Text
 pub fn State.fill_places(edit self, class_ids: [Text], now: Moment) {
   claim only_moved_up(old self, self) and moved_in_turn(old self, self, now)
   claim moved_in_time(old self, self, now)
+  claim all_had_notice(old self, self, now) and wastes_no_new_place(old self, self, now)
   claim every id: Text {
     if (old self).is_within_limit(id) { @is_within_limit(id) }
   }
@@ -173,6 +180,11 @@ pub fn State.fill_places(edit self, class_ids: [Text], now: Moment) {
     invariant only_moved_up(old self, self)
     invariant moved_in_turn(old self, self, now)
     invariant moved_in_time(old self, self, now)
+    invariant all_had_notice(old self, self, now)
+    invariant every id: Text {
+      if @wastes_place(id, now) { vacancies.has(id) or (old self).wastes_place(id, now) }
+    }
+
     invariant every id: Text {
       if (old self).is_within_limit(id) { @is_within_limit(id) }
     }
