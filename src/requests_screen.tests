@@ -115,16 +115,16 @@ test "a member watches it become too late, and shortens their notice period" {
     on_tuesday("15:59")
     tab = bo.open_tab("/requests")
     expect read_all(tab, ".request .badge") == ["1st of 1 waiting", "Your place"]
-    expect tab.value("Notice period") == "2" and not tab.is_visible("Save")
+    expect tab.value("Notice period for Yoga or Spin") == "2" and not tab.is_visible("Save")
 
     wait(65s)
     expect read_all(tab, ".request .badge") == ["Too late to move you", "Your place"]
     expect read_all(tab, ".standing button") == ["Leave list", "Give up"]
-    tab.type("Notice period", "None")
+    tab.type("Notice period for Yoga or Spin", "None")
     expect standings(bo)[0] == "Yoga too late"
-    tab.click("Save")
+    tab.click("Save notice period for Yoga or Spin")
     expect read_all(tab, ".request .badge") == ["1st of 1 waiting", "Your place"]
-    expect tab.value("Notice period") == "0" and not tab.is_visible("Save")
+    expect tab.value("Notice period for Yoga or Spin") == "0" and not tab.is_visible("Save")
   })
 }
 

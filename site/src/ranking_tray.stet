@@ -127,5 +127,6 @@ view HowItWorks() {
     <li>"Choose up to three classes, your favorite first. Full ones are fine."</li>
     <li>"You get one place, in the best of them that has room."</li>
     <li>"When it's your turn for a better one, we move you there and pass your old place on."</li>
+    <li>"Within your notice period we won't move you, but you can take a place that's open."</li>
   </ol>
 }

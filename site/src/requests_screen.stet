@@ -108,6 +108,7 @@ view RequestCard(request: OwnRequest) {
     </ol>
     <NoticeForm
       request_id={request.holding.request_id}
+      name={titles(request.choices)}
       saved={request.notice_hours}
       key={request.notice_hours}
     />
@@ -127,13 +128,20 @@ view RequestCard(request: OwnRequest) {
 fn has_turn(choice: Choice) -> Bool { choice.standing is :waiting(_) | :too_late | :offered }
 
 // A shorter one can move its member at once, so picking one doesn't save it.
-view NoticeForm(request_id: Text, saved: NoticeHours) {
+view NoticeForm(request_id: Text, name: Str, saved: NoticeHours) {
   var hours = saved
 
   <div class="row notice">
-    <label>"Notice period" <select value={edit @hours}><NoticeOptions/></select></label>
+    <label>
+      "Notice period"
+      <select aria-label="Notice period for {name}" value={edit @hours}><NoticeOptions/></select>
+    </label>
     if @hours != saved {
-      <button class="small" on.click={await Server.requests.set_notice(request_id, @hours)}>
+      <button
+        class="primary small"
+        aria-label="Save notice period for {name}"
+        on.click={await Server.requests.set_notice(request_id, @hours)}
+      >
         "Save"
       </button>
     }
