@@ -38,7 +38,7 @@
 - A new request gets its best choice that has room, whatever its notice period.
 - A request can take a place exactly when it's too late for that class, the place is open, nobody is waiting for it, and neither class has started. The place isn't reserved.
 - A request that comes back in time is waiting again in its old order, and any open place that it waits for is given out at once. Places given out meanwhile stay given.
-- A request is told once for each class that it can take a place there, the first time that a change leaves it able to, however often the server restarts.
+- A member is told that a place is open the first time that a change leaves their request able to take it. Each request gets that once for each class, however often the server restarts.
 
 ### Mail
 - A member is mailed at most 50 updates in one day, by UTC, however often the server restarts. The rest are never mailed.
