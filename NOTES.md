@@ -1,8 +1,7 @@
 # Notes
 
 ## Open questions
-- The ticket says that anyone who comes after a late place has gone is told "That place has just been taken." That's said to those who press "Take this place". Someone who sends a new request for it isn't refused, and gets their next choice or a turn, as for any full class. Should they be refused too?
-- "A backup that's itself full should say so too" is read as: the tray says that it's full, and also that it's too late if it would be.
+- If one later week can't take an edit, because more of its places are taken than the new number or the clocks skip the new time on its date, the whole edit is refused and the message gives that date. Should the other weeks change without it instead?
 
 ## Rules that always hold
 
@@ -31,6 +30,12 @@
 - Once a class has started, it can't be changed, and nobody joins it or leaves it.
 - A request that's over keeps its ranking and its place.
 
+### Later weeks
+- A class's later weeks are the classes on later dates that have its name, weekday, time and time zone, as saved before the edit.
+- An edit never changes an earlier class, or any class but this one and its later weeks. With the box unticked, it changes only this one.
+- With the box ticked, each detail that staff changed goes to every later week. A later week keeps its date, and every detail that staff didn't change.
+- An edit of the later weeks changes all of them or none, and is refused if it changes the date.
+
 ### Notice periods
 - A request's notice period is none, 2, 12 or 24 hours. One that was saved before there were any has none.
 - A request is too late for a class once that class, or the one that it holds, starts in its notice period or less, in elapsed time. It then isn't waiting for that class, but keeps its place and its turn.
@@ -47,20 +52,25 @@
 ## Other rules that someone would notice
 - A member gets up to one place from each request, and each counts once toward their 20 until it's withdrawn or over. Nothing stops them from booking two classes at the same hour.
 - A ranking that hasn't been sent stays in its browser tab with its notice period, through a reload or a refusal too, until its member signs out. The tray starts at 2 hours for each request.
-- The tray promises no position in a full class that the request would be too late for, counting the class that it would hold. It says when a backup is full.
-- On a 390 by 800 phone, a full tray covers a third of the screen at most, and each person on a roster takes two lines at most. Text that doesn't fit is cut short.
+- The tray promises no position in a full class that the request would be too late for, counting the class that it would hold. It says when a backup is full, and also that it's too late if it would be.
+- On a 390 by 800 phone, a full tray covers a third of the screen at most, and each person on a roster takes two lines at most. Text that doesn't fit is cut short. An empty waiting list is one line under its heading.
 - A request that holds a place in a class that has started is over, and no longer counts on any list. If its member asks again for one of those classes, only the new request has a turn for it, even if the clock is set back. The past one shows it as missed.
 - A member can leave one list, or give up their place and go on waiting for their higher choices. Neither costs them their turn. Giving up a place drops the choices below it too, and leaving a list makes those below it show as higher choices.
 - With no notice period, moves go on until a class starts.
 - A request that's too late for a class counts in no position or total. Its member can leave that list, and can't ask for the class again while they're on it. Staff see them under "Too late to move", earliest request first, unless they're disabled.
+- "That place has just been taken." is only said to someone who presses "Take this place". A new request that comes too late for a place isn't refused, and gets its next choice or a turn.
+- The update for someone who takes a late place begins "You took a place in". If that lets them move on to a class that they rank higher, it begins "Your turn came".
 - Taking a place is refused if the screen shows the wrong place as held, or either class's old name, date or time.
 - Setting the clock back moves nobody by itself, though it can open a request again, or put it back in time, and leave it waiting for a class that has room. A new request doesn't get that place ahead of it.
 - A disabled member keeps their places, and is marked "Disabled" on the roster of a class that hasn't started. They're told nothing about the classes that they had been waiting for, and staff can remove one that's empty.
 - Enabling a member puts their open requests back on their lists, in the order in which all requests were made. Places given out meanwhile stay given. If a class that they prefer has room, they move up at once, and the log says that enabling them set off the chain.
 - In the log, a chain begins with whoever gave up a place, took a late one, came back in time or was enabled. The other moves are in the order of their requests. Someone who moves twice in a chain has one move, from their first class to their last.
-- The log says that staff moved a class later if anyone whom that edit moved had been too late, even if it also added places.
+- The log says that staff moved a class later if anyone whom that edit moved had been too late, even if it also added places. An edit of several weeks is one chain, which goes by the first of them.
 - Staff can't cut a class's places below the number that are taken, or remove a class that has people in it.
 - A class that's already over 365 days ahead can be edited if its date stays or comes within the limit. An edit that keeps the date isn't a move, even if it changes the time zone.
+- A later week's name and time zone have to be spelled just as the class's are. Two such classes on one later date count as two later weeks, and another on the class's own date isn't one.
+- A new time goes by the studio's clock on each week's date. Nobody is moved until every week has been changed, so notice periods go by the new times.
+- After an edit with the box ticked, the page says how many classes differ from before, which may be none. Members get the usual update for each.
 - A class's date and time are shown as staff entered them, wherever the reader is. Its time zone decides when it starts.
 - A member is told, on the page and by email, when they're moved up or take a place, when they can first take one, and when a class that they're in, waiting for or too late for is removed, or changes in anything but its number of places. A disabled member gets no mail.
 - An update counts toward the 50 of the day on which it's sent, so mail that an outage held up counts on the day that it goes out. Whatever is still waiting when the 50th goes is never mailed. One that has to be sent again, after a crash or a lost reply, counts once that day.
