@@ -48,6 +48,9 @@ test "a late place stays open until its member takes it, and then the chain runs
       and e.message == "That class is no longer part of this request."
     take_late(bo, yoga)
     expect standings(bo) == ["Yoga held", "Spin not needed"] and standings(di) == ["Spin held"]
+    expect told(bo)[0]
+      == "You took a place in Yoga on Tue, Mar 2 at 6:00 PM. It replaces your place in Spin on Wed, Mar 3 at 6:00 PM."
+    expect told(di) == ["Your turn came for Spin on Wed, Mar 3 at 6:00 PM."]
     [story] = signed_in("admin").send(Server.moves.latest()) else never
     expect story.started_by == "bo" and story.cause == :took_late_place
     expect story.steps.map(it => (copy it.name, copy it.to)) == [("bo", yoga), ("di", spin)]
@@ -118,6 +121,31 @@ test "taking one place can put a request back in time for a better one" {
     take_late(bo, spin)
     expect standings(bo) == ["Barre held", "Spin not needed", "Yoga not needed"]
     expect bo.send(Server.timetable.upcoming()).map(it => it.taken) == [0, 0, 1]
+  })
+}
+
+test "a member is only told that they took a place if they end up in the class that they took" {
+  play(() => {
+    (yoga, spin, barre) = three_classes()
+    bo = bo_with_two_offers(yoga, spin, barre)
+    (taken, opening) = each((barre, "You took a place in"), (spin, "Your turn came for"))
+    take_late(bo, taken)
+    expect told(bo)[0]
+      == "{opening} Barre on Thu, Mar 4 at 6:00 PM. It replaces your place in Yoga on Tue, Mar 2 at 6:00 PM."
+  })
+}
+
+test "someone who took a late place is told that their turn came when they're moved up later" {
+  play(() => {
+    (yoga, spin, barre) = three_classes()
+    (ann, cy) = (asker("ann", [barre]), asker("cy", [spin]))
+    bo = asker("bo", [barre, spin, yoga], hours: 2)
+    on_tuesday("17:00")
+    cancel(cy)
+    take_late(bo, spin)
+    expect told(bo)[0].starts_with("You took a place in Spin")
+    cancel(ann)
+    expect told(bo)[0].starts_with("Your turn came for Barre")
   })
 }
 

@@ -39,16 +39,16 @@ fn State.add_news(edit self, before: State, edit tx: saved_state.Tx) {
   enabled = member_enabled_between(before, self)
 
   // Whoever set the chain off comes first, even if an earlier request got the place that they left.
-  caused = moves_between(before, self, tx.now)
-    .sorted_by(((move, cause)) => cause is none and enabled != move.member_id)
-  moves = caused.map(((move, _)) => copy move)
+  found = moves_between(before, self, tx.now)
+    .sorted_by(it => it.cause is none and enabled != it.move.member_id)
+  moves = found.map(it => copy it.move)
   if moves.any(move => move.to is not none) {
-    chain = Chain { at: tx.now, started_by: tx.user_id, moves, enabled, cause: caused[0].1 }
+    chain = Chain { at: tx.now, started_by: tx.user_id, moves, enabled, cause: found[0].cause }
     @chains.insert(tx.new_id(), Private(staff_owner, chain))
     if @chains.size() > max_kept { @chains.remove(@chains.all().limit(1).keys()[0]) }
   }
 
-  news = news_of_changes(before, self, tx.now) + moves.filter_map(it => news_of_move(it, tx.now))
+  news = news_of_changes(before, self, tx.now) + found.filter_map(it => news_of_move(it, tx.now))
   offers = @make_offers(before, tx.now)
   for (member_id, item) in news + offers {
     id = tx.new_id()
@@ -70,9 +70,12 @@ fn member_enabled_between(before: State, after: State) -> Text? {
   enabled
 }
 
+// `was_taken` says that the member took the very place that they ended up in.
+data FoundMove { move: Move, cause: Cause?, was_taken: Bool }
+
 // The earliest request's move is first. Someone who moves twice in one chain has just one move
 // here, from their first class to their last.
-fn moves_between(before: State, after: State, now: Moment) -> List<(Move, Cause?)> {
+fn moves_between(before: State, after: State, now: Moment) -> List<FoundMove> {
   var moves = List<(Text, Move)>()
   _ = after.requests.all_changes(before.requests, (id, old_request, new_request) => {
     if old_request is some(previous) and previous.place() != new_request?.place() {
@@ -84,9 +87,11 @@ fn moves_between(before: State, after: State, now: Moment) -> List<(Move, Cause?
     true
   })
 
-  moves
-    .sorted_by(((id, _)) => copy id)
-    .map(((id, move)) => (copy move, cause_of_move(before, after, id, now)))
+  moves.sorted_by(((id, _)) => copy id).map(((id, move)) => FoundMove {
+    move,
+    cause: cause_of_move(before, after, id, now),
+    was_taken: move.to is some(class) and after.requests.get(id)?.taken_late == class.id,
+  })
 }
 
 // Returns none if the request was only waiting, and its turn came.
@@ -113,8 +118,9 @@ fn class_moved_later(before: State, after: State) -> Label? {
   moved
 }
 
-fn news_of_move(move: Move, now: Moment) -> (Text, Notice)? {
-  (move.member_id, notice.of_move(move.from, try move.to, now))
+fn news_of_move(found: FoundMove, now: Moment) -> (Text, Notice)? {
+  Move { member_id, from, to } = found.move
+  (member_id, notice.of_move(from, try to, found.was_taken, now))
 }
 
 fn news_of_changes(before: State, after: State, now: Moment) -> List<(Text, Notice)> {

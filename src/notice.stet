@@ -1,4 +1,4 @@
-// What a member is told when someone else's action affects them.
+// What a member is told when their place or their classes change.
 import time
 import zone
 import ./class { Details, Label }
@@ -6,8 +6,9 @@ import ./class { Details, Label }
 pub type Kind = new_place | class_changed | open_place
 pub data Notice { at: Moment, kind: Kind, headline: Text, text: Text }
 
-pub fn of_move(from: Label?, to: Label, at: Moment) -> Notice {
-  var text = "Your turn came for {to.title} on {when(to.day, to.time)}."
+pub fn of_move(from: Label?, to: Label, was_taken: Bool, at: Moment) -> Notice {
+  opening = if was_taken { "You took a place in" } else { "Your turn came for" }
+  var text = "{opening} {to.title} on {when(to.day, to.time)}."
   if from is some(left) {
     text.add(" It replaces your place in {left.title} on {when(left.day, left.time)}.")
   }

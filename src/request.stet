@@ -17,6 +17,9 @@ pub data Request {
   // these, but they stay in its ranking.
   lapsed: List<Text> = [],
   notice_hours: NoticeHours = 0,
+
+  // The last class in which its member took a late place. They may have been moved up since.
+  taken_late: Text? = none,
 } where awaited_count <= choices.size
 
 // The id of the class that it holds a place in.

@@ -249,6 +249,7 @@ pub fn State.take_place(edit self, tx: saved_state.Tx, id: Str, class_id: Text) 
 
   released = request.place()
   request.awaited_count = request.choices.find(class_id) else panic("it prefers one of its choices")
+  request.taken_late = class_id
   @save_request(id, request)
 
   // In its new place, it may be back in time for the classes above.
