@@ -2,11 +2,13 @@ import test_tabs { css }
 import server/scenarios { becomes_true, move_clock, wait }
 import ./account { signed_in }
 import ./classes { details_of, published, three_classes }
+import ./late_places { take_late }
 import ./main { play }
 import ./notice_periods { on_tuesday }
 import ./people { disable, enable }
 import ./requests { asker, cancel }
 import ./timetable { barre_name, long_title, phone_of, read_all, spin_name }
+import ./updates { told }
 
 with scenarios
 
@@ -97,6 +99,26 @@ test "on a phone, each person on a roster takes two lines at most" with test_tab
     line = tab.bounding_box(css("#too-late .name")).height
     rows = tab.bounding_boxes(css("tr:has(.name)"))
     expect rows.size == 5 and rows.all(it => it.height < 3.0 * line and it.x + it.width <= 390.0)
+  })
+}
+
+test "on a phone, an empty waiting list leaves room for those who are too late" with test_tabs {
+  play(() => {
+    spin = published(signed_in("admin"), details_of("Spin", day: "2027-03-01", at: "10:00"))
+    (ann, bo, _) =
+      (asker("ann", [spin]), asker("bo", [spin], hours: 2), asker("di", [spin], hours: 2))
+
+    tab = phone_of("admin")
+    tab.visit("/classes/{spin.id}")
+    expect read_all(tab, ".name") == ["ann", "bo", "di"]
+    (names, bottom_bar) = (tab.bounding_boxes(css(".name")), tab.bounding_box(css("nav")))
+    expect names.all(it => it.y >= 0.0 and it.y + it.height <= bottom_bar.y)
+    expect read_all(tab, "#waiting > *") == ["Waiting list 0", "Nobody is waiting."]
+    expect tab.bounding_box(css("#waiting > :last-child")).height < 1.5 * names[0].height
+
+    cancel(ann)
+    take_late(bo, spin)
+    expect told(bo)[0] == "You took a place in Spin on Mon, Mar 1 at 10:00 AM."
   })
 }
 

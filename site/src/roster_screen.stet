@@ -61,7 +61,11 @@ view RosterScreen(id: Text) at "/classes/{id}" in Shell {
   if not @roster.has_started {
     <section id="waiting">
       <h2>"Waiting list " <span class="badge">"{@roster.waiting.size}"</span></h2>
-      <WaitingTable entries={@roster.waiting}/>
+      if @roster.waiting.is_empty() {
+        <p class="muted">"Nobody is waiting."</p>
+      } else {
+        <WaitingTable entries={@roster.waiting}/>
+      }
     </section>
   }
   if not @roster.too_late.is_empty() {
