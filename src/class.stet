@@ -27,6 +27,11 @@ pub data Details {
   note: Note = "",
 }
 
+// What a class has in common with its other weeks: its name, weekday, time and time zone.
+pub type Slot = (Text, Int, time.TimeOfDay, Text)
+
+pub fn Details.slot(self) -> Slot { (@title, @day.weekday(), @time, @zone) }
+
 pub data Class { details: Details, starts: Moment }
 
 // Enough to tell a person which class is meant.

@@ -36,6 +36,7 @@ pub data Entry {
 pub data Roster {
   listing: Listing,
   has_started: Bool,
+  later_weeks: Int,
   placed: List<Entry>,
   waiting: List<Entry>,
   too_late: List<Entry>,
@@ -68,14 +69,15 @@ export query of_class(staff: Staff, db: State, now: Now, id: Text) -> Roster {
 
   listing = timetable.listing(db, id, db.class(id), now)
   has_started = not db.is_upcoming(id, now)
+  later_weeks = db.later_weeks(listing.details).size
   placed = entries(db, staff, db.requests_in(staff, id), id, now)
   if has_started {
-    return Roster { listing, has_started, placed, waiting: [], too_late: [] }
+    return Roster { listing, has_started, later_weeks, placed, waiting: [], too_late: [] }
   }
 
   waiting = entries(db, staff, db.requests_waiting_for(staff, id, now), id, now)
   too_late = entries(db, staff, db.requests_too_late_for(staff, id, now), id, now)
-  Roster { listing, has_started, placed, waiting, too_late }
+  Roster { listing, has_started, later_weeks, placed, waiting, too_late }
 }
 
 fn entries(

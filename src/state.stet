@@ -12,7 +12,7 @@ import server/private_rows { Private }
 import server/saved_state
 import server/store
 import ../share/notice_period { NoticeHours }
-import ./class { Class, Label, is_short_notice, is_within_a_year }
+import ./class { Class, Details, Label, Slot, is_short_notice, is_within_a_year }
 import ./notice { Notice }
 import ./request { Choices, Request }
 import ./roles { Role }
@@ -21,10 +21,13 @@ import ./roles { Role }
 pub type UserName = Text
   where not it.is_blank() and it.char_count() <= 100, "Enter a name of up to 100 characters."
 
-pub data ClassIndexes { starts: store.Index<Moment> }
+pub data ClassIndexes { starts: store.Index<Moment>, slot: store.Index<Slot> }
 
 pub ClassIndexes is store.Indexes<Text, Class> {
-  fn add_keys(edit self, _id: Text, class: Class) { @starts.add(class.starts) }
+  fn add_keys(edit self, _id: Text, class: Class) {
+    @starts.add(class.starts)
+    @slot.add(class.details.slot())
+  }
 }
 
 pub data RequestIndexes {
@@ -104,6 +107,13 @@ pub fn State.is_upcoming(self, class_id: Str, now: Moment) -> Bool {
 pub fn State.label(self, class_id: Str) -> Label? { @classes.get(class_id)?.label(class_id) }
 
 pub fn State.place_label(self, request: Request) -> Label? { @label(try request.place()) }
+
+// The ids of the later weeks of a class that has these details, with the soonest first.
+pub fn State.later_weeks(self, details: Details) -> List<Text> {
+  weeks = @classes.all_with_key(it => it.slot, details.slot()).to_list()
+  later = weeks.filter(((_, week)) => details.day < week.details.day)
+  later.sorted_by(((_, week)) => week.details.day).map(((id, _)) => copy id)
+}
 
 // Returns their ids.
 pub fn State.add_classes(edit self, edit tx: saved_state.Tx, added: [Class]) -> List<Text> {
