@@ -1,4 +1,4 @@
-import calls { Edit, Seen }
+import calls { Edit, LateEdit, Seen }
 import server/access_test { Customer }
 import server/scenarios { Reply, TestClient, anonymous, checkpoint, wait }
 import server/two_worlds
@@ -112,6 +112,11 @@ fn try_class_calls(outsiders: [TestClient], label: Label) {
   for outsider in outsiders {
     _ = outsider.post_call(Server.classes.publish(details, 1))
     _ = outsider.post_call(Server.classes.update(label.id, Edit.of(details, details)))
+    _ = outsider.post_call(Server.classes.update_weeks(label.id, LateEdit {
+      was: details,
+      now: details,
+    }))
+
     _ = outsider.post_call(Server.classes.remove(Seen.of(label)))
     _ = post_request(outsider, [label])
   }

@@ -32,6 +32,25 @@ pub type Slot = (Text, Int, time.TimeOfDay, Text)
 
 pub fn Details.slot(self) -> Slot { (@title, @day.weekday(), @time, @zone) }
 
+// This week's details, with whatever differs between another week's `was` and `edited`.
+pub fn Details.with_changes(self, was: Details, edited: Details) -> Details {
+  Details {
+    title: carried(@title, was.title, edited.title),
+    instructor: carried(@instructor, was.instructor, edited.instructor),
+    room: carried(@room, was.room, edited.room),
+    day: @day,
+    time: carried(@time, was.time, edited.time),
+    zone: carried(@zone, was.zone, edited.zone),
+    minutes: carried(@minutes, was.minutes, edited.minutes),
+    places: carried(@places, was.places, edited.places),
+    note: carried(@note, was.note, edited.note),
+  }
+}
+
+fn carried<T: Equal + Copy>(own: T, was: T, edited: T) -> T {
+  if edited == was { own } else { edited }
+}
+
 pub data Class { details: Details, starts: Moment }
 
 // Enough to tell a person which class is meant.

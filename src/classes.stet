@@ -1,5 +1,5 @@
 // What staff do to classes.
-import calls { Edit, Seen }
+import calls { Edit, LateEdit, Seen }
 import text_search
 import tzdata
 import server/backend { Staff, Tx }
@@ -59,6 +59,43 @@ export mutation update(
   db.classes.put(id, class.scheduled(details, tx.now, saved_day: saved.day))
   db.fill_places([id] + db.classes_awaited_from(id), tx.now)
   details
+}
+
+// Makes the same changes to the class and its later weeks, and returns how many of them now differ.
+// It takes a LateEdit because a mutation that takes an Edit can only return what it saved.
+export mutation update_weeks(
+  _: Staff,
+  edit db: State,
+  edit tx: Tx,
+  id: Text,
+  change: LateEdit<Details>,
+) -> Int {
+  saved = db.upcoming_class(id, tx.now).details
+  Seen.of(change.was).check_unchanged(saved)
+  if change.now.day != saved.day {
+    fail calls.invalid("Change the date for one week at a time.", field: "day")
+  }
+
+  ids = [id] + db.later_weeks(saved)
+  var changed_count = 0
+  for week_id in ids {
+    week = db.upcoming_class(week_id, tx.now).details
+    details = week.with_changes(saved, change.now)
+    taken = db.places_taken(week_id)
+    if details.places < taken {
+      fail calls.invalid(
+        "{taken} places are taken on {week.day}, and nobody can be made to give one up.",
+        field: "places",
+      )
+    }
+
+    db.classes.put(week_id, class.scheduled(details, tx.now, saved_day: week.day))
+    if details != week { changed_count += 1 }
+  }
+
+  // Who is in time depends on the new times, so nobody moves until every week has its own.
+  db.fill_places(ids + ids.flat_map(week_id => db.classes_awaited_from(week_id)), tx.now)
+  changed_count
 }
 
 export mutation remove(_: Staff, edit db: State, edit tx: Tx, seen: Seen<Label>) {

@@ -1,11 +1,17 @@
 // Edits that go to a class's later weeks too.
-import server/scenarios { TestClient }
-import ./account { signed_in }
+import calls { LateEdit }
+import tasks
+import time
+import server/scenarios { TestClient, move_clock }
+import ./account { joined, signed_in }
 import ./class { Details, Label }
-import ./classes { change, details_of, published }
+import ./classes { change, details_of, published, set_clock }
 import ./main { play }
+import ./people { invited }
+import ./requests { ask, asker, standings }
 import ./rosters
 import ./timetable
+import ./updates { headlines, told }
 
 with scenarios
 
@@ -59,5 +65,239 @@ test "a second class in the same slot is a later week of earlier dates, but not 
     weeks = five_tuesdays(admin)
     second = published(admin, Details { ..with_kim("Yoga", "2027-03-23"), room: "Loft" })
     expect (weeks + [second]).map(it => weeks_after(admin, it)) == [5, 4, 3, 1, 0, 1]
+  })
+}
+
+// ## Changing them
+
+// The call that the class's form would make now, with the box ticked.
+fn changing_weeks(
+  staff: TestClient,
+  label: Label,
+  make_edit: fn(edit Details),
+) -> calls.ExportCall<Int> {
+  was = staff.send(Server.rosters.of_class(label.id)).listing.details
+  var now = copy was
+  make_edit(edit now)
+  Server.classes.update_weeks(label.id, LateEdit { was, now })
+}
+
+// Returns how many classes changed.
+pub fn change_weeks(staff: TestClient, label: Label, make_edit: fn(edit Details)) -> ignorable Int {
+  staff.send(changing_weeks(staff, label, make_edit))
+}
+
+pub fn all_details(member: TestClient) -> List<Details> {
+  member.send(Server.timetable.upcoming()).map(it => copy it.details)
+}
+
+fn clock(at: Str) -> time.TimeOfDay { time.TimeOfDay.parse(at) else never }
+
+test "an edit passes over other slots, and leaves a later week its own room" {
+  play(() => {
+    admin = signed_in("admin")
+    weeks = five_tuesdays(admin)
+    change(admin, weeks[2], it => { it.room = "Loft" })
+    change(admin, weeks[3], it => { it.time = clock("17:00") })
+    for (title, day) in [("Yoga", "2027-03-11"), ("Yoga", "2027-04-13"), ("Spin", "2027-03-09")] {
+      _ = published(admin, with_kim(title, day))
+    }
+
+    expect weeks_after(admin, weeks[0]) == 4
+    expect change_weeks(admin, weeks[0], it => { it.instructor = "Lee" }) == 5
+    expect all_details(admin).map(it => "{it.day} {it.title} {it.instructor} {it.room}") == [
+      "2027-03-02 Yoga Lee Hall",
+      "2027-03-09 Yoga Lee Hall",
+      "2027-03-09 Spin Kim Hall",
+      "2027-03-11 Yoga Kim Hall",
+      "2027-03-16 Yoga Lee Loft",
+      "2027-03-23 Yoga Kim Hall",
+      "2027-03-30 Yoga Lee Hall",
+      "2027-04-13 Yoga Lee Hall",
+    ]
+  })
+}
+
+type Detail = title | instructor | room | time | zone | minutes | places | note
+
+fn alter(edit details: Details, detail: Detail) {
+  match detail {
+    :title => details.title = "Flow"
+    :instructor => details.instructor = ""
+    :room => details.room = "Roof"
+    :time => details.time = clock("07:15")
+    :zone => details.zone = "Asia/Tokyo"
+    :minutes => details.minutes = 90
+    :places => details.places = 20
+    :note => details.note = "Bring a mat."
+  }
+}
+
+test "each detail goes to the later weeks by itself, over a week's own value" {
+  play(() => {
+    admin = signed_in("admin")
+    weeks = five_tuesdays(admin)
+    change(admin, weeks[3], it => {
+      it = Details { ..it, instructor: "Lee", room: "Loft", minutes: 45, places: 6, note: "Quiet." }
+    })
+
+    detail = Detail.all[each(0..Detail.all.size)]
+    var expected = all_details(admin)
+    for week in 1..5 { alter(edit expected[week], detail) }
+    expect change_weeks(admin, weeks[1], it => alter(edit it, detail)) == 4
+    expect all_details(admin) == expected
+  })
+}
+
+test "a new time goes by the studio's clock on each date" {
+  play(() => {
+    weeks = five_tuesdays(signed_in("admin"))
+    change_weeks(signed_in("admin"), weeks[3], it => { it.time = clock("19:30") })
+    for (week, starts) in [(3, "2027-03-23T19:30:00Z"), (4, "2027-03-30T18:30:00Z")] {
+      set_clock(starts)
+      move_clock(-1m)
+      (admin, reading) = (signed_in("admin"), Server.rosters.of_class(weeks[week].id))
+      expect admin.send(reading).listing.label.time == clock("19:30")
+      expect not admin.send(reading).has_started
+      move_clock(1m)
+      expect admin.send(reading).has_started
+    }
+  })
+}
+
+test "a new name goes to the weeks that had the old one, which splits them from the earlier ones" {
+  play(() => {
+    admin = signed_in("admin")
+    weeks = five_tuesdays(admin)
+    _ = published(admin, with_kim("Flow", "2027-04-06"))
+    change_weeks(admin, weeks[2], it => { it = Details { ..it, title: "Flow", places: 8 } })
+    expect all_details(admin).map(it => "{it.title} {it.places}")
+      == ["Yoga 12", "Yoga 12", "Flow 8", "Flow 8", "Flow 8", "Flow 12"]
+    expect weeks_after(admin, weeks[0]) == 1
+  })
+}
+
+test "members keep their places, and get an update for each week that changed" {
+  play(() => {
+    admin = signed_in("admin")
+    weeks = five_tuesdays(admin)
+    change(admin, weeks[3], it => { it.room = "Loft" })
+    (ann, bo, cy) = (asker("ann", [weeks[1]]), asker("bo", [weeks[0]]), asker("cy", [weeks[3]]))
+    ask(ann, [weeks[2]])
+    expect change_weeks(admin, weeks[1], it => { it.room = "Loft" }) == 3
+    expect standings(ann) == ["Yoga held", "Yoga held"]
+    expect told(ann) == ["Its room is now Loft.", "Its room is now Loft."]
+    expect headlines(ann).sorted()
+      == ["A change to Yoga on Tue, Mar 16 at 6:00 PM", "A change to Yoga on Tue, Mar 9 at 6:00 PM"]
+    expect told(bo).is_empty() and told(cy).is_empty()
+  })
+}
+
+test "added places go to those who are waiting for any week, in the order that they asked" {
+  play(() => {
+    admin = signed_in("admin")
+    _ = admin.send(Server.classes.publish(details_of("Yoga"), 2))
+    [first, second] = admin.send(Server.timetable.upcoming()).map(it => copy it.label) else never
+    _ = (asker("ann", [first]), asker("al", [second]))
+    members = [asker("bo", [second, first]), asker("cy", [second]), asker("di", [first])]
+    change_weeks(admin, first, it => { it.places = 2 })
+    expect members.flat_map(standings) == ["Yoga held", "Yoga not needed", "Yoga 1/1", "Yoga held"]
+    expect told(members[0]) == ["Your turn came for Yoga on Tue, Mar 9 at 6:00 PM."]
+  })
+}
+
+// ## Refusals
+
+test "the date can't be changed for several weeks, and a member can't change any" {
+  play(() => {
+    (admin, ann) = (signed_in("admin"), joined("ann"))
+    (weeks, before) = (five_tuesdays(admin), all_details(admin))
+    days = each(1, 7)
+    expect change_weeks(admin, weeks[1], it => {
+      it.day = it.day.plus_days(days) else never
+      it.instructor = "Lee"
+    }) fails e and e.message == "Change the date for one week at a time."
+
+    expect ann.send(changing_weeks(admin, weeks[1], it => { it.instructor = "Lee" })) fails e
+      and e.kind is :forbidden
+    expect all_details(admin) == before
+  })
+}
+
+test "no week changes if a later one has too many people for its new number of places" {
+  play(() => {
+    admin = signed_in("admin")
+    (weeks, before) = (five_tuesdays(admin), all_details(admin))
+    (ann, _) = (asker("ann", [weeks[3]]), asker("bo", [weeks[3]]))
+    expect change_weeks(admin, weeks[0], it => {
+      it = Details { ..it, room: "Loft", places: 1 }
+    }) fails e
+      and e.message == "2 places are taken on 2027-03-23, and nobody can be made to give one up."
+    expect all_details(admin) == before and told(ann).is_empty()
+    expect change_weeks(admin, weeks[0], it => { it.places = 2 }) == 5
+  })
+}
+
+test "no week changes if the clocks skip the new time on a later one" {
+  play(() => {
+    admin = signed_in("admin")
+    sundays = ["2027-03-21", "2027-03-28"].map(day => published(admin, with_kim("Yoga", day)))
+    before = all_details(admin)
+    expect change_weeks(admin, sundays[0], it => { it.time = clock("01:30") }) fails e
+      and e.message == "The clocks skip that time on 2027-03-28."
+    expect all_details(admin) == before
+  })
+}
+
+test "later weeks can't be changed from a class that has started, or to a time that has passed" {
+  play(() => {
+    (weeks, before) = (five_tuesdays(signed_in("admin")), all_details(signed_in("admin")))
+    set_clock("2027-03-02T12:00:00Z")
+    admin = signed_in("admin")
+    expect change_weeks(admin, weeks[0], it => { it.time = clock("11:00") }) fails e
+      and e.message == "That date and time have already passed."
+    move_clock(6h)
+    expect change_weeks(admin, weeks[0], it => { it.room = "Loft" }) fails e
+      and e.message == "Yoga has already started."
+    expect all_details(admin) == before[1..]
+  })
+}
+
+test "a later week that's already over 365 days ahead is changed with the rest" {
+  play(() => {
+    admin = signed_in("admin")
+    weeks = ["2027-03-02", "2028-02-29"].map(day => published(admin, with_kim("Yoga", day)))
+    set_clock("2027-01-08T12:00:00Z")
+    expect change_weeks(signed_in("admin"), weeks[0], it => { it.room = "Loft" }) == 2
+  })
+}
+
+test "an edit from a screen that's out of date doesn't spread or undo a colleague's" {
+  play(() => {
+    admin = signed_in("admin")
+    weeks = five_tuesdays(admin)
+    call = changing_weeks(admin, weeks[0], it => { it.instructor = "Lee" })
+    change(invited("sam", :staff).0, weeks[0], it => { it.room = "Loft" })
+    before = all_details(admin)
+    expect admin.send(call) fails e and e.code == "changed_elsewhere"
+    expect all_details(admin) == before
+  })
+}
+
+test "if the weeks are made smaller as someone asks for one, either all shrink or they get a place" {
+  set_time_limit(2m)
+  play(() => {
+    (admin, bo) = (signed_in("admin"), joined("bo"))
+    weeks = five_tuesdays(admin)
+    asker("ann", [weeks[3]])
+    shrinking = changing_weeks(admin, weeks[0], it => { it.places = 1 })
+    [is_shrunk, has_place] = simulate(only: [], () => tasks.map_index(2, i => if i == 0 {
+      admin.post_call(shrinking).status() < 300
+    } else {
+      ask(bo, [weeks[3]]).place is not none
+    })) else never
+
+    expect is_shrunk != has_place
+    expect all_details(admin).all(it => it.places == if is_shrunk { 1 } else { 12 })
   })
 }

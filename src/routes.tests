@@ -1,4 +1,4 @@
-import calls { Edit, Seen }
+import calls { Edit, LateEdit, Seen }
 import server/scenarios
 import ./account { signed_in }
 import ./class { Label }
@@ -14,6 +14,7 @@ test "a call with a huge text is answered as one with a short text is" with scen
     answers = texts.map(text => {
       replies = [
         admin.post_call(Server.classes.update(text, Edit.of(details, details))),
+        admin.post_call(Server.classes.update_weeks(text, LateEdit { was: details, now: details })),
         admin.post_call(Server.classes.remove(Seen.of(Label { ..spin, id: text }))),
         admin.post_call(Server.requests.make(Seen.of([Label { ..spin, id: text }]))),
         admin.post_call(Server.requests.make(Seen.of([Label { ..spin, title: text }]))),
