@@ -1,5 +1,7 @@
 // The dialogs in which staff enter a class.
+import calls { Edit }
 import editing { Draft }
+import form_state
 import locale
 import widgets/combobox
 import widgets/dialog
@@ -36,20 +38,37 @@ pub view PublishDialog(usual_zone: Text?, on.close) {
   </dialog.Dialog>
 }
 
-pub view EditDialog(id: Str, details: Details, on.close) {
+pub view EditDialog(id: Str, details: Details, later_weeks: Int, on.close) {
   var draft = Draft.of(details)
+  var is_ticked = false
+
+  fn save_weeks(change: Edit<Details>) {
+    count = await Server.classes.update_weeks(id, form_state.for_later(change))
+    toasts.show("{count.with_noun("class", "classes")} changed.", kind: :success)
+  }
 
   <dialog.Dialog aria-label="Edit this class" class="class-dialog" on.close={on.close()}>
     <form
       edits={edit @draft}
       key={id}
       on.submit={
-        await Server.classes.update(id, form)
+        if @is_ticked and later_weeks > 0 {
+          await save_weeks(form)
+        } else {
+          await Server.classes.update(id, form)
+        }
+
         on.close()
       }
     >
       <h2>"Edit this class"</h2>
       <ClassFields draft={edit @draft}/>
+      if later_weeks > 0 {
+        <label>
+          <input type="checkbox" checked={edit @is_ticked}/>
+          "Also change the {later_weeks.with_noun("later week", "later weeks")}"
+        </label>
+      }
       <p class="muted">
         "Added places go straight to the people who are waiting. Everyone in the class or on its list is told of any other change."
       </p>
