@@ -7,8 +7,10 @@ import ./account { joined, signed_in }
 import ./class { Details, Label }
 import ./classes { change, details_of, published, set_clock }
 import ./main { play }
+import ./moves
+import ./notice_periods { on_tuesday }
 import ./people { invited }
-import ./requests { ask, asker, standings }
+import ./requests { ask, asker, cancel, standings }
 import ./rosters
 import ./timetable
 import ./updates { headlines, told }
@@ -203,6 +205,60 @@ test "added places go to those who are waiting for any week, in the order that t
     change_weeks(admin, first, it => { it.places = 2 })
     expect members.flat_map(standings) == ["Yoga held", "Yoga not needed", "Yoga 1/1", "Yoga held"]
     expect told(members[0]) == ["Your turn came for Yoga on Tue, Mar 9 at 6:00 PM."]
+  })
+}
+
+// ## Notice periods
+
+// Yoga has one place on March 2 and on March 30. Ann and Cy have those.
+fn two_full_weeks(staff: TestClient) -> List<Label> {
+  weeks = ["2027-03-02", "2027-03-30"].map(day => published(staff, Details {
+    ..with_kim("Yoga", day),
+    places: 1,
+  }))
+
+  _ = (asker("ann", [weeks[0]]), asker("cy", [weeks[1]]))
+  weeks
+}
+
+test "notice periods go by the new times, when the same edit adds places" {
+  play(() => {
+    admin = signed_in("admin")
+    weeks = two_full_weeks(admin)
+    (bo, di) = (asker("bo", weeks, hours: 2), asker("di", [weeks[0]], hours: 2))
+    on_tuesday("15:00")
+    change_weeks(admin, weeks[0], it => { it = Details { ..it, time: clock("16:00"), places: 2 } })
+    expect standings(bo) == ["Yoga offered", "Yoga held"] and standings(di) == ["Yoga offered"]
+    expect headlines(di) == ["A place is open in Yoga", "A change to Yoga on Tue, Mar 2 at 6:00 PM"]
+  })
+}
+
+test "moving the weeks later lets those in the first move up, and the log names that week" {
+  play(() => {
+    admin = signed_in("admin")
+    weeks = five_tuesdays(admin)
+    barre = published(admin, details_of("Barre", day: "2027-03-04"))
+    (ann, bo) = (asker("ann", [barre]), asker("bo", [barre, weeks[0]], hours: 2))
+    on_tuesday("17:00")
+    cancel(ann)
+    change_weeks(admin, weeks[0], it => { it.time = clock("20:00") })
+    expect standings(bo) == ["Barre held", "Yoga not needed"]
+    expect admin.send(Server.moves.latest()).map(it => copy it.cause)
+      == [some(:moved_later(Label { ..weeks[0], time: clock("20:00") }))]
+  })
+}
+
+test "the log doesn't say that a class was moved later if only a later week was" {
+  play(() => {
+    admin = signed_in("admin")
+    weeks = two_full_weeks(admin)
+    bo = asker("bo", weeks, hours: 2)
+    on_tuesday("17:00")
+
+    // London is on UTC until March 28.
+    change_weeks(admin, weeks[0], it => { it = Details { ..it, zone: "UTC", places: 2 } })
+    expect standings(bo) == ["Yoga offered", "Yoga held"]
+    expect admin.send(Server.moves.latest()).map(it => copy it.cause) == [none]
   })
 }
 

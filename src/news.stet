@@ -107,14 +107,16 @@ fn cause_of_move(before: State, after: State, request_id: Str, now: Moment) -> C
   if late.has(try current.place()) { :took_late_place } else { none }
 }
 
+// Of several weeks, only the first can be near enough for anyone to have been too late.
 fn class_moved_later(before: State, after: State) -> Label? {
-  var moved: Label? = none
+  var edited = List<(Moment, Label?)>()
   _ = after.classes.all_changes(before.classes, (id, old_class, new_class) => {
     (some(was), some(current)) = (old_class, new_class) else return true
-    if was.starts < current.starts { moved = current.label(id) }
+    edited.push((was.starts, if was.starts < current.starts { current.label(id) } else { none }))
     true
   })
 
+  (_, moved) = try edited.min_by(((starts, _)) => starts)
   moved
 }
 
