@@ -1,6 +1,6 @@
 // Plays generated histories on the real server and on the plain studio. They have to accept the
 // same calls, and after each one, everyone has to be shown the same things.
-import calls { Edit, Seen }
+import calls { Edit, LateEdit, Seen }
 import sim
 import server/scenarios { TestClient, kill, move_clock, start }
 import ../share/notice_period { NoticeHours }
@@ -27,8 +27,10 @@ table Step     | weight: Int {
   set_notice   | 4
   take_place   | 6
   edit_class   | 4
+  edit_weeks   | 5
   remove_class | 1
   publish      | 2
+  repeat_class | 1
   disable      | 3
   enable       | 4
   next_day     | 2
@@ -54,8 +56,9 @@ test "after any history, everyone sees what the plain studio shows" (_run: Int) 
     }
 
     for _ in 0..4 { history.publish() }
+    history.repeat_class()
     steps = Step.all.flat_map(step => List.filled(step.weight, step))
-    for _ in 0..75 {
+    for _ in 0..85 {
       history.take_step(sim.one_of(steps))
       history.studio.settle()
       history.compare()
@@ -74,8 +77,10 @@ fn History.take_step(edit self, step: Step) {
     :set_notice => @set_notice()
     :take_place => @take_place()
     :edit_class => @edit_class()
+    :edit_weeks => @edit_weeks()
     :remove_class => @remove_class()
     :publish => @publish()
+    :repeat_class => @repeat_class()
     :disable => @disable_someone()
     :enable => @enable_someone()
     :next_day => @pass_hours(24)
@@ -168,12 +173,31 @@ fn History.take_place(edit self) {
 fn History.edit_class(edit self) {
   class = @any_class()
   was = copy @studio.classes[class]
-  edited = PlainClass { day: @any_day(), places: sim.one_of([1, 1, 2, 3]) }
+  edited = PlainClass { name: was.name, day: @any_day(), places: sim.one_of([1, 1, 2, 3]) }
   is_allowed = @studio.is_upcoming(class) and @studio.roster(class).size <= edited.places
-  call =
-    Server.classes.update(@class_ids[class], Edit.of(details(class, was), details(class, edited)))
+  call = Server.classes.update(@class_ids[class], Edit.of(details(was), details(edited)))
   expect is_accepted(() => { _ = @staff.send(call) }) == is_allowed
   if is_allowed { @studio.classes[class] = edited }
+}
+
+// This may resize a class and its later weeks, move them to another hour, or do both or neither.
+fn History.edit_weeks(edit self) {
+  class = index_below(
+    @class_ids.size,
+    it => @studio.is_upcoming(it) and not @studio.later_weeks(it).is_empty(),
+  )
+  was = copy @studio.classes[class]
+  (hour, places) = (sim.one_of([was.hour, was.hour, 10, 18, 23]), sim.one_of([1, 1, 2, 3]))
+  change = LateEdit { was: details(was), now: details(PlainClass { ..was, hour, places }) }
+  call = Server.classes.update_weeks(@class_ids[class], change)
+  expected = @studio.with_weeks_edited(class, hour, places)
+  var count = 0
+  expect is_accepted(() => { count = @staff.send(call) }) == (expected is not none)
+
+  edited = expected else return
+  expect count
+    == List.filled_by(@class_ids.size, i => i).count(i => edited.classes[i] != @studio.classes[i])
+  @studio = edited
 }
 
 fn History.remove_class(edit self) {
@@ -184,8 +208,18 @@ fn History.remove_class(edit self) {
 }
 
 fn History.publish(edit self) {
-  added = PlainClass { day: @any_day(), places: 1 }
-  @class_ids.push(published(@staff, details(@class_ids.size, added)).id)
+  @add_class(PlainClass { name: "Class {@class_ids.size}", day: @any_day(), places: 1 })
+}
+
+// Publishes another class with the same name and hour, which is usually a later week.
+fn History.repeat_class(edit self) {
+  first = copy @studio.classes[@any_class()]
+  day = max(first.day, @studio.first_day()) + sim.one_of([7, 7, 7, 14, 8])
+  @add_class(PlainClass { name: first.name, day, hour: first.hour, places: 1 })
+}
+
+fn History.add_class(edit self, added: PlainClass) {
+  @class_ids.push(published(@staff, details(added)).id)
   @studio.classes.push(added)
 }
 
@@ -263,6 +297,8 @@ fn History.compare_requests(self, member: Member) {
 
 fn History.compare_roster(self, class: Int) {
   roster = @staff.send(Server.rosters.of_class(@class_ids[class]))
+  expect roster.listing.details == details(@studio.classes[class])
+  expect roster.later_weeks == @studio.later_weeks(class).size
   expect roster.placed.map(it => (copy it.name, copy it.place))
     == @studio.roster(class).map(it => (copy it.member, @holding(it).place))
   expect roster.waiting.map(it => (copy it.name, copy it.place))
@@ -280,7 +316,9 @@ fn History.compare_offers(edit self) {
     }
   }
 
-  due = @studio.offers.map(((member, class)) => (copy member, "A place is open in Class {class}"))
+  due = @studio.offers.map(
+    ((member, class)) => (copy member, "A place is open in {@studio.classes[class].name}")
+  )
   expect @offers_seen.values().sorted() == due.sorted()
 }
 
@@ -301,11 +339,11 @@ fn History.holding(self, request: PlainRequest) -> Holding {
 }
 
 fn History.label(self, class: Int) -> Label {
-  shown = details(class, @studio.classes[class])
+  shown = details(@studio.classes[class])
   Label { id: @class_ids[class], title: shown.title, day: shown.day, time: shown.time }
 }
 
-fn details(class: Int, plain: PlainClass) -> Details {
-  first = details_of("Class {class}", places: plain.places, day: "2027-03-01")
+fn details(plain: PlainClass) -> Details {
+  first = details_of(plain.name, places: plain.places, day: "2027-03-01", at: "{plain.hour}:00")
   Details { ..first, day: first.day.plus_days(plain.day) else never }
 }

@@ -2,8 +2,8 @@
 // and NOTES.md, and shares no code with the server. It has no lists and no chains: after each
 // change, the earliest request that can better itself does so, until none can.
 
-// A class is known by its index in `Studio.classes`. It starts at 18:00 on its day.
-pub data PlainClass { day: Int, places: Int, is_removed: Bool = false }
+// A class is known by its index in `Studio.classes`. All of them are in one time zone.
+pub data PlainClass { name: Text, day: Int, hour: Int = 18, places: Int, is_removed: Bool = false }
 
 pub data PlainRequest {
   id: Text,
@@ -23,13 +23,40 @@ pub data Studio {
   offers: List<(Text, Int)> = [],  // Each member and class for which an update has been sent.
 }
 
-// The first day on which a class could still be held.
+// The first day on which a class could still be held at 18:00.
 pub fn Studio.first_day(self) -> Int { (@hour + 6) / 24 }
 
-fn Studio.hours_until(self, class: Int) -> Int { 24 * @classes[class].day + 18 - @hour }
+fn Studio.hours_until(self, class: Int) -> Int { 24 * @classes[class].day + @classes[class].hour - @hour }
 
 pub fn Studio.is_upcoming(self, class: Int) -> Bool {
   not @classes[class].is_removed and @hours_until(class) > 0
+}
+
+pub fn Studio.later_weeks(self, class: Int) -> List<Int> {
+  first = @classes[class]
+  List.filled_by(@classes.size, i => i).filter(i => {
+    other = @classes[i]
+    not other.is_removed
+      and (other.name, other.hour) == (first.name, first.hour)
+      and other.day > first.day
+      and (other.day - first.day) % 7 == 0
+  })
+}
+
+// What the studio would be if staff gave a class this hour and these places with the box ticked,
+// or none if they can't.
+pub fn Studio.with_weeks_edited(self, class: Int, hour: Int, places: Int) -> Studio? {
+  if not @is_upcoming(class) { return none }
+  var edited = copy self
+  for week in [class] + @later_weeks(class) {
+    if hour != @classes[class].hour { edited.classes[week].hour = hour }
+    if places != @classes[class].places { edited.classes[week].places = places }
+    if not edited.is_upcoming(week) or @roster(week).size > edited.classes[week].places {
+      return none
+    }
+  }
+
+  edited
 }
 
 pub fn Studio.is_open(self, request: PlainRequest) -> Bool {
