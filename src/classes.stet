@@ -38,6 +38,7 @@ export mutation update(
   change: Edit<Details>,
 ) -> Details {
   claim if succeeds { db.classes.row(id)?.details == result }
+  claim db.classes.differs_only_at((old db).classes, id)
   claim if succeeds {
     (old db).classes.row(id)?.details.day == result.day or class.is_within_a_year(result, tx.now)
   }
@@ -70,6 +71,50 @@ export mutation update_weeks(
   id: Text,
   change: LateEdit<Details>,
 ) -> Int {
+  claim if succeeds {
+    (old db).classes.row(id)?.details == change.was and db.classes.row(id)?.details == change.now
+  }
+
+  claim if change.now.day != change.was.day { fails }
+  claim if succeeds {
+    every other: Text {
+      if other == id or (old db).is_later_week(other, change.was) {
+        state.followed_edit(old db, db, other, change.was, change.now)
+      } else {
+        identical(db.classes.row(other), (old db).classes.row(other))
+      }
+    }
+  }
+
+  claim if succeeds {
+    result == ([id] + (old db).all_later_weeks(change.was)).count(
+      it => state.class_differs(old db, db, it)
+    )
+  }
+
+  // Whatever counts as a later week, no class comes, goes or gets a new date, and none that's
+  // earlier is touched.
+  claim if succeeds {
+    every other: Text {
+      spec day = (old db).classes.row(other)?.details.day
+      db.classes.row(other)?.details.day == day
+        and if day is some(its_day) and its_day < change.was.day {
+          identical(db.classes.row(other), (old db).classes.row(other))
+        }
+    }
+  }
+
+  claim if succeeds { state.edited_classes_are_in_order(old db, db, tx.now) }
+  claim state.only_moved_up(old db, db)
+  claim if succeeds { state.moved_in_time(old db, db, tx.now) }
+  claim if succeeds {
+    state.moved_in_turn(old db, db, tx.now) and state.left_no_place_open(old db, db, tx.now)
+  }
+
+  claim if succeeds {
+    state.all_had_notice(old db, db, tx.now) and state.wastes_no_new_place(old db, db, tx.now)
+  }
+
   saved = db.upcoming_class(id, tx.now).details
   Seen.of(change.was).check_unchanged(saved)
   if change.now.day != saved.day {
@@ -77,11 +122,34 @@ export mutation update_weeks(
   }
 
   ids = [id] + db.later_weeks(saved)
+  changed_count = save_weeks(edit db, ids, saved, change.now, tx.now)
+
+  // Who is in time depends on the new times, so nobody moves until every week has its own.
+  db.fill_places(db.classes_to_fill_after(ids), tx.now)
+  changed_count
+}
+
+// Returns how many of them now differ.
+fn save_weeks(edit db: State, ids: [Text], was: Details, edited: Details, now: Moment) -> Int {
+  proved require ids.all_distinct(id => id)
+  claim if succeeds { state.only_edited(old db, db, ids, now) }
+  claim if succeeds {
+    every id in ids { state.followed_edit(old db, db, id, was, edited) }
+  }
+
+  claim if succeeds {
+    result == ids.count(id => state.class_differs(old db, db, id))
+  }
+
   var changed_count = 0
-  for week_id in ids {
-    week = db.upcoming_class(week_id, tx.now).details
-    details = week.with_changes(saved, change.now)
-    taken = db.places_taken(week_id)
+  for done, id in ids {
+    invariant state.only_edited(old db, db, ids[..done], now)
+    invariant every it in ids[..done] { state.followed_edit(old db, db, it, was, edited) }
+    invariant changed_count == ids[..done].count(it => state.class_differs(old db, db, it))
+
+    week = db.upcoming_class(id, now).details
+    details = week.with_changes(was, edited)
+    taken = db.places_taken(id)
     if details.places < taken {
       fail calls.invalid(
         "{taken} places are taken on {week.day}, and nobody can be made to give one up.",
@@ -89,12 +157,10 @@ export mutation update_weeks(
       )
     }
 
-    db.classes.put(week_id, class.scheduled(details, tx.now, saved_day: week.day))
+    db.classes.put(id, class.scheduled(details, now, saved_day: week.day))
     if details != week { changed_count += 1 }
   }
 
-  // Who is in time depends on the new times, so nobody moves until every week has its own.
-  db.fill_places(ids + ids.flat_map(week_id => db.classes_awaited_from(week_id)), tx.now)
   changed_count
 }
 

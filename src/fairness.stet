@@ -366,3 +366,76 @@ spec fn only_added_empty_classes(before: State, after: State, now: Moment) -> Bo
         and every other: Text { not after.waits_for(other, id, now) })
   }
 }
+
+// ## Later weeks
+
+// The class is on a later date than `first`, and has its name, weekday, time and time zone.
+pub spec fn State.is_later_week(self, class_id: Text, first: Details) -> Bool {
+  @classes.row(class_id)?.details is some(week)
+    and first.day < week.day
+    and week.title == first.title
+    and week.day.weekday() == first.day.weekday()
+    and week.time == first.time
+    and week.zone == first.zone
+}
+
+pub spec fn State.all_later_weeks(self, first: Details) -> [Text] {
+  claim every i in 0..result.size {
+    every j in i + 1..result.size { result[i] < result[j] }
+  }
+
+  @classes.entries().map(entry => entry.0).filter(id => @is_later_week(id, first))
+}
+
+// The class has each detail that differs between `was` and `edited`. It has kept its date and the
+// rest.
+pub spec fn followed_edit(
+  before: State,
+  after: State,
+  class_id: Text,
+  was: Details,
+  edited: Details,
+) -> Bool {
+  own = before.classes.row(class_id)?.details else return false
+  Details { title, instructor, room, day, time: clock, zone, minutes, places, note } =
+    after.classes.row(class_id)?.details else return false
+  day == own.day
+    and title == (if edited.title != was.title { edited.title } else { own.title })
+    and instructor
+      == (if edited.instructor != was.instructor { edited.instructor } else { own.instructor })
+    and room == (if edited.room != was.room { edited.room } else { own.room })
+    and clock == (if edited.time != was.time { edited.time } else { own.time })
+    and zone == (if edited.zone != was.zone { edited.zone } else { own.zone })
+    and minutes == (if edited.minutes != was.minutes { edited.minutes } else { own.minutes })
+    and places == (if edited.places != was.places { edited.places } else { own.places })
+    and note == (if edited.note != was.note { edited.note } else { own.note })
+}
+
+pub spec fn class_differs(before: State, after: State, class_id: Text) -> Bool {
+  before.classes.row(class_id)?.details != after.classes.row(class_id)?.details
+}
+
+// Only these classes may have changed. Each was still to come and still is, and has room for its
+// people.
+pub spec fn only_edited(before: State, after: State, class_ids: [Text], now: Moment) -> Bool {
+  identical(after, State { ..before, classes: after.classes }) and every id: Text {
+    if class_ids.has(id) {
+      before.is_still_to_come(id, now)
+        and after.is_still_to_come(id, now)
+        and after.is_within_limit(id)
+    } else {
+      identical(after.classes.row(id), before.classes.row(id))
+    }
+  }
+}
+
+// The same is true of any class that has changed, and nobody is waiting for an open place in it.
+pub spec fn edited_classes_are_in_order(before: State, after: State, now: Moment) -> Bool {
+  every id: Text {
+    identical(after.classes.row(id), before.classes.row(id))
+      or (before.is_still_to_come(id, now)
+        and after.is_still_to_come(id, now)
+        and after.is_within_limit(id)
+        and not after.wastes_place(id, now))
+  }
+}

@@ -26,7 +26,9 @@ pub data Studio {
 // The first day on which a class could still be held at 18:00.
 pub fn Studio.first_day(self) -> Int { (@hour + 6) / 24 }
 
-fn Studio.hours_until(self, class: Int) -> Int { 24 * @classes[class].day + @classes[class].hour - @hour }
+fn Studio.hours_until(self, class: Int) -> Int {
+  24 * @classes[class].day + @classes[class].hour - @hour
+}
 
 pub fn Studio.is_upcoming(self, class: Int) -> Bool {
   not @classes[class].is_removed and @hours_until(class) > 0

@@ -66,6 +66,9 @@ export query of_class(staff: Staff, db: State, now: Now, id: Text) -> Roster {
   }
 
   claim if succeeds { result.too_late.map(it => it.request_id).is_sorted() }
+  claim if succeeds and db.classes.row(id) is some(saved) {
+    result.later_weeks == db.all_later_weeks(saved.details).size
+  }
 
   listing = timetable.listing(db, id, db.class(id), now)
   has_started = not db.is_upcoming(id, now)

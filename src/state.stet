@@ -108,11 +108,27 @@ pub fn State.label(self, class_id: Str) -> Label? { @classes.get(class_id)?.labe
 
 pub fn State.place_label(self, request: Request) -> Label? { @label(try request.place()) }
 
-// The ids of the later weeks of a class that has these details, with the soonest first.
+// The ids of the later weeks of a class that has these details, in the order they were published.
 pub fn State.later_weeks(self, details: Details) -> List<Text> {
-  weeks = @classes.all_with_key(it => it.slot, details.slot()).to_list()
-  later = weeks.filter(((_, week)) => details.day < week.details.day)
-  later.sorted_by(((_, week)) => week.details.day).map(((id, _)) => copy id)
+  claim every id: Text { result.has(id) == @is_later_week(id, details) }
+  claim result.all_distinct(id => id) and identical(result, @all_later_weeks(details))
+
+  weeks = @classes.all_with_key(it => it.slot, details.slot()).keys()
+  prove weeks.all_distinct(id => id)
+  prove every id: Text {
+    weeks.has(id) == (@classes.row(id)?.details.slot() == details.slot())
+  }
+
+  later =
+    weeks.filter(id => @classes.get(id) is some(week) and details.day < week.details.day).sorted()
+  prove later.all_distinct(id => id)
+  prove every id: Text { later.has(id) == @is_later_week(id, details) }
+  prove every id: Text {
+    @all_later_weeks(details).has(id) == @is_later_week(id, details)
+  }
+
+  proof same_members_sorted(later, @all_later_weeks(details), (a, b) => a < b)
+  later
 }
 
 // Returns their ids.

@@ -110,6 +110,36 @@ pub fn State.classes_awaited_from(self, class_id: Str) -> List<Text> {
   Set.of(placed.flat_map(request => request.awaited())).into_list()
 }
 
+// The edited classes, and those that the people in them would rather be in.
+pub fn State.classes_to_fill_after(self, edited: [Text]) -> List<Text> {
+  claim every class_id in edited { result.has(class_id) }
+  claim every id: Text {
+    if @requests.row(id) is some(request) and request.place() is some(held) and edited.has(held) {
+      every better: Text {
+        if request.prefers(better) { result.has(better) }
+      }
+    }
+  }
+
+  var class_ids: List<Text> = edited
+  for done, class_id in edited {
+    invariant every it in edited { class_ids.has(it) }
+    invariant every id: Text {
+      if @requests.row(id) is some(request)
+          and request.place() is some(held)
+          and edited[..done].has(held) {
+        every better: Text {
+          if request.prefers(better) { class_ids.has(better) }
+        }
+      }
+    }
+
+    class_ids += @classes_awaited_from(class_id)
+  }
+
+  class_ids
+}
+
 // Each class in which a change may have opened a place, or altered who is waiting or too late.
 fn classes_affected(before: State, after: State) -> List<Text> {
   var class_ids = List<Text>()

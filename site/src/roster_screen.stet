@@ -75,6 +75,11 @@ view RosterScreen(id: Text) at "/classes/{id}" in Shell {
     </section>
   }
   if @is_editing {
-    <EditDialog id={id} details={@details} later_weeks={@roster.later_weeks} on.close={@is_editing = false}/>
+    <EditDialog
+      id={id}
+      details={@details}
+      later_weeks={@roster.later_weeks}
+      on.close={@is_editing = false}
+    />
   }
 }
