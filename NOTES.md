@@ -69,6 +69,7 @@
 - Staff can't cut a class's places below the number that are taken, or remove a class that has people in it.
 - A class that's already over 365 days ahead can be edited if its date stays or comes within the limit. An edit that keeps the date isn't a move, even if it changes the time zone.
 - A later week's name and time zone have to be spelled just as the class's are. Two such classes on one later date count as two later weeks, and another on the class's own date isn't one.
+- An edit of the later weeks is refused whole if its updates are too much for the store to save at once, which is 64 MiB. That takes tens of thousands of updates with very long texts.
 - A new time goes by the studio's clock on each week's date. Nobody is moved until every week has been changed, so notice periods go by the new times.
 - After an edit with the box ticked, the page says how many classes differ from before, which may be none. Members get the usual update for each.
 - A class's date and time are shown as staff entered them, wherever the reader is. Its time zone decides when it starts.
