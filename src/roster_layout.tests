@@ -1,0 +1,86 @@
+// Whether staff can read a roster, at each size of window.
+import test_tabs { BoundingBox, BrowserTab, css }
+import server/scenarios
+import ./account { joined, signed_in }
+import ./class { Details, Label }
+import ./classes { published }
+import ./later_weeks { with_kim }
+import ./main { play }
+import ./notice_periods { on_tuesday }
+import ./people { disable }
+import ./requests { ask }
+import ./timetable { read_all }
+
+with scenarios, test_tabs
+
+const wide_windows = [(768, 1024), (820, 1180), (1024, 768), (1920, 1080)]
+
+fn is_inside(part: BoundingBox, whole: BoundingBox) -> Bool {
+  whole.x <= part.x + 0.5
+    and whole.y <= part.y + 0.5
+    and part.x + part.width <= whole.x + whole.width + 0.5
+    and part.y + part.height <= whole.y + whole.height + 0.5
+}
+
+// Each of these is inside its cell and its table's box, and has room for all of its text.
+fn expect_whole(tab: BrowserTab, selector: Str) {
+  (parts, cells) =
+    (tab.bounding_boxes(css(selector)), tab.bounding_boxes(css("td:has({selector})")))
+  tables = tab.bounding_boxes(css(".roster"))
+  expect parts.size == cells.size and not tab.overflows_horizontally(css(selector))
+  for i, part in parts {
+    expect part.width > 0.0 and is_inside(part, cells[i]) and tables.any(it => is_inside(part, it))
+  }
+}
+
+fn expect_no_sideways_scrolling(tab: BrowserTab) {
+  expect not tab.overflows_horizontally(css("html, main, .roster"))
+}
+
+// Three people are in Yoga, two are waiting for it, and on Tuesday at noon one is too late.
+fn yoga_with_six_names(third_name: Str = "Maria del Carmen Hernandez Lopez") -> Label {
+  admin = signed_in("admin")
+  yoga = published(admin, Details { ..with_kim("Yoga", "2027-03-02"), places: 3 })
+  spin = published(admin, with_kim("Spin", "2027-03-03"))
+  ask(joined("anderson", full_name: "Christopher Anderson"), [yoga])
+  ask(joined("andrews", full_name: "Christopher Andrews"), [yoga])
+  ask(joined("maria", full_name: third_name), [yoga])
+  ask(joined("sarah", full_name: "Sarah Williams"), [yoga, spin])
+  ask(joined("alexandra", full_name: "Alexandra Montgomery-Smith"), [yoga, spin])
+  ask(joined("bart", full_name: "Bartholomew Featherstonehaugh"), [yoga], hours: 24)
+  on_tuesday("12:00")
+  yoga
+}
+
+test "on a tablet or a laptop, every name in a roster's three lists can be read whole" {
+  play(() => {
+    yoga = yoga_with_six_names()
+    tab = signed_in("admin").open_tab("/classes/{yoga.id}")
+    for (width, height) in wide_windows {
+      tab.resize(width, height)
+      expect read_all(tab, "#placed .name")
+        == ["Christopher Anderson", "Christopher Andrews", "Maria del Carmen Hernandez Lopez"]
+      expect read_all(tab, "#waiting .name") == ["Sarah Williams", "Alexandra Montgomery-Smith"]
+      expect read_all(tab, "#too-late .name") == ["Bartholomew Featherstonehaugh"]
+      expect_whole(tab, ".name")
+      expect_no_sideways_scrolling(tab)
+    }
+  })
+}
+
+test "a disabled member's mark is whole at any size, however long their name is" {
+  play(() => {
+    name = each("Maria del Carmen Hernandez Lopez", "W".repeat(100))
+    (yoga, admin) = (yoga_with_six_names(third_name: name), signed_in("admin"))
+    disable(admin, "anderson")
+    disable(admin, "maria")
+    tab = admin.open_tab("/classes/{yoga.id}")
+    for (width, height) in wide_windows[..] + [(390, 800)] {
+      tab.resize(width, height)
+      expect read_all(tab, ".person .badge") == ["Disabled", "Disabled"]
+      expect read_all(tab, ".person:has(.badge) .name") == ["Christopher Anderson", name]
+      expect_whole(tab, ".person .badge")
+      expect_no_sideways_scrolling(tab)
+    }
+  })
+}
