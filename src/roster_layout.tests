@@ -1,4 +1,5 @@
 // Whether staff can read a roster, at each size of window.
+import sim
 import test_tabs { BoundingBox, BrowserTab, css }
 import server/scenarios
 import ./account { joined, signed_in }
@@ -8,8 +9,9 @@ import ./later_weeks { with_kim }
 import ./main { play }
 import ./notice_periods { on_tuesday }
 import ./people { disable }
-import ./requests { ask }
+import ./requests { ask, asker }
 import ./timetable { read_all }
+import ../share/notice_period { NoticeHours }
 
 with scenarios, test_tabs
 
@@ -81,6 +83,52 @@ test "a disabled member's mark is whole at any size, however long their name is"
       expect read_all(tab, ".person:has(.badge) .name") == ["Christopher Anderson", name]
       expect_whole(tab, ".person .badge")
       expect_no_sideways_scrolling(tab)
+    }
+  })
+}
+
+// Up to `limit` characters, which may be narrow, wide or without a space.
+fn any_text(limit: Int) -> Text {
+  (size, word_size) = (sim.one_of([2, 12, 25, 40, limit]), sim.one_of([4, 9, 18, limit]))
+  letter = sim.one_of(["W", "i", "n", "漢"])
+  List.filled_by(size, i => if i % (word_size + 1) == word_size { " " } else { letter }).join("")
+}
+
+// The layout changes at 640, and just above 768.
+const widths = [320, 390, 639, 640, 767, 768, 769, 820, 1024, 1280, 1920]
+
+test "whatever the names and the width, only a phone cuts text short, and never a mark" (
+  _run: Int,
+) {
+  set_time_limit(3m)
+  play(() => {
+    admin = signed_in("admin")
+    [full, own, spare] = [1, 2, 12].map(places => published(admin, Details {
+      ..with_kim(any_text(60), "2027-03-02"),
+      places,
+    })) else never
+
+    asker("ann", [full])
+    for (name, hours) in [("bo", 0), ("cy", 0), ("di", 0), ("ed", 24)] {
+      member = joined(name, full_name: any_text(100))
+      ask(member, [full, own, spare], hours: NoticeHours.of(hours) else never)
+    }
+
+    disable(admin, "bo")
+    on_tuesday("12:00")
+    tab = signed_in("admin").open_tab("/classes/{own.id}")
+    for width in widths[..] + [320 + Sim.below(1600)] {
+      tab.resize(width, 900)
+      expect tab.count(css(".name")) == 4 and read_all(tab, ".person .badge") == ["Disabled"]
+      expect_no_sideways_scrolling(tab)
+      expect_whole(tab, ".person .badge")
+
+      // A cell would cut what it holds with no ellipsis. On a phone, the text has its own.
+      expect not tab.overflows_horizontally(css("td"))
+      if width >= 640 {
+        expect_whole(tab, ".name")
+        expect not tab.overflows_horizontally(css(".roster :is(th, th *, td *)"))
+      }
     }
   })
 }
