@@ -53,7 +53,8 @@
 - A member gets up to one place from each request, and each counts once toward their 20 until it's withdrawn or over. Nothing stops them from booking two classes at the same hour.
 - A ranking that hasn't been sent stays in its browser tab with its notice period, through a reload or a refusal too, until its member signs out. The tray starts at 2 hours for each request.
 - The tray promises no position in a full class that the request would be too late for, counting the class that it would hold. It says when a backup is full, and also that it's too late if it would be.
-- On a 390 by 800 phone, a full tray covers a third of the screen at most, and each person on a roster takes two lines at most. Text that doesn't fit is cut short. An empty waiting list is one line under its heading.
+- On a 390 by 800 phone, a full tray covers a third of the screen at most, and each person on a roster takes two lines at most. Text that's cut short ends in an ellipsis. An empty waiting list is one line under its heading.
+- From 640 wide up, a roster shows every name whole, on more lines if need be. It never scrolls sideways, and the "Disabled" mark is whole at every width. Between 768 and 1024 wide, it leaves out the circles with people's initials.
 - A request that holds a place in a class that has started is over, and no longer counts on any list. If its member asks again for one of those classes, only the new request has a turn for it, even if the clock is set back. The past one shows it as missed.
 - A member can leave one list, or give up their place and go on waiting for their higher choices. Neither costs them their turn. Giving up a place drops the choices below it too, and leaving a list makes those below it show as higher choices.
 - With no notice period, moves go on until a class starts.

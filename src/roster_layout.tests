@@ -1,5 +1,5 @@
 // Whether staff can read a roster, at each size of window.
-import sim
+import random { Rng }
 import test_tabs { BoundingBox, BrowserTab, css }
 import server/scenarios
 import ./account { joined, signed_in }
@@ -26,8 +26,8 @@ fn is_inside(part: BoundingBox, whole: BoundingBox) -> Bool {
 
 // Each of these is inside its cell and its table's box, and has room for all of its text.
 fn expect_whole(tab: BrowserTab, selector: Str) {
-  (parts, cells) =
-    (tab.bounding_boxes(css(selector)), tab.bounding_boxes(css("td:has({selector})")))
+  parts = tab.bounding_boxes(css(selector))
+  cells = tab.bounding_boxes(css(":is(td, th):has({selector})"))
   tables = tab.bounding_boxes(css(".roster"))
   expect parts.size == cells.size and not tab.overflows_horizontally(css(selector))
   for i, part in parts {
@@ -88,36 +88,36 @@ test "a disabled member's mark is whole at any size, however long their name is"
 }
 
 // Up to `limit` characters, which may be narrow, wide or without a space.
-fn any_text(limit: Int) -> Text {
-  (size, word_size) = (sim.one_of([2, 12, 25, 40, limit]), sim.one_of([4, 9, 18, limit]))
-  letter = sim.one_of(["W", "i", "n", "漢"])
+fn any_text(edit rng: Rng, limit: Int) -> Text {
+  size = [2, 12, 25, 40, limit][rng.below(5)]
+  word_size = [4, 9, 18, limit][rng.below(4)]
+  letter = ["W", "i", "n", "漢"][rng.below(4)]
   List.filled_by(size, i => if i % (word_size + 1) == word_size { " " } else { letter }).join("")
 }
 
 // The layout changes at 640, and just above 768.
 const widths = [320, 390, 639, 640, 767, 768, 769, 820, 1024, 1280, 1920]
 
-test "whatever the names and the width, only a phone cuts text short, and never a mark" (
-  _run: Int,
-) {
-  set_time_limit(3m)
+test "whatever the names and the width, only a phone cuts text short, and never a mark" {
+  set_time_limit(5m)
   play(() => {
+    var rng = random.new(each(0..12))  // There are few runs, since each takes seconds in Chromium.
     admin = signed_in("admin")
     [full, own, spare] = [1, 2, 12].map(places => published(admin, Details {
-      ..with_kim(any_text(60), "2027-03-02"),
+      ..with_kim(any_text(edit rng, 60), "2027-03-02"),
       places,
     })) else never
 
     asker("ann", [full])
     for (name, hours) in [("bo", 0), ("cy", 0), ("di", 0), ("ed", 24)] {
-      member = joined(name, full_name: any_text(100))
+      member = joined(name, full_name: any_text(edit rng, 100))
       ask(member, [full, own, spare], hours: NoticeHours.of(hours) else never)
     }
 
     disable(admin, "bo")
     on_tuesday("12:00")
     tab = signed_in("admin").open_tab("/classes/{own.id}")
-    for width in widths[..] + [320 + Sim.below(1600)] {
+    for width in widths[..] + [320 + rng.below(1600)] {
       tab.resize(width, 900)
       expect tab.count(css(".name")) == 4 and read_all(tab, ".person .badge") == ["Disabled"]
       expect_no_sideways_scrolling(tab)
@@ -127,6 +127,7 @@ test "whatever the names and the width, only a phone cuts text short, and never 
       expect not tab.overflows_horizontally(css("td"))
       if width >= 640 {
         expect_whole(tab, ".name")
+        if width > 768 { expect_whole(tab, ".table-sort > span") }
         expect not tab.overflows_horizontally(css(".roster :is(th, th *, td *)"))
       }
     }

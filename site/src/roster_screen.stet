@@ -31,7 +31,7 @@ view RosterScreen(id: Text) at "/classes/{id}" in Shell {
 
   <title>{words.full_name(@label)}</title>
   <header>
-    <hgroup>
+    <hgroup class="roster-heading">
       <h1>{@label.title}</h1>
       <p>"{words.when(@label)} · {words.particulars(@details)}"</p>
       <StaffNote note={@details.note}/>

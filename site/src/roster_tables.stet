@@ -89,8 +89,11 @@ view PeopleTable(
     view cell(row, field) {
       match field {
         "name" => <span class="person">
-          <Avatar name={row.name}/><span class="name">{row.name}</span>
-          if row.is_disabled { <span class="badge warning">"Disabled"</span> }
+          <Avatar name={row.name}/>
+          <span class="name-and-mark">
+            <span class="name">{row.name}</span>
+            if row.is_disabled { <span class="badge warning">"Disabled"</span> }
+          </span>
         </span>
         "elsewhere" => <span class="elsewhere">{row.elsewhere}</span>
         "made_at" => "{locale.date_time(row.made_at)}"
