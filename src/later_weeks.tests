@@ -280,6 +280,45 @@ test "the date can't be changed for several weeks, and a member can't change any
   })
 }
 
+fn more_than_one_on(day: Str) -> Text {
+  "There's more than one Yoga at this time on {day}. Change one week at a time."
+}
+
+test "a class that runs in two rooms at once is changed one week at a time" {
+  play(() => {
+    (admin, hall) = (signed_in("admin"), with_kim("Yoga", "2027-03-02"))
+    first_id = copy admin.send(Server.classes.publish(hall, 3))[0]
+    _ = admin.send(Server.classes.publish(Details { ..hall, room: "Loft", instructor: "Max" }, 3))
+    classes = admin.send(Server.timetable.upcoming())
+    first = copy (classes.first_where(it => it.label.id == first_id) else never).label
+    members = [asker("ann", [first]), asker("bo", [classes[5].label])]
+    before = all_details(admin)
+
+    expect change_weeks(admin, first, it => { it.instructor = "Lee" }) fails e
+      and e.message == more_than_one_on("2027-03-02")
+    expect all_details(admin) == before and members.flat_map(told).is_empty()
+
+    change(admin, first, it => { it.instructor = "Lee" })
+    expect all_details(admin)
+      == before.map(it => if it == hall { Details { ..hall, instructor: "Lee" } } else { copy it })
+  })
+}
+
+test "one date with a second class stops the edits that reach it, but not those of later weeks" {
+  play(() => {
+    admin = signed_in("admin")
+    weeks = five_tuesdays(admin)
+    loft = published(admin, Details { ..with_kim("Yoga", "2027-03-09"), room: "Loft" })
+    for label in [weeks[0], weeks[1], loft] {
+      expect change_weeks(admin, label, it => { it.instructor = "Lee" }) fails e
+        and e.message == more_than_one_on("2027-03-09")
+    }
+
+    expect change_weeks(admin, weeks[2], it => { it.instructor = "Lee" }) == 3
+    expect all_details(admin).map(it => copy it.instructor).join(" ") == "Kim Kim Kim Lee Lee Lee"
+  })
+}
+
 test "no week changes if a later one has too many people for its new number of places" {
   play(() => {
     admin = signed_in("admin")

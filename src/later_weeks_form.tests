@@ -2,9 +2,9 @@
 import test_tabs { BrowserTab, css }
 import server/scenarios { TestClient, becomes_true, wait }
 import ./account { signed_in }
-import ./class { Label }
-import ./classes { change }
-import ./later_weeks { all_details, five_tuesdays }
+import ./class { Details, Label }
+import ./classes { change, published }
+import ./later_weeks { all_details, five_tuesdays, with_kim }
 import ./main { play }
 import ./people { invited }
 import ./requests { asker }
@@ -174,5 +174,28 @@ test "a save that arrives after a colleague's is refused, and can be sent again"
     tab.click("Save")
     expect all_details(admin).map(it => "{it.instructor} {it.room}")
       == ["Kim Hall", "Lee Loft", "Lee Hall", "Lee Hall", "Lee Hall"]
+  })
+}
+
+test "the form says which date has two classes, and the weeks after it can still be changed" {
+  play(() => {
+    admin = signed_in("admin")
+    weeks = five_tuesdays(admin)
+    _ = published(admin, Details { ..with_kim("Yoga", "2027-03-09"), room: "Loft" })
+    tab = form_for(admin, weeks[0])
+    tab.type("Instructor", "Lee")
+    tab.click("Also change the 5 later weeks")
+    tab.click("Save")
+    expect tab.is_visible(
+      "There's more than one Yoga at this time on 2027-03-09. Change one week at a time."
+    )
+    expect instructors(admin) == "Kim Kim Kim Kim Kim Kim"
+
+    tab.click("Cancel")
+    open_form(tab, weeks[2])
+    tab.type("Instructor", "Lee")
+    tab.click("Also change the 2 later weeks")
+    tab.click("Save")
+    expect tab.is_visible("3 classes changed.") and instructors(admin) == "Kim Kim Kim Lee Lee Lee"
   })
 }
