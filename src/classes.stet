@@ -104,6 +104,13 @@ export mutation update_weeks(
     }
   }
 
+  // Nor is one that can't be told from another, such as the same class in a second room.
+  claim if succeeds {
+    every other: Text {
+      if (old db).has_twin(other) { identical(db.classes.row(other), (old db).classes.row(other)) }
+    }
+  }
+
   claim if succeeds { state.edited_classes_are_in_order(old db, db, tx.now) }
   claim state.only_moved_up(old db, db)
   claim if succeeds { state.moved_in_time(old db, db, tx.now) }

@@ -387,6 +387,18 @@ pub spec fn State.all_later_weeks(self, first: Details) -> [Text] {
   @classes.entries().map(entry => entry.0).filter(id => @is_later_week(id, first))
 }
 
+// Another class has its name, date, time and time zone.
+pub spec fn State.has_twin(self, class_id: Text) -> Bool {
+  @classes.row(class_id)?.details is some(own) and any other_id: Text {
+    other_id != class_id
+      and @classes.row(other_id)?.details is some(other)
+      and other.title == own.title
+      and other.day == own.day
+      and other.time == own.time
+      and other.zone == own.zone
+  }
+}
+
 // The class has each detail that differs between `was` and `edited`. It has kept its date and the
 // rest.
 pub spec fn followed_edit(

@@ -45,12 +45,20 @@ pub fn Studio.later_weeks(self, class: Int) -> List<Int> {
   })
 }
 
+fn Studio.has_twin(self, class: Int) -> Bool {
+  own = @classes[class]
+  @classes.count(it => {
+    not it.is_removed and (it.name, it.day, it.hour) == (own.name, own.day, own.hour)
+  }) > 1
+}
+
 // What the studio would be if staff gave a class this hour and these places with the box ticked,
 // or none if they can't.
 pub fn Studio.with_weeks_edited(self, class: Int, hour: Int, places: Int) -> Studio? {
   if not @is_upcoming(class) { return none }
   var edited = copy self
   for week in [class] + @later_weeks(class) {
+    if @has_twin(week) { return none }
     if hour != @classes[class].hour { edited.classes[week].hour = hour }
     if places != @classes[class].places { edited.classes[week].places = places }
     if not edited.is_upcoming(week) or @roster(week).size > edited.classes[week].places {
