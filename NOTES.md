@@ -1,7 +1,7 @@
 # Notes
 
 ## Open questions
-- If one later week can't take an edit, because more of its places are taken than the new number or the clocks skip the new time on its date, the whole edit is refused and the message gives that date. Should the other weeks change without it instead?
+None.
 
 ## Rules that always hold
 
@@ -35,6 +35,7 @@
 - An edit never changes an earlier class, or any class but this one and its later weeks. With the box unticked, it changes only this one.
 - With the box ticked, each detail that staff changed goes to every later week. A later week keeps its date, and every detail that staff didn't change.
 - An edit of the later weeks changes all of them or none, and is refused if it changes the date.
+- A ticked edit never changes a class that shares its name, date, time and time zone with another, as saved before the edit. It's refused if its class's own date or a later week's has two such classes, and the message gives the first such date.
 
 ### Notice periods
 - A request's notice period is none, 2, 12 or 24 hours. One that was saved before there were any has none.
@@ -69,7 +70,8 @@
 - The log says that staff moved a class later if anyone whom that edit moved had been too late, even if it also added places. An edit of several weeks is one chain, which goes by the first of them.
 - Staff can't cut a class's places below the number that are taken, or remove a class that has people in it.
 - A class that's already over 365 days ahead can be edited if its date stays or comes within the limit. An edit that keeps the date isn't a move, even if it changes the time zone.
-- A later week's name and time zone have to be spelled just as the class's are. Two such classes on one later date count as two later weeks, and another on the class's own date isn't one.
+- A later week's name and time zone have to be spelled just as the class's are. Two such classes on one later date count as two on the form, though a ticked edit is then refused. An edit may still give a class another's name or time.
+- If a later week has more places taken than the new number, or the clocks skip the new time on its date, the whole edit is refused and the message gives that date.
 - An edit of the later weeks is refused whole if its updates are too much for the store to save at once, which is 64 MiB. That takes tens of thousands of updates with very long texts.
 - A new time goes by the studio's clock on each week's date. Nobody is moved until every week has been changed, so notice periods go by the new times.
 - After an edit with the box ticked, the page says how many classes differ from before, which may be none. Members get the usual update for each.

@@ -107,7 +107,9 @@ export mutation update_weeks(
   // Nor is one that can't be told from another, such as the same class in a second room.
   claim if succeeds {
     every other: Text {
-      if (old db).has_twin(other) { identical(db.classes.row(other), (old db).classes.row(other)) }
+      if (old db).has_twin(other) {
+        identical(db.classes.row(other), (old db).classes.row(other))
+      }
     }
   }
 
@@ -126,6 +128,12 @@ export mutation update_weeks(
   Seen.of(change.was).check_unchanged(saved)
   if change.now.day != saved.day {
     fail calls.invalid("Change the date for one week at a time.", field: "day")
+  }
+
+  if db.first_shared_date(saved) is some(day) {
+    fail calls.invalid(
+      "There's more than one {saved.title} at this time on {day}. Change one week at a time."
+    )
   }
 
   ids = [id] + db.later_weeks(saved)

@@ -387,15 +387,22 @@ pub spec fn State.all_later_weeks(self, first: Details) -> [Text] {
   @classes.entries().map(entry => entry.0).filter(id => @is_later_week(id, first))
 }
 
+// It's a later week, or else it has the name, date, time and time zone of `first`.
+spec fn State.is_week_from(self, class_id: Text, first: Details) -> Bool {
+  @is_later_week(class_id, first)
+    or (@classes.row(class_id)?.details is some(week) and are_at_once(week, first))
+}
+
+spec fn are_at_once(a: Details, b: Details) -> Bool {
+  a.title == b.title and a.day == b.day and a.time == b.time and a.zone == b.zone
+}
+
 // Another class has its name, date, time and time zone.
 pub spec fn State.has_twin(self, class_id: Text) -> Bool {
   @classes.row(class_id)?.details is some(own) and any other_id: Text {
     other_id != class_id
       and @classes.row(other_id)?.details is some(other)
-      and other.title == own.title
-      and other.day == own.day
-      and other.time == own.time
-      and other.zone == own.zone
+      and are_at_once(other, own)
   }
 }
 

@@ -131,6 +131,40 @@ pub fn State.later_weeks(self, details: Details) -> List<Text> {
   later
 }
 
+// The first date, from this class's own on, that has two or more classes in its slot.
+pub fn State.first_shared_date(self, details: Details) -> time.Date? {
+  claim if result is some(day) {
+    any id: Text {
+      @is_week_from(id, details) and @has_twin(id) and @classes.row(id)?.details.day == day
+    }
+  }
+
+  claim every id: Text {
+    if @is_week_from(id, details) and @has_twin(id) and @classes.row(id) is some(class) {
+      result is some(day) and day <= class.details.day
+    }
+  }
+
+  weeks = @classes.all_with_key(it => it.slot, details.slot()).keys()
+  prove every id: Text {
+    weeks.has(id) == (@classes.row(id)?.details.slot() == details.slot())
+  }
+
+  shared = weeks.filter(id => {
+    @day_of(id) is some(day)
+      and details.day <= day
+      and weeks.any(other => other != id and @day_of(other) == day)
+  })
+
+  prove every id: Text {
+    shared.has(id) == (@is_week_from(id, details) and @has_twin(id))
+  }
+
+  shared.filter_map(id => @day_of(id)).min()
+}
+
+fn State.day_of(self, class_id: Str) -> time.Date? { @classes.get(class_id)?.details.day }
+
 // Returns their ids.
 pub fn State.add_classes(edit self, edit tx: saved_state.Tx, added: [Class]) -> List<Text> {
   proved require every class in added {
