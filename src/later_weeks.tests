@@ -120,9 +120,9 @@ test "an edit passes over other slots, and leaves a later week its own room" {
   })
 }
 
-type Detail = title | instructor | room | time | zone | minutes | places | note
+pub type Detail = title | instructor | room | time | zone | minutes | places | note
 
-fn alter(edit details: Details, detail: Detail) {
+pub fn alter(edit details: Details, detail: Detail) {
   match detail {
     :title => details.title = "Flow"
     :instructor => details.instructor = ""

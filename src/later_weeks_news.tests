@@ -1,11 +1,14 @@
 // What members are told of an edit that reaches several weeks.
+import sim
+import zone
 import server/scenarios { checkpoint, wait }
 import ./account { joined, signed_in }
-import ./class { Details }
+import ./class { Details, Label }
 import ./classes { change, details_of, published }
-import ./later_weeks { change_weeks, with_kim }
+import ./later_weeks { Detail, alter, change_weeks, with_kim }
 import ./main { play }
 import ./requests { ask, asker, cancel }
+import ./rosters
 import ./timetable
 import ./updates { headlines, told }
 
@@ -56,5 +59,88 @@ test "each member's update counts just their own weeks that changed" {
     expect headlines(bo) == ["A change to Yoga on Tue, Mar 30 at 6:00 PM"]
     expect headlines(cy) == ["A change to Yoga on Tue, Mar 23 at 6:00 PM"]
     expect told(bo) == ["Its instructor is now Lee."] and told(cy) == told(bo)
+  })
+}
+
+// What an update says of the value that `alter` gives a detail.
+table new_value(detail: Detail) -> Str {
+  :title      => "Flow"
+  :instructor => "to be announced"
+  :room       => "Roof"
+  :time       => "7:15 AM"
+  :zone       => "Asia/Tokyo"
+  :minutes    => "90 minutes"
+  :places     => "places"
+  :note       => "Bring a mat."
+}
+
+// The details that a member should be told of.
+fn news_between(was: Details, current: Details) -> List<Detail> {
+  Detail.all.filter(detail => {
+    var (old_altered, new_altered) = (copy was, copy current)
+    alter(edit old_altered, detail)
+    alter(edit new_altered, detail)
+    detail is not :places and old_altered != was and new_altered == current
+  })
+}
+
+test "whatever an edit changes, each member has one update with all of it that's theirs" (
+  _run: Int,
+) {
+  play(() => {
+    admin = signed_in("admin")
+
+    // The weeks are published in any order, and some already have what the edit will give them.
+    var days: List<Text> = ["2027-03-02", "2027-03-09", "2027-03-16", "2027-03-30", "2028-01-04"]
+    var weeks = List<(Label, Details)>()
+    while not days.is_empty() {
+      var details = Details { ..with_kim("Yoga", days.remove(Sim.below(days.size))), places: 1 }
+      for detail in [Detail.instructor, :room, :minutes, :note] {
+        if Sim.below(3) == 1 { alter(edit details, detail) }
+      }
+
+      weeks.push((published(admin, details), details))
+    }
+
+    weeks.sort_by(((label, _)) => label.day)
+    members = ["ann", "bo", "cy"].map(name => (name, joined(name)))
+    for (_, member) in members {
+      for pair in weeks.map(((label, _)) => copy label).chunks(sim.one_of([1, 1, 2])) {
+        if Sim.below(4) != 1 { ask(member, pair) }
+      }
+    }
+
+    edited = Detail.all.filter(_ => Sim.below(3) == 1)
+    change_weeks(admin, weeks[Sim.below(3)].0, it => {
+      for detail in edited { alter(edit it, detail) }
+    })
+
+    for (name, member) in members {
+      var dates = List<Text>(), news = List<Detail>()
+      for (label, was) in weeks {
+        roster = admin.send(Server.rosters.of_class(label.id))
+        found = news_between(was, roster.listing.details)
+        if (roster.placed + roster.waiting).any(it => it.name == name) and not found.is_empty() {
+          dates.push(zone.format("%a, %b %-d", was.day.at(was.time)))
+          news.extend(found)
+        }
+      }
+
+      updates = member.send(Server.updates.mine()).filter(it => it.kind is :class_changed)
+      expect updates.size == min(dates.size, 1)
+      update = updates.first() else continue
+      for detail in Detail.all {
+        expect update.text.split_text(new_value(detail)).list().size - 1
+          == if news.has(detail) { 1 } else { 0 }
+      }
+
+      if dates is [only] {
+        expect update.headline == "A change to Yoga on {only} at 6:00 PM"
+      } else {
+        expect update.headline == "A change to Yoga on {dates.size} dates"
+        expect update.text.replace(" and ", "; ").contains(" on {dates.join("; ")}.")
+        expect update.text.split_text("Tue").list().size - 1 == dates.size
+      }
+    }
   })
 }
