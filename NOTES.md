@@ -36,6 +36,7 @@ None.
 - With the box ticked, each detail that staff changed goes to every later week. A later week keeps its date, and every detail that staff didn't change.
 - An edit of the later weeks changes all of them or none, and is refused if it changes the date.
 - A ticked edit never changes a class that shares its name, date, time and time zone with another, as saved before the edit. It's refused if its class's own date or a later week's has two such classes, and the message gives the first such date.
+- One edit gives a member at most one update about changed details, and it leaves out none of their changed classes. Moves and open places have their own updates.
 
 ### Notice periods
 - A request's notice period is none, 2, 12 or 24 hours. One that was saved before there were any has none.
@@ -72,9 +73,10 @@ None.
 - A class that's already over 365 days ahead can be edited if its date stays or comes within the limit. An edit that keeps the date isn't a move, even if it changes the time zone.
 - A later week's name and time zone have to be spelled just as the class's are. Two such classes on one later date count as two on the form, though a ticked edit is then refused. An edit may still give a class another's name or time.
 - If a later week has more places taken than the new number, or the clocks skip the new time on its date, the whole edit is refused and the message gives that date.
-- An edit of the later weeks is refused whole if its updates are too much for the store to save at once, which is 64 MiB. That takes tens of thousands of updates with very long texts.
+- An edit of the later weeks is refused whole if its updates are too much for the store to save at once, which is 64 MiB. That takes tens of thousands of members and very long texts.
 - A new time goes by the studio's clock on each week's date. Nobody is moved until every week has been changed, so notice periods go by the new times.
-- After an edit with the box ticked, the page says how many classes differ from before, which may be none. Members get the usual update for each.
+- After an edit with the box ticked, the page says how many classes differ from before, which may be none.
+- An update about two or more of a member's classes is headed "A change to Yoga on 19 dates", by the old name. It lists those dates, earliest first, and gives once the new value of each detail, other than places, that changed in any of them. Their classes are those that they're in, waiting for or too late for once the edit's moves are made.
 - A class's date and time are shown as staff entered them, wherever the reader is. Its time zone decides when it starts.
 - A member is told, on the page and by email, when they're moved up or take a place, when they can first take one, and when a class that they're in, waiting for or too late for is removed, or changes in anything but its number of places. A disabled member gets no mail.
 - An update counts toward the 50 of the day on which it's sent, so mail that an outage held up counts on the day that it goes out. Whatever is still waiting when the 50th goes is never mailed. One that has to be sent again, after a crash or a lost reply, counts once that day.

@@ -179,7 +179,7 @@ test "a new name goes to the weeks that had the old one, which splits them from 
   })
 }
 
-test "members keep their places, and get an update for each week that changed" {
+test "members keep their places, and get one update for their weeks that changed" {
   play(() => {
     admin = signed_in("admin")
     weeks = five_tuesdays(admin)
@@ -188,9 +188,8 @@ test "members keep their places, and get an update for each week that changed" {
     ask(ann, [weeks[2]])
     expect change_weeks(admin, weeks[1], it => { it.room = "Loft" }) == 3
     expect standings(ann) == ["Yoga held", "Yoga held"]
-    expect told(ann) == ["Its room is now Loft.", "Its room is now Loft."]
-    expect headlines(ann).sorted()
-      == ["A change to Yoga on Tue, Mar 16 at 6:00 PM", "A change to Yoga on Tue, Mar 9 at 6:00 PM"]
+    expect told(ann) == ["Yoga has changed on Tue, Mar 9 and Tue, Mar 16. Its room is now Loft."]
+    expect headlines(ann) == ["A change to Yoga on 2 dates"]
     expect told(bo).is_empty() and told(cy).is_empty()
   })
 }

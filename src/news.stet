@@ -125,13 +125,17 @@ fn news_of_move(found: FoundMove, now: Moment) -> (Text, Notice)? {
   (member_id, notice.of_move(from, try to, found.was_taken, now))
 }
 
+// A member gets one notice for all of their classes that were edited.
 fn news_of_changes(before: State, after: State, now: Moment) -> List<(Text, Notice)> {
-  var news = List<(Text, Notice)>()
+  var news = List<(Text, Notice)>(), by_member = Map<Text, List<notice.Change>>()
   _ = after.classes.all_changes(before.classes, (id, old_class, new_class) => {
     was = old_class else return true
     if new_class is some(current) {
-      item = notice.of_change(was.details, current.details, now) else return true
-      for member_id in after.members_to_tell(id, now) { news.push((member_id, item)) }
+      change = notice.Change { was: was.details, current: current.details }
+      if not change.is_news() { return true }
+      for member_id in Set.of(after.members_to_tell(id, now)) {
+        by_member.get_or_insert(member_id, []).push(change)
+      }
     } else {
       item = notice.of_removal(was.details, now)
       for member_id in before.members_to_tell(id, now) { news.push((member_id, item)) }
@@ -140,7 +144,7 @@ fn news_of_changes(before: State, after: State, now: Moment) -> List<(Text, Noti
     true
   })
 
-  news
+  news + by_member.map((member_id, changes) => (copy member_id, notice.of_changes(changes, now)))
 }
 
 fn State.members_to_tell(self, class_id: Str, now: Moment) -> List<Text> {

@@ -26,33 +26,59 @@ pub fn of_removal(was: Details, at: Moment) -> Notice {
   Notice { at, kind: :class_changed, headline: "{was.title} has been removed", text }
 }
 
-// Returns none if nothing that a member goes by has changed.
-pub fn of_change(was: Details, current: Details, at: Moment) -> Notice? {
-  changes = differences(was, current)
-  if changes.is_empty() { return none }
+// What an edit did to one class.
+pub data Change { was: Details, current: Details }
 
-  headline = "A change to {was.title} on {when(was.day, was.time)}"
-  Notice { at, kind: :class_changed, headline, text: changes.join(" ") }
+// Whether anything that a member goes by has changed.
+pub fn Change.is_news(self) -> Bool { Details { ..@was, places: @current.places } != @current }
+
+// These are weeks of one class that one edit changed, in any order.
+pub fn of_changes(changes: [Change], at: Moment) -> Notice {
+  require not changes.is_empty()
+
+  (was, news) = (changes[0].was, differences(changes).join(" "))
+  if changes.size == 1 {
+    headline = "A change to {was.title} on {when(was.day, was.time)}"
+    return Notice { at, kind: :class_changed, headline, text: news }
+  }
+
+  days = changes.map(it => it.was.day).sorted()
+  dates = days.map(day => zone.format("%a, %b %-d", day.at(was.time)))
+  last = dates.size - 1
+  text = "{was.title} has changed on {dates[..last].join("; ")} and {dates[last]}. {news}"
+  Notice { at, kind: :class_changed, headline: "A change to {was.title} on {dates.size} dates", text }
 }
 
-fn differences(was: Details, current: Details) -> List<Text> {
+// A detail that an edit changes in any week has the same new value in all of them.
+fn differences(changes: [Change]) -> List<Text> {
   Details { title, instructor, room, day, time: clock, zone: zone_name, minutes, note, places: _ } =
-    current
+    changes[0].current
   var found = List<Text>()
-  if title != was.title { found.push("It's now called {title}.") }
-  if day != was.day or clock != was.time { found.push("It's now on {when(day, clock)}.") }
-  if zone_name != was.zone { found.push("Its time zone is now {zone_name}.") }
-  if minutes != was.minutes { found.push("It now lasts {minutes} minutes.") }
-  if instructor != was.instructor {
+  if differs(changes, it => it.title) { found.push("It's now called {title}.") }
+  if differs(changes, it => (it.day, it.time)) {
+    found.push(if changes.size == 1 {
+      "It's now on {when(day, clock)}."
+    } else {
+      "It now starts at {zone.format("%-I:%M %p", day.at(clock))}."
+    })
+  }
+
+  if differs(changes, it => it.zone) { found.push("Its time zone is now {zone_name}.") }
+  if differs(changes, it => it.minutes) { found.push("It now lasts {minutes} minutes.") }
+  if differs(changes, it => it.instructor) {
     found.push("Its instructor is now {or_unknown(instructor)}.")
   }
 
-  if room != was.room { found.push("Its room is now {or_unknown(room)}.") }
-  if note != was.note {
+  if differs(changes, it => it.room) { found.push("Its room is now {or_unknown(room)}.") }
+  if differs(changes, it => it.note) {
     found.push(if note.is_blank() { "Its note no longer applies." } else { "Note: {note}" })
   }
 
   found
+}
+
+fn differs<T: Equal>(changes: [Change], detail: fn(Details) -> T) -> Bool {
+  changes.any(it => detail(it.was) != detail(it.current))
 }
 
 fn or_unknown(text: Str) -> Text {
