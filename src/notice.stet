@@ -46,7 +46,12 @@ pub fn of_changes(changes: [Change], at: Moment) -> Notice {
   dates = days.map(day => zone.format("%a, %b %-d", day.at(was.time)))
   last = dates.size - 1
   text = "{was.title} has changed on {dates[..last].join("; ")} and {dates[last]}. {news}"
-  Notice { at, kind: :class_changed, headline: "A change to {was.title} on {dates.size} dates", text }
+  Notice {
+    at,
+    kind: :class_changed,
+    headline: "A change to {was.title} on {dates.size} dates",
+    text,
+  }
 }
 
 // A detail that an edit changes in any week has the same new value in all of them.
@@ -56,11 +61,13 @@ fn differences(changes: [Change]) -> List<Text> {
   var found = List<Text>()
   if differs(changes, it => it.title) { found.push("It's now called {title}.") }
   if differs(changes, it => (it.day, it.time)) {
-    found.push(if changes.size == 1 {
-      "It's now on {when(day, clock)}."
-    } else {
-      "It now starts at {zone.format("%-I:%M %p", day.at(clock))}."
-    })
+    found.push(
+      if changes.size == 1 {
+        "It's now on {when(day, clock)}."
+      } else {
+        "It now starts at {zone.format("%-I:%M %p", day.at(clock))}."
+      }
+    )
   }
 
   if differs(changes, it => it.zone) { found.push("Its time zone is now {zone_name}.") }

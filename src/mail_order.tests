@@ -1,0 +1,77 @@
+// Each member's updates are mailed in the order that they were made.
+import server/scenarios {
+  Behavior, Checkpoint, anonymous, checkpoint, kill, set_disk_fault, set_peer, set_peer_behavior,
+  start, wait,
+}
+import ./account { mailed_code, signed_in }
+import ./classes { change, three_classes }
+import ./main { play }
+import ./requests { asker, cancel }
+import ./reset
+
+with scenarios
+
+// The first line of each mail that has reached them.
+fn mails_to(name: Str, since: Checkpoint) -> List<Text> {
+  since.outgoing_calls("MAIL {name}@example.com").map(it => Text(it.body.lines()[0]))
+}
+
+// Has the relay answer mail to them with this status, and take everyone else's.
+fn answer_mail_to(name: Str, status: Int) {
+  behavior = Behavior { response: :status(status), path: "{name}@example.com" }
+  set_peer_behavior("smtp", behavior, optional: true)
+}
+
+test "a move that an outage held up is mailed before the next one, even after a restart" {
+  play(() => {
+    (yoga, spin, barre) = three_classes()
+    (ann, cy, _) = (asker("ann", [yoga]), asker("cy", [spin]), asker("bo", [yoga, spin, barre]))
+    since = checkpoint()
+    set_peer("smtp", :down)
+    cancel(cy)
+    wait(20m)
+    if each(false, true) {
+      kill()
+      start([])
+    }
+
+    set_peer("smtp", :ok)
+    cancel(ann)
+    wait(15m)
+    expect since.outgoing_calls("MAIL bo@example.com").map(it => it.header("subject"))
+      == ["You have a place in Spin", "You have a place in Yoga"]
+  })
+}
+
+test "an update that's put off holds up just its member's later ones, until it's refused for good" {
+  play(() => {
+    ((yoga, spin, _), admin) = (three_classes(), signed_in("admin"))
+    _ = (asker("bo", [yoga]), asker("cy", [spin]))
+    since = checkpoint()
+    answer_mail_to("bo", 451)
+    change(admin, yoga, it => { it.note = "first" })
+    wait(6m)
+
+    // The relay can't tell Bo's mails apart, so it takes them between two tries of the first.
+    set_peer("smtp", :ok)
+    change(admin, yoga, it => { it.note = "second" })
+    change(admin, spin, it => { it.note = "Cy's" })
+    anonymous().send(Server.reset.send_link("bo@example.com"))
+    anonymous().send(Server.reset.set_password(mailed_code("bo", since), "a-password"))
+    wait(1m)
+    expect mails_to("bo", since).size == 1 and mails_to("cy", since) == ["Note: Cy's"]
+
+    // A slow disk leaves time to mend the relay between the refusal and the next mail.
+    refusing = checkpoint()
+    answer_mail_to("bo", 550)
+    set_disk_fault(:slow(2s))
+    for _ in 0..1000 {
+      if not refusing.was_logged("the mail was refused") { wait(500ms) }
+    }
+
+    set_peer("smtp", :ok)
+    set_disk_fault(:ok)
+    wait(30m)
+    expect mails_to("bo", refusing) == ["Note: second"]
+  })
+}
