@@ -1,7 +1,8 @@
 // Each member's updates are mailed in the order that they were made.
+import sim
 import server/scenarios {
-  Behavior, Checkpoint, anonymous, checkpoint, kill, set_disk_fault, set_peer, set_peer_behavior,
-  start, wait,
+  Behavior, Checkpoint, anonymous, checkpoint, kill, move_clock, power_loss, set_disk_fault,
+  set_peer, set_peer_behavior, start, wait,
 }
 import ./account { mailed_code, signed_in }
 import ./classes { change, three_classes }
@@ -73,5 +74,65 @@ test "an update that's put off holds up just its member's later ones, until it's
     set_disk_fault(:ok)
     wait(30m)
     expect mails_to("bo", refusing) == ["Note: second"]
+  })
+}
+
+type Trouble = no_trouble | down | lost_replies | hanging | slow | puts_off_bo | refuses_bo
+
+fn cause(trouble: Trouble) {
+  set_peer("smtp", :ok)
+  match trouble {
+    :no_trouble => {}
+    :down => set_peer("smtp", :down, optional: true)
+    :lost_replies => set_peer("smtp", :drop, optional: true)
+    :hanging => set_peer("smtp", :stall, optional: true)
+    :slow => set_peer("smtp", :slow(1s), optional: true)
+    :puts_off_bo => answer_mail_to("bo", 451)
+    :refuses_bo => answer_mail_to("bo", 550)
+  }
+}
+
+test "whatever the relay and the server do, updates come in order, and only a refused one is lost" (
+  _run: Int,
+) {
+  set_time_limit(5m)
+  play(() => {
+    ((yoga, _, _), admin) = (three_classes(), signed_in("admin"))
+    _ = (asker("ann", [yoga]), asker("bo", [yoga]))
+    since = checkpoint()
+    var made = List<Text>(), may_be_refused = 0
+    for _ in 0..6 {
+      trouble = sim.one_of(Trouble.all)
+      cause(trouble)
+      for _ in 0..Sim.below(4) {
+        note = (made.size + 1).zero_pad(2)
+        change(admin, yoga, it => { it.note = note })
+        made.push("Note: {note}")
+      }
+
+      wait(sim.one_of([1ms, 1500ms, 1m, 7m]))
+      if trouble is :refuses_bo { may_be_refused = made.size }
+      match Sim.below(6) {
+        1 => {
+          kill()
+          start([])
+        }
+        2 => {
+          power_loss()
+          start([])
+        }
+        3 => move_clock(sim.one_of([-10m, 10h]))
+        else => {}
+      }
+    }
+
+    cause(:no_trouble)
+    wait(2h)
+
+    // A mail whose reply was lost is sent again, but never after a later one.
+    for (name, due) in [("ann", made[..]), ("bo", made[may_be_refused..])] {
+      mailed = mails_to(name, since)
+      expect mailed == mailed.sorted() and due.all(it => mailed.has(it))
+    }
   })
 }
