@@ -1,13 +1,14 @@
 // Each member's updates are mailed in the order that they were made.
 import sim
 import server/scenarios {
-  Behavior, Checkpoint, anonymous, checkpoint, kill, move_clock, power_loss, set_disk_fault,
-  set_peer, set_peer_behavior, start, wait,
+  Behavior, Checkpoint, anonymous, checkpoint, kill, listen_at, move_clock, power_loss,
+  set_disk_fault, set_peer, set_peer_behavior, start, wait,
 }
 import ./account { mailed_code, signed_in }
 import ./classes { change, three_classes }
 import ./main { play }
-import ./requests { asker, cancel }
+import ./people { disable, enable }
+import ./requests { ask, asker, cancel }
 import ./reset
 
 with scenarios
@@ -74,6 +75,68 @@ test "an update that's put off holds up just its member's later ones, until it's
     set_disk_fault(:ok)
     wait(30m)
     expect mails_to("bo", refusing) == ["Note: second"]
+  })
+}
+
+test "an update that has failed for three days is given up, and the later ones go on" {
+  set_time_limit(2m)
+  play(() => {
+    ((yoga, _, _), admin) = (three_classes(), signed_in("admin"))
+    asker("bo", [yoga])
+    cause(each(Trouble.down, :puts_off_bo, :hanging, :lost_replies))
+    for note in ["first", "second", "third"] {
+      change(admin, yoga, it => { it.note = note })
+    }
+
+    since = checkpoint()
+    wait(15m)  // The three days begin at the first failure, which a long wait would jump past.
+    wait(71h)
+    expect not since.was_logged("gave up") and not mails_to("bo", since).has("Note: second")
+    wait(2h)
+    expect since.was_logged("gave up")
+
+    cause(:no_trouble)
+    mended = checkpoint()
+    wait(30m)
+    expect mails_to("bo", mended) == ["Note: second", "Note: third"]
+  })
+}
+
+test "each update has its own three days, even if a silent relay makes every try time out" {
+  set_time_limit(2m)
+  play(relay: "127.0.0.1:2525", () => {
+    listen_at("relay", 2525)
+    ((yoga, _, _), admin) = (three_classes(), signed_in("admin"))
+    ask(admin, [yoga])
+    for note in ["first", "second"] {
+      change(admin, yoga, it => { it.note = note })
+    }
+
+    for _ in 0..2 {
+      since = checkpoint()
+      wait(80h)
+      expect since.was_logged("gave up")
+    }
+  })
+}
+
+test "updates that aren't mailed while their member is disabled don't hold up the next" {
+  play(() => {
+    ((yoga, _, _), admin) = (three_classes(), signed_in("admin"))
+    asker("bo", [yoga])
+    since = checkpoint()
+    cause(:down)
+    for note in ["first", "second"] {
+      change(admin, yoga, it => { it.note = note })
+    }
+
+    disable(admin, "bo")
+    cause(:no_trouble)
+    wait(15m)
+    enable(admin, "bo")
+    change(admin, yoga, it => { it.note = "third" })
+    wait(1m)
+    expect mails_to("bo", since) == ["Note: third"]
   })
 }
 

@@ -6,18 +6,6 @@ part of state
 // both. It's well over what's shown, since a notice has to last until it has been mailed.
 const max_kept = 100
 
-pub data NoticeKey { member_id: Text, id: Text }
-
-pub NoticeKey is Json { is_saved = true }
-
-// The notices that are still to be mailed.
-pub data NoticeMails {}
-
-pub NoticeMails is jobs.Queue {
-  name = "notices"
-  Value = NoticeKey
-}
-
 // `from` is none if the request had no place, and `to` is none if its member gave their place up.
 pub data Move { member_id: Text, from: Label?, to: Label? }
 
@@ -53,7 +41,7 @@ fn State.add_news(edit self, before: State, edit tx: saved_state.Tx) {
   for (member_id, item) in news + offers {
     id = tx.new_id()
     @notices.insert((member_id, id), Private(member_id, item))
-    NoticeMails {}.add(edit tx, member_id, NoticeKey { member_id, id })
+    mail_in_turn(edit tx, NoticeKey { member_id, id })
     if @notices.count_under(member_id) > max_kept {
       @notices.remove(@notices.all().under(member_id).limit(1).keys()[0])
     }

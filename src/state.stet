@@ -1,6 +1,6 @@
 // What the server saves. Rows are held in memory, and each change is synced to a log on disk before
 // the reply is sent.
-part access, disabling, fairness, mail_limit, news, requesting, rules, waiting_lists
+part access, disabling, fairness, mail_limit, mail_queue, news, requesting, rules, waiting_lists
 
 import calls
 import json { Json }

@@ -1,5 +1,6 @@
 // Mails each notice to its member, who may not be looking when they're moved.
 import error
+import logging
 import smtp
 import server/jobs { Queue }
 import server/mail
@@ -10,22 +11,34 @@ import ./state { database, NoticeKey, NoticeMails }
 // Runs until the server stops. If the settings are wrong, account_mail.stet logs why.
 pub fn send_all() {
   (mailer, site_url) = (mail_settings.mailer(), mail_settings.site_url()) catch _ { return }
-
-  // Otherwise a notice could be refused for want of a slot that's about to be given back.
-  one_at_a_time = jobs.Options { max_concurrent_per_owner: 1 }
-  NoticeMails {}.run_calls(database, :one_peer, job => send(mailer, site_url, job), one_at_a_time)
+  NoticeMails {}.run(
+    database,
+    :one_peer,
+    job => send_or_give_up(mailer, site_url, job),
+    (db, tx, done, _) => db.mail_next_notice(edit tx, done),
+  )
 }
 
-// If this fails, it's called again later.
+// If this fails, it's called again later. It doesn't leave giving up to the queue, which wouldn't
+// go on to the member's next notice.
+fn send_or_give_up(mailer: Mailer, site_url: Href, job: jobs.Job<NoticeKey>) {
+  send(mailer, site_url, job) catch e {
+    if not job.is_last_try { fail e }
+    log_given_up(e)
+  }
+}
+
+fn log_given_up(reason: error.Error) { logging.error("gave up on mailing an update: {reason}") }
+
 fn send(mailer: Mailer, site_url: Href, job: jobs.Job<NoticeKey>) {
   member = database.members().get(job.value.member_id) else return
   if member.disabled { return }
 
   notice = database.state().notice_to_mail(job) else return
-  address =
-    smtp.Address.parse_international(member.name) else fail jobs.give_up(error.other("bad address"))
+  address = smtp.Address.parse_international(member.name)
+    else return log_given_up(error.other("bad address"))
 
-  // Mail can come late or out of order, so it points to the page, which is always right.
+  // Mail can come late, so it points to the page, which is always right.
   link: Href = "{site_url}/requests"
   message = smtp.Mail {
     sender: smtp.Mailbox { name: "", address: mailer.sender },
@@ -38,10 +51,12 @@ fn send(mailer: Mailer, site_url: Href, job: jobs.Job<NoticeKey>) {
     database.change(rules.no_caller(), (db, tx) => db.take_mail_slot(job.value, notice.at, tx.now))
   if slot is :refused { return }
 
-  verdict = mail.try_send_smtp(mailer.relay, job.idempotency_key, message)
+  // The job's own key comes from the job before it, so after a restore it could be another mail's.
+  verdict = mail.try_send_smtp(mailer.relay, job.value.id, message)
   if slot is :taken(day) and verdict is :retry(_) | :busy(_) {
     database.change(rules.no_caller(), (db, _) => db.give_back_mail_slot(job.value, day))
   }
 
+  if verdict is :give_up(reason, _) { return log_given_up(reason) }
   jobs.require_sent(verdict)
 }

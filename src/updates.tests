@@ -154,7 +154,7 @@ test "two members who pass a place back and forth don't fill the server" {
   })
 }
 
-test "50 of a member's latest hundred updates are mailed after the relay has been down" {
+test "the first 50 of a member's latest hundred updates are mailed after the relay has been down" {
   play(() => {
     ((yoga, _, _), admin) = (three_classes(), signed_in("admin"))
     ann = asker("ann", [yoga])
@@ -167,8 +167,7 @@ test "50 of a member's latest hundred updates are mailed after the relay has bee
     set_peer("smtp", :ok)
     wait(30m)
     mailed = since.outgoing_calls("MAIL ann@example.com").map(it => Text(it.body.lines()[0]))
-    kept = List.filled_by(100, i => "Note: {i + 2}")
-    expect mailed.size == 50 and kept.count(it => mailed.has(it)) == 50
+    expect mailed == List.filled_by(50, i => "Note: {i + 2}")
     expect told(ann)[0] == "Note: 101"
   })
 }
