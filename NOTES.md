@@ -83,6 +83,7 @@ None.
 - A member is told, on the page and by email, when they're moved up or take a place, when they can first take one, and when a class that they're in, waiting for or too late for is removed, or changes in anything but its number of places. A disabled member gets no mail.
 - An update counts toward the 50 of the day on which it's sent, so mail that an outage held up counts on the day that it goes out. Whatever is still waiting when the 50th goes is never mailed. One that has to be sent again, after a crash or a lost reply, counts once that day.
 - An update's mail is given up once the relay refuses it for good, or it has failed for three days. Time that it spends behind an earlier one doesn't count, so a later one can come more than three days late.
+- An update that an older build left unsent isn't mailed if that build had finished with a later one.
 - Staff can publish a class for up to 26 weeks at once, and if any week is refused, none is published. Each week's is then a class of its own, with from 1 to 500 places.
 - A member is shown their 10 latest past requests and 20 latest updates. Staff are shown the 200 latest classes to have started and the 50 latest chains of moves.
 - Only each member's 100 latest updates are kept, and the 100 latest chains of moves. An update that goes before it could be mailed isn't mailed.

@@ -1,7 +1,7 @@
 // Each member's updates are mailed in the order that they were made.
 import sim
 import server/scenarios {
-  Behavior, Checkpoint, anonymous, checkpoint, kill, listen_at, move_clock, power_loss,
+  Behavior, Checkpoint, anonymous, checkpoint, kill, listen_at, move_clock, power_loss, run_command,
   set_disk_fault, set_peer, set_peer_behavior, start, wait,
 }
 import ./account { mailed_code, signed_in }
@@ -137,6 +137,33 @@ test "updates that aren't mailed while their member is disabled don't hold up th
     change(admin, yoga, it => { it.note = "third" })
     wait(1m)
     expect mails_to("bo", since) == ["Note: third"]
+  })
+}
+
+test "an older build's unsent mail goes out in order, apart from any that a later one overtook" {
+  play(() => {
+    ((yoga, _, _), admin) = (three_classes(), signed_in("admin"))
+    asker("bo", [yoga])
+    cause(:down)
+    for number in 0..4 {
+      change(admin, yoga, it => { it.note = "{number}" })
+    }
+
+    (unsent, expected) = each(("2031", "01234"), ("32", "234"), ("30", "34"), ("1", "4"))
+    kill()
+    expect run_command("", program: "bo@example.com:{unsent}").exit_code == 0
+    for _ in 0..2 {
+      start([])
+      wait(1m)
+      kill()
+    }
+
+    since = checkpoint()
+    cause(:no_trouble)
+    start([])
+    change(admin, yoga, it => { it.note = "4" })
+    wait(30m)
+    expect mails_to("bo", since).join("").replace("Note: ", "") == expected
   })
 }
 

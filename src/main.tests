@@ -17,7 +17,10 @@ pub fn play(relay: Str? = none, scene: fn()) {
   scenarios.run(
     main,
     settings: settings,
-    other_programs: address => disable_as_older_build(address) catch _ { 1 },
+    other_programs: name => match name.cut(':') {
+      (address, none) => disable_as_older_build(address)
+      (address, some(unsent)) => queue_as_older_build(address, unsent)
+    } catch _ { 1 },
     scene,
   )
 }
@@ -29,6 +32,19 @@ fn disable_as_older_build(address: Str) -> u8 {
     database.upkeep().run(() => database.change(rules.no_caller(), (_, tx) => {
       member = tx.members.by_name(address) else never
       members.disable(edit tx, member.id, members.allowed_by_app(), database)
+    }))
+  }
+
+  0
+}
+
+// A scene runs this as a program with a name such as "bo@example.com:02". It leaves that member a
+// job in the old queue for each of those notices, counting from their first, and no other job.
+fn queue_as_older_build(address: Str, unsent: Str) -> u8 {
+  with saved_state.Store = database.open(state.store_options) {
+    database.upkeep().run(() => database.change(rules.no_caller(), (db, tx) => {
+      member_id = copy (tx.members.by_name(address) else never).id
+      state.queue_unordered(db, edit tx, member_id, unsent)
     }))
   }
 

@@ -26,3 +26,13 @@ pub fn sample_state() -> State {
   sample.chains.insert("1", Private(staff_owner, Chain { at: today, started_by: "sam", moves: [] }))
   sample
 }
+
+// Each digit is the position of one of the member's notices.
+pub fn queue_unordered(db: State, edit tx: saved_state.Tx, member_id: Str, digits: Str) {
+  NoticeMails {}.remove_for(edit tx, member_id)
+  keys = db.notices.all().under(member_id).keys()
+  for digit in digits.bytes {
+    id = copy keys[digit.to_digit(10) else never].1
+    UnorderedMails {}.add(edit tx, member_id, NoticeKey { member_id, id })
+  }
+}
