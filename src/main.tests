@@ -17,12 +17,16 @@ pub fn play(relay: Str? = none, scene: fn()) {
   scenarios.run(
     main,
     settings: settings,
-    other_programs: name => match name.cut(':') {
-      (address, none) => disable_as_older_build(address)
-      (address, some(unsent)) => queue_as_older_build(address, unsent)
-    } catch _ { 1 },
+    other_programs: name => run_as_older_build(name) catch _ { 1 },
     scene,
   )
+}
+
+fn run_as_older_build(name: Str) -> u8 {
+  match name.cut(':') {
+    (address, none) => disable_as_older_build(address)
+    (address, some(unsent)) => queue_as_older_build(address, unsent)
+  }
 }
 
 // A scene runs this as a program that's named for an address. It disables that account, and saves
