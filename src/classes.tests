@@ -65,6 +65,18 @@ test "a class leaves the timetable when it starts in its own time zone" {
   })
 }
 
+test "a class at a time that comes twice in one night starts at the first" {
+  play(() => {
+    at_night = details_of("Yoga", day: "2027-10-31", at: "01:30")
+    _ = published(signed_in("admin"), Details { ..at_night, zone: "Europe/London" })
+    set_clock("2027-10-31T00:29:00Z")
+    admin = signed_in("admin")
+    expect listed(admin) == ["Yoga 2027-10-31"]
+    set_clock("2027-10-31T00:30:00Z")
+    expect listed(admin).is_empty()
+  })
+}
+
 test "a class needs a time that's still to come, or none of its weeks are published" {
   play(() => {
     admin = signed_in("admin")

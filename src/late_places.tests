@@ -1,15 +1,17 @@
 // Places that are open when it's too late to move anyone into them.
 import calls { Seen }
 import tasks
+import test_tabs
 import server/scenarios { TestClient, checkpoint, kill, move_clock, start, stored_rows, wait }
 import ./account { joined, signed_in }
-import ./class { Label }
-import ./classes { change, three_classes }
+import ./class { Details, Label }
+import ./classes { change, published, three_classes }
+import ./later_weeks { with_kim }
 import ./main { play }
 import ./notice_periods { ann_bo_and_di, on_tuesday }
 import ./people { disable, enable }
 import ./requests { ask, asker, cancel, seen_by, standings }
-import ./timetable
+import ./timetable { read_all }
 import ./updates { headlines, told }
 import ./moves
 
@@ -198,6 +200,25 @@ test "someone who is too late is told when the class changes or is removed, unle
     expect told(bo)[0] == "Yoga on Tue, Mar 2 at 6:00 PM has been taken off the timetable."
     expect standings(bo) == ["Spin held"]
     expect told(di).is_empty() and told(enable(admin, "cy")).is_empty()
+  })
+}
+
+test "a class can be removed while its place is on offer, and no chain is logged" with test_tabs {
+  play(() => {
+    admin = signed_in("admin")
+    yoga = published(admin, Details { ..with_kim("Yoga", "2027-03-02"), places: 1 })
+    (ann, bo) = (asker("ann", [yoga]), asker("bo", [yoga], hours: 2))
+    on_tuesday("17:00")
+    since = checkpoint()
+    cancel(ann)
+    admin.send(Server.classes.remove(Seen.of(yoga)))
+    wait(1m)
+
+    expect since.outgoing_calls("MAIL bo@example.com").map(it => it.header("subject"))
+      == ["A place is open in Yoga", "Yoga has been removed"]
+    expect read_all(bo.open_tab("/requests"), ".past li")
+      == ["What you asked for was taken off the timetable."]
+    expect admin.send(Server.moves.latest()).is_empty()
   })
 }
 

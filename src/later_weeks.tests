@@ -332,6 +332,42 @@ test "no week changes if a later one has too many people for its new number of p
   })
 }
 
+// Yoga has two places on March 2 and on March 9. Ann and Bo have those on March 2.
+fn full_first_week(staff: TestClient) -> Label {
+  weeks = ["2027-03-02", "2027-03-09"].map(day => published(staff, Details {
+    ..with_kim("Yoga", day),
+    places: 2,
+  }))
+
+  _ = (asker("ann", [weeks[0]]), asker("bo", [weeks[0]]))
+  weeks[0]
+}
+
+test "too few places are refused at their field, with the date only if the box is ticked" {
+  play(() => {
+    admin = signed_in("admin")
+    yoga = full_first_week(admin)
+    expect change(admin, yoga, it => { it.places = 1 }) fails e
+      and e.message == "2 places are taken, and nobody can be made to give one up."
+      and e.field == "places"
+    expect change_weeks(admin, yoga, it => { it.places = 1 }) fails e
+      and e.message == "2 places are taken on 2027-03-02, and nobody can be made to give one up."
+      and e.field == "places"
+  })
+}
+
+test "a rename can make twins, whose refusal comes after a new date's and before too few places'" {
+  play(() => {
+    admin = signed_in("admin")
+    (yoga, flow) = (full_first_week(admin), published(admin, with_kim("Flow", "2027-03-09")))
+    expect change_weeks(admin, flow, it => { it.title = "Yoga" }) == 1
+    expect change_weeks(admin, yoga, it => { it.places = 1 }) fails e
+      and e.message == more_than_one_on("2027-03-09")
+    expect change_weeks(admin, yoga, it => { it.day = it.day.plus_days(1) else never }) fails e
+      and e.message == "Change the date for one week at a time."
+  })
+}
+
 test "no week changes if the clocks skip the new time on a later one" {
   play(() => {
     admin = signed_in("admin")

@@ -62,6 +62,24 @@ test "each member's update counts just their own weeks that changed" {
   })
 }
 
+test "an update about several weeks goes by their old name, and gives a new time without a date" {
+  play(() => {
+    (admin, ann) = (signed_in("admin"), joined("ann"))
+    _ = admin.send(Server.classes.publish(with_kim("Yoga", "2027-03-02"), 3))
+    weeks = admin.send(Server.timetable.upcoming()).map(it => copy it.label)
+    for week in weeks { ask(ann, [week]) }
+    change_weeks(admin, weeks[0], it => {
+      it.title = "Flow"
+      it.time = it.time.plus(1h)
+    })
+
+    expect headlines(ann) == ["A change to Yoga on 3 dates"]
+    expect told(ann) == [
+      "Yoga has changed on Tue, Mar 2; Tue, Mar 9 and Tue, Mar 16. It's now called Flow. It now starts at 7:00 PM.",
+    ]
+  })
+}
+
 // What an update says of the value that `alter` gives a detail.
 table new_value(detail: Detail) -> Str {
   :title      => "Flow"

@@ -2,12 +2,14 @@ import test_tabs
 import server/scenarios
 import ./account { signed_in }
 import ./back_in_time { bo_stuck_in_yoga }
-import ./classes { change, three_classes }
+import ./class { Details }
+import ./classes { change, published, three_classes }
+import ./later_weeks { with_kim }
 import ./late_places { take_late }
 import ./main { play }
 import ./notice_periods { on_tuesday }
 import ./people { disable, enable }
-import ./requests { ask, asker, cancel, chain_of_four, pick_notice, seen_by }
+import ./requests { ask, asker, cancel, chain_of_four, pick_notice, seen_by, standings }
 import ./timetable { read_all }
 
 test "only staff see each chain, in order, with what set it off" with scenarios, test_tabs {
@@ -69,6 +71,19 @@ test "a chain begins with whoever took a late place, even if an earlier request 
     take_late(bo, yoga)
     [story] = admin.send(Server.moves.latest()) else never
     expect story.cause == :took_late_place and story.steps.map(it => copy it.name) == ["bo", "di"]
+  })
+}
+
+test "an edit that adds a place and lets someone back in time is logged as moving the class later"
+    with scenarios, test_tabs {
+  play(() => {
+    admin = signed_in("admin")
+    yoga = published(admin, Details { ..with_kim("Yoga", "2027-03-02"), places: 1 })
+    (_, bo, cy) = (asker("ann", [yoga]), asker("bo", [yoga], hours: 2), asker("cy", [yoga]))
+    on_tuesday("17:00")
+    change(admin, yoga, it => { it = Details { ..it, places: 2, time: it.time.plus(2h) } })
+    expect standings(bo) == ["Yoga held"] and standings(cy) == ["Yoga 1/1"]
+    expect read_all(admin.open_tab("/moves"), ".story h2") == ["Admin moved Yoga later"]
   })
 }
 

@@ -3,7 +3,9 @@ import server/scenarios {
   TestClient, becomes_true, checkpoint, kill, last_as_reply, set_peer, start, stored_rows, wait,
 }
 import ./account { signed_in }
-import ./classes { change, three_classes }
+import ./class { Details }
+import ./classes { change, published, three_classes }
+import ./later_weeks { with_kim }
 import ./main { play }
 import ./people { invited }
 import ./requests { ask, asker, cancel, chain_of_four }
@@ -63,6 +65,29 @@ test "a new name, day or time zone is news, but not for a request that's over" {
       "It's now called Cycle.",
     ]
     expect told(bo).is_empty()
+  })
+}
+
+test "an edit's changes are mailed before the move that it makes" with test_tabs {
+  play(() => {
+    admin = signed_in("admin")
+    yoga = published(admin, Details {
+      ..with_kim("Yoga", "2027-03-02"),
+      places: 1,
+      note: "Bring a mat.",
+    })
+
+    _ = (asker("ann", [yoga]), asker("bo", [yoga]))
+    since = checkpoint()
+    change(admin, yoga, it => { it = Details { ..it, places: 2, instructor: "", note: "" } })
+    wait(1m)
+
+    mails = since.outgoing_calls("MAIL bo@example.com")
+    expect mails.map(it => it.header("subject"))
+      == ["A change to Yoga on Tue, Mar 2 at 6:00 PM", "You have a place in Yoga"]
+    expect mails[0].body.lines()[0]
+      == "Its instructor is now to be announced. Its note no longer applies."
+    expect read_all(admin.open_tab("/moves"), ".story h2") == ["Admin made more room"]
   })
 }
 
