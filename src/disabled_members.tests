@@ -1,12 +1,11 @@
 import calls { Seen }
 import tasks
 import test_tabs
-import server/scenarios {
-  TestClient, checkpoint, kill, run_command, set_disk_fault, start, stored_rows, wait,
-}
+import server/scenarios { TestClient, checkpoint, kill, set_disk_fault, start, stored_rows, wait }
 import ./account { signed_in }
 import ./class { Label }
 import ./classes { change, three_classes }
+import ./helpers/older_build
 import ./main { play }
 import ./moves
 import ./people { disable, enable }
@@ -128,7 +127,7 @@ test "a member whom an older build disabled waits for nothing too" {
     ((yoga, spin, _), admin) = (three_classes(), signed_in("admin"))
     (ann, _, cy) = ann_bo_and_cy(yoga, spin)
     kill()
-    expect run_command("", program: "bo@example.com").exit_code == 0
+    older_build.disable_account("bo")
     start([])
     expect standings(cy) == ["Yoga 1/1"]
     cancel(ann)

@@ -1,12 +1,13 @@
 // Each member's updates are mailed in the order that they were made.
 import sim
 import server/scenarios {
-  Behavior, Checkpoint, anonymous, checkpoint, kill, listen_at, move_clock, power_loss, run_command,
+  Behavior, Checkpoint, anonymous, checkpoint, kill, listen_at, move_clock, power_loss,
   set_disk_fault, set_peer, set_peer_behavior, start, wait,
 }
 import ./account { mailed_code, signed_in }
 import ./classes { change, three_classes }
-import ./main { play }
+import ./helpers/older_build
+import ./main { play, play_with_relay }
 import ./people { disable, enable }
 import ./requests { ask, asker, cancel }
 import ./reset
@@ -104,7 +105,7 @@ test "an update that has failed for three days is given up, and the later ones g
 
 test "each update has its own three days, even if a silent relay makes every try time out" {
   set_time_limit(2m)
-  play(relay: "127.0.0.1:2525", () => {
+  play_with_relay("127.0.0.1:2525", () => {
     listen_at("relay", 2525)
     ((yoga, _, _), admin) = (three_classes(), signed_in("admin"))
     ask(admin, [yoga])
@@ -149,9 +150,10 @@ test "an older build's unsent mail goes out in order, apart from any that a late
       change(admin, yoga, it => { it.note = "{number}" })
     }
 
-    (unsent, expected) = each(("2031", "01234"), ("32", "234"), ("30", "34"), ("1", "4"))
+    (unsent, expected): (List<Int>, Text) =
+      each(([2, 0, 3, 1], "01234"), ([3, 2], "234"), ([3, 0], "34"), ([1], "4"))
     kill()
-    expect run_command("", program: "bo@example.com:{unsent}").exit_code == 0
+    older_build.leave_unsent("bo", unsent)
     for _ in 0..2 {
       start([])
       wait(1m)

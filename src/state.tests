@@ -27,12 +27,11 @@ pub fn sample_state() -> State {
   sample
 }
 
-// Each digit is the position of one of the member's notices.
-pub fn queue_unordered(db: State, edit tx: saved_state.Tx, member_id: Str, digits: Str) {
+// The member's first notice is at position 0.
+pub fn queue_unordered(db: State, edit tx: saved_state.Tx, member_id: Str, positions: [Int]) {
   NoticeMails {}.remove_for(edit tx, member_id)
   keys = db.notices.all().under(member_id).keys()
-  for digit in digits.bytes {
-    id = copy keys[digit.to_digit(10) else never].1
-    UnorderedMails {}.add(edit tx, member_id, NoticeKey { member_id, id })
+  for position in positions {
+    UnorderedMails {}.add(edit tx, member_id, NoticeKey { member_id, id: keys[position].1 })
   }
 }
