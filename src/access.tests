@@ -2,11 +2,11 @@ import calls { Edit, LateEdit, Seen }
 import server/access_test { Customer }
 import server/scenarios { Reply, TestClient, anonymous, checkpoint, wait }
 import server/two_worlds
-import ./account { joined, mailed_code, signed_in }
 import ./class { Label }
 import ./classes { change, details_of, published, three_classes }
+import ./helpers/accounts { invited, joined, mailed_code, signed_in }
 import ./main { play }
-import ./people { invited }
+import ./people
 import ./requests { Holding, ask, asker, cancel, seen_by, standings }
 import ./reset
 import ./updates

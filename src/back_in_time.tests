@@ -1,11 +1,11 @@
 // Requests that were too late for a class, and come back in time.
-import calls { Seen }
 import server/scenarios { TestClient }
-import ./account { signed_in }
 import ./class { Label }
 import ./classes { change, three_classes }
+import ./helpers/accounts { signed_in }
+import ./helpers/clocks { on_tuesday }
 import ./main { play }
-import ./notice_periods { ann_bo_and_di, on_tuesday, status_with_hours }
+import ./notice_periods { ann_bo_and_di, status_with_hours }
 import ./requests { asker, cancel, pick_notice, seen_by, standings }
 import ./updates { headlines }
 

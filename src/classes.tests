@@ -1,10 +1,9 @@
 import tasks
 import time
-import server/scenarios { TestClient, checkpoint, move_clock, wait }
-import ./account { joined, signed_in }
-import ./class { Label }
+import server/scenarios { TestClient, wait }
+import ./helpers/accounts { invited, joined, signed_in }
+import ./helpers/clocks { set_clock }
 import ./main { play }
-import ./people { invited }
 import ./requests { ask, asker, chain_of_four, standings }
 import ./timetable
 
@@ -222,10 +221,6 @@ test "if a class is removed as someone asks for it, just one of them succeeds" {
 // ## How far ahead
 
 pub const too_far = "A class can be up to 365 days ahead."
-
-pub fn set_clock(to: Str) {
-  move_clock(Duration.from_ms((time.parse(to) else never).ms() - checkpoint().at))
-}
 
 fn move_to(staff: TestClient, label: Label, day: Str) {
   change(staff, label, it => { it.day = time.Date.parse(day) else never })

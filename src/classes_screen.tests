@@ -1,11 +1,12 @@
 import test_tabs { BrowserTab, css, open_blank_tab }
 import server/scenarios { wait }
-import ./account { joined, sign_in_by_form, signed_in }
 import ./class { Details }
 import ./classes { details_of, published, three_classes, too_far }
+import ./helpers/accounts { joined, signed_in }
+import ./helpers/pages { read_all, sign_in_by_form }
 import ./main { play }
 import ./requests { asker }
-import ./timetable { read_all }
+import ./timetable
 
 with scenarios, test_tabs
 

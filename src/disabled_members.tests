@@ -2,16 +2,17 @@ import calls { Seen }
 import tasks
 import test_tabs
 import server/scenarios { TestClient, checkpoint, kill, set_disk_fault, start, stored_rows, wait }
-import ./account { signed_in }
 import ./class { Label }
 import ./classes { change, three_classes }
+import ./helpers/accounts { disable, enable, signed_in }
 import ./helpers/older_build
+import ./helpers/pages { read_all }
 import ./main { play }
 import ./moves
-import ./people { disable, enable }
+import ./people
 import ./requests { asker, cancel, standings }
 import ./rosters
-import ./timetable { read_all }
+import ./timetable
 import ./updates { told }
 
 with scenarios

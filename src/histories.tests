@@ -4,13 +4,12 @@ import calls { Edit, LateEdit, Seen }
 import sim
 import server/scenarios { TestClient, kill, move_clock, start }
 import ../share/notice_period { NoticeHours }
-import ./account { joined, signed_in }
 import ./class { Details, Label }
 import ./classes { details_of, published }
+import ./helpers/accounts { disable, enable, joined, signed_in }
 import ./main { play }
-import ./people { disable, enable }
 import ./plain_studio { PlainClass, PlainRequest, Studio }
-import ./requests { Holding, OwnRequest, Standing, Turn, ask }
+import ./requests { Holding, Standing, Turn, ask }
 import ./rosters
 import ./timetable
 import ./updates

@@ -3,17 +3,18 @@ import calls { Seen }
 import tasks
 import test_tabs
 import server/scenarios { TestClient, checkpoint, kill, move_clock, start, stored_rows, wait }
-import ./account { joined, signed_in }
 import ./class { Details, Label }
 import ./classes { change, published, three_classes }
+import ./helpers/accounts { disable, enable, joined, signed_in }
+import ./helpers/clocks { on_tuesday }
+import ./helpers/pages { read_all }
 import ./later_weeks { with_kim }
 import ./main { play }
-import ./notice_periods { ann_bo_and_di, on_tuesday }
-import ./people { disable, enable }
-import ./requests { ask, asker, cancel, seen_by, standings }
-import ./timetable { read_all }
-import ./updates { headlines, told }
 import ./moves
+import ./notice_periods { ann_bo_and_di }
+import ./requests { ask, asker, cancel, seen_by, standings }
+import ./timetable
+import ./updates { headlines, told }
 
 with scenarios
 

@@ -3,13 +3,12 @@ import calls { LateEdit }
 import tasks
 import time
 import server/scenarios { TestClient, move_clock }
-import ./account { joined, signed_in }
 import ./class { Details, Label }
-import ./classes { change, details_of, published, set_clock }
+import ./classes { change, details_of, published }
+import ./helpers/accounts { invited, joined, signed_in }
+import ./helpers/clocks { on_tuesday, set_clock }
 import ./main { play }
 import ./moves
-import ./notice_periods { on_tuesday }
-import ./people { invited }
 import ./requests { ask, asker, cancel, standings }
 import ./rosters
 import ./timetable

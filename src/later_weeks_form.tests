@@ -1,14 +1,13 @@
 // The box on a class's edit form.
 import test_tabs { BrowserTab, css }
 import server/scenarios { TestClient, becomes_true, wait }
-import ./account { signed_in }
 import ./class { Details, Label }
 import ./classes { change, published }
+import ./helpers/accounts { invited, signed_in }
+import ./helpers/pages { read_all }
 import ./later_weeks { all_details, five_tuesdays, with_kim }
 import ./main { play }
-import ./people { invited }
 import ./requests { asker }
-import ./timetable { read_all }
 import ./updates { told }
 
 with scenarios, test_tabs

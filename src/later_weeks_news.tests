@@ -2,9 +2,9 @@
 import sim
 import zone
 import server/scenarios { checkpoint, wait }
-import ./account { joined, signed_in }
 import ./class { Details, Label }
 import ./classes { change, details_of, published }
+import ./helpers/accounts { joined, signed_in }
 import ./later_weeks { Detail, alter, change_weeks, with_kim }
 import ./main { play }
 import ./requests { ask, asker, cancel }

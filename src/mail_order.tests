@@ -4,11 +4,10 @@ import server/scenarios {
   Behavior, Checkpoint, anonymous, checkpoint, kill, listen_at, move_clock, power_loss,
   set_disk_fault, set_peer, set_peer_behavior, start, wait,
 }
-import ./account { mailed_code, signed_in }
 import ./classes { change, three_classes }
+import ./helpers/accounts { disable, enable, mailed_code, signed_in }
 import ./helpers/older_build
 import ./main { play, play_with_relay }
-import ./people { disable, enable }
 import ./requests { ask, asker, cancel }
 import ./reset
 

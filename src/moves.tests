@@ -1,16 +1,15 @@
 import test_tabs
 import server/scenarios
-import ./account { signed_in }
 import ./back_in_time { bo_stuck_in_yoga }
 import ./class { Details }
 import ./classes { change, published, three_classes }
-import ./later_weeks { with_kim }
+import ./helpers/accounts { disable, enable, signed_in }
+import ./helpers/clocks { on_tuesday }
+import ./helpers/pages { read_all }
 import ./late_places { take_late }
+import ./later_weeks { with_kim }
 import ./main { play }
-import ./notice_periods { on_tuesday }
-import ./people { disable, enable }
 import ./requests { ask, asker, cancel, chain_of_four, pick_notice, seen_by, standings }
-import ./timetable { read_all }
 
 test "only staff see each chain, in order, with what set it off" with scenarios, test_tabs {
   play(() => {

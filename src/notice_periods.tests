@@ -1,17 +1,16 @@
 // Requests that are too late for a class. Yoga starts on Tuesday at 18:00.
 import calls { Seen }
 import server/scenarios { TestClient, kill, start }
-import ./account { joined, signed_in }
 import ./class { Details, Label }
-import ./classes { details_of, published, set_clock, three_classes }
+import ./classes { details_of, published, three_classes }
+import ./helpers/accounts { joined, signed_in }
+import ./helpers/clocks { on_tuesday, set_clock }
 import ./main { play }
 import ./requests { ask, asker, cancel, seen_by, standings }
 import ./timetable
 import ./updates { told }
 
 with scenarios
-
-pub fn on_tuesday(at: Str) { set_clock("2027-03-02T{at}:00Z") }
 
 // Ann is in Yoga. Bo, who needs 2 hours, is in Spin and prefers Yoga. Di is waiting for Spin.
 pub fn ann_bo_and_di(yoga: Label, spin: Label) -> (TestClient, TestClient, TestClient) {

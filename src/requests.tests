@@ -1,9 +1,9 @@
 import tasks
 import server/scenarios { TestClient, anonymous, kill, move_clock, start, wait }
-import ./account { joined, signed_in }
 import ./classes { details_of, published, three_classes }
+import ./helpers/accounts { invited, joined, signed_in }
 import ./main { play }
-import ./people { invited }
+import ./people
 import ./rosters
 import ./timetable
 

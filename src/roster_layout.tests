@@ -2,16 +2,15 @@
 import random { Rng }
 import test_tabs { BoundingBox, BrowserTab, css }
 import server/scenarios
-import ./account { joined, signed_in }
+import ../share/notice_period { NoticeHours }
 import ./class { Details, Label }
 import ./classes { published }
+import ./helpers/accounts { disable, joined, signed_in }
+import ./helpers/clocks { on_tuesday }
+import ./helpers/pages { read_all }
 import ./later_weeks { with_kim }
 import ./main { play }
-import ./notice_periods { on_tuesday }
-import ./people { disable }
 import ./requests { ask, asker }
-import ./timetable { read_all }
-import ../share/notice_period { NoticeHours }
 
 with scenarios, test_tabs
 

@@ -1,13 +1,13 @@
 import test_tabs { css }
 import server/scenarios { becomes_true, move_clock, wait }
-import ./account { signed_in }
 import ./classes { details_of, published, three_classes }
+import ./helpers/accounts { disable, enable, signed_in }
+import ./helpers/clocks { on_tuesday }
+import ./helpers/pages { phone_of, read_all }
 import ./late_places { take_late }
 import ./main { play }
-import ./notice_periods { on_tuesday }
-import ./people { disable, enable }
 import ./requests { asker, cancel }
-import ./timetable { barre_name, long_title, phone_of, read_all, spin_name }
+import ./timetable { barre_name, long_title, spin_name }
 import ./updates { told }
 
 with scenarios

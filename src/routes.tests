@@ -1,8 +1,8 @@
 import calls { Edit, LateEdit, Seen }
 import server/scenarios
-import ./account { signed_in }
 import ./class { Label }
 import ./classes { details_of, three_classes }
+import ./helpers/accounts { signed_in }
 import ./main { play }
 import ./requests { Holding, ask }
 

@@ -1,17 +1,13 @@
-import test_tabs { BrowserTab, css, open_blank_tab }
+import test_tabs { BrowserTab, css }
 import server/scenarios { anonymous, becomes_true, wait }
-import ./account { joined, sign_in_by_form, signed_in }
 import ./classes { change, details_of, published, three_classes }
+import ./helpers/accounts { joined, signed_in }
+import ./helpers/clocks { on_tuesday }
+import ./helpers/pages { phone_of, read_all, sign_in_by_form }
 import ./main { play }
-import ./notice_periods { on_tuesday }
 import ./requests { ask, asker, book_weeks, cancel, standings, too_many }
 
 with scenarios
-
-// The texts of the elements that match, with plain spaces in their times.
-pub fn read_all(tab: BrowserTab, selector: Str) -> List<Text> {
-  tab.texts(css(selector)).map(text => text.replace("\u{202f}", " "))
-}
 
 test "a new studio's timetable is empty, and only members may see it" with test_tabs {
   play(() => {
@@ -156,15 +152,6 @@ test "the tray goes by the class that would be held too, and says when a backup 
 }
 
 pub const long_title = "Restorative Yoga and Guided Meditation for Absolute Beginner"
-
-pub fn phone_of(name: Str) -> BrowserTab {
-  tab = open_blank_tab(browser: "phone")
-  tab.add_touch_screen()
-  tab.resize(390, 800)
-  tab.visit("/")
-  sign_in_by_form(tab, name, "a-password")
-  tab
-}
 
 test "on a phone, a full tray covers a third of the screen at most" with test_tabs {
   play(() => {

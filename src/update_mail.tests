@@ -2,8 +2,8 @@ import sim
 import server/scenarios {
   Checkpoint, anonymous, checkpoint, kill, move_clock, set_peer, start, stored_rows, wait,
 }
-import ./account { joined, mailed_code, signed_in }
 import ./classes { change, details_of, published, three_classes }
+import ./helpers/accounts { joined, mailed_code, signed_in }
 import ./main { play }
 import ./moves
 import ./requests { ask, asker, cancel }

@@ -2,14 +2,14 @@ import test_tabs
 import server/scenarios {
   TestClient, becomes_true, checkpoint, kill, last_as_reply, set_peer, start, stored_rows, wait,
 }
-import ./account { signed_in }
 import ./class { Details }
 import ./classes { change, published, three_classes }
+import ./helpers/accounts { invited, signed_in }
+import ./helpers/pages { read_all }
 import ./later_weeks { with_kim }
 import ./main { play }
-import ./people { invited }
+import ./people
 import ./requests { ask, asker, cancel, chain_of_four }
-import ./timetable { read_all }
 
 with scenarios
 
