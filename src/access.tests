@@ -3,8 +3,10 @@ import server/access_test { Customer }
 import server/scenarios { Reply, TestClient, anonymous, checkpoint, wait }
 import server/two_worlds
 import ./class { Label }
-import ./classes { change, details_of, published, three_classes }
+import ./classes
 import ./helpers/accounts { invited, joined, mailed_code, signed_in }
+import ./helpers/class_edits { change }
+import ./helpers/publishing { details_of, published, three_classes }
 import ./main { play }
 import ./people
 import ./requests { Holding, ask, asker, cancel, seen_by, standings }

@@ -1,9 +1,10 @@
 // Requests that were too late for a class, and come back in time.
 import server/scenarios { TestClient }
 import ./class { Label }
-import ./classes { change, three_classes }
 import ./helpers/accounts { signed_in }
+import ./helpers/class_edits { change }
 import ./helpers/clocks { on_tuesday }
+import ./helpers/publishing { three_classes }
 import ./main { play }
 import ./notice_periods { ann_bo_and_di, status_with_hours }
 import ./requests { asker, cancel, pick_notice, seen_by, standings }

@@ -2,42 +2,14 @@ import tasks
 import time
 import server/scenarios { TestClient, wait }
 import ./helpers/accounts { invited, joined, signed_in }
+import ./helpers/class_edits { change }
 import ./helpers/clocks { set_clock }
+import ./helpers/publishing { details_of, published, three_classes, too_far }
 import ./main { play }
 import ./requests { ask, asker, chain_of_four, standings }
 import ./timetable
 
 with scenarios
-
-// A scene starts on Monday, March 1, 2027, just after 09:00 UTC.
-pub fn details_of(
-  title: Str,
-  places: Int = 1,
-  day: Str = "2027-03-02",
-  at: Str = "18:00",
-) -> Details {
-  Details {
-    title,
-    day: time.Date.parse(day) else never,
-    time: time.TimeOfDay.parse(at) else never,
-    places,
-  }
-}
-
-pub fn published(staff: TestClient, details: Details) -> Label {
-  ids = staff.send(Server.classes.publish(details, 1))
-  Label { id: ids[0], title: details.title, day: details.day, time: details.time }
-}
-
-// Publishes Yoga on Tuesday, Spin on Wednesday and Barre on Thursday, each with one place.
-pub fn three_classes() -> (Label, Label, Label) {
-  admin = signed_in("admin")
-  (
-    published(admin, details_of("Yoga")),
-    published(admin, details_of("Spin", day: "2027-03-03")),
-    published(admin, details_of("Barre", day: "2027-03-04")),
-  )
-}
 
 fn listed(member: TestClient) -> List<Text> {
   member.send(Server.timetable.upcoming()).map(it => "{it.details.title} {it.details.day}")
@@ -110,14 +82,6 @@ test "time zones are found by part of their name, and a long text finds none at 
 }
 
 // ## Changing a class
-
-pub fn change(staff: TestClient, label: Label, make_edit: fn(edit Details)) {
-  listing =
-    staff.send(Server.timetable.upcoming()).first_where(it => it.label.id == label.id) else never
-  var edited = copy listing.details
-  make_edit(edit edited)
-  _ = staff.send(Server.classes.update(label.id, Edit.of(listing.details, edited)))
-}
 
 test "added places go to the people who are waiting, whose old places are passed on" {
   play(() => {
@@ -219,8 +183,6 @@ test "if a class is removed as someone asks for it, just one of them succeeds" {
 }
 
 // ## How far ahead
-
-pub const too_far = "A class can be up to 365 days ahead."
 
 fn move_to(staff: TestClient, label: Label, day: Str) {
   change(staff, label, it => { it.day = time.Date.parse(day) else never })

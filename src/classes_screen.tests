@@ -1,9 +1,9 @@
 import test_tabs { BrowserTab, css, open_blank_tab }
 import server/scenarios { wait }
 import ./class { Details }
-import ./classes { details_of, published, three_classes, too_far }
 import ./helpers/accounts { joined, signed_in }
 import ./helpers/pages { read_all, sign_in_by_form }
+import ./helpers/publishing { details_of, published, three_classes, too_far }
 import ./main { play }
 import ./requests { asker }
 import ./timetable

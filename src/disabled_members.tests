@@ -3,10 +3,12 @@ import tasks
 import test_tabs
 import server/scenarios { TestClient, checkpoint, kill, set_disk_fault, start, stored_rows, wait }
 import ./class { Label }
-import ./classes { change, three_classes }
+import ./classes
 import ./helpers/accounts { disable, enable, signed_in }
+import ./helpers/class_edits { change }
 import ./helpers/older_build
 import ./helpers/pages { read_all }
+import ./helpers/publishing { three_classes }
 import ./main { play }
 import ./moves
 import ./people

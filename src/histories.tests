@@ -5,8 +5,9 @@ import sim
 import server/scenarios { TestClient, kill, move_clock, start }
 import ../share/notice_period { NoticeHours }
 import ./class { Details, Label }
-import ./classes { details_of, published }
+import ./classes
 import ./helpers/accounts { disable, enable, joined, signed_in }
+import ./helpers/publishing { details_of, published }
 import ./main { play }
 import ./plain_studio { PlainClass, PlainRequest, Studio }
 import ./requests { Holding, Standing, Turn, ask }

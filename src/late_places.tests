@@ -3,12 +3,13 @@ import calls { Seen }
 import tasks
 import test_tabs
 import server/scenarios { TestClient, checkpoint, kill, move_clock, start, stored_rows, wait }
-import ./class { Details, Label }
-import ./classes { change, published, three_classes }
+import ./class { Label }
+import ./classes
 import ./helpers/accounts { disable, enable, joined, signed_in }
+import ./helpers/class_edits { change }
 import ./helpers/clocks { on_tuesday }
 import ./helpers/pages { read_all }
-import ./later_weeks { with_kim }
+import ./helpers/publishing { published, three_classes, with_kim }
 import ./main { play }
 import ./moves
 import ./notice_periods { ann_bo_and_di }
@@ -207,7 +208,7 @@ test "someone who is too late is told when the class changes or is removed, unle
 test "a class can be removed while its place is on offer, and no chain is logged" with test_tabs {
   play(() => {
     admin = signed_in("admin")
-    yoga = published(admin, Details { ..with_kim("Yoga", "2027-03-02"), places: 1 })
+    yoga = published(admin, with_kim("Yoga", "2027-03-02", places: 1))
     (ann, bo) = (asker("ann", [yoga]), asker("bo", [yoga], hours: 2))
     on_tuesday("17:00")
     since = checkpoint()

@@ -1,12 +1,14 @@
 // Edits that go to a class's later weeks too.
-import calls { LateEdit }
 import tasks
-import time
 import server/scenarios { TestClient, move_clock }
 import ./class { Details, Label }
-import ./classes { change, details_of, published }
+import ./classes
 import ./helpers/accounts { invited, joined, signed_in }
-import ./helpers/clocks { on_tuesday, set_clock }
+import ./helpers/class_edits { Detail, alter, change, change_weeks, changing_weeks }
+import ./helpers/clocks { on_tuesday, set_clock, time_at }
+import ./helpers/publishing {
+  all_details, details_of, five_tuesdays, published, published_weeks, with_kim,
+}
 import ./main { play }
 import ./moves
 import ./requests { ask, asker, cancel, standings }
@@ -15,21 +17,6 @@ import ./timetable
 import ./updates { headlines, told }
 
 with scenarios
-
-pub fn with_kim(title: Str, day: Str, at: Str = "18:00") -> Details {
-  Details {
-    ..details_of(title, places: 12, day: day, at: at),
-    instructor: "Kim",
-    room: "Hall",
-    zone: "Europe/London",
-  }
-}
-
-// Publishes Yoga for March 2, 9, 16, 23 and 30. The clocks go forward on March 28.
-pub fn five_tuesdays(staff: TestClient) -> List<Label> {
-  _ = staff.send(Server.classes.publish(with_kim("Yoga", "2027-03-02"), 5))
-  staff.send(Server.timetable.upcoming()).map(it => copy it.label)
-}
 
 fn weeks_after(staff: TestClient, label: Label) -> Int {
   staff.send(Server.rosters.of_class(label.id)).later_weeks
@@ -71,35 +58,12 @@ test "a second class in the same slot is a later week of earlier dates, but not 
 
 // ## Changing them
 
-// The call that the class's form would make now, with the box ticked.
-fn changing_weeks(
-  staff: TestClient,
-  label: Label,
-  make_edit: fn(edit Details),
-) -> calls.ExportCall<Int> {
-  was = staff.send(Server.rosters.of_class(label.id)).listing.details
-  var now = copy was
-  make_edit(edit now)
-  Server.classes.update_weeks(label.id, LateEdit { was, now })
-}
-
-// Returns how many classes changed.
-pub fn change_weeks(staff: TestClient, label: Label, make_edit: fn(edit Details)) -> ignorable Int {
-  staff.send(changing_weeks(staff, label, make_edit))
-}
-
-pub fn all_details(member: TestClient) -> List<Details> {
-  member.send(Server.timetable.upcoming()).map(it => copy it.details)
-}
-
-fn clock(at: Str) -> time.TimeOfDay { time.TimeOfDay.parse(at) else never }
-
 test "an edit passes over other slots, and leaves a later week its own room" {
   play(() => {
     admin = signed_in("admin")
     weeks = five_tuesdays(admin)
     change(admin, weeks[2], it => { it.room = "Loft" })
-    change(admin, weeks[3], it => { it.time = clock("17:00") })
+    change(admin, weeks[3], it => { it.time = time_at("17:00") })
     for (title, day) in [("Yoga", "2027-03-11"), ("Yoga", "2027-04-13"), ("Spin", "2027-03-09")] {
       _ = published(admin, with_kim(title, day))
     }
@@ -117,21 +81,6 @@ test "an edit passes over other slots, and leaves a later week its own room" {
       "2027-04-13 Yoga Lee Hall",
     ]
   })
-}
-
-pub type Detail = title | instructor | room | time | zone | minutes | places | note
-
-pub fn alter(edit details: Details, detail: Detail) {
-  match detail {
-    :title => details.title = "Flow"
-    :instructor => details.instructor = ""
-    :room => details.room = "Roof"
-    :time => details.time = clock("07:15")
-    :zone => details.zone = "Asia/Tokyo"
-    :minutes => details.minutes = 90
-    :places => details.places = 20
-    :note => details.note = "Bring a mat."
-  }
 }
 
 test "each detail goes to the later weeks by itself, over a week's own value" {
@@ -153,12 +102,12 @@ test "each detail goes to the later weeks by itself, over a week's own value" {
 test "a new time goes by the studio's clock on each date" {
   play(() => {
     weeks = five_tuesdays(signed_in("admin"))
-    change_weeks(signed_in("admin"), weeks[3], it => { it.time = clock("19:30") })
+    change_weeks(signed_in("admin"), weeks[3], it => { it.time = time_at("19:30") })
     for (week, starts) in [(3, "2027-03-23T19:30:00Z"), (4, "2027-03-30T18:30:00Z")] {
       set_clock(starts)
       move_clock(-1m)
       (admin, reading) = (signed_in("admin"), Server.rosters.of_class(weeks[week].id))
-      expect admin.send(reading).listing.label.time == clock("19:30")
+      expect admin.send(reading).listing.label.time == time_at("19:30")
       expect not admin.send(reading).has_started
       move_clock(1m)
       expect admin.send(reading).has_started
@@ -196,8 +145,7 @@ test "members keep their places, and get one update for their weeks that changed
 test "added places go to those who are waiting for any week, in the order that they asked" {
   play(() => {
     admin = signed_in("admin")
-    _ = admin.send(Server.classes.publish(details_of("Yoga"), 2))
-    [first, second] = admin.send(Server.timetable.upcoming()).map(it => copy it.label) else never
+    [first, second] = published_weeks(admin, details_of("Yoga"), 2) else never
     _ = (asker("ann", [first]), asker("al", [second]))
     members = [asker("bo", [second, first]), asker("cy", [second]), asker("di", [first])]
     change_weeks(admin, first, it => { it.places = 2 })
@@ -210,10 +158,8 @@ test "added places go to those who are waiting for any week, in the order that t
 
 // Yoga has one place on March 2 and on March 30. Ann and Cy have those.
 fn two_full_weeks(staff: TestClient) -> List<Label> {
-  weeks = ["2027-03-02", "2027-03-30"].map(day => published(staff, Details {
-    ..with_kim("Yoga", day),
-    places: 1,
-  }))
+  weeks =
+    ["2027-03-02", "2027-03-30"].map(day => published(staff, with_kim("Yoga", day, places: 1)))
 
   _ = (asker("ann", [weeks[0]]), asker("cy", [weeks[1]]))
   weeks
@@ -225,7 +171,10 @@ test "notice periods go by the new times, when the same edit adds places" {
     weeks = two_full_weeks(admin)
     (bo, di) = (asker("bo", weeks, hours: 2), asker("di", [weeks[0]], hours: 2))
     on_tuesday("15:00")
-    change_weeks(admin, weeks[0], it => { it = Details { ..it, time: clock("16:00"), places: 2 } })
+    change_weeks(admin, weeks[0], it => {
+      it = Details { ..it, time: time_at("16:00"), places: 2 }
+    })
+
     expect standings(bo) == ["Yoga offered", "Yoga held"] and standings(di) == ["Yoga offered"]
     expect headlines(di) == ["A place is open in Yoga", "A change to Yoga on Tue, Mar 2 at 6:00 PM"]
   })
@@ -239,10 +188,10 @@ test "moving the weeks later lets those in the first move up, and the log names 
     (ann, bo) = (asker("ann", [barre]), asker("bo", [barre, weeks[0]], hours: 2))
     on_tuesday("17:00")
     cancel(ann)
-    change_weeks(admin, weeks[0], it => { it.time = clock("20:00") })
+    change_weeks(admin, weeks[0], it => { it.time = time_at("20:00") })
     expect standings(bo) == ["Barre held", "Yoga not needed"]
     expect admin.send(Server.moves.latest()).map(it => copy it.cause)
-      == [some(:moved_later(Label { ..weeks[0], time: clock("20:00") }))]
+      == [some(:moved_later(Label { ..weeks[0], time: time_at("20:00") }))]
   })
 }
 
@@ -333,10 +282,8 @@ test "no week changes if a later one has too many people for its new number of p
 
 // Yoga has two places on March 2 and on March 9. Ann and Bo have those on March 2.
 fn full_first_week(staff: TestClient) -> Label {
-  weeks = ["2027-03-02", "2027-03-09"].map(day => published(staff, Details {
-    ..with_kim("Yoga", day),
-    places: 2,
-  }))
+  weeks =
+    ["2027-03-02", "2027-03-09"].map(day => published(staff, with_kim("Yoga", day, places: 2)))
 
   _ = (asker("ann", [weeks[0]]), asker("bo", [weeks[0]]))
   weeks[0]
@@ -372,7 +319,7 @@ test "no week changes if the clocks skip the new time on a later one" {
     admin = signed_in("admin")
     sundays = ["2027-03-21", "2027-03-28"].map(day => published(admin, with_kim("Yoga", day)))
     before = all_details(admin)
-    expect change_weeks(admin, sundays[0], it => { it.time = clock("01:30") }) fails e
+    expect change_weeks(admin, sundays[0], it => { it.time = time_at("01:30") }) fails e
       and e.message == "The clocks skip that time on 2027-03-28."
     expect all_details(admin) == before
   })
@@ -383,7 +330,7 @@ test "later weeks can't be changed from a class that has started, or to a time t
     (weeks, before) = (five_tuesdays(signed_in("admin")), all_details(signed_in("admin")))
     set_clock("2027-03-02T12:00:00Z")
     admin = signed_in("admin")
-    expect change_weeks(admin, weeks[0], it => { it.time = clock("11:00") }) fails e
+    expect change_weeks(admin, weeks[0], it => { it.time = time_at("11:00") }) fails e
       and e.message == "That date and time have already passed."
     move_clock(6h)
     expect change_weeks(admin, weeks[0], it => { it.room = "Loft" }) fails e

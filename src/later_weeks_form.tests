@@ -2,10 +2,10 @@
 import test_tabs { BrowserTab, css }
 import server/scenarios { TestClient, becomes_true, wait }
 import ./class { Details, Label }
-import ./classes { change, published }
 import ./helpers/accounts { invited, signed_in }
+import ./helpers/class_edits { change }
 import ./helpers/pages { read_all }
-import ./later_weeks { all_details, five_tuesdays, with_kim }
+import ./helpers/publishing { all_details, five_tuesdays, published, with_kim }
 import ./main { play }
 import ./requests { asker }
 import ./updates { told }

@@ -3,13 +3,12 @@ import sim
 import zone
 import server/scenarios { checkpoint, wait }
 import ./class { Details, Label }
-import ./classes { change, details_of, published }
 import ./helpers/accounts { joined, signed_in }
-import ./later_weeks { Detail, alter, change_weeks, with_kim }
+import ./helpers/class_edits { Detail, alter, change, change_weeks }
+import ./helpers/publishing { details_of, published, published_weeks, with_kim }
 import ./main { play }
 import ./requests { ask, asker, cancel }
 import ./rosters
-import ./timetable
 import ./updates { headlines, told }
 
 with scenarios
@@ -17,8 +16,7 @@ with scenarios
 test "three edits of 19 weeks are three updates, and don't crowd out the news of a move" {
   play(() => {
     (admin, ann) = (signed_in("admin"), joined("ann"))
-    _ = admin.send(Server.classes.publish(with_kim("Yoga", "2027-03-02"), 19))
-    weeks = admin.send(Server.timetable.upcoming()).map(it => copy it.label)
+    weeks = published_weeks(admin, with_kim("Yoga", "2027-03-02"), 19)
     spin = published(admin, details_of("Spin", day: "2027-03-03"))
     barre = published(admin, details_of("Barre", day: "2027-03-04"))
     bo = asker("bo", [spin])
@@ -43,10 +41,7 @@ test "three edits of 19 weeks are three updates, and don't crowd out the news of
 test "each member's update counts just their own weeks that changed" {
   play(() => {
     admin = signed_in("admin")
-    _ = admin.send(
-      Server.classes.publish(Details { ..with_kim("Yoga", "2027-03-02"), places: 1 }, 5)
-    )
-    weeks = admin.send(Server.timetable.upcoming()).map(it => copy it.label)
+    weeks = published_weeks(admin, with_kim("Yoga", "2027-03-02", places: 1), 5)
     change(admin, weeks[2], it => { it.instructor = "Lee" })
     (cy, ann, bo) = (asker("cy", [weeks[3]]), joined("ann"), joined("bo"))
     for week in [1, 2, 3] { ask(ann, [weeks[week]]) }
@@ -65,8 +60,7 @@ test "each member's update counts just their own weeks that changed" {
 test "an update about several weeks goes by their old name, and gives a new time without a date" {
   play(() => {
     (admin, ann) = (signed_in("admin"), joined("ann"))
-    _ = admin.send(Server.classes.publish(with_kim("Yoga", "2027-03-02"), 3))
-    weeks = admin.send(Server.timetable.upcoming()).map(it => copy it.label)
+    weeks = published_weeks(admin, with_kim("Yoga", "2027-03-02"), 3)
     for week in weeks { ask(ann, [week]) }
     change_weeks(admin, weeks[0], it => {
       it.title = "Flow"
@@ -112,7 +106,7 @@ test "whatever an edit changes, each member has one update with all of it that's
     var days: List<Text> = ["2027-03-02", "2027-03-09", "2027-03-16", "2027-03-30", "2028-01-04"]
     var weeks = List<(Label, Details)>()
     while not days.is_empty() {
-      var details = Details { ..with_kim("Yoga", days.remove(Sim.below(days.size))), places: 1 }
+      var details = with_kim("Yoga", days.remove(Sim.below(days.size)), places: 1)
       for detail in [Detail.instructor, :room, :minutes, :note] {
         if Sim.below(3) == 1 { alter(edit details, detail) }
       }

@@ -4,9 +4,10 @@ import server/scenarios {
   Behavior, Checkpoint, anonymous, checkpoint, kill, listen_at, move_clock, power_loss,
   set_disk_fault, set_peer, set_peer_behavior, start, wait,
 }
-import ./classes { change, three_classes }
 import ./helpers/accounts { disable, enable, mailed_code, signed_in }
+import ./helpers/class_edits { change }
 import ./helpers/older_build
+import ./helpers/publishing { three_classes }
 import ./main { play, play_with_relay }
 import ./requests { ask, asker, cancel }
 import ./reset

@@ -2,12 +2,12 @@ import test_tabs
 import server/scenarios
 import ./back_in_time { bo_stuck_in_yoga }
 import ./class { Details }
-import ./classes { change, published, three_classes }
 import ./helpers/accounts { disable, enable, signed_in }
+import ./helpers/class_edits { change }
 import ./helpers/clocks { on_tuesday }
 import ./helpers/pages { read_all }
+import ./helpers/publishing { published, three_classes, with_kim }
 import ./late_places { take_late }
-import ./later_weeks { with_kim }
 import ./main { play }
 import ./requests { ask, asker, cancel, chain_of_four, pick_notice, seen_by, standings }
 
@@ -77,7 +77,7 @@ test "an edit that adds a place and lets someone back in time is logged as movin
     with scenarios, test_tabs {
   play(() => {
     admin = signed_in("admin")
-    yoga = published(admin, Details { ..with_kim("Yoga", "2027-03-02"), places: 1 })
+    yoga = published(admin, with_kim("Yoga", "2027-03-02", places: 1))
     (_, bo, cy) = (asker("ann", [yoga]), asker("bo", [yoga], hours: 2), asker("cy", [yoga]))
     on_tuesday("17:00")
     change(admin, yoga, it => { it = Details { ..it, places: 2, time: it.time.plus(2h) } })

@@ -2,9 +2,9 @@
 import calls { Seen }
 import server/scenarios { TestClient, kill, start }
 import ./class { Details, Label }
-import ./classes { details_of, published, three_classes }
 import ./helpers/accounts { joined, signed_in }
 import ./helpers/clocks { on_tuesday, set_clock }
+import ./helpers/publishing { details_of, published, three_classes }
 import ./main { play }
 import ./requests { ask, asker, cancel, seen_by, standings }
 import ./timetable

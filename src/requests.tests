@@ -1,11 +1,10 @@
 import tasks
 import server/scenarios { TestClient, anonymous, kill, move_clock, start, wait }
-import ./classes { details_of, published, three_classes }
 import ./helpers/accounts { invited, joined, signed_in }
+import ./helpers/publishing { details_of, published, published_weeks, three_classes }
 import ./main { play }
 import ./people
 import ./rosters
-import ./timetable
 
 with scenarios
 
@@ -203,10 +202,7 @@ pub const too_many = "You can have up to 20 open requests. Withdraw one, or wait
 // Has a member take a place in each of this many new classes. The first starts on Monday at noon.
 pub fn book_weeks(member: TestClient, weeks: Int) {
   details = details_of("Boxing", day: "2027-03-01", at: "12:00")
-  ids = signed_in("admin").send(Server.classes.publish(details, weeks))
-  for listing in member.send(Server.timetable.upcoming()) {
-    if ids.has(listing.label.id) { ask(member, [listing.label]) }
-  }
+  for label in published_weeks(signed_in("admin"), details, weeks) { ask(member, [label]) }
 }
 
 test "with 20 requests open, not even staff can ask until one is withdrawn or over" {

@@ -1,14 +1,13 @@
 import test_tabs { css }
 import server/scenarios { becomes_true, wait }
-import ./classes { three_classes }
 import ./helpers/accounts { joined }
 import ./helpers/clocks { on_tuesday }
 import ./helpers/pages { read_all }
+import ./helpers/publishing { barre_name, spin_name, three_classes, yoga_name }
 import ./late_places { just_taken }
 import ./main { play }
 import ./notice_periods { ann_bo_and_di }
 import ./requests { ask, asker, cancel, chain_of_four, standings }
-import ./timetable { barre_name, spin_name, yoga_name }
 
 with scenarios, test_tabs
 

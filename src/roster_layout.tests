@@ -3,12 +3,11 @@ import random { Rng }
 import test_tabs { BoundingBox, BrowserTab, css }
 import server/scenarios
 import ../share/notice_period { NoticeHours }
-import ./class { Details, Label }
-import ./classes { published }
+import ./class { Label }
 import ./helpers/accounts { disable, joined, signed_in }
 import ./helpers/clocks { on_tuesday }
 import ./helpers/pages { read_all }
-import ./later_weeks { with_kim }
+import ./helpers/publishing { published, with_kim }
 import ./main { play }
 import ./requests { ask, asker }
 
@@ -41,7 +40,7 @@ fn expect_no_sideways_scrolling(tab: BrowserTab) {
 // Three people are in Yoga, two are waiting for it, and on Tuesday at noon one is too late.
 fn yoga_with_six_names(third_name: Str = "Maria del Carmen Hernandez Lopez") -> Label {
   admin = signed_in("admin")
-  yoga = published(admin, Details { ..with_kim("Yoga", "2027-03-02"), places: 3 })
+  yoga = published(admin, with_kim("Yoga", "2027-03-02", places: 3))
   spin = published(admin, with_kim("Spin", "2027-03-03"))
   ask(joined("anderson", full_name: "Christopher Anderson"), [yoga])
   ask(joined("andrews", full_name: "Christopher Andrews"), [yoga])
@@ -102,10 +101,9 @@ test "whatever the names and the width, only a phone cuts text short, and never 
   play(() => {
     var rng = random.new(each(0..12))  // There are few runs, since each takes seconds in Chromium.
     admin = signed_in("admin")
-    [full, own, spare] = [1, 2, 12].map(places => published(admin, Details {
-      ..with_kim(any_text(edit rng, 60), "2027-03-02"),
-      places,
-    })) else never
+    [full, own, spare] = [1, 2, 12].map(
+      places => published(admin, with_kim(any_text(edit rng, 60), "2027-03-02", places: places))
+    ) else never
 
     asker("ann", [full])
     for (name, hours) in [("bo", 0), ("cy", 0), ("di", 0), ("ed", 24)] {

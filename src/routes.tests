@@ -1,8 +1,8 @@
 import calls { Edit, LateEdit, Seen }
 import server/scenarios
 import ./class { Label }
-import ./classes { details_of, three_classes }
 import ./helpers/accounts { signed_in }
+import ./helpers/publishing { details_of, three_classes }
 import ./main { play }
 import ./requests { Holding, ask }
 

@@ -1,9 +1,13 @@
 import test_tabs { BrowserTab, css }
 import server/scenarios { anonymous, becomes_true, wait }
-import ./classes { change, details_of, published, three_classes }
+import ./classes
 import ./helpers/accounts { joined, signed_in }
+import ./helpers/class_edits { change }
 import ./helpers/clocks { on_tuesday }
 import ./helpers/pages { phone_of, read_all, sign_in_by_form }
+import ./helpers/publishing {
+  barre_name, details_of, long_title, published, spin_name, three_classes, yoga_name,
+}
 import ./main { play }
 import ./requests { ask, asker, book_weeks, cancel, standings, too_many }
 
@@ -76,10 +80,6 @@ test "the timetable follows how full each class is, and where the member stands"
 
 // ## Ranking
 
-pub const yoga_name = "Yoga (Tue, Mar 2, 6:00 PM)"
-pub const spin_name = "Spin (Wed, Mar 3, 6:00 PM)"
-pub const barre_name = "Barre (Thu, Mar 4, 6:00 PM)"
-
 test "a member ranks three classes, and gets what the tray forecast" with test_tabs {
   play(() => {
     ((yoga, _, _), cy) = (three_classes(), joined("cy"))
@@ -150,8 +150,6 @@ test "the tray goes by the class that would be held too, and says when a backup 
       == ["Full · Too late to move you", "Yours right away", "Full · Only if those above fill up"]
   })
 }
-
-pub const long_title = "Restorative Yoga and Guided Meditation for Absolute Beginner"
 
 test "on a phone, a full tray covers a third of the screen at most" with test_tabs {
   play(() => {

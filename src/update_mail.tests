@@ -2,8 +2,9 @@ import sim
 import server/scenarios {
   Checkpoint, anonymous, checkpoint, kill, move_clock, set_peer, start, stored_rows, wait,
 }
-import ./classes { change, details_of, published, three_classes }
 import ./helpers/accounts { joined, mailed_code, signed_in }
+import ./helpers/class_edits { change }
+import ./helpers/publishing { details_of, published, three_classes }
 import ./main { play }
 import ./moves
 import ./requests { ask, asker, cancel }

@@ -3,10 +3,10 @@ import server/scenarios {
   TestClient, becomes_true, checkpoint, kill, last_as_reply, set_peer, start, stored_rows, wait,
 }
 import ./class { Details }
-import ./classes { change, published, three_classes }
 import ./helpers/accounts { invited, signed_in }
+import ./helpers/class_edits { change }
 import ./helpers/pages { read_all }
-import ./later_weeks { with_kim }
+import ./helpers/publishing { published, three_classes, with_kim }
 import ./main { play }
 import ./people
 import ./requests { ask, asker, cancel, chain_of_four }

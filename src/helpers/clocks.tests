@@ -7,3 +7,5 @@ pub fn set_clock(to: Str) {
 }
 
 pub fn on_tuesday(at: Str) { set_clock("2027-03-02T{at}:00Z") }
+
+pub fn time_at(at: Str) -> time.TimeOfDay { time.TimeOfDay.parse(at) else never }
