@@ -5,11 +5,12 @@ import server/two_worlds
 import ./class { Label }
 import ./classes
 import ./helpers/accounts { invited, joined, mailed_code, signed_in }
+import ./helpers/asking { ask, asker, cancel, seen_by, standings }
 import ./helpers/class_edits { change }
 import ./helpers/publishing { details_of, published, three_classes }
 import ./main { play }
 import ./people
-import ./requests { Holding, ask, asker, cancel, seen_by, standings }
+import ./requests { Holding }
 import ./reset
 import ./updates
 

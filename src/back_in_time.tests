@@ -1,14 +1,13 @@
 // Requests that were too late for a class, and come back in time.
-import server/scenarios { TestClient }
-import ./class { Label }
+import server/scenarios
 import ./helpers/accounts { signed_in }
+import ./helpers/asking { asker, cancel, pick_notice, seen_by, standings, status_with_hours }
+import ./helpers/casts { ann_bo_and_di, bo_stuck_in_yoga }
 import ./helpers/class_edits { change }
 import ./helpers/clocks { on_tuesday }
 import ./helpers/publishing { three_classes }
 import ./main { play }
-import ./notice_periods { ann_bo_and_di, status_with_hours }
-import ./requests { asker, cancel, pick_notice, seen_by, standings }
-import ./updates { headlines }
+import ./requests
 
 with scenarios
 
@@ -53,18 +52,6 @@ test "a shorter notice period gets an open place at once, but not one that was g
     pick_notice(bo, 2)
     expect standings(bo) == ["Yoga held", "Spin not needed"] and standings(di) == ["Spin held"]
   })
-}
-
-// Barre is empty. Bo prefers it, but it's too late to move him out of Yoga, which Di is waiting
-// for.
-pub fn bo_stuck_in_yoga(yoga: Label, barre: Label) -> (TestClient, TestClient) {
-  ann = asker("ann", [barre])
-  (bo, di) = (asker("bo", [barre, yoga], hours: 2), asker("di", [yoga]))
-  on_tuesday("17:00")
-  cancel(ann)
-  expect standings(bo) == ["Barre offered", "Yoga held"]
-  expect headlines(bo) == ["A place is open in Barre"]
-  (bo, di)
 }
 
 test "moving a class later lets those in it move up" {

@@ -2,11 +2,13 @@ import tasks
 import time
 import server/scenarios { TestClient, wait }
 import ./helpers/accounts { invited, joined, signed_in }
+import ./helpers/asking { ask, asker, standings }
+import ./helpers/casts { chain_of_four }
 import ./helpers/class_edits { change }
 import ./helpers/clocks { set_clock }
 import ./helpers/publishing { details_of, published, three_classes, too_far }
 import ./main { play }
-import ./requests { ask, asker, chain_of_four, standings }
+import ./requests
 import ./timetable
 
 with scenarios

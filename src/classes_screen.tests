@@ -2,10 +2,10 @@ import test_tabs { BrowserTab, css, open_blank_tab }
 import server/scenarios { wait }
 import ./class { Details }
 import ./helpers/accounts { joined, signed_in }
+import ./helpers/asking { asker }
 import ./helpers/pages { read_all, sign_in_by_form }
 import ./helpers/publishing { details_of, published, three_classes, too_far }
 import ./main { play }
-import ./requests { asker }
 import ./timetable
 
 with scenarios, test_tabs

@@ -5,17 +5,17 @@ import server/scenarios { TestClient, checkpoint, kill, set_disk_fault, start, s
 import ./class { Label }
 import ./classes
 import ./helpers/accounts { disable, enable, signed_in }
+import ./helpers/asking { asker, cancel, standings }
 import ./helpers/class_edits { change }
+import ./helpers/inbox { mails_to, told }
 import ./helpers/older_build
 import ./helpers/pages { read_all }
 import ./helpers/publishing { three_classes }
 import ./main { play }
 import ./moves
 import ./people
-import ./requests { asker, cancel, standings }
 import ./rosters
 import ./timetable
-import ./updates { told }
 
 with scenarios
 
@@ -67,9 +67,7 @@ test "enabling a member moves them to a class that has room, and the chain runs 
     wait(1m)
     expect standings(bo) == ["Yoga held", "Spin not needed"] and standings(di) == ["Spin held"]
     expect told(bo).size == 1 and told(di).size == 1
-    for name in ["bo", "di"] {
-      expect since.outgoing_calls("MAIL {name}@example.com").size == 1
-    }
+    for name in ["bo", "di"] { expect mails_to(name, since).size == 1 }
 
     tab = admin.open_tab("/moves")
     expect read_all(tab, ".story h2") == ["Admin enabled bo", "ann gave up a place"]

@@ -7,10 +7,11 @@ import ../share/notice_period { NoticeHours }
 import ./class { Details, Label }
 import ./classes
 import ./helpers/accounts { disable, enable, joined, signed_in }
+import ./helpers/asking { ask }
 import ./helpers/publishing { details_of, published }
 import ./main { play }
 import ./plain_studio { PlainClass, PlainRequest, Studio }
-import ./requests { Holding, Standing, Turn, ask }
+import ./requests { Holding, Standing, Turn }
 import ./rosters
 import ./timetable
 import ./updates

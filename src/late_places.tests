@@ -6,27 +6,18 @@ import server/scenarios { TestClient, checkpoint, kill, move_clock, start, store
 import ./class { Label }
 import ./classes
 import ./helpers/accounts { disable, enable, joined, signed_in }
+import ./helpers/asking { ask, asker, cancel, just_taken, seen_by, standings, take_late, taking }
+import ./helpers/casts { ann_bo_and_di }
 import ./helpers/class_edits { change }
 import ./helpers/clocks { on_tuesday }
+import ./helpers/inbox { headlines, mails_to, subjects_to, told }
 import ./helpers/pages { read_all }
 import ./helpers/publishing { published, three_classes, with_kim }
 import ./main { play }
 import ./moves
-import ./notice_periods { ann_bo_and_di }
-import ./requests { ask, asker, cancel, seen_by, standings }
 import ./timetable
-import ./updates { headlines, told }
 
 with scenarios
-
-pub const just_taken = "That place has just been taken."
-
-// The call that a member's page would make now.
-fn taking(member: TestClient, label: Label) -> calls.ExportCall<()> {
-  Server.requests.take_place(seen_by(member), Seen.of(label))
-}
-
-pub fn take_late(member: TestClient, label: Label) { member.send(taking(member, label)) }
 
 test "a late place stays open until its member takes it, and then the chain runs on" {
   play(() => {
@@ -41,7 +32,7 @@ test "a late place stays open until its member takes it, and then the chain runs
     expect told(bo) == [
       "Yoga on Tue, Mar 2 at 6:00 PM has an open place. It's too late to move you, so you must take it yourself. It isn't reserved for you.",
     ]
-    [mail] = since.outgoing_calls("MAIL bo@example.com") else never
+    [mail] = mails_to("bo", since) else never
     expect mail.text.contains("A place is open in Yoga") and mail.body.starts_with(told(bo)[0])
 
     for other in [signed_in("admin"), di] {
@@ -107,7 +98,7 @@ test "a disabled member is offered a place once they're enabled, and until the c
 }
 
 // Bo ranks Barre, Spin and Yoga. He's in Yoga, and the other two are empty.
-pub fn bo_with_two_offers(yoga: Label, spin: Label, barre: Label) -> TestClient {
+fn bo_with_two_offers(yoga: Label, spin: Label, barre: Label) -> TestClient {
   (ann, cy) = (asker("ann", [barre]), asker("cy", [spin]))
   bo = asker("bo", [barre, spin, yoga], hours: 2)
   on_tuesday("17:00")
@@ -216,8 +207,7 @@ test "a class can be removed while its place is on offer, and no chain is logged
     admin.send(Server.classes.remove(Seen.of(yoga)))
     wait(1m)
 
-    expect since.outgoing_calls("MAIL bo@example.com").map(it => it.header("subject"))
-      == ["A place is open in Yoga", "Yoga has been removed"]
+    expect subjects_to("bo", since) == ["A place is open in Yoga", "Yoga has been removed"]
     expect read_all(bo.open_tab("/requests"), ".past li")
       == ["What you asked for was taken off the timetable."]
     expect admin.send(Server.moves.latest()).is_empty()
@@ -239,7 +229,7 @@ test "an offer counts toward the day's 50 mails" {
     wait(5m)
     change(admin, spin, it => { it.note = "" })
     wait(5m)
-    mails = since.outgoing_calls("MAIL bo@example.com")
+    mails = mails_to("bo", since)
     expect mails.size == 50 and mails[49].contains("A place is open") == (earlier == 49)
     expect headlines(bo)[1] == "A place is open in Yoga"
   })

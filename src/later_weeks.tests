@@ -4,17 +4,17 @@ import server/scenarios { TestClient, move_clock }
 import ./class { Details, Label }
 import ./classes
 import ./helpers/accounts { invited, joined, signed_in }
+import ./helpers/asking { ask, asker, cancel, standings }
 import ./helpers/class_edits { Detail, alter, change, change_weeks, changing_weeks }
 import ./helpers/clocks { on_tuesday, set_clock, time_at }
+import ./helpers/inbox { headlines, told }
 import ./helpers/publishing {
   all_details, details_of, five_tuesdays, published, published_weeks, with_kim,
 }
 import ./main { play }
 import ./moves
-import ./requests { ask, asker, cancel, standings }
 import ./rosters
 import ./timetable
-import ./updates { headlines, told }
 
 with scenarios
 

@@ -3,12 +3,12 @@ import test_tabs { BrowserTab, css }
 import server/scenarios { TestClient, becomes_true, wait }
 import ./class { Details, Label }
 import ./helpers/accounts { invited, signed_in }
+import ./helpers/asking { asker }
 import ./helpers/class_edits { change }
+import ./helpers/inbox { told }
 import ./helpers/pages { read_all }
 import ./helpers/publishing { all_details, five_tuesdays, published, with_kim }
 import ./main { play }
-import ./requests { asker }
-import ./updates { told }
 
 with scenarios, test_tabs
 

@@ -4,12 +4,13 @@ import zone
 import server/scenarios { checkpoint, wait }
 import ./class { Details, Label }
 import ./helpers/accounts { joined, signed_in }
+import ./helpers/asking { ask, asker, cancel }
 import ./helpers/class_edits { Detail, alter, change, change_weeks }
+import ./helpers/inbox { headlines, subjects_to, told }
 import ./helpers/publishing { details_of, published, published_weeks, with_kim }
 import ./main { play }
-import ./requests { ask, asker, cancel }
 import ./rosters
-import ./updates { headlines, told }
+import ./updates
 
 with scenarios
 
@@ -32,7 +33,7 @@ test "three edits of 19 weeks are three updates, and don't crowd out the news of
 
     expected = List.filled(3, Text("A change to Yoga on 19 dates")) + ["You have a place in Spin"]
     expect headlines(ann).reversed() == expected
-    expect since.outgoing_calls("MAIL ann@example.com").map(it => it.header("subject")) == expected
+    expect subjects_to("ann", since) == expected
     expect told(ann)[1].starts_with("Yoga has changed on Tue, Mar 2; Tue, Mar 9; Tue, Mar 16; ")
     expect told(ann)[1].ends_with("; Tue, Jun 29 and Tue, Jul 6. Note: Bring a mat.")
   })

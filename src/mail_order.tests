@@ -1,23 +1,19 @@
 // Each member's updates are mailed in the order that they were made.
 import sim
 import server/scenarios {
-  Behavior, Checkpoint, anonymous, checkpoint, kill, listen_at, move_clock, power_loss,
-  set_disk_fault, set_peer, set_peer_behavior, start, wait,
+  Behavior, anonymous, checkpoint, kill, listen_at, move_clock, power_loss, set_disk_fault,
+  set_peer, set_peer_behavior, start, wait,
 }
 import ./helpers/accounts { disable, enable, mailed_code, signed_in }
+import ./helpers/asking { ask, asker, cancel }
 import ./helpers/class_edits { change }
+import ./helpers/inbox { first_lines_to, subjects_to }
 import ./helpers/older_build
 import ./helpers/publishing { three_classes }
 import ./main { play, play_with_relay }
-import ./requests { ask, asker, cancel }
 import ./reset
 
 with scenarios
-
-// The first line of each mail that has reached them.
-fn mails_to(name: Str, since: Checkpoint) -> List<Text> {
-  since.outgoing_calls("MAIL {name}@example.com").map(it => Text(it.body.lines()[0]))
-}
 
 // Has the relay answer mail to them with this status, and take everyone else's.
 fn answer_mail_to(name: Str, status: Int) {
@@ -41,8 +37,7 @@ test "a move that an outage held up is mailed before the next one, even after a 
     set_peer("smtp", :ok)
     cancel(ann)
     wait(15m)
-    expect since.outgoing_calls("MAIL bo@example.com").map(it => it.header("subject"))
-      == ["You have a place in Spin", "You have a place in Yoga"]
+    expect subjects_to("bo", since) == ["You have a place in Spin", "You have a place in Yoga"]
   })
 }
 
@@ -62,7 +57,7 @@ test "an update that's put off holds up just its member's later ones, until it's
     anonymous().send(Server.reset.send_link("bo@example.com"))
     anonymous().send(Server.reset.set_password(mailed_code("bo", since), "a-password"))
     wait(1m)
-    expect mails_to("bo", since).size == 1 and mails_to("cy", since) == ["Note: Cy's"]
+    expect first_lines_to("bo", since).size == 1 and first_lines_to("cy", since) == ["Note: Cy's"]
 
     // A slow disk leaves time to mend the relay between the refusal and the next mail.
     refusing = checkpoint()
@@ -75,7 +70,7 @@ test "an update that's put off holds up just its member's later ones, until it's
     set_peer("smtp", :ok)
     set_disk_fault(:ok)
     wait(30m)
-    expect mails_to("bo", refusing) == ["Note: second"]
+    expect first_lines_to("bo", refusing) == ["Note: second"]
   })
 }
 
@@ -92,14 +87,14 @@ test "an update that has failed for three days is given up, and the later ones g
     since = checkpoint()
     wait(15m)  // The three days begin at the first failure, which a long wait would jump past.
     wait(71h)
-    expect not since.was_logged("gave up") and not mails_to("bo", since).has("Note: second")
+    expect not since.was_logged("gave up") and not first_lines_to("bo", since).has("Note: second")
     wait(2h)
     expect since.was_logged("gave up")
 
     cause(:no_trouble)
     mended = checkpoint()
     wait(30m)
-    expect mails_to("bo", mended) == ["Note: second", "Note: third"]
+    expect first_lines_to("bo", mended) == ["Note: second", "Note: third"]
   })
 }
 
@@ -137,7 +132,7 @@ test "updates that aren't mailed while their member is disabled don't hold up th
     enable(admin, "bo")
     change(admin, yoga, it => { it.note = "third" })
     wait(1m)
-    expect mails_to("bo", since) == ["Note: third"]
+    expect first_lines_to("bo", since) == ["Note: third"]
   })
 }
 
@@ -165,7 +160,7 @@ test "an older build's unsent mail goes out in order, apart from any that a late
     start([])
     change(admin, yoga, it => { it.note = "4" })
     wait(30m)
-    expect mails_to("bo", since).join("").replace("Note: ", "") == expected
+    expect first_lines_to("bo", since).join("").replace("Note: ", "") == expected
   })
 }
 
@@ -223,7 +218,7 @@ test "whatever the relay and the server do, updates come in order, and only a re
 
     // A mail whose reply was lost is sent again, but never after a later one.
     for (name, due) in [("ann", made[..]), ("bo", made[may_be_refused..])] {
-      mailed = mails_to(name, since)
+      mailed = first_lines_to(name, since)
       expect mailed == mailed.sorted() and due.all(it => mailed.has(it))
     }
   })

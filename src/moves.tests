@@ -1,15 +1,15 @@
 import test_tabs
 import server/scenarios
-import ./back_in_time { bo_stuck_in_yoga }
 import ./class { Details }
 import ./helpers/accounts { disable, enable, signed_in }
+import ./helpers/asking { ask, asker, cancel, pick_notice, seen_by, standings, take_late }
+import ./helpers/casts { bo_stuck_in_yoga, chain_of_four }
 import ./helpers/class_edits { change }
 import ./helpers/clocks { on_tuesday }
 import ./helpers/pages { read_all }
 import ./helpers/publishing { published, three_classes, with_kim }
-import ./late_places { take_late }
 import ./main { play }
-import ./requests { ask, asker, cancel, chain_of_four, pick_notice, seen_by, standings }
+import ./requests
 
 test "only staff see each chain, in order, with what set it off" with scenarios, test_tabs {
   play(() => {

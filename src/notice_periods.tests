@@ -1,21 +1,18 @@
 // Requests that are too late for a class. Yoga starts on Tuesday at 18:00.
 import calls { Seen }
-import server/scenarios { TestClient, kill, start }
-import ./class { Details, Label }
+import server/scenarios { kill, start }
+import ./class { Details }
 import ./helpers/accounts { joined, signed_in }
+import ./helpers/asking { ask, asker, cancel, seen_by, standings, status_with_hours }
+import ./helpers/casts { ann_bo_and_di }
 import ./helpers/clocks { on_tuesday, set_clock }
+import ./helpers/inbox { told }
 import ./helpers/publishing { details_of, published, three_classes }
 import ./main { play }
-import ./requests { ask, asker, cancel, seen_by, standings }
+import ./requests
 import ./timetable
-import ./updates { told }
 
 with scenarios
-
-// Ann is in Yoga. Bo, who needs 2 hours, is in Spin and prefers Yoga. Di is waiting for Spin.
-pub fn ann_bo_and_di(yoga: Label, spin: Label) -> (TestClient, TestClient, TestClient) {
-  (asker("ann", [yoga]), asker("bo", [yoga, spin], hours: 2), asker("di", [spin]))
-}
 
 test "from 2 hours before a class, a place in it passes over a request that needs 2 hours" {
   play(() => {
@@ -86,18 +83,6 @@ test "a request that was made without a notice period is moved until its class s
     cancel(ann)
     expect standings(bo) == ["Yoga held", "Spin not needed"]
   })
-}
-
-// Sends a call that was built with 12 hours, with something else in their place.
-pub fn status_with_hours<T: Owned>(
-  member: TestClient,
-  call: calls.ExportCall<T>,
-  hours: Str,
-) -> Int {
-  var sent = member.new_call(call)
-  expect sent.body.contains(`"notice_hours":12`)
-  sent.body = sent.body.replace(`"notice_hours":12`, "\"notice_hours\":{hours}")
-  sent.send().status()
 }
 
 test "a request with any other notice period is refused" {

@@ -1,40 +1,14 @@
 import tasks
-import server/scenarios { TestClient, anonymous, kill, move_clock, start, wait }
+import server/scenarios { anonymous, kill, move_clock, start, wait }
 import ./helpers/accounts { invited, joined, signed_in }
-import ./helpers/publishing { details_of, published, published_weeks, three_classes }
+import ./helpers/asking { ask, asker, book_weeks, cancel, described, seen_by, standings, too_many }
+import ./helpers/casts { chain_of_four }
+import ./helpers/publishing { details_of, published, three_classes }
 import ./main { play }
 import ./people
 import ./rosters
 
 with scenarios
-
-pub fn ask(member: TestClient, ranking: List<Label>, hours: NoticeHours = 0) -> ignorable Holding {
-  member.send(Server.requests.make(Seen.of(ranking), hours))
-}
-
-// Has someone join and make a request.
-pub fn asker(name: Str, ranking: List<Label>, hours: NoticeHours = 0) -> ignorable TestClient {
-  member = joined(name)
-  ask(member, ranking, hours: hours)
-  member
-}
-
-// Describes each choice in a member's open requests.
-pub fn standings(member: TestClient) -> List<Text> {
-  described(member.send(Server.requests.mine()).open)
-}
-
-fn described(requests: [OwnRequest]) -> List<Text> {
-  choices = requests.flat_map(it => copy it.choices)
-  choices.map(choice => match choice.standing {
-    :held => "{choice.label.title} held"
-    :waiting(turn) => "{choice.label.title} {turn.position}/{turn.list_size}"
-    :too_late => "{choice.label.title} too late"
-    :offered => "{choice.label.title} offered"
-    :missed => "{choice.label.title} missed"
-    :not_needed => "{choice.label.title} not needed"
-  })
-}
 
 test "a request gets its best choice that has room, and waits for those above it" {
   play(() => {
@@ -197,14 +171,6 @@ test "a request is made once and keeps its turn, even if the server is killed" {
 
 // ## The limit on open requests
 
-pub const too_many = "You can have up to 20 open requests. Withdraw one, or wait until one is over."
-
-// Has a member take a place in each of this many new classes. The first starts on Monday at noon.
-pub fn book_weeks(member: TestClient, weeks: Int) {
-  details = details_of("Boxing", day: "2027-03-01", at: "12:00")
-  for label in published_weeks(signed_in("admin"), details, weeks) { ask(member, [label]) }
-}
-
 test "with 20 requests open, not even staff can ask until one is withdrawn or over" {
   play(() => {
     ((yoga, spin, barre), admin) = (three_classes(), signed_in("admin"))
@@ -240,32 +206,6 @@ test "of three requests that race to be a member's twentieth, just one is accept
 }
 
 // ## Giving things up
-
-// What a member sees of their first open request.
-pub fn seen_by(member: TestClient) -> Seen<Holding> {
-  Seen.of(member.send(Server.requests.mine()).open[0].holding)
-}
-
-pub fn cancel(member: TestClient) { member.send(Server.requests.withdraw(seen_by(member))) }
-
-pub fn pick_notice(member: TestClient, hours: NoticeHours) {
-  member.send(Server.requests.set_notice(seen_by(member).value.request_id, hours))
-}
-
-// Ann is in Yoga. Bo is in Spin and prefers Yoga, Cy is in Barre and prefers Spin, and Di has no
-// place and is waiting for Yoga and Barre.
-pub fn chain_of_four(
-  yoga: Label,
-  spin: Label,
-  barre: Label,
-) -> (TestClient, TestClient, TestClient, TestClient) {
-  (
-    asker("ann", [yoga]),
-    asker("bo", [yoga, spin]),
-    asker("cy", [spin, barre]),
-    asker("di", [yoga, barre]),
-  )
-}
 
 test "one cancellation moves a whole chain, even if the server crashes or its disk fails" {
   set_time_limit(5m)

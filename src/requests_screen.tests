@@ -1,13 +1,12 @@
 import test_tabs { css }
 import server/scenarios { becomes_true, wait }
 import ./helpers/accounts { joined }
+import ./helpers/asking { ask, asker, cancel, just_taken, standings }
+import ./helpers/casts { ann_bo_and_di, chain_of_four }
 import ./helpers/clocks { on_tuesday }
 import ./helpers/pages { read_all }
 import ./helpers/publishing { barre_name, spin_name, three_classes, yoga_name }
-import ./late_places { just_taken }
 import ./main { play }
-import ./notice_periods { ann_bo_and_di }
-import ./requests { ask, asker, cancel, chain_of_four, standings }
 
 with scenarios, test_tabs
 

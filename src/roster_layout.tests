@@ -5,11 +5,11 @@ import server/scenarios
 import ../share/notice_period { NoticeHours }
 import ./class { Label }
 import ./helpers/accounts { disable, joined, signed_in }
+import ./helpers/asking { ask, asker }
 import ./helpers/clocks { on_tuesday }
 import ./helpers/pages { read_all }
 import ./helpers/publishing { published, with_kim }
 import ./main { play }
-import ./requests { ask, asker }
 
 with scenarios, test_tabs
 

@@ -2,15 +2,14 @@ import test_tabs { css }
 import server/scenarios { becomes_true, move_clock, wait }
 import ./classes
 import ./helpers/accounts { disable, enable, signed_in }
+import ./helpers/asking { asker, cancel, take_late }
 import ./helpers/clocks { on_tuesday }
+import ./helpers/inbox { told }
 import ./helpers/pages { phone_of, read_all }
 import ./helpers/publishing {
   barre_name, details_of, long_title, published, spin_name, three_classes,
 }
-import ./late_places { take_late }
 import ./main { play }
-import ./requests { asker, cancel }
-import ./updates { told }
 
 with scenarios
 

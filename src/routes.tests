@@ -2,9 +2,10 @@ import calls { Edit, LateEdit, Seen }
 import server/scenarios
 import ./class { Label }
 import ./helpers/accounts { signed_in }
+import ./helpers/asking { ask }
 import ./helpers/publishing { details_of, three_classes }
 import ./main { play }
-import ./requests { Holding, ask }
+import ./requests { Holding }
 
 test "a call with a huge text is answered as one with a short text is" with scenarios {
   play(() => {

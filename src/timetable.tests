@@ -2,6 +2,7 @@ import test_tabs { BrowserTab, css }
 import server/scenarios { anonymous, becomes_true, wait }
 import ./classes
 import ./helpers/accounts { joined, signed_in }
+import ./helpers/asking { ask, asker, book_weeks, cancel, standings, too_many }
 import ./helpers/class_edits { change }
 import ./helpers/clocks { on_tuesday }
 import ./helpers/pages { phone_of, read_all, sign_in_by_form }
@@ -9,7 +10,7 @@ import ./helpers/publishing {
   barre_name, details_of, long_title, published, spin_name, three_classes, yoga_name,
 }
 import ./main { play }
-import ./requests { ask, asker, book_weeks, cancel, standings, too_many }
+import ./requests
 
 with scenarios
 

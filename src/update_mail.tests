@@ -1,21 +1,18 @@
 import sim
 import server/scenarios {
-  Checkpoint, anonymous, checkpoint, kill, move_clock, set_peer, start, stored_rows, wait,
+  anonymous, checkpoint, kill, move_clock, set_peer, start, stored_rows, wait,
 }
 import ./helpers/accounts { joined, mailed_code, signed_in }
+import ./helpers/asking { ask, asker, cancel }
 import ./helpers/class_edits { change }
+import ./helpers/inbox { mails_to }
 import ./helpers/publishing { details_of, published, three_classes }
 import ./main { play }
 import ./moves
-import ./requests { ask, asker, cancel }
 import ./reset
 import ./updates
 
 with scenarios
-
-fn mails_to(name: Str, since: Checkpoint) -> Int {
-  since.outgoing_calls("MAIL {name}@example.com").size
-}
 
 test "two members who pass a place 140 times are each mailed 50 updates that day" {
   play(() => {
@@ -28,7 +25,7 @@ test "two members who pass a place 140 times are each mailed 50 updates that day
     }
 
     wait(5m)
-    expect mails_to("ann", first_day) == 50 and mails_to("cy", first_day) == 50
+    expect mails_to("ann", first_day).size == 50 and mails_to("cy", first_day).size == 50
     expect stored_rows("notices").size == 140
     latest_moves = signed_in("admin").send(Server.moves.latest())
     for i, member in members {
@@ -44,7 +41,7 @@ test "two members who pass a place 140 times are each mailed 50 updates that day
     ask(members[1], [barre])
     cancel(signed_in("ann"))
     wait(30m)
-    expect mails_to("ann", next_day) == 0 and mails_to("cy", next_day) == 1
+    expect mails_to("ann", next_day).size == 0 and mails_to("cy", next_day).size == 1
   })
 }
 
@@ -81,7 +78,7 @@ test "whatever the bursts, outages, restarts and dates, a day's mail stops at ju
       set_peer("smtp", :ok)
       wait(15m)
       expected = min(due, 50 - mailed_on.get_or_insert(today, 0))
-      expect mails_to("ann", since) == expected
+      expect mails_to("ann", since).size == expected
       mailed_on.get_or_insert(today, 0) += expected
 
       days = sim.one_of([0, 0, 1, -1])
@@ -106,7 +103,7 @@ test "a slow relay is sent no more than 50, and the rest don't follow the next d
     move_clock(24h)
     start([])
     wait(15m)
-    expect mails_to("ann", since) == 50
+    expect mails_to("ann", since).size == 50
   })
 }
 
@@ -128,6 +125,6 @@ test "no 51st update gets out if the server is killed again and again as it send
 
     // A mail that the relay took just before a kill is sent again.
     wait(15m)
-    expect Set.of(since.outgoing_calls("MAIL ann@example.com").map(it => copy it.body)).size == 50
+    expect Set.of(mails_to("ann", since).map(it => copy it.body)).size == 50
   })
 }

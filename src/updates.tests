@@ -1,25 +1,19 @@
 import test_tabs
 import server/scenarios {
-  TestClient, becomes_true, checkpoint, kill, last_as_reply, set_peer, start, stored_rows, wait,
+  becomes_true, checkpoint, kill, last_as_reply, set_peer, start, stored_rows, wait,
 }
 import ./class { Details }
 import ./helpers/accounts { invited, signed_in }
+import ./helpers/asking { ask, asker, cancel }
+import ./helpers/casts { chain_of_four }
 import ./helpers/class_edits { change }
+import ./helpers/inbox { first_lines_to, mails_to, told }
 import ./helpers/pages { read_all }
 import ./helpers/publishing { published, three_classes, with_kim }
 import ./main { play }
 import ./people
-import ./requests { ask, asker, cancel, chain_of_four }
 
 with scenarios
-
-pub fn told(member: TestClient) -> List<Text> {
-  member.send(Server.updates.mine()).map(it => copy it.text)
-}
-
-pub fn headlines(member: TestClient) -> List<Text> {
-  member.send(Server.updates.mine()).map(it => copy it.headline)
-}
 
 test "everyone whom a chain moves is told, and nobody else" {
   play(() => {
@@ -82,7 +76,7 @@ test "an edit's changes are mailed before the move that it makes" with test_tabs
     change(admin, yoga, it => { it = Details { ..it, places: 2, instructor: "", note: "" } })
     wait(1m)
 
-    mails = since.outgoing_calls("MAIL bo@example.com")
+    mails = mails_to("bo", since)
     expect mails.map(it => it.header("subject"))
       == ["A change to Yoga on Tue, Mar 2 at 6:00 PM", "You have a place in Yoga"]
     expect mails[0].body.lines()[0]
@@ -142,13 +136,11 @@ test "a move is mailed to its member alone, even if the server is killed first" 
     start([])
     wait(5m)
 
-    to_bo = since.outgoing_calls("MAIL bo@example.com")
+    to_bo = mails_to("bo", since)
     body = last_as_reply(to_bo).body
     expect body.starts_with("Your turn came for Yoga on Tue, Mar 2 at 6:00 PM.")
     expect body.contains("https://app.example/requests")
-    for other in ["ann", "cy"] {
-      expect since.outgoing_calls("MAIL {other}@example.com").is_empty()
-    }
+    for other in ["ann", "cy"] { expect mails_to(other, since).is_empty() }
   })
 }
 
@@ -161,8 +153,8 @@ test "a disabled member gets no mail, and doesn't hold up anyone else's" {
     since = checkpoint()
     change(admin, yoga, it => { it.room = "Loft" })
     wait(5m)
-    expect since.outgoing_calls("MAIL bo@example.com").is_empty()
-    expect since.outgoing_calls("MAIL cy@example.com").size == 1
+    expect mails_to("bo", since).is_empty()
+    expect mails_to("cy", since).size == 1
   })
 }
 
@@ -191,7 +183,7 @@ test "the first 50 of a member's latest hundred updates are mailed after the rel
     since = checkpoint()
     set_peer("smtp", :ok)
     wait(30m)
-    mailed = since.outgoing_calls("MAIL ann@example.com").map(it => Text(it.body.lines()[0]))
+    mailed = first_lines_to("ann", since)
     expect mailed == List.filled_by(50, i => "Note: {i + 2}")
     expect told(ann)[0] == "Note: 101"
   })

@@ -7,6 +7,7 @@ import ../account
 import ../people
 import ../reset
 import ../roles { Role }
+import ./inbox { mails_to }
 
 // `Server.FILE.NAME(…)` makes the call that the page would. A client's `send` sends it and returns
 // the result, or fails as it would on the page. `post_call` returns the whole reply.
@@ -25,9 +26,8 @@ pub fn post_join(name: Str, code: Text?, full_name: Str? = none) -> Reply {
 // Returns the code in the newest mail to them, which starts with that or with a link that ends in
 // it.
 pub fn mailed_code(name: Str, since: Checkpoint) -> Text {
-  to_them: Text = "MAIL {name.lower_ascii()}@example.com"
-  expect becomes_true(20s, () => not since.outgoing_calls(to_them).is_empty())
-  line = copy last_as_reply(since.outgoing_calls(to_them)).body.lines()[0]
+  expect becomes_true(20s, () => not mails_to(name, since).is_empty())
+  line = copy last_as_reply(mails_to(name, since)).body.lines()[0]
   Text(line.cut('#').1 else line)
 }
 
