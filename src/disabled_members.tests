@@ -1,14 +1,13 @@
 import calls { Seen }
 import tasks
 import test_tabs
-import server/scenarios { TestClient, checkpoint, kill, set_disk_fault, start, stored_rows, wait }
-import ./class { Label }
+import server/scenarios { checkpoint, kill, start, stored_rows, wait }
 import ./classes
 import ./helpers/accounts { disable, enable, signed_in }
 import ./helpers/asking { asker, cancel, standings }
+import ./helpers/casts { ann_bo_and_cy }
 import ./helpers/class_edits { change }
 import ./helpers/inbox { mails_to, told }
-import ./helpers/older_build
 import ./helpers/pages { read_all }
 import ./helpers/publishing { three_classes }
 import ./main { play }
@@ -18,11 +17,6 @@ import ./rosters
 import ./timetable
 
 with scenarios
-
-// Ann is in Yoga. Bo is in Spin and prefers Yoga, and Cy is behind him with no place.
-fn ann_bo_and_cy(yoga: Label, spin: Label) -> (TestClient, TestClient, TestClient) {
-  (asker("ann", [yoga]), asker("bo", [yoga, spin]), asker("cy", [yoga]))
-}
 
 test "a place passes over a disabled member, who keeps their own, even after a restart" {
   play(() => {
@@ -120,32 +114,6 @@ test "if a member is enabled just as a place opens, it goes to one of the two wh
     outcome = (standings(signed_in("bo")) + standings(cy)).join(", ")
     expect outcome == "Yoga held, Spin not needed, Yoga 1/1"
       or outcome == "Yoga 1/1, Spin held, Yoga held"
-  })
-}
-
-test "a member whom an older build disabled waits for nothing too" {
-  play(() => {
-    ((yoga, spin, _), admin) = (three_classes(), signed_in("admin"))
-    (ann, _, cy) = ann_bo_and_cy(yoga, spin)
-    kill()
-    older_build.disable_account("bo")
-    start([])
-    expect standings(cy) == ["Yoga 1/1"]
-    cancel(ann)
-    cancel(cy)
-    expect standings(enable(admin, "bo")) == ["Yoga held", "Spin not needed"]
-  })
-}
-
-test "a server that has a disabled member still starts when its disk is full" {
-  play(() => {
-    ((yoga, spin, _), admin) = (three_classes(), signed_in("admin"))
-    (_, _, cy) = ann_bo_and_cy(yoga, spin)
-    disable(admin, "bo")
-    kill()
-    set_disk_fault(:full, optional: true)
-    start([])
-    expect standings(cy) == ["Yoga 1/1"]
   })
 }
 

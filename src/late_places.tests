@@ -214,27 +214,6 @@ test "a class can be removed while its place is on offer, and no chain is logged
   })
 }
 
-test "an offer counts toward the day's 50 mails" {
-  play(() => {
-    ((yoga, spin, _), admin) = (three_classes(), signed_in("admin"))
-    (ann, bo, _) = ann_bo_and_di(yoga, spin)
-    on_tuesday("17:00")
-    (since, earlier) = (checkpoint(), each(49, 50))
-    for number in 0..earlier {
-      change(admin, spin, it => { it.note = "{number}" })
-    }
-
-    wait(5m)
-    cancel(ann)
-    wait(5m)
-    change(admin, spin, it => { it.note = "" })
-    wait(5m)
-    mails = mails_to("bo", since)
-    expect mails.size == 50 and mails[49].contains("A place is open") == (earlier == 49)
-    expect headlines(bo)[1] == "A place is open in Yoga"
-  })
-}
-
 test "if the clock is set back, a place that someone is then waiting for can't be taken" {
   play(() => {
     (yoga, _, _) = three_classes()

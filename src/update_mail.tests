@@ -1,130 +1,115 @@
-import sim
-import server/scenarios {
-  anonymous, checkpoint, kill, move_clock, set_peer, start, stored_rows, wait,
-}
-import ./helpers/accounts { joined, mailed_code, signed_in }
+// Which updates are mailed, and when one is given up. mail_queue.tests has their order, and
+// mail_limit.tests has how many go in a day.
+import test_tabs
+import server/scenarios { checkpoint, kill, last_as_reply, listen_at, start, wait }
+import ./class { Details }
+import ./helpers/accounts { invited, signed_in }
 import ./helpers/asking { ask, asker, cancel }
 import ./helpers/class_edits { change }
-import ./helpers/inbox { mails_to }
-import ./helpers/publishing { details_of, published, three_classes }
-import ./main { play }
-import ./moves
-import ./reset
-import ./updates
+import ./helpers/inbox { first_lines_to, mails_to }
+import ./helpers/pages { read_all }
+import ./helpers/publishing { published, three_classes, with_kim }
+import ./helpers/relay { Trouble, set_trouble }
+import ./main { play, play_with_relay }
+import ./people
 
 with scenarios
 
-test "two members who pass a place 140 times are each mailed 50 updates that day" {
+test "a move is mailed to its member alone, even if the server is killed first" {
   play(() => {
-    (_, _, barre) = three_classes()
-    members = [asker("ann", [barre]), joined("cy")]
-    first_day = checkpoint()
-    for turn in 0..140 {
-      ask(members[1 - turn % 2], [barre])
-      cancel(members[turn % 2])
-    }
-
+    (yoga, _, _) = three_classes()
+    (ann, _, _) = (asker("ann", [yoga]), asker("bo", [yoga]), asker("cy", [yoga]))
+    since = checkpoint()
+    cancel(ann)
+    kill()
+    start([])
     wait(5m)
-    expect mails_to("ann", first_day).size == 50 and mails_to("cy", first_day).size == 50
-    expect stored_rows("notices").size == 140
-    latest_moves = signed_in("admin").send(Server.moves.latest())
-    for i, member in members {
-      expect member.send(Server.updates.mine())[0].id > latest_moves[i].id
-    }
 
-    resetting = checkpoint()
-    anonymous().send(Server.reset.send_link("ann@example.com"))
-    anonymous().send(Server.reset.set_password(mailed_code("ann", resetting), "a-password"))
-
-    next_day = checkpoint()
-    move_clock(24h)
-    ask(members[1], [barre])
-    cancel(signed_in("ann"))
-    wait(30m)
-    expect mails_to("ann", next_day).size == 0 and mails_to("cy", next_day).size == 1
+    to_bo = mails_to("bo", since)
+    body = last_as_reply(to_bo).body
+    expect body.starts_with("Your turn came for Yoga on Tue, Mar 2 at 6:00 PM.")
+    expect body.contains("https://app.example/requests")
+    for other in ["ann", "cy"] { expect mails_to(other, since).is_empty() }
   })
 }
 
-type Outage = no_outage | brief | overnight
-
-test "whatever the bursts, outages, restarts and dates, a day's mail stops at just 50" (_run: Int) {
-  set_time_limit(5m)
+test "an edit's changes are mailed before the move that it makes" with test_tabs {
   play(() => {
     admin = signed_in("admin")
-    yoga = published(admin, details_of("Yoga", day: "2027-04-01"))
-    asker("ann", [yoga])
+    yoga = published(admin, Details {
+      ..with_kim("Yoga", "2027-03-02"),
+      places: 1,
+      note: "Bring a mat.",
+    })
 
-    var today = 0, mailed_on = Map<Int, Int>()
-    for burst in 0..5 {
-      (count, outage, since) = (sim.one_of([1, 20, 30, 55]), sim.one_of(Outage.all), checkpoint())
-      if outage is not :no_outage { set_peer("smtp", :down, optional: true) }
-      for i in 0..count {
-        change(admin, yoga, it => { it.note = "{burst}.{i}" })
-      }
+    _ = (asker("ann", [yoga]), asker("bo", [yoga]))
+    since = checkpoint()
+    change(admin, yoga, it => { it = Details { ..it, places: 2, instructor: "", note: "" } })
+    wait(1m)
 
-      wait(1m)
-      if Sim.below(2) == 1 {
-        kill()
-        start([])
-      }
-
-      // What comes after a day's 50th isn't saved for the next day.
-      due = if mailed_on.get(today) == 50 { 0 } else { count }
-      if outage is :overnight {
-        move_clock(24h)
-        today += 1
-      }
-
-      set_peer("smtp", :ok)
-      wait(15m)
-      expected = min(due, 50 - mailed_on.get_or_insert(today, 0))
-      expect mails_to("ann", since).size == expected
-      mailed_on.get_or_insert(today, 0) += expected
-
-      days = sim.one_of([0, 0, 1, -1])
-      move_clock(24h * days)
-      today += days
-    }
+    mails = mails_to("bo", since)
+    expect mails.map(it => it.header("subject"))
+      == ["A change to Yoga on Tue, Mar 2 at 6:00 PM", "You have a place in Yoga"]
+    expect mails[0].body.lines()[0]
+      == "Its instructor is now to be announced. Its note no longer applies."
+    expect read_all(admin.open_tab("/moves"), ".story h2") == ["Admin made more room"]
   })
 }
 
-test "a slow relay is sent no more than 50, and the rest don't follow the next day" {
+test "a disabled member gets no mail, and doesn't hold up anyone else's" {
   play(() => {
-    ((_, _, barre), admin) = (three_classes(), signed_in("admin"))
-    asker("ann", [barre])
+    ((yoga, _, _), admin, (bo, bo_id)) = (three_classes(), signed_in("admin"), invited("bo"))
+    ask(bo, [yoga])
+    asker("cy", [yoga])
+    admin.send(Server.people.set_disabled(bo_id, true))
     since = checkpoint()
-    set_peer("smtp", :slow(1s))
-    for number in 1..=70 {
-      change(admin, barre, it => { it.note = "{number}" })
-    }
-
+    change(admin, yoga, it => { it.room = "Loft" })
     wait(5m)
-    kill()
-    move_clock(24h)
-    start([])
-    wait(15m)
-    expect mails_to("ann", since).size == 50
+    expect mails_to("bo", since).is_empty()
+    expect mails_to("cy", since).size == 1
   })
 }
 
-test "no 51st update gets out if the server is killed again and again as it sends them" {
+// ## Giving up
+
+test "an update that has failed for three days is given up, and the later ones go on" {
+  set_time_limit(2m)
   play(() => {
-    ((_, _, barre), admin) = (three_classes(), signed_in("admin"))
-    asker("ann", [barre])
+    ((yoga, _, _), admin) = (three_classes(), signed_in("admin"))
+    asker("bo", [yoga])
+    set_trouble(each(Trouble.down, :puts_off_bo, :hanging, :lost_replies))
+    for note in ["first", "second", "third"] {
+      change(admin, yoga, it => { it.note = note })
+    }
+
     since = checkpoint()
-    set_peer("smtp", :slow(1s))
-    for number in 1..=70 {
-      change(admin, barre, it => { it.note = "{number}" })
+    wait(15m)  // The three days begin at the first failure, which a long wait would jump past.
+    wait(71h)
+    expect not since.was_logged("gave up") and not first_lines_to("bo", since).has("Note: second")
+    wait(2h)
+    expect since.was_logged("gave up")
+
+    set_trouble(:no_trouble)
+    mended = checkpoint()
+    wait(30m)
+    expect first_lines_to("bo", mended) == ["Note: second", "Note: third"]
+  })
+}
+
+test "each update has its own three days, even if a silent relay makes every try time out" {
+  set_time_limit(2m)
+  play_with_relay("127.0.0.1:2525", () => {
+    listen_at("relay", 2525)
+    ((yoga, _, _), admin) = (three_classes(), signed_in("admin"))
+    ask(admin, [yoga])
+    for note in ["first", "second"] {
+      change(admin, yoga, it => { it.note = note })
     }
 
-    for _ in 0..30 {
-      wait(2500ms)
-      kill()
-      start([])
+    for _ in 0..2 {
+      since = checkpoint()
+      wait(80h)
+      expect since.was_logged("gave up")
     }
-
-    // A mail that the relay took just before a kill is sent again.
-    wait(15m)
-    expect Set.of(mails_to("ann", since).map(it => copy it.body)).size == 50
   })
 }

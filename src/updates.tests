@@ -1,17 +1,13 @@
 import test_tabs
-import server/scenarios {
-  becomes_true, checkpoint, kill, last_as_reply, set_peer, start, stored_rows, wait,
-}
-import ./class { Details }
-import ./helpers/accounts { invited, signed_in }
+import server/scenarios { becomes_true, stored_rows, wait }
+import ./helpers/accounts { signed_in }
 import ./helpers/asking { ask, asker, cancel }
 import ./helpers/casts { chain_of_four }
 import ./helpers/class_edits { change }
-import ./helpers/inbox { first_lines_to, mails_to, told }
+import ./helpers/inbox { told }
 import ./helpers/pages { read_all }
-import ./helpers/publishing { published, three_classes, with_kim }
+import ./helpers/publishing { three_classes }
 import ./main { play }
-import ./people
 
 with scenarios
 
@@ -62,29 +58,6 @@ test "a new name, day or time zone is news, but not for a request that's over" {
   })
 }
 
-test "an edit's changes are mailed before the move that it makes" with test_tabs {
-  play(() => {
-    admin = signed_in("admin")
-    yoga = published(admin, Details {
-      ..with_kim("Yoga", "2027-03-02"),
-      places: 1,
-      note: "Bring a mat.",
-    })
-
-    _ = (asker("ann", [yoga]), asker("bo", [yoga]))
-    since = checkpoint()
-    change(admin, yoga, it => { it = Details { ..it, places: 2, instructor: "", note: "" } })
-    wait(1m)
-
-    mails = mails_to("bo", since)
-    expect mails.map(it => it.header("subject"))
-      == ["A change to Yoga on Tue, Mar 2 at 6:00 PM", "You have a place in Yoga"]
-    expect mails[0].body.lines()[0]
-      == "Its instructor is now to be announced. Its note no longer applies."
-    expect read_all(admin.open_tab("/moves"), ".story h2") == ["Admin made more room"]
-  })
-}
-
 test "only the 20 latest updates are listed" {
   play(() => {
     ((yoga, _, _), admin) = (three_classes(), signed_in("admin"))
@@ -126,38 +99,6 @@ test "new updates are counted until they're marked as read" with test_tabs {
   })
 }
 
-test "a move is mailed to its member alone, even if the server is killed first" {
-  play(() => {
-    (yoga, _, _) = three_classes()
-    (ann, _, _) = (asker("ann", [yoga]), asker("bo", [yoga]), asker("cy", [yoga]))
-    since = checkpoint()
-    cancel(ann)
-    kill()
-    start([])
-    wait(5m)
-
-    to_bo = mails_to("bo", since)
-    body = last_as_reply(to_bo).body
-    expect body.starts_with("Your turn came for Yoga on Tue, Mar 2 at 6:00 PM.")
-    expect body.contains("https://app.example/requests")
-    for other in ["ann", "cy"] { expect mails_to(other, since).is_empty() }
-  })
-}
-
-test "a disabled member gets no mail, and doesn't hold up anyone else's" {
-  play(() => {
-    ((yoga, _, _), admin, (bo, bo_id)) = (three_classes(), signed_in("admin"), invited("bo"))
-    ask(bo, [yoga])
-    asker("cy", [yoga])
-    admin.send(Server.people.set_disabled(bo_id, true))
-    since = checkpoint()
-    change(admin, yoga, it => { it.room = "Loft" })
-    wait(5m)
-    expect mails_to("bo", since).is_empty()
-    expect mails_to("cy", since).size == 1
-  })
-}
-
 test "two members who pass a place back and forth don't fill the server" {
   play(() => {
     (yoga, _, _) = three_classes()
@@ -168,23 +109,5 @@ test "two members who pass a place back and forth don't fill the server" {
     }
 
     expect (stored_rows("notices").size, stored_rows("chains").size) == (200, 100)
-  })
-}
-
-test "the first 50 of a member's latest hundred updates are mailed after the relay has been down" {
-  play(() => {
-    ((yoga, _, _), admin) = (three_classes(), signed_in("admin"))
-    ann = asker("ann", [yoga])
-    set_peer("smtp", :down)
-    for number in 1..=101 {
-      change(admin, yoga, it => { it.note = "{number}" })
-    }
-
-    since = checkpoint()
-    set_peer("smtp", :ok)
-    wait(30m)
-    mailed = first_lines_to("ann", since)
-    expect mailed == List.filled_by(50, i => "Note: {i + 2}")
-    expect told(ann)[0] == "Note: 101"
   })
 }

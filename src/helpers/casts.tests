@@ -20,6 +20,11 @@ pub fn chain_of_four(
   )
 }
 
+// Ann is in Yoga. Bo is in Spin and prefers Yoga, and Cy is behind him with no place.
+pub fn ann_bo_and_cy(yoga: Label, spin: Label) -> (TestClient, TestClient, TestClient) {
+  (asker("ann", [yoga]), asker("bo", [yoga, spin]), asker("cy", [yoga]))
+}
+
 // Ann is in Yoga. Bo, who needs 2 hours, is in Spin and prefers Yoga. Di is waiting for Spin.
 pub fn ann_bo_and_di(yoga: Label, spin: Label) -> (TestClient, TestClient, TestClient) {
   (asker("ann", [yoga]), asker("bo", [yoga, spin], hours: 2), asker("di", [spin]))

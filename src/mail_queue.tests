@@ -1,25 +1,18 @@
 // Each member's updates are mailed in the order that they were made.
 import sim
 import server/scenarios {
-  Behavior, anonymous, checkpoint, kill, listen_at, move_clock, power_loss, set_disk_fault,
-  set_peer, set_peer_behavior, start, wait,
+  anonymous, checkpoint, kill, move_clock, power_loss, set_disk_fault, set_peer, start, wait,
 }
 import ./helpers/accounts { disable, enable, mailed_code, signed_in }
-import ./helpers/asking { ask, asker, cancel }
+import ./helpers/asking { asker, cancel }
 import ./helpers/class_edits { change }
 import ./helpers/inbox { first_lines_to, subjects_to }
-import ./helpers/older_build
 import ./helpers/publishing { three_classes }
-import ./main { play, play_with_relay }
+import ./helpers/relay { Trouble, answer_mail_to, set_trouble }
+import ./main { play }
 import ./reset
 
 with scenarios
-
-// Has the relay answer mail to them with this status, and take everyone else's.
-fn answer_mail_to(name: Str, status: Int) {
-  behavior = Behavior { response: :status(status), path: "{name}@example.com" }
-  set_peer_behavior("smtp", behavior, optional: true)
-}
 
 test "a move that an outage held up is mailed before the next one, even after a restart" {
   play(() => {
@@ -74,109 +67,24 @@ test "an update that's put off holds up just its member's later ones, until it's
   })
 }
 
-test "an update that has failed for three days is given up, and the later ones go on" {
-  set_time_limit(2m)
-  play(() => {
-    ((yoga, _, _), admin) = (three_classes(), signed_in("admin"))
-    asker("bo", [yoga])
-    cause(each(Trouble.down, :puts_off_bo, :hanging, :lost_replies))
-    for note in ["first", "second", "third"] {
-      change(admin, yoga, it => { it.note = note })
-    }
-
-    since = checkpoint()
-    wait(15m)  // The three days begin at the first failure, which a long wait would jump past.
-    wait(71h)
-    expect not since.was_logged("gave up") and not first_lines_to("bo", since).has("Note: second")
-    wait(2h)
-    expect since.was_logged("gave up")
-
-    cause(:no_trouble)
-    mended = checkpoint()
-    wait(30m)
-    expect first_lines_to("bo", mended) == ["Note: second", "Note: third"]
-  })
-}
-
-test "each update has its own three days, even if a silent relay makes every try time out" {
-  set_time_limit(2m)
-  play_with_relay("127.0.0.1:2525", () => {
-    listen_at("relay", 2525)
-    ((yoga, _, _), admin) = (three_classes(), signed_in("admin"))
-    ask(admin, [yoga])
-    for note in ["first", "second"] {
-      change(admin, yoga, it => { it.note = note })
-    }
-
-    for _ in 0..2 {
-      since = checkpoint()
-      wait(80h)
-      expect since.was_logged("gave up")
-    }
-  })
-}
-
 test "updates that aren't mailed while their member is disabled don't hold up the next" {
   play(() => {
     ((yoga, _, _), admin) = (three_classes(), signed_in("admin"))
     asker("bo", [yoga])
     since = checkpoint()
-    cause(:down)
+    set_trouble(:down)
     for note in ["first", "second"] {
       change(admin, yoga, it => { it.note = note })
     }
 
     disable(admin, "bo")
-    cause(:no_trouble)
+    set_trouble(:no_trouble)
     wait(15m)
     enable(admin, "bo")
     change(admin, yoga, it => { it.note = "third" })
     wait(1m)
     expect first_lines_to("bo", since) == ["Note: third"]
   })
-}
-
-test "an older build's unsent mail goes out in order, apart from any that a later one overtook" {
-  play(() => {
-    ((yoga, _, _), admin) = (three_classes(), signed_in("admin"))
-    asker("bo", [yoga])
-    cause(:down)
-    for number in 0..4 {
-      change(admin, yoga, it => { it.note = "{number}" })
-    }
-
-    (unsent, expected): (List<Int>, Text) =
-      each(([2, 0, 3, 1], "01234"), ([3, 2], "234"), ([3, 0], "34"), ([1], "4"))
-    kill()
-    older_build.leave_unsent("bo", unsent)
-    for _ in 0..2 {
-      start([])
-      wait(1m)
-      kill()
-    }
-
-    since = checkpoint()
-    cause(:no_trouble)
-    start([])
-    change(admin, yoga, it => { it.note = "4" })
-    wait(30m)
-    expect first_lines_to("bo", since).join("").replace("Note: ", "") == expected
-  })
-}
-
-type Trouble = no_trouble | down | lost_replies | hanging | slow | puts_off_bo | refuses_bo
-
-fn cause(trouble: Trouble) {
-  set_peer("smtp", :ok)
-  match trouble {
-    :no_trouble => {}
-    :down => set_peer("smtp", :down, optional: true)
-    :lost_replies => set_peer("smtp", :drop, optional: true)
-    :hanging => set_peer("smtp", :stall, optional: true)
-    :slow => set_peer("smtp", :slow(1s), optional: true)
-    :puts_off_bo => answer_mail_to("bo", 451)
-    :refuses_bo => answer_mail_to("bo", 550)
-  }
 }
 
 test "whatever the relay and the server do, updates come in order, and only a refused one is lost" (
@@ -190,7 +98,7 @@ test "whatever the relay and the server do, updates come in order, and only a re
     var made = List<Text>(), may_be_refused = 0
     for _ in 0..6 {
       trouble = sim.one_of(Trouble.all)
-      cause(trouble)
+      set_trouble(trouble)
       for _ in 0..Sim.below(4) {
         note = (made.size + 1).zero_pad(2)
         change(admin, yoga, it => { it.note = note })
@@ -213,7 +121,7 @@ test "whatever the relay and the server do, updates come in order, and only a re
       }
     }
 
-    cause(:no_trouble)
+    set_trouble(:no_trouble)
     wait(2h)
 
     // A mail whose reply was lost is sent again, but never after a later one.
