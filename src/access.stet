@@ -62,30 +62,30 @@ fn State.request_to_change(self, tx: saved_state.Tx, id: Str) -> Request {
   request
 }
 
-// The user's latest notices, with their ids, and the newest first.
-pub fn State.own_notices(self, user: User, limit: Int) -> List<(Text, Notice)> {
+// The user's latest updates, with their ids, and the newest first.
+pub fn State.own_updates(self, user: User, limit: Int) -> List<(Text, Update)> {
   claim before private_rows.read_as(owner) { owner == user.id }
 
   reader = private_rows.read_as(user.id)
-  rows = @notices.all().under(user.id).reversed().limit(limit).to_list()
+  rows = @updates.all().under(user.id).reversed().limit(limit).to_list()
   rows.filter_map((((_, id), stored)) => (copy id, copy try stored.read(reader)))
 }
 
-pub fn State.notice_to_mail(self, job: jobs.Job<NoticeKey>) -> Notice? {
+pub fn State.update_to_mail(self, job: jobs.Job<UpdateKey>) -> Update? {
   claim before private_rows.read_as(owner) { owner == job.value.member_id }
 
-  stored = try @notices.get((job.value.member_id, job.value.id))
+  stored = try @updates.get((job.value.member_id, job.value.id))
   stored.read(private_rows.read_as(job.value.member_id))
 }
 
-pub fn State.has_read(self, user: User, notice_id: Str) -> Bool {
-  @last_read.get(user.id) is some(last) and notice_id <= last
+pub fn State.has_read(self, user: User, update_id: Str) -> Bool {
+  @last_read.get(user.id) is some(last) and update_id <= last
 }
 
-// Marks this notice and all the earlier ones.
-pub fn State.mark_read(edit self, user: User, notice_id: Str) {
-  if not @notices.has((user.id, notice_id)) { fail calls.not_found("You have no such update.") }
-  if not @has_read(user, notice_id) { @last_read.put(user.id, notice_id) }
+// Marks this update and all the earlier ones.
+pub fn State.mark_read(edit self, user: User, update_id: Str) {
+  if not @updates.has((user.id, update_id)) { fail calls.not_found("You have no such update.") }
+  if not @has_read(user, update_id) { @last_read.put(user.id, update_id) }
 }
 
 // ## For staff

@@ -1,7 +1,7 @@
 // Requests that were too late for a class, and come back in time.
 import server/scenarios
 import ./helpers/accounts { signed_in }
-import ./helpers/asking { asker, cancel, pick_notice, seen_by, standings, status_with_hours }
+import ./helpers/asking { asker, cancel, pick_notice_period, seen_by, standings, status_with_hours }
 import ./helpers/casts { ann_bo_and_di, bo_stuck_in_yoga }
 import ./helpers/class_edits { change }
 import ./helpers/clocks { on_tuesday }
@@ -23,7 +23,7 @@ test "only its member changes a request's notice period, and it keeps its turn" 
     }
 
     expect bo.send(Server.requests.mine()).open[0].notice_hours == 2
-    pick_notice(bo, 0)
+    pick_notice_period(bo, 0)
     expect standings(bo) == ["Yoga 1/2", "Spin held"]
     cancel(ann)
     expect standings(bo) == ["Yoga held", "Spin not needed"]
@@ -39,17 +39,17 @@ test "a shorter notice period gets an open place at once, but not one that was g
     (yoga, spin, _) = three_classes()
     (ann, bo, di) = ann_bo_and_di(yoga, spin)
     on_tuesday("15:00")
-    pick_notice(bo, 12)
+    pick_notice_period(bo, 12)
     cancel(ann)
     ed = asker("ed", [yoga])
-    pick_notice(bo, 2)
+    pick_notice_period(bo, 2)
     expect standings(bo) == ["Yoga 1/1", "Spin held"] and standings(ed) == ["Yoga held"]
 
-    pick_notice(bo, 24)
+    pick_notice_period(bo, 24)
     cancel(ed)
-    pick_notice(bo, 12)
+    pick_notice_period(bo, 12)
     expect standings(bo) == ["Yoga offered", "Spin held"]
-    pick_notice(bo, 2)
+    pick_notice_period(bo, 2)
     expect standings(bo) == ["Yoga held", "Spin not needed"] and standings(di) == ["Spin held"]
   })
 }

@@ -10,7 +10,7 @@ import ./helpers/asking { ask, asker, cancel, just_taken, seen_by, standings, ta
 import ./helpers/casts { ann_bo_and_di }
 import ./helpers/class_edits { change }
 import ./helpers/clocks { on_tuesday }
-import ./helpers/inbox { headlines, mails_to, subjects_to, told }
+import ./helpers/inbox { headlines, mails_to, stored_updates, subjects_to, told }
 import ./helpers/pages { read_all }
 import ./helpers/publishing { published, three_classes, with_kim }
 import ./main { play }
@@ -86,7 +86,7 @@ test "a disabled member is offered a place once they're enabled, and until the c
     disable(admin, "bo")
     on_tuesday("17:00")
     cancel(ann)
-    expect stored_rows("notices").is_empty()
+    expect stored_updates().is_empty()
     bo = enable(admin, "bo")
     expect standings(bo) == ["Yoga offered", "Spin held"]
     expect headlines(bo) == ["A place is open in Yoga"]

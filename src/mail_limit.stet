@@ -1,4 +1,4 @@
-// How many notices a member may be mailed in a day. A notice takes one of the day's slots just
+// How many updates a member may be mailed in a day. An update takes one of the day's slots just
 // before it's sent. If it took one when it was queued, the day after an outage would have two days'
 // mail, and if it took one afterward, a crash could leave it uncounted.
 part of state
@@ -11,12 +11,12 @@ const max_days_kept = 7
 // It's `kept` if an earlier try took it today, and may have been delivered.
 pub type MailSlot = refused | kept | taken(time.Date)
 
-pub fn State.take_mail_slot(edit self, key: NoticeKey, queued_at: Moment, now: Moment) -> MailSlot {
+pub fn State.take_mail_slot(edit self, key: UpdateKey, queued_at: Moment, now: Moment) -> MailSlot {
   today = time.date(now)
   ids = @mailed.get((key.member_id, today)) else []
   if ids.has(key.id) { return :kept }
 
-  // A notice that an earlier day had no room for isn't mailed on a later one.
+  // An update that an earlier day had no room for isn't mailed on a later one.
   days_waited = @mailed.all()
     .from((key.member_id, time.date(min(queued_at, now))))
     .through((key.member_id, today))
@@ -33,6 +33,6 @@ pub fn State.take_mail_slot(edit self, key: NoticeKey, queued_at: Moment, now: M
   :taken(today)
 }
 
-pub fn State.give_back_mail_slot(edit self, key: NoticeKey, day: time.Date) {
+pub fn State.give_back_mail_slot(edit self, key: UpdateKey, day: time.Date) {
   _ = @mailed.update((key.member_id, day), ids => ids.retain(id => id != key.id))
 }

@@ -1,14 +1,12 @@
 // A member is mailed at most 50 updates in a day.
 import sim
-import server/scenarios {
-  anonymous, checkpoint, kill, move_clock, set_peer, start, stored_rows, wait,
-}
+import server/scenarios { anonymous, checkpoint, kill, move_clock, set_peer, start, wait }
 import ./helpers/accounts { joined, mailed_code, signed_in }
 import ./helpers/asking { ask, asker, cancel }
 import ./helpers/casts { ann_bo_and_di }
 import ./helpers/class_edits { change }
 import ./helpers/clocks { on_tuesday }
-import ./helpers/inbox { first_lines_to, headlines, mails_to, told }
+import ./helpers/inbox { first_lines_to, headlines, mails_to, stored_updates, told }
 import ./helpers/publishing { details_of, published, three_classes }
 import ./main { play }
 import ./moves
@@ -29,7 +27,7 @@ test "two members who pass a place 140 times are each mailed 50 updates that day
 
     wait(5m)
     expect mails_to("ann", first_day).size == 50 and mails_to("cy", first_day).size == 50
-    expect stored_rows("notices").size == 140
+    expect stored_updates().size == 140
     latest_moves = signed_in("admin").send(Server.moves.latest())
     for i, member in members {
       expect member.send(Server.updates.mine())[0].id > latest_moves[i].id
@@ -173,7 +171,7 @@ test "an offer counts toward the day's 50 mails" {
 
 // ## The count, without a server
 
-fn anns(number: Int) -> NoticeKey { NoticeKey { member_id: "ann", id: "{number}" } }
+fn anns(number: Int) -> UpdateKey { UpdateKey { member_id: "ann", id: "{number}" } }
 
 test "each member's 50 slots last until midnight UTC, and their days don't pile up" {
   var db = State {}
@@ -184,13 +182,13 @@ test "each member's 50 slots last until midnight UTC, and their days don't pile 
     }
 
     expect db.take_mail_slot(anns(100 * day + 50), last, last) is :refused
-    expect db.take_mail_slot(NoticeKey { member_id: "bo", id: "{day}" }, last, last) is :taken(_)
+    expect db.take_mail_slot(UpdateKey { member_id: "bo", id: "{day}" }, last, last) is :taken(_)
   }
 
   expect db.mailed.size() == 2 * 7
 }
 
-test "a notice that had a slot can be tried again, and one that had none isn't mailed tomorrow" {
+test "an update that had a slot can be tried again, and one that had none isn't mailed tomorrow" {
   var db = State {}
   for i in 0..50 { _ = db.take_mail_slot(anns(i), today, today) }
   expect db.take_mail_slot(anns(49), today, today) is :kept

@@ -1,41 +1,41 @@
-// Which notice each member is to be mailed next. A queue tries its jobs in any order, so a member
-// has one job at most, and their later notices wait in the table until it's over.
+// Which update each member is to be mailed next. A queue tries its jobs in any order, so a member
+// has one job at most, and their later updates wait in the table until it's over.
 part of state
 
-pub data NoticeKey { member_id: Text, id: Text }
+pub data UpdateKey { member_id: Text, id: Text }
 
-pub NoticeKey is Json { is_saved = true }
+pub UpdateKey is Json { is_saved = true }
 
-pub data NoticeMails {}
+pub data UpdateMails {}
 
-pub NoticeMails is jobs.Queue {
-  name = "ordered_notices"
-  Value = NoticeKey
+pub UpdateMails is jobs.Queue {
+  name = "ordered_notices"  // Saved jobs have this name, from when updates were called notices.
+  Value = UpdateKey
 }
 
-// For a new notice. If its member already has a job, the ones that follow that will come to it.
-fn mail_in_turn(edit tx: saved_state.Tx, key: NoticeKey) {
-  if NoticeMails {}.count_for(tx, key.member_id) == 0 {
-    NoticeMails {}.add(edit tx, key.member_id, key)
+// For a new update. If its member already has a job, the ones that follow that will come to it.
+fn mail_in_turn(edit tx: saved_state.Tx, key: UpdateKey) {
+  if UpdateMails {}.count_for(tx, key.member_id) == 0 {
+    UpdateMails {}.add(edit tx, key.member_id, key)
   }
 }
 
-// For the change that ends a notice's job, whether or not it was mailed.
-pub fn State.mail_next_notice(self, edit tx: saved_state.Tx, done: NoticeKey) {
-  later = @notices.all().under(done.member_id).after((done.member_id, done.id))
+// For the change that ends an update's job, whether or not it was mailed.
+pub fn State.mail_next_update(self, edit tx: saved_state.Tx, done: UpdateKey) {
+  later = @updates.all().under(done.member_id).after((done.member_id, done.id))
   (member_id, id) = later.limit(1).keys().first() else return
-  NoticeMails {}.add(edit tx, member_id, NoticeKey { member_id, id })
+  UpdateMails {}.add(edit tx, member_id, UpdateKey { member_id, id })
 }
 
-// Older builds had a job in this queue for each notice. Nothing adds to it or runs it now.
+// Older builds had a job in this queue for each update. Nothing adds to it or runs it now.
 pub data UnorderedMails {}
 
 pub UnorderedMails is jobs.Queue {
   name = "notices"
-  Value = NoticeKey
+  Value = UpdateKey
 }
 
-// Has a member's jobs from an older build mailed in order. One that a later notice has already
+// Has a member's jobs from an older build mailed in order. One that a later update has already
 // overtaken can't be, so it's dropped.
 pub fn State.take_over_unordered_mail(self, edit tx: saved_state.Tx, member_id: Str) {
   var unsent = Set<Text>()
@@ -46,7 +46,7 @@ pub fn State.take_over_unordered_mail(self, edit tx: saved_state.Tx, member_id: 
 
   UnorderedMails {}.remove_for(edit tx, member_id)  // These had been given up.
 
-  ids = @notices.all().under(member_id).keys().map(((_, id)) => copy id)
+  ids = @updates.all().under(member_id).keys().map(((_, id)) => copy id)
   last_done = ids.find_last_where(id => not unsent.has(id)) else -1
-  if ids.get(last_done + 1) is some(id) { mail_in_turn(edit tx, NoticeKey { member_id, id }) }
+  if ids.get(last_done + 1) is some(id) { mail_in_turn(edit tx, UpdateKey { member_id, id }) }
 }

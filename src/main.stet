@@ -19,8 +19,8 @@ import ./update_mail
 
 // Only these functions can look inside a private row. This doesn't cover a copy of its text.
 claim never uses private_rows.read_as except [
-  state.State.own_notices,
-  state.State.notice_to_mail,
+  state.State.own_updates,
+  state.State.update_to_mail,
   state.State.latest_chains,
 ]
 

@@ -2,7 +2,7 @@ import test_tabs
 import server/scenarios
 import ./class { Details }
 import ./helpers/accounts { disable, enable, signed_in }
-import ./helpers/asking { ask, asker, cancel, pick_notice, seen_by, standings, take_late }
+import ./helpers/asking { ask, asker, cancel, pick_notice_period, seen_by, standings, take_late }
 import ./helpers/casts { bo_stuck_in_yoga, chain_of_four }
 import ./helpers/class_edits { change }
 import ./helpers/clocks { on_tuesday }
@@ -44,7 +44,7 @@ test "the log says what got a request out of a class that was about to start"
     )
     match way_out {
       :take_place => take_late(bo, barre)
-      :shorten_notice => pick_notice(bo, 0)
+      :shorten_notice => pick_notice_period(bo, 0)
       :give_up => bo.send(Server.requests.drop_choice(seen_by(bo), yoga.id))
       :move_later => change(admin, yoga, it => { it.time = it.time.plus(2h) })
     }

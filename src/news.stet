@@ -2,8 +2,8 @@
 // rows before and after every change, so no mutation can move someone unnoticed.
 part of state
 
-// How many chains are kept, and how many notices for each member. Members can cause any number of
-// both. It's well over what's shown, since a notice has to last until it has been mailed.
+// How many chains are kept, and how many updates for each member. Members can cause any number of
+// both. It's well over what's shown, since an update has to last until it has been mailed.
 const max_kept = 100
 
 // `from` is none if the request had no place, and `to` is none if its member gave their place up.
@@ -22,7 +22,7 @@ pub data Chain {
 }
 
 fn State.add_news(edit self, before: State, edit tx: saved_state.Tx) {
-  claim identical(self, State { ..old self, notices: @notices, chains: @chains, offered: @offered })
+  claim identical(self, State { ..old self, updates: @updates, chains: @chains, offered: @offered })
 
   enabled = member_enabled_between(before, self)
 
@@ -36,14 +36,15 @@ fn State.add_news(edit self, before: State, edit tx: saved_state.Tx) {
     if @chains.size() > max_kept { @chains.remove(@chains.all().limit(1).keys()[0]) }
   }
 
-  news = news_of_changes(before, self, tx.now) + found.filter_map(it => news_of_move(it, tx.now))
+  updates =
+    updates_of_changes(before, self, tx.now) + found.filter_map(it => update_of_move(it, tx.now))
   offers = @make_offers(before, tx.now)
-  for (member_id, item) in news + offers {
+  for (member_id, told) in updates + offers {
     id = tx.new_id()
-    @notices.insert((member_id, id), Private(member_id, item))
-    mail_in_turn(edit tx, NoticeKey { member_id, id })
-    if @notices.count_under(member_id) > max_kept {
-      @notices.remove(@notices.all().under(member_id).limit(1).keys()[0])
+    @updates.insert((member_id, id), Private(member_id, told))
+    mail_in_turn(edit tx, UpdateKey { member_id, id })
+    if @updates.count_under(member_id) > max_kept {
+      @updates.remove(@updates.all().under(member_id).limit(1).keys()[0])
     }
   }
 }
@@ -108,31 +109,31 @@ fn class_moved_later(before: State, after: State) -> Label? {
   moved
 }
 
-fn news_of_move(found: FoundMove, now: Moment) -> (Text, Notice)? {
+fn update_of_move(found: FoundMove, now: Moment) -> (Text, Update)? {
   Move { member_id, from, to } = found.move
-  (member_id, notice.of_move(from, try to, found.was_taken, now))
+  (member_id, update.of_move(from, try to, found.was_taken, now))
 }
 
-// A member gets one notice for all of their classes that were edited.
-fn news_of_changes(before: State, after: State, now: Moment) -> List<(Text, Notice)> {
-  var news = List<(Text, Notice)>(), by_member = Map<Text, List<notice.Change>>()
+// A member gets one update for all of their classes that were edited.
+fn updates_of_changes(before: State, after: State, now: Moment) -> List<(Text, Update)> {
+  var updates = List<(Text, Update)>(), by_member = Map<Text, List<update.Change>>()
   _ = after.classes.all_changes(before.classes, (id, old_class, new_class) => {
     was = old_class else return true
     if new_class is some(current) {
-      change = notice.Change { was: was.details, current: current.details }
-      if not change.is_news() { return true }
+      change = update.Change { was: was.details, current: current.details }
+      if not change.is_worth_telling() { return true }
       for member_id in Set.of(after.members_to_tell(id, now)) {
         by_member.get_or_insert(member_id, []).push(change)
       }
     } else {
-      item = notice.of_removal(was.details, now)
-      for member_id in before.members_to_tell(id, now) { news.push((member_id, item)) }
+      told = update.of_removal(was.details, now)
+      for member_id in before.members_to_tell(id, now) { updates.push((member_id, told)) }
     }
 
     true
   })
 
-  news + by_member.map((member_id, changes) => (copy member_id, notice.of_changes(changes, now)))
+  updates + by_member.map((member_id, changes) => (copy member_id, update.of_changes(changes, now)))
 }
 
 fn State.members_to_tell(self, class_id: Str, now: Moment) -> List<Text> {
@@ -141,24 +142,24 @@ fn State.members_to_tell(self, class_id: Str, now: Moment) -> List<Text> {
   @requests.get_all(ids).map(((_, request)) => copy request.member_id)
 }
 
-// The news for each request that can take a place in a class, and hasn't been told so before.
-fn State.make_offers(edit self, before: State, now: Moment) -> List<(Text, Notice)> {
+// The updates for each request that can take a place in a class, and hasn't been told so before.
+fn State.make_offers(edit self, before: State, now: Moment) -> List<(Text, Update)> {
   claim identical(self, State { ..old self, offered: @offered })
 
   for id in requests_removed_between(before, self) { @offered.remove(id) }
 
-  var news = List<(Text, Notice)>()
+  var updates = List<(Text, Update)>()
   for class_id in classes_affected(before, self).filter(id => @has_spare_place(id, now)) {
     label = @label(class_id) else panic("a class that has room exists")
     for (id, request) in @requests.get_all(@too_late_list(class_id, now)) {
       earlier = @offered.get(id) else []
       if earlier.has(class_id) { continue }
       @offered.put(id, earlier + [class_id])
-      news.push((request.member_id, notice.of_open_place(label, now)))
+      updates.push((request.member_id, update.of_open_place(label, now)))
     }
   }
 
-  news
+  updates
 }
 
 fn requests_removed_between(before: State, after: State) -> List<Text> {

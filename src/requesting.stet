@@ -212,7 +212,7 @@ pub fn State.drop_choice(edit self, tx: saved_state.Tx, id: Str, class_id: Text)
   )
 }
 
-pub fn State.set_notice(edit self, tx: saved_state.Tx, id: Str, notice_hours: NoticeHours) {
+pub fn State.set_notice_period(edit self, tx: saved_state.Tx, id: Str, notice_hours: NoticeHours) {
   claim succeeds == (old self).may_change(tx.user_id, id, tx.now)
 
   // It keeps its ranking and its turns. Like any request, it may then be moved up.

@@ -207,6 +207,7 @@ export mutation drop_choice(
   db.drop_choice(tx, seen.value.request_id, class_id)
 }
 
+// Sets the notice period. Its name is its route, so that stays short.
 export mutation set_notice(
   _: User,
   edit db: State,
@@ -223,7 +224,7 @@ export mutation set_notice(
   claim state.moved_in_turn(old db, db, tx.now) and state.left_no_place_open(old db, db, tx.now)
   claim state.all_had_notice(old db, db, tx.now) and state.wastes_no_new_place(old db, db, tx.now)
 
-  db.set_notice(tx, id, notice_hours)
+  db.set_notice_period(tx, id, notice_hours)
 }
 
 // Takes both classes as the member saw them, since they give up one for the other.

@@ -19,7 +19,7 @@ pub State is saved_state.Stored {
       classes,
       requests: _,
       disabled,
-      notices: _,
+      updates: _,
       last_read,
       chains: _,
       offered: _,
@@ -151,14 +151,17 @@ pub State is saved_state.Stored {
     tx.guard_rule("a new request goes to the back", new_requests_are_last(before, after))
 
     tx.guard_rule("the log of moves is never changed while it's kept", log_is_fixed(before, after))
-    tx.guard_rule("a notice is never changed while it's kept", notices_are_fixed(before, after))
-    tx.guard_rule("notices and the log of moves don't pile up", news_is_bounded(before, after))
+    tx.guard_rule("an update is never changed while it's kept", updates_are_fixed(before, after))
+    tx.guard_rule(
+      "updates and the log of moves don't pile up",
+      updates_and_log_are_bounded(before, after),
+    )
     tx.guard_rule(
       "a request's offers are remembered as long as it lasts",
       offers_are_kept(before, after),
     )
     only_own_mark = last_read.all_changes(before.last_read, (id, _, _) => id == user_id)
-    tx.guard_rule("nobody can mark someone else's notices as read", only_own_mark)
+    tx.guard_rule("nobody can mark someone else's updates as read", only_own_mark)
 
     within_allowance = mailed.all_changes(before.mailed, ((_, day), _, new_ids) => {
       if new_ids is some(ids) { ids.size <= max_daily_mails } else { day != time.date(now) }
@@ -360,7 +363,7 @@ fn new_requests_are_last(before: State, after: State) -> Bool {
   })
 }
 
-// A chain or a notice may only go once there are enough newer ones.
+// A chain or an update may only go once there are enough newer ones.
 fn log_is_fixed(before: State, after: State) -> Bool {
   after.chains.all_changes(before.chains, (id, old_chain, new_chain) => {
     if old_chain is none { return true }
@@ -368,10 +371,10 @@ fn log_is_fixed(before: State, after: State) -> Bool {
   })
 }
 
-fn notices_are_fixed(before: State, after: State) -> Bool {
-  after.notices.all_changes(before.notices, (key, old_notice, new_notice) => {
-    if old_notice is none { return true }
-    new_notice is none and after.notices.all().under(key.0).after(key).count() >= max_kept
+fn updates_are_fixed(before: State, after: State) -> Bool {
+  after.updates.all_changes(before.updates, (key, old_update, new_update) => {
+    if old_update is none { return true }
+    new_update is none and after.updates.all().under(key.0).after(key).count() >= max_kept
   })
 }
 
@@ -382,9 +385,9 @@ fn offers_are_kept(before: State, after: State) -> Bool {
 }
 
 // Older data may be over the limit already, and then it can't grow.
-fn news_is_bounded(before: State, after: State) -> Bool {
+fn updates_and_log_are_bounded(before: State, after: State) -> Bool {
   after.chains.size() <= max(max_kept, before.chains.size())
-    and after.notices.all_changes(before.notices, ((member_id, _), _, _) => {
-      after.notices.count_under(member_id) <= max(max_kept, before.notices.count_under(member_id))
+    and after.updates.all_changes(before.updates, ((member_id, _), _, _) => {
+      after.updates.count_under(member_id) <= max(max_kept, before.updates.count_under(member_id))
     })
 }

@@ -206,8 +206,8 @@ test "nobody is taken off the lists unless their account is disabled" {
   expect broken_rule(each("cy", "sam"), db => db.disable("bo")).contains("along with their account")
 }
 
-test "a notice is never changed, and only its member marks it as read" {
-  expect broken_rule("bo", db => db.notices.remove(("bo", "1"))).contains("never changed")
+test "an update is never changed, and only its member marks it as read" {
+  expect broken_rule("bo", db => db.updates.remove(("bo", "1"))).contains("never changed")
   expect broken_rule("bo", db => db.last_read.put("bo", "1")) == ""
   expect broken_rule("sam", db => db.last_read.put("bo", "1")).contains("as read")
 }
@@ -236,27 +236,27 @@ test "the log of moves is never changed" {
   expect broken_rule("sam", db => db.chains.remove("1")).contains("the log of moves")
 }
 
-test "notices and the log of moves don't pile up" {
-  (added, rule) = each((99, ""), (100, "notices and the log of moves don't pile up"))
-  expect broken_rule("ann", db => add_notices(edit db, added)) == rule
+test "updates and the log of moves don't pile up" {
+  (added, rule) = each((99, ""), (100, "updates and the log of moves don't pile up"))
+  expect broken_rule("ann", db => add_updates(edit db, added)) == rule
   expect broken_rule("ann", db => add_chains(edit db, added)) == rule
 }
 
-test "only the oldest notice or chain can make way for a new one" {
+test "only the oldest update or chain can make way for a new one" {
   var full = sample_state()
-  add_notices(edit full, 100)
+  add_updates(edit full, 100)
   add_chains(edit full, 100)
 
   id = each("-0", "-1", "1")
-  expect (broken_rule_from(full, "ann", today, db => db.notices.remove(("bo", id))) == "")
+  expect (broken_rule_from(full, "ann", today, db => db.updates.remove(("bo", id))) == "")
     == (id == "-0")
   expect (broken_rule_from(full, "ann", today, db => db.chains.remove(id)) == "") == (id == "-0")
 }
 
-test "a cancellation is allowed however many notices and chains were saved before" {
+test "a cancellation is allowed however many updates and chains were saved before" {
   var before = sample_state(), tx = saved_state.fake_tx("ann", today)
   count = each(98, 99, 100, 300)
-  add_notices(edit before, count)
+  add_updates(edit before, count)
   add_chains(edit before, count)
 
   var after = copy before
@@ -267,9 +267,9 @@ test "a cancellation is allowed however many notices and chains were saved befor
 }
 
 // These ids sort before the sample's, and before any that the store makes.
-fn add_notices(edit db: State, count: Int) {
+fn add_updates(edit db: State, count: Int) {
   for i in 0..count {
-    db.notices.insert(("bo", "-{i}"), db.notices.get(("bo", "1")) else never)
+    db.updates.insert(("bo", "-{i}"), db.updates.get(("bo", "1")) else never)
   }
 }
 

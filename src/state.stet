@@ -13,7 +13,7 @@ import server/saved_state
 import server/store
 import ../share/notice_period { NoticeHours }
 import ./class { Class, Details, Label, Slot, is_short_notice, is_within_a_year }
-import ./notice { Notice }
+import ./update { Update }
 import ./request { Choices, Request }
 import ./roles { Role }
 
@@ -75,18 +75,19 @@ pub type State {
   // those.
   disabled: store.Table<Text, ()> = store.Table(),
 
-  notices: store.Table<(Text, Text), Private<Notice>> = store.Table(),  // by member and id
-  last_read: store.Table<Text, Text> = store.Table(),                   // a notice's id, by member
+  updates: store.Table<(Text, Text), Private<Update>> = store.Table(),  // by member and id
+  last_read: store.Table<Text, Text> = store.Table(),                   // an update's id, by member
   chains: store.Table<Text, Private<Chain>> = store.Table(),
 
   // The classes that each request has been told it can take a place in, by the request's id.
   offered: store.Table<Text, List<Text>> = store.Table(),
 
-  // The ids of the notices that have been mailed, or may have been, by member and UTC date.
+  // The ids of the updates that have been mailed, or may have been, by member and UTC date.
   mailed: store.Table<(Text, time.Date), List<Text>> = store.Table(),
 }
 
-pub State is store.Tables
+// The table keeps the name that it was first saved under.
+pub State is store.Tables { updates as "notices" }
 
 pub const database = saved_state.Database<State>.new()
 

@@ -21,17 +21,17 @@ pub fn sample_state() -> State {
   sample.requests.insert("1", request_by("ann", ["yoga", "barre"], holding: "yoga"))
   sample.requests.insert("2", request_by("bo", ["yoga", "spin"], holding: "spin"))
   sample.requests.insert("3", request_by("cy", ["yoga"]))
-  moved = Notice { at: today, kind: :new_place, headline: "You have a place", text: "" }
-  sample.notices.insert(("bo", "1"), Private("bo", moved))
+  moved = Update { at: today, kind: :new_place, headline: "You have a place", text: "" }
+  sample.updates.insert(("bo", "1"), Private("bo", moved))
   sample.chains.insert("1", Private(staff_owner, Chain { at: today, started_by: "sam", moves: [] }))
   sample
 }
 
-// The member's first notice is at position 0.
+// The member's first update is at position 0.
 pub fn queue_unordered(db: State, edit tx: saved_state.Tx, member_id: Str, positions: [Int]) {
-  NoticeMails {}.remove_for(edit tx, member_id)
-  keys = db.notices.all().under(member_id).keys()
+  UpdateMails {}.remove_for(edit tx, member_id)
+  keys = db.updates.all().under(member_id).keys()
   for position in positions {
-    UnorderedMails {}.add(edit tx, member_id, NoticeKey { member_id, id: keys[position].1 })
+    UnorderedMails {}.add(edit tx, member_id, UpdateKey { member_id, id: keys[position].1 })
   }
 }

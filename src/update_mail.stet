@@ -1,4 +1,4 @@
-// Mails each notice to its member, who may not be looking when they're moved.
+// Mails each update to its member, who may not be looking when they're moved.
 import error
 import logging
 import smtp
@@ -6,7 +6,7 @@ import server/jobs { Queue }
 import server/mail
 import server/rules
 import ./mail_settings { Mailer }
-import ./state { database, NoticeKey, NoticeMails, UnorderedMails }
+import ./state { database, UpdateKey, UpdateMails, UnorderedMails }
 
 // Older data may have mail that's still to be sent.
 pub fn take_over_older_mail() {
@@ -20,17 +20,17 @@ pub fn take_over_older_mail() {
 // Runs until the server stops. If the settings are wrong, account_mail.stet logs why.
 pub fn send_all() {
   (mailer, site_url) = (mail_settings.mailer(), mail_settings.site_url()) catch _ { return }
-  NoticeMails {}.run(
+  UpdateMails {}.run(
     database,
     :one_peer,
     job => send_or_give_up(mailer, site_url, job),
-    (db, tx, done, _) => db.mail_next_notice(edit tx, done),
+    (db, tx, done, _) => db.mail_next_update(edit tx, done),
   )
 }
 
 // If this fails, it's called again later. It doesn't leave giving up to the queue, which wouldn't
-// go on to the member's next notice.
-fn send_or_give_up(mailer: Mailer, site_url: Href, job: jobs.Job<NoticeKey>) {
+// go on to the member's next update.
+fn send_or_give_up(mailer: Mailer, site_url: Href, job: jobs.Job<UpdateKey>) {
   send(mailer, site_url, job) catch e {
     if not job.is_last_try { fail e }
     log_given_up(e)
@@ -39,11 +39,11 @@ fn send_or_give_up(mailer: Mailer, site_url: Href, job: jobs.Job<NoticeKey>) {
 
 fn log_given_up(reason: error.Error) { logging.error("gave up on mailing an update: {reason}") }
 
-fn send(mailer: Mailer, site_url: Href, job: jobs.Job<NoticeKey>) {
+fn send(mailer: Mailer, site_url: Href, job: jobs.Job<UpdateKey>) {
   member = database.members().get(job.value.member_id) else return
   if member.disabled { return }
 
-  notice = database.state().notice_to_mail(job) else return
+  update = database.state().update_to_mail(job) else return
   address = smtp.Address.parse_international(member.name)
     else return log_given_up(error.other("bad address"))
 
@@ -52,12 +52,12 @@ fn send(mailer: Mailer, site_url: Href, job: jobs.Job<NoticeKey>) {
   message = smtp.Mail {
     sender: smtp.Mailbox { name: "", address: mailer.sender },
     to: [smtp.Mailbox { name: "", address }],
-    subject: notice.headline,
-    text: "{notice.text}\n\nTo see where you stand now, or to give up a place:\n{link}\n",
+    subject: update.headline,
+    text: "{update.text}\n\nTo see where you stand now, or to give up a place:\n{link}\n",
   }
 
   slot =
-    database.change(rules.no_caller(), (db, tx) => db.take_mail_slot(job.value, notice.at, tx.now))
+    database.change(rules.no_caller(), (db, tx) => db.take_mail_slot(job.value, update.at, tx.now))
   if slot is :refused { return }
 
   // The job's own key comes from the job before it, so after a restore it could be another mail's.

@@ -1,16 +1,23 @@
-// A member's own notices, which the page calls updates.
+// A member's own updates.
 import server/backend { User }
-import ./notice { Kind }
+import ./update { Kind }
 import ./state { State }
 
-pub data Update { key id: Text, at: Moment, kind: Kind, headline: Text, text: Text, is_new: Bool }
+pub data OwnUpdate {
+  key id: Text,
+  at: Moment,
+  kind: Kind,
+  headline: Text,
+  text: Text,
+  is_new: Bool,
+}
 
 const max_shown = 20
 
-export query mine(user: User, db: State) -> List<Update> {
-  db.own_notices(user, max_shown).map(((id, saved)) => {
-    notice.Notice { at, kind, headline, text } = saved
-    Update { id, at, kind, headline, text, is_new: not db.has_read(user, id) }
+export query mine(user: User, db: State) -> List<OwnUpdate> {
+  db.own_updates(user, max_shown).map(((id, saved)) => {
+    update.Update { at, kind, headline, text } = saved
+    OwnUpdate { id, at, kind, headline, text, is_new: not db.has_read(user, id) }
   })
 }
 

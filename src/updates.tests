@@ -4,7 +4,7 @@ import ./helpers/accounts { signed_in }
 import ./helpers/asking { ask, asker, cancel }
 import ./helpers/casts { chain_of_four }
 import ./helpers/class_edits { change }
-import ./helpers/inbox { told }
+import ./helpers/inbox { stored_updates, told }
 import ./helpers/pages { read_all }
 import ./helpers/publishing { three_classes }
 import ./main { play }
@@ -41,7 +41,7 @@ test "a change to a class reaches those who are in it or waiting for it" {
   })
 }
 
-test "a new name, day or time zone is news, but not for a request that's over" {
+test "a new name, day or time zone gets an update, but not for a request that's over" {
   play(() => {
     ((yoga, spin, _), admin) = (three_classes(), signed_in("admin"))
     (ann, bo) = (asker("ann", [spin]), asker("bo", [spin, yoga]))
@@ -108,6 +108,6 @@ test "two members who pass a place back and forth don't fill the server" {
       ask(members[turn % 2], [yoga])
     }
 
-    expect (stored_rows("notices").size, stored_rows("chains").size) == (200, 100)
+    expect (stored_updates().size, stored_rows("chains").size) == (200, 100)
   })
 }

@@ -53,7 +53,7 @@ pub view TakeButton(holding: Holding, label: Label) {
   </button>
 }
 
-pub view NoticeOptions() {
+pub view NoticePeriodOptions() {
   for hours in notice_periods {
     <option value="{hours}">
       if hours == 0 { "None" } else { "{hours} hours" }

@@ -7,7 +7,7 @@ import widgets/toasts
 import ../../share/notice_period { NoticeHours }
 import ../../src/requests
 import ../../src/timetable { Listing }
-import ./class_parts { NoticeOptions }
+import ./class_parts { NoticePeriodOptions }
 import ./words
 
 // `on.change` is given the ids of the classes that are now ranked.
@@ -15,7 +15,7 @@ pub view RankingTray(
   ranked: List<Listing>,
   notice_hours: NoticeHours,
   on.change: List<Text>,
-  on.pick_notice: NoticeHours,
+  on.pick_notice_period: NoticeHours,
   on.sent,
 ) {
   live ids = ranked.map(it => copy it.label.id)
@@ -82,7 +82,9 @@ pub view RankingTray(
       <div class="sending">
         <label>
           "Notice period"
-          <select value={notice_hours} on.change={on.pick_notice(value)}><NoticeOptions/></select>
+          <select value={notice_hours} on.change={on.pick_notice_period(value)}>
+            <NoticePeriodOptions/>
+          </select>
         </label>
         <small class="muted hint">
           "We won't move you into or out of a class this close to its start."

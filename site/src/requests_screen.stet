@@ -5,7 +5,7 @@ import widgets/dialog
 import ../../share/notice_period { NoticeHours }
 import ../../src/class { Label }
 import ../../src/requests { Choice, OwnRequest }
-import ./class_parts { NoticeOptions, StaffNote, StandingBadge, TakeButton }
+import ./class_parts { NoticePeriodOptions, StaffNote, StandingBadge, TakeButton }
 import ./layout { Shell }
 import ./updates_panel { UpdatesPanel }
 import ./words
@@ -106,7 +106,7 @@ view RequestCard(request: OwnRequest) {
         </ChoiceRow>
       }
     </ol>
-    <NoticeForm
+    <NoticePeriodForm
       request_id={request.holding.request_id}
       name={titles(request.choices)}
       saved={request.notice_hours}
@@ -128,13 +128,15 @@ view RequestCard(request: OwnRequest) {
 fn has_turn(choice: Choice) -> Bool { choice.standing is :waiting(_) | :too_late | :offered }
 
 // A shorter one can move its member at once, so picking one doesn't save it.
-view NoticeForm(request_id: Text, name: Str, saved: NoticeHours) {
+view NoticePeriodForm(request_id: Text, name: Str, saved: NoticeHours) {
   var hours = saved
 
   <div class="row notice">
     <label>
       "Notice period"
-      <select aria-label="Notice period for {name}" value={edit @hours}><NoticeOptions/></select>
+      <select aria-label="Notice period for {name}" value={edit @hours}>
+        <NoticePeriodOptions/>
+      </select>
     </label>
     if @hours != saved {
       <button

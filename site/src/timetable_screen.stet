@@ -78,7 +78,7 @@ view TimetableScreen(edit week: time.Date? = none) at "/" in Shell {
         ranked={@ranked}
         notice_hours={@picked.value.notice_hours}
         on.change={@picked.set(Picked { ..@picked.value, ids: value })}
-        on.pick_notice={@picked.set(Picked { ..@picked.value, notice_hours: value })}
+        on.pick_notice_period={@picked.set(Picked { ..@picked.value, notice_hours: value })}
         on.sent={@picked.set(Picked {})}
       />
     </div>

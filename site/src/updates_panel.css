@@ -6,7 +6,7 @@ li { display: flex; gap: 0.6rem; padding: 0.75rem; border: 1px solid var(--borde
 li > :global(svg) { flex: none; margin-top: 0.15em; color: var(--primary-text) }
 .new { border-color: color-mix(in oklab, var(--primary) 35%, transparent); background: color-mix(in oklab, var(--primary) 8%, var(--card)) }
 
-/* In one column, news goes above the requests until it has been read. */
+/* In one column, updates go above the requests until they have been read. */
 @media (width < 72rem) {
   .has-new { order: -1 }
   .has-new li:not(.new) { display: none }

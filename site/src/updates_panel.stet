@@ -1,9 +1,9 @@
 // What has happened to a member's requests through other people's actions, with the newest first.
 import icons { Icon }
 import widgets/relative_time { RelativeTime }
-import ../../src/updates { Update }
+import ../../src/updates { OwnUpdate }
 
-pub view UpdatesPanel(updates: List<Update>) {
+pub view UpdatesPanel(updates: List<OwnUpdate>) {
   live has_new = updates.any(it => it.is_new)
 
   <aside class="updates" class.has-new={@has_new} aria-label="Updates">

@@ -50,7 +50,7 @@ pub fn seen_by(member: TestClient) -> Seen<Holding> {
 
 pub fn cancel(member: TestClient) { member.send(Server.requests.withdraw(seen_by(member))) }
 
-pub fn pick_notice(member: TestClient, hours: NoticeHours) {
+pub fn pick_notice_period(member: TestClient, hours: NoticeHours) {
   member.send(Server.requests.set_notice(seen_by(member).value.request_id, hours))
 }
 

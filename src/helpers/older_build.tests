@@ -8,8 +8,8 @@ import ../state { State, database }
 // Disables their account, and saves nothing in the State.
 pub fn disable_account(name: Str) { expect run_command(name, program: "disable").exit_code == 0 }
 
-// Leaves them a job in the old queue for each of these notices, and no other job. Their first
-// notice is at position 0.
+// Leaves them a job in the old queue for each of these updates, and no other job. Their first
+// update is at position 0.
 pub fn leave_unsent(name: Str, positions: [Int]) {
   arguments = "{name} {positions.map(it => "{it}").join(" ")}"
   expect run_command(arguments, program: "leave-unsent").exit_code == 0

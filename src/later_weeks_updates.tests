@@ -14,7 +14,7 @@ import ./updates
 
 with scenarios
 
-test "three edits of 19 weeks are three updates, and don't crowd out the news of a move" {
+test "three edits of 19 weeks are three updates, and don't crowd out the one about a move" {
   play(() => {
     (admin, ann) = (signed_in("admin"), joined("ann"))
     weeks = published_weeks(admin, with_kim("Yoga", "2027-03-02"), 19)
@@ -88,7 +88,7 @@ table new_value(detail: Detail) -> Str {
 }
 
 // The details that a member should be told of.
-fn news_between(was: Details, current: Details) -> List<Detail> {
+fn changes_to_tell(was: Details, current: Details) -> List<Detail> {
   Detail.all.filter(detail => {
     var (old_altered, new_altered) = (copy was, copy current)
     alter(edit old_altered, detail)
@@ -129,13 +129,13 @@ test "whatever an edit changes, each member has one update with all of it that's
     })
 
     for (name, member) in members {
-      var dates = List<Text>(), news = List<Detail>()
+      var dates = List<Text>(), to_tell = List<Detail>()
       for (label, was) in weeks {
         roster = admin.send(Server.rosters.of_class(label.id))
-        found = news_between(was, roster.listing.details)
+        found = changes_to_tell(was, roster.listing.details)
         if (roster.placed + roster.waiting).any(it => it.name == name) and not found.is_empty() {
           dates.push(zone.format("%a, %b %-d", was.day.at(was.time)))
-          news.extend(found)
+          to_tell.extend(found)
         }
       }
 
@@ -144,7 +144,7 @@ test "whatever an edit changes, each member has one update with all of it that's
       update = updates.first() else continue
       for detail in Detail.all {
         expect update.text.split_text(new_value(detail)).list().size - 1
-          == if news.has(detail) { 1 } else { 0 }
+          == if to_tell.has(detail) { 1 } else { 0 }
       }
 
       if dates is [only] {

@@ -1,52 +1,54 @@
-// What a member is told when their place or their classes change.
+// An update is what a member is told when their place or their classes change.
 import time
 import zone
 import ./class { Details, Label }
 
 pub type Kind = new_place | class_changed | open_place
-pub data Notice { at: Moment, kind: Kind, headline: Text, text: Text }
+pub data Update { at: Moment, kind: Kind, headline: Text, text: Text }
 
-pub fn of_move(from: Label?, to: Label, was_taken: Bool, at: Moment) -> Notice {
+pub fn of_move(from: Label?, to: Label, was_taken: Bool, at: Moment) -> Update {
   opening = if was_taken { "You took a place in" } else { "Your turn came for" }
   var text = "{opening} {to.title} on {when(to.day, to.time)}."
   if from is some(left) {
     text.add(" It replaces your place in {left.title} on {when(left.day, left.time)}.")
   }
 
-  Notice { at, kind: :new_place, headline: "You have a place in {to.title}", text }
+  Update { at, kind: :new_place, headline: "You have a place in {to.title}", text }
 }
 
-pub fn of_open_place(class: Label, at: Moment) -> Notice {
+pub fn of_open_place(class: Label, at: Moment) -> Update {
   text = "{class.title} on {when(class.day, class.time)} has an open place. It's too late to move you, so you must take it yourself. It isn't reserved for you."
-  Notice { at, kind: :open_place, headline: "A place is open in {class.title}", text }
+  Update { at, kind: :open_place, headline: "A place is open in {class.title}", text }
 }
 
-pub fn of_removal(was: Details, at: Moment) -> Notice {
+pub fn of_removal(was: Details, at: Moment) -> Update {
   text = "{was.title} on {when(was.day, was.time)} has been taken off the timetable."
-  Notice { at, kind: :class_changed, headline: "{was.title} has been removed", text }
+  Update { at, kind: :class_changed, headline: "{was.title} has been removed", text }
 }
 
 // What an edit did to one class.
 pub data Change { was: Details, current: Details }
 
 // Whether anything that a member goes by has changed.
-pub fn Change.is_news(self) -> Bool { Details { ..@was, places: @current.places } != @current }
+pub fn Change.is_worth_telling(self) -> Bool {
+  Details { ..@was, places: @current.places } != @current
+}
 
 // These are weeks of one class that one edit changed, in any order.
-pub fn of_changes(changes: [Change], at: Moment) -> Notice {
+pub fn of_changes(changes: [Change], at: Moment) -> Update {
   require not changes.is_empty()
 
-  (was, news) = (changes[0].was, differences(changes).join(" "))
+  (was, sentences) = (changes[0].was, differences(changes).join(" "))
   if changes.size == 1 {
     headline = "A change to {was.title} on {when(was.day, was.time)}"
-    return Notice { at, kind: :class_changed, headline, text: news }
+    return Update { at, kind: :class_changed, headline, text: sentences }
   }
 
   days = changes.map(it => it.was.day).sorted()
   dates = days.map(day => zone.format("%a, %b %-d", day.at(was.time)))
   last = dates.size - 1
-  text = "{was.title} has changed on {dates[..last].join("; ")} and {dates[last]}. {news}"
-  Notice {
+  text = "{was.title} has changed on {dates[..last].join("; ")} and {dates[last]}. {sentences}"
+  Update {
     at,
     kind: :class_changed,
     headline: "A change to {was.title} on {dates.size} dates",
