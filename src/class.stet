@@ -28,9 +28,9 @@ pub data Details {
 }
 
 // What a class has in common with its other weeks: its name, weekday, time and time zone.
-pub type Slot = (Text, Int, time.TimeOfDay, Text)
+pub type WeeklyTime = (Text, Int, time.TimeOfDay, Text)
 
-pub fn Details.slot(self) -> Slot { (@title, @day.weekday(), @time, @zone) }
+pub fn Details.weekly_time(self) -> WeeklyTime { (@title, @day.weekday(), @time, @zone) }
 
 // This week's details, with whatever differs between another week's `was` and `edited`.
 pub fn Details.with_changes(self, was: Details, edited: Details) -> Details {

@@ -64,8 +64,8 @@ test "enabling a member moves them to a class that has room, and the chain runs 
     for name in ["bo", "di"] { expect mails_to(name, since).size == 1 }
 
     tab = admin.open_tab("/moves")
-    expect read_all(tab, ".story h2") == ["Admin enabled bo", "ann gave up a place"]
-    expect read_all(tab, ".story strong") == ["bo", "di", "ann", "cy"]
+    expect read_all(tab, ".chain h2") == ["Admin enabled bo", "ann gave up a place"]
+    expect read_all(tab, ".chain strong") == ["bo", "di", "ann", "cy"]
     expect read_all(tab, ".arrow + .stop > span") == ["Yoga", "Spin", "Gave it up", "Yoga"]
   })
 }
@@ -82,8 +82,8 @@ test "a place that was given out while a member was disabled stays given" {
 
     // Bo's request is the earlier, but the chain begins with Cy.
     cancel(cy)
-    story = admin.send(Server.moves.latest())[0]
-    expect story.enabled is none and story.steps.map(it => copy it.name) == ["cy", "bo"]
+    chain = admin.send(Server.moves.latest())[0]
+    expect chain.enabled is none and chain.steps.map(it => copy it.name) == ["cy", "bo"]
   })
 }
 

@@ -36,7 +36,7 @@ spec fn State.has_open_place(self, class_id: Text, now: Moment) -> Bool {
 }
 
 // It isn't in a class that has started, and it has a place or a turn in one that's still to come.
-spec fn State.is_live(self, request: Request, now: Moment) -> Bool {
+spec fn State.is_still_open(self, request: Request, now: Moment) -> Bool {
   (if request.place() is some(held) { @is_still_to_come(held, now) })
     and any id in request.choices { request.holds_or_prefers(id) and @is_still_to_come(id, now) }
 }
@@ -44,7 +44,7 @@ spec fn State.is_live(self, request: Request, now: Moment) -> Bool {
 pub spec fn State.may_change(self, member_id: Text, request_id: Text, now: Moment) -> Bool {
   @requests.row(request_id) is some(request)
     and request.member_id == member_id
-    and @is_live(request, now)
+    and @is_still_open(request, now)
 }
 
 pub spec fn State.may_drop(
@@ -74,7 +74,7 @@ pub spec fn State.is_disabled(self, member_id: Text) -> Bool {
 // It has a turn, and its member could use the place.
 spec fn State.could_use(self, request_id: Text, class_id: Text, now: Moment) -> Bool {
   @has_turn(request_id, class_id, now)
-    and not @is_paused(request_id)
+    and not @has_disabled_member(request_id)
     and @is_still_to_come(class_id, now)
 }
 
@@ -99,7 +99,7 @@ pub spec fn State.is_too_late(self, request_id: Text, class_id: Text, now: Momen
   @could_use(request_id, class_id, now) and not @leaves_notice(request_id, class_id, now)
 }
 
-spec fn State.is_paused(self, request_id: Text) -> Bool {
+spec fn State.has_disabled_member(self, request_id: Text) -> Bool {
   @requests.row(request_id) is some(request) and @is_disabled(request.member_id)
 }
 
@@ -132,7 +132,7 @@ pub spec fn State.can_take(self, request_id: Text, class_id: Text, now: Moment) 
 // No class that it ranks above its place has room, unless its member is disabled.
 pub spec fn State.got_best_with_room(self, request_id: Text, now: Moment) -> Bool {
   @requests.row(request_id) is some(request)
-    and (@is_paused(request_id)
+    and (@has_disabled_member(request_id)
       or every id in request.ranked_higher() { not @has_open_place(id, now) })
 }
 
@@ -267,7 +267,7 @@ spec fn State.is_off_lists(self, request_id: Text, member_id: Text, class_ids: [
 pub spec fn moved_in_turn(before: State, after: State, now: Moment) -> Bool {
   every id: Text {
     if after.place_of(id) is some(class_id) and before.place_of(id) != class_id {
-      not after.is_paused(id) and after.is_within_limit(class_id) and every other: Text {
+      not after.has_disabled_member(id) and after.is_within_limit(class_id) and every other: Text {
         if after.waits_for(other, class_id, now) { id < other }
       }
     }

@@ -46,9 +46,9 @@ test "a late place stays open until its member takes it, and then the chain runs
     expect told(bo)[0]
       == "You took a place in Yoga on Tue, Mar 2 at 6:00 PM. It replaces your place in Spin on Wed, Mar 3 at 6:00 PM."
     expect told(di) == ["Your turn came for Spin on Wed, Mar 3 at 6:00 PM."]
-    [story] = signed_in("admin").send(Server.moves.latest()) else never
-    expect story.started_by == "bo" and story.cause == :took_late_place
-    expect story.steps.map(it => (copy it.name, copy it.to)) == [("bo", yoga), ("di", spin)]
+    [chain] = signed_in("admin").send(Server.moves.latest()) else never
+    expect chain.started_by == "bo" and chain.cause == :took_late_place
+    expect chain.steps.map(it => (copy it.name, copy it.to)) == [("bo", yoga), ("di", spin)]
   })
 }
 

@@ -47,7 +47,7 @@ test "a class's later weeks share its name, weekday, time and zone, however they
   })
 }
 
-test "a second class in the same slot is a later week of earlier dates, but not of its own" {
+test "a second class at the same weekly time is a later week of earlier dates, but not of its own" {
   play(() => {
     admin = signed_in("admin")
     weeks = five_tuesdays(admin)
@@ -58,7 +58,7 @@ test "a second class in the same slot is a later week of earlier dates, but not 
 
 // ## Changing them
 
-test "an edit passes over other slots, and leaves a later week its own room" {
+test "an edit passes over other weekly times, and leaves a later week its own room" {
   play(() => {
     admin = signed_in("admin")
     weeks = five_tuesdays(admin)

@@ -1,6 +1,6 @@
-// How many updates a member may be mailed in a day. An update takes one of the day's slots just
-// before it's sent. If it took one when it was queued, the day after an outage would have two days'
-// mail, and if it took one afterward, a crash could leave it uncounted.
+// A member's allowance of mail for a day. An update uses some of it just before it's sent. If it
+// did so when it was queued, the day after an outage would have two days' mail, and if it did so
+// afterward, a crash could leave it uncounted.
 part of state
 
 const max_daily_mails = 50
@@ -8,13 +8,13 @@ const max_daily_mails = 50
 // A member's earlier days only matter to mail that was held up, or if the clock is set back.
 const max_days_kept = 7
 
-// It's `kept` if an earlier try took it today, and may have been delivered.
-pub type MailSlot = refused | kept | taken(time.Date)
+// It's `used_earlier` if another try today counted this update, and may have delivered it.
+pub type Allowance = refused | used_earlier | used(time.Date)
 
-pub fn State.take_mail_slot(edit self, key: UpdateKey, queued_at: Moment, now: Moment) -> MailSlot {
+pub fn State.use_allowance(edit self, key: UpdateKey, queued_at: Moment, now: Moment) -> Allowance {
   today = time.date(now)
   ids = @mailed.get((key.member_id, today)) else []
-  if ids.has(key.id) { return :kept }
+  if ids.has(key.id) { return :used_earlier }
 
   // An update that an earlier day had no room for isn't mailed on a later one.
   days_waited = @mailed.all()
@@ -30,9 +30,9 @@ pub fn State.take_mail_slot(edit self, key: UpdateKey, queued_at: Moment, now: M
   }
 
   @mailed.put((key.member_id, today), ids + [key.id])
-  :taken(today)
+  :used(today)
 }
 
-pub fn State.give_back_mail_slot(edit self, key: UpdateKey, day: time.Date) {
+pub fn State.give_back_allowance(edit self, key: UpdateKey, day: time.Date) {
   _ = @mailed.update((key.member_id, day), ids => ids.retain(id => id != key.id))
 }

@@ -173,25 +173,25 @@ test "an offer counts toward the day's 50 mails" {
 
 fn anns(number: Int) -> UpdateKey { UpdateKey { member_id: "ann", id: "{number}" } }
 
-test "each member's 50 slots last until midnight UTC, and their days don't pile up" {
+test "each member's allowance of 50 lasts until midnight UTC, and their days don't pile up" {
   var db = State {}
   for day in 0..10 {
     (first, last) = (today + 24h * day, today + 24h * (day + 1) - 1ms)
     for i in 0..50 {
-      expect db.take_mail_slot(anns(100 * day + i), first, first) is :taken(_)
+      expect db.use_allowance(anns(100 * day + i), first, first) is :used(_)
     }
 
-    expect db.take_mail_slot(anns(100 * day + 50), last, last) is :refused
-    expect db.take_mail_slot(UpdateKey { member_id: "bo", id: "{day}" }, last, last) is :taken(_)
+    expect db.use_allowance(anns(100 * day + 50), last, last) is :refused
+    expect db.use_allowance(UpdateKey { member_id: "bo", id: "{day}" }, last, last) is :used(_)
   }
 
   expect db.mailed.size() == 2 * 7
 }
 
-test "an update that had a slot can be tried again, and one that had none isn't mailed tomorrow" {
+test "an update that was counted can be tried again, and one that was refused isn't mailed tomorrow" {
   var db = State {}
-  for i in 0..50 { _ = db.take_mail_slot(anns(i), today, today) }
-  expect db.take_mail_slot(anns(49), today, today) is :kept
-  expect db.take_mail_slot(anns(49), today, today + 24h) is :taken(_)
-  expect db.take_mail_slot(anns(50), today, today + 24h) is :refused
+  for i in 0..50 { _ = db.use_allowance(anns(i), today, today) }
+  expect db.use_allowance(anns(49), today, today) is :used_earlier
+  expect db.use_allowance(anns(49), today, today + 24h) is :used(_)
+  expect db.use_allowance(anns(50), today, today + 24h) is :refused
 }

@@ -4,30 +4,31 @@ import ./account
 import ./class { Label }
 import ./state { Cause, State }
 
-pub data Step { name: Text, from: Label?, to: Label? }
+// These two are a Move and a Chain, with people's names in place of their ids.
+pub data ShownMove { name: Text, from: Label?, to: Label? }
 
-pub data Story {
+pub data ShownChain {
   key id: Text,
   at: Moment,
   started_by: Text,
   enabled: Text?,
   cause: Cause?,
-  steps: List<Step>,
+  steps: List<ShownMove>,  // These are its moves, by the name that replies have always had.
 }
 
 const max_shown = 50
 
-export query latest(staff: Staff, db: State) -> List<Story> {
-  db.latest_chains(staff, max_shown).map(((id, chain)) => Story {
+export query latest(staff: Staff, db: State) -> List<ShownChain> {
+  db.latest_chains(staff, max_shown).map(((id, chain)) => ShownChain {
     id,
     at: chain.at,
     started_by: account.name_of(db, chain.started_by),
     enabled: chain.enabled.map(member_id => account.name_of(db, member_id)),
     cause: chain.cause,
-    steps: chain.moves.map(move => step_of(db, move)),
+    steps: chain.moves.map(move => shown_move(db, move)),
   })
 }
 
-fn step_of(db: State, move: state.Move) -> Step {
-  Step { name: account.name_of(db, move.member_id), from: move.from, to: move.to }
+fn shown_move(db: State, move: state.Move) -> ShownMove {
+  ShownMove { name: account.name_of(db, move.member_id), from: move.from, to: move.to }
 }

@@ -20,9 +20,9 @@ test "only staff see each chain, in order, with what set it off" with scenarios,
     cancel(bo)  // Nobody is waiting by now, so this isn't logged.
 
     tab = admin.open_tab("/moves")
-    expect read_all(tab, ".story h2") == ["Admin made more room", "ann gave up a place"]
-    expect read_all(tab, ".story .badge") == ["1 person moved up", "3 people moved up"]
-    expect read_all(tab, ".story strong") == ["di", "ann", "bo", "cy", "di"]
+    expect read_all(tab, ".chain h2") == ["Admin made more room", "ann gave up a place"]
+    expect read_all(tab, ".chain .badge") == ["1 person moved up", "3 people moved up"]
+    expect read_all(tab, ".chain strong") == ["di", "ann", "bo", "cy", "di"]
     expect read_all(tab, "strong + .stop > span") == ["Barre", "Yoga", "Spin", "Barre", "Waiting"]
     expect read_all(tab, ".arrow + .stop > span") == ["Yoga", "Gave it up", "Yoga", "Spin", "Barre"]
     expect bo.send(Server.moves.latest()) fails e and e.kind is :forbidden
@@ -50,8 +50,8 @@ test "the log says what got a request out of a class that was about to start"
     }
 
     tab = admin.open_tab("/moves")
-    expect read_all(tab, ".story h2") == [heading]
-    expect read_all(tab, ".story strong") == ["bo", "di"]
+    expect read_all(tab, ".chain h2") == [heading]
+    expect read_all(tab, ".chain strong") == ["bo", "di"]
     expect read_all(tab, ".arrow + .stop > span") == ["Barre", "Yoga"]
   })
 }
@@ -68,8 +68,8 @@ test "a chain begins with whoever took a late place, even if an earlier request 
     on_tuesday("17:00")
     cancel(ann)
     take_late(bo, yoga)
-    [story] = admin.send(Server.moves.latest()) else never
-    expect story.cause == :took_late_place and story.steps.map(it => copy it.name) == ["bo", "di"]
+    [chain] = admin.send(Server.moves.latest()) else never
+    expect chain.cause == :took_late_place and chain.steps.map(it => copy it.name) == ["bo", "di"]
   })
 }
 
@@ -82,7 +82,7 @@ test "an edit that adds a place and lets someone back in time is logged as movin
     on_tuesday("17:00")
     change(admin, yoga, it => { it = Details { ..it, places: 2, time: it.time.plus(2h) } })
     expect standings(bo) == ["Yoga held"] and standings(cy) == ["Yoga 1/1"]
-    expect read_all(admin.open_tab("/moves"), ".story h2") == ["Admin moved Yoga later"]
+    expect read_all(admin.open_tab("/moves"), ".chain h2") == ["Admin moved Yoga later"]
   })
 }
 

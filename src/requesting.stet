@@ -6,7 +6,7 @@ const not_in_request = "That class is no longer part of this request."
 
 // A request is open until its class starts. With no place, it's open until all that it awaits have.
 pub fn State.is_open(self, request: Request, now: Moment) -> Bool {
-  claim result == @is_live(request, now)
+  claim result == @is_still_open(request, now)
 
   if request.place() is some(held) { return @is_upcoming(held, now) }
   request.choices.any(id => request.prefers(id) and @is_upcoming(id, now))

@@ -12,7 +12,7 @@ import server/private_rows { Private }
 import server/saved_state
 import server/store
 import ../share/notice_period { NoticeHours }
-import ./class { Class, Details, Label, Slot, is_short_notice, is_within_a_year }
+import ./class { Class, Details, Label, WeeklyTime, is_short_notice, is_within_a_year }
 import ./update { Update }
 import ./request { Choices, Request }
 import ./roles { Role }
@@ -21,12 +21,12 @@ import ./roles { Role }
 pub type UserName = Text
   where not it.is_blank() and it.char_count() <= 100, "Enter a name of up to 100 characters."
 
-pub data ClassIndexes { starts: store.Index<Moment>, slot: store.Index<Slot> }
+pub data ClassIndexes { starts: store.Index<Moment>, weekly_time: store.Index<WeeklyTime> }
 
 pub ClassIndexes is store.Indexes<Text, Class> {
   fn add_keys(edit self, _id: Text, class: Class) {
     @starts.add(class.starts)
-    @slot.add(class.details.slot())
+    @weekly_time.add(class.details.weekly_time())
   }
 }
 
@@ -114,10 +114,10 @@ pub fn State.later_weeks(self, details: Details) -> List<Text> {
   claim every id: Text { result.has(id) == @is_later_week(id, details) }
   claim result.all_distinct(id => id) and identical(result, @all_later_weeks(details))
 
-  weeks = @classes.all_with_key(it => it.slot, details.slot()).keys()
+  weeks = @classes.all_with_key(it => it.weekly_time, details.weekly_time()).keys()
   prove weeks.all_distinct(id => id)
   prove every id: Text {
-    weeks.has(id) == (@classes.row(id)?.details.slot() == details.slot())
+    weeks.has(id) == (@classes.row(id)?.details.weekly_time() == details.weekly_time())
   }
 
   later =
@@ -132,7 +132,7 @@ pub fn State.later_weeks(self, details: Details) -> List<Text> {
   later
 }
 
-// The first date, from this class's own on, that has two or more classes in its slot.
+// The first date, from this class's own on, that has two or more classes at its weekly time.
 pub fn State.first_shared_date(self, details: Details) -> time.Date? {
   claim if result is some(day) {
     any id: Text {
@@ -146,9 +146,9 @@ pub fn State.first_shared_date(self, details: Details) -> time.Date? {
     }
   }
 
-  weeks = @classes.all_with_key(it => it.slot, details.slot()).keys()
+  weeks = @classes.all_with_key(it => it.weekly_time, details.weekly_time()).keys()
   prove every id: Text {
-    weeks.has(id) == (@classes.row(id)?.details.slot() == details.slot())
+    weeks.has(id) == (@classes.row(id)?.details.weekly_time() == details.weekly_time())
   }
 
   shared = weeks.filter(id => {

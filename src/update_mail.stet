@@ -56,14 +56,14 @@ fn send(mailer: Mailer, site_url: Href, job: jobs.Job<UpdateKey>) {
     text: "{update.text}\n\nTo see where you stand now, or to give up a place:\n{link}\n",
   }
 
-  slot =
-    database.change(rules.no_caller(), (db, tx) => db.take_mail_slot(job.value, update.at, tx.now))
-  if slot is :refused { return }
+  allowance =
+    database.change(rules.no_caller(), (db, tx) => db.use_allowance(job.value, update.at, tx.now))
+  if allowance is :refused { return }
 
   // The job's own key comes from the job before it, so after a restore it could be another mail's.
   verdict = mail.try_send_smtp(mailer.relay, job.value.id, message)
-  if slot is :taken(day) and verdict is :retry(_) | :busy(_) {
-    database.change(rules.no_caller(), (db, _) => db.give_back_mail_slot(job.value, day))
+  if allowance is :used(day) and verdict is :retry(_) | :busy(_) {
+    database.change(rules.no_caller(), (db, _) => db.give_back_allowance(job.value, day))
   }
 
   if verdict is :give_up(reason, _) { return log_given_up(reason) }

@@ -52,7 +52,7 @@ test "an edit's changes are mailed before the move that it makes" with test_tabs
       == ["A change to Yoga on Tue, Mar 2 at 6:00 PM", "You have a place in Yoga"]
     expect mails[0].body.lines()[0]
       == "Its instructor is now to be announced. Its note no longer applies."
-    expect read_all(admin.open_tab("/moves"), ".story h2") == ["Admin made more room"]
+    expect read_all(admin.open_tab("/moves"), ".chain h2") == ["Admin made more room"]
   })
 }
 

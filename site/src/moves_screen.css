@@ -1,4 +1,4 @@
-.story { max-width: 48rem }
+.chain { max-width: 48rem }
 h2 { margin: 0; font-size: 1.05rem }
 ol { margin: 0.75rem 0 0; padding: 0; list-style: none }
 li {
@@ -13,7 +13,7 @@ li {
 .stop { display: grid; align-content: start }
 .arrow { color: var(--primary-text) }
 
-/* Each step has a dot, and a line down to the next one's. */
+/* Each move has a dot, and a line down to the next one's. */
 li::before, li:not(:last-child)::after { content: ""; position: absolute; box-sizing: border-box }
 li::before { inset-inline-start: 0; top: 0.8rem; width: 0.75rem; height: 0.75rem; border: 2px solid var(--primary); border-radius: 50%; background: var(--primary) }
 li:not(:last-child)::after { inset-inline-start: calc(0.375rem - 1px); top: 1.55rem; bottom: -0.8rem; width: 2px; background: var(--primary); opacity: 0.3 }

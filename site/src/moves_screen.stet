@@ -2,46 +2,46 @@
 import icons { Icon }
 import widgets/relative_time { RelativeTime }
 import ../../src/class { Label }
-import ../../src/moves { Step, Story }
+import ../../src/moves { ShownMove, ShownChain }
 import ./layout { Shell }
 import ./words
 
 view MovesScreen() at "/moves" in Shell {
-  live stories = await Server.moves.latest()
+  live chains = await Server.moves.latest()
 
   <title>"Moves"</title>
   <hgroup><h1>"Moves"</h1><p>"Who has moved up lately, and what set it off."</p></hgroup>
-  if @stories.is_empty() {
+  if @chains.is_empty() {
     <p class="empty">
       "Nobody has been moved yet. That happens when a place opens in a class with a waiting list."
     </p>
   }
-  for story in @stories { <StoryCard story={story}/> }
+  for chain in @chains { <ChainCard chain={chain}/> }
 }
 
-view StoryCard(story: Story) {
-  live moved_up = story.steps.count(step => step.to is not none)
+view ChainCard(chain: ShownChain) {
+  live moved_up = chain.steps.count(move => move.to is not none)
 
-  <article class="card story">
+  <article class="card chain">
     <div class="row">
-      <h2>"{story.started_by} {what_set_off(story)}"</h2>
+      <h2>"{chain.started_by} {what_set_off(chain)}"</h2>
       <span class="badge success">"{@moved_up.with_noun("person", "people")} moved up"</span>
-      <small class="muted end"><RelativeTime at={story.at} is_past={true}/></small>
+      <small class="muted end"><RelativeTime at={chain.at} is_past={true}/></small>
     </div>
     <ol>
-      for i, step in story.steps key i { <StepRow step={step}/> }
+      for i, move in chain.steps key i { <MoveRow move={move}/> }
     </ol>
   </article>
 }
 
-fn what_set_off(story: Story) -> Text {
-  if story.enabled is some(name) { return "enabled {name}" }
-  match story.cause {
+fn what_set_off(chain: ShownChain) -> Text {
+  if chain.enabled is some(name) { return "enabled {name}" }
+  match chain.cause {
     some(:gave_up_place) => "gave up a place"
     some(:took_late_place) => "took a late place"
     some(:shortened_notice) => "shortened their notice period"
     some(:moved_later(label)) => "moved {label.title} later"
-    none => if story.steps.any(step => step.to is none) {
+    none => if chain.steps.any(move => move.to is none) {
       "gave up a place"
     } else {
       "made more room"
@@ -49,12 +49,12 @@ fn what_set_off(story: Story) -> Text {
   }
 }
 
-view StepRow(step: Step) {
-  <li class.leaving={step.to is none}>
-    <strong>{step.name}</strong>
-    <Stop label={step.from} otherwise="Waiting"/>
+view MoveRow(move: ShownMove) {
+  <li class.leaving={move.to is none}>
+    <strong>{move.name}</strong>
+    <Stop label={move.from} otherwise="Waiting"/>
     <span class="arrow" role="img" aria-label="to"><Icon name={icons.arrow_right}/></span>
-    <Stop label={step.to} otherwise="Gave it up"/>
+    <Stop label={move.to} otherwise="Gave it up"/>
   </li>
 }
 
