@@ -4,6 +4,7 @@ import text_search
 import tzdata
 import server/backend { Staff, Tx }
 import ./class { Details, Label }
+import ./later_weeks
 import ./state { State }
 
 pub type Weeks = Int where 1 <= it <= 26, "Enter from 1 to 26 weeks."
@@ -49,16 +50,8 @@ export mutation update(
 
   saved = db.upcoming_class(id, tx.now).details
   details = change.over(saved)
-  taken = db.places_taken(id)
-  if details.places < taken {
-    fail calls.invalid(
-      "{taken} places are taken, and nobody can be made to give one up.",
-      field: "places",
-    )
-  }
-
-  db.classes.put(id, class.scheduled(details, tx.now, saved_day: saved.day))
-  db.fill_places([id] + db.classes_awaited_from(id), tx.now)
+  db.edit_class(id, saved, details, tx.now)
+  db.fill_places(db.classes_to_fill_after([id]), tx.now)
   details
 }
 
@@ -130,52 +123,17 @@ export mutation update_weeks(
     fail calls.invalid("Change the date for one week at a time.", field: "day")
   }
 
-  if db.first_shared_date(saved) is some(day) {
+  if later_weeks.first_shared_date(db, saved) is some(day) {
     fail calls.invalid(
       "There's more than one {saved.title} at this time on {day}. Change one week at a time."
     )
   }
 
-  ids = [id] + db.later_weeks(saved)
-  changed_count = save_weeks(edit db, ids, saved, change.now, tx.now)
+  ids = [id] + later_weeks.of(db, saved)
+  changed_count = later_weeks.edit_all(edit db, ids, saved, change.now, tx.now)
 
   // Who is in time depends on the new times, so nobody moves until every week has its own.
   db.fill_places(db.classes_to_fill_after(ids), tx.now)
-  changed_count
-}
-
-// Returns how many of them now differ.
-fn save_weeks(edit db: State, ids: [Text], was: Details, edited: Details, now: Moment) -> Int {
-  proved require ids.all_distinct(id => id)
-  claim if succeeds { state.only_edited(old db, db, ids, now) }
-  claim if succeeds {
-    every id in ids { state.followed_edit(old db, db, id, was, edited) }
-  }
-
-  claim if succeeds {
-    result == ids.count(id => state.class_differs(old db, db, id))
-  }
-
-  var changed_count = 0
-  for done, id in ids {
-    invariant state.only_edited(old db, db, ids[..done], now)
-    invariant every it in ids[..done] { state.followed_edit(old db, db, it, was, edited) }
-    invariant changed_count == ids[..done].count(it => state.class_differs(old db, db, it))
-
-    week = db.upcoming_class(id, now).details
-    details = week.with_changes(was, edited)
-    taken = db.places_taken(id)
-    if details.places < taken {
-      fail calls.invalid(
-        "{taken} places are taken on {week.day}, and nobody can be made to give one up.",
-        field: "places",
-      )
-    }
-
-    db.classes.put(id, class.scheduled(details, now, saved_day: week.day))
-    if details != week { changed_count += 1 }
-  }
-
   changed_count
 }
 

@@ -388,7 +388,7 @@ pub spec fn State.all_later_weeks(self, first: Details) -> [Text] {
 }
 
 // It's a later week, or else it has the name, date, time and time zone of `first`.
-spec fn State.is_week_from(self, class_id: Text, first: Details) -> Bool {
+pub spec fn State.is_week_from(self, class_id: Text, first: Details) -> Bool {
   @is_later_week(class_id, first)
     or (@classes.row(class_id)?.details is some(week) and are_at_once(week, first))
 }

@@ -2,6 +2,7 @@
 import server/backend { Now, Staff }
 import ./account
 import ./class { Label }
+import ./later_weeks
 import ./request { Request }
 import ./state { State }
 import ./timetable { Listing }
@@ -72,15 +73,22 @@ export query of_class(staff: Staff, db: State, now: Now, id: Text) -> Roster {
 
   listing = timetable.listing(db, id, db.class(id), now)
   has_started = not db.is_upcoming(id, now)
-  later_weeks = db.later_weeks(listing.details).size
+  week_count = later_weeks.of(db, listing.details).size
   placed = entries(db, staff, db.requests_in(staff, id), id, now)
   if has_started {
-    return Roster { listing, has_started, later_weeks, placed, waiting: [], too_late: [] }
+    return Roster {
+      listing,
+      has_started,
+      later_weeks: week_count,
+      placed,
+      waiting: [],
+      too_late: [],
+    }
   }
 
   waiting = entries(db, staff, db.requests_waiting_for(staff, id, now), id, now)
   too_late = entries(db, staff, db.requests_too_late_for(staff, id, now), id, now)
-  Roster { listing, has_started, later_weeks, placed, waiting, too_late }
+  Roster { listing, has_started, later_weeks: week_count, placed, waiting, too_late }
 }
 
 fn entries(

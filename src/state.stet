@@ -1,6 +1,6 @@
 // What the server saves. Rows are held in memory, and each change is synced to a log on disk before
 // the reply is sent.
-part access, disabling, fairness, mail_limit, mail_queue, news, requesting, rules, waiting_lists
+part access, disabling, fairness, mail_limit, mail_queue, news, requesting, rules, scheduling, waiting_lists
 
 import calls
 import json { Json }
@@ -108,86 +108,3 @@ pub fn State.is_upcoming(self, class_id: Str, now: Moment) -> Bool {
 pub fn State.label(self, class_id: Str) -> Label? { @classes.get(class_id)?.label(class_id) }
 
 pub fn State.place_label(self, request: Request) -> Label? { @label(try request.place()) }
-
-// The ids of the later weeks of a class that has these details, in the order they were published.
-pub fn State.later_weeks(self, details: Details) -> List<Text> {
-  claim every id: Text { result.has(id) == @is_later_week(id, details) }
-  claim result.all_distinct(id => id) and identical(result, @all_later_weeks(details))
-
-  weeks = @classes.all_with_key(it => it.weekly_time, details.weekly_time()).keys()
-  prove weeks.all_distinct(id => id)
-  prove every id: Text {
-    weeks.has(id) == (@classes.row(id)?.details.weekly_time() == details.weekly_time())
-  }
-
-  later =
-    weeks.filter(id => @classes.get(id) is some(week) and details.day < week.details.day).sorted()
-  prove later.all_distinct(id => id)
-  prove every id: Text { later.has(id) == @is_later_week(id, details) }
-  prove every id: Text {
-    @all_later_weeks(details).has(id) == @is_later_week(id, details)
-  }
-
-  proof same_members_sorted(later, @all_later_weeks(details), (a, b) => a < b)
-  later
-}
-
-// The first date, from this class's own on, that has two or more classes at its weekly time.
-pub fn State.first_shared_date(self, details: Details) -> time.Date? {
-  claim if result is some(day) {
-    any id: Text {
-      @is_week_from(id, details) and @has_twin(id) and @classes.row(id)?.details.day == day
-    }
-  }
-
-  claim every id: Text {
-    if @is_week_from(id, details) and @has_twin(id) and @classes.row(id) is some(class) {
-      result is some(day) and day <= class.details.day
-    }
-  }
-
-  weeks = @classes.all_with_key(it => it.weekly_time, details.weekly_time()).keys()
-  prove every id: Text {
-    weeks.has(id) == (@classes.row(id)?.details.weekly_time() == details.weekly_time())
-  }
-
-  shared = weeks.filter(id => {
-    @day_of(id) is some(day)
-      and details.day <= day
-      and weeks.any(other => other != id and @day_of(other) == day)
-  })
-
-  prove every id: Text {
-    shared.has(id) == (@is_week_from(id, details) and @has_twin(id))
-  }
-
-  shared.filter_map(id => @day_of(id)).min()
-}
-
-fn State.day_of(self, class_id: Str) -> time.Date? { @classes.get(class_id)?.details.day }
-
-// Returns their ids.
-pub fn State.add_classes(edit self, edit tx: saved_state.Tx, added: [Class]) -> List<Text> {
-  proved require every class in added {
-    tx.now < class.starts and is_within_a_year(class.details, tx.now)
-  }
-
-  claim identical(@requests, old @requests) and only_added_empty_classes(old self, self, tx.now)
-  claim wastes_no_new_place(old self, self, tx.now)
-
-  var ids = List<Text>()
-  for class in added {
-    invariant only_added_empty_classes(old self, self, tx.now)
-
-    // A proof doesn't know that no request can name an id that has only just been made.
-    id = tx.new_id()
-    @classes.insert(id, class)
-    if @places_taken(id) > 0 or not @waiting_list(id, tx.now).is_empty() {
-      panic("a new id is in use")
-    }
-
-    ids.push(id)
-  }
-
-  ids
-}

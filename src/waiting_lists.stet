@@ -97,7 +97,7 @@ pub fn State.has_spare_place(self, class_id: Str, now: Moment) -> Bool {
 }
 
 // The classes that the people in this one would rather be in, each just once.
-pub fn State.classes_awaited_from(self, class_id: Str) -> List<Text> {
+fn State.classes_awaited_from(self, class_id: Str) -> List<Text> {
   claim every id: Text {
     if @requests.row(id) is some(request) and request.place() == class_id {
       every better: Text {
