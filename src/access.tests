@@ -2,7 +2,7 @@ import calls { Edit, LateEdit, Seen }
 import server/access_test { Customer }
 import server/scenarios { Reply, TestClient, anonymous, checkpoint, wait }
 import server/two_worlds
-import ./class { Label }
+import ../share/label { Label }
 import ./classes
 import ./helpers/accounts { invited, joined, mailed_code, signed_in }
 import ./helpers/asking { ask, asker, cancel, seen_by, standings }

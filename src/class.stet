@@ -3,6 +3,7 @@ import calls
 import time
 import tzdata
 import zone
+import ../share/label { Label }
 import ../share/notice_period { NoticeHours }
 
 pub type Title = Text
@@ -52,9 +53,6 @@ fn carried<T: Equal + Copy>(own: T, was: T, edited: T) -> T {
 }
 
 pub data Class { details: Details, starts: Moment }
-
-// Enough to tell a person which class is meant.
-pub data Label { key id: Text, title: Text, day: time.Date, time: time.TimeOfDay }
 
 pub fn Class.label(self, id: Str) -> Label {
   Label { id, title: @details.title, day: @details.day, time: @details.time }

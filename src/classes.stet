@@ -3,7 +3,8 @@ import calls { Edit, LateEdit, Seen }
 import text_search
 import tzdata
 import server/backend { Staff, Tx }
-import ./class { Details, Label }
+import ../share/label { Label }
+import ./class { Details }
 import ./later_weeks
 import ./state { State }
 

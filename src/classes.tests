@@ -1,6 +1,7 @@
 import tasks
 import time
 import server/scenarios { TestClient, wait }
+import ../share/label { Label }
 import ./helpers/accounts { invited, joined, signed_in }
 import ./helpers/asking { ask, asker, standings }
 import ./helpers/casts { chain_of_four }

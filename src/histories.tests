@@ -3,8 +3,9 @@
 import calls { Edit, LateEdit, Seen }
 import sim
 import server/scenarios { TestClient, kill, move_clock, start }
+import ../share/label { Label }
 import ../share/notice_period { NoticeHours }
-import ./class { Details, Label }
+import ./class { Details }
 import ./classes
 import ./helpers/accounts { disable, enable, joined, signed_in }
 import ./helpers/asking { ask }

@@ -3,7 +3,7 @@ import calls { Seen }
 import tasks
 import test_tabs
 import server/scenarios { TestClient, checkpoint, kill, move_clock, start, stored_rows, wait }
-import ./class { Label }
+import ../share/label { Label }
 import ./classes
 import ./helpers/accounts { disable, enable, joined, signed_in }
 import ./helpers/asking { ask, asker, cancel, just_taken, seen_by, standings, take_late, taking }

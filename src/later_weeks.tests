@@ -1,7 +1,7 @@
 // Edits that go to a class's later weeks too.
 import tasks
 import server/scenarios { TestClient, move_clock }
-import ./class { Label }
+import ../share/label { Label }
 import ./classes
 import ./helpers/accounts { invited, joined, signed_in }
 import ./helpers/asking { ask, asker, cancel, standings }

@@ -1,7 +1,8 @@
 // The box on a class's edit form.
 import test_tabs { BrowserTab, css }
 import server/scenarios { TestClient, becomes_true, wait }
-import ./class { Details, Label }
+import ../share/label { Label }
+import ./class { Details }
 import ./helpers/accounts { invited, signed_in }
 import ./helpers/asking { asker }
 import ./helpers/class_edits { change }

@@ -2,7 +2,8 @@
 import sim
 import zone
 import server/scenarios { checkpoint, wait }
-import ./class { Details, Label }
+import ../share/label { Label }
+import ./class { Details }
 import ./helpers/accounts { joined, signed_in }
 import ./helpers/asking { ask, asker, cancel }
 import ./helpers/class_edits { Detail, alter, change, change_weeks }

@@ -1,7 +1,7 @@
 // The staff's log of who has been moved, and why.
 import server/backend { Staff }
+import ../share/label { Label }
 import ./account
-import ./class { Label }
 import ./state { Cause, State }
 
 // These two are a Move and a Chain, with people's names in place of their ids.

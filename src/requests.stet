@@ -3,8 +3,9 @@ part true_picture
 
 import calls { Seen }
 import server/backend { Now, Tx, User }
+import ../share/label { Label }
 import ../share/notice_period { NoticeHours }
-import ./class { Details, Label }
+import ./class { Details }
 import ./request { Choices, Request }
 import ./state { State }
 

@@ -2,8 +2,8 @@
 import random { Rng }
 import test_tabs { BoundingBox, BrowserTab, css }
 import server/scenarios
+import ../share/label { Label }
 import ../share/notice_period { NoticeHours }
-import ./class { Label }
 import ./helpers/accounts { disable, joined, signed_in }
 import ./helpers/asking { ask, asker }
 import ./helpers/clocks { on_tuesday }

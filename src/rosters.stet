@@ -1,7 +1,7 @@
 // What staff see of the classes, and of the people in them.
 import server/backend { Now, Staff }
+import ../share/label { Label }
 import ./account
-import ./class { Label }
 import ./later_weeks
 import ./request { Request }
 import ./state { State }

@@ -1,6 +1,6 @@
 import calls { Edit, LateEdit, Seen }
 import server/scenarios
-import ./class { Label }
+import ../share/label { Label }
 import ./helpers/accounts { signed_in }
 import ./helpers/asking { ask }
 import ./helpers/publishing { details_of, three_classes }

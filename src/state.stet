@@ -1,6 +1,15 @@
 // What the server saves. Rows are held in memory, and each change is synced to a log on disk before
 // the reply is sent.
-part access, disabling, fairness, mail_limit, mail_queue, news, requesting, rules, scheduling, waiting_lists
+part access
+part disabling
+part fairness
+part mail_limit
+part mail_queue
+part news
+part requesting
+part rules
+part scheduling
+part waiting_lists
 
 import calls
 import json { Json }
@@ -11,11 +20,12 @@ import server/members
 import server/private_rows { Private }
 import server/saved_state
 import server/store
+import ../share/label { Label }
 import ../share/notice_period { NoticeHours }
-import ./class { Class, Details, Label, WeeklyTime, is_short_notice, is_within_a_year }
-import ./update { Update }
+import ./class { Class, Details, WeeklyTime, is_short_notice, is_within_a_year }
 import ./request { Choices, Request }
 import ./roles { Role }
+import ./update { Update }
 
 // A form shows the message that follows each `where`.
 pub type UserName = Text

@@ -1,7 +1,8 @@
 // The timetable, which is the same for every member.
 import server/backend { Now, User }
+import ../share/label { Label }
 import ../share/notice_period { NoticeHours, notice_periods }
-import ./class { Class, Details, Label, is_short_notice }
+import ./class { Class, Details, is_short_notice }
 import ./state { State }
 
 // A request whose notice period is over `longest_notice` would be too late for the class.

@@ -1,7 +1,8 @@
 // An update is what a member is told when their place or their classes change.
 import time
 import zone
-import ./class { Details, Label }
+import ../share/label { Label }
+import ./class { Details }
 
 pub type Kind = new_place | class_changed | open_place
 pub data Update { at: Moment, kind: Kind, headline: Text, text: Text }

@@ -1,8 +1,8 @@
 // The pieces that describe a class, on several screens.
 import calls
 import icons { Icon }
+import ../../share/label { Label }
 import ../../share/notice_period { notice_periods }
-import ../../src/class { Label }
 import ../../src/requests { Holding, Standing }
 import ../../src/timetable { Listing }
 import ./words

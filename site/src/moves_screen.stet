@@ -1,7 +1,7 @@
 // The latest chains of moves, so that staff can explain how someone came to be in a class.
 import icons { Icon }
 import widgets/relative_time { RelativeTime }
-import ../../src/class { Label }
+import ../../share/label { Label }
 import ../../src/moves { ShownMove, ShownChain }
 import ./layout { Shell }
 import ./words

@@ -2,8 +2,8 @@
 import calls
 import locale
 import widgets/dialog
+import ../../share/label { Label }
 import ../../share/notice_period { NoticeHours }
-import ../../src/class { Label }
 import ../../src/requests { Choice, OwnRequest }
 import ./class_parts { NoticePeriodOptions, StaffNote, StandingBadge, TakeButton }
 import ./layout { Shell }

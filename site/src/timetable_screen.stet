@@ -4,8 +4,8 @@ import locale
 import storage
 import time
 import ../../share/choices { max_choices }
+import ../../share/label { Label }
 import ../../share/notice_period { NoticeHours }
-import ../../src/class { Label }
 import ../../src/requests { Holding, OwnRequest, Standing }
 import ../../src/timetable { Listing }
 import ./class_parts { Availability, StaffNote, StandingBadge, TakeButton }

@@ -1,7 +1,8 @@
 // How the screens word dates, ranks and classes.
 import locale
 import time
-import ../../src/class { Details, Label }
+import ../../share/label { Label }
+import ../../src/class { Details }
 
 pub fn ordinal(number: Int) -> Text { "{number}{ordinal_ending(number % 100, number % 10)}" }
 

@@ -1,8 +1,8 @@
 // What members do with their requests, and where those stand.
 import calls { Seen }
 import server/scenarios { TestClient }
+import ../../share/label { Label }
 import ../../share/notice_period { NoticeHours }
-import ../class { Label }
 import ../requests { Holding, OwnRequest }
 import ./accounts { joined, signed_in }
 import ./publishing { details_of, published_weeks }

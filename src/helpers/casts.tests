@@ -1,6 +1,6 @@
 // Members whose requests are set up for a chain, which several files' scenes begin with.
 import server/scenarios { TestClient }
-import ../class { Label }
+import ../../share/label { Label }
 import ./asking { asker, cancel, standings }
 import ./clocks { on_tuesday }
 import ./inbox { headlines }

@@ -1,7 +1,8 @@
 // Staff's edits of a class, with the box for its later weeks ticked or not.
 import calls { Edit, LateEdit }
 import server/scenarios { TestClient }
-import ../class { Details, Label }
+import ../../share/label { Label }
+import ../class { Details }
 import ../classes
 import ../rosters
 import ../timetable

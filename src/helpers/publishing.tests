@@ -1,7 +1,8 @@
 // The classes in a scene.
 import time
 import server/scenarios { TestClient }
-import ../class { Details, Label }
+import ../../share/label { Label }
+import ../class { Details }
 import ../classes
 import ../timetable
 import ./accounts { signed_in }
