@@ -9,7 +9,7 @@ pub State is saved_state.Stored {
   staff_role = Role.staff.rank()  // The lowest rank for an export that takes `Staff`.
 
   fn add_to_change(before: State, edit after: State, edit tx: saved_state.Tx) {
-    after.add_news(before, edit tx)
+    after.report_change(before, edit tx)
   }
 
   fn rules(before: State, after: State, edit tx: saved_state.Tx) {
@@ -367,14 +367,14 @@ fn new_requests_are_last(before: State, after: State) -> Bool {
 fn log_is_fixed(before: State, after: State) -> Bool {
   after.chains.all_changes(before.chains, (id, old_chain, new_chain) => {
     if old_chain is none { return true }
-    new_chain is none and after.chains.all().after(id).count() >= max_kept
+    new_chain is none and after.chains.all().after(id).count() >= max_chains_kept
   })
 }
 
 fn updates_are_fixed(before: State, after: State) -> Bool {
   after.updates.all_changes(before.updates, (key, old_update, new_update) => {
     if old_update is none { return true }
-    new_update is none and after.updates.all().under(key.0).after(key).count() >= max_kept
+    new_update is none and after.updates.all().under(key.0).after(key).count() >= max_updates_kept
   })
 }
 
@@ -386,8 +386,9 @@ fn offers_are_kept(before: State, after: State) -> Bool {
 
 // Older data may be over the limit already, and then it can't grow.
 fn updates_and_log_are_bounded(before: State, after: State) -> Bool {
-  after.chains.size() <= max(max_kept, before.chains.size())
+  after.chains.size() <= max(max_chains_kept, before.chains.size())
     and after.updates.all_changes(before.updates, ((member_id, _), _, _) => {
-      after.updates.count_under(member_id) <= max(max_kept, before.updates.count_under(member_id))
+      after.updates.count_under(member_id)
+        <= max(max_updates_kept, before.updates.count_under(member_id))
     })
 }

@@ -261,7 +261,7 @@ test "a cancellation is allowed however many updates and chains were saved befor
 
   var after = copy before
   after.withdraw_request(tx, "1")
-  after.add_news(before, edit tx)
+  after.report_change(before, edit tx)
   saved_state.run_rules(before, after, edit tx)
   expect tx.broken_rule is none
 }

@@ -5,10 +5,13 @@ part disabling
 part fairness
 part mail_limit
 part mail_queue
-part news
+part move_log
+part offers
+part reporting
 part requesting
 part rules
 part scheduling
+part telling
 part waiting_lists
 
 import calls
