@@ -1,8 +1,9 @@
 // The staff's log of who has been moved, and why.
 import server/backend { Staff }
+import ../share/cause { SavedCause }
 import ../share/label { Label }
 import ./account
-import ./state { Cause, State }
+import ./state { State }
 
 // These two are a Move and a Chain, with people's names in place of their ids.
 pub data ShownMove { name: Text, from: Label?, to: Label? }
@@ -12,7 +13,7 @@ pub data ShownChain {
   at: Moment,
   started_by: Text,
   enabled: Text?,
-  cause: Cause?,
+  cause: SavedCause?,      // `cause.from_saved` reads this and `enabled` as one Cause.
   steps: List<ShownMove>,  // These are its moves, by the name that replies have always had.
 }
 

@@ -1,5 +1,5 @@
 import test_tabs
-import server/scenarios
+import server/scenarios { TestClient }
 import ./class { Details }
 import ./helpers/accounts { disable, enable, signed_in }
 import ./helpers/asking { ask, asker, cancel, pick_notice_period, seen_by, standings, take_late }
@@ -71,6 +71,36 @@ test "a chain begins with whoever took a late place, even if an earlier request 
     [chain] = admin.send(Server.moves.latest()) else never
     expect chain.cause == :took_late_place and chain.steps.map(it => copy it.name) == ["bo", "di"]
   })
+}
+
+test "a chain begins with the member who was enabled, or names them if only someone else moved"
+    with scenarios {
+  play(() => {
+    ((yoga, spin, barre), admin) = (three_classes(), signed_in("admin"))
+    (ann, cy, _) = (asker("ann", [barre]), asker("cy", [spin]), asker("di", [spin]))
+    disable(admin, "di")
+    cancel(cy)
+    asker("bo", [barre, spin])
+    enable(admin, "di")
+    disable(admin, "bo")
+    cancel(ann)
+    enable(admin, "bo")
+    expect enabled_and_moved(admin) == "bo: bo di"
+
+    // With the clock set back, Flo is waiting for a class that has room, ahead of Gus.
+    (ed, _, _) = (asker("ed", [yoga]), asker("flo", [yoga], hours: 2), asker("gus", [yoga]))
+    disable(admin, "gus")
+    on_tuesday("16:05")
+    cancel(ed)
+    on_tuesday("15:55")
+    enable(admin, "gus")
+    expect enabled_and_moved(admin) == "gus: flo"
+  })
+}
+
+fn enabled_and_moved(staff: TestClient) -> Text {
+  chain = staff.send(Server.moves.latest())[0]
+  "{chain.enabled else "nobody"}: {chain.steps.map(it => copy it.name).join(" ")}"
 }
 
 test "an edit that adds a place and lets someone back in time is logged as moving the class later"

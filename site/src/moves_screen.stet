@@ -1,8 +1,9 @@
 // The latest chains of moves, so that staff can explain how someone came to be in a class.
 import icons { Icon }
 import widgets/relative_time { RelativeTime }
+import ../../share/cause { Cause }
 import ../../share/label { Label }
-import ../../src/moves { ShownMove, ShownChain }
+import ../../src/moves { ShownChain, ShownMove }
 import ./layout { Shell }
 import ./words
 
@@ -21,10 +22,12 @@ view MovesScreen() at "/moves" in Shell {
 
 view ChainCard(chain: ShownChain) {
   live moved_up = chain.steps.count(move => move.to is not none)
+  live set_off_by =
+    cause.from_saved(chain.enabled, chain.cause, left_someone_out: @moved_up < chain.steps.size)
 
   <article class="card chain">
     <div class="row">
-      <h2>"{chain.started_by} {what_set_off(chain)}"</h2>
+      <h2>"{chain.started_by} {what_they_did(@set_off_by)}"</h2>
       <span class="badge success">"{@moved_up.with_noun("person", "people")} moved up"</span>
       <small class="muted end"><RelativeTime at={chain.at} is_past={true}/></small>
     </div>
@@ -34,18 +37,14 @@ view ChainCard(chain: ShownChain) {
   </article>
 }
 
-fn what_set_off(chain: ShownChain) -> Text {
-  if chain.enabled is some(name) { return "enabled {name}" }
-  match chain.cause {
-    some(:gave_up_place) => "gave up a place"
-    some(:took_late_place) => "took a late place"
-    some(:shortened_notice) => "shortened their notice period"
-    some(:moved_later(label)) => "moved {label.title} later"
-    none => if chain.steps.any(move => move.to is none) {
-      "gave up a place"
-    } else {
-      "made more room"
-    }
+fn what_they_did(set_off_by: Cause) -> Text {
+  match set_off_by {
+    :gave_up_place => "gave up a place"
+    :took_late_place => "took a late place"
+    :shortened_notice => "shortened their notice period"
+    :moved_later(class) => "moved {class.title} later"
+    :made_room => "made more room"
+    :enabled(name) => "enabled {name}"
   }
 }
 
