@@ -26,27 +26,3 @@ pub fn State.mail_next_update(self, edit tx: saved_state.Tx, done: UpdateKey) {
   (member_id, id) = later.limit(1).keys().first() else return
   UpdateMails {}.add(edit tx, member_id, UpdateKey { member_id, id })
 }
-
-// Older builds had a job in this queue for each update. Nothing adds to it or runs it now.
-pub data UnorderedMails {}
-
-pub UnorderedMails is jobs.Queue {
-  name = "notices"
-  Value = UpdateKey
-}
-
-// Has a member's jobs from an older build mailed in order. One that a later update has already
-// overtaken can't be, so it's dropped.
-pub fn State.take_over_unordered_mail(self, edit tx: saved_state.Tx, member_id: Str) {
-  var unsent = Set<Text>()
-  while UnorderedMails {}.first_for(tx, member_id) is some(job) {
-    unsent.add(job.value.id)
-    UnorderedMails {}.cancel(edit tx, job)
-  }
-
-  UnorderedMails {}.remove_for(edit tx, member_id)  // These had been given up.
-
-  ids = @updates.all().under(member_id).keys().map(((_, id)) => copy id)
-  last_done = ids.find_last_where(id => not unsent.has(id)) else -1
-  if ids.get(last_done + 1) is some(id) { mail_in_turn(edit tx, UpdateKey { member_id, id }) }
-}

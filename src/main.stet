@@ -15,7 +15,6 @@ import server/saved_state
 import ./people
 import ./routes
 import ./state { database }
-import ./update_mail
 
 // Only these functions can look inside a private row. This doesn't cover a copy of its text.
 claim never uses private_rows.read_as except [
@@ -34,8 +33,7 @@ fn main() {
     // After a deploy, a returning visitor then downloads only what has changed in the scripts.
     earlier_pages.remember(edit page, database.upload_folder().path)
     people.add_first_admin()
-    people.record_disabled()
-    update_mail.take_over_older_mail()
+    state.take_over_older_data()
 
     // Up to four cores serve requests. They share what's provided above, and each has its own
     // copy of anything that's created inside this call (stet doc SERVICE.cores).

@@ -7,7 +7,6 @@
 import server/backend { After, Staff, Tx }
 import server/members
 import server/password_reset
-import server/rules
 import ./account
 import ./account { UserName }
 import ./account_mail
@@ -25,15 +24,6 @@ pub fn add_first_admin() {
     Role.admin.rank(),
     (draft, admin) => { draft.state.names.insert(admin.id, "Admin") },
   )
-}
-
-// Older data has its disabled members only in their accounts.
-pub fn record_disabled() {
-  for member in database.members().list().items {
-    if member.disabled {
-      database.change(rules.no_caller(), (db, _) => db.disable(member.id))
-    }
-  }
 }
 
 pub data Person {

@@ -7,6 +7,7 @@ part mail_limit
 part mail_queue
 part move_log
 part offers
+part older_data
 part reporting
 part requesting
 part rules

@@ -6,16 +6,7 @@ import server/jobs { Queue }
 import server/mail
 import server/rules
 import ./mail_settings { Mailer }
-import ./state { database, UpdateKey, UpdateMails, UnorderedMails }
-
-// Older data may have mail that's still to be sent.
-pub fn take_over_older_mail() {
-  queued = database.jobs()
-  if queued.count(UnorderedMails {}) + queued.count_given_up(UnorderedMails {}) == 0 { return }
-  for member_id in database.state().names.all().keys() {
-    database.change(rules.no_caller(), (db, tx) => db.take_over_unordered_mail(edit tx, member_id))
-  }
-}
+import ./state { database, UpdateKey, UpdateMails }
 
 // Runs until the server stops. If the settings are wrong, account_mail.stet logs why.
 pub fn send_all() {
