@@ -22,21 +22,25 @@ pub fn send_all() {
 // If this fails, it's called again later. It doesn't leave giving up to the queue, which wouldn't
 // go on to the member's next update.
 fn send_or_give_up(mailer: Mailer, site_url: Href, job: jobs.Job<UpdateKey>) {
-  send(mailer, site_url, job) catch e {
+  outcome = send(mailer, site_url, job) catch e {
     if not job.is_last_try { fail e }
-    log_given_up(e)
+    :undeliverable(e)
   }
+
+  if outcome is :undeliverable(reason) { logging.error("gave up on mailing an update: {reason}") }
 }
 
-fn log_given_up(reason: error.Error) { logging.error("gave up on mailing an update: {reason}") }
+// It's `skipped` if the update isn't meant to be mailed, and `undeliverable` if it can't be.
+type Outcome = sent | skipped | undeliverable(error.Error)
 
-fn send(mailer: Mailer, site_url: Href, job: jobs.Job<UpdateKey>) {
-  member = database.members().get(job.value.member_id) else return
-  if member.disabled { return }
+// Fails if another try might work.
+fn send(mailer: Mailer, site_url: Href, job: jobs.Job<UpdateKey>) -> Outcome {
+  member = database.members().get(job.value.member_id) else return :skipped
+  if member.disabled { return :skipped }
 
-  update = database.state().update_to_mail(job) else return
+  update = database.state().update_to_mail(job) else return :skipped
   address = smtp.Address.parse_international(member.name)
-    else return log_given_up(error.other("bad address"))
+    else return :undeliverable(error.other("bad address"))
 
   // Mail can come late, so it points to the page, which is always right.
   link: Href = "{site_url}/requests"
@@ -49,7 +53,7 @@ fn send(mailer: Mailer, site_url: Href, job: jobs.Job<UpdateKey>) {
 
   allowance =
     database.change(rules.no_caller(), (db, tx) => db.use_allowance(job.value, update.at, tx.now))
-  if allowance is :refused { return }
+  if allowance is :refused { return :skipped }
 
   // The job's own key comes from the job before it, so after a restore it could be another mail's.
   verdict = mail.try_send_smtp(mailer.relay, job.value.id, message)
@@ -57,6 +61,7 @@ fn send(mailer: Mailer, site_url: Href, job: jobs.Job<UpdateKey>) {
     database.change(rules.no_caller(), (db, _) => db.give_back_allowance(job.value, day))
   }
 
-  if verdict is :give_up(reason, _) { return log_given_up(reason) }
+  if verdict is :give_up(reason, _) { return :undeliverable(reason) }
   jobs.require_sent(verdict)
+  :sent
 }
