@@ -1,4 +1,4 @@
-// What has happened to a member's requests through other people's actions, with the newest first.
+// What a member has been told about their places and their classes, with the newest first.
 import icons { Icon }
 import widgets/relative_time { RelativeTime }
 import ../../src/updates { OwnUpdate }
