@@ -1,7 +1,9 @@
-// The tables on a class's roster.
+// The tables on a class's roster. The screen only draws the last two when they have someone in
+// them.
 import avatar { Avatar }
 import fields
 import locale
+import markup
 import extra/data_table
 import ../../src/rosters { Entry }
 import ./words
@@ -37,7 +39,6 @@ pub view WaitingTable(entries: List<Entry>) {
     }
     sort="turn"
     label="Waiting list"
-    empty="Nobody is waiting."
   />
 }
 
@@ -48,7 +49,6 @@ pub view TooLateTable(entries: List<Entry>) {
     columns={person_columns("Would give up")}
     sort=""
     label="Too late to move"
-    empty="Nobody is too late."
   />
 }
 
@@ -80,12 +80,21 @@ view PeopleTable(
   columns: List<data_table.Column>,
   sort: Str,
   label: Str,
-  empty: Str,
+  empty: Str = "",
 ) {
   live table =
     data_table.table(rows, row => copy row.id, columns, default_sort: sort, is_paged: false)
 
   <data_table.Table table={@table} label={label} empty={empty} class="roster">
+    // This names each column for roster_tables.css.
+    view header(index, column) {
+      <data_table.Header
+        table={@table}
+        index={index}
+        column={column}
+        data-column={markup.attribute_text(column.field)}
+      />
+    }
     view cell(row, field) {
       match field {
         "name" => <span class="person">

@@ -1,0 +1,5 @@
+.roster-heading { overflow-wrap: anywhere }
+
+@media print {
+  .screen-only { display: none }
+}
