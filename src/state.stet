@@ -2,12 +2,14 @@
 // the reply is sent.
 part access
 part disabling
+part fair_changes
 part fairness
 part mail_limit
 part mail_queue
 part move_log
 part offers
 part older_data
+part promises
 part reporting
 part requesting
 part rules
