@@ -18,7 +18,7 @@ export mutation publish(
   details: Details,
   weeks: Weeks,
 ) -> List<Text> {
-  claim state.wastes_no_new_place(old db, db, tx.now)
+  claim state.keeps_promises(old db, db, tx.now)
 
   var series = List<class.Class>()
   for week in 0..weeks {
@@ -39,6 +39,7 @@ export mutation update(
   id: Text,
   change: Edit<Details>,
 ) -> Details {
+  claim state.keeps_promises(old db, db, tx.now)
   claim if succeeds { db.classes.row(id)?.details == result }
   claim db.classes.differs_only_at((old db).classes, id)
   claim if succeeds {
@@ -46,8 +47,6 @@ export mutation update(
   }
 
   claim state.only_moved_up(old db, db)  // The rules leave out the caller's own requests.
-  claim state.moved_in_turn(old db, db, tx.now) and state.left_no_place_open(old db, db, tx.now)
-  claim state.all_had_notice(old db, db, tx.now) and state.wastes_no_new_place(old db, db, tx.now)
 
   saved = db.upcoming_class(id, tx.now).details
   details = change.over(saved)
@@ -65,6 +64,7 @@ export mutation update_weeks(
   id: Text,
   change: LateEdit<Details>,
 ) -> Int {
+  claim if succeeds { state.keeps_promises(old db, db, tx.now) }  // promises.stet says why.
   claim if succeeds {
     (old db).classes.row(id)?.details == change.was and db.classes.row(id)?.details == change.now
   }
@@ -109,14 +109,6 @@ export mutation update_weeks(
 
   claim if succeeds { state.edited_classes_are_in_order(old db, db, tx.now) }
   claim state.only_moved_up(old db, db)
-  claim if succeeds { state.moved_in_time(old db, db, tx.now) }
-  claim if succeeds {
-    state.moved_in_turn(old db, db, tx.now) and state.left_no_place_open(old db, db, tx.now)
-  }
-
-  claim if succeeds {
-    state.all_had_notice(old db, db, tx.now) and state.wastes_no_new_place(old db, db, tx.now)
-  }
 
   saved = db.upcoming_class(id, tx.now).details
   Seen.of(change.was).check_unchanged(saved)
@@ -139,6 +131,7 @@ export mutation update_weeks(
 }
 
 export mutation remove(_: Staff, edit db: State, edit tx: Tx, seen: Seen<Label>) {
+  claim state.keeps_promises(old db, db, tx.now)
   claim succeeds
     == ((old db).is_still_to_come(seen.value.id, tx.now)
       and (old db).headcount(seen.value.id) == 0

@@ -12,13 +12,12 @@ pub fn State.disable(edit self, member_id: Text) {
 }
 
 pub fn State.enable(edit self, member_id: Text, now: Moment) {
+  claim keeps_promises(old self, self, now)
   claim every id: Text {
     @is_disabled(id) == ((old self).is_disabled(id) and id != member_id)
   }
 
-  claim only_moved_up(old self, self) and moved_in_turn(old self, self, now)
-  claim left_no_place_open(old self, self, now)
-  claim all_had_notice(old self, self, now) and wastes_no_new_place(old self, self, now)
+  claim only_moved_up(old self, self)
   claim if (old self).is_disabled(member_id) { @wastes_no_place_for(member_id, now) }
 
   if not @disabled.has(member_id) { return }

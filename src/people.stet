@@ -70,6 +70,8 @@ Invitation is backend.Change {
 
 // Removes someone who hasn't accepted, which ends their link and frees their address.
 export mutation withdraw(staff: Staff, edit db: State, edit tx: Tx, id: Text) {
+  claim state.keeps_promises(old db, db, tx.now)
+
   members.withdraw_invitation(edit tx, id, members.as_staff(staff), database)
   db.names.remove(id)
   db.enable(id, tx.now)  // If they were disabled, this removes the row that says so.
@@ -89,15 +91,14 @@ export mutation set_disabled(
   id: Text,
   is_disabled: Bool,
 ) {
+  claim state.keeps_promises(old db, db, tx.now)
   claim if succeeds { db.is_disabled(id) == is_disabled }
   claim every other: Text {
     other == id or db.is_disabled(other) == (old db).is_disabled(other)
   }
 
   claim state.only_moved_up(old db, db)  // The rules leave out the caller's own requests.
-  claim state.moved_in_turn(old db, db, tx.now) and state.left_no_place_open(old db, db, tx.now)
   claim if succeeds and (old db).is_disabled(id) { db.wastes_no_place_for(id, tx.now) }
-  claim state.all_had_notice(old db, db, tx.now) and state.wastes_no_new_place(old db, db, tx.now)
 
   if is_disabled {
     members.disable(edit tx, id, members.as_staff(staff), database)

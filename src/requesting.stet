@@ -31,6 +31,8 @@ pub fn State.make_request(
   choices: Choices,
   notice_hours: NoticeHours,
 ) -> Text {
+  claim keeps_promises(old self, self, tx.now)
+
   // The rules would all hold if every request were refused, so this says exactly which ones aren't.
   claim succeeds == (old self).may_request(tx.user_id, choices, tx.now)
   claim if succeeds {
@@ -50,10 +52,7 @@ pub fn State.make_request(
     }
   }
 
-  claim moved_in_turn(old self, self, tx.now) and moved_in_time(old self, self, tx.now)
-  claim left_no_place_open(old self, self, tx.now)
   claim gained_no_choices(old self, self)
-  claim all_had_notice(old self, self, tx.now) and wastes_no_new_place(old self, self, tx.now)
   claim if succeeds { @got_best_with_room(result, tx.now) }
 
   if @count_open_requests(tx.user_id, tx.now) >= max_open_requests {
@@ -155,13 +154,12 @@ fn State.drop_lapsed_turns(edit self, member_id: Str, class_ids: [Text], now: Mo
 }
 
 pub fn State.withdraw_request(edit self, tx: saved_state.Tx, id: Str) {
+  claim keeps_promises(old self, self, tx.now)
+
   // The rules would all hold if nobody could ever withdraw, so this says exactly who can.
   claim succeeds == (old self).may_change(tx.user_id, id, tx.now)
   claim if succeeds { @requests.row(id) is none }
   claim others_only_moved_up(old self, self, id)
-  claim moved_in_turn(old self, self, tx.now) and left_no_place_open(old self, self, tx.now)
-  claim moved_in_time(old self, self, tx.now)
-  claim all_had_notice(old self, self, tx.now) and wastes_no_new_place(old self, self, tx.now)
 
   request = @request_to_change(tx, id)
   @requests.remove(id)
@@ -170,6 +168,7 @@ pub fn State.withdraw_request(edit self, tx: saved_state.Tx, id: Str) {
 
 // Leaves one list, or gives up the place. The request keeps its turn on its other lists.
 pub fn State.drop_choice(edit self, tx: saved_state.Tx, id: Str, class_id: Text) {
+  claim keeps_promises_to_others(old self, self, id, tx.now)
   claim succeeds == (old self).may_drop(tx.user_id, id, class_id, tx.now)
 
   // `without` says what's left of it. Like any request, it may then be moved up.
@@ -180,9 +179,6 @@ pub fn State.drop_choice(edit self, tx: saved_state.Tx, id: Str, class_id: Text)
   // Leaving a list never costs a member their place.
   claim if (old self).place_of(id) is some(held) and held != class_id { @place_of(id) is not none }
   claim others_only_moved_up(old self, self, id)
-  claim moved_in_turn(old self, self, tx.now) and left_no_place_open(old self, self, tx.now)
-  claim others_had_notice(old self, self, id, tx.now)
-    and wastes_no_new_place(old self, self, tx.now)
   claim got_no_short_notice_place(old self, self, id, tx.now)
 
   request = @request_to_change(tx, id)
@@ -213,6 +209,7 @@ pub fn State.drop_choice(edit self, tx: saved_state.Tx, id: Str, class_id: Text)
 }
 
 pub fn State.set_notice_period(edit self, tx: saved_state.Tx, id: Str, notice_hours: NoticeHours) {
+  claim keeps_promises(old self, self, tx.now)
   claim succeeds == (old self).may_change(tx.user_id, id, tx.now)
 
   // It keeps its ranking and its turns. Like any request, it may then be moved up.
@@ -221,8 +218,6 @@ pub fn State.set_notice_period(edit self, tx: saved_state.Tx, id: Str, notice_ho
   }
 
   claim others_only_moved_up(old self, self, id)
-  claim moved_in_turn(old self, self, tx.now) and left_no_place_open(old self, self, tx.now)
-  claim all_had_notice(old self, self, tx.now) and wastes_no_new_place(old self, self, tx.now)
 
   request = @request_to_change(tx, id)
   @save_request(id, Request { ..request, notice_hours })
@@ -231,14 +226,11 @@ pub fn State.set_notice_period(edit self, tx: saved_state.Tx, id: Str, notice_ho
 
 // Moves a request to an open place that it's too late to be given.
 pub fn State.take_place(edit self, tx: saved_state.Tx, id: Str, class_id: Text) {
+  claim keeps_promises_to_others(old self, self, id, tx.now)
   claim succeeds
     == ((old self).may_change(tx.user_id, id, tx.now) and (old self).can_take(id, class_id, tx.now))
   claim if succeeds { took_or_bettered(old self, self, id, class_id, tx.now) }
   claim only_moved_up(old self, self)
-  claim moved_in_turn(old self, self, tx.now) and left_no_place_open(old self, self, tx.now)
-  claim moved_in_time(old self, self, tx.now)
-  claim others_had_notice(old self, self, id, tx.now)
-    and wastes_no_new_place(old self, self, tx.now)
 
   var request = @request_to_change(tx, id)
   _ = @upcoming_class(class_id, tx.now)

@@ -127,6 +127,7 @@ export mutation make(
     (old db).classes.row(label.id)?.label(label.id) == label
   }
 
+  claim state.keeps_promises(old db, db, tx.now)
   claim if user.id == tx.user_id {
     succeeds == (1 <= ids.size <= 3 and is_current and (old db).may_request(user.id, ids, tx.now))
   }
@@ -138,11 +139,9 @@ export mutation make(
       and names_place(result.place, db, saved)
   }
 
-  claim state.left_no_place_open(old db, db, tx.now)
-  claim state.moved_in_turn(old db, db, tx.now) and state.gained_no_choices(old db, db)
+  claim state.gained_no_choices(old db, db)
   claim if succeeds { db.stands_alone(result.request_id) }
   claim if succeeds { db.got_best_with_room(result.request_id, tx.now) }
-  claim state.all_had_notice(old db, db, tx.now) and state.wastes_no_new_place(old db, db, tx.now)
 
   choices = Choices.of(ranking.value.map(label => copy label.id))
     else fail calls.invalid("Choose one, two or three classes.")
@@ -157,6 +156,7 @@ export mutation make(
 
 export mutation withdraw(user: User, edit db: State, edit tx: Tx, seen: Seen<Holding>) {
   spec id = seen.value.request_id
+  claim state.keeps_promises(old db, db, tx.now)
   claim if user.id == tx.user_id and is_up_to_date(seen.value, old db) {
     succeeds == (old db).may_change(user.id, id, tx.now)
   }
@@ -167,10 +167,7 @@ export mutation withdraw(user: User, edit db: State, edit tx: Tx, seen: Seen<Hol
       and state.others_only_moved_up(old db, db, id)
   }
 
-  claim state.moved_in_turn(old db, db, tx.now) and state.left_no_place_open(old db, db, tx.now)
-  claim state.moved_in_time(old db, db, tx.now)
   claim if succeeds { (old db).may_change(tx.user_id, id, tx.now) }
-  claim state.all_had_notice(old db, db, tx.now) and state.wastes_no_new_place(old db, db, tx.now)
 
   check_still_holding(db, user, seen)
   db.withdraw_request(tx, seen.value.request_id)
@@ -184,6 +181,7 @@ export mutation drop_choice(
   class_id: Text,
 ) {
   spec id = seen.value.request_id
+  claim state.keeps_promises_to_others(old db, db, id, tx.now)
   claim if user.id == tx.user_id and is_up_to_date(seen.value, old db) {
     succeeds == (old db).may_drop(user.id, id, class_id, tx.now)
   }
@@ -199,9 +197,6 @@ export mutation drop_choice(
     state.stayed_or_moved_up(saved.without(class_id), db.saved_request(id))
   }
 
-  claim state.moved_in_turn(old db, db, tx.now) and state.left_no_place_open(old db, db, tx.now)
-  claim state.others_had_notice(old db, db, id, tx.now)
-    and state.wastes_no_new_place(old db, db, tx.now)
   claim state.got_no_short_notice_place(old db, db, id, tx.now)
 
   check_still_holding(db, user, seen)
@@ -216,14 +211,13 @@ export mutation set_notice(
   id: Text,
   notice_hours: NoticeHours,
 ) {
+  claim state.keeps_promises(old db, db, tx.now)
   claim succeeds == (old db).may_change(tx.user_id, id, tx.now)
   claim if succeeds and (old db).saved_request(id) is some(saved) {
     state.stayed_or_moved_up(Request { ..saved, notice_hours }, db.saved_request(id))
   }
 
   claim state.others_only_moved_up(old db, db, id)
-  claim state.moved_in_turn(old db, db, tx.now) and state.left_no_place_open(old db, db, tx.now)
-  claim state.all_had_notice(old db, db, tx.now) and state.wastes_no_new_place(old db, db, tx.now)
 
   db.set_notice_period(tx, id, notice_hours)
 }
@@ -239,6 +233,7 @@ export mutation take_place(
   spec id = seen.value.request_id
   spec is_current = is_up_to_date(seen.value, old db)
     and (old db).classes.row(wanted.value.id)?.label(wanted.value.id) == wanted.value
+  claim state.keeps_promises_to_others(old db, db, id, tx.now)
   claim if user.id == tx.user_id {
     succeeds
       == (is_current
@@ -250,10 +245,7 @@ export mutation take_place(
     state.took_or_bettered(old db, db, id, wanted.value.id, tx.now)
   }
 
-  claim state.only_moved_up(old db, db) and state.moved_in_time(old db, db, tx.now)
-  claim state.moved_in_turn(old db, db, tx.now) and state.left_no_place_open(old db, db, tx.now)
-  claim state.others_had_notice(old db, db, id, tx.now)
-    and state.wastes_no_new_place(old db, db, tx.now)
+  claim state.only_moved_up(old db, db)
 
   check_still_holding(db, user, seen)
   class_id = wanted.value.id

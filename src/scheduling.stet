@@ -7,8 +7,8 @@ pub fn State.add_classes(edit self, edit tx: saved_state.Tx, added: [Class]) -> 
     tx.now < class.starts and is_within_a_year(class.details, tx.now)
   }
 
+  claim keeps_promises(old self, self, tx.now)
   claim identical(@requests, old @requests) and only_added_empty_classes(old self, self, tx.now)
-  claim wastes_no_new_place(old self, self, tx.now)
 
   var ids = List<Text>()
   for class in added {

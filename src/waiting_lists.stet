@@ -195,15 +195,13 @@ fn State.promote(edit self, request_id: Str, class_id: Str, now: Moment) -> Text
 // Gives out the open places in these classes, and then each place that's released by doing so,
 // until there's none that anyone wants.
 pub fn State.fill_places(edit self, class_ids: [Text], now: Moment) {
-  claim only_moved_up(old self, self) and moved_in_turn(old self, self, now)
-  claim moved_in_time(old self, self, now)
-  claim all_had_notice(old self, self, now) and wastes_no_new_place(old self, self, now)
+  claim keeps_promises(old self, self, now)
+  claim only_moved_up(old self, self)
   claim every id: Text {
     if (old self).is_within_limit(id) { @is_within_limit(id) }
   }
 
   claim every id in class_ids { not @wastes_place(id, now) }
-  claim released_places_are_filled(old self, self, now)
 
   var vacancies: List<Text> = class_ids
   while not vacancies.is_empty() {
