@@ -46,6 +46,7 @@ export mutation update(
     (old db).classes.row(id)?.details.day == result.day or class.is_within_a_year(result, tx.now)
   }
 
+  claim state.edited_classes_are_in_order(old db, db, tx.now)
   claim state.only_moved_up(old db, db)  // The rules leave out the caller's own requests.
 
   saved = db.upcoming_class(id, tx.now).details

@@ -18,7 +18,7 @@ pub fn State.enable(edit self, member_id: Text, now: Moment) {
   }
 
   claim only_moved_up(old self, self)
-  claim if (old self).is_disabled(member_id) { @wastes_no_place_for(member_id, now) }
+  claim if (old self).is_disabled(member_id) { @waits_only_for_full_classes(member_id, now) }
 
   if not @disabled.has(member_id) { return }
   @disabled.remove(member_id)

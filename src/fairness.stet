@@ -109,7 +109,7 @@ spec fn State.wastes_place(self, class_id: Text, now: Moment) -> Bool {
 }
 
 // No class that this member is waiting for has an open place.
-pub spec fn State.wastes_no_place_for(self, member_id: Text, now: Moment) -> Bool {
+pub spec fn State.waits_only_for_full_classes(self, member_id: Text, now: Moment) -> Bool {
   every class_id: Text {
     if @member_waits_for(member_id, class_id, now) { not @wastes_place(class_id, now) }
   }

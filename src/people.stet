@@ -71,6 +71,12 @@ Invitation is backend.Change {
 // Removes someone who hasn't accepted, which ends their link and frees their address.
 export mutation withdraw(staff: Staff, edit db: State, edit tx: Tx, id: Text) {
   claim state.keeps_promises(old db, db, tx.now)
+  claim state.only_moved_up(old db, db)
+  claim every other: Text {
+    db.is_disabled(other) == ((old db).is_disabled(other) and (other != id or fails))
+  }
+
+  claim if succeeds and (old db).is_disabled(id) { db.waits_only_for_full_classes(id, tx.now) }
 
   members.withdraw_invitation(edit tx, id, members.as_staff(staff), database)
   db.names.remove(id)
@@ -98,7 +104,7 @@ export mutation set_disabled(
   }
 
   claim state.only_moved_up(old db, db)  // The rules leave out the caller's own requests.
-  claim if succeeds and (old db).is_disabled(id) { db.wastes_no_place_for(id, tx.now) }
+  claim if succeeds and (old db).is_disabled(id) { db.waits_only_for_full_classes(id, tx.now) }
 
   if is_disabled {
     members.disable(edit tx, id, members.as_staff(staff), database)
