@@ -26,8 +26,9 @@ pub fn post_join(name: Str, code: Text?, full_name: Str? = none) -> Reply {
 // Returns the code in the newest mail to them, which starts with that or with a link that ends in
 // it.
 pub fn mailed_code(name: Str, since: Checkpoint) -> Text {
-  expect becomes_true(20s, () => not mails_to(name, since).is_empty())
-  line = copy last_as_reply(mails_to(name, since)).body.lines()[0]
+  recipient = name.lower_ascii()  // A code goes to the address in lower case.
+  expect becomes_true(20s, () => not mails_to(recipient, since).is_empty())
+  line = copy last_as_reply(mails_to(recipient, since)).body.lines()[0]
   Text(line.cut('#').1 else line)
 }
 

@@ -16,7 +16,7 @@ pub fn stored_updates() -> List<StoredRow> { stored_rows("notices") }
 
 // Those that have reached the relay, in the order that they did.
 pub fn mails_to(name: Str, since: Checkpoint) -> List<OutgoingCall> {
-  since.outgoing_calls("MAIL {name.lower_ascii()}@example.com")
+  since.outgoing_calls("MAIL {name}@example.com")
 }
 
 pub fn subjects_to(name: Str, since: Checkpoint) -> List<Text> {
