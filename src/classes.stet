@@ -127,7 +127,12 @@ export mutation update_weeks(
   changed_count = later_weeks.edit_all(edit db, ids, saved, change.now, tx.now)
 
   // Who is in time depends on the new times, so nobody moves until every week has its own.
-  db.fill_places(db.classes_to_fill_after(ids), tx.now)
+  to_fill = db.classes_to_fill_after(ids)
+  prove every it: Text {
+    if db.wastes_place(it, tx.now) { (old db).wastes_place(it, tx.now) or to_fill.has(it) }
+  }
+
+  db.fill_places(to_fill, tx.now)
   changed_count
 }
 

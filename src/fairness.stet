@@ -104,7 +104,7 @@ pub spec fn State.queue(self, class_id: Text, now: Moment) -> [Text] {
 // ## Open places
 
 // It has an open place while someone is waiting for it.
-spec fn State.wastes_place(self, class_id: Text, now: Moment) -> Bool {
+pub spec fn State.wastes_place(self, class_id: Text, now: Moment) -> Bool {
   @has_open_place(class_id, now) and any id: Text { @waits_for(id, class_id, now) }
 }
 
